@@ -1,0 +1,160 @@
+// A chorus: reading one that was typed, guessing its key, and transposing it.
+import ./chord { Chord, Pitch, Quality, octave, raised }
+import ./key { Key, Mode }
+
+pub const beats_per_bar = 4
+pub const max_bars = 8
+
+// A chord, and how long it's held.
+pub data Slot { chord: Chord, beats: Int } where 1 <= beats <= 2 * beats_per_bar
+
+pub fn total_beats(slots: [Slot]) -> Int { slots.sum(slot => slot.beats) }
+
+pub fn transposed(slots: [Slot], semitones: Int) -> List<Slot> {
+  slots.map(slot => Slot { chord: slot.chord.transposed(semitones), beats: slot.beats })
+}
+
+pub type Mistake = empty | unknown_chord(word: Text) | crowded_bar | too_long
+
+pub fn Mistake.advice(self) -> Text {
+  match self {
+    :empty => "Type a few chords, such as C G Am F."
+    :unknown_chord(word) =>
+      "The band doesn’t know “{word}”. Try chords like Am, F#7, Bbmaj7, Dsus4 or C/E."
+    :crowded_bar => "A bar has {beats_per_bar} beats, so it holds at most {beats_per_bar} chords."
+    :too_long => "A floor holds at most {max_bars} bars."
+  }
+}
+
+table natural_pitch(letter: u8) -> Pitch? {
+  'C' or 'c' => 0
+  'D' or 'd' => 2
+  'E' or 'e' => 4
+  'F' or 'f' => 5
+  'G' or 'g' => 7
+  'A' or 'a' => 9
+  'B' or 'b' => 11
+  else       => none
+}
+
+// Reads the note that a word starts with, and returns the rest of the word too.
+fn read_note(word: Str) -> (Pitch, Text)? {
+  natural = try natural_pitch(try word.bytes.first())
+  rest = word[1..].replace("♭", "b").replace("♯", "#")
+  if rest.strip_prefix("#") is some(after) { return (raised(natural, 1), after) }
+  if rest.strip_prefix("b") is some(after) { return (raised(natural, -1), after) }
+  (natural, rest)
+}
+
+table other_spelling(suffix: Str) -> Quality? {
+  "M" or "maj"                  => :major
+  "min"                         => :minor
+  "°" or "o"                    => :diminished
+  "+"                           => :augmented
+  "sus"                         => :sus4
+  "7sus"                        => :seventh_sus4
+  "M7" or "Maj7" or "Δ" or "Δ7" => :major_seventh
+  "min7"                        => :minor_seventh
+  "ø" or "ø7"                   => :half_diminished
+  "°7" or "o7"                  => :diminished_seventh
+  "2" or "add2"                 => :added_ninth
+  "M9"                          => :major_ninth
+  else                          => none
+}
+
+fn read_quality(suffix: Str) -> Quality? {
+  for quality in Quality.all {
+    if quality.suffix.replace("♭", "b") == suffix { return quality }
+  }
+
+  other_spelling(suffix)
+}
+
+pub fn read_chord(word: Str) -> Chord? {
+  (upper, lower) = word.cut('/')
+  (root, suffix) = try read_note(upper)
+  quality = try read_quality(suffix)
+  (bass, rest) = try read_note(lower else return Chord(root, quality))
+  if rest.is_empty() { Chord { root, quality, bass } } else { none }
+}
+
+// Shares out some beats as evenly as it can. The earlier chords get any that are left over.
+pub fn share_beats(chords: [Chord], beats: Int) -> List<Slot> {
+  require 1 <= chords.size <= beats_per_bar and chords.size <= beats <= 2 * beats_per_bar
+  claim total_beats(result) == beats
+  claim result.size == chords.size and every i in 0..chords.size { result[i].chord == chords[i] }
+
+  var slots = List<Slot>(), beats_left = beats
+  for i, chord in chords {
+    share = beats_left.ceil_div(chords.size - i)
+    slots.push(Slot { chord, beats: share })
+    beats_left -= share
+  }
+
+  slots
+}
+
+fn read_bar(bar: Str) -> List<Slot> {
+  var chords = List<Chord>()
+  for word in bar.words() {
+    chords.push(read_chord(word) else fail Mistake.unknown_chord(word))
+  }
+
+  if chords.size > beats_per_bar { fail Mistake.crowded_bar }
+  share_beats(chords, beats_per_bar)
+}
+
+// The last of these is the space that doesn't break, which chord sites are full of.
+const separators: List<Text> = [",", "-", "–", "—", "\u{a0}"]
+
+// Each chord gets a bar, as in "C G Am F". If there are bar lines, as in "C G | Am | F", the chords
+// between them share a bar.
+pub fn parse(text: Str) -> List<Slot> {
+  var spaced: Text = text
+  for separator in separators { spaced = spaced.replace(separator, " ") }
+  barred = if spaced.has('|') { spaced.replace("\n", "|") } else { spaced.words().list().join("|") }
+  bars = barred.split('|').list().filter(bar => not bar.is_blank())
+
+  var slots = List<Slot>()
+  for bar in bars { slots.append(read_bar(bar)) }
+  if slots.is_empty() { fail Mistake.empty }
+  if bars.size > max_bars { fail Mistake.too_long }
+  slots
+}
+
+pub fn mistake_in(text: Str) -> Mistake? {
+  _ = parse(text) catch mistake { return mistake }
+  none
+}
+
+// A key scores for each beat that belongs to it, and a chorus tends to begin or end at home.
+// Only a chord's triad counts, or the sevenths of a blues would all point to other keys.
+fn fit(slots: [Slot], key: Key) -> Int {
+  var score = 0
+  for i, slot in slots {
+    is_dominant = slot.chord.root == raised(key.tonic, 7) and slot.chord.has(raised(key.tonic, -1))
+    if slot.chord.tones()[..3].all(tone => key.has(tone)) {
+      score += 4 * slot.beats
+    } else if is_dominant {
+      score += 3 * slot.beats
+    }
+
+    if slot.chord.root == key.tonic and key.home_chord().tones().all(tone => slot.chord.has(tone)) {
+      score += if i == 0 { 13 } else if i == slots.size - 1 { 5 } else { 2 }
+    }
+  }
+
+  score
+}
+
+// A tie goes to a major key.
+pub fn guess_key(slots: [Slot]) -> Key {
+  var best = Key { tonic: 0, mode: :major }
+  for mode in Mode.all {
+    for tonic in 0..octave {
+      if fit(slots, Key { tonic, mode }) > fit(slots, best) { best = Key { tonic, mode } }
+    }
+  }
+
+  best
+}

@@ -1,0 +1,78 @@
+// Builds the bridge from one key to the next.
+import ./chord { Chord, Pitch }
+import ./chorus { Slot, share_beats, total_beats }
+import ./key { Key }
+import ./pivot { is_pivot, pivots }
+import ./route { Purpose, Step, Style }
+
+pub const min_beats = 2
+pub const max_beats = 8
+pub type Beats = Int where min_beats <= it <= max_beats
+
+// What the songwriter asks of the crane. `choice` is a position among the pivots, and if there
+// aren't that many, the crane takes the first.
+pub data Lift { style: Style = :smooth, beats: Beats = 4, choice: Size = 0 }
+
+// `purposes` has the label of each of the slots.
+pub type Bridge {
+  pub readonly from: Key,
+  pub readonly to: Key,
+  pub readonly lift: Lift,
+  pub readonly slots: List<Slot>,
+  pub readonly purposes: List<Purpose>,
+}
+  claim @purposes.size == @slots.size and @slots.size >= 1
+  // It fills its allotted beats.
+  claim total_beats(@slots) == @lift.beats
+  // Every note of a chord that's labeled as a pivot is in both keys.
+  claim every i in 0..@slots.size {
+    if @purposes[i] == :pivot {
+      every pitch: Pitch {
+        if @slots[i].chord.has(pitch) { @from.has(pitch) and @to.has(pitch) }
+      }
+    }
+  }
+  // It begins on a pivot, unless no chord at all belongs to both keys.
+  claim (@purposes[0] == :pivot) == any chord: Chord { is_pivot(chord, @from, @to) }
+
+fn first_step(from: Key, to: Key, lift: Lift) -> Step {
+  claim if result.purpose == :pivot {
+    is_pivot(result.chord, from, to)
+  } else {
+    not any chord: Chord { is_pivot(chord, from, to) }
+  }
+
+  shared = pivots(from, to)
+  best = shared.first() else return route.departure(lift.style, from, to)
+  Step { chord: shared.get(lift.choice) else best, purpose: :pivot }
+}
+
+table most_chords(beats: Beats) -> Size {
+  2     => 2
+  3..=5 => 3
+  else  => 4
+}
+
+fn timed(chords: [Chord], lift: Lift) -> List<Slot> {
+  if lift.style == :abrupt and chords is [held, kick] {
+    return [Slot { chord: held, beats: lift.beats - 1 }, Slot { chord: kick, beats: 1 }]
+  }
+
+  share_beats(chords, lift.beats)
+}
+
+pub fn Bridge.new(from: Key, to: Key, lift: Lift) -> Bridge {
+  claim result.from == from and result.to == to and result.lift == lift
+
+  var steps: List<Step> = [first_step(from, to, lift)]
+  steps.append(route.arrival(lift.style, to, most_chords(lift.beats) - 1))
+  slots = timed(steps.map(step => step.chord), lift)
+  Bridge { from, to, lift, slots, purposes: steps.map(step => step.purpose) }
+}
+
+// The page says that no pivot exists just when this is none.
+pub fn Bridge.pivot(self) -> Chord? {
+  claim (result is none) == not any chord: Chord { is_pivot(chord, @from, @to) }
+
+  if @purposes[0] == :pivot { @slots[0].chord } else { none }
+}

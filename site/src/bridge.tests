@@ -1,0 +1,63 @@
+import ./key { Mode }
+import ./names { chord_name }
+
+const c_major = Key { tonic: 0, mode: :major }
+const a_minor = Key { tonic: 9, mode: :minor }
+
+// A star marks a pivot.
+fn built(from: Key, rise: Int, style: Style, beats: Beats = 4, choice: Size = 0) -> Text {
+  bridge = Bridge(from, from.transposed(rise), Lift { style, beats, choice })
+  var words = List<Text>()
+  for i, slot in bridge.slots {
+    star = if bridge.purposes[i] == :pivot { "*" } else { "" }
+    words.push("{star}{chord_name(slot.chord, bridge.to)}:{slot.beats}")
+  }
+
+  words.join(" ")
+}
+
+test "a smooth bridge goes from the pivot to the new dominant" {
+  expect built(c_major, 2, :smooth, beats: 2) == "*G:1 A7:1"
+  expect built(c_major, 2, :smooth) == "*G:2 Em7:1 A7:1"
+  expect built(c_major, 5, :smooth, beats: 7) == "*Dm:2 Gm7:2 C7sus4:2 C7:1"
+  expect built(a_minor, 2, :smooth) == "*G:2 Em7:1 F♯7:1"
+}
+
+test "a theatrical bridge arrives by a fanfare" {
+  expect built(c_major, 2, :theatrical) == "*G:2 B♭:1 C:1"
+  expect built(c_major, 4, :theatrical, beats: 8) == "*Asus2:2 Am6:2 C:2 D:2"
+  expect built(c_major, 11, :theatrical, beats: 6) == "Em:2 Em6:2 G:1 A:1"
+  expect built(a_minor, 7, :theatrical, beats: 8) == "*C:2 F:2 A♯dim7:2 B7:2"
+}
+
+test "an abrupt bridge waits until its last beat" {
+  expect built(c_major, 2, :abrupt) == "*G:3 A7:1"
+  expect built(c_major, 1, :abrupt, beats: 8) == "G7:7 A♭7:1"
+}
+
+test "another pivot can be chosen, and one that isn't there gives the best" {
+  expect built(c_major, 7, :smooth, choice: 2) == "*Am:2 Am7:1 D7:1"
+  expect built(c_major, 2, :smooth, choice: 2) == "*G:2 Em7:1 A7:1"
+}
+
+test "with no pivot, the link has both of the notes that the keys share" {
+  from = Key { tonic: each(0..12), mode: each(Mode.major, Mode.minor) }
+  to = from.transposed(each(1, 6, 11))
+  bridge = Bridge(from, to, Lift {})
+  expect bridge.pivot() is none and bridge.purposes[0] == :link
+  expect bridge.slots[0].chord.tones().count(tone => from.has(tone) and to.has(tone)) == 2
+}
+
+test "a bridge always moves, and a dominant is the new key's V7" (
+  from: Key,
+  rise: Pitch,
+  lift: Lift,
+) {
+  bridge = Bridge(from, from.transposed(rise), lift)
+  expect bridge.slots.size >= 2
+  for i in 1..bridge.slots.size {
+    chord = bridge.slots[i].chord
+    expect chord != bridge.slots[i - 1].chord
+    if bridge.purposes[i] == :dominant { expect names.role(chord, bridge.to) == "V7" }
+  }
+}

@@ -1,0 +1,104 @@
+// Lays a song out in the order that it's played. Both the drawing and the band read from this.
+import ./bridge { Bridge }
+import ./chord { Pitch }
+import ./chorus { Slot, beats_per_bar, total_beats }
+import ./key { Key }
+import ./song { Floor, Shift, Song }
+
+pub type Part = floor | bridge(Bridge) | finale
+
+// A bridge has the level, the shift and the key of the floor that it leads to.
+pub data Section { part: Part, level: Int, shift: Shift, key: Key, slots: List<Slot> }
+
+pub fn Section.beats(self) -> Int { total_beats(@slots) }
+
+// The same chords for the same beats, with every note exactly this much higher.
+spec fn is_transposition(moved: [Slot], original: [Slot], semitones: Shift) -> Bool {
+  moved.size == original.size and every i in 0..original.size {
+    moved[i].beats == original[i].beats
+      and moved[i].chord.bass == (original[i].chord.bass + semitones).floor_mod(12)
+      and every pitch: Pitch {
+        moved[i].chord.has((pitch + semitones).floor_mod(12)) == original[i].chord.has(pitch)
+      }
+  }
+}
+
+fn floor_section(slots: [Slot], home: Key, level: Int, shift: Shift) -> Section {
+  claim is_transposition(result.slots, slots, shift)
+
+  Section {
+    part: :floor,
+    level,
+    shift,
+    key: home.transposed(shift),
+    slots: chorus.transposed(slots, shift),
+  }
+}
+
+spec fn is_floor(section: Section, slots: [Slot], shift: Shift) -> Bool {
+  section.part is :floor
+    and section.shift == shift
+    and is_transposition(section.slots, slots, shift)
+}
+
+spec fn is_bridge(section: Section, below: Section, above: Section, floor: Floor) -> Bool {
+  section.part is :bridge(built)
+    and built.from == below.key
+    and built.to == above.key
+    and section.slots == built.slots
+    and section.beats() == floor.lift.beats
+}
+
+// The ground floor, then a bridge and a floor for each one above it, and then a last chord.
+pub fn sections(song: Song) -> List<Section> {
+  claim result.size == 2 * song.floors.size + 2
+  claim is_floor(result[0], song.slots(), 0)
+  claim every i in 0..song.floors.size {
+    is_floor(result[2 * i + 2], song.slots(), song.floors[i].shift)
+  }
+
+  claim every i in 0..song.floors.size {
+    is_bridge(result[2 * i + 1], result[2 * i], result[2 * i + 2], song.floors[i])
+  }
+
+  (slots, home) = (song.slots(), song.home())
+  var all: List<Section> = [floor_section(slots, home, 0, 0)]
+  for i, floor in song.floors {
+    above = floor_section(slots, home, i + 1, floor.shift)
+    built = Bridge(all[2 * i].key, above.key, floor.lift)
+    all.push(Section { ..above, part: :bridge(built), slots: built.slots })
+    all.push(above)
+  }
+
+  top = all[all.size - 1]
+  all.push(Section {
+    ..top,
+    part: :finale,
+    slots: [Slot { chord: top.key.home_chord(), beats: beats_per_bar }],
+  })
+
+  all
+}
+
+// The beat on which one of a section's chords begins, counted from the start of the song.
+pub fn start_of(all: [Section], section: Size, slot: Size = 0) -> Int {
+  length(all[..section]) + total_beats(all[section].slots[..slot])
+}
+
+pub fn length(all: [Section]) -> Int { all.sum(section => section.beats()) }
+
+// One chord of the ascent.
+pub data Spot { section: Size, slot: Size }
+
+// Returns none once the song is over.
+pub fn spot_at(all: [Section], beat: Int) -> Spot? {
+  var end = 0
+  for section in 0..all.size {
+    for slot, held in all[section].slots {
+      end += held.beats
+      if beat < end { return Spot { section, slot } }
+    }
+  }
+
+  none
+}

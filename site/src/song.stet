@@ -1,0 +1,68 @@
+// All that the songwriter has decided. The rest is worked out from this.
+import ./bridge { Lift }
+import ./chord { Pitch, interval, octave }
+import ./chorus { Slot }
+import ./key { Key }
+
+// Beyond these, the bass is inaudible or the tune is shrill.
+pub const lowest_shift = -5
+pub const highest_shift = 12
+
+// Semitones above the ground floor.
+pub type Shift = Int where lowest_shift <= it <= highest_shift
+
+// This doesn't count the ground floor.
+pub const max_floors = 12
+
+pub const slowest_tempo = 60
+pub const fastest_tempo = 180
+pub type Tempo = Int where slowest_tempo <= it <= fastest_tempo
+
+pub table Groove | label: Str {
+  pop            | "Stadium pop"
+  ballad         | "Power ballad"
+  disco          | "Disco"
+}
+
+// A floor above the ground, and the lift that reaches it.
+pub data Floor { key id: Int, shift: Shift, lift: Lift = Lift {} }
+
+pub type Floors = List<Floor> where it.size <= max_floors
+pub type ChorusText = Text where chorus.mistake_in(it) is none
+
+// If there's no `stated_key`, it's guessed from the chorus. The floors go from the bottom up.
+pub data Song {
+  chorus: ChorusText,
+  stated_key: Key? = none,
+  floors: Floors = [],
+  tempo: Tempo = 120,
+  groove: Groove = :pop,
+}
+
+pub fn Song.slots(self) -> List<Slot> {
+  chorus.parse(@chorus) catch _ { panic("a ChorusText has no mistakes") }
+}
+
+pub fn Song.home(self) -> Key { @stated_key else chorus.guess_key(@slots()) }
+
+pub fn Song.top_shift(self) -> Shift { @floors.last()?.shift else 0 }
+
+pub fn Song.top_key(self) -> Key { @home().transposed(@top_shift()) }
+
+pub fn Song.is_full(self) -> Bool { @floors.size >= max_floors }
+
+// Adds a floor in the next key up that has this tonic, or an octave lower if that's too high.
+pub fn Song.stack(edit self, tonic: Pitch) {
+  if @is_full() { return }
+  above = @top_shift() + interval(@top_key().tonic, tonic)
+  var id = 1
+  while @floors.any(floor => floor.id == id) { id += 1 }
+  @floors =
+    @floors + [Floor { id, shift: if above > highest_shift { above - octave } else { above } }]
+}
+
+pub fn Song.remove_floor(edit self, id: Int) { @floors = @floors.filter(floor => floor.id != id) }
+
+pub fn Song.replace_floor(edit self, changed: Floor) {
+  @floors = @floors.map(floor => if floor.id == changed.id { changed } else { floor })
+}

@@ -25,8 +25,8 @@ test "a smooth bridge goes from the pivot to the new dominant" {
 
 test "a theatrical bridge arrives by a fanfare" {
   expect built(c_major, 2, :theatrical) == "*G:2 B♭:1 C:1"
-  expect built(c_major, 4, :theatrical, beats: 8) == "*Asus2:2 Am6:2 C:2 D:2"
-  expect built(c_major, 11, :theatrical, beats: 6) == "Em:2 Em6:2 G:1 A:1"
+  expect built(c_major, 4, :theatrical, beats: 8) == "*Asus2:2 Am7:2 C:2 D:2"
+  expect built(c_major, 11, :theatrical, beats: 6) == "Em:2 Em7:2 G:1 A:1"
   expect built(a_minor, 7, :theatrical, beats: 8) == "*C:2 F:2 A♯dim7:2 B7:2"
 }
 

@@ -24,19 +24,19 @@ pub table Quality    | suffix: Str | figure: Str | intervals: [Int] {
   minor              | "m"         | ""          | [0, 3, 7]
   diminished         | "dim"       | "°"         | [0, 3, 6]
   augmented          | "aug"       | "+"         | [0, 4, 8]
-  sus2               | "sus2"      | "sus2"      | [0, 2, 7]
-  sus4               | "sus4"      | "sus4"      | [0, 5, 7]
-  sixth              | "6"         | "add6"      | [0, 4, 7, 9]
-  minor_sixth        | "m6"        | "add6"      | [0, 3, 7, 9]
+  sus2               | "sus2"      | " sus2"     | [0, 2, 7]
+  sus4               | "sus4"      | " sus4"     | [0, 5, 7]
+  sixth              | "6"         | " add6"     | [0, 4, 7, 9]
+  minor_sixth        | "m6"        | " add6"     | [0, 3, 7, 9]
   seventh            | "7"         | "7"         | [0, 4, 7, 10]
-  major_seventh      | "maj7"      | "maj7"      | [0, 4, 7, 11]
+  major_seventh      | "maj7"      | " maj7"     | [0, 4, 7, 11]
   minor_seventh      | "m7"        | "7"         | [0, 3, 7, 10]
   half_diminished    | "m7♭5"      | "ø7"        | [0, 3, 6, 10]
   diminished_seventh | "dim7"      | "°7"        | [0, 3, 6, 9]
   seventh_sus4       | "7sus4"     | "7sus4"     | [0, 5, 7, 10]
-  added_ninth        | "add9"      | "add9"      | [0, 4, 7, 2]
+  added_ninth        | "add9"      | " add9"     | [0, 4, 7, 2]
   ninth              | "9"         | "9"         | [0, 4, 7, 10, 2]
-  major_ninth        | "maj9"      | "maj9"      | [0, 4, 7, 11, 2]
+  major_ninth        | "maj9"      | " maj9"     | [0, 4, 7, 11, 2]
   minor_ninth        | "m9"        | "9"         | [0, 3, 7, 10, 2]
 }
 

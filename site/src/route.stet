@@ -43,7 +43,7 @@ table cadence(style: Style, mode: Mode) -> List<(Int, Quality, Purpose)> {
     (5, :minor_seventh, :approach), (7, :seventh_sus4, :suspense), (7, :seventh, :dominant),
   ]
   :theatrical | :major => [
-    (5, :minor_sixth, :approach), (8, :major, :fanfare), (10, :major, :fanfare),
+    (5, :minor_seventh, :approach), (8, :major, :fanfare), (10, :major, :fanfare),
   ]
   :theatrical | :minor => [
     (1, :major, :fanfare), (6, :diminished_seventh, :suspense), (7, :seventh, :dominant),

@@ -1,0 +1,36 @@
+.app { display: grid; grid-template: auto minmax(0, 1fr) / 100%; height: 100dvh; color: var(--paper) }
+
+header {
+  display: flex;
+  flex-wrap: wrap;
+  gap: 0.6rem 1.5rem;
+  align-items: center;
+  justify-content: space-between;
+  padding: 0.6rem 1rem;
+  border-bottom: 0.3rem solid;
+  border-image: repeating-linear-gradient(-45deg, var(--crane) 0 10px, var(--ink) 0 20px) 5;
+  background: var(--night);
+}
+
+h1 {
+  margin: 0;
+  color: var(--crane);
+  font: 700 1.6rem / 1.1 var(--font-display);
+  letter-spacing: 0.02em;
+  text-transform: uppercase;
+}
+
+hgroup p { margin: 0; color: var(--dim); font-size: 0.8rem }
+main { display: grid; grid-template-rows: minmax(0, 1fr) }
+
+/* The reversed column makes a tall tower start out scrolled to its ground floor. */
+.scene { display: flex; flex-direction: column-reverse; overflow: hidden auto; scroll-behavior: smooth }
+.scene::before { content: ""; flex: 0 0 1.25rem; border-top: 0.2rem solid #4b3a6b; background: #1b1433 }
+
+.site {
+  container-type: inline-size;
+  position: relative;
+  flex: none;
+  width: min(100% - 1rem, 42rem);
+  margin-inline: auto;
+}

@@ -1,0 +1,12 @@
+// Reads the page back, for the page tests.
+import test_tabs { BrowserTab, css }
+
+// The texts of some part of the tower. Its sections count from 1, which is the ground floor, so the
+// bridges are the even ones.
+pub fn drawn(tab: BrowserTab, section: Int, part: Str) -> Text {
+  tab.texts(css(".tower > li:nth-child({section}) {part}")).join(" ")
+}
+
+pub fn chords(tab: BrowserTab, section: Int) -> Text { drawn(tab, section, ".name") }
+
+pub fn keys(tab: BrowserTab) -> Text { tab.texts(css(".plaque strong")).join(", ") }

@@ -1,0 +1,45 @@
+// What the page writes about a bridge.
+import ./bridge { Bridge }
+import ./names
+import ./route { Purpose }
+
+// What a chord is in one key, and whether it belongs there.
+pub data Role { numeral: Text, belongs: Bool }
+
+pub data Label { name: Text, purpose: Purpose, beats: Int, in_old_key: Role, in_new_key: Role }
+
+// The first chord is heard from the old key, so it's spelled as that key would spell it.
+pub fn label(bridge: Bridge, slot: Size) -> Label {
+  chord = bridge.slots[slot].chord
+  spelled_in = if slot == 0 { bridge.from } else { bridge.to }
+  Label {
+    name: names.chord_name(chord, spelled_in),
+    purpose: bridge.purposes[slot],
+    beats: bridge.slots[slot].beats,
+    in_old_key: Role {
+      numeral: names.role_as_spelled(chord, bridge.from, spelled_in),
+      belongs: bridge.from.holds(chord),
+    },
+    in_new_key: Role { numeral: names.role(chord, bridge.to), belongs: bridge.to.holds(chord) },
+  }
+}
+
+// A numeral is in parentheses if its chord has a note from outside the key.
+pub fn Role.written(self) -> Text {
+  if @belongs { @numeral } else { "({@numeral})" }
+}
+
+fn Role.spoken(self, key_name: Str) -> Text {
+  if @belongs { "{@numeral} in {key_name}" } else { "{@numeral} from outside {key_name}" }
+}
+
+pub fn description(bridge: Bridge, slot: Size) -> Text {
+  found = label(bridge, slot)
+  before = found.in_old_key.spoken(names.key_name(bridge.from))
+  after = found.in_new_key.spoken(names.key_name(bridge.to))
+  "{found.name}, {found.purpose.name}, {found.beats.with_noun("beat", "beats")}: {before}, {after}"
+}
+
+pub fn floor_name(level: Int) -> Text {
+  if level == 0 { "Ground" } else { "Floor {level}" }
+}

@@ -1,0 +1,98 @@
+// Draws the floors, and the bridges between them.
+import ./ascent { Section }
+import ./bridge { Bridge }
+import ./labels { Role }
+import ./layout
+import ./names
+import ./studio
+
+pub view Tower() {
+  <ol class="tower" aria-label="The tower, from the ground up">
+    for index, section in studio.sections key index {
+      <li style.height="{layout.height(section)}rem" style.--hue={layout.hue(section.key)}>
+        match section.part {
+          :floor => <Storey section={section}/>
+          :bridge(bridge) => <Span bridge={bridge}/>
+          :finale => <Roof section={section}/>
+        }
+      </li>
+    }
+  </ol>
+}
+
+view Storey(section: Section) {
+  <div class="storey">
+    <div class="plaque">
+      <strong>{names.key_name(section.key)}</strong>
+      <small>
+        {labels.floor_name(section.level)}
+        if section.level > 0 { " · {names.signed(section.shift)}" }
+      </small>
+    </div>
+    <Windows section={section}/>
+  </div>
+}
+
+view Roof(section: Section) {
+  <div class="roof"><small>"Big finish"</small><Windows section={section}/></div>
+}
+
+view Windows(section: Section) {
+  <div class="windows" style.--columns={layout.beats_per_row(section)}>
+    for slot, held in section.slots key slot {
+      name = names.chord_name(held.chord, section.key)
+      <button class="plain window" style.--beats={held.beats} style.--letters={name.char_count()}>
+        <span class="name">{name}</span>
+      </button>
+    }
+  </div>
+}
+
+// The role in the new key is above each chord, and the role in the old key is below it.
+view Span(bridge: Bridge) {
+  <div class="span">
+    <div class="legend">
+      <span class="new">"in {names.short_key_name(bridge.to)}"</span>
+      <span class="manner">
+        {bridge.lift.style.label}
+        if bridge.pivot() is none { <strong class="no-pivot">"No pivot"</strong> }
+      </span>
+      <span class="old">"in {names.short_key_name(bridge.from)}"</span>
+    </div>
+    <div class="crates">
+      // A crate is keyed by its chord, so that a changed one is lowered into place afresh.
+      for slot, held in bridge.slots key "{slot} {held.chord.root} {held.chord.quality.name}" {
+        <Crate bridge={bridge} slot={slot}/>
+      }
+    </div>
+  </div>
+}
+
+view Crate(bridge: Bridge, slot: Size) {
+  live label = labels.label(bridge, slot)
+
+  <button
+    class="plain crate"
+    class.pivot={@label.purpose == :pivot}
+    style.--beats={@label.beats}
+    aria-label={labels.description(bridge, slot)}
+  >
+    <Numeral class="new" role={@label.in_new_key}/>
+    <span class="load">
+      <span class="name" style.--letters={@label.name.char_count()}>{@label.name}</span>
+      <span class="purpose">{@label.purpose.name}</span>
+    </span>
+    <Numeral class="old" role={@label.in_old_key}/>
+  </button>
+}
+
+view Numeral(role: Role, ...span) {
+  <span
+    class="numeral"
+    class.outside={not role.belongs}
+    style.--letters={role.written().char_count()}
+    ...
+  >
+    {role.written()}
+  </span>
+}

@@ -24,6 +24,19 @@
   --muted-foreground: var(--dim);
 }
 
+.step { display: grid; grid-template-columns: 100%; gap: 0.55rem }
+
+h2 {
+  margin: 0;
+  font: 700 1.1rem / 1.2 var(--font-display);
+  letter-spacing: 0.04em;
+  text-transform: uppercase;
+}
+
+.hint { margin: 0; color: var(--dim); font-size: 0.78rem; line-height: 1.35 }
+label.inline { display: flex; gap: 0.6rem; align-items: center; white-space: nowrap }
+label.inline > :is(select, input) { flex: 1; min-width: 0 }
+
 .scene {
   background:
     url(./art/skyline.svg) bottom / 45rem auto repeat-x local,

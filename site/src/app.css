@@ -21,7 +21,18 @@ h1 {
 }
 
 hgroup p { margin: 0; color: var(--dim); font-size: 0.8rem }
-main { display: grid; grid-template-rows: minmax(0, 1fr) }
+main { display: grid; grid-template: minmax(0, 1fr) / 20rem minmax(0, 1fr) }
+
+.panel {
+  position: relative;
+  display: grid;
+  grid-template-columns: 100%;
+  gap: 1.25rem;
+  align-content: start;
+  padding: 1rem;
+  overflow-y: auto;
+  background: var(--panel);
+}
 
 /* The reversed column makes a tall tower start out scrolled to its ground floor. */
 .scene { display: flex; flex-direction: column-reverse; overflow: hidden auto; scroll-behavior: smooth }

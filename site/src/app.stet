@@ -1,3 +1,4 @@
+import ./chorus_form { ChorusForm }
 import ./tower { Tower }
 
 view Page() {
@@ -9,6 +10,7 @@ view Page() {
       </hgroup>
     </header>
     <main>
+      <div class="panel plans"><ChorusForm/></div>
       <section class="scene" aria-label="Building site">
         <div class="site"><Tower/></div>
       </section>

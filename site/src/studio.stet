@@ -1,6 +1,23 @@
-// The song that's being worked on.
+// The song that's being worked on, and the ways to change it.
 import ./ascent
+import ./chorus
 import ./examples
+import ./key { Key }
+import ./song { ChorusText, Floor, Song }
 
-pub var song = examples.first_song
-pub live sections = ascent.sections(@song)
+pub var current = examples.first_song
+pub live sections = ascent.sections(@current)
+
+// What's in the chorus field. While it has a mistake, the song keeps the last chorus that didn't.
+pub var draft: Text = examples.first_song.chorus
+pub live mistake = chorus.mistake_in(@draft)
+
+fn change(make_change: fn(edit Song)) { make_change(edit @current) }
+
+pub fn type_chorus(text: Str) {
+  @draft = text
+  readable = ChorusText.of(text) else return
+  change(it => it.chorus = readable)
+}
+
+pub fn state_key(key: Key?) { change(it => it.stated_key = key) }

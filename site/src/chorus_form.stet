@@ -1,0 +1,45 @@
+// Where the chorus is typed, and its key is set.
+import ./chord { octave }
+import ./chorus
+import ./key { Key, Mode }
+import ./names { key_name }
+import ./studio
+
+const all_keys = Mode.all.flat_map(mode => List.filled_by(octave, tonic => Key { tonic, mode }))
+
+pub view ChorusForm() {
+  live guess = chorus.guess_key(studio.current.slots())
+  live stated = studio.current.stated_key.map(key => key_name(key)) else ""
+
+  <section class="step">
+    <h2>"Write a chorus"</h2>
+    <textarea
+      class="chorus"
+      aria-label="Chorus chords"
+      aria-describedby="chorus-help"
+      aria-invalid={studio.mistake is not none}
+      rows="1"
+      spellcheck="false"
+      autocapitalize="off"
+      value={studio.draft}
+      on.input={studio.type_chorus(value)}
+    ></textarea>
+    <p id="chorus-help" class="hint" class.mistake={studio.mistake is not none} aria-live="polite">
+      if studio.mistake is some(mistake) {
+        "{mistake.advice()} The tower keeps the last chorus that made sense."
+      } else {
+        "Each chord gets a bar. To share one, add bar lines: C G | Am7 | F/A."
+      }
+    </p>
+    <label class="inline">
+      "It’s written in"
+      <select
+        value={@stated}
+        on.change={studio.state_key(all_keys.first_where(key => key_name(key) == value))}
+      >
+        <option value="">"{key_name(@guess)} (a guess)"</option>
+        for name in all_keys.map(key => key_name(key)) { <option value={name}>{name}</option> }
+      </select>
+    </label>
+  </section>
+}

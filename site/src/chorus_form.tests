@@ -1,0 +1,32 @@
+import test_tabs { css, open_tab }
+import ./helpers { chords, keys }
+
+with test_tabs
+
+test "a new chorus rebuilds every floor" {
+  tab = open_tab("/")
+  tab.type("Chorus chords", "Em Cmaj7 | G/B | B7")
+  expect keys(tab) == "E minor, F♯ minor, B minor, C minor"
+  expect [1, 3, 5, 7].map(section => chords(tab, section))
+    == ["Em Cmaj7 G/B B7", "F♯m Dmaj7 A/C♯ C♯7", "Bm Gmaj7 D/F♯ F♯7", "Cm A♭maj7 E♭/G G7"]
+}
+
+test "a mistake is explained, and the tower keeps the last good chorus" {
+  tab = open_tab("/")
+  tab.type("Chorus chords", "G D H7")
+  expect tab.has_text(css(".mistake"), "The band doesn’t know “H7”.")
+  expect tab.value("Chorus chords") == "G D H7" and chords(tab, 1) == "G D"
+  tab.type("Chorus chords", "")
+  expect tab.has_text(css(".mistake"), "Type a few chords") and chords(tab, 1) == "G D"
+  tab.type("Chorus chords", "G D B7")
+  expect tab.count(css(".mistake")) == 0 and chords(tab, 1) == "G D B7"
+}
+
+test "stating the key changes the bridges, and not the chorus" {
+  tab = open_tab("/")
+  tab.type("It’s written in", "A minor")
+  expect keys(tab) == "A minor, B minor, E minor, F minor"
+  expect chords(tab, 1) == "C G Am F" and chords(tab, 2) == "G Em7 F♯7"
+  tab.type("It’s written in", "C major (a guess)")
+  expect chords(tab, 2) == "G Em7 A7"
+}

@@ -1,4 +1,5 @@
 import ./chorus_form { ChorusForm }
+import ./floor_list { FloorList }
 import ./tower { Tower }
 
 view Page() {
@@ -10,7 +11,7 @@ view Page() {
       </hgroup>
     </header>
     <main>
-      <div class="panel plans"><ChorusForm/></div>
+      <div class="panel plans"><ChorusForm/><FloorList/></div>
       <section class="scene" aria-label="Building site">
         <div class="site"><Tower/></div>
       </section>

@@ -1,9 +1,10 @@
 // The song that's being worked on, and the ways to change it.
 import ./ascent
+import ./chord { Pitch }
 import ./chorus
 import ./examples
 import ./key { Key }
-import ./song { ChorusText, Floor, Song }
+import ./song { ChorusText, Floors, Floor, Song }
 
 pub var current = examples.first_song
 pub live sections = ascent.sections(@current)
@@ -21,3 +22,9 @@ pub fn type_chorus(text: Str) {
 }
 
 pub fn state_key(key: Key?) { change(it => it.stated_key = key) }
+
+pub fn stack(tonic: Pitch) { change(it => it.stack(tonic)) }
+
+pub fn remove_floor(id: Int) { change(it => it.remove_floor(id)) }
+
+pub fn reorder_floors(floors: Floors) { change(it => it.floors = floors) }

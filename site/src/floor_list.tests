@@ -1,0 +1,39 @@
+import test_tabs { css, open_tab }
+import ./helpers { chords, drawn, keys }
+
+with test_tabs
+
+test "a piano key stacks a floor, and the dots follow the top of the tower" {
+  tab = open_tab("/")
+  expect tab.texts(css(".piano-key:not(.has-pivot)")) == ["D", "G", "A"]
+  tab.click("Stack B♭ major")
+  expect drawn(tab, 9, ".plaque small") == "Floor 4 · +10"
+  expect (chords(tab, 8), chords(tab, 9)) == ("E♭ Cm7 F7", "B♭ F Gm E♭")
+  expect tab.texts(css(".piano-key:not(.has-pivot)")) == ["E", "A", "B"]
+}
+
+test "removing a floor bridges the gap that it leaves" {
+  tab = open_tab("/")
+  tab.click("Remove G major")
+  expect keys(tab) == "C major, D major, A♭ major" and chords(tab, 4) == "A7 E♭7"
+  expect tab.texts(css(".summary small")) == ["Abrupt, 4 beats", "Smooth, 4 beats"]
+  tab.click("Remove D major")
+  tab.click("Remove A♭ major")
+  expect keys(tab) == "C major" and tab.count(css(".crate")) == 0
+}
+
+test "a floor that's moved takes its lift with it" {
+  tab = open_tab("/")
+  tab.press_in("Move A♭ major", "space")
+  tab.press("down")
+  tab.press("space")
+  expect keys(tab) == "C major, D major, A♭ major, G major"
+  expect (chords(tab, 4), chords(tab, 6)) == ("A7 E♭7", "Cm Cm7 E♭ F")
+}
+
+test "a full tower says so, and takes no more" {
+  tab = open_tab("/")
+  for _ in 0..9 { tab.click("Stack A major") }
+  expect tab.count(css(".storey")) == 13 and tab.is_disabled("Stack C major")
+  expect tab.is_visible("The planning office stops at 12 floors. Remove one to add another.")
+}

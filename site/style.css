@@ -37,6 +37,10 @@ h2 {
 label.inline { display: flex; gap: 0.6rem; align-items: center; white-space: nowrap }
 label.inline > :is(select, input) { flex: 1; min-width: 0 }
 
+.floors { gap: 0.3rem }
+.floors > li { padding: 0.2rem 0.3rem; align-items: center }
+.floors > li:has(.selected) { border-color: var(--crane) }
+
 .scene {
   background:
     url(./art/skyline.svg) bottom / 45rem auto repeat-x local,

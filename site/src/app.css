@@ -21,7 +21,7 @@ h1 {
 }
 
 hgroup p { margin: 0; color: var(--dim); font-size: 0.8rem }
-main { display: grid; grid-template: minmax(0, 1fr) / 20rem minmax(0, 1fr) }
+main { display: grid; grid-template: minmax(0, 1fr) / 19.5rem minmax(0, 1fr) 19.5rem }
 
 .panel {
   position: relative;

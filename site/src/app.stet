@@ -1,5 +1,6 @@
 import ./chorus_form { ChorusForm }
 import ./floor_list { FloorList }
+import ./lift_panel { LiftPanel }
 import ./tower { Tower }
 
 view Page() {
@@ -15,6 +16,7 @@ view Page() {
       <section class="scene" aria-label="Building site">
         <div class="site"><Tower/></div>
       </section>
+      <div class="panel rigging"><LiftPanel/></div>
     </main>
   </div>
 }

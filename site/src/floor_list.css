@@ -33,6 +33,7 @@
 .black.has-pivot:not(:hover)::before { background: var(--crane) }
 
 .floor-row { display: flex; flex: 1; gap: 0.25rem; align-items: center; min-width: 0 }
+.summary[aria-pressed] { background: none }
 .summary { display: flex; flex: 1; gap: 0.5rem; align-items: center; justify-content: space-between; padding: 0 }
 .summary strong { color: oklch(0.84 0.11 var(--hue)); font: 700 1.1rem var(--font-display) }
 .summary small { color: var(--dim); font-size: 0.75rem }

@@ -65,12 +65,18 @@ view PianoKey(tonic: Pitch) {
 view Row(floor: Floor) {
   live its_key = studio.current.home().transposed(floor.shift)
   live name = names.key_name(@its_key)
+  live is_selected = studio.current.floors.get(studio.selected)?.id == floor.id
 
-  <div class="floor-row" style.--hue={layout.hue(@its_key)}>
-    <div class="summary">
+  <div class="floor-row" class.selected={@is_selected} style.--hue={layout.hue(@its_key)}>
+    <button
+      class="plain summary"
+      aria-label="Rig the lift to {@name}"
+      aria-pressed={@is_selected}
+      on.click={studio.select_floor(floor.id)}
+    >
       <strong>{@name}</strong>
       <small>"{floor.lift.style.label}, {floor.lift.beats} beats"</small>
-    </div>
+    </button>
     <button
       class="ghost icon small"
       aria-label="Remove {@name}"

@@ -1,5 +1,6 @@
 // What the page writes about a bridge.
 import ./bridge { Bridge }
+import ./chord { octave }
 import ./names
 import ./route { Purpose }
 
@@ -42,4 +43,48 @@ pub fn description(bridge: Bridge, slot: Size) -> Text {
 
 pub fn floor_name(level: Int) -> Text {
   if level == 0 { "Ground" } else { "Floor {level}" }
+}
+
+pub fn distance(semitones: Int) -> Text {
+  if semitones == 0 { return "The same height" }
+  "{if semitones > 0 { "Up" } else { "Down" }} {semitones.abs().with_noun("semitone", "semitones")}"
+}
+
+fn shared_notes(bridge: Bridge) -> List<Text> {
+  var shared = List<Text>()
+  for pitch in 0..octave {
+    if bridge.from.has(pitch) and bridge.to.has(pitch) {
+      shared.push(names.note_name(pitch, bridge.from))
+    }
+  }
+
+  shared
+}
+
+// Says what the bridge pivots on, or why it can't.
+pub fn verdict(bridge: Bridge) -> Text {
+  (from, to) = (names.key_name(bridge.from), names.key_name(bridge.to))
+  first = label(bridge, 0)
+  pivot = bridge.pivot() else {
+    way = if first.purpose == :link {
+      "links them with {first.name}, which has both"
+    } else {
+      "stalls on {first.name}, and then jumps"
+    }
+
+    notes = shared_notes(bridge).join(" and ")
+    return "No pivot exists. {from} and {to} share only the notes {notes}, and a chord needs three. The crane {way}."
+  }
+
+  if bridge.from == bridge.to {
+    return "Both floors are in {to}, so any of its chords is a pivot."
+  }
+
+  roles =
+    "{first.name} is {first.in_old_key.numeral} in {from} and {first.in_new_key.numeral} in {to}."
+  if pivot.quality is :sus2 | :sus4 {
+    "These keys share no major or minor chord, so the pivot is a suspended one. {roles}"
+  } else {
+    "The pivot belongs to both keys. {roles}"
+  }
 }

@@ -13,6 +13,13 @@ pub live sections = ascent.sections(@current)
 pub var draft: Text = examples.first_song.chorus
 pub live mistake = chorus.mistake_in(@draft)
 
+var selected_id: Int? = none
+
+// The position of the floor whose lift is being rigged. It's the lowest until another is chosen.
+pub live selected: Size = @current.floors.find_where(floor => floor.id == @selected_id) else 0
+
+pub fn select_floor(id: Int) { @selected_id = id }
+
 fn change(make_change: fn(edit Song)) { make_change(edit @current) }
 
 pub fn type_chorus(text: Str) {
@@ -23,7 +30,12 @@ pub fn type_chorus(text: Str) {
 
 pub fn state_key(key: Key?) { change(it => it.stated_key = key) }
 
-pub fn stack(tonic: Pitch) { change(it => it.stack(tonic)) }
+pub fn stack(tonic: Pitch) {
+  change(it => it.stack(tonic))
+  @selected_id = @current.floors.last()?.id
+}
+
+pub fn replace_floor(floor: Floor) { change(it => it.replace_floor(floor)) }
 
 pub fn remove_floor(id: Int) { change(it => it.remove_floor(id)) }
 

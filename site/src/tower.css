@@ -83,6 +83,7 @@ li {
     #120e2bd9;
 }
 
+.span.selected { border-color: var(--crane) }
 .legend, .crate { display: grid; grid-template: 1.25rem 1fr 1.25rem / 100%; gap: 0.1rem }
 .legend { place-items: center; padding: 0; font-size: 0.75rem }
 .legend .old, .legend .new { color: var(--tone); font-weight: 700 }

@@ -12,7 +12,10 @@ pub view Tower() {
       <li style.height="{layout.height(section)}rem" style.--hue={layout.hue(section.key)}>
         match section.part {
           :floor => <Storey section={section}/>
-          :bridge(bridge) => <Span bridge={bridge}/>
+          :bridge(bridge) => <Span
+            bridge={bridge}
+            is_selected={section.level == studio.selected + 1}
+          />
           :finale => <Roof section={section}/>
         }
       </li>
@@ -49,8 +52,8 @@ view Windows(section: Section) {
 }
 
 // The role in the new key is above each chord, and the role in the old key is below it.
-view Span(bridge: Bridge) {
-  <div class="span">
+view Span(bridge: Bridge, is_selected: Bool) {
+  <div class="span" class.selected={is_selected}>
     <div class="legend">
       <span class="new">"in {names.short_key_name(bridge.to)}"</span>
       <span class="manner">

@@ -1,0 +1,90 @@
+// The controls for the selected lift.
+import ./bridge { Bridge, Lift, max_beats, min_beats }
+import ./labels
+import ./names { key_name }
+import ./pivot { pivots }
+import ./route { Style }
+import ./song { Floor, highest_shift, lowest_shift }
+import ./studio
+
+pub view LiftPanel() {
+  // Floors and bridges take turns, so this is the section under the selected bridge.
+  live below = 2 * studio.selected
+
+  <section class="step">
+    <h2>"Rig the lift"</h2>
+    if studio.current.floors.get(studio.selected) is some(floor)
+        and studio.sections[@below + 1].part is :bridge(built) {
+      <p class="journey">
+        <strong class="old">{key_name(built.from)}</strong>
+        " → "
+        <strong class="new">{key_name(built.to)}</strong>
+        " "
+        <small>{labels.distance(floor.shift - studio.sections[@below].shift)}</small>
+      </p>
+      <Controls floor={floor}/>
+      <Pivots floor={floor} built={built}/>
+    } else {
+      <p class="hint">
+        "It’s a bungalow so far. Stack a key, and the crane will build a bridge to it."
+      </p>
+    }
+  </section>
+}
+
+fn rig(floor: Floor, lift: Lift) { studio.replace_floor(Floor { ..floor, lift }) }
+
+view Controls(floor: Floor) {
+  live home = studio.current.home()
+
+  <div class="choices" role="group" aria-label="Style">
+    for style in Style.all {
+      <button
+        aria-pressed={floor.lift.style == style}
+        on.click={rig(floor, Lift { ..floor.lift, style })}
+      >
+        {style.label}
+      </button>
+    }
+  </div>
+  <p class="hint">{floor.lift.style.blurb}</p>
+  <div class="fields">
+    <label class="inline">
+      "To"
+      <select value={floor.shift} on.change={studio.replace_floor(Floor { ..floor, shift: value })}>
+        for shift in reverse lowest_shift..=highest_shift {
+          <option value={shift}>
+            "{key_name(@home.transposed(shift))} ({names.signed(shift)})"
+          </option>
+        }
+      </select>
+    </label>
+    <label class="inline">
+      "Beats"
+      <select value={floor.lift.beats} on.change={rig(floor, Lift { ..floor.lift, beats: value })}>
+        for beats in min_beats..=max_beats { <option value={beats}>"{beats}"</option> }
+      </select>
+    </label>
+  </div>
+}
+
+view Pivots(floor: Floor, built: Bridge) {
+  <div class="verdict" class.stuck={built.pivot() is none}>
+    <p>{labels.verdict(built)}</p>
+    if built.pivot() is some(chosen) {
+      <div class="choices" role="group" aria-label="Pivots">
+        for choice, chord in pivots(built.from, built.to) key choice {
+          name = names.chord_name(chord, built.from)
+          <button
+            class="small"
+            aria-label="Pivot on {name}"
+            aria-pressed={chord == chosen}
+            on.click={rig(floor, Lift { ..floor.lift, choice })}
+          >
+            {name}
+          </button>
+        }
+      </div>
+    }
+  </div>
+}

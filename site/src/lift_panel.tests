@@ -1,0 +1,58 @@
+import test_tabs { css, open_tab }
+import ./helpers { chords, drawn, keys }
+
+with test_tabs
+
+test "the style and the beats change only the selected bridge" {
+  tab = open_tab("/")
+  expect tab.texts(css(".journey")) == ["C major → D major Up 2 semitones"]
+  tab.click("Theatrical")
+  expect chords(tab, 2) == "G B♭ C"
+  tab.click("Rig the lift to G major")
+  expect tab.texts(css(".journey")) == ["D major → G major Up 5 semitones"]
+  expect tab.value("Beats") == "8"
+  tab.click("Abrupt")
+  tab.type("Beats", "6")
+  expect (chords(tab, 2), chords(tab, 4)) == ("G B♭ C", "Em D7")
+  expect tab.is_visible("Em, pivot, 5 beats: ii in D major, vi in G major")
+}
+
+test "another pivot can be picked" {
+  tab = open_tab("/")
+  expect tab.texts(css(".verdict button")) == ["G", "Em"]
+  tab.click("Pivot on Em")
+  expect drawn(tab, 2, ".pivot .name") == "Em"
+  expect tab.is_visible("The pivot belongs to both keys. Em is iii in C major and ii in D major.")
+}
+
+test "the page says why no pivot exists, and offers none" {
+  tab = open_tab("/")
+  tab.type("To", "B major (−1)")
+  expect keys(tab) == "C major, B major, G major, A♭ major" and tab.is_visible("Down 1 semitone")
+  reason =
+    "No pivot exists. C major and B major share only the notes E and B, and a chord needs three."
+  expect tab.texts(css(".verdict")) == ["{reason} The crane links them with Em, which has both."]
+  tab.click("Abrupt")
+  expect tab.texts(css(".verdict")) == ["{reason} The crane stalls on G7, and then jumps."]
+}
+
+test "a suspended pivot and a repeated key are explained" {
+  tab = open_tab("/")
+  tab.type("To", "E major (+4)")
+  expect tab.has_text(
+    css(".verdict"),
+    "a suspended one. Asus2 is VI sus2 in C major and IV sus2 in E major.",
+  )
+  tab.type("To", "C major (+12)")
+  expect tab.is_visible("Both floors are in C major, so any of its chords is a pivot.")
+}
+
+test "a new floor is selected, and removing the selected one moves on" {
+  tab = open_tab("/")
+  tab.click("Stack B♭ major")
+  expect tab.texts(css(".journey .new")) == ["B♭ major"]
+  tab.click("Remove B♭ major")
+  expect tab.texts(css(".journey .new")) == ["D major"]
+  for name in ["D", "G", "A♭"] { tab.click("Remove {name} major") }
+  expect tab.has_text(css(".rigging"), "It’s a bungalow so far.")
+}

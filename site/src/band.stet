@@ -1,0 +1,127 @@
+// Arranges the ascent for the band, as notes.
+import ./ascent { Section }
+import ./chord { Chord, Pitch, octave }
+import ./chorus { Slot }
+import ./patterns { Instrument, Line }
+import ./route { Style }
+import ./song { Groove, Shift }
+
+pub const ticks_per_beat = 4
+
+// `number` is a MIDI note, the times are in ticks, and `force` is from 0 to 1.
+pub data Note { instrument: Instrument, number: Int, start: Int, length: Int, force: F64 = 1.0 }
+
+// The first note of this pitch, going up from `lowest`.
+fn placed(pitch: Pitch, lowest: Int) -> Int {
+  claim result.floor_mod(12) == pitch and lowest <= result < lowest + 12
+
+  lowest + (pitch - lowest).floor_mod(octave)
+}
+
+// Keeping every chord within one octave makes the voices move by small steps. That octave rises
+// with the floor, so each floor has the ground floor's voicings exactly.
+fn voicing(instrument: Instrument, chord: Chord, shift: Shift) -> List<Int> {
+  if instrument.is_drum { return [instrument.note] }
+  if instrument == :bass { return [placed(chord.bass, instrument.note + shift)] }
+
+  // A thick chord leaves its root to the bass.
+  tones = chord.tones()
+  first = if tones.size > 3 and chord.bass == chord.root { 1 } else { 0 }
+  tones[first..].map(tone => placed(tone, instrument.note + shift)).sorted()
+}
+
+// A digit past the end of the voicing goes on into the next octave.
+fn struck(mark: u8, numbers: [Int]) -> List<Int> {
+  index = Int(mark.to_digit(10) else return numbers)
+  [numbers[index % numbers.size] + octave * (index / numbers.size)]
+}
+
+// The mark that's still sounding at this tick.
+fn held_mark(pattern: Str, tick: Int) -> u8 {
+  pattern.bytes[..tick % pattern.size + 1].last_where(mark => mark != '-') else 'x'
+}
+
+// Plays one chord from the tick `start`. A note that would be held into it is struck afresh.
+fn play(line: Line, slot: Slot, start: Int, shift: Shift) -> List<Note> {
+  (instrument, pattern) = line
+  end = start + slot.beats * ticks_per_beat
+  var notes = List<Note>()
+  for tick in start..end {
+    mark = if tick == start { held_mark(pattern, tick) } else { pattern[tick % pattern.size] }
+    if mark is '.' | '-' { continue }
+    var length = 1
+    while tick + length < end and pattern[(tick + length) % pattern.size] == '-' { length += 1 }
+
+    force = if tick % ticks_per_beat == 0 { 1.0 } else { 0.8 }
+    for number in struck(mark, voicing(instrument, slot.chord, shift)) {
+      notes.push(Note { instrument, number, start: tick, length, force })
+    }
+  }
+
+  notes
+}
+
+// The strings hold every chord for its whole length, whoever else is playing.
+fn play_all(lines: [Line], slots: [Slot], shift: Shift) -> List<Note> {
+  var notes = List<Note>(), start = 0
+  for slot in slots {
+    notes.append(play((:strings, "-"), slot, start, shift))
+    for line in lines { notes.append(play(line, slot, start, shift)) }
+    start += slot.beats * ticks_per_beat
+  }
+
+  notes
+}
+
+const cymbal = Note { instrument: :crash, number: Instrument.crash.note, start: 0, length: 1 }
+
+fn bridge_notes(section: Section, style: Style) -> List<Note> {
+  ticks = section.beats() * ticks_per_beat
+  var notes = play_all(patterns.bridge_lines(style), section.slots, section.shift)
+  match style {
+    :smooth => {}
+    :theatrical => {
+      for edit note in notes {
+        quietest = if note.instrument == :snare { 0.15 } else { 0.7 }
+        note.force *= quietest + (1.0 - quietest) * F64(note.start) / F64(ticks)
+      }
+    }
+    :abrupt => {
+      kick = section.slots[section.slots.size - 1]
+      for line in patterns.door_kick {
+        notes.append(play(line, kick, ticks - ticks_per_beat, section.shift))
+      }
+    }
+  }
+
+  notes
+}
+
+// The times count from the start of the section.
+fn section_notes(section: Section, groove: Groove) -> List<Note> {
+  lines: List<Line> = match section.part {
+    :bridge(bridge) => return bridge_notes(section, bridge.lift.style)
+    :floor => patterns.groove_lines(groove) + [(:lead, patterns.tune(groove))]
+    :finale => patterns.last_chord
+  }
+
+  play_all(lines, section.slots, section.shift) + [cymbal]
+}
+
+// Every note of the ascent, in the order that they start.
+pub fn arrange(sections: [Section], groove: Groove) -> List<Note> {
+  var notes = List<Note>()
+  for index, section in sections {
+    start = ascent.start_of(sections, index) * ticks_per_beat
+    for note in section_notes(section, groove) {
+      notes.push(Note { ..note, start: start + note.start })
+    }
+  }
+
+  notes.sorted_by(note => note.start)
+}
+
+// One chord by itself.
+pub fn strike(chord: Chord, shift: Shift) -> List<Note> {
+  play_all([(:bass, "-"), (:piano, "-")], [Slot { chord, beats: 2 }], shift)
+}

@@ -1,0 +1,67 @@
+import ./bridge { Lift }
+import ./key { Key }
+import ./names { chord_name }
+import ./song { Floor, Song }
+
+// The first three chords share a bar, so the chorus has chords of one, two and four beats.
+fn one_lift(chords: [Chord; 4], key: Key, shift: Shift, lift: Lift) -> List<Section> {
+  words = chords.map(chord => chord_name(chord, key))
+  typed = "{words[..3].join(" ")} | {words[3]}"
+  ascent.sections(Song { chorus: typed, stated_key: key, floors: [Floor { id: 1, shift, lift }] })
+}
+
+// The notes that start in these beats, timed from the first of them.
+fn excerpt(notes: [Note], from: Int, beats: Int) -> List<Note> {
+  notes
+    .map(note => Note { ..note, start: note.start - from * 4 })
+    .filter(note => 0 <= note.start < beats * 4)
+}
+
+test "a floor is the ground floor note for note, but for its shift" (
+  chords: [Chord; 4],
+  key: Key,
+  shift: Shift,
+  lift: Lift,
+  groove: Groove,
+) {
+  notes = arrange(one_lift(chords, key, shift, lift), groove)
+  var expected = excerpt(notes, 0, 8)
+  for edit note in expected {
+    if not note.instrument.is_drum { note.number += shift }
+  }
+
+  expect excerpt(notes, 8 + lift.beats, 8) == expected
+}
+
+test "the band plays just the chord that's shown, for just its beats" (
+  chords: [Chord; 4],
+  key: Key,
+  shift: Shift,
+  lift: Lift,
+  groove: Groove,
+) {
+  sections = one_lift(chords, key, shift, lift)
+  notes = arrange(sections, groove).filter(note => not note.instrument.is_drum)
+  var beat = 0
+  for slot in sections.flat_map(section => section.slots) {
+    played = excerpt(notes, beat, slot.beats)
+    for pitch in 0..12 {
+      expect played.any(note => note.number % 12 == pitch) == slot.chord.has(pitch)
+    }
+
+    expect played.any(note => note.length == slot.beats * 4)
+    expect played.all(note => note.start + note.length <= slot.beats * 4)
+    expect played.count(note => note.instrument == :lead and note.start == 0) <= 1
+    beat += slot.beats
+  }
+}
+
+test "the drums sit out an abrupt bridge until its last beat" {
+  floor = Floor { id: 1, shift: 1, lift: Lift { style: :abrupt, beats: 5 } }
+  notes = arrange(ascent.sections(Song { chorus: "C", floors: [floor] }), :pop)
+  expect excerpt(notes, 4, 5).first_where(note => note.instrument.is_drum)?.start == 16
+}
+
+test "a slash chord has its own bass note" {
+  expect strike(Chord { root: 0, quality: :major, bass: 4 }, 0).map(note => note.number).min() == 40
+}

@@ -1,7 +1,11 @@
 import ./chorus_form { ChorusForm }
 import ./floor_list { FloorList }
 import ./lift_panel { LiftPanel }
+import ./speakers { BrowserSpeakers, Speakers }
 import ./tower { Tower }
+import ./transport { Transport }
+
+with Speakers = BrowserSpeakers {}
 
 view Page() {
   <div class="app dark">
@@ -10,6 +14,7 @@ view Page() {
         <h1>"The Key Change Crane"</h1>
         <p>"One chorus, hoisted through as many keys as you dare."</p>
       </hgroup>
+      <Transport/>
     </header>
     <main>
       <div class="panel plans"><ChorusForm/><FloorList/></div>

@@ -1,5 +1,18 @@
 // Reads the page back, for the page tests.
 import test_tabs { BrowserTab, css }
+import ./speakers { Speakers }
+import ./synth { Cue }
+
+// These have no clock, so the page goes by the test's.
+pub data FakeSpeakers {}
+
+pub FakeSpeakers is Speakers {
+  fn play(self, _cue: Cue) -> Speakers.play { :playing }
+  fn hush(self) {}
+  fn clock(self) -> F64? { none }
+}
+
+pub fn lit(tab: BrowserTab) -> Text { tab.texts(css(".lit .name")).join(" ") }
 
 // The texts of some part of the tower. Its sections count from 1, which is the ground floor, so the
 // bridges are the even ones.

@@ -4,7 +4,7 @@ import ./chord { Pitch }
 import ./chorus
 import ./examples
 import ./key { Key }
-import ./song { ChorusText, Floors, Floor, Song }
+import ./song { ChorusText, Floors, Floor, Groove, Song, Tempo }
 
 pub var current = examples.first_song
 pub live sections = ascent.sections(@current)
@@ -19,6 +19,11 @@ var selected_id: Int? = none
 pub live selected: Size = @current.floors.find_where(floor => floor.id == @selected_id) else 0
 
 pub fn select_floor(id: Int) { @selected_id = id }
+
+// The ground floor has no lift to select.
+pub fn select_level(level: Int) {
+  if level > 0 { @selected_id = @current.floors[level - 1].id }
+}
 
 fn change(make_change: fn(edit Song)) { make_change(edit @current) }
 
@@ -40,3 +45,7 @@ pub fn replace_floor(floor: Floor) { change(it => it.replace_floor(floor)) }
 pub fn remove_floor(id: Int) { change(it => it.remove_floor(id)) }
 
 pub fn reorder_floors(floors: Floors) { change(it => it.floors = floors) }
+
+pub fn set_groove(groove: Groove) { change(it => it.groove = groove) }
+
+pub fn set_tempo(tempo: Tempo) { change(it => it.tempo = tempo) }

@@ -131,6 +131,10 @@ li {
 
 .numeral.outside { background: none; font-weight: 400 }
 
+.window.lit, .lit .load { box-shadow: 0 0 1.4rem 0.15rem #ffe9a899; color: var(--ink) }
+.window.lit, .lit:not(.pivot) .load { background: #fff3c9; transition: none }
+.lit .load { outline: 0.15rem solid #fff }
+
 @keyframes lower {
   from { translate: 0 -1.5rem; opacity: 0 }
 }

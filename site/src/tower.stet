@@ -1,29 +1,36 @@
 // Draws the floors, and the bridges between them.
-import ./ascent { Section }
+import ./ascent { Section, Spot }
 import ./bridge { Bridge }
 import ./labels { Role }
 import ./layout
 import ./names
+import ./player
 import ./studio
+
+fn touch(spot: Spot) {
+  studio.select_level(studio.sections[spot.section].level)
+  player.touch(spot)
+}
 
 pub view Tower() {
   <ol class="tower" aria-label="The tower, from the ground up">
     for index, section in studio.sections key index {
       <li style.height="{layout.height(section)}rem" style.--hue={layout.hue(section.key)}>
         match section.part {
-          :floor => <Storey section={section}/>
+          :floor => <Storey index={index} section={section}/>
           :bridge(bridge) => <Span
+            index={index}
             bridge={bridge}
             is_selected={section.level == studio.selected + 1}
           />
-          :finale => <Roof section={section}/>
+          :finale => <Roof index={index} section={section}/>
         }
       </li>
     }
   </ol>
 }
 
-view Storey(section: Section) {
+view Storey(index: Size, section: Section) {
   <div class="storey">
     <div class="plaque">
       <strong>{names.key_name(section.key)}</strong>
@@ -32,19 +39,26 @@ view Storey(section: Section) {
         if section.level > 0 { " · {names.signed(section.shift)}" }
       </small>
     </div>
-    <Windows section={section}/>
+    <Windows index={index} section={section}/>
   </div>
 }
 
-view Roof(section: Section) {
-  <div class="roof"><small>"Big finish"</small><Windows section={section}/></div>
+view Roof(index: Size, section: Section) {
+  <div class="roof"><small>"Big finish"</small><Windows index={index} section={section}/></div>
 }
 
-view Windows(section: Section) {
+view Windows(index: Size, section: Section) {
   <div class="windows" style.--columns={layout.beats_per_row(section)}>
     for slot, held in section.slots key slot {
       name = names.chord_name(held.chord, section.key)
-      <button class="plain window" style.--beats={held.beats} style.--letters={name.char_count()}>
+      spot = Spot { section: index, slot }
+      <button
+        class="plain window"
+        class.lit={player.spot == spot}
+        on.click={touch(spot)}
+        style.--beats={held.beats}
+        style.--letters={name.char_count()}
+      >
         <span class="name">{name}</span>
       </button>
     }
@@ -52,7 +66,7 @@ view Windows(section: Section) {
 }
 
 // The role in the new key is above each chord, and the role in the old key is below it.
-view Span(bridge: Bridge, is_selected: Bool) {
+view Span(index: Size, bridge: Bridge, is_selected: Bool) {
   <div class="span" class.selected={is_selected}>
     <div class="legend">
       <span class="new">"in {names.short_key_name(bridge.to)}"</span>
@@ -65,20 +79,22 @@ view Span(bridge: Bridge, is_selected: Bool) {
     <div class="crates">
       // A crate is keyed by its chord, so that a changed one is lowered into place afresh.
       for slot, held in bridge.slots key "{slot} {held.chord.root} {held.chord.quality.name}" {
-        <Crate bridge={bridge} slot={slot}/>
+        <Crate bridge={bridge} spot={Spot { section: index, slot }}/>
       }
     </div>
   </div>
 }
 
-view Crate(bridge: Bridge, slot: Size) {
-  live label = labels.label(bridge, slot)
+view Crate(bridge: Bridge, spot: Spot) {
+  live label = labels.label(bridge, spot.slot)
 
   <button
     class="plain crate"
     class.pivot={@label.purpose == :pivot}
     style.--beats={@label.beats}
-    aria-label={labels.description(bridge, slot)}
+    aria-label={labels.description(bridge, spot.slot)}
+    class.lit={player.spot == spot}
+    on.click={touch(spot)}
   >
     <Numeral class="new" role={@label.in_new_key}/>
     <span class="load">

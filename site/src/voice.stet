@@ -8,16 +8,16 @@ import ./patterns { Instrument }
 data Shape { level: F64, attack: F64 = 0.002, decay: F64, release: F64, pan: F64 = 0.5 }
 
 table shape_of(instrument: Instrument) -> Shape {
-  :bass => Shape { level: 0.26, attack: 0.005, decay: 1.4, release: 0.02 }
-  :piano => Shape { level: 0.11, decay: 0.9, release: 0.07, pan: 0.35 }
+  :bass    => Shape { level: 0.26, attack: 0.005, decay: 1.4, release: 0.02 }
+  :piano   => Shape { level: 0.11, decay: 0.9, release: 0.07, pan: 0.35 }
   :strings => Shape { level: 0.04, attack: 0.09, decay: 8.0, release: 0.1, pan: 0.7 }
-  :brass => Shape { level: 0.11, attack: 0.02, decay: 2.5, release: 0.05, pan: 0.42 }
-  :lead => Shape { level: 0.15, attack: 0.015, decay: 1.2, release: 0.03 }
-  :kick => Shape { level: 0.6, decay: 0.1, release: 0.1 }
-  :snare => Shape { level: 0.34, decay: 0.07, release: 0.07 }
-  :hat => Shape { level: 0.13, decay: 0.025, release: 0.025, pan: 0.68 }
-  :tom => Shape { level: 0.35, decay: 0.14, release: 0.14, pan: 0.3 }
-  :crash => Shape { level: 0.16, decay: 0.55, release: 0.55, pan: 0.4 }
+  :brass   => Shape { level: 0.11, attack: 0.02, decay: 2.5, release: 0.05, pan: 0.42 }
+  :lead    => Shape { level: 0.15, attack: 0.015, decay: 1.2, release: 0.03 }
+  :kick    => Shape { level: 0.6, decay: 0.1, release: 0.1 }
+  :snare   => Shape { level: 0.34, decay: 0.07, release: 0.07 }
+  :hat     => Shape { level: 0.13, decay: 0.025, release: 0.025, pan: 0.68 }
+  :tom     => Shape { level: 0.35, decay: 0.14, release: 0.14, pan: 0.3 }
+  :crash   => Shape { level: 0.16, decay: 0.55, release: 0.55, pan: 0.4 }
 }
 
 const inaudible = 0.002

@@ -1,0 +1,96 @@
+// Plays the ascent, and keeps track of where the band has got to.
+import ./ascent { Spot }
+import ./band
+import ./speakers { Speakers }
+import ./studio
+import ./synth { Cue }
+
+// This is none while the band is resting.
+pub var playhead: F64? = none
+pub var is_silent = false
+
+pub live is_playing = @playhead is not none
+
+pub live spot: Spot? = if @playhead is some(beat) {
+  ascent.spot_at(studio.sections, whole(beat))
+} else {
+  none
+}
+
+// The section that's playing, and the beats into it. An edit can move the section.
+var bookmark: (Size, F64) = (0, 0.0)
+
+fn whole(beat: F64) -> Int { beat.floor().to_int() else panic("a beat is a small number") }
+
+pub fn toggle() {
+  if @is_playing { stop() } else { perform(0.0) }
+}
+
+pub fn stop() {
+  perform.stop()
+  @playhead = none
+  Speakers.hush()
+}
+
+// Sounds a chord by itself, or jumps to it if the band is playing.
+pub fn touch(target: Spot) {
+  section = studio.sections[target.section]
+  if @is_playing {
+    perform(F64(ascent.start_of(studio.sections, target.section, slot: target.slot)))
+  } else {
+    audition(Cue { notes: band.strike(section.slots[target.slot].chord, section.shift) })
+  }
+}
+
+action audition(cue: Cue) {
+  restart if running
+
+  await send(cue)
+}
+
+fn send(cue: Cue) {
+  answer = await Speakers.play(cue)
+  @is_silent = answer is not :playing
+}
+
+// The drawing goes by the sound's clock where it can, so that the two never drift apart.
+fn seconds(origin: MonotonicTime) -> F64 {
+  if not @is_silent and Speakers.clock() is some(time) { return time }
+  F64((Clock.monotonic() - origin).ms()) / 1000.0
+}
+
+fn move_playhead(beat: F64) {
+  @playhead = beat
+  section = @spot?.section else return
+  @bookmark = (section, beat - F64(ascent.start_of(studio.sections, section)))
+}
+
+action perform(from_beat: F64) {
+  restart if running
+
+  audition.stop()
+  (tempo, end) = (studio.current.tempo, ascent.length(studio.sections))
+  move_playhead(from_beat)
+  await send(Cue { notes: band.arrange(studio.sections, studio.current.groove), tempo, from_beat })
+
+  origin = Clock.monotonic()
+  began = seconds(origin)
+  loop {
+    _ = await Window.next_frame()
+    beat = from_beat + (seconds(origin) - began) * F64(tempo) / 60.0
+    if beat >= F64(end) { break }
+    move_playhead(beat)
+  }
+
+  @playhead = none
+}
+
+// The band picks up an edit at once, from the same place in the tower.
+task follow_edits {
+  restart on studio.current
+
+  if not @is_playing { return }
+  (index, beats_in) = @bookmark
+  section = studio.sections.get(index) else return stop()
+  perform(F64(ascent.start_of(studio.sections, index)) + min(beats_in, F64(section.beats())))
+}

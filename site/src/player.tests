@@ -1,0 +1,84 @@
+import test_tabs { css, open_tab, role, wait }
+import ./helpers { FakeSpeakers, drawn, lit }
+
+with test_tabs, Speakers = FakeSpeakers {}
+
+fn last_cue() -> Cue {
+  Speakers.play.calls.last()?.args.cue else panic("nothing was played")
+}
+
+test "each chord lights up for its own beats, and then the band rests" {
+  tab = open_tab("/")
+  tab.set_frame_rate(20)
+  tab.type("Chorus chords", "C F | ")
+  tab.click("Play the ascent")
+  wait(250ms)
+  var seen = List<Text>()
+  for _ in 0..36 {
+    seen.push(lit(tab))
+    wait(500ms)
+  }
+
+  expect seen.chunks(4).map(bar => bar.join(" ")) == [
+    "C C F F", "G G Em7 A7", "D D G G", "Em Em Cm7 Cm7", "E♭ E♭ F F", "G G C C", "D7 D7 D7 E♭7",
+    "A♭ A♭ D♭ D♭", "A♭ A♭ A♭ A♭",
+  ]
+  expect lit(tab) == "" and tab.is_visible("Play the ascent")
+  expect Speakers.play.calls.size == 1
+  expect last_cue().notes.map(note => note.start + note.length).max() == 36 * 4
+}
+
+test "Stop hushes the band, and Play starts from the ground again" {
+  tab = open_tab("/")
+  tab.click("Play the ascent")
+  wait(3s)
+  tab.click("Stop")
+  wait(1s)
+  expect lit(tab) == "" and Speakers.hush.calls.size == 1
+  tab.click("Play the ascent")
+  expect lit(tab) == "C" and last_cue().from_beat == 0.0
+}
+
+test "a chord sounds when it's pressed, or is jumped to while the band plays" {
+  tab = open_tab("/")
+  tab.click("Bm")
+  expect Set.of(last_cue().notes.map(note => note.number % 12)) == Set.of([11, 2, 6])
+  tab.click("Play the ascent")
+  tab.click("Fm")
+  expect lit(tab) == "Fm" and last_cue().from_beat == 72.0
+  expect tab.texts(css(".journey .new")) == ["A♭ major"]
+}
+
+test "an edit is heard at once, and the band keeps its place" {
+  tab = open_tab("/")
+  tab.click("Play the ascent")
+  tab.click("Bm")
+  tab.type("Beats", "8")
+  expect drawn(tab, 3, ".lit") == "Bm" and 32.0 <= last_cue().from_beat < 32.5
+  tab.type("Groove", "Disco")
+  expect last_cue().notes.count(note => note.instrument == :kick and note.start < 16) == 4
+  tab.type("Tempo", "60")
+  wait(3s)
+  expect last_cue().tempo == 60 and tab.is_visible("60 bpm") and lit(tab) == "Bm"
+  wait(1500ms)
+  expect lit(tab) == "G"
+}
+
+test "the band stops if the top floor is taken from under it" {
+  tab = open_tab("/")
+  tab.click("Play the ascent")
+  tab.click("Fm")
+  tab.click("Remove A♭ major")
+  expect tab.is_visible("Play the ascent") and Speakers.hush.calls.size == 1
+}
+
+test "without sound, the page says so and still climbs" {
+  tab = open_tab("/")
+  is_stuck = each(false, true)
+  Speakers.play.answer_next(if is_stuck { :timed_out } else { :silent })
+  tab.click("Play the ascent")
+
+  // The page gives stuck speakers three seconds before it goes on without them.
+  wait(if is_stuck { 6s } else { 3s })
+  expect tab.has_text(role(:alert), "the band is miming") and lit(tab) == "G"
+}

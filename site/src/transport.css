@@ -1,0 +1,19 @@
+.transport { display: flex; flex-wrap: wrap; gap: 0.4rem 0.75rem; align-items: center }
+select { width: auto }
+p { flex: 1 0 100%; width: 0; margin: 0; color: var(--alarm); font-size: 0.8rem }
+
+.play {
+  width: 11.5rem;
+  min-height: 2.6rem;
+  border: none;
+  background: var(--crane);
+  color: var(--ink);
+  font: 700 1.15rem var(--font-display);
+  white-space: nowrap;
+}
+
+.play:hover { background: #ffd36e }
+.play :global(svg) { color: inherit; fill: currentColor }
+.tempo { display: flex; gap: 0.5rem; align-items: center; font-size: 0.8rem; white-space: nowrap }
+.tempo input { width: 6.5rem; min-width: 0; accent-color: var(--crane) }
+.tempo span { width: 3.4rem; color: var(--dim); font-variant-numeric: tabular-nums }

@@ -1,0 +1,35 @@
+// The controls for the band.
+import icons { Icon }
+import ./player
+import ./song { Groove, fastest_tempo, slowest_tempo }
+import ./studio
+
+pub view Transport() {
+  <div class="transport">
+    <button class="play" on.click={player.toggle()}>
+      if player.is_playing {
+        <Icon name={icons.square}/> "Stop"
+      } else {
+        <Icon name={icons.play}/> "Play the ascent"
+      }
+    </button>
+    <select aria-label="Groove" value={studio.current.groove} on.change={studio.set_groove(value)}>
+      for groove in Groove.all { <option value={groove.name}>{groove.label}</option> }
+    </select>
+    <div class="tempo">
+      <input
+        type="range"
+        aria-label="Tempo"
+        min={slowest_tempo}
+        max={fastest_tempo}
+        step="2"
+        value={studio.current.tempo}
+        on.input={studio.set_tempo(value)}
+      />
+      <span>"{studio.current.tempo} bpm"</span>
+    </div>
+    if player.is_silent {
+      <p role="alert">"This browser won’t make sound here, so the band is miming."</p>
+    }
+  </div>
+}

@@ -20,6 +20,10 @@
 
   --background: var(--night);
   --card: var(--raised);
+  --popover: var(--raised);
+  --secondary: #353060;
+  --muted: var(--raised);
+  --accent: var(--line);
   --border: var(--line);
   --muted-foreground: var(--dim);
 }

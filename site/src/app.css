@@ -38,10 +38,25 @@ main { display: grid; grid-template: minmax(0, 1fr) / 19.5rem minmax(0, 1fr) 19.
 .scene { display: flex; flex-direction: column-reverse; overflow: hidden auto; scroll-behavior: smooth }
 .scene::before { content: ""; flex: 0 0 1.25rem; border-top: 0.2rem solid #4b3a6b; background: #1b1433 }
 
+/* The band rises in the lane, between the tower and the mast. The tail is what's beyond the mast. */
 .site {
+  --lane: clamp(3.75rem, 9.5vw, 8.5rem);
+  --tail: 2rem;
   container-type: inline-size;
   position: relative;
   flex: none;
-  width: min(100% - 1rem, 42rem);
+  width: min(100% - 1rem, 48rem);
+  padding: 8.5rem calc(var(--lane) + 1.5rem + var(--tail)) 0 0.5rem;
   margin-inline: auto;
+}
+
+@media (width < 72rem) {
+  .app { height: auto; padding-bottom: 4rem }
+  main { grid-template: auto auto / repeat(2, minmax(0, 1fr)) }
+  .scene { grid-area: 1 / 1 / 2 / -1 }
+}
+
+@media (width < 40rem) {
+  main { grid-template: none / 100% }
+  .site { --tail: 0rem; width: calc(100% - 0.5rem); padding-left: 0 }
 }

@@ -1,4 +1,5 @@
 import ./chorus_form { ChorusForm }
+import ./crane { Crane }
 import ./floor_list { FloorList }
 import ./lift_panel { LiftPanel }
 import ./speakers { BrowserSpeakers, Speakers }
@@ -19,7 +20,7 @@ view Page() {
     <main>
       <div class="panel plans"><ChorusForm/><FloorList/></div>
       <section class="scene" aria-label="Building site">
-        <div class="site"><Tower/></div>
+        <div class="site"><Tower/><Crane/></div>
       </section>
       <div class="panel rigging"><LiftPanel/></div>
     </main>

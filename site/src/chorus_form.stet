@@ -28,7 +28,8 @@ pub view ChorusForm() {
       if studio.mistake is some(mistake) {
         "{mistake.advice()} The tower keeps the last chorus that made sense."
       } else {
-        "Each chord gets a bar. To share one, add bar lines: C G | Am7 | F/A."
+        "Each chord gets a bar. To share one, add bar lines: "
+        <samp>"C G | Am7 | F/A"</samp>
       }
     </p>
     <label class="inline">

@@ -1,8 +1,10 @@
 // What the page writes about a bridge.
+import ./ascent { Section }
 import ./bridge { Bridge }
 import ./chord { octave }
 import ./names
 import ./route { Purpose }
+import ./song { Tempo }
 
 // What a chord is in one key, and whether it belongs there.
 pub data Role { numeral: Text, belongs: Bool }
@@ -87,4 +89,11 @@ pub fn verdict(bridge: Bridge) -> Text {
   } else {
     "The pivot belongs to both keys. {roles}"
   }
+}
+
+// Such as "3 key changes in 0:42". A lift to the same key isn't counted.
+pub fn summary(sections: [Section], tempo: Tempo) -> Text {
+  changes = sections.count(section => section.part is :bridge(lift) and lift.from != lift.to)
+  seconds = (ascent.length(sections) * 60).ceil_div(tempo)
+  "{changes.with_noun("key change", "key changes")} in {seconds / 60}:{(seconds % 60).zero_pad(2)}"
 }

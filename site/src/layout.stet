@@ -1,7 +1,9 @@
 // The tower's measurements, in rem. The crane goes by these too, so nothing has to be measured.
+import math { pi }
 import ./ascent { Section }
 import ./chorus { beats_per_bar }
 import ./key { Key }
+import ./route { Style }
 
 const window_row_height = 2.5
 const wall_height = 1.0
@@ -25,3 +27,32 @@ pub fn height(section: Section) -> F64 {
 
 // The hues go round the circle of fifths, so close keys get close colors.
 pub fn hue(key: Key) -> Int { (key.tonic * 7 * 30 + 190) % 360 }
+
+// How far the crane has lifted the band, when this much of a bridge has been played.
+fn lifted(style: Style, played: F64, beats: F64) -> F64 {
+  match style {
+    :smooth => eased(played)
+    // It soars past the floor, and drops back onto it.
+    :theatrical => eased(played) + 0.55 * (pi * played * played).sin() * played
+    :abrupt => eased(((played - 1.0) * beats + 1.0) * 2.0)
+  }
+}
+
+fn eased(progress: F64) -> F64 { (1.0 - (pi * progress.clamp(0.0, 1.0)).cos()) / 2.0 }
+
+// The height of the band's platform, some beats into a section.
+pub fn altitude(sections: [Section], index: Size, beats_in: F64) -> F64 {
+  var base = 0.0
+  for below in sections[..index] { base += height(below) }
+
+  section = sections[index]
+  beats = F64(section.beats())
+  match section.part {
+    :floor => base
+    :bridge(bridge) => {
+      floor = height(sections[index - 1])
+      base - floor + (floor + bridge_height) * lifted(bridge.lift.style, beats_in / beats, beats)
+    }
+    :finale => base - height(sections[index - 1]) * (1.0 - eased(beats_in))
+  }
+}

@@ -17,6 +17,10 @@ pub live spot: Spot? = if @playhead is some(beat) {
   none
 }
 
+// How far the band is into the section that it's playing.
+pub live beats_in =
+  (@playhead else 0.0) - F64(ascent.start_of(studio.sections, @spot?.section else 0))
+
 // The section that's playing, and the beats into it. An edit can move the section.
 var bookmark: (Size, F64) = (0, 0.0)
 
@@ -61,8 +65,7 @@ fn seconds(origin: MonotonicTime) -> F64 {
 
 fn move_playhead(beat: F64) {
   @playhead = beat
-  section = @spot?.section else return
-  @bookmark = (section, beat - F64(ascent.start_of(studio.sections, section)))
+  if @spot is some(now) { @bookmark = (now.section, @beats_in) }
 }
 
 action perform(from_beat: F64) {
@@ -90,7 +93,7 @@ task follow_edits {
   restart on studio.current
 
   if not @is_playing { return }
-  (index, beats_in) = @bookmark
+  (index, played) = @bookmark
   section = studio.sections.get(index) else return stop()
-  perform(F64(ascent.start_of(studio.sections, index)) + min(beats_in, F64(section.beats())))
+  perform(F64(ascent.start_of(studio.sections, index)) + min(played, F64(section.beats())))
 }

@@ -1,0 +1,42 @@
+import test_tabs { BrowserTab, css, open_tab, wait }
+import ./helpers { FakeSpeakers }
+import ./speakers { Speakers }
+
+with test_tabs, Speakers = FakeSpeakers {}
+
+// How many pixels the band's platform is above the bottom of one of the tower's sections.
+fn above(tab: BrowserTab, section: Int) -> F64 {
+  band = tab.bounding_box(css(".hoist"))
+  floor = tab.bounding_box(css(".tower > li:nth-child({section})"))
+  (floor.y + floor.height - band.y - band.height).round()
+}
+
+test "the sign counts the key changes, and times the ascent" {
+  tab = open_tab("/")
+  expect tab.is_visible("3 key changes in 0:42")
+  tab.click("Stack A♭ major")
+  tab.type("Tempo", "96")
+  expect tab.is_visible("3 key changes in 1:05")
+}
+
+test "a smooth lift carries the band steadily to the next floor, where there's confetti" {
+  tab = open_tab("/")
+  tab.set_frame_rate(10)
+  tab.click("Play the ascent")
+  wait(7s)
+  expect above(tab, 1) == 0.0
+  wait(2s)
+  expect above(tab, 1) > 50.0 and above(tab, 3) < -50.0 and tab.count(css(".confetti")) == 0
+  wait(1500ms)
+  expect above(tab, 3) == 0.0 and tab.count(css(".confetti")) > 0
+}
+
+test "an abrupt lift doesn't move until its last beat" {
+  tab = open_tab("/")
+  tab.click("Play the ascent")
+  tab.click(css(".crate", showing: "stall"))
+  wait(1400ms)
+  expect above(tab, 5) == 0.0
+  wait(500ms)
+  expect above(tab, 7) == 0.0
+}

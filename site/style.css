@@ -3,6 +3,8 @@
 @palette { color: #ffc23c; gray: cool }
 
 :root {
+  scroll-behavior: smooth;
+
   --night: #100e24;
   --panel: #181533;
   --raised: #262248;

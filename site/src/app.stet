@@ -2,6 +2,7 @@ import ./chorus_form { ChorusForm }
 import ./crane { Crane }
 import ./floor_list { FloorList }
 import ./lift_panel { LiftPanel }
+import ./player
 import ./speakers { BrowserSpeakers, Speakers }
 import ./tower { Tower }
 import ./transport { Transport }
@@ -18,11 +19,23 @@ view Page() {
       <Transport/>
     </header>
     <main>
-      <div class="panel plans"><ChorusForm/><FloorList/></div>
+      <Panel><ChorusForm/><FloorList/></Panel>
       <section class="scene" aria-label="Building site">
         <div class="site"><Tower/><Crane/></div>
       </section>
-      <div class="panel rigging"><LiftPanel/></div>
+      <Panel class="rigging"><LiftPanel/></Panel>
     </main>
+  </div>
+}
+
+// Once someone reaches for a control, the selected lift mustn't change under their hand.
+view Panel(children: view(), ...div) {
+  <div
+    class="panel"
+    on.pointerdown={player.stop_following()}
+    on.focusin={player.stop_following()}
+    ...
+  >
+    children()
   </div>
 }

@@ -1,3 +1,5 @@
+header { display: flex; align-items: center; justify-content: space-between; margin-block: -0.25rem }
+
 .journey { margin: 0; line-height: 1.25 }
 .journey strong { font: 700 1.5rem var(--font-display) }
 .journey small { display: block; color: var(--dim) }

@@ -1,26 +1,36 @@
 // The controls for the selected lift.
+import icons { Icon }
 import ./bridge { Bridge, Lift, max_beats, min_beats }
 import ./labels
 import ./names { key_name }
 import ./pivot { pivots }
+import ./player
 import ./route { Style }
 import ./song { Floor, highest_shift, lowest_shift }
 import ./studio
 
 pub view LiftPanel() {
-  // Floors and bridges take turns, so this is the section under the selected bridge.
-  live below = 2 * studio.selected
+  live index = studio.selected_section
 
   <section class="step">
-    <h2>"Rig the lift"</h2>
+    <header>
+      <h2>"Rig the lift"</h2>
+      <button
+        class="small"
+        disabled={studio.current.floors.is_empty()}
+        on.click={player.rehearse()}
+      >
+        <Icon name={icons.volume_2}/>"Hear this lift"
+      </button>
+    </header>
     if studio.current.floors.get(studio.selected) is some(floor)
-        and studio.sections[@below + 1].part is :bridge(built) {
+        and studio.sections[@index].part is :bridge(built) {
       <p class="journey">
         <strong class="old">{key_name(built.from)}</strong>
         " → "
         <strong class="new">{key_name(built.to)}</strong>
         " "
-        <small>{labels.distance(floor.shift - studio.sections[@below].shift)}</small>
+        <small>{labels.distance(floor.shift - studio.sections[@index - 1].shift)}</small>
       </p>
       <Controls floor={floor}/>
       <Pivots floor={floor} built={built}/>

@@ -1,6 +1,7 @@
 // Plays the ascent, and keeps track of where the band has got to.
 import ./ascent { Spot }
 import ./band
+import ./chorus { beats_per_bar }
 import ./speakers { Speakers }
 import ./studio
 import ./synth { Cue }
@@ -8,6 +9,10 @@ import ./synth { Cue }
 // This is none while the band is resting.
 pub var playhead: F64? = none
 pub var is_silent = false
+var is_rehearsing = false
+
+// While this is true, the page scrolls after the band, and selects each lift that it reaches.
+pub var is_following = false
 
 pub live is_playing = @playhead is not none
 
@@ -27,8 +32,26 @@ var bookmark: (Size, F64) = (0, 0.0)
 fn whole(beat: F64) -> Int { beat.floor().to_int() else panic("a beat is a small number") }
 
 pub fn toggle() {
-  if @is_playing { stop() } else { perform(0.0) }
+  if @is_playing { stop() } else { play_from(0) }
 }
+
+fn play_from(beat: Int) {
+  @is_rehearsing = false
+  @is_following = true
+  perform(F64(beat), ascent.length(studio.sections))
+}
+
+// Plays the selected lift, with a bar before it and two after.
+pub fn rehearse() {
+  if studio.current.floors.is_empty() { return stop() }
+  @is_rehearsing = true
+  @is_following = false
+  start = ascent.start_of(studio.sections, studio.selected_section)
+  landing = ascent.start_of(studio.sections, studio.selected_section + 1)
+  perform(F64(start - beats_per_bar), landing + 2 * beats_per_bar)
+}
+
+pub fn stop_following() { @is_following = false }
 
 pub fn stop() {
   perform.stop()
@@ -40,7 +63,7 @@ pub fn stop() {
 pub fn touch(target: Spot) {
   section = studio.sections[target.section]
   if @is_playing {
-    perform(F64(ascent.start_of(studio.sections, target.section, slot: target.slot)))
+    play_from(ascent.start_of(studio.sections, target.section, slot: target.slot))
   } else {
     audition(Cue { notes: band.strike(section.slots[target.slot].chord, section.shift) })
   }
@@ -68,13 +91,15 @@ fn move_playhead(beat: F64) {
   if @spot is some(now) { @bookmark = (now.section, @beats_in) }
 }
 
-action perform(from_beat: F64) {
+action perform(from_beat: F64, end: Int) {
   restart if running
 
   audition.stop()
-  (tempo, end) = (studio.current.tempo, ascent.length(studio.sections))
+  tempo = studio.current.tempo
+  notes = band.arrange(studio.sections, studio.current.groove)
+    .filter(note => note.start < end * band.ticks_per_beat)
   move_playhead(from_beat)
-  await send(Cue { notes: band.arrange(studio.sections, studio.current.groove), tempo, from_beat })
+  await send(Cue { notes, tempo, from_beat })
 
   origin = Clock.monotonic()
   began = seconds(origin)
@@ -88,12 +113,15 @@ action perform(from_beat: F64) {
   @playhead = none
 }
 
-// The band picks up an edit at once, from the same place in the tower.
+// The band picks up an edit at once, from the same place in the tower. A lift that's being
+// rehearsed starts again, so that all of the change is heard.
 task follow_edits {
   restart on studio.current
 
   if not @is_playing { return }
+  if @is_rehearsing { return rehearse() }
   (index, played) = @bookmark
   section = studio.sections.get(index) else return stop()
-  perform(F64(ascent.start_of(studio.sections, index)) + min(played, F64(section.beats())))
+  start = F64(ascent.start_of(studio.sections, index))
+  perform(start + min(played, F64(section.beats())), ascent.length(studio.sections))
 }

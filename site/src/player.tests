@@ -82,3 +82,27 @@ test "without sound, the page says so and still climbs" {
   wait(if is_stuck { 6s } else { 3s })
   expect tab.has_text(role(:alert), "the band is miming") and lit(tab) == "G"
 }
+
+test "a lift is rehearsed from the bar before it, and again after a change" {
+  tab = open_tab("/")
+  tab.set_frame_rate(10)
+  tab.click("Hear this lift")
+  expect lit(tab) == "F" and last_cue().notes.map(note => note.start + note.length).max() == 28 * 4
+  wait(5s)
+  expect lit(tab) == "D"
+  tab.click("Abrupt")
+  expect lit(tab) == "F" and last_cue().from_beat == 12.0
+  wait(8500ms)
+  expect lit(tab) == ""
+}
+
+test "the lift panel follows the band, until someone uses it" {
+  tab = open_tab("/")
+  tab.set_frame_rate(4)
+  tab.click("Play the ascent")
+  wait(19s)
+  expect tab.texts(css(".journey .new")) == ["G major"]
+  tab.focus("Beats")
+  wait(14s)
+  expect lit(tab) == "A♭" and tab.texts(css(".journey .new")) == ["G major"]
+}

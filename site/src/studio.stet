@@ -18,6 +18,9 @@ var selected_id: Int? = none
 // The position of the floor whose lift is being rigged. It's the lowest until another is chosen.
 pub live selected: Size = @current.floors.find_where(floor => floor.id == @selected_id) else 0
 
+// Floors and bridges take turns, so this is the selected lift's place among the sections.
+pub live selected_section: Size = 2 * @selected + 1
+
 pub fn select_floor(id: Int) { @selected_id = id }
 
 // The ground floor has no lift to select.

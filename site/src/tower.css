@@ -14,6 +14,7 @@ li {
   display: grid;
   grid-template: 100% / 100%;
   margin: 0;
+  scroll-margin-block: 12rem 8rem;
 }
 
 .storey, .span { display: grid; grid-template-columns: var(--side) minmax(0, 1fr) }

@@ -13,9 +13,34 @@ fn touch(spot: Spot) {
 }
 
 pub view Tower() {
+  live playing = player.spot?.section
+
+  task follow_band {
+    run while player.is_following
+    restart on @playing
+
+    index = @playing else return
+    studio.select_level(studio.sections[index].level)
+    Window.scroll_into_view("section-{index}")
+  }
+
+  // In a narrower window, this would scroll away from the controls that are being used.
+  task show_selected {
+    restart on studio.selected_section
+
+    if not (player.is_playing and player.is_following)
+        and Window.matches_media("(min-width: 72rem)") {
+      Window.scroll_into_view("section-{studio.selected_section}")
+    }
+  }
+
   <ol class="tower" aria-label="The tower, from the ground up">
     for index, section in studio.sections key index {
-      <li style.height="{layout.height(section)}rem" style.--hue={layout.hue(section.key)}>
+      <li
+        id="section-{index}"
+        style.height="{layout.height(section)}rem"
+        style.--hue={layout.hue(section.key)}
+      >
         match section.part {
           :floor => <Storey index={index} section={section}/>
           :bridge(bridge) => <Span

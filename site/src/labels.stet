@@ -1,7 +1,8 @@
 // What the page writes about a bridge.
 import ./ascent { Section }
 import ./bridge { Bridge }
-import ./chord { octave }
+import ./chord { Chord, octave }
+import ./key { Key }
 import ./names
 import ./route { Purpose }
 import ./song { Tempo }
@@ -12,9 +13,13 @@ pub data Role { numeral: Text, belongs: Bool }
 pub data Label { name: Text, purpose: Purpose, beats: Int, in_old_key: Role, in_new_key: Role }
 
 // The first chord is heard from the old key, so it's spelled as that key would spell it.
+pub fn spelling_key(bridge: Bridge, slot: Size) -> Key {
+  if slot == 0 { bridge.from } else { bridge.to }
+}
+
 pub fn label(bridge: Bridge, slot: Size) -> Label {
   chord = bridge.slots[slot].chord
-  spelled_in = if slot == 0 { bridge.from } else { bridge.to }
+  spelled_in = spelling_key(bridge, slot)
   Label {
     name: names.chord_name(chord, spelled_in),
     purpose: bridge.purposes[slot],
@@ -96,4 +101,13 @@ pub fn summary(sections: [Section], tempo: Tempo) -> Text {
   changes = sections.count(section => section.part is :bridge(lift) and lift.from != lift.to)
   seconds = (ascent.length(sections) * 60).ceil_div(tempo)
   "{changes.with_noun("key change", "key changes")} in {seconds / 60}:{(seconds % 60).zero_pad(2)}"
+}
+
+pub fn belonging(chord: Chord, from: Key, to: Key) -> Text {
+  match (from.holds(chord), to.holds(chord)) {
+    (true, true) => "belongs to both keys"
+    (true, false) => "belongs only to {names.key_name(from)}"
+    (false, true) => "belongs only to {names.key_name(to)}"
+    (false, false) => "belongs to neither key"
+  }
 }

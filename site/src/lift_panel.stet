@@ -1,6 +1,8 @@
 // The controls for the selected lift.
 import icons { Icon }
 import ./bridge { Bridge, Lift, max_beats, min_beats }
+import ./chord { Chord }
+import ./key { Key }
 import ./labels
 import ./names { key_name }
 import ./pivot { pivots }
@@ -8,6 +10,7 @@ import ./player
 import ./route { Style }
 import ./song { Floor, highest_shift, lowest_shift }
 import ./studio
+import ./wheel { Wheel }
 
 pub view LiftPanel() {
   live index = studio.selected_section
@@ -34,12 +37,25 @@ pub view LiftPanel() {
       </p>
       <Controls floor={floor}/>
       <Pivots floor={floor} built={built}/>
+      (chord, spelled_in) = featured_chord() else (built.slots[0].chord, built.from)
+      <Wheel from={built.from} to={built.to} chord={chord} spelled_in={spelled_in}/>
     } else {
       <p class="hint">
         "It’s a bungalow so far. Stack a key, and the crane will build a bridge to it."
       </p>
     }
   </section>
+}
+
+// The chord that was last heard, and the key that spells it, if it's in the selected bridge or on a
+// floor next to it.
+fn featured_chord() -> (Chord, Key)? {
+  spot = try (if player.is_playing { player.spot } else { player.touched })
+  if (spot.section - studio.selected_section).abs() > 1 { return none }
+  section = try studio.sections.get(spot.section)
+  slot = try section.slots.get(spot.slot)
+  :bridge(built) = section.part else return (slot.chord, section.key)
+  (slot.chord, labels.spelling_key(built, spot.slot))
 }
 
 fn rig(floor: Floor, lift: Lift) { studio.replace_floor(Floor { ..floor, lift }) }

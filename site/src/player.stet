@@ -11,6 +11,9 @@ pub var playhead: F64? = none
 pub var is_silent = false
 var is_rehearsing = false
 
+// The chord that was last sounded by itself, until the song changes or is played.
+pub var touched: Spot? = none
+
 // While this is true, the page scrolls after the band, and selects each lift that it reaches.
 pub var is_following = false
 
@@ -41,14 +44,14 @@ fn play_from(beat: Int) {
   perform(F64(beat), ascent.length(studio.sections))
 }
 
-// Plays the selected lift, with a bar before it and two after.
+// Plays the selected lift, with a bar before it and up to two after.
 pub fn rehearse() {
   if studio.current.floors.is_empty() { return stop() }
   @is_rehearsing = true
   @is_following = false
   start = ascent.start_of(studio.sections, studio.selected_section)
   landing = ascent.start_of(studio.sections, studio.selected_section + 1)
-  perform(F64(start - beats_per_bar), landing + 2 * beats_per_bar)
+  perform(F64(start - beats_per_bar), landing + min(2 * beats_per_bar, studio.sections[0].beats()))
 }
 
 pub fn stop_following() { @is_following = false }
@@ -65,6 +68,7 @@ pub fn touch(target: Spot) {
   if @is_playing {
     play_from(ascent.start_of(studio.sections, target.section, slot: target.slot))
   } else {
+    @touched = target
     audition(Cue { notes: band.strike(section.slots[target.slot].chord, section.shift) })
   }
 }
@@ -95,6 +99,7 @@ action perform(from_beat: F64, end: Int) {
   restart if running
 
   audition.stop()
+  @touched = none
   tempo = studio.current.tempo
   notes = band.arrange(studio.sections, studio.current.groove)
     .filter(note => note.start < end * band.ticks_per_beat)
@@ -118,6 +123,7 @@ action perform(from_beat: F64, end: Int) {
 task follow_edits {
   restart on studio.current
 
+  @touched = none
   if not @is_playing { return }
   if @is_rehearsing { return rehearse() }
   (index, played) = @bookmark

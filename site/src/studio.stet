@@ -23,9 +23,9 @@ pub live selected_section: Size = 2 * @selected + 1
 
 pub fn select_floor(id: Int) { @selected_id = id }
 
-// The ground floor has no lift to select.
+// No lift reaches the ground floor, so that selects the one that leaves it.
 pub fn select_level(level: Int) {
-  if level > 0 { @selected_id = @current.floors[level - 1].id }
+  @selected_id = if level > 0 { @current.floors[level - 1].id } else { none }
 }
 
 fn change(make_change: fn(edit Song)) { make_change(edit @current) }

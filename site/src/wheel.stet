@@ -1,0 +1,65 @@
+// Draws a lift on the circle of fifths. There a key is an arc of seven notes, so a pivot is a chord
+// whose corners all lie where the two arcs overlap.
+import math { tau }
+import ./chord { Chord, Pitch, octave }
+import ./key { Key }
+import ./labels
+import ./names
+
+const note_radius = 72.0
+
+// Seven fifths make a semitone and some octaves, so this also turns an hour back into a pitch.
+fn hour_of(pitch: Pitch) -> Pitch { pitch * 7 % octave }
+
+fn point(hour: F64, radius: F64) -> Text {
+  angle = tau * hour / 12.0
+  "{(radius * angle.sin()).to_fixed(1)} {(-radius * angle.cos()).to_fixed(1)}"
+}
+
+fn arc(key: Key, radius: F64) -> Text {
+  first = F64(hour_of(key.tonic)) - (if key.mode == :major { 1.0 } else { 4.0 })
+  "M {point(first - 0.25, radius)} A {radius} {radius} 0 1 1 {point(first + 6.25, radius)}"
+}
+
+fn outline(chord: Chord) -> Text {
+  var corners = List<Text>()
+  for hour in 0..octave {
+    if chord.has(hour_of(hour)) { corners.push(point(F64(hour), note_radius)) }
+  }
+
+  corners.join(" ")
+}
+
+// The chord is named as the tower names it, which is in `spelled_in`.
+pub view Wheel(from: Key, to: Key, chord: Chord, spelled_in: Key) {
+  live name = names.chord_name(chord, spelled_in)
+
+  <figure>
+    <svg viewBox="-105 -105 210 210" role="img" aria-label="Both keys on the circle of fifths">
+      <path class="arc old" d={arc(from, 92.0)}/>
+      <path class="arc new" d={arc(to, 100.0)}/>
+      <polygon points={outline(chord)}/>
+      for pitch in 0..octave {
+        speller = if chord.has(pitch) { spelled_in } else if from.has(pitch) { from } else { to }
+        <g
+          class="note"
+          class.old={from.has(pitch)}
+          class.new={to.has(pitch)}
+          class.sounding={chord.has(pitch)}
+          transform="translate({point(F64(hour_of(pitch)), note_radius)})"
+        >
+          <circle r="13"/>
+          <text y="4.5">{names.note_name(pitch, speller)}</text>
+        </g>
+      }
+    </svg>
+    <figcaption>
+      <strong>"{@name} {labels.belonging(chord, from, to)}."</strong>
+      <p class="hint">
+        "The arcs span the notes of " <span class="old">{names.key_name(from)}</span>
+        " and " <span class="new">{names.key_name(to)}</span>
+        ". On the tower, a numeral in (parentheses) means that the chord has a note from outside that key."
+      </p>
+    </figcaption>
+  </figure>
+}

@@ -1,0 +1,38 @@
+import test_tabs { BrowserTab, css, open_tab, wait }
+import ./helpers { FakeSpeakers }
+import ./speakers { Speakers }
+
+with test_tabs, Speakers = FakeSpeakers {}
+
+fn shown(tab: BrowserTab) -> Text { tab.texts(css(".sounding, figcaption strong")).join(" ") }
+
+test "the wheel shows each key's notes, and the pivot among them" {
+  tab = open_tab("/")
+  expect tab.texts(css(".note.old")).join(" ") == "C D E F G A B"
+  expect tab.texts(css(".note.new")).join(" ") == "C♯ D E F♯ G A B"
+  expect shown(tab) == "D G B G belongs to both keys."
+
+  // G, D and B are at one, two and five o'clock, and C major runs from eleven to five.
+  expect tab.attribute(css("figure polygon"), "points") == "36.0 -62.4 62.4 -36.0 36.0 62.4"
+  expect tab.attribute(css(".arc.old"), "d") == "M -56.0 -73.0 A 92 92 0 1 1 35.2 85.0"
+  tab.type("It’s written in", "A minor")
+  expect tab.attribute(css(".arc.old"), "d") == "M -56.0 -73.0 A 92 92 0 1 1 35.2 85.0"
+}
+
+test "it shows the chord that's pressed, until the song changes" {
+  tab = open_tab("/")
+  tab.click(css(".crate", showing: "A7"))
+  expect shown(tab) == "C♯ E G A A7 belongs only to D major."
+  tab.click(css(".crate", showing: "Cm7"))
+  expect shown(tab) == "C E♭ G B♭ Cm7 belongs to neither key."
+  tab.type("Beats", "2")
+  expect shown(tab) == "E G B Em belongs to both keys."
+}
+
+test "it shows the chord that the band is playing" {
+  tab = open_tab("/")
+  tab.click("Rig the lift to G major")
+  tab.click("Play the ascent")
+  wait(7s)
+  expect shown(tab) == "C F A F belongs only to C major."
+}

@@ -1,7 +1,10 @@
+import widgets/tooltips
 import ./chorus_form { ChorusForm }
+import ./commands
 import ./crane { Crane }
 import ./floor_list { FloorList }
 import ./lift_panel { LiftPanel }
+import ./office { Office }
 import ./player
 import ./speakers { BrowserSpeakers, Speakers }
 import ./tower { Tower }
@@ -10,12 +13,13 @@ import ./transport { Transport }
 with Speakers = BrowserSpeakers {}
 
 view Page() {
-  <div class="app dark">
+  <div class="app dark" on.keydown={commands.press(event)}>
     <header>
       <hgroup>
         <h1>"The Key Change Crane"</h1>
         <p>"One chorus, hoisted through as many keys as you dare."</p>
       </hgroup>
+      <Office/>
       <Transport/>
     </header>
     <main>
@@ -25,6 +29,7 @@ view Page() {
       </section>
       <Panel class="rigging"><LiftPanel/></Panel>
     </main>
+    <tooltips.Tooltips/>
   </div>
 }
 

@@ -23,6 +23,7 @@ pub view ChorusForm() {
       autocapitalize="off"
       value={studio.draft}
       on.input={studio.type_chorus(value)}
+      on.blur={studio.end_gesture()}
     ></textarea>
     <p id="chorus-help" class="hint" class.mistake={studio.mistake is not none} aria-live="polite">
       if studio.mistake is some(mistake) {

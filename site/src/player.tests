@@ -106,3 +106,14 @@ test "the lift panel follows the band, until someone uses it" {
   wait(14s)
   expect lit(tab) == "A♭" and tab.texts(css(".journey .new")) == ["G major"]
 }
+
+test "the shortcuts play and rehearse, but not from the chorus field" {
+  tab = open_tab("/")
+  tab.press("p")
+  expect lit(tab) == "C"
+  tab.press("h")
+  expect lit(tab) == "F"
+  tab.press("p")
+  tab.press_in("Chorus chords", "p")
+  expect lit(tab) == ""
+}

@@ -1,16 +1,17 @@
 // The song that's being worked on, and the ways to change it.
+import extra/undo
 import ./ascent
 import ./chord { Pitch }
 import ./chorus
-import ./examples
+import ./examples { Example }
 import ./key { Key }
 import ./song { ChorusText, Floors, Floor, Groove, Song, Tempo }
 
-pub var current = examples.first_song
+pub var current = Example.tour.song()
 pub live sections = ascent.sections(@current)
 
 // What's in the chorus field. While it has a mistake, the song keeps the last chorus that didn't.
-pub var draft: Text = examples.first_song.chorus
+pub var draft: Text = @current.chorus
 pub live mistake = chorus.mistake_in(@draft)
 
 var selected_id: Int? = none
@@ -28,12 +29,45 @@ pub fn select_level(level: Int) {
   @selected_id = if level > 0 { @current.floors[level - 1].id } else { none }
 }
 
-fn change(make_change: fn(edit Song)) { make_change(edit @current) }
+pub var history = undo.History<Song>.new()
+
+// A spell of typing, or one slide of the tempo, is a single step to undo.
+type Gesture = typing | sliding
+var ongoing: Gesture? = none
+
+pub fn end_gesture() { @ongoing = none }
+
+fn change(make_change: fn(edit Song), gesture: Gesture? = none) {
+  before = copy @current
+  make_change(edit @current)
+  if @current == before { return }
+  if gesture is none or gesture != @ongoing { @history.record(before) }
+  @ongoing = gesture
+}
+
+pub fn step_back() {
+  if @history.undo(edit @current) { reset_fields() }
+}
+
+pub fn step_forward() {
+  if @history.redo(edit @current) { reset_fields() }
+}
+
+fn reset_fields() {
+  @draft = @current.chorus
+  end_gesture()
+}
+
+pub fn load(other: Song) {
+  change(it => it = other)
+  reset_fields()
+  @selected_id = none
+}
 
 pub fn type_chorus(text: Str) {
   @draft = text
   readable = ChorusText.of(text) else return
-  change(it => it.chorus = readable)
+  change(it => it.chorus = readable, gesture: :typing)
 }
 
 pub fn state_key(key: Key?) { change(it => it.stated_key = key) }
@@ -51,4 +85,4 @@ pub fn reorder_floors(floors: Floors) { change(it => it.floors = floors) }
 
 pub fn set_groove(groove: Groove) { change(it => it.groove = groove) }
 
-pub fn set_tempo(tempo: Tempo) { change(it => it.tempo = tempo) }
+pub fn set_tempo(tempo: Tempo) { change(it => it.tempo = tempo, gesture: :sliding) }

@@ -25,6 +25,7 @@ pub view Transport() {
         step="2"
         value={studio.current.tempo}
         on.input={studio.set_tempo(value)}
+        on.change={studio.end_gesture()}
       />
       <span>"{studio.current.tempo} bpm"</span>
     </div>

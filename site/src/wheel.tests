@@ -31,6 +31,7 @@ test "it shows the chord that's pressed, until the song changes" {
 
 test "it shows the chord that the band is playing" {
   tab = open_tab("/")
+  tab.set_frame_rate(4)
   tab.click("Rig the lift to G major")
   tab.click("Play the ascent")
   wait(7s)

@@ -1,0 +1,50 @@
+// The buttons that act on the whole song.
+import icons { Icon }
+import widgets/menus
+import widgets/shortcuts
+import ./commands
+import ./examples { Example }
+import ./player
+import ./studio
+
+pub view Office() {
+  <div class="office">
+    <menus.Menu class="ghost">
+      view label() { "Examples" <Icon name={icons.chevron_down}/> }
+      for example in Example.all {
+        <menus.MenuItem on.click={open_example(example)}>{example.title}</menus.MenuItem>
+      }
+    </menus.Menu>
+    <button
+      class="ghost icon"
+      aria-label="Undo"
+      data-tip="Undo"
+      disabled={not studio.history.can_undo()}
+      on.click={studio.step_back()}
+    >
+      <Icon name={icons.undo_2}/>
+    </button>
+    <button
+      class="ghost icon"
+      aria-label="Redo"
+      data-tip="Redo"
+      disabled={not studio.history.can_redo()}
+      on.click={studio.step_forward()}
+    >
+      <Icon name={icons.redo_2}/>
+    </button>
+    <menus.Popover
+      class="ghost icon wide-only"
+      aria-label="Keyboard shortcuts"
+      popup_label="Shortcuts"
+    >
+      view label() { <Icon name={icons.keyboard}/> }
+      <shortcuts.Sheet commands={commands.all}/>
+    </menus.Popover>
+  </div>
+}
+
+fn open_example(example: Example) {
+  player.stop()
+  studio.load(example.song())
+}

@@ -1,3 +1,4 @@
+import widgets/toasts
 import widgets/tooltips
 import ./chorus_form { ChorusForm }
 import ./commands
@@ -7,6 +8,7 @@ import ./lift_panel { LiftPanel }
 import ./office { Office }
 import ./player
 import ./speakers { BrowserSpeakers, Speakers }
+import ./takeaway { Takeaway }
 import ./tower { Tower }
 import ./transport { Transport }
 
@@ -23,12 +25,13 @@ view Page() {
       <Transport/>
     </header>
     <main>
-      <Panel><ChorusForm/><FloorList/></Panel>
+      <Panel><ChorusForm/><FloorList/><Takeaway/></Panel>
       <section class="scene" aria-label="Building site">
         <div class="site"><Tower/><Crane/></div>
       </section>
       <Panel class="rigging"><LiftPanel/></Panel>
     </main>
+    <toasts.ToastList/>
     <tooltips.Tooltips/>
   </div>
 }

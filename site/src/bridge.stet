@@ -1,4 +1,5 @@
 // Builds the bridge from one key to the next.
+import json { Json }
 import ./chord { Chord, Pitch }
 import ./chorus { Slot, share_beats, total_beats }
 import ./key { Key }
@@ -12,6 +13,7 @@ pub type Beats = Int where min_beats <= it <= max_beats
 // What the songwriter asks of the crane. `choice` is a position among the pivots, and if there
 // aren't that many, the crane takes the first.
 pub data Lift { style: Style = :smooth, beats: Beats = 4, choice: Size = 0 }
+pub Lift is Json
 
 // `purposes` has the label of each of the slots.
 pub type Bridge {

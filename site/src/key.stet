@@ -1,10 +1,13 @@
 // Keys, and which chords belong to them.
+import json { Json }
 import ./chord { Chord, Pitch, Quality, interval, raised }
 
 pub type Mode = major | minor
+pub Mode is Json
 
 // A key is the seven notes of its signature, so a minor key is its natural minor scale.
 pub data Key { tonic: Pitch, mode: Mode }
+pub Key is Json
 
 table is_in_scale(mode: Mode, above_tonic: Pitch) -> Bool {
   :major | 0 or 2 or 4 or 5 or 7 or 9 or 11 => true

@@ -1,4 +1,5 @@
 // The crane's repertoire: which chords each style of lift uses.
+import json { Json }
 import ./chord { Chord, Pitch, Quality, interval }
 import ./key { Key, Mode }
 
@@ -7,6 +8,8 @@ pub table Style | label: Str   | blurb: Str {
   theatrical    | "Theatrical" | "Brass and a drum roll. Everyone rises from their stool."
   abrupt        | "Abrupt"     | "The drums stop dead, then kick the door in on the last beat."
 }
+
+pub Style is Json
 
 // What a chord is doing in a bridge.
 pub type Purpose = pivot | link | stall | approach | suspense | fanfare | dominant

@@ -1,4 +1,5 @@
 // All that the songwriter has decided. The rest is worked out from this.
+import json { Json }
 import ./bridge { Lift }
 import ./chord { Pitch, interval, octave }
 import ./chorus { Slot }
@@ -24,8 +25,11 @@ pub table Groove | label: Str {
   disco          | "Disco"
 }
 
+pub Groove is Json
+
 // A floor above the ground, and the lift that reaches it.
 pub data Floor { key id: Int, shift: Shift, lift: Lift = Lift {} }
+pub Floor is Json
 
 pub type Floors = List<Floor> where it.size <= max_floors
 pub type ChorusText = Text where chorus.mistake_in(it) is none
@@ -37,6 +41,15 @@ pub data Song {
   floors: Floors = [],
   tempo: Tempo = 120,
   groove: Groove = :pop,
+}
+
+pub Song is Json
+
+// The floors are numbered afresh, since text from outside could give two of them the same id.
+pub fn from_json(text: Str) -> Song? {
+  found = try json.try_decode<Song>(text)
+  floors = List.filled_by(found.floors.size, i => Floor { ..found.floors[i], id: i + 1 })
+  Song { ..found, floors }
 }
 
 pub fn Song.slots(self) -> List<Slot> {

@@ -1,13 +1,20 @@
 // The song that's being worked on, and the ways to change it.
+import router
+import storage
 import extra/undo
+import widgets/toasts
 import ./ascent
 import ./chord { Pitch }
 import ./chorus
 import ./examples { Example }
 import ./key { Key }
+import ./link
 import ./song { ChorusText, Floors, Floor, Groove, Song, Tempo }
 
-pub var current = Example.tour.song()
+live saved = storage.slot("song", Example.tour.song(), from_text: song.from_json)
+
+// Each tab works on its own copy, so a friend's song in one tab doesn't replace yours in another.
+pub var current: Song = @saved.value
 pub live sections = ascent.sections(@current)
 
 // What's in the chorus field. While it has a mistake, the song keeps the last chorus that didn't.
@@ -43,14 +50,37 @@ fn change(make_change: fn(edit Song), gesture: Gesture? = none) {
   if @current == before { return }
   if gesture is none or gesture != @ongoing { @history.record(before) }
   @ongoing = gesture
+  save()
+}
+
+// Once a linked song is changed, its link has to go, or a reload would bring it back.
+fn save() {
+  @saved.set(@current)
+  if not router.fragment().is_empty() { router.replace("/") }
+}
+
+// A linked song isn't saved until it's changed.
+task open_link {
+  restart on router.url
+
+  if not router.fragment().starts_with(link.prefix) { return }
+  shared = link.song_in(router.fragment())
+    else return toasts.show("That link’s song couldn’t be read.", kind: :error)
+  @history.record(@current)
+  @current = shared
+  reset_fields()
 }
 
 pub fn step_back() {
-  if @history.undo(edit @current) { reset_fields() }
+  if not @history.undo(edit @current) { return }
+  reset_fields()
+  save()
 }
 
 pub fn step_forward() {
-  if @history.redo(edit @current) { reset_fields() }
+  if not @history.redo(edit @current) { return }
+  reset_fields()
+  save()
 }
 
 fn reset_fields() {

@@ -1,0 +1,27 @@
+// Writes the ascent out as a chord chart.
+import ./ascent { Section }
+import ./bridge { Bridge }
+import ./labels
+import ./names
+import ./song { Song }
+
+fn chords(section: Section) -> Text {
+  section.slots.map(slot => "{names.chord_name(slot.chord, section.key)} ({slot.beats})").join(" ")
+}
+
+fn bridge_lines(bridge: Bridge) -> Text {
+  var text = "  {bridge.lift.style.label} lift"
+  if bridge.pivot() is none { text += ", where no pivot exists" }
+  for slot in 0..bridge.slots.size { text += "\n    {labels.description(bridge, slot)}" }
+  text
+}
+
+pub fn write(song: Song) -> Text {
+  lines = ascent.sections(song).map(section => match section.part {
+    :floor => "Chorus in {names.key_name(section.key)}: {chords(section)}"
+    :bridge(bridge) => bridge_lines(bridge)
+    :finale => "Big finish: {chords(section)}"
+  })
+
+  "{song.tempo} bpm. Beats are in parentheses.\n{lines.join("\n")}"
+}

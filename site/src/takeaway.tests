@@ -1,0 +1,40 @@
+import codec
+import test_tabs { open_tab }
+
+with test_tabs
+
+test "the chart has every floor and bridge" {
+  tab = open_tab("/")
+  tab.type("Chorus chords", "C F | G")
+  tab.click("Remove G major")
+  tab.click("Copy chart")
+  expect tab.is_visible("The chart is copied.")
+  expect tab.copied() == """
+    120 bpm. Beats are in parentheses.
+    Chorus in C major: C (2) F (2) G (4)
+      Smooth lift
+        G, pivot, 2 beats: V in C major, IV in D major
+        Em7, approach, 1 beat: iii7 in C major, ii7 in D major
+        A7, dominant, 1 beat: VI7 from outside C major, V7 in D major
+    Chorus in D major: D (2) G (2) A (4)
+      Abrupt lift, where no pivot exists
+        A7, stall, 3 beats: V7 in D major, ♭II7 from outside A♭ major
+        E♭7, dominant, 1 beat: ♭II7 from outside D major, V7 in A♭ major
+    Chorus in A♭ major: A♭ (2) D♭ (2) E♭ (4)
+    Big finish: A♭ (4)
+    """
+}
+
+test "the MIDI file has the song's tempo and notes" {
+  tab = open_tab("/")
+  tab.type("Tempo", "100")
+  tab.type("Chorus chords", "D")
+  tab.click("Download MIDI")
+  [file] = tab.downloads() else panic("there should be one file")
+  written = codec.hex(file.body)
+  expect file.name == "key-change-crane.mid"
+  expect written.starts_with("4d546864000000060001000700604d54726b0000000b00ff51030927c0")
+
+  // The bass is given its program, and begins on D, which is note 38.
+  expect written.contains("00c02100902664")
+}

@@ -69,14 +69,19 @@ pub fn key_name(key: Key) -> Text { "{note_name(key.tonic, key)} {key.mode.name}
 // Such as "E♭" or "F♯m".
 pub fn short_key_name(key: Key) -> Text { chord_name(key.home_chord(), key) }
 
-pub fn chord_name(chord: Chord, key: Key) -> Text {
-  root = root_place(key, chord)
-  name = "{letter(root, key)}{chord.quality.suffix}"
-  if chord.bass == chord.root { return name }
+// A chord's tones are spelled from its root, so E has a G♯ even in a key that would write A♭.
+pub fn tone_name(pitch: Pitch, chord: Chord, key: Key) -> Text {
+  if not chord.tones().has(pitch) { return note_name(pitch, key) }
+  lowest = if chord.quality.intervals.has(6) { -9 } else { -3 }
+  letter(
+    readable(root_place(key, chord), key) + place_from(lowest, interval(chord.root, pitch)),
+    key,
+  )
+}
 
-  // The bass is spelled from the root, so that it's E/G♯ even in a key that would write A♭.
-  bass = readable(root, key) + place_from(-5, interval(chord.root, chord.bass))
-  "{name}/{if key.has(chord.bass) { note_name(chord.bass, key) } else { letter(bass, key) }}"
+pub fn chord_name(chord: Chord, key: Key) -> Text {
+  name = "{tone_name(chord.root, chord, key)}{chord.quality.suffix}"
+  if chord.bass == chord.root { name } else { "{name}/{tone_name(chord.bass, chord, key)}" }
 }
 
 fn numeral(root: Place, quality: Quality, key: Key) -> Text {

@@ -15,6 +15,13 @@ test "a chord is spelled to suit its key" {
   expect chord_name(Chord(8, :diminished), c_major) == "G♯dim"
   expect chord_name(Chord(5, :diminished), c_major.transposed(6)) == "E♯dim"
   expect chord_name(Chord { root: 4, quality: :major, bass: 8 }, c_major) == "E/G♯"
+  expect chord_name(Chord { root: 11, quality: :major, bass: 3 }, a_minor.transposed(3)) == "B/D♯"
+}
+
+test "a chord's tones are spelled from its root" {
+  chords = [Chord(4, :seventh), Chord(0, :augmented), Chord(11, :diminished_seventh)]
+  expect chords.map(chord => chord.tones().map(tone => tone_name(tone, chord, c_major)).join(" "))
+    == ["E G♯ B D", "C E G♯", "B D F A♭"]
 }
 
 test "the ♭VI of D♭ is written A, and keeps its role" {

@@ -40,7 +40,11 @@ pub view Wheel(from: Key, to: Key, chord: Chord, spelled_in: Key) {
       <path class="arc new" d={arc(to, 100.0)}/>
       <polygon points={outline(chord)}/>
       for pitch in 0..octave {
-        speller = if chord.has(pitch) { spelled_in } else if from.has(pitch) { from } else { to }
+        letter = if chord.has(pitch) {
+          names.tone_name(pitch, chord, spelled_in)
+        } else {
+          names.note_name(pitch, if from.has(pitch) { from } else { to })
+        }
         <g
           class="note"
           class.old={from.has(pitch)}
@@ -49,7 +53,7 @@ pub view Wheel(from: Key, to: Key, chord: Chord, spelled_in: Key) {
           transform="translate({point(F64(hour_of(pitch)), note_radius)})"
         >
           <circle r="13"/>
-          <text y="4.5">{names.note_name(pitch, speller)}</text>
+          <text y="4.5">{letter}</text>
         </g>
       }
     </svg>

@@ -17,7 +17,7 @@
   --new-key: #ff9ccb;
   --alarm: #ff8a73;
   --font-display: "Avenir Next Condensed", "Bahnschrift", "Roboto Condensed", "Arial Narrow",
-    "Liberation Sans Narrow", sans-serif;
+    "Liberation Sans Narrow", sans-serif-condensed, sans-serif;
   --font-sans: -apple-system, "Segoe UI", Roboto, "Helvetica Neue", Arial, sans-serif;
 
   --background: var(--night);
@@ -56,6 +56,11 @@ label.inline > :is(select, input) { flex: 1; min-width: 0 }
 
 .mast { background: url(./art/mast.svg) bottom / 100% auto repeat-y }
 .jib { background: url(./art/jib.svg) right / auto 100% repeat-x }
+
+/* The transport is along the bottom here. */
+@media (width < 72rem) {
+  .toasts { --toasts-inset: auto 1rem 4.5rem auto }
+}
 
 @media (prefers-reduced-motion: reduce) {
   * { animation: none !important; transition: none !important; scroll-behavior: auto !important }

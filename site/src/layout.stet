@@ -10,10 +10,10 @@ const wall_height = 1.0
 const bridge_height = 6.0
 const roof_height = 2.75
 
-// A floor has four bars to a row of windows, or two if its bars are shared by several chords.
+// A row of windows holds whole bars, and no window is less than a quarter of it.
 pub fn beats_per_row(floor: Section) -> Int {
-  bars = if floor.slots.all(slot => slot.beats == beats_per_bar) { 4 } else { 2 }
-  min(floor.beats(), bars * beats_per_bar)
+  shortest = floor.slots.map(slot => slot.beats).min() else beats_per_bar
+  min(floor.beats(), shortest * beats_per_bar)
 }
 
 pub fn height(section: Section) -> F64 {

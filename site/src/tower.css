@@ -62,7 +62,7 @@ li {
   transition: background 0.25s, box-shadow 0.25s, translate 0.15s;
 }
 
-.name { font: 700 min(1.25rem, 170cqi / var(--letters)) / 1.1 var(--font-display) }
+.name { font: 700 min(1.25rem, 175cqi / (var(--letters) + 0.6)) / 1.1 var(--font-display) }
 
 .window {
   grid-column: span var(--beats);

@@ -105,13 +105,21 @@ fn read_bar(bar: Str) -> List<Slot> {
 }
 
 // The last of these is the space that doesn't break, which chord sites are full of.
-const separators: List<Text> = [",", "-", "–", "—", "\u{a0}"]
+const separators: List<Text> = [",", " -", "–", "—", "\u{a0}"]
+
+// A hyphen separates the chords in "C-G". But "A-" is A minor on a jazz chart, so that hyphen is
+// left to be refused, rather than played as A major.
+fn with_spaces(text: Str) -> Text {
+  var spaced: Text = text
+  for separator in separators { spaced = spaced.replace(separator, " ") }
+  for letter in "ABCDEFGabcdefg".chars { spaced = spaced.replace("-{letter}", " {letter}") }
+  spaced
+}
 
 // Each chord gets a bar, as in "C G Am F". If there are bar lines, as in "C G | Am | F", the chords
 // between them share a bar.
 pub fn parse(text: Str) -> List<Slot> {
-  var spaced: Text = text
-  for separator in separators { spaced = spaced.replace(separator, " ") }
+  spaced = with_spaces(text)
   barred = if spaced.has('|') { spaced.replace("\n", "|") } else { spaced.words().list().join("|") }
   bars = barred.split('|').list().filter(bar => not bar.is_blank())
 

@@ -7,6 +7,7 @@ fn described(text: Str) -> Text {
 
 test "each chord gets a bar" {
   expect described("C G/B Am7 Fmaj7") == "C:4 G/B:4 Am7:4 Fmaj7:4"
+  expect described("C-G-Am") == "C:4 G:4 Am:4"
   expect described(" bb, f - gm\u{a0}E♭ ") == "B♭:4 F:4 Gm:4 E♭:4"
 }
 
@@ -17,7 +18,7 @@ test "chords between bar lines share the bar" {
 
 test "a mistake is named" {
   expect mistake_in(each("", " | ", ",")) == :empty
-  word = each("H7", "C/", "C/Em", "Amm", "é", "♭")
+  word = each("H7", "C/", "C/Em", "Amm", "A-", "A-7", "é", "♭")
   expect mistake_in("C {word} G") == :unknown_chord(word)
   expect mistake_in("C D E F G | C") == :crowded_bar
   expect mistake_in("C ".repeat(8)) is none

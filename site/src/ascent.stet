@@ -35,9 +35,11 @@ fn floor_section(slots: [Slot], home: Key, level: Int, shift: Shift) -> Section 
   }
 }
 
-spec fn is_floor(section: Section, slots: [Slot], shift: Shift) -> Bool {
+spec fn is_floor(section: Section, slots: [Slot], home: Key, shift: Shift) -> Bool {
   section.part is :floor
     and section.shift == shift
+    and section.key.tonic == (home.tonic + shift).floor_mod(12)
+    and section.key.mode == home.mode
     and is_transposition(section.slots, slots, shift)
 }
 
@@ -52,9 +54,9 @@ spec fn is_bridge(section: Section, below: Section, above: Section, floor: Floor
 // The ground floor, then a bridge and a floor for each one above it, and then a last chord.
 pub fn sections(song: Song) -> List<Section> {
   claim result.size == 2 * song.floors.size + 2
-  claim is_floor(result[0], song.slots(), 0)
+  claim is_floor(result[0], song.slots(), song.home(), 0)
   claim every i in 0..song.floors.size {
-    is_floor(result[2 * i + 2], song.slots(), song.floors[i].shift)
+    is_floor(result[2 * i + 2], song.slots(), song.home(), song.floors[i].shift)
   }
 
   claim every i in 0..song.floors.size {

@@ -20,6 +20,11 @@
     "Liberation Sans Narrow", sans-serif-condensed, sans-serif;
   --font-sans: -apple-system, "Segoe UI", Roboto, "Helvetica Neue", Arial, sans-serif;
 
+  background: var(--night);
+}
+
+/* The page is always dark, and these give its colors to the look's controls. */
+.app {
   --background: var(--night);
   --card: var(--raised);
   --popover: var(--raised);

@@ -37,3 +37,11 @@ test "choosing what's already chosen isn't a step" {
   tab.click("Smooth")
   expect tab.is_disabled("Undo")
 }
+
+test "each slide of the tempo is its own step" {
+  tab = open_tab("/")
+  tab.type("Tempo", "90")
+  tab.type("Tempo", "150")
+  tab.click("Undo")
+  expect tab.is_visible("90 bpm")
+}

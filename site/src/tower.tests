@@ -30,3 +30,18 @@ test "only the bridge that has no pivot says so" {
   expect [2, 4, 6].map(section => drawn(tab, section, ".no-pivot")) == ["", "", "No pivot"]
   expect [2, 4, 6].map(section => drawn(tab, section, ".pivot .name")) == ["G", "Em", ""]
 }
+
+test "a chord is drawn as wide as it's long" {
+  tab = open_tab("/")
+  tab.type("Chorus chords", "C F G | C")
+
+  // The first bar of the chorus and the first bridge both have chords of two, one and one beats.
+  widths = tab.bounding_boxes(css("#section-{each(0, 1)} button")).map(box => box.width)
+  expect widths[..3].map(width => (width / widths[2]).round()) == [2.0, 1.0, 1.0]
+}
+
+test "pressing a chord marks the bridge that reaches its floor" {
+  tab = open_tab("/")
+  tab.click("Fm")
+  expect tab.texts(css(".span.selected .name")) == ["D7", "E♭7"]
+}

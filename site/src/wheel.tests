@@ -12,9 +12,11 @@ test "the wheel shows each key's notes, and the pivot among them" {
   expect tab.texts(css(".note.new")).join(" ") == "C♯ D E F♯ G A B"
   expect shown(tab) == "D G B G belongs to both keys."
 
-  // G, D and B are at one, two and five o'clock, and C major runs from eleven to five.
+  // G, D and B are at one, two and five o'clock. C major runs from eleven to five, and D major
+  // from one to seven.
   expect tab.attribute(css("figure polygon"), "points") == "36.0 -62.4 62.4 -36.0 36.0 62.4"
   expect tab.attribute(css(".arc.old"), "d") == "M -56.0 -73.0 A 92 92 0 1 1 35.2 85.0"
+  expect tab.attribute(css(".arc.new"), "d") == "M 38.3 -92.4 A 100 100 0 1 1 -60.9 79.3"
   tab.type("It’s written in", "A minor")
   expect tab.attribute(css(".arc.old"), "d") == "M -56.0 -73.0 A 92 92 0 1 1 35.2 85.0"
 }

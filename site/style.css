@@ -23,6 +23,11 @@
   background: var(--night);
 }
 
+/* The first tower and its crane are 50rem high with the header, so this fits them to the window. */
+@media (width >= 72rem) {
+  :root { font-size: clamp(85%, min(2vh, 1.25vw), 125%) }
+}
+
 /* The page is always dark, and these give its colors to the look's controls. */
 .app {
   --background: var(--night);
@@ -48,7 +53,7 @@ h2 {
 label.inline { display: flex; gap: 0.6rem; align-items: center; white-space: nowrap }
 label.inline > :is(select, input) { flex: 1; min-width: 0 }
 
-.floors { gap: 0.3rem }
+.floors { gap: 0.3rem; min-height: 0 }
 .floors > li { padding: 0.2rem 0.3rem; align-items: center }
 .floors > li:has(.selected) { border-color: var(--crane) }
 

@@ -42,6 +42,7 @@
 }
 
 .sign span {
+  margin-bottom: -0.25rem;
   padding: 0.25rem 0.7rem;
   border-radius: 0.2rem;
   background: var(--paper);

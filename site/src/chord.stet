@@ -1,4 +1,5 @@
 // Notes and chords, with no octave and no spelling. C♯ and D♭ are the same here.
+import ./symbols
 
 pub const octave = 12
 
@@ -40,6 +41,13 @@ pub table Quality    | suffix: Str | figure: Str | intervals: [Int] {
   minor_ninth        | "m9"        | "9"         | [0, 3, 7, 10, 2]
 }
 
+// Each row has just the notes that its suffix calls for.
+claim every quality: Quality {
+  every semitones: Pitch {
+    quality.intervals.has(semitones) == symbols.calls_for(quality.suffix, semitones)
+  }
+}
+
 // The bass is the root, except in a slash chord such as C/E.
 pub data Chord { root: Pitch, quality: Quality, bass: Pitch }
 
@@ -47,10 +55,16 @@ pub fn Chord.new(root: Pitch, quality: Quality) -> Chord { Chord { root, quality
 
 // The notes above the bass, starting from the root.
 pub fn Chord.tones(self) -> List<Pitch> {
+  claim result.first() == @root
+  claim every pitch: Pitch { result.has(pitch) == Chord(@root, @quality).has(pitch) }
+
   @quality.intervals.map(semitones => raised(@root, semitones))
 }
 
 pub fn Chord.has(self, pitch: Pitch) -> Bool {
+  spec is_tone = any semitones in @quality.intervals { pitch == (@root + semitones) % 12 }
+  claim result == (pitch == @bass or is_tone)
+
   pitch == @bass or @quality.intervals.has(interval(@root, pitch))
 }
 

@@ -17,6 +17,15 @@ table is_in_scale(mode: Mode, above_tonic: Pitch) -> Bool {
 
 pub fn Key.has(self, pitch: Pitch) -> Bool { is_in_scale(@mode, interval(@tonic, pitch)) }
 
+// A signature's notes are seven neighbors on the circle of fifths. A major key's tonic is the
+// second of them, as in F C G D A E B, and a minor key's is the fifth.
+claim every key: Key {
+  every pitch: Pitch {
+    key.has(pitch)
+      == ((7 * (pitch - key.tonic) + (if key.mode == :major { 1 } else { 4 })).floor_mod(12) < 7)
+  }
+}
+
 // Whether the chord belongs to this key.
 pub fn Key.holds(self, chord: Chord) -> Bool {
   claim result == every pitch: Pitch {

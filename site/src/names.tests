@@ -24,6 +24,35 @@ test "a chord's tones are spelled from its root" {
     == ["E G♯ B D", "C E G♯", "B D F A♭"]
 }
 
+test "each kind of chord has its usual name, notes and numeral" {
+  written = Quality.all.map(quality => {
+    chord = Chord(2, quality)
+    tones = chord.tones().map(tone => tone_name(tone, chord, c_major))
+    "{chord_name(chord, c_major)} | {tones.join(" ")} | {role(chord, c_major)}"
+  })
+
+  expect written.join("\n") == """
+    D | D F♯ A | II
+    Dm | D F A | ii
+    Ddim | D F A♭ | ii°
+    Daug | D F♯ A♯ | II+
+    Dsus2 | D E A | II sus2
+    Dsus4 | D G A | II sus4
+    D6 | D F♯ A B | II add6
+    Dm6 | D F A B | ii add6
+    D7 | D F♯ A C | II7
+    Dmaj7 | D F♯ A C♯ | II maj7
+    Dm7 | D F A C | ii7
+    Dm7♭5 | D F A♭ C | iiø7
+    Ddim7 | D F A♭ B | ii°7
+    D7sus4 | D G A C | II7sus4
+    Dadd9 | D F♯ A E | II add9
+    D9 | D F♯ A C E | II9
+    Dmaj9 | D F♯ A C♯ E | II maj9
+    Dm9 | D F A C E | ii9
+    """
+}
+
 test "the ♭VI of D♭ is written A, and keeps its role" {
   d_flat = c_major.transposed(1)
   expect (chord_name(Chord(9, :major), d_flat), role(Chord(9, :major), d_flat)) == ("A", "♭VI")

@@ -1,6 +1,7 @@
 // A chorus: reading one that was typed, guessing its key, and transposing it.
 import ./chord { Chord, Pitch, Quality, octave, raised }
 import ./key { Key, Mode }
+import ./symbols
 
 pub const beats_per_bar = 4
 pub const max_bars = 8
@@ -63,7 +64,21 @@ table other_spelling(suffix: Str) -> Quality? {
 }
 
 fn read_quality(suffix: Str) -> Quality? {
+  // However a suffix is spelled, it's never read as a chord with other notes.
+  claim if result is some(found) {
+    every semitones: Pitch {
+      found.intervals.has(semitones) == symbols.calls_for(suffix, semitones)
+    }
+  }
+
   for quality in Quality.all {
+    prove every semitones: Pitch {
+      quality.intervals.has(semitones)
+        == symbols.calls_for(quality.suffix.replace("♭", "b"), semitones)
+    } by {
+      cases quality
+    }
+
     if quality.suffix.replace("♭", "b") == suffix { return quality }
   }
 
@@ -95,6 +110,8 @@ pub fn share_beats(chords: [Chord], beats: Int) -> List<Slot> {
 }
 
 fn read_bar(bar: Str) -> List<Slot> {
+  claim if succeeds { total_beats(result) == 4 }
+
   var chords = List<Chord>()
   for word in bar.words() {
     chords.push(read_chord(word) else fail Mistake.unknown_chord(word))
@@ -119,12 +136,24 @@ fn with_spaces(text: Str) -> Text {
 // Each chord gets a bar, as in "C G Am F". If there are bar lines, as in "C G | Am | F", the chords
 // between them share a bar.
 pub fn parse(text: Str) -> List<Slot> {
+  // A chorus is from one to eight whole bars.
+  claim if succeeds {
+    total_beats(result) % 4 == 0 and 4 <= total_beats(result) <= 32
+  }
+
   spaced = with_spaces(text)
   barred = if spaced.has('|') { spaced.replace("\n", "|") } else { spaced.words().list().join("|") }
   bars = barred.split('|').list().filter(bar => not bar.is_blank())
 
   var slots = List<Slot>()
-  for bar in bars { slots.append(read_bar(bar)) }
+  spec var done = 0
+  for bar in bars {
+    invariant total_beats(slots) == 4 * done
+
+    slots.append(read_bar(bar))
+    spec done += 1
+  }
+
   if slots.is_empty() { fail Mistake.empty }
   if bars.size > max_bars { fail Mistake.too_long }
   slots

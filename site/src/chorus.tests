@@ -33,6 +33,83 @@ test "every chord that the page writes reads back the same" (chord: Chord, key: 
   expect read_chord(chord_name(chord, key)) == chord
 }
 
+// Every suffix that can be typed, and the notes that it has on C.
+const vocabulary: List<(List<Text>, Text)> = [
+  (["", "M", "maj"], "C E G"),
+  (["m", "min"], "C Eb G"),
+  (["dim", "°", "o"], "C Eb Gb"),
+  (["aug", "+"], "C E G#"),
+  (["sus2"], "C D G"),
+  (["sus4", "sus"], "C F G"),
+  (["6"], "C E G A"),
+  (["m6"], "C Eb G A"),
+  (["7"], "C E G Bb"),
+  (["maj7", "M7", "Maj7", "Δ", "Δ7"], "C E G B"),
+  (["m7", "min7"], "C Eb G Bb"),
+  (["m7b5", "m7♭5", "ø", "ø7"], "C Eb Gb Bb"),
+  (["dim7", "°7", "o7"], "C Eb Gb A"),
+  (["7sus4", "7sus"], "C F G Bb"),
+  (["add9", "2", "add2"], "C E G D"),
+  (["9"], "C E G Bb D"),
+  (["maj9", "M9"], "C E G B D"),
+  (["m9"], "C Eb G Bb D"),
+]
+
+// Finds a note on a piano keyboard.
+fn pitch_of(note: Str) -> Pitch {
+  white = "c.d.ef.g.a.b".find(note.lower_ascii()[0]) else panic("not a note")
+  sign = match note[1..] {
+    "#" | "♯" => 1
+    "b" | "♭" => -1
+    else => 0
+  }
+
+  (white + sign).floor_mod(12)
+}
+
+fn note_spellings() -> List<Text> {
+  var notes = List<Text>()
+  for letter in "ABCDEFGabcdefg".chars {
+    for sign in ["", "#", "♯", "b", "♭"] { notes.push("{letter}{sign}") }
+  }
+
+  notes
+}
+
+fn only_chord(word: Str) -> Chord {
+  [slot] = parse(word) else panic("it should be one chord")
+  slot.chord
+}
+
+test "every suffix on every root is read as the notes that it names" {
+  (suffixes, notes) = each(vocabulary)
+  for suffix in suffixes {
+    for root in note_spellings() {
+      chord = only_chord("{root}{suffix}")
+      expect chord.bass == pitch_of(root)
+      expect chord.tones()
+        == notes.words().list().map(note => raised(pitch_of(note), pitch_of(root)))
+    }
+  }
+}
+
+test "a slash changes just the bass" {
+  upper = each("C", "f#m7", "B♭Δ")
+  for bass in note_spellings() {
+    expect only_chord("{upper}/{bass}") == Chord { ..only_chord(upper), bass: pitch_of(bass) }
+  }
+}
+
+test "a chord that the band doesn't know isn't taken for one that it does" {
+  word = each("C5", "C11", "C13", "C7b9", "C7#9", "CmM7", "Cmmaj7", "C6/9", "Cbb", "C##", "C/E/G")
+  expect mistake_in(word) == :unknown_chord(word)
+}
+
+test "every separator keeps two chords apart" {
+  gap = each(" ", "\t", "\n", "\r\n", ",", ", ", "-", " - ", "–", " — ", "\u{a0}", "|", " || ")
+  expect described("Am{gap}G7") == "Am:4 G7:4"
+}
+
 fn guessed(text: Str) -> Text { key_name(guess_key(parse(text))) }
 
 test "well-known loops are heard in their usual keys" {

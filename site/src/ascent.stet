@@ -47,8 +47,21 @@ spec fn is_bridge(section: Section, below: Section, above: Section, floor: Floor
   section.part is :bridge(built)
     and built.from == below.key
     and built.to == above.key
+    and built.lift == floor.lift
     and section.slots == built.slots
+    and section.key == above.key
+    and section.shift == above.shift
     and section.beats() == floor.lift.beats
+}
+
+// A bar of the top floor's home chord.
+spec fn is_finale(section: Section, top: Section) -> Bool {
+  section.part is :finale
+    and section.key == top.key
+    and section.shift == top.shift
+    and section.slots is [last]
+    and last.chord == top.key.home_chord()
+    and last.beats == 4
 }
 
 // The ground floor, then a bridge and a floor for each one above it, and then a last chord.
@@ -62,6 +75,8 @@ pub fn sections(song: Song) -> List<Section> {
   claim every i in 0..song.floors.size {
     is_bridge(result[2 * i + 1], result[2 * i], result[2 * i + 2], song.floors[i])
   }
+
+  claim is_finale(result[result.size - 1], result[result.size - 2])
 
   (slots, home) = (song.slots(), song.home())
   var all: List<Section> = [floor_section(slots, home, 0, 0)]
@@ -82,21 +97,48 @@ pub fn sections(song: Song) -> List<Section> {
   all
 }
 
+pub spec fn beats_of(slots: [Slot]) -> Int { slots.sum(slot => slot.beats) }
+
+pub spec fn beats_in(all: [Section]) -> Int { all.sum(section => beats_of(section.slots)) }
+
 // The beat on which one of a section's chords begins, counted from the start of the song.
 pub fn start_of(all: [Section], section: Size, slot: Size = 0) -> Int {
+  claim result == beats_in(all[..section]) + beats_of(all[section].slots[..slot])
+
   length(all[..section]) + total_beats(all[section].slots[..slot])
 }
 
-pub fn length(all: [Section]) -> Int { all.sum(section => section.beats()) }
+pub fn length(all: [Section]) -> Int {
+  claim result == beats_in(all)
+
+  all.sum(section => section.beats())
+}
 
 // One chord of the ascent.
 pub data Spot { section: Size, slot: Size }
 
+// Whether this beat is one of those for which the chord at `spot` is held.
+spec fn is_held(all: [Section], spot: Spot, beat: Int) -> Bool {
+  section = all.get(spot.section) else return false
+  held = section.slots.get(spot.slot) else return false
+  start = beats_in(all[..spot.section]) + beats_of(section.slots[..spot.slot])
+  start <= beat < start + held.beats
+}
+
 // Returns none once the song is over.
 pub fn spot_at(all: [Section], beat: Int) -> Spot? {
+  claim if beat >= 0 {
+    if result is some(spot) { is_held(all, spot, beat) } else { beat >= beats_in(all) }
+  }
+
   var end = 0
   for section in 0..all.size {
+    invariant end == beats_in(all[..section]) and (beat < 0 or end <= beat)
+
     for slot, held in all[section].slots {
+      invariant end == beats_in(all[..section]) + beats_of(all[section].slots[..slot])
+      invariant beat < 0 or end <= beat
+
       end += held.beats
       if beat < end { return Spot { section, slot } }
     }

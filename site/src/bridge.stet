@@ -36,6 +36,7 @@ pub type Bridge {
   }
   // It begins on a pivot, unless no chord at all belongs to both keys.
   claim (@purposes[0] == :pivot) == any chord: Chord { is_pivot(chord, @from, @to) }
+  claim every i in 1..@purposes.size { @purposes[i] != :pivot }
 
 fn first_step(from: Key, to: Key, lift: Lift) -> Step {
   claim if result.purpose == :pivot {
@@ -66,6 +67,9 @@ fn timed(chords: [Chord], lift: Lift) -> List<Slot> {
 pub fn Bridge.new(from: Key, to: Key, lift: Lift) -> Bridge {
   claim result.from == from and result.to == to and result.lift == lift
 
+  // It begins on the pivot that the songwriter picked.
+  claim if pivots(from, to).get(lift.choice) is some(picked) { result.slots[0].chord == picked }
+
   var steps: List<Step> = [first_step(from, to, lift)]
   steps.append(route.arrival(lift.style, to, most_chords(lift.beats) - 1))
   slots = timed(steps.map(step => step.chord), lift)
@@ -75,6 +79,7 @@ pub fn Bridge.new(from: Key, to: Key, lift: Lift) -> Bridge {
 // The page says that no pivot exists just when this is none.
 pub fn Bridge.pivot(self) -> Chord? {
   claim (result is none) == not any chord: Chord { is_pivot(chord, @from, @to) }
+  claim if result is some(chord) { chord == @slots[0].chord }
 
   if @purposes[0] == :pivot { @slots[0].chord } else { none }
 }

@@ -45,5 +45,7 @@ pub fn Key.chord_on(self, semitones: Int, quality: Quality) -> Chord {
 }
 
 pub fn Key.home_chord(self) -> Chord {
+  claim result.root == @tonic and @holds(result)
+
   Chord(@tonic, if @mode == :major { :major } else { :minor })
 }

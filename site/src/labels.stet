@@ -18,6 +18,13 @@ pub fn spelling_key(bridge: Bridge, slot: Size) -> Key {
 }
 
 pub fn label(bridge: Bridge, slot: Size) -> Label {
+  require slot < bridge.slots.size
+  spec held = bridge.slots[slot]
+  claim result.purpose == bridge.purposes[slot] and result.beats == held.beats
+  claim result.in_old_key.belongs == bridge.from.holds(held.chord)
+  claim result.in_new_key.belongs == bridge.to.holds(held.chord)
+  claim if result.purpose == :pivot { result.in_old_key.belongs and result.in_new_key.belongs }
+
   chord = bridge.slots[slot].chord
   spelled_in = spelling_key(bridge, slot)
   Label {

@@ -2,7 +2,13 @@
 import ./chord { Chord, Pitch, Quality, interval, raised }
 import ./key { Key, Mode }
 
-pub fn is_pivot(chord: Chord, from: Key, to: Key) -> Bool { from.holds(chord) and to.holds(chord) }
+pub fn is_pivot(chord: Chord, from: Key, to: Key) -> Bool {
+  claim result == every pitch: Pitch {
+    if chord.has(pitch) { from.has(pitch) and to.has(pitch) }
+  }
+
+  from.holds(chord) and to.holds(chord)
+}
 
 // The new key's notes, in semitones above its tonic. Those whose chords lead best toward its
 // dominant come first.
@@ -29,6 +35,9 @@ fn shared_chords(from: Key, to: Key, qualities: [Quality]) -> List<Chord> {
 pub fn pivots(from: Key, to: Key) -> List<Chord> {
   claim every chord in result { is_pivot(chord, from, to) }
   claim result.is_empty() == not any chord: Chord { is_pivot(chord, from, to) }
+  claim if from.mode == to.mode {
+    result.is_empty() == (interval(from.tonic, to.tonic) is 1 | 6 | 11)
+  }
 
   if are_distant(from, to) {
     prove every chord: Chord { not is_pivot(chord, from, to) } by {

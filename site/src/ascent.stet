@@ -8,7 +8,16 @@ import ./song { Floor, Shift, Song }
 pub type Part = floor | bridge(Bridge) | finale
 
 // A bridge has the level, the shift and the key of the floor that it leads to.
-pub data Section { part: Part, level: Int, shift: Shift, key: Key, slots: List<Slot> }
+pub type Section {
+  pub readonly part: Part,
+  pub readonly level: Int,
+  pub readonly shift: Shift,
+  pub readonly key: Key,
+  pub readonly slots: List<Slot>,
+}
+  claim @slots.size >= 1
+  // The tower draws a bridge's own slots, and the band plays its section's.
+  claim if @part is :bridge(built) { @slots == built.slots }
 
 pub fn Section.beats(self) -> Int { total_beats(@slots) }
 
@@ -24,6 +33,7 @@ spec fn is_transposition(moved: [Slot], original: [Slot], semitones: Shift) -> B
 }
 
 fn floor_section(slots: [Slot], home: Key, level: Int, shift: Shift) -> Section {
+  proved require slots.size >= 1
   claim is_transposition(result.slots, slots, shift)
 
   Section {

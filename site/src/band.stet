@@ -1,5 +1,5 @@
 // Arranges the ascent for the band, as notes.
-import ./ascent { Section }
+import ./ascent { Section, beats_in, beats_of }
 import ./chord { Chord, Pitch, octave }
 import ./chorus { Slot }
 import ./patterns { Instrument, Line }
@@ -11,6 +11,23 @@ pub const ticks_per_beat = 4
 // `number` is a MIDI note, the times are in ticks, and `force` is from 0 to 1.
 pub data Note { instrument: Instrument, number: Int, start: Int, length: Int, force: F64 = 1.0 }
 
+// A drum has no pitch, so it suits any chord.
+spec fn suits(instrument: Instrument, number: Int, chord: Chord) -> Bool {
+  instrument.is_drum or chord.has(number.floor_mod(12))
+}
+
+// The note is one of this chord's, and sounds only while that's held, which is from the tick
+// `start`.
+spec fn fits(note: Note, slot: Slot, start: Int) -> Bool {
+  suits(note.instrument, note.number, slot.chord)
+    and start <= note.start < note.start + note.length <= start + 4 * slot.beats
+}
+
+// It fits one of these chords, which are played in turn from the tick `start`.
+spec fn fits_one(note: Note, slots: [Slot], start: Int) -> Bool {
+  any i in 0..slots.size { fits(note, slots[i], start + 4 * beats_of(slots[..i])) }
+}
+
 // The first note of this pitch, going up from `lowest`.
 fn placed(pitch: Pitch, lowest: Int) -> Int {
   claim result.floor_mod(12) == pitch and lowest <= result < lowest + 12
@@ -21,6 +38,8 @@ fn placed(pitch: Pitch, lowest: Int) -> Int {
 // Keeping every chord within one octave makes the voices move by small steps. That octave rises
 // with the floor, so each floor has the ground floor's voicings exactly.
 fn voicing(instrument: Instrument, chord: Chord, shift: Shift) -> List<Int> {
+  claim every number in result { suits(instrument, number, chord) }
+
   if instrument.is_drum { return [instrument.note] }
   if instrument == :bass { return [placed(chord.bass, instrument.note + shift)] }
 
@@ -32,6 +51,10 @@ fn voicing(instrument: Instrument, chord: Chord, shift: Shift) -> List<Int> {
 
 // A digit past the end of the voicing goes on into the next octave.
 fn struck(mark: u8, numbers: [Int]) -> List<Int> {
+  claim every number in result {
+    any voiced in numbers { number.floor_mod(12) == voiced.floor_mod(12) }
+  }
+
   index = Int(mark.to_digit(10) else return numbers)
   [numbers[index % numbers.size] + octave * (index / numbers.size)]
 }
@@ -43,6 +66,8 @@ fn held_mark(pattern: Str, tick: Int) -> u8 {
 
 // Plays one chord from the tick `start`. A note that would be held into it is struck afresh.
 fn play(line: Line, slot: Slot, start: Int, shift: Shift) -> List<Note> {
+  claim every note in result { fits(note, slot, start) }
+
   (instrument, pattern) = line
   end = start + slot.beats * ticks_per_beat
   var notes = List<Note>()
@@ -63,8 +88,13 @@ fn play(line: Line, slot: Slot, start: Int, shift: Shift) -> List<Note> {
 
 // The strings hold every chord for its whole length, whoever else is playing.
 fn play_all(lines: [Line], slots: [Slot], shift: Shift) -> List<Note> {
+  claim every note in result { fits_one(note, slots, 0) }
+
   var notes = List<Note>(), start = 0
-  for slot in slots {
+  for done, slot in slots {
+    invariant start == 4 * beats_of(slots[..done])
+    invariant every note in notes { fits_one(note, slots, 0) }
+
     notes.append(play((:strings, "-"), slot, start, shift))
     for line in lines { notes.append(play(line, slot, start, shift)) }
     start += slot.beats * ticks_per_beat
@@ -76,6 +106,9 @@ fn play_all(lines: [Line], slots: [Slot], shift: Shift) -> List<Note> {
 const cymbal = Note { instrument: :crash, number: Instrument.crash.note, start: 0, length: 1 }
 
 fn bridge_notes(section: Section, style: Style) -> List<Note> {
+  proved require if style == :abrupt { section.slots.last()?.beats == 1 }
+  claim every note in result { fits_one(note, section.slots, 0) }
+
   ticks = section.beats() * ticks_per_beat
   var notes = play_all(patterns.bridge_lines(style), section.slots, section.shift)
   match style {
@@ -99,6 +132,8 @@ fn bridge_notes(section: Section, style: Style) -> List<Note> {
 
 // The times count from the start of the section.
 fn section_notes(section: Section, groove: Groove) -> List<Note> {
+  claim every note in result { fits_one(note, section.slots, 0) }
+
   lines: List<Line> = match section.part {
     :bridge(bridge) => return bridge_notes(section, bridge.lift.style)
     :floor => patterns.groove_lines(groove) + [(:lead, patterns.tune(groove))]
@@ -110,6 +145,16 @@ fn section_notes(section: Section, groove: Groove) -> List<Note> {
 
 // Every note of the ascent, in the order that they start.
 pub fn arrange(sections: [Section], groove: Groove) -> List<Note> {
+  // Nobody plays a wrong note, or holds one into the next chord.
+  claim every note in result {
+    any i in 0..sections.size {
+      fits_one(note, sections[i].slots, 4 * beats_in(sections[..i]))
+    }
+  }
+
+  // The synthesizer and the MIDI file both rely on this order.
+  claim every i in 1..result.size { result[i - 1].start <= result[i].start }
+
   var notes = List<Note>()
   for index, section in sections {
     start = ascent.start_of(sections, index) * ticks_per_beat
@@ -123,5 +168,7 @@ pub fn arrange(sections: [Section], groove: Groove) -> List<Note> {
 
 // One chord by itself.
 pub fn strike(chord: Chord, shift: Shift) -> List<Note> {
+  claim every note in result { suits(note.instrument, note.number, chord) }
+
   play_all([(:bass, "-"), (:piano, "-")], [Slot { chord, beats: 2 }], shift)
 }

@@ -26,6 +26,8 @@ pub type Bridge {
   claim @purposes.size == @slots.size and @slots.size >= 1
   // It fills its allotted beats.
   claim total_beats(@slots) == @lift.beats
+  // The band kicks the door in on an abrupt bridge's last chord, and takes one beat to do it.
+  claim if @lift.style == :abrupt { @slots[@slots.size - 1].beats == 1 }
   // Every note of a chord that's labeled as a pivot is in both keys.
   claim every i in 0..@slots.size {
     if @purposes[i] == :pivot {

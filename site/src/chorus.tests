@@ -1,3 +1,4 @@
+import ./musician { pitch_of, vocabulary }
 import ./names { chord_name, key_name }
 
 fn described(text: Str) -> Text {
@@ -31,40 +32,6 @@ test "any text is read as whole bars, or refused" (text: Text) {
 
 test "every chord that the page writes reads back the same" (chord: Chord, key: Key) {
   expect read_chord(chord_name(chord, key)) == chord
-}
-
-// Every suffix that can be typed, and the notes that it has on C.
-const vocabulary: List<(List<Text>, Text)> = [
-  (["", "M", "maj"], "C E G"),
-  (["m", "min"], "C Eb G"),
-  (["dim", "°", "o"], "C Eb Gb"),
-  (["aug", "+"], "C E G#"),
-  (["sus2"], "C D G"),
-  (["sus4", "sus"], "C F G"),
-  (["6"], "C E G A"),
-  (["m6"], "C Eb G A"),
-  (["7"], "C E G Bb"),
-  (["maj7", "M7", "Maj7", "Δ", "Δ7"], "C E G B"),
-  (["m7", "min7"], "C Eb G Bb"),
-  (["m7b5", "m7♭5", "ø", "ø7"], "C Eb Gb Bb"),
-  (["dim7", "°7", "o7"], "C Eb Gb A"),
-  (["7sus4", "7sus"], "C F G Bb"),
-  (["add9", "2", "add2"], "C E G D"),
-  (["9"], "C E G Bb D"),
-  (["maj9", "M9"], "C E G B D"),
-  (["m9"], "C Eb G Bb D"),
-]
-
-// Finds a note on a piano keyboard.
-fn pitch_of(note: Str) -> Pitch {
-  white = "c.d.ef.g.a.b".find(note.lower_ascii()[0]) else panic("not a note")
-  sign = match note[1..] {
-    "#" | "♯" => 1
-    "b" | "♭" => -1
-    else => 0
-  }
-
-  (white + sign).floor_mod(12)
 }
 
 fn note_spellings() -> List<Text> {

@@ -1,5 +1,10 @@
-import test_tabs { css, open_tab }
+import test_tabs { BrowserTab, css, open_tab }
+import ./chord { Chord }
 import ./helpers { chords, drawn, keys }
+import ./key { Key, Mode }
+import ./musician { notes_of, notes_of_role, scale_of, share_a_chord }
+import ./route { Style }
+import ./sketches { Rigging, Sketch, skyscraper, typed }
 
 with test_tabs
 
@@ -44,4 +49,113 @@ test "pressing a chord marks the bridge that reaches its floor" {
   tab = open_tab("/")
   tab.click("Fm")
   expect tab.texts(css(".span.selected .name")) == ["D7", "E♭7"]
+}
+
+// From here on, sections count from 0, and what's drawn is judged by reading it as a musician
+// would.
+fn texts(tab: BrowserTab, section: Int, part: Str) -> List<Text> {
+  tab.texts(css("#section-{section} {part}"))
+}
+
+// The style sheet makes a chord as wide as its `--beats`.
+fn beats_drawn(tab: BrowserTab, section: Int) -> List<Int> {
+  List.filled_by(tab.count(css("#section-{section} button")), i => {
+    style = tab.attribute(css("#section-{section} button:nth-child({i + 1})"), "style") else ""
+    (style.cut_text("--beats:").1 else "").cut(';').0.trim().to_int() else panic("it has no beats")
+  })
+}
+
+table shares_of_a_bar(chord_count: Int) -> List<Int> {
+  1    => [4]
+  2    => [2, 2]
+  3    => [2, 1, 1]
+  else => [1, 1, 1, 1]
+}
+
+fn expect_floor(tab: BrowserTab, sketch: Sketch, level: Size) {
+  shift = if level == 0 { 0 } else { sketch.floors[level - 1].shift }
+  home = sketch.stated_key else sketch.song().home()
+  [key, caption] = texts(tab, 2 * level, ".plaque > *") else panic("a plaque has two lines")
+  expect scale_of(key)[0] == (home.tonic + shift).floor_mod(12) and key.ends_with(home.mode.name)
+  if level > 0 {
+    expect caption == "Floor {level} · {if shift < 0 { "−" } else { "+" }}{shift.abs()}"
+  }
+
+  expect texts(tab, 2 * level, ".name").map(name => notes_of(name))
+    == sketch.bars.flat_map(bar => bar.map(chord => notes_of(typed(chord)).raised(shift)))
+  expect beats_drawn(tab, 2 * level) == sketch.bars.flat_map(bar => shares_of_a_bar(bar.size))
+}
+
+fn expect_roles(tab: BrowserTab, section: Int, side: Str, key: Str) {
+  expect texts(tab, section, ".legend .{side}").map(text => scale_of(text.replace("in ", "")))
+    == [scale_of(key)]
+
+  held = texts(tab, section, ".name").map(name => notes_of(name))
+  roles = texts(tab, section, ".numeral.{side}")
+  expect roles.map(role => notes_of_role(role.replace("(", "").replace(")", ""), key)) == held
+  expect roles.map(role => role.starts_with("(")) == held.map(notes => not notes.are_in(key))
+}
+
+// This is the bridge that leaves the floor at `level`. The band is given `played` for it.
+fn expect_bridge(tab: BrowserTab, sketch: Sketch, level: Size, played: Section) {
+  section = 2 * level + 1
+  below = texts(tab, section - 1, ".plaque strong")[0]
+  above = texts(tab, section + 1, ".plaque strong")[0]
+  expect texts(tab, section, ".name").map(name => notes_of(name))
+    == played.slots.map(slot => notes_of(typed(slot.chord)))
+  expect_roles(tab, section, "old", below)
+  expect_roles(tab, section, "new", above)
+
+  beats = beats_drawn(tab, section)
+  expect beats == played.slots.map(slot => slot.beats) and beats.sum() == sketch.floors[level].beats
+
+  has_pivot = share_a_chord(below, above)
+  marked = texts(tab, section, ".pivot .name")
+  expect marked.all(name => notes_of(name).are_in(below) and notes_of(name).are_in(above))
+  expect marked.size == (if has_pivot { 1 } else { 0 })
+  expect texts(tab, section, ".pivot .purpose").all(word => word == "pivot")
+  expect not texts(tab, section, ".crate:not(.pivot) .purpose").has("pivot")
+  expect texts(tab, section, ".no-pivot").join("") == (if has_pivot { "" } else { "No pivot" })
+  expect texts(tab, section, ".manner")[0]
+    .lower_ascii()
+    .starts_with(sketch.floors[level].style.name)
+}
+
+fn expect_tower(tab: BrowserTab, sketch: Sketch) {
+  top = sketch.floors.size
+  played = ascent.sections(sketch.song())
+  expect tab.count(css(".tower > li")) == 2 * top + 2
+  for level in 0..=top { expect_floor(tab, sketch, level) }
+  for level in 0..top { expect_bridge(tab, sketch, level, played[2 * level + 1]) }
+
+  scale = scale_of(texts(tab, 2 * top, ".plaque strong")[0])
+  expect texts(tab, 2 * top + 1, ".name").map(name => notes_of(name).tones)
+    == [[scale[0], scale[2], scale[4]]]
+}
+
+test "any song is drawn with the right chords, roles, beats and pivots" (sketch: Sketch) {
+  expect_tower(sketch.open(), sketch)
+}
+
+test "the largest song is drawn right" { expect_tower(skyscraper().open(), skyscraper()) }
+
+test "a lift by each of the twelve intervals is drawn right, in each style and mode" {
+  (style, mode) = (each(Style.all), each(Mode.all))
+  floors = List.filled_by(12, rise => Rigging {
+    shift: rise * (rise + 1) / 2 % 12,
+    style,
+    beats: 2 + rise % 7,
+    choice: 0,
+  })
+
+  sketch = Sketch {
+    ..skyscraper(),
+    bars: [[Chord(9, :sus2)]],
+    stated_key: Key { tonic: 9, mode },
+    floors,
+  }
+
+  tab = sketch.open()
+  expect_tower(tab, sketch)
+  expect tab.count(css(".no-pivot")) == 3
 }

@@ -12,6 +12,10 @@ pub FakeSpeakers is Speakers {
   fn clock(self) -> F64? { none }
 }
 
+pub fn last_cue() -> Cue {
+  Speakers.play.calls.last()?.args.cue else panic("nothing was played")
+}
+
 pub fn lit(tab: BrowserTab) -> Text { tab.texts(css(".lit .name")).join(" ") }
 
 // The texts of some part of the tower. Its sections count from 1, which is the ground floor, so the

@@ -1,11 +1,7 @@
 import test_tabs { css, open_tab, role, wait }
-import ./helpers { FakeSpeakers, drawn, lit }
+import ./helpers { FakeSpeakers, drawn, last_cue, lit }
 
 with test_tabs, Speakers = FakeSpeakers {}
-
-fn last_cue() -> Cue {
-  Speakers.play.calls.last()?.args.cue else panic("nothing was played")
-}
 
 test "each chord lights up for its own beats, and then the band rests" {
   tab = open_tab("/")

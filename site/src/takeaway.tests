@@ -1,7 +1,10 @@
 import codec
 import test_tabs { open_tab }
+import ./helpers { FakeSpeakers, last_cue }
+import ./patterns { Instrument }
+import ./speakers { Speakers }
 
-with test_tabs
+with test_tabs, Speakers = FakeSpeakers {}
 
 test "the chart has every floor and bridge" {
   tab = open_tab("/")
@@ -37,4 +40,16 @@ test "the MIDI file has the song's tempo and notes" {
 
   // The bass is given its program, and begins on D, which is note 38.
   expect written.contains("00c02100902664")
+}
+
+test "the MIDI file has just what Play sends to the speakers" {
+  tab = open_tab("/")
+  tab.type("Groove", each("Stadium pop", "Power ballad", "Disco"))
+  tab.type("Tempo", "76")
+  tab.click("Play the ascent")
+  tab.click("Download MIDI")
+  [file] = tab.downloads() else panic("there should be one file")
+  cue = last_cue()
+  expect Set.of(cue.notes.map(note => note.instrument)).size == Instrument.all.size
+  midi.expect_file_plays(file.body, cue.notes, cue.tempo)
 }

@@ -1,11 +1,33 @@
-import test_tabs { open_blank_tab, open_tab }
+import test_tabs { BrowserTab, open_blank_tab, open_tab }
+import ./bridge { Lift }
 import ./examples { Example }
 import ./helpers { chords, keys }
 import ./key { Key }
+import ./sketches { Sketch, skyscraper }
+import ./song { Floor }
+import ./tower { expect_tower }
 
 test "a song comes back from its link" (stated_key: Key?) {
   shared = Song { ..each(Example.all).song(), stated_key }
   expect song_in(fragment(shared)) == shared
+}
+
+test "any song comes back from its link" (sketch: Sketch) {
+  expect song_in(fragment(sketch.song())) == sketch.song()
+}
+
+// People keep links, so this text has to go on opening, whatever the page writes by then.
+test "a link from the first version still opens" {
+  kept = "song=eyJjaG9ydXMiOiJG4pmvbTcgfCBEzpQvQSIsInN0YXRlZF9rZXkiOnsidG9uaWMiOjYsIm1vZGUiOiJt"
+    + "aW5vciJ9LCJmbG9vcnMiOlt7ImlkIjoxLCJzaGlmdCI6LTUsImxpZnQiOnsic3R5bGUiOiJ0aGVhdHJpY2FsI"
+    + "iwiYmVhdHMiOjcsImNob2ljZSI6Mn19XSwidGVtcG8iOjc2LCJncm9vdmUiOiJiYWxsYWQifQ"
+  expect song_in(kept) == Song {
+    chorus: "F♯m7 | DΔ/A",
+    stated_key: Key { tonic: 6, mode: :minor },
+    floors: [Floor { id: 1, shift: -5, lift: Lift { style: :theatrical, beats: 7, choice: 2 } }],
+    tempo: 76,
+    groove: :ballad,
+  }
 }
 
 test "a link that breaks a limit is refused" {
@@ -35,12 +57,31 @@ test "the song outlasts a reload, and so does an undo" with test_tabs {
   expect keys(tab) == "D major, E major, A major, B♭ major, B major"
 }
 
+// A test tab is served the page at any path, but a real host has it only at the top. So opening a
+// link doesn't show that it's right, and all that comes before its "#" is checked here.
+fn copied_address(tab: BrowserTab, host: Str = "page.test") -> Text {
+  tab.click("Copy link")
+  copied = tab.copied() else panic("nothing was copied")
+  (page, after) = copied.cut('#')
+  expect page == "https://{host}/"
+  "/#{after else ""}"
+}
+
+test "a copied link opens the whole song in another browser, and can be passed on" with test_tabs {
+  set_time_limit(120s)
+  address = copied_address(skyscraper().open())
+  friend = open_tab(address, browser: "friend")
+  expect_tower(friend, skyscraper())
+  expect (friend.value("Tempo"), friend.value("Groove")) == ("180", "disco")
+
+  // Each test browser gets the page from a host of its own.
+  expect copied_address(friend, host: "browser-2.page.test") == address
+}
+
 test "a friend who opens a link keeps their own song until they edit" with test_tabs {
   tab = open_tab("/")
   tab.type("Chorus chords", "D A")
-  tab.click("Copy link")
-  copied = tab.copied() else ""
-  address = "/#{copied.cut('#').1 else ""}"
+  address = copied_address(tab)
 
   friend = open_tab("/", browser: "friend")
   friend.type("Chorus chords", "E B")

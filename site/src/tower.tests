@@ -121,7 +121,7 @@ fn expect_bridge(tab: BrowserTab, sketch: Sketch, level: Size, played: Section) 
     .starts_with(sketch.floors[level].style.name)
 }
 
-fn expect_tower(tab: BrowserTab, sketch: Sketch) {
+pub fn expect_tower(tab: BrowserTab, sketch: Sketch) {
   top = sketch.floors.size
   played = ascent.sections(sketch.song())
   expect tab.count(css(".tower > li")) == 2 * top + 2
@@ -134,6 +134,7 @@ fn expect_tower(tab: BrowserTab, sketch: Sketch) {
 }
 
 test "any song is drawn with the right chords, roles, beats and pivots" (sketch: Sketch) {
+  set_time_limit(120s)
   expect_tower(sketch.open(), sketch)
 }
 

@@ -1,6 +1,7 @@
 import ./bridge { Lift }
 import ./key { Key }
 import ./names { chord_name }
+import ./sketches { Sketch }
 import ./song { Floor, Song }
 
 // The first three chords share a bar, so the chorus has chords of one, two and four beats.
@@ -64,4 +65,42 @@ test "the drums sit out an abrupt bridge until its last beat" {
 
 test "a slash chord has its own bass note" {
   expect strike(Chord { root: 0, quality: :major, bass: 4 }, 0).map(note => note.number).min() == 40
+}
+
+// That no wrong note is played is proved. This checks that no right one is left out.
+test "every chord of any song is heard in full, over its own bass" (sketch: Sketch) {
+  sections = ascent.sections(sketch.song())
+  notes = arrange(sections, sketch.groove).filter(note => not note.instrument.is_drum)
+  var start = 0
+  for slot in sections.flat_map(section => section.slots) {
+    end = start + slot.beats * 4
+    first = notes.partition_point(note => note.start < start)
+    played = notes[first..notes.partition_point(note => note.start < end)]
+    expect slot.chord.tones().all(tone => played.any(note => note.number % 12 == tone))
+    expect played.min_by(note => note.number).map(note => note.number % 12) == slot.chord.bass
+    expect played.any(note => note.length == end - start)
+    start = end
+  }
+}
+
+test "every floor of any song is the ground floor, in the right octave" (sketch: Sketch) {
+  notes = arrange(ascent.sections(sketch.song()), sketch.groove)
+  chorus_beats = 4 * sketch.bars.size
+  ground = excerpt(notes, 0, chorus_beats)
+  var beat = 0
+  for floor in sketch.floors {
+    beat += chorus_beats + floor.beats
+    expect excerpt(notes, beat, chorus_beats) == ground.map(note => if note.instrument.is_drum {
+      note
+    } else {
+      Note { ..note, number: note.number + floor.shift }
+    })
+  }
+}
+
+test "a chord that's pressed is heard in full" (chord: Chord, shift: Shift) {
+  notes = strike(chord, shift)
+  for pitch in 0..12 {
+    expect notes.any(note => note.number % 12 == pitch) == chord.has(pitch)
+  }
 }

@@ -1,5 +1,6 @@
 import test_tabs { css, open_tab, role, wait }
 import ./helpers { FakeSpeakers, drawn, last_cue, lit }
+import ./sketches { Sketch }
 
 with test_tabs, Speakers = FakeSpeakers {}
 
@@ -112,4 +113,39 @@ test "the shortcuts play and rehearse, but not from the chorus field" {
   tab.press("p")
   tab.press_in("Chorus chords", "p")
   expect lit(tab) == ""
+}
+
+test "Play sends the speakers the whole of any song, at its tempo" (sketch: Sketch) {
+  set_time_limit(120s)
+  sketch.open().click("Play the ascent")
+  notes = band.arrange(ascent.sections(sketch.song()), sketch.groove)
+  expect last_cue() == Cue { notes, tempo: sketch.tempo, from_beat: 0.0 }
+}
+
+test "a pressed chord sounds in its own floor's octave" {
+  tab = open_tab("/")
+  tab.type("To", "C major (+12)")
+  tab.click(css("#section-0 .window", text: "Am"))
+  ground = last_cue().notes.map(note => note.number)
+  tab.click(css("#section-2 .window", text: "Am"))
+  expect last_cue().notes.map(note => note.number - 12) == ground
+}
+
+// Their clock was running long before Play, and goes at half the speed of the page's.
+data SlowSpeakers {}
+
+SlowSpeakers is Speakers {
+  fn play(self, _cue: Cue) -> Speakers.play { :playing }
+  fn hush(self) {}
+  fn clock(self) -> F64? { F64(Clock.now().ms()) / 2000.0 }
+}
+
+test "the lights go by the sound's clock, and not the page's" with Speakers = SlowSpeakers {} {
+  tab = open_tab("/")
+  tab.set_frame_rate(4)
+  tab.click("Play the ascent")
+  wait(3s)
+  expect lit(tab) == "C"
+  wait(2s)
+  expect lit(tab) == "G"
 }

@@ -43,6 +43,33 @@ test "each instrument's A is at 440 Hz" {
   expect strength(heard, 440.0) > 8.0 * max(strength(heard, 415.3), strength(heard, 466.2))
 }
 
+test "notes are in tune across the band's range, and in their own octave" {
+  (instrument, number, hertz) = each(
+    (Instrument.bass, 28, 41.2),
+    (Instrument.bass, 45, 110.0),
+    (Instrument.strings, 48, 130.81),
+    (Instrument.piano, 62, 293.66),
+    (Instrument.brass, 78, 739.99),
+    (Instrument.lead, 88, 1318.51),
+  )
+  var synth = started(Cue { notes: [Note { instrument, number, start: 0, length: 8 }] })
+  heard = listen(edit synth, 1)[..rate / 2]
+
+  // These are an octave and a semitone to either side.
+  for ratio in [0.5, 0.9439, 1.0595, 2.0] {
+    expect strength(heard, hertz) > strength(heard, hertz * ratio)
+  }
+}
+
+test "a note stops when its time is up" {
+  instrument = each(Instrument.bass, :piano, :strings, :brass, :lead)
+  var synth =
+    started(Cue { notes: [Note { instrument, number: 57, start: 0, length: 4 }], tempo: 60 })
+  heard = listen(edit synth, 2)
+  (held, after) = (heard[rate * 9 / 10..rate], heard[rate * 14 / 10..])
+  expect peak(held) > 0.25 * peak(heard) and peak(after) < 0.1 * peak(held)
+}
+
 test "a note starts on its beat, at the cue's tempo" {
   notes: List<Note> = [
     Note { instrument: :piano, number: 60, start: 0, length: 4 },

@@ -1,7 +1,17 @@
-import test_tabs { css, open_tab }
-import ./helpers { chords, keys }
+import random
+import test_tabs { BrowserTab, css, open_tab }
+import ./bridge { Beats }
+import ./chord { Chord, Quality }
+import ./helpers { FakeSpeakers, chords, keys }
+import ./key { Mode }
+import ./names
+import ./route { Style }
+import ./sketches { Bar, Choice, Rigging, Sketch, skyscraper }
+import ./song { Shift }
+import ./speakers { Speakers }
+import ./tower { expect_tower }
 
-with test_tabs
+with test_tabs, Speakers = FakeSpeakers {}
 
 test "each example opens, and Undo brings back the song before it" {
   tab = open_tab("/")
@@ -44,4 +54,150 @@ test "each slide of the tempo is its own step" {
   tab.type("Tempo", "150")
   tab.click("Undo")
   expect tab.is_visible("90 bpm")
+}
+
+type FloorEdit = remove | shift(Shift) | style(Style) | beats(Beats) | pivot(Choice)
+
+// A floor's position is taken modulo the number of floors.
+type Edit = chorus(Bar) | home(Key) | stack(Pitch) | floor(position: u8, change: FloorEdit)
+
+type Move = make(Edit) | undo | redo | reload
+
+fn edit_floor(tab: BrowserTab, edit sketch: Sketch, index: Size, wanted: FloorEdit) {
+  tab.click(css("#section-{2 * index + 1} .crate:first-child"))
+  match wanted {
+    :remove => {
+      tab.click(css(".floor-row.selected button.ghost"))
+      sketch.floors = sketch.floors[..index] + sketch.floors[index + 1..]
+    }
+    :shift(shift) => {
+      tab.type("To", "{shift}")
+      sketch.floors[index].shift = shift
+    }
+    :style(style) => {
+      tab.click(style.label)
+      sketch.floors[index].style = style
+    }
+    :beats(beats) => {
+      tab.type("Beats", "{beats}")
+      sketch.floors[index].beats = beats
+    }
+    :pivot(choice) => if tab.texts(css(".verdict button")).get(choice) is some(name) {
+      tab.click("Pivot on {name}")
+      expect tab.texts(css(".span.selected .pivot .name")) == [name]
+      sketch.floors[index].choice = choice
+    }
+  }
+}
+
+// Makes the edit on the page, and in the sketch too.
+fn make_edit(tab: BrowserTab, edit sketch: Sketch, wanted: Edit) {
+  match wanted {
+    :chorus(bar) => {
+      sketch.bars = [bar]
+      tab.type("Chorus chords", sketch.song().chorus)
+      tab.focus("Tempo")
+    }
+    :home(key) => {
+      tab.type("It’s written in", names.key_name(key))
+      sketch.stated_key = key
+    }
+    :stack(tonic) => if sketch.floors.size < 12 {
+      tab.click(css(".piano-key:nth-child({tonic + 1})"))
+      var shift: Int = sketch.floors.last()?.shift else 0
+      while (sketch.song().home().tonic + shift).floor_mod(12) != tonic { shift += 1 }
+      if shift > 12 { shift -= 12 }
+      sketch.floors = sketch.floors + [Rigging { shift, style: :smooth, beats: 4, choice: 0 }]
+    }
+    :floor(position, wanted_there) => if not sketch.floors.is_empty() {
+      index = position % sketch.floors.size
+      edit_floor(tab, edit sketch, index, wanted_there)
+    }
+  }
+}
+
+// The model keeps every version of the song, and `now` is the one that should be showing.
+fn expect_tower_follows(moves: [Move]) {
+  first = Sketch { ..skyscraper(), bars: [[Chord(3, :minor)]], floors: skyscraper().floors[..3] }
+  tab = first.open()
+  var versions: List<Sketch> = [first], now = 0
+  for i, move in moves {
+    match move {
+      :make(wanted) => {
+        var next = versions[now]
+        make_edit(tab, edit next, wanted)
+        if next != versions[now] {
+          now += 1
+          versions = versions[..now] + [next]
+        }
+      }
+      :undo => {
+        tab.press_in("Copy link", "ctrl+z")
+        now = max(now - 1, 0)
+      }
+      :redo => {
+        tab.press_in("Copy link", "ctrl+shift+z")
+        now = min(now + 1, versions.size - 1)
+      }
+      :reload => {
+        tab.reload()
+        versions = [versions[now]]
+        now = 0
+      }
+    }
+
+    expect song.from_json(tab.stored(:local, "song") else "") == versions[now].song()
+    expect (tab.is_enabled("Undo"), tab.is_enabled("Redo")) == (now > 0, now < versions.size - 1)
+
+    // Reading the whole tower takes a second, so it's done after every fifth move and the last.
+    if i % 5 == 4 or i == moves.size - 1 { expect_tower(tab, versions[now]) }
+  }
+}
+
+fn random_moves(seed: u64, count: Size) -> List<Move> {
+  var dice = random.new(seed), moves = List<Move>()
+  for _ in 0..count {
+    (pitch, position) = (dice.below(12), u8(dice.below(256)))
+    moves.push(match dice.below(13) {
+      0 => :make(:chorus([Chord(pitch, Quality.all[dice.below(Quality.all.size)])]))
+      1 => :make(:home(Key { tonic: pitch, mode: Mode.all[dice.below(2)] }))
+      2 | 3 => :make(:stack(pitch))
+      4 => :make(:floor(position, :remove))
+      5 => :make(:floor(position, :shift(dice.below(18) - 5)))
+      6 => :make(:floor(position, :style(Style.all[dice.below(3)])))
+      7 => :make(:floor(position, :beats(dice.below(7) + 2)))
+      8 => :make(:floor(position, :pivot(dice.below(4))))
+      9 | 10 => :undo
+      11 => :redo
+      else => :reload
+    })
+  }
+
+  moves
+}
+
+// Removing a floor needs Chromium, where hundreds of generated sessions would take minutes. So this
+// has a few long ones.
+test "the saved song and the tower follow random edits, undos and reloads" {
+  set_time_limit(120s)
+  expect_tower_follows(random_moves(each<u64>(1, 2, 3), 30))
+}
+
+test "the tower is right after one edit of each kind" {
+  set_time_limit(120s)
+  expect_tower_follows([
+    :undo,
+    :make(:floor(1, :pivot(2))),
+    :make(:floor(1, :shift(2))),
+    :make(:floor(0, :beats(3))),
+    :make(:floor(2, :style(:theatrical))),
+    :make(:floor(0, :remove)),
+    :make(:stack(2)),
+    :undo,
+    :redo,
+    :redo,
+    :reload,
+    :make(:home(Key { tonic: 6, mode: :major })),
+    :make(:chorus([Chord(1, :ninth), Chord(6, :sixth)])),
+  ])
 }

@@ -1,5 +1,8 @@
 import test_tabs { css, open_tab }
 import ./helpers { chords, drawn, keys }
+import ./key { Key }
+import ./musician { share_a_chord }
+import ./sketches { Rigging, two_storeys }
 
 with test_tabs
 
@@ -36,4 +39,13 @@ test "a full tower says so, and takes no more" {
   for _ in 0..9 { tab.click("Stack A major") }
   expect tab.count(css(".storey")) == 13 and tab.is_disabled("Stack C major")
   expect tab.is_visible("The planning office stops at 12 floors. Remove one to add another.")
+}
+
+test "a piano key has a dot just when there's a pivot to it" (home: Key, rigging: Rigging) {
+  tab = two_storeys(home, rigging).open()
+  top = drawn(tab, 3, ".plaque strong")
+  reached =
+    tab.texts(css(".piano-key")).filter(tonic => share_a_chord(top, "{tonic} {home.mode.name}"))
+  expect reached.size == 9 and tab.texts(css(".has-pivot")) == reached
+  expect tab.texts(css(`.piano-key[aria-description="Has a pivot"]`)) == reached
 }

@@ -1,5 +1,7 @@
 import test_tabs { css, open_tab }
 import ./helpers { chords, drawn, keys }
+import ./musician { notes_of, share_a_chord }
+import ./sketches { Rigging, two_storeys }
 
 with test_tabs
 
@@ -55,4 +57,14 @@ test "a new floor is selected, and removing the selected one moves on" {
   expect tab.texts(css(".journey .new")) == ["D major"]
   for name in ["D", "G", "A♭"] { tab.click("Remove {name} major") }
   expect tab.has_text(css(".rigging"), "It’s a bungalow so far.")
+}
+
+test "any lift offers only true pivots, or says that there's none" (home: Key, rigging: Rigging) {
+  tab = two_storeys(home, rigging).open()
+  (below, above) = (drawn(tab, 1, ".plaque strong"), drawn(tab, 3, ".plaque strong"))
+  offered = tab.texts(css(".verdict button"))
+  expect offered.all(name => notes_of(name).are_in(below) and notes_of(name).are_in(above))
+  expect offered.is_empty() == not share_a_chord(below, above)
+  expect tab.has_text(css(".verdict"), "No pivot exists.") == offered.is_empty()
+  expect tab.texts(css(".verdict [aria-pressed=true]")).join(" ") == drawn(tab, 2, ".pivot .name")
 }

@@ -57,3 +57,7 @@ pub fn Sketch.open(self) -> BrowserTab {
   tab.visit("/")
   tab
 }
+
+pub fn two_storeys(home: Key, rigging: Rigging) -> Sketch {
+  Sketch { bars: [[home.home_chord()]], stated_key: home, floors: [rigging], tempo: 120, groove: :pop }
+}

@@ -1,5 +1,7 @@
 import test_tabs { BrowserTab, css, open_tab, wait }
-import ./helpers { FakeSpeakers }
+import ./helpers { FakeSpeakers, drawn }
+import ./musician { notes_of, pitch_of, scale_of }
+import ./sketches { Rigging, two_storeys }
 import ./speakers { Speakers }
 
 with test_tabs, Speakers = FakeSpeakers {}
@@ -38,4 +40,18 @@ test "it shows the chord that the band is playing" {
   tab.click("Play the ascent")
   wait(7s)
   expect shown(tab) == "C F A F belongs only to C major."
+}
+
+fn pitches(tab: BrowserTab, part: Str) -> List<Pitch> {
+  tab.texts(css(".note.{part}")).map(note => pitch_of(note))
+}
+
+test "any lift's wheel has the notes of its keys, and of each chord" (home: Key, rigging: Rigging) {
+  tab = two_storeys(home, rigging).open()
+  expect pitches(tab, "old") == scale_of(drawn(tab, 1, ".plaque strong")).sorted()
+  expect pitches(tab, "new") == scale_of(drawn(tab, 3, ".plaque strong")).sorted()
+  for i, name in tab.texts(css(".crate .name")) {
+    tab.click(css(".crate:nth-child({i + 1})"))
+    expect pitches(tab, "sounding") == notes_of(name).tones.sorted()
+  }
 }

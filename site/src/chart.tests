@@ -1,0 +1,47 @@
+import ./musician { notes_of, notes_of_role, share_a_chord }
+import ./sketches { Sketch, typed }
+
+fn key_of(chorus_line: Str) -> Text { chorus_line.cut(':').0.replace("Chorus in ", "") }
+
+// A role is written as "V in C major", or as "VI7 from outside C major".
+fn expect_role(written: Str, chord: Str, key: Str) {
+  ending = if notes_of(chord).are_in(key) { " in {key}" } else { " from outside {key}" }
+  expect written.strip_suffix(ending).map(numeral => notes_of_role(numeral, key)) == notes_of(chord)
+}
+
+// The first line is the lift's heading, and each of the others has a chord.
+fn expect_bridge(lines: [Str], below: Str, above: Str, beats: Int) {
+  expect lines[0].ends_with("where no pivot exists") == not share_a_chord(below, above)
+  var total = 0
+  for line in lines[1..] {
+    parts = line.replace(":", ",").split(',').list().map(part => Text(part.trim()))
+    [chord, purpose, length, old_role, new_role] = parts else panic("a chord's line has five parts")
+    if purpose == "pivot" {
+      expect notes_of(chord).are_in(below) and notes_of(chord).are_in(above)
+    }
+
+    expect_role(old_role, chord, below)
+    expect_role(new_role, chord, above)
+    total += length.cut(' ').0.to_int() else panic("not a number of beats")
+  }
+
+  expect total == beats
+}
+
+test "a musician who reads any song's chart plays that song" (sketch: Sketch) {
+  chart = write(sketch.song())
+  lines = chart.lines()
+  choruses = List.filled_by(lines.size, i => i).filter(i => lines[i].starts_with("Chorus in "))
+  expect choruses.size == sketch.floors.size + 1 and lines[0].starts_with("{sketch.tempo} bpm")
+  for level, at in choruses {
+    shift = if level == 0 { 0 } else { sketch.floors[level - 1].shift }
+    words = (lines[at].cut(':').1 else "").words().list()
+    expect words.filter(word => not word.starts_with("(")).map(name => notes_of(name))
+      == sketch.bars.flat_map(bar => bar.map(chord => notes_of(typed(chord)).raised(shift)))
+  }
+
+  for level, floor in sketch.floors {
+    (below, above) = (choruses[level], choruses[level + 1])
+    expect_bridge(lines[below + 1..above], key_of(lines[below]), key_of(lines[above]), floor.beats)
+  }
+}

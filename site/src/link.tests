@@ -57,6 +57,16 @@ test "the song outlasts a reload, and so does an undo" with test_tabs {
   expect keys(tab) == "D major, E major, A major, B♭ major, B major"
 }
 
+test "two tabs keep their own songs, and the one last changed is saved" with test_tabs {
+  (first, second) = (open_tab("/"), open_tab("/"))
+  first.type("Chorus chords", "D A")
+  second.type("Chorus chords", "E B")
+  first.type("Tempo", "90")
+  expect (chords(first, 1), chords(second, 1), second.value("Tempo")) == ("D A", "E B", "120")
+  second.reload()
+  expect (chords(second, 1), second.value("Tempo")) == ("D A", "90")
+}
+
 // A test tab is served the page at any path, but a real host has it only at the top. So opening a
 // link doesn't show that it's right, and all that comes before its "#" is checked here.
 fn copied_address(tab: BrowserTab, host: Str = "page.test") -> Text {

@@ -61,6 +61,17 @@ test "notes are in tune across the band's range, and in their own octave" {
   }
 }
 
+test "every player is heard from both speakers" {
+  instrument = each(Instrument.all)
+  var synth =
+    started(Cue { notes: [Note { instrument, number: instrument.note, start: 0, length: 4 }] })
+  var block = List.filled(rate, F32(0))
+  synth.fill(edit block)
+  for side in 0..2 {
+    expect peak(List.filled_by(rate / 2, i => F64(block[2 * i + side]))) > 0.002
+  }
+}
+
 test "a note stops when its time is up" {
   instrument = each(Instrument.bass, :piano, :strings, :brass, :lead)
   var synth =

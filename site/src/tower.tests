@@ -45,6 +45,16 @@ test "a chord is drawn as wide as it's long" {
   expect widths[..3].map(width => (width / widths[2]).round()) == [2.0, 1.0, 1.0]
 }
 
+test "a chord's role in the new key is above it, and its role in the old key is below" {
+  tab = open_tab("/")
+  rows = each(
+    [".pivot .new", ".pivot .load", ".pivot .old"],
+    [".legend .new", ".manner", ".legend .old"],
+  )
+  tops = rows.map(part => tab.bounding_box(css("#section-1 {part}")).y)
+  expect tops[0] < tops[1] < tops[2]
+}
+
 test "pressing a chord marks the bridge that reaches its floor" {
   tab = open_tab("/")
   tab.click("Fm")

@@ -147,7 +147,6 @@ pub fn spot_at(all: [Section], beat: Int) -> Spot? {
 
     for slot, held in all[section].slots {
       invariant end == beats_in(all[..section]) + beats_of(all[section].slots[..slot])
-      invariant beat < 0 or end <= beat
 
       end += held.beats
       if beat < end { return Spot { section, slot } }

@@ -93,7 +93,6 @@ fn play_all(lines: [Line], slots: [Slot], shift: Shift) -> List<Note> {
   var notes = List<Note>(), start = 0
   for done, slot in slots {
     invariant start == 4 * beats_of(slots[..done])
-    invariant every note in notes { fits_one(note, slots, 0) }
 
     notes.append(play((:strings, "-"), slot, start, shift))
     for line in lines { notes.append(play(line, slot, start, shift)) }

@@ -72,6 +72,7 @@ fn read_quality(suffix: Str) -> Quality? {
   }
 
   for quality in Quality.all {
+    // The table's own suffix means the same when its ♭ is typed as b.
     prove every semitones: Pitch {
       quality.intervals.has(semitones)
         == symbols.calls_for(quality.suffix.replace("♭", "b"), semitones)

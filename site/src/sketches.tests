@@ -39,12 +39,22 @@ pub fn Sketch.song(self) -> Song {
 
 // Generated songs seldom reach every limit at once. This one does, and has every kind of chord.
 pub fn skyscraper() -> Sketch {
-  chords = List.filled_by(32, i => Chord { root: i * 7 % 12, quality: Quality.all[i % Quality.all.size], bass: i % 12 })
+  chords = List.filled_by(32, i => Chord {
+    root: i * 7 % 12,
+    quality: Quality.all[i % Quality.all.size],
+    bass: i % 12,
+  })
+
   shifts: List<Shift> = [12, -5, 1, 2, 2, 5, 9, 4, -1, 8, 6, 12]
   Sketch {
     bars: List.filled_by(8, bar => chords[4 * bar..4 * bar + 4]),
     stated_key: Key { tonic: 3, mode: :minor },
-    floors: List.filled_by(12, i => Rigging { shift: shifts[i], style: Style.all[i % 3], beats: 8, choice: i % 2 }),
+    floors: List.filled_by(12, i => Rigging {
+      shift: shifts[i],
+      style: Style.all[i % 3],
+      beats: 8,
+      choice: i % 2,
+    }),
     tempo: 180,
     groove: :disco,
   }
@@ -59,5 +69,11 @@ pub fn Sketch.open(self) -> BrowserTab {
 }
 
 pub fn two_storeys(home: Key, rigging: Rigging) -> Sketch {
-  Sketch { bars: [[home.home_chord()]], stated_key: home, floors: [rigging], tempo: 120, groove: :pop }
+  Sketch {
+    bars: [[home.home_chord()]],
+    stated_key: home,
+    floors: [rigging],
+    tempo: 120,
+    groove: :pop,
+  }
 }

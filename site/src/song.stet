@@ -47,7 +47,9 @@ pub Song is Json
 
 // The floors are numbered afresh, since text from outside could give two of them the same id.
 pub fn from_json(text: Str) -> Song? {
-  claim if result is some(song) { every i in 0..song.floors.size { song.floors[i].id == i + 1 } }
+  claim if result is some(song) {
+    every i in 0..song.floors.size { song.floors[i].id == i + 1 }
+  }
 
   found = try json.try_decode<Song>(text)
   floors = List.filled_by(found.floors.size, i => Floor { ..found.floors[i], id: i + 1 })
@@ -69,11 +71,16 @@ pub fn Song.is_full(self) -> Bool { @floors.size >= max_floors }
 // Adds a floor in the next key up that has this tonic, or an octave lower if that's too high.
 pub fn Song.stack(edit self, tonic: Pitch) {
   spec before = old @floors
-  claim if before.size == 12 { @floors == before } else {
+  claim if before.size == 12 {
+    @floors == before
+  } else {
     @floors.size == before.size + 1 and @floors[..before.size] == before
   }
+
   // An edit finds its floor by id, so a shared one would change two floors.
-  claim if before.size < 12 { every floor in before { floor.id != @floors[before.size].id } }
+  claim if before.size < 12 {
+    every floor in before { floor.id != @floors[before.size].id }
+  }
 
   if @is_full() { return }
   above = @top_shift() + interval(@top_key().tonic, tonic)

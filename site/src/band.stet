@@ -11,9 +11,10 @@ pub const ticks_per_beat = 4
 // `number` is a MIDI note, the times are in ticks, and `force` is from 0 to 1.
 pub data Note { instrument: Instrument, number: Int, start: Int, length: Int, force: F64 = 1.0 }
 
-// A drum has no pitch, so it suits any chord.
+// A drum has no pitch, so it suits any chord. They're listed here, so that a slip in the `is_drum`
+// column can't excuse another player.
 spec fn suits(instrument: Instrument, number: Int, chord: Chord) -> Bool {
-  instrument.is_drum or chord.has(number.floor_mod(12))
+  (instrument is :kick | :snare | :hat | :tom | :crash) or chord.has(number.floor_mod(12))
 }
 
 // The note is one of this chord's, and sounds only while that's held, which is from the tick

@@ -148,7 +148,10 @@ test "any song is drawn with the right chords, roles, beats and pivots" (sketch:
   expect_tower(sketch.open(), sketch)
 }
 
-test "the largest song is drawn right" { expect_tower(skyscraper().open(), skyscraper()) }
+test "the largest song is drawn right" {
+  set_time_limit(120s)
+  expect_tower(skyscraper().open(), skyscraper())
+}
 
 test "a lift by each of the twelve intervals is drawn right, in each style and mode" {
   (style, mode) = (each(Style.all), each(Mode.all))

@@ -26,26 +26,50 @@ The song is saved in your browser, and you can take it away as a link, a chord c
 
 ## The rules, and how they're checked
 
-These are **proved**, for every song that the page accepts:
+### Proved
 
-- Every floor has the chorus's chords for the same beats, with every note moved by exactly that
-  floor's number of semitones. The proof is about note names, and octaves are only tested.
-- Every note of a chord that's labeled as a pivot is in the key below and in the key above.
-- A bridge's chords add up to exactly the beats that it was given.
-- A bridge begins on a pivot whenever one exists, in all three styles. It reports that there's none
-  just when no chord that the page knows, of 18 kinds over any bass note, belongs to both keys.
+These hold for every song that the page accepts. The claims are in site/src.
 
-The claims are in `ascent.stet`, `bridge.stet` and `pivot.stet`, in site/src. They take the tables of
-scales and chords as given.
+| The rule | Its claims | Where the proof stops |
+|-|-|-|
+| Every floor has the chorus's chords for the same beats, with every note moved by exactly that floor's number of semitones. | ascent | It starts from the chorus as it was read, and is about note names. Octaves are only tested. |
+| Every note of a chord that's labeled as a pivot is in the key below and in the key above. | bridge, labels, ascent | It takes the ground floor's key as stated or guessed. |
+| A bridge's chords add up to exactly the beats that it was given. | bridge, ascent | Which chords each style uses is only tested. |
+| A bridge begins on a pivot whenever one exists, and on the one that you picked. It reports that there's none just when no chord belongs to both keys, which is when they're a semitone or a tritone apart. | bridge, pivot | A chord is one of the 18 kinds that the page knows, over any bass note. |
+| A bridge chord is labeled as outside a key just when it has a note from outside it. | labels | Its name and its numerals are only tested. |
+| Each kind of chord has just the notes that its symbol calls for, and each key has the seven of its signature. | chord, key | What a symbol means is written out in `symbols.stet`, and taken as given. |
+| A typed suffix, such as `min7` or `Δ`, is never read as a chord with other notes. A chorus is one to eight whole bars. | chorus | That a chord is accepted, its root and its bass, and where one chord ends, are only tested. |
+| Apart from the drums, the band's arrangement has no note from outside the chord of the moment, and none that's held into the next chord. | band | That no note of the chord is left out is only tested, and so is turning notes into sound. |
+| The song ends with a bar of the top floor's home chord. | ascent, key | That it's a plain triad is only tested. |
 
-The rest is **only tested**:
+No proof covers what a view draws, or says that the page never panics.
 
-- The band plays those chords and no other notes, for their whole length, and each floor is the
-  ground floor note for note, in the right octave. That's tried on generated songs.
-- The page draws those chords, labels and widths, and says "No pivot" where the bridge reports it.
-- Reading a chorus, guessing its key, spelling, Roman numerals, undo, saving, links and exports.
-- The synthesizer's pitch and timing are measured from its samples, and `test/sound.mjs` checks the
-  chords that the built page sends to the speakers. Nobody has yet judged the mix by ear.
+### Only tested
+
+Many of the tests use songs generated by `sketches.tests`. They read the page's words back into notes
+by `musician.tests`, which shares no table with the page.
+
+- **The drawing.** The tower's chords, keys, beats, roles, pivots and "No pivot" are read off the page
+  for generated songs, for a lift by every interval in each style and mode, and for the largest song.
+  The wheel, the pivot buttons and the keyboard's dots are read for generated lifts. Widths and
+  positions in pixels are tried on a few fixed songs.
+- **Names and roles** of bridge chords, for every pair of keys that a song can have, and every pivot.
+- **Typing.** Every suffix is tried on every root, against notes that are written out by hand. Guessing
+  the key is tried on a few well-known loops.
+- **The band** plays every note of each chord over its bass, and each floor is the ground floor note for
+  note, in the right octave. Play sends all of that to the speakers. That's tried on generated songs.
+- **The MIDI file** is read back as a General MIDI sequencer would read it, and has the band's notes,
+  instruments, tracks and tempo. **The chart** is read back too. Both are tried on generated songs.
+- **A link** points at the top of the site that it was copied from, and opens the same song.
+- **Edits, undo and saving** are compared with a plain list of the song's versions, in a few random
+  sessions.
+- **The sound.** The synthesizer's pitch and timing are measured from its samples, and `test/sound.mjs`
+  checks two chords that the built page sends to the speakers. Nobody has yet judged the mix by ear.
+
+### Checked as it runs
+
+A song from a link or from the browser's storage is refused if its chorus can't be read, or if it
+breaks a limit on floors, shifts, beats or tempo.
 
 ## What was decided where the brief is silent
 
@@ -58,6 +82,8 @@ The rest is **only tested**:
 - A chorus has up to 8 bars of 4 beats, and a bridge has 2 to 8 beats. There can be 12 floors above
   the ground, each from 5 semitones below it to 12 above. A new floor that would be higher than that
   drops an octave. The song ends with a bar of the top floor's home chord.
+- A space, a comma or a dash always ends a chord, and so does a hyphen before a note's letter. So
+  `C7-b9` is read as C7 and then B9, and `A–` with a long dash as A major. `C7b9` and `A-` are refused.
 - Chords are respelled to suit the key, so a chorus that's typed in G♭ is shown in F♯.
 - One song is saved, which is the one last changed in any tab. A song from a link isn't saved until
   you change it.
@@ -68,7 +94,7 @@ The rest is **only tested**:
 
 | In site/src | Files |
 |-|-|
-| The music's rules | chord, key, pivot, route, bridge, chorus, song, ascent |
+| The music's rules | symbols, chord, key, pivot, route, bridge, chorus, song, ascent |
 | Words and measurements | names, labels, layout, examples |
 | Sound | patterns and band make notes, voice and synth make samples, and speakers plays them |
 | Exports | link, chart, midi |

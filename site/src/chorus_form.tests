@@ -30,3 +30,9 @@ test "stating the key changes the bridges, and not the chorus" {
   tab.type("It’s written in", "C major (a guess)")
   expect chords(tab, 2) == "G Em7 A7"
 }
+
+test "a chord that ends in a dash or a flat ninth isn't played as other chords" {
+  tab = open_tab("/")
+  tab.type("Chorus chords", each("A– D– E7", "C7-b9 F"))
+  expect tab.count(css(".mistake")) == 1
+}

@@ -82,8 +82,9 @@ breaks a limit on floors, shifts, beats or tempo.
 - A chorus has up to 8 bars of 4 beats, and a bridge has 2 to 8 beats. There can be 12 floors above
   the ground, each from 5 semitones below it to 12 above. A new floor that would be higher than that
   drops an octave. The song ends with a bar of the top floor's home chord.
-- A space, a comma or a dash always ends a chord, and so does a hyphen before a note's letter. So
-  `C7-b9` is read as C7 and then B9, and `A–` with a long dash as A major. `C7b9` and `A-` are refused.
+- Spaces, commas and dashes separate chords, so `A-D` is A and then D. What may be one chord, such as
+  `A-`, `A–`, `C7-b9` or `C7 b9`, is refused as it's typed. A saved or linked song that has such text
+  still opens, and plays A for `A–` and B9 for `b9`, with a warning under the field.
 - Chords are respelled to suit the key, so a chorus that's typed in G♭ is shown in F♯.
 - One song is saved, which is the one last changed in any tab. A song from a link isn't saved until
   you change it.
@@ -94,7 +95,7 @@ breaks a limit on floors, shifts, beats or tempo.
 
 | In site/src | Files |
 |-|-|
-| The music's rules | symbols, chord, key, pivot, route, bridge, chorus, song, ascent |
+| The music's rules | symbols, chord, key, pivot, route, bridge, chorus, typing, song, ascent |
 | Words and measurements | names, labels, layout, examples |
 | Sound | patterns and band make notes, voice and synth make samples, and speakers plays them |
 | Exports | link, chart, midi |

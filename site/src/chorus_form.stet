@@ -17,7 +17,7 @@ pub view ChorusForm() {
       class="chorus"
       aria-label="Chorus chords"
       aria-describedby="chorus-help"
-      aria-invalid={studio.mistake is not none}
+      aria-invalid={studio.objection is not none}
       rows="1"
       spellcheck="false"
       autocapitalize="off"
@@ -25,9 +25,14 @@ pub view ChorusForm() {
       on.input={studio.type_chorus(value)}
       on.blur={studio.end_gesture()}
     ></textarea>
-    <p id="chorus-help" class="hint" class.mistake={studio.mistake is not none} aria-live="polite">
-      if studio.mistake is some(mistake) {
-        "{mistake.advice()} The tower keeps the last chorus that made sense."
+    <p
+      id="chorus-help"
+      class="hint"
+      class.mistake={studio.objection is not none}
+      aria-live="polite"
+    >
+      if studio.objection is some(objection) {
+        "{objection} The tower keeps the last chorus that made sense."
       } else {
         "Each chord gets a bar. To share one, add bar lines: "
         <samp>"C G | Am7 | F/A"</samp>

@@ -1,4 +1,4 @@
-import test_tabs { BrowserTab, open_blank_tab, open_tab }
+import test_tabs { BrowserTab, css, open_blank_tab, open_tab }
 import ./bridge { Lift }
 import ./examples { Example }
 import ./helpers { chords, keys }
@@ -110,4 +110,10 @@ test "a damaged link or save gives the first song" with test_tabs {
   tab.store(:local, "song", `{"chorus": "nonsense"}`)
   tab.visit("/#song=eyJjaG9")
   expect chords(tab, 1) == "C G Am F" and tab.is_visible("That link’s song couldn’t be read.")
+}
+
+test "a kept song whose chorus can't be typed any more still opens, with a warning" with test_tabs {
+  kept = json.encode(Song { chorus: "C7-b9 A–" })
+  tab = open_tab("/#song={codec.base64_url(kept)}")
+  expect chords(tab, 1) == "C7 B9 A" and tab.has_text(css(".mistake"), "“A–”")
 }

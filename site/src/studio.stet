@@ -5,11 +5,11 @@ import extra/undo
 import widgets/toasts
 import ./ascent
 import ./chord { Pitch }
-import ./chorus
 import ./examples { Example }
 import ./key { Key }
 import ./link
-import ./song { ChorusText, Floors, Floor, Groove, Song, Tempo }
+import ./song { Floors, Floor, Groove, Song, Tempo }
+import ./typing
 
 live saved = storage.slot("song", Example.tour.song(), from_text: song.from_json)
 
@@ -19,7 +19,7 @@ pub live sections = ascent.sections(@current)
 
 // What's in the chorus field. While it has a mistake, the song keeps the last chorus that didn't.
 pub var draft: Text = @current.chorus
-pub live mistake = chorus.mistake_in(@draft)
+pub live objection = typing.objection_to(@draft)
 
 var selected_id: Int? = none
 
@@ -96,8 +96,7 @@ pub fn load(other: Song) {
 
 pub fn type_chorus(text: Str) {
   @draft = text
-  readable = ChorusText.of(text) else return
-  change(it => it.chorus = readable, gesture: :typing)
+  if @objection is none { change(it => it.chorus = text, gesture: :typing) }
 }
 
 pub fn state_key(key: Key?) { change(it => it.stated_key = key) }

@@ -1,0 +1,43 @@
+// What's typed is held to more than `chorus.parse` asks, since that has to go on reading the songs
+// that people have saved and linked to.
+import ./chorus { Mistake }
+
+fn words_in(text: Str, gaps: [Text]) -> List<Text> {
+  var spaced: Text = text
+  for gap in gaps { spaced = spaced.replace(gap, " ") }
+  spaced.words().list().map(word => Text(word))
+}
+
+// The long dash in "A– D7" means minor, but the parser would drop it.
+fn hanging_dash(text: Str) -> Text? {
+  for word in words_in(text, ["\u{a0}", ",", "|"]) {
+    chord = word.strip_suffix("–") else word.strip_suffix("—") else continue
+    if not words_in(chord, ["-", "–", "—"]).is_empty() { return word }
+  }
+
+  none
+}
+
+// The "b9" in "C7-b9" alters the chord before it, but the parser would read it as B9. A flat
+// seventh isn't written that way, so "e a b7" is three chords.
+fn stray_flat(text: Str) -> Text? {
+  for bar in text.split('|') {
+    for i, word in words_in(bar, ["\u{a0}", ",", "-", "–", "—"]) {
+      if i > 0 and word.cut('/').0 is "b2" | "b6" | "b9" { return word }
+    }
+  }
+
+  none
+}
+
+// Says why the text won't do as a chorus, or returns none if it will.
+pub fn objection_to(text: Str) -> Text? {
+  claim if result is none { chorus.mistake_in(text) is none }
+
+  if hanging_dash(text) is some(word) { return Mistake.unknown_chord(word).advice() }
+  if stray_flat(text) is some(word) {
+    return "The band can’t add “{word}” to a chord. If it’s a chord of its own, give it a capital B."
+  }
+
+  chorus.mistake_in(text).map(mistake => mistake.advice())
+}

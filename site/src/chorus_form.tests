@@ -37,3 +37,20 @@ test "a chord that ends in a dash or a flat ninth isn't played as other chords" 
   tab.type("Chorus chords", text)
   expect tab.has_text(css(".mistake"), "“{word}”") and chords(tab, 1) == kept
 }
+
+test "a chorus that has a mistake is still there to mend after a reload" {
+  tab = open_tab("/")
+  tab.type("Chorus chords", "G D H7 Em C")
+  tab.reload()
+  expect tab.value("Chorus chords") == "G D H7 Em C" and chords(tab, 1) == "G D"
+}
+
+test "Undo takes back just a mistaken paste, and Redo brings it back" {
+  tab = open_tab("/")
+  tab.click("Stack B major")
+  tab.paste("Chorus chords", " H7 Em")
+  tab.click("Undo")
+  expect tab.value("Chorus chords") == "C G Am F" and keys(tab).ends_with("B major")
+  tab.click("Redo")
+  expect tab.value("Chorus chords") == "C G Am F H7 Em"
+}

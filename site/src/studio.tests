@@ -201,3 +201,42 @@ test "the tower is right after one edit of each kind" {
     :make(:chorus([Chord(1, :ninth), Chord(6, :sixth)])),
   ])
 }
+
+// The model keeps every version of the chorus field, and of the chords that are on the tower.
+test "whatever is typed can be undone, redone and reloaded, even if it has a mistake" {
+  set_time_limit(120s)
+  var dice = random.new(each<u64>(1, 2, 3))
+  tab = open_tab("/")
+  var versions: List<(Text, Text)> = [("C G Am F", "C G Am F")], now = 0
+  for _ in 0..25 {
+    match dice.below(6) {
+      0 | 1 | 2 => {
+        texts: List<Text> = ["D A", "Em C", "D H7", "A– D", "C D E F G | C", "|"]
+        choice = dice.below(texts.size)
+        tab.press_in("Chorus chords", "ctrl+a")
+        tab.paste("Chorus chords", texts[choice])
+        tab.focus("Tempo")
+        next = (texts[choice], if choice < 2 { texts[choice] } else { versions[now].1 })
+        if next != versions[now] {
+          now += 1
+          versions = versions[..now] + [next]
+        }
+      }
+      3 => {
+        tab.press_in("Copy link", "ctrl+z")
+        now = max(now - 1, 0)
+      }
+      4 => {
+        tab.press_in("Copy link", "ctrl+shift+z")
+        now = min(now + 1, versions.size - 1)
+      }
+      else => {
+        tab.reload()
+        versions = [versions[now]]
+        now = 0
+      }
+    }
+
+    expect (tab.value("Chorus chords"), chords(tab, 1)) == versions[now]
+  }
+}

@@ -85,6 +85,8 @@ breaks a limit on floors, shifts, beats or tempo.
 - Spaces, commas and dashes separate chords, so `A-D` is A and then D. What may be one chord, such as
   `A-`, `A–`, `C7-b9` or `C7 b9`, is refused as it's typed. A saved or linked song that has such text
   still opens, and plays A for `A–` and B9 for `b9`, with a warning under the field.
+- A chorus that has a mistake is saved and can be undone like any other, but a link, a chart and a
+  MIDI file have the last one that made sense.
 - Chords are respelled to suit the key, so a chorus that's typed in G♭ is shown in F♯.
 - One song is saved, which is the one last changed in any tab. A song from a link isn't saved until
   you change it.

@@ -21,7 +21,7 @@ pub view ChorusForm() {
       rows="1"
       spellcheck="false"
       autocapitalize="off"
-      value={studio.draft}
+      value={studio.current.typed()}
       on.input={studio.type_chorus(value)}
       on.blur={studio.end_gesture()}
     ></textarea>

@@ -5,9 +5,11 @@ import ./song { Song }
 
 pub const prefix = "song="
 
-pub fn fragment(shared: Song) -> Text { "{prefix}{codec.base64_url(json.encode(shared))}" }
+pub fn fragment(shared: Song) -> Text {
+  "{prefix}{codec.base64_url(json.encode(shared.without_draft()))}"
+}
 
 pub fn song_in(text: Str) -> Song? {
   bytes = try codec.from_base64_exact(try text.strip_prefix(prefix), codec.base64_url_safe)
-  song.from_json(try bytes.utf8())
+  (try song.from_json(try bytes.utf8())).without_draft()
 }

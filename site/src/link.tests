@@ -117,3 +117,9 @@ test "a kept song whose chorus can't be typed any more still opens, with a warni
   tab = open_tab("/#song={codec.base64_url(kept)}")
   expect chords(tab, 1) == "C7 B9 A" and tab.has_text(css(".mistake"), "“A–”")
 }
+
+test "a link has the chorus that's on the tower, and never a draft" {
+  drafted = Song { chorus: "C", draft: "D" }
+  expect fragment(drafted) == fragment(Song { chorus: "C" })
+  expect song_in("song={codec.base64_url(json.encode(drafted))}") == Song { chorus: "C" }
+}

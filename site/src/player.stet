@@ -118,10 +118,12 @@ action perform(from_beat: F64, end: Int) {
   @playhead = none
 }
 
+live music = studio.current.without_draft()
+
 // The band picks up an edit at once, from the same place in the tower. A lift that's being
 // rehearsed starts again, so that all of the change is heard.
 task follow_edits {
-  restart on studio.current
+  restart on @music
 
   @touched = none
   if not @is_playing { return }

@@ -149,3 +149,10 @@ test "the lights go by the sound's clock, and not the page's" with Speakers = Sl
   wait(2s)
   expect lit(tab) == "G"
 }
+
+test "typing a mistake doesn't interrupt the band" {
+  tab = open_tab("/")
+  tab.click("Hear this lift")
+  tab.paste("Chorus chords", " H7")
+  expect tab.count(css(".mistake")) == 1 and Speakers.play.calls.size == 1
+}

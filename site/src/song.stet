@@ -4,6 +4,7 @@ import ./bridge { Lift }
 import ./chord { Pitch, interval, octave }
 import ./chorus { Slot }
 import ./key { Key }
+import ./typing
 
 // Beyond these, the bass is inaudible or the tune is shrill.
 pub const lowest_shift = -5
@@ -35,8 +36,10 @@ pub type Floors = List<Floor> where it.size <= max_floors
 pub type ChorusText = Text where chorus.mistake_in(it) is none
 
 // If there's no `stated_key`, it's guessed from the chorus. The floors go from the bottom up.
+// `draft` is what's in the chorus field, while that has a mistake.
 pub data Song {
   chorus: ChorusText,
+  draft: Text? = none,
   stated_key: Key? = none,
   floors: Floors = [],
   tempo: Tempo = 120,
@@ -55,6 +58,23 @@ pub fn from_json(text: Str) -> Song? {
   floors = List.filled_by(found.floors.size, i => Floor { ..found.floors[i], id: i + 1 })
   Song { ..found, floors }
 }
+
+pub fn Song.typed(self) -> Text { @draft else @chorus }
+
+// Text that has a mistake leaves the song with the last chorus that didn't.
+pub fn Song.type_chorus(edit self, text: Str) {
+  claim @typed() == text
+  claim @chorus == (if typing.objection_to(text) is none { text } else { old @chorus })
+
+  if typing.objection_to(text) is none {
+    @chorus = text
+    @draft = none
+  } else {
+    @draft = text
+  }
+}
+
+pub fn Song.without_draft(self) -> Song { Song { ..self, draft: none } }
 
 pub fn Song.slots(self) -> List<Slot> {
   chorus.parse(@chorus) catch _ { panic("a ChorusText has no mistakes") }

@@ -16,10 +16,7 @@ live saved = storage.slot("song", Example.tour.song(), from_text: song.from_json
 // Each tab works on its own copy, so a friend's song in one tab doesn't replace yours in another.
 pub var current: Song = @saved.value
 pub live sections = ascent.sections(@current)
-
-// What's in the chorus field. While it has a mistake, the song keeps the last chorus that didn't.
-pub var draft: Text = @current.chorus
-pub live objection = typing.objection_to(@draft)
+pub live objection = typing.objection_to(@current.typed())
 
 var selected_id: Int? = none
 
@@ -68,36 +65,28 @@ task open_link {
     else return toasts.show("That link’s song couldn’t be read.", kind: :error)
   @history.record(@current)
   @current = shared
-  reset_fields()
+  end_gesture()
 }
 
 pub fn step_back() {
   if not @history.undo(edit @current) { return }
-  reset_fields()
+  end_gesture()
   save()
 }
 
 pub fn step_forward() {
   if not @history.redo(edit @current) { return }
-  reset_fields()
-  save()
-}
-
-fn reset_fields() {
-  @draft = @current.chorus
   end_gesture()
+  save()
 }
 
 pub fn load(other: Song) {
   change(it => it = other)
-  reset_fields()
+  end_gesture()
   @selected_id = none
 }
 
-pub fn type_chorus(text: Str) {
-  @draft = text
-  if @objection is none { change(it => it.chorus = text, gesture: :typing) }
-}
+pub fn type_chorus(text: Str) { change(it => it.type_chorus(text), gesture: :typing) }
 
 pub fn state_key(key: Key?) { change(it => it.stated_key = key) }
 

@@ -123,3 +123,30 @@ test "a link has the chorus that's on the tower, and never a draft" {
   expect fragment(drafted) == fragment(Song { chorus: "C" })
   expect song_in("song={codec.base64_url(json.encode(drafted))}") == Song { chorus: "C" }
 }
+
+fn is_stored(tab: BrowserTab, chorus: Str) -> Bool {
+  tab.stored_keys(:local).any(key => (tab.stored(:local, key) else "").contains("\"{chorus}\""))
+}
+
+test "a song isn't lost to a nudge of the tempo in a tab that was left open" with test_tabs {
+  (forgotten, used) = (open_tab("/"), open_tab("/"))
+  used.type("Chorus chords", "E B")
+  used.close()
+  forgotten.type("Tempo", "90")
+  expect is_stored(forgotten, "E B")
+}
+
+test "a song isn't lost to an example, or to a change in a friend's song" with test_tabs {
+  tab = open_tab("/")
+  tab.type("Chorus chords", "E B")
+  if each(false, true) {
+    tab.visit("/#{fragment(Song { chorus: "D A" })}")
+    tab.type("Tempo", "90")
+  } else {
+    tab.click("Examples")
+    tab.click("Douze points")
+  }
+
+  tab.reload()
+  expect is_stored(tab, "E B")
+}

@@ -22,7 +22,7 @@ It's written in Stet, whose pages are experimental. It has only been tried in Ch
 Each bridge chord has its role in the old key below it, and its role in the new key above. A numeral
 is in parentheses if the chord has a note from outside that key. The circle of fifths shows why.
 
-The song is saved in your browser, and you can take it away as a link, a chord chart or a MIDI file.
+Your songs are saved in your browser, and you can take one away as a link, a chord chart or a MIDI file.
 
 ## The rules, and how they're checked
 
@@ -40,6 +40,7 @@ These hold for every song that the page accepts. The claims are in site/src.
 | Each kind of chord has just the notes that its symbol calls for, and each key has the seven of its signature. | chord, key | What a symbol means is written out in `symbols.stet`, and taken as given. |
 | A typed suffix, such as `min7` or `Δ`, is never read as a chord with other notes. A chorus is one to eight whole bars. | chorus | That a chord is accepted, its root and its bass, and where one chord ends, are only tested. |
 | Apart from the drums, the band's arrangement has no note from outside the chord of the moment, and none that's held into the next chord. | band | That no note of the chord is left out is only tested, and so is turning notes into sound. |
+| Putting a song among "Your songs" removes nothing but the version that it was made from. | shelf | That the page does so for every change, and names the right version, is only tested. |
 | The song ends with a bar of the top floor's home chord. | ascent, key | That it's a plain triad is only tested. |
 
 No proof covers what a view draws, or says that the page never panics.
@@ -62,7 +63,7 @@ by `musician.tests`, which shares no table with the page.
   instruments, tracks and tempo. **The chart** is read back too. Both are tried on generated songs.
 - **A link** points at the top of the site that it was copied from, and opens the same song.
 - **Edits, undo and saving** are compared with a plain list of the song's versions, in a few random
-  sessions.
+  sessions. So is typing that has mistakes. Others check that two tabs, examples and links lose no song.
 - **The sound.** The synthesizer's pitch and timing are measured from its samples, and `test/sound.mjs`
   checks two chords that the built page sends to the speakers. Nobody has yet judged the mix by ear.
 
@@ -88,8 +89,9 @@ breaks a limit on floors, shifts, beats or tempo.
 - A chorus that has a mistake is saved and can be undone like any other, but a link, a chart and a
   MIDI file have the last one that made sense.
 - Chords are respelled to suit the key, so a chorus that's typed in G♭ is shown in F♯.
-- One song is saved, which is the one last changed in any tab. A song from a link isn't saved until
-  you change it.
+- The page opens on the song that was last changed or picked in any tab. Every other song that you've
+  worked on is under "Your songs", and none can be deleted. Two tabs that change the same song leave
+  two songs. Opening a link doesn't save its song.
 - Sound needs https, or a page that's served from your own computer. Without that, the page says so,
   and the band mimes.
 
@@ -101,7 +103,7 @@ breaks a limit on floors, shifts, beats or tempo.
 | Words and measurements | names, labels, layout, examples |
 | Sound | patterns and band make notes, voice and synth make samples, and speakers plays them |
 | Exports | link, chart, midi |
-| State | studio has the song, player has the playhead, and commands has the shortcuts |
+| State | studio has the song, shelf has the saved ones, player has the playhead, and commands has the shortcuts |
 | Views | app, tower, crane, wheel, chorus_form, floor_list, lift_panel, transport, office, takeaway |
 
 Of Stet's own parts, it uses the look, icons, extra/sortable, extra/undo, menus, toasts, tooltips

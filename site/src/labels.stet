@@ -5,7 +5,7 @@ import ./chord { Chord, octave }
 import ./key { Key }
 import ./names
 import ./route { Purpose }
-import ./song { Tempo }
+import ./song { Song, Tempo }
 
 // What a chord is in one key, and whether it belongs there.
 pub data Role { numeral: Text, belongs: Bool }
@@ -108,6 +108,11 @@ pub fn summary(sections: [Section], tempo: Tempo) -> Text {
   changes = sections.count(section => section.part is :bridge(lift) and lift.from != lift.to)
   seconds = (ascent.length(sections) * 60).ceil_div(tempo)
   "{changes.with_noun("key change", "key changes")} in {seconds / 60}:{(seconds % 60).zero_pad(2)}"
+}
+
+// Songs have no names, so this is such as "C G Am F · 3 lifts, 120 bpm".
+pub fn song_title(song: Song) -> Text {
+  "{song.chorus.trim()} · {song.floors.size.with_noun("lift", "lifts")}, {song.tempo} bpm"
 }
 
 pub fn belonging(chord: Chord, from: Key, to: Key) -> Text {

@@ -1,4 +1,3 @@
-import random
 import test_tabs { BrowserTab, css, open_blank_tab, open_tab }
 import ./bridge { Lift }
 import ./examples { Example }
@@ -123,97 +122,4 @@ test "a link has the chorus that's on the tower, and never a draft" {
   drafted = Song { chorus: "C", draft: "D" }
   expect fragment(drafted) == fragment(Song { chorus: "C" })
   expect song_in("song={codec.base64_url(json.encode(drafted))}") == Song { chorus: "C" }
-}
-
-fn is_stored(tab: BrowserTab, chorus: Str) -> Bool {
-  tab.stored_keys(:local).any(key => (tab.stored(:local, key) else "").contains("\"{chorus}\""))
-}
-
-test "a song isn't lost to a nudge of the tempo in a tab that was left open" with test_tabs {
-  (forgotten, used) = (open_tab("/"), open_tab("/"))
-  used.type("Chorus chords", "E B")
-  used.close()
-  forgotten.type("Tempo", "90")
-  expect is_stored(forgotten, "E B")
-}
-
-test "a song isn't lost to an example, or to a change in a friend's song" with test_tabs {
-  tab = open_tab("/")
-  tab.type("Chorus chords", "E B")
-  if each(false, true) {
-    tab.visit("/#{fragment(Song { chorus: "D A" })}")
-    tab.type("Tempo", "90")
-  } else {
-    tab.click("Examples")
-    tab.click("Douze points")
-  }
-
-  tab.reload()
-  expect is_stored(tab, "E B")
-}
-
-// Each version of a song has a chorus of its own, and versions of one song have the same `origin`.
-data Version { chorus: Text, origin: Int, is_made: Bool = false }
-data Desk { tab: BrowserTab, versions: List<Version>, now: Size = 0 }
-
-fn new_desk(tab: BrowserTab, origin: Int) -> Desk {
-  Desk { tab, versions: [Version { chorus: tab.value("Chorus chords"), origin }] }
-}
-
-fn Desk.add(edit self, version: Version) {
-  if version.chorus == @versions[@now].chorus { return }
-  @now += 1
-  @versions = @versions[..@now] + [version]
-}
-
-// A song that someone made may only give way to another version of itself.
-test "no song is lost, whatever two tabs open, change, undo or reload" with test_tabs {
-  set_time_limit(120s)
-  var dice = random.new(each<u64>(1, 2, 3))
-  var desks: List<Desk> = [new_desk(open_tab("/"), -1), new_desk(open_tab("/"), -2)]
-  var made = List<Text>()
-  for turn in 0..40 {
-    edit desk = desks[dice.below(2)]
-    (tab, before) = (desk.tab, copy desk.versions[desk.now])
-    fresh = "{Char("ABCDEFG"[turn / 7])}7 {Char("ABCDEFG"[turn % 7])}6"
-    match dice.below(9) {
-      0 | 1 | 2 => {
-        tab.press_in("Chorus chords", "ctrl+a")
-        tab.paste("Chorus chords", fresh)
-        tab.focus("Tempo")
-        desk.add(Version { chorus: fresh, origin: before.origin, is_made: true })
-      }
-      3 => {
-        tab.click("Examples")
-        tab.click("Just a ground floor")
-        desk.add(Version { chorus: "C F G C", origin: turn })
-      }
-      4 => {
-        tab.visit("/#{fragment(Song { chorus: fresh })}")
-        desk.add(Version { chorus: fresh, origin: turn })
-      }
-      5 | 6 => {
-        tab.press_in("Copy link", "ctrl+z")
-        desk.now = max(desk.now - 1, 0)
-      }
-      7 => {
-        tab.press_in("Copy link", "ctrl+shift+z")
-        desk.now = min(desk.now + 1, desk.versions.size - 1)
-      }
-      else => {
-        tab.visit("/")
-        tab.reload()
-        desk = new_desk(tab, turn)
-      }
-    }
-
-    after = desk.versions[desk.now]
-    expect tab.value("Chorus chords") == after.chorus
-    if after != before {
-      if after.origin == before.origin { made.retain(chorus => chorus != before.chorus) }
-      if after.is_made { made.push(after.chorus) }
-    }
-
-    expect made.filter(chorus => not is_stored(tab, chorus)) == []
-  }
 }

@@ -4,7 +4,9 @@ import widgets/menus
 import widgets/shortcuts
 import ./commands
 import ./examples { Example }
+import ./labels
 import ./player
+import ./song { Song }
 import ./studio
 
 pub view Office() {
@@ -12,7 +14,15 @@ pub view Office() {
     <menus.Menu class="ghost">
       view label() { "Examples" <Icon name={icons.chevron_down}/> }
       for example in Example.all {
-        <menus.MenuItem on.click={open_example(example)}>{example.title}</menus.MenuItem>
+        <menus.MenuItem on.click={open(example.song())}>{example.title}</menus.MenuItem>
+      }
+    </menus.Menu>
+    <menus.Menu class="ghost" disabled={studio.own_songs.is_empty()}>
+      view label() { "Your songs" <Icon name={icons.chevron_down}/> }
+      for place, song in studio.own_songs key place {
+        <menus.MenuItem on.click={open(song)}>
+          <span class="title">{labels.song_title(song)}</span>
+        </menus.MenuItem>
       }
     </menus.Menu>
     <button
@@ -44,7 +54,7 @@ pub view Office() {
   </div>
 }
 
-fn open_example(example: Example) {
+fn open(song: Song) {
   player.stop()
-  studio.load(example.song())
+  studio.load(song)
 }

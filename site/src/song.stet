@@ -54,9 +54,13 @@ pub fn from_json(text: Str) -> Song? {
     every i in 0..song.floors.size { song.floors[i].id == i + 1 }
   }
 
-  found = try json.try_decode<Song>(text)
-  floors = List.filled_by(found.floors.size, i => Floor { ..found.floors[i], id: i + 1 })
-  Song { ..found, floors }
+  (try json.try_decode<Song>(text)).renumbered()
+}
+
+// Songs that differ only in their floors' ids are equal after this.
+pub fn Song.renumbered(self) -> Song {
+  floors = List.filled_by(@floors.size, i => Floor { ..@floors[i], id: i + 1 })
+  Song { ..self, floors }
 }
 
 pub fn Song.typed(self) -> Text { @draft else @chorus }

@@ -8,13 +8,21 @@ import ./chord { Pitch }
 import ./examples { Example }
 import ./key { Key }
 import ./link
+import ./shelf { Shelf }
 import ./song { Floors, Floor, Groove, Song, Tempo }
 import ./typing
 
+// The page opens on the song that was last saved.
 live saved = storage.slot("song", Example.tour.song(), from_text: song.from_json)
+live shelved = storage.slot("shelf", Shelf())
+pub live own_songs = @shelved.value.songs
+
+// `opening` goes up when another song is opened, so it's the same for all the versions of one.
+pub data Version { song: Song, opening: Int = 0 }
 
 // Each tab works on its own copy, so a friend's song in one tab doesn't replace yours in another.
-pub var current: Song = @saved.value
+var version = Version { song: @saved.value }
+pub live current = @version.song
 pub live sections = ascent.sections(@current)
 pub live objection = typing.objection_to(@current.typed())
 
@@ -33,7 +41,7 @@ pub fn select_level(level: Int) {
   @selected_id = if level > 0 { @current.floors[level - 1].id } else { none }
 }
 
-pub var history = undo.History<Song>.new()
+pub var history = undo.History<Version>.new()
 
 // A spell of typing, or one slide of the tempo, is a single step to undo.
 type Gesture = typing | sliding
@@ -42,47 +50,67 @@ var ongoing: Gesture? = none
 pub fn end_gesture() { @ongoing = none }
 
 fn change(make_change: fn(edit Song), gesture: Gesture? = none) {
-  before = copy @current
-  make_change(edit @current)
-  if @current == before { return }
+  before = copy @version
+  make_change(edit @version.song)
+  if @version == before { return }
   if gesture is none or gesture != @ongoing { @history.record(before) }
   @ongoing = gesture
-  save()
+  save(before)
 }
 
-// Once a linked song is changed, its link has to go, or a reload would bring it back.
-fn save() {
+fn open(other: Song) {
+  end_gesture()
+  if other == @current.renumbered() { return }
+  @history.record(@version)
+  @version = Version { song: other, opening: @version.opening + 1 }
+}
+
+fn save(before: Version) {
+  newest = @current.renumbered()
+  earlier = if before.opening == @version.opening { before.song.renumbered() } else { copy newest }
+  @saved.read_again()
+  overwritten = copy @saved.found
+  @shelved.change(it => {
+    // An older release of the page saves a song without shelving it.
+    if overwritten is some(last) and not it.songs.has(last) { it.put(last, last) }
+    it.put(newest, earlier)
+  })
+
+  if @shelved.has_failed { return }
   @saved.set(@current)
+
+  // A linked song's link has to go now, or a reload would bring it back.
   if not router.fragment().is_empty() { router.replace("/") }
 }
 
-// A linked song isn't saved until it's changed.
+// Opening a link doesn't save its song.
 task open_link {
   restart on router.url
 
   if not router.fragment().starts_with(link.prefix) { return }
   shared = link.song_in(router.fragment())
     else return toasts.show("That link’s song couldn’t be read.", kind: :error)
-  @history.record(@current)
-  @current = shared
-  end_gesture()
+  open(shared)
 }
 
 pub fn step_back() {
-  if not @history.undo(edit @current) { return }
+  before = copy @version
+  if not @history.undo(edit @version) { return }
   end_gesture()
-  save()
+  save(before)
 }
 
 pub fn step_forward() {
-  if not @history.redo(edit @current) { return }
+  before = copy @version
+  if not @history.redo(edit @version) { return }
   end_gesture()
-  save()
+  save(before)
 }
 
 pub fn load(other: Song) {
-  change(it => it = other)
-  end_gesture()
+  before = copy @version
+  open(other.renumbered())
+  save(before)
   @selected_id = none
 }
 

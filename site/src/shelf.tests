@@ -1,0 +1,164 @@
+import random
+import test_tabs { BrowserTab, css, open_blank_tab, open_tab, role }
+import ./helpers { FakeSpeakers, chords }
+import ./link
+import ./speakers { Speakers }
+
+with test_tabs, Speakers = FakeSpeakers {}
+
+fn listed(tab: BrowserTab) -> List<Text> {
+  tab.click("Your songs")
+  titles = tab.texts(role(:menuitem))
+  tab.press("escape")
+  titles
+}
+
+fn open_example(tab: BrowserTab) {
+  tab.click("Examples")
+  tab.click("Just a ground floor")
+}
+
+test "each song is listed once, however often it's changed, and an example isn't" {
+  tab = open_tab("/")
+  open_example(tab)
+  expect tab.is_disabled("Your songs")
+  tab.type("Chorus chords", "E B")
+  tab.click("Stack G major")
+  open_example(tab)
+  tab.type("Tempo", "90")
+  tab.type("Tempo", "80")
+  tab.click("Undo")
+  tab.reload()
+  expect listed(tab) == ["C F G C · 0 lifts, 90 bpm", "E B · 1 lift, 120 bpm"]
+
+  tab.click("Your songs")
+  tab.click("E B · 1 lift, 120 bpm")
+  expect chords(tab, 3) == "G D"
+  tab.click("Undo")
+  expect listed(tab) == ["C F G C · 0 lifts, 90 bpm", "E B · 1 lift, 120 bpm"]
+}
+
+test "a song isn't lost when another is like it for a moment" {
+  tab = open_tab("/")
+  open_example(tab)
+  tab.type("Tempo", "90")
+  open_example(tab)
+  for tempo in ["100", "90", "80"] { tab.type("Tempo", tempo) }
+  expect listed(tab) == ["C F G C · 0 lifts, 80 bpm", "C F G C · 0 lifts, 90 bpm"]
+}
+
+test "a song from before there was a shelf is kept too" {
+  tab = open_blank_tab()
+  tab.store(:local, "song", `{"chorus": "E B", "floors": [{"id": 5, "shift": 2}]}`)
+  tab.visit("/")
+  is_changed = each(false, true)
+  if is_changed { tab.type("Tempo", "90") }
+  open_example(tab)
+  expect listed(tab) == ["E B · 1 lift, {if is_changed { 90 } else { 120 }} bpm"]
+}
+
+test "while the storage is full, the page says so, and no song is overwritten" {
+  tab = open_tab("/")
+  tab.type("Chorus chords", "E B")
+  tab.set_storage_full(true)
+  open_example(tab)
+  tab.type("Tempo", "90")
+  expect tab.has_text(role(:alert), "couldn't be saved")
+  tab.set_storage_full(false)
+  tab.type("Tempo", "80")
+  tab.reload()
+  expect listed(tab) == ["C F G C · 0 lifts, 80 bpm", "E B · 3 lifts, 120 bpm"]
+}
+
+fn is_stored(tab: BrowserTab, chorus: Str) -> Bool {
+  tab.stored_keys(:local).any(key => (tab.stored(:local, key) else "").contains("\"{chorus}\""))
+}
+
+test "a song isn't lost to a nudge of the tempo in a tab that was left open" {
+  (forgotten, used) = (open_tab("/"), open_tab("/"))
+  used.type("Chorus chords", "E B")
+  used.close()
+  forgotten.type("Tempo", "90")
+  expect is_stored(forgotten, "E B")
+}
+
+test "a song isn't lost to an example, or to a change in a friend's song" {
+  tab = open_tab("/")
+  tab.type("Chorus chords", "E B")
+  if each(false, true) {
+    tab.visit("/#{link.fragment(Song { chorus: "D A" })}")
+    tab.type("Tempo", "90")
+  } else {
+    tab.click("Examples")
+    tab.click("Douze points")
+  }
+
+  tab.reload()
+  expect is_stored(tab, "E B")
+}
+
+// Each version of a song has a chorus of its own, and versions of one song have the same `origin`.
+data Version { chorus: Text, origin: Int, is_made: Bool = false }
+data Desk { tab: BrowserTab, versions: List<Version>, now: Size = 0 }
+
+fn new_desk(tab: BrowserTab, origin: Int) -> Desk {
+  Desk { tab, versions: [Version { chorus: tab.value("Chorus chords"), origin }] }
+}
+
+fn Desk.add(edit self, version: Version) {
+  if version.chorus == @versions[@now].chorus { return }
+  @now += 1
+  @versions = @versions[..@now] + [version]
+}
+
+// A song that someone made may only give way to another version of itself.
+test "no song is lost, whatever two tabs open, change, undo or reload" {
+  set_time_limit(120s)
+  var dice = random.new(each<u64>(1, 2, 3))
+  var desks: List<Desk> = [new_desk(open_tab("/"), -1), new_desk(open_tab("/"), -2)]
+  var made = List<Text>()
+  for turn in 0..40 {
+    edit desk = desks[dice.below(2)]
+    (tab, before) = (desk.tab, copy desk.versions[desk.now])
+    fresh = "{Char("ABCDEFG"[turn / 7])}7 {Char("ABCDEFG"[turn % 7])}6"
+    match dice.below(9) {
+      0 | 1 | 2 => {
+        tab.press_in("Chorus chords", "ctrl+a")
+        tab.paste("Chorus chords", fresh)
+        tab.focus("Tempo")
+        desk.add(Version { chorus: fresh, origin: before.origin, is_made: true })
+      }
+      3 => {
+        tab.click("Examples")
+        tab.click("Just a ground floor")
+        desk.add(Version { chorus: "C F G C", origin: turn })
+      }
+      4 => {
+        tab.visit("/#{link.fragment(Song { chorus: fresh })}")
+        desk.add(Version { chorus: fresh, origin: turn })
+      }
+      5 | 6 => {
+        tab.press_in("Copy link", "ctrl+z")
+        desk.now = max(desk.now - 1, 0)
+      }
+      7 => {
+        tab.press_in("Copy link", "ctrl+shift+z")
+        desk.now = min(desk.now + 1, desk.versions.size - 1)
+      }
+      else => {
+        tab.visit("/")
+        tab.reload()
+        desk = new_desk(tab, turn)
+      }
+    }
+
+    after = desk.versions[desk.now]
+    expect tab.value("Chorus chords") == after.chorus
+    if after != before {
+      if after.origin == before.origin { made.retain(chorus => chorus != before.chorus) }
+      if after.is_made { made.push(after.chorus) }
+    }
+
+    expect made.filter(chorus => not is_stored(tab, chorus)) == []
+  }
+}

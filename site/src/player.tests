@@ -69,6 +69,14 @@ test "the band stops if the top floor is taken from under it" {
   expect tab.is_visible("Play the ascent") and Speakers.hush.calls.size == 1
 }
 
+test "the band plays on when a lower floor is removed" {
+  tab = open_tab("/")
+  tab.click("Play the ascent")
+  tab.click("Fm")
+  tab.click("Remove D major")
+  expect lit(tab) == "Fm"
+}
+
 test "without sound, the page says so and still climbs" {
   tab = open_tab("/")
   is_stuck = each(false, true)

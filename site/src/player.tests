@@ -1,4 +1,4 @@
-import test_tabs { css, open_tab, role, wait }
+import test_tabs { BrowserTab, css, open_tab, role, wait }
 import ./helpers { FakeSpeakers, drawn, last_cue, lit }
 import ./sketches { Sketch }
 
@@ -75,6 +75,49 @@ test "the band plays on when a lower floor is removed" {
   tab.click("Fm")
   tab.click("Remove D major")
   expect lit(tab) == "Fm"
+}
+
+// The key of the floor that the band is on or is bound for, and what it's doing there.
+fn whereabouts(tab: BrowserTab) -> Text {
+  if tab.count(css(".roof .lit")) == 1 { return "the finish" }
+  reached = tab.texts(css("li:has(.span .lit) .legend .new")).join("")
+  if reached.is_empty() {
+    tab.texts(css(".storey:has(.lit) strong")).join("") + lit(tab)
+  } else {
+    reached
+  }
+}
+
+fn move_floor(tab: BrowserTab, name: Str, arrow: Str) {
+  tab.press_in("Move {name}", "space")
+  tab.press(arrow)
+  tab.press("space")
+}
+
+test "the band keeps to its floor, its lift or the finish, however the tower is rebuilt" {
+  set_time_limit(120s)
+  tab = open_tab("/")
+  tab.set_frame_rate(2)
+  tab.click("Play the ascent")
+  section = each(0..8)
+  tab.click(css("#section-{section} button:first-child"))
+  place = whereabouts(tab)
+  expect not place.is_empty()
+
+  for index, name in ["D major", "G major", "A♭ major"] {
+    move_floor(tab, name, if index == 2 { "down" } else { "up" })
+    expect whereabouts(tab) == place
+    tab.click("Undo")
+    expect whereabouts(tab) == place
+    if (section + 1) / 2 == index + 1 { continue }
+    tab.click("Remove {name}")
+    expect whereabouts(tab) == place
+    tab.click("Undo")
+    expect whereabouts(tab) == place
+  }
+
+  tab.click("Stack B major")
+  expect whereabouts(tab) == place
 }
 
 test "without sound, the page says so and still climbs" {

@@ -88,6 +88,7 @@ breaks a limit on floors, shifts, beats or tempo.
   still opens, and plays A for `A–` and B9 for `b9`, with a warning under the field.
 - A chorus that has a mistake is saved and can be undone like any other, but a link, a chart and a
   MIDI file have the last one that made sense.
+- If floors are moved, added or removed during play, the band keeps to the floor that it's on.
 - Chords are respelled to suit the key, so a chorus that's typed in G♭ is shown in F♯.
 - The page opens on the song that was last changed or picked in any tab. Every other song that you've
   worked on is under "Your songs", and none can be deleted. Two tabs that change the same song leave

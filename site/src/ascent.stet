@@ -155,3 +155,13 @@ pub fn spot_at(all: [Section], beat: Int) -> Spot? {
 
   none
 }
+
+// Where a section has gone, now that floors have been added, moved or removed. If its own floor was
+// removed, this is whatever has taken its place, which may be past the end.
+pub fn relocated(section: Size, before: [Floor], after: [Floor]) -> Int {
+  if section == 0 { return 0 }
+  position = (section - 1) / 2
+  floor = before.get(position) else return 2 * after.size + 1
+  moved_to = after.find_where(other => other.id == floor.id) else position
+  section + 2 * (moved_to - position)
+}

@@ -2,6 +2,7 @@
 import ./ascent { Spot }
 import ./band
 import ./chorus { beats_per_bar }
+import ./song { Floors }
 import ./speakers { Speakers }
 import ./studio
 import ./synth { Cue }
@@ -29,8 +30,10 @@ pub live spot: Spot? = if @playhead is some(beat) {
 pub live beats_in =
   (@playhead else 0.0) - F64(ascent.start_of(studio.sections, @spot?.section else 0))
 
-// The section that's playing, and the beats into it. An edit can move the section.
+// The section that's playing, and the beats into it. An edit can move the section, so this comes
+// with the floors as they were when the band began.
 var bookmark: (Size, F64) = (0, 0.0)
+var bookmarked_floors: Floors = []
 
 fn whole(beat: F64) -> Int { beat.floor().to_int() else panic("a beat is a small number") }
 
@@ -103,6 +106,7 @@ action perform(from_beat: F64, end: Int) {
   tempo = studio.current.tempo
   notes = band.arrange(studio.sections, studio.current.groove)
     .filter(note => note.start < end * band.ticks_per_beat)
+  @bookmarked_floors = studio.current.floors
   move_playhead(from_beat)
   await send(Cue { notes, tempo, from_beat })
 
@@ -120,7 +124,7 @@ action perform(from_beat: F64, end: Int) {
 
 live music = studio.current.without_draft()
 
-// The band picks up an edit at once, from the same place in the tower. A lift that's being
+// The band picks up an edit at once, from the same place on the same floor. A lift that's being
 // rehearsed starts again, so that all of the change is heard.
 task follow_edits {
   restart on @music
@@ -128,7 +132,8 @@ task follow_edits {
   @touched = none
   if not @is_playing { return }
   if @is_rehearsing { return rehearse() }
-  (index, played) = @bookmark
+  (left_at, played) = @bookmark
+  index = ascent.relocated(left_at, @bookmarked_floors, studio.current.floors)
   section = studio.sections.get(index) else return stop()
   start = F64(ascent.start_of(studio.sections, index))
   perform(start + min(played, F64(section.beats())), ascent.length(studio.sections))

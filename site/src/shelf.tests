@@ -47,6 +47,16 @@ test "a song isn't lost when another is like it for a moment" {
   expect listed(tab) == ["C F G C · 0 lifts, 80 bpm", "C F G C · 0 lifts, 90 bpm"]
 }
 
+test "a song whose floors were moved is still one song after a reload" {
+  tab = open_tab("/")
+  tab.press_in("Move A♭ major", "space")
+  tab.press("down")
+  tab.press("space")
+  tab.reload()
+  tab.type("Tempo", "90")
+  expect listed(tab) == ["C G Am F · 3 lifts, 90 bpm"]
+}
+
 test "a song from before there was a shelf is kept too" {
   tab = open_blank_tab()
   tab.store(:local, "song", `{"chorus": "E B", "floors": [{"id": 5, "shift": 2}]}`)

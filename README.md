@@ -11,6 +11,17 @@ It's written in Stet, whose pages are experimental. It has only been tried in Ch
     stet test --scripts # runs the tests, some of them in Chromium
     stet release        # writes the site to site/dist
 
+## Open questions for the owner
+
+1. **Should a minor key include its major V?** Today a key is the seven notes of its signature. So the
+   page says "No pivot exists" from A minor to B♭ minor, where a textbook pivots on F, as VI and then V.
+   And it marks E7 as outside A minor. Counting the raised seventh would give such lifts a pivot, and
+   would change the bridges of saved minor songs.
+2. **What should a picked pivot do when its lift's keys change?** Today it's a place in the list of
+   pivots. Pick G for the lift from D to G and remove the D floor, and the lift pivots on C, though G
+   would still do. It could keep the chord, or its role in the new key. Either changes what links hold.
+3. **Should "Your songs" have names, and a way to delete one?** Today the list only grows.
+
 ## Using it
 
 1. **Write a chorus,** such as `C G Am F`. Each chord gets a bar, unless you add bar lines:
@@ -35,7 +46,7 @@ These hold for every song that the page accepts. The claims are in site/src.
 | Every floor has the chorus's chords for the same beats, with every note moved by exactly that floor's number of semitones. | ascent | It starts from the chorus as it was read, and is about note names. Octaves are only tested. |
 | Every note of a chord that's labeled as a pivot is in the key below and in the key above. | bridge, labels, ascent | It takes the ground floor's key as stated or guessed. |
 | A bridge's chords add up to exactly the beats that it was given. | bridge, ascent | Which chords each style uses is only tested. |
-| A bridge begins on a pivot whenever one exists, and on the one that you picked. It reports that there's none just when no chord belongs to both keys, which is when they're a semitone or a tritone apart. | bridge, pivot | A chord is one of the 18 kinds that the page knows, over any bass note. |
+| A bridge begins on a pivot whenever one exists, and on the one at the place that you picked in the list. It reports that there's none just when no chord belongs to both keys, which is when they're a semitone or a tritone apart. | bridge, pivot | A chord is one of the 18 kinds that the page knows, over any bass note. Which pivots are listed, and in what order, is only tested. |
 | A bridge chord is labeled as outside a key just when it has a note from outside it. | labels | Its name and its numerals are only tested. |
 | Each kind of chord has just the notes that its symbol calls for, and each key has the seven of its signature. | chord, key | What a symbol means is written out in `symbols.stet`, and taken as given. |
 | A typed suffix, such as `min7` or `Δ`, is never read as a chord with other notes. A chorus is one to eight whole bars. | chorus | That a chord is accepted, its root and its bass, and where one chord ends, are only tested. |
@@ -55,10 +66,12 @@ by `musician.tests`, which shares no table with the page.
   The wheel, the pivot buttons and the keyboard's dots are read for generated lifts. Widths and
   positions in pixels are tried on a few fixed songs.
 - **Names and roles** of bridge chords, for every pair of keys that a song can have, and every pivot.
-- **Typing.** Every suffix is tried on every root, against notes that are written out by hand. Guessing
-  the key is tried on a few well-known loops.
+- **Typing.** Every suffix is tried on every root, against notes that are written out by hand. Chords
+  that have a dash or a gap in them are tried beside each separator. Guessing the key is tried on a few
+  well-known loops.
 - **The band** plays every note of each chord over its bass, and each floor is the ground floor note for
   note, in the right octave. Play sends all of that to the speakers. That's tried on generated songs.
+  Keeping its place through edits is tried from every section of one song.
 - **The MIDI file** is read back as a General MIDI sequencer would read it, and has the band's notes,
   instruments, tracks and tempo. **The chart** is read back too. Both are tried on generated songs.
 - **A link** points at the top of the site that it was copied from, and opens the same song.
@@ -85,7 +98,8 @@ breaks a limit on floors, shifts, beats or tempo.
   drops an octave. The song ends with a bar of the top floor's home chord.
 - Spaces, commas and dashes separate chords, so `A-D` is A and then D. What may be one chord, such as
   `A-`, `A–`, `C7-b9` or `C7 b9`, is refused as it's typed. A saved or linked song that has such text
-  still opens, and plays A for `A–` and B9 for `b9`, with a warning under the field.
+  still opens, and plays A for `A–` and B9 for `b9`, with a warning under the field. A hyphen that
+  stands alone needs a plain space before it, and is refused after a tab or a no-break space.
 - A chorus that has a mistake is saved and can be undone like any other, but a link, a chart and a
   MIDI file have the last one that made sense.
 - If floors are moved, added or removed during play, the band keeps to the floor that it's on.

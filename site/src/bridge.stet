@@ -69,7 +69,8 @@ fn timed(chords: [Chord], lift: Lift) -> List<Slot> {
 pub fn Bridge.new(from: Key, to: Key, lift: Lift) -> Bridge {
   claim result.from == from and result.to == to and result.lift == lift
 
-  // It begins on the pivot that the songwriter picked.
+  // It begins on the pivot at the place that the songwriter picked, which may be another chord
+  // once the keys have changed.
   claim if pivots(from, to).get(lift.choice) is some(picked) { result.slots[0].chord == picked }
 
   var steps: List<Step> = [first_step(from, to, lift)]

@@ -11,17 +11,6 @@ It's written in Stet, whose pages are experimental. It has only been tried in Ch
     stet test --scripts # runs the tests, some of them in Chromium
     stet release        # writes the site to site/dist
 
-## Open questions for the owner
-
-1. **Should a minor key include its major V?** Today a key is the seven notes of its signature. So the
-   page says "No pivot exists" from A minor to B♭ minor, where a textbook pivots on F, as VI and then V.
-   And it marks E7 as outside A minor. Counting the raised seventh would give such lifts a pivot, and
-   would change the bridges of saved minor songs.
-2. **What should a picked pivot do when its lift's keys change?** Today it's a place in the list of
-   pivots. Pick G for the lift from D to G and remove the D floor, and the lift pivots on C, though G
-   would still do. It could keep the chord, or its role in the new key. Either changes what links hold.
-3. **Should "Your songs" have names, and a way to delete one?** Today the list only grows.
-
 ## Using it
 
 1. **Write a chorus,** such as `C G Am F`. Each chord gets a bar, unless you add bar lines:
@@ -105,8 +94,13 @@ breaks a limit on floors, shifts, beats or tempo.
 - If floors are moved, added or removed during play, the band keeps to the floor that it's on.
 - Chords are respelled to suit the key, so a chorus that's typed in G♭ is shown in F♯.
 - The page opens on the song that was last changed or picked in any tab. Every other song that you've
-  worked on is under "Your songs", and none can be deleted. Two tabs that change the same song leave
-  two songs. Opening a link doesn't save its song.
+  worked on is under "Your songs". Two tabs that change the same song leave two songs. Opening a link
+  doesn't save its song.
+- A song can have a name of up to 60 characters, which is saved and undone like any change. The list
+  shows it in place of the chords. It travels in the link, and is the chart's first line. A name of only
+  spaces is no name.
+- A song can be deleted from "Your songs", and Undo brings it back. Otherwise it stays gone, unless a tab
+  that still has it open changes it. Deleting the open song opens the first one left, or "The grand tour".
 - Sound needs https, or a page that's served from your own computer. Without that, the page says so,
   and the band mimes.
 

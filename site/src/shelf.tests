@@ -1,3 +1,4 @@
+import json
 import random
 import test_tabs { BrowserTab, css, open_blank_tab, open_tab, role }
 import ./helpers { FakeSpeakers, chords }
@@ -78,6 +79,27 @@ test "while the storage is full, the page says so, and no song is overwritten" {
   tab.type("Tempo", "80")
   tab.reload()
   expect listed(tab) == ["C F G C · 0 lifts, 80 bpm", "E B · 3 lifts, 120 bpm"]
+}
+
+// Chromium lets a site's keys and values have this many characters in all.
+const quota = 5 * 1024 * 1024
+
+test "a song isn't overwritten when there's room to replace it, but none to list it" {
+  tab = open_blank_tab()
+
+  // The example is stored first, to show that it fits in the song's place.
+  room = json.encode(Example.bungalow.song())
+  tab.store(:local, "filler", "x".repeat(quota - "filler".size - "song".size - room.size))
+  tab.store(:local, "song", room)
+  expect tab.stored(:local, "song") == room
+  tab.store(:local, "song", `{"chorus":"E B","floors":[],"tempo":120,"groove":"pop"}`)
+
+  tab.visit("/")
+  open_example(tab)
+  tab.type("Tempo", "90")
+  expect tab.has_text(role(:alert), "couldn't be saved") and tab.stored(:local, "shelf") is none
+  tab.reload()
+  expect tab.value("Chorus chords") == "E B"
 }
 
 fn is_stored(tab: BrowserTab, chorus: Str) -> Bool {

@@ -27,3 +27,13 @@ pub fn drawn(tab: BrowserTab, section: Int, part: Str) -> Text {
 pub fn chords(tab: BrowserTab, section: Int) -> Text { drawn(tab, section, ".name") }
 
 pub fn keys(tab: BrowserTab) -> Text { tab.texts(css(".plaque strong")).join(", ") }
+
+// A test tab is served the page at any path, but a real host has it only at the top. So opening a
+// link doesn't show that it's right, and all that comes before its "#" is checked here.
+pub fn copied_address(tab: BrowserTab, host: Str = "page.test") -> Text {
+  tab.click("Copy link")
+  copied = tab.copied() else panic("nothing was copied")
+  (page, after) = copied.cut('#')
+  expect page == "https://{host}/"
+  "/#{after else ""}"
+}

@@ -1,5 +1,5 @@
 import test_tabs { css, open_tab }
-import ./helpers { chords, drawn, keys }
+import ./helpers { chords, copied_address, drawn, keys }
 import ./musician { notes_of, share_a_chord }
 import ./sketches { Rigging, two_storeys }
 
@@ -67,4 +67,26 @@ test "any lift offers only true pivots, or says that there's none" (home: Key, r
   expect offered.is_empty() == not share_a_chord(below, above)
   expect tab.has_text(css(".verdict"), "No pivot exists.") == offered.is_empty()
   expect tab.texts(css(".verdict [aria-pressed=true]")).join(" ") == drawn(tab, 2, ".pivot .name")
+}
+
+test "a pick outlasts a removed floor, a new chorus, a key that lacks it, a reload and a link" {
+  tab = open_tab("/")
+  tab.click("Remove A♭ major")
+  tab.click("Rig the lift to G major")
+  tab.click("Smooth")
+  tab.type("Beats", "4")
+  tab.click("Pivot on G")
+  tab.click("Remove D major")
+  expect drawn(tab, 2, ".pivot .name") == "G"
+
+  tab.type("Chorus chords", "D A Bm G")
+  expect (keys(tab), drawn(tab, 2, ".pivot .name")) == ("D major, A major", "A")
+  tab.type("To", "C major (+10)")
+  expect drawn(tab, 2, ".pivot .name") == "Em"
+  tab.reload()
+  tab.type("To", "A major (+7)")
+  expect drawn(tab, 2, ".pivot .name") == "A"
+
+  friend = open_tab(copied_address(tab), browser: "friend")
+  expect drawn(friend, 2, ".pivot .name") == "A"
 }

@@ -1,7 +1,7 @@
 import test_tabs { BrowserTab, css, open_blank_tab, open_tab }
 import ./bridge { Lift }
 import ./examples { Example }
-import ./helpers { chords, keys }
+import ./helpers { chords, copied_address, keys }
 import ./key { Key }
 import ./sketches { Sketch, skyscraper }
 import ./song { Floor }
@@ -65,16 +65,6 @@ test "two tabs keep their own songs, and the one last changed is saved" with tes
   expect (chords(first, 1), chords(second, 1), second.value("Tempo")) == ("D A", "E B", "120")
   second.reload()
   expect (chords(second, 1), second.value("Tempo")) == ("D A", "90")
-}
-
-// A test tab is served the page at any path, but a real host has it only at the top. So opening a
-// link doesn't show that it's right, and all that comes before its "#" is checked here.
-fn copied_address(tab: BrowserTab, host: Str = "page.test") -> Text {
-  tab.click("Copy link")
-  copied = tab.copied() else panic("nothing was copied")
-  (page, after) = copied.cut('#')
-  expect page == "https://{host}/"
-  "/#{after else ""}"
 }
 
 test "a copied link opens the whole song in another browser, and can be passed on" with test_tabs {

@@ -1,6 +1,8 @@
+import random
 import test_tabs { css, open_tab }
 import ./helpers { chords, copied_address, drawn, keys }
-import ./musician { notes_of, share_a_chord }
+import ./key { Mode }
+import ./musician { Notes, notes_of, scale_of, share_a_chord }
 import ./sketches { Rigging, two_storeys }
 
 with test_tabs
@@ -89,4 +91,41 @@ test "a pick outlasts a removed floor, a new chorus, a key that lacks it, a relo
 
   friend = open_tab(copied_address(tab), browser: "friend")
   expect drawn(friend, 2, ".pivot .name") == "A"
+}
+
+// A role is a chord's notes, counted from the tonic of the key that the lift goes to.
+fn role_of(chord: Str, key: Str) -> Notes { notes_of(chord).raised(-scale_of(key)[0]) }
+
+test "a lift pivots on the picked role whenever that's on offer, and otherwise on the first" {
+  set_time_limit(120s)
+  var dice = random.new(each<u64>(1, 2, 3))
+  tab = open_tab("/")
+  var picked: Notes? = none
+  for _ in 0..40 {
+    move = dice.below(6)
+    match move {
+      0 => tab.type("It’s written in", key_name(Key {
+        tonic: dice.below(12),
+        mode: Mode.all[dice.below(2)],
+      }))
+      1 | 2 => {
+        tab.click(css("#section-{1 + 2 * dice.below(2)} .crate:first-child"))
+        tab.type("To", "{dice.below(18) - 5}")
+      }
+      3 => tab.reload()
+      else => {}
+    }
+
+    // The second lift is the one that's watched, since both of its keys can change.
+    tab.click(css("#section-3 .crate:first-child"))
+    (above, offered) = (drawn(tab, 5, ".plaque strong"), tab.texts(css(".verdict button")))
+    if move == 4 and not offered.is_empty() {
+      name = offered[dice.below(offered.size)]
+      tab.click("Pivot on {name}")
+      picked = role_of(name, above)
+    }
+
+    expected = offered.first_where(name => role_of(name, above) == picked) else offered.first()
+    expect tab.texts(css("#section-3 .pivot .name")).first() == expected
+  }
 }

@@ -35,7 +35,7 @@ These hold for every song that the page accepts. The claims are in site/src.
 | Every floor has the chorus's chords for the same beats, with every note moved by exactly that floor's number of semitones. | ascent | It starts from the chorus as it was read, and is about note names. Octaves are only tested. |
 | Every note of a chord that's labeled as a pivot is in the key below and in the key above. | bridge, labels, ascent | It takes the ground floor's key as stated or guessed. |
 | A bridge's chords add up to exactly the beats that it was given. | bridge, ascent | Which chords each style uses is only tested. |
-| A bridge begins on a pivot whenever one exists, and on the one at the place that you picked in the list. It reports that there's none just when no chord belongs to both keys, which is when they're a semitone or a tritone apart. | bridge, pivot | A chord is one of the 18 kinds that the page knows, over any bass note. Which pivots are listed, and in what order, is only tested. |
+| A bridge begins on a pivot whenever one exists. That's the role that you picked whenever it's among the lift's pivots, and otherwise the first. It reports that there's none just when no chord belongs to both keys, which is when they're a semitone or a tritone apart. | bridge, pivot, pick | A chord is one of the 18 kinds that the page knows, over any bass note. Which pivots are listed, and in what order, is only tested. |
 | A bridge chord is labeled as outside a key just when it has a note from outside it. | labels | Its name and its numerals are only tested. |
 | Each kind of chord has just the notes that its symbol calls for, and each key has the seven of its signature. | chord, key | What a symbol means is written out in `symbols.stet`, and taken as given. |
 | A typed suffix, such as `min7` or `Δ`, is never read as a chord with other notes. A chorus is one to eight whole bars. | chorus | That a chord is accepted, its root and its bass, and where one chord ends, are only tested. |
@@ -81,6 +81,10 @@ breaks a limit on floors, shifts, beats or tempo.
 - **A chord has at least three notes, and a suspended chord can be a pivot.** Keys three or four
   semitones apart share no major or minor chord, so they pivot on a sus2 or a sus4. Only keys a
   semitone or a tritone apart have no pivot.
+- **A pick keeps its role in the new key:** the same kind of chord, the same distance above the tonic.
+  While that chord isn't among the lift's pivots the crane takes the first, and the pick returns once it is.
+- Songs and links from before picks were roles open on the pivots that they had. A release from before
+  then can't open today's.
 - Only a bridge's first chord is labeled as its pivot, though a later one may belong to both keys too.
 - A chorus has up to 8 bars of 4 beats, and a bridge has 2 to 8 beats. There can be 12 floors above
   the ground, each from 5 semitones below it to 12 above. A new floor that would be higher than that
@@ -108,7 +112,7 @@ breaks a limit on floors, shifts, beats or tempo.
 
 | In site/src | Files |
 |-|-|
-| The music's rules | symbols, chord, key, pivot, route, bridge, chorus, typing, song, ascent |
+| The music's rules | symbols, chord, key, pivot, pick, route, bridge, chorus, typing, song, song_v1, ascent |
 | Words and measurements | names, labels, layout, examples |
 | Sound | patterns and band make notes, voice and synth make samples, and speakers plays them |
 | Exports | link, chart, midi |

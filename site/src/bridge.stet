@@ -3,6 +3,7 @@ import json { Json }
 import ./chord { Chord, Pitch }
 import ./chorus { Slot, share_beats, total_beats }
 import ./key { Key }
+import ./pick { Pick }
 import ./pivot { is_pivot, pivots }
 import ./route { Purpose, Step, Style }
 
@@ -10,9 +11,8 @@ pub const min_beats = 2
 pub const max_beats = 8
 pub type Beats = Int where min_beats <= it <= max_beats
 
-// What the songwriter asks of the crane. `choice` is a position among the pivots, and if there
-// aren't that many, the crane takes the first.
-pub data Lift { style: Style = :smooth, beats: Beats = 4, choice: Size = 0 }
+// What the songwriter asks of the crane. A pick is kept even while it isn't among the pivots.
+pub data Lift { style: Style = :smooth, beats: Beats = 4, pick: Pick? = none }
 pub Lift is Json
 
 // `purposes` has the label of each of the slots.
@@ -49,7 +49,8 @@ fn first_step(from: Key, to: Key, lift: Lift) -> Step {
 
   shared = pivots(from, to)
   best = shared.first() else return route.departure(lift.style, from, to)
-  Step { chord: shared.get(lift.choice) else best, purpose: :pivot }
+  picked = lift.pick?.chord_in(to) else best
+  Step { chord: if shared.has(picked) { picked } else { best }, purpose: :pivot }
 }
 
 table most_chords(beats: Beats) -> Size {
@@ -69,9 +70,13 @@ fn timed(chords: [Chord], lift: Lift) -> List<Slot> {
 pub fn Bridge.new(from: Key, to: Key, lift: Lift) -> Bridge {
   claim result.from == from and result.to == to and result.lift == lift
 
-  // It begins on the pivot at the place that the songwriter picked, which may be another chord
-  // once the keys have changed.
-  claim if pivots(from, to).get(lift.choice) is some(picked) { result.slots[0].chord == picked }
+  // It begins on the picked role whenever that's among its pivots, and otherwise on the first.
+  spec offered = pivots(from, to)
+  claim if lift.pick is some(picked) and offered.has(picked.chord_in(to)) {
+    result.slots[0].chord == picked.chord_in(to)
+  } else {
+    offered.is_empty() or result.slots[0].chord == offered[0]
+  }
 
   var steps: List<Step> = [first_step(from, to, lift)]
   steps.append(route.arrival(lift.style, to, most_chords(lift.beats) - 1))

@@ -5,8 +5,8 @@ const c_major = Key { tonic: 0, mode: :major }
 const a_minor = Key { tonic: 9, mode: :minor }
 
 // A star marks a pivot.
-fn built(from: Key, rise: Int, style: Style, beats: Beats = 4, choice: Size = 0) -> Text {
-  bridge = Bridge(from, from.transposed(rise), Lift { style, beats, choice })
+fn built(from: Key, rise: Int, style: Style, beats: Beats = 4, pick: Pick? = none) -> Text {
+  bridge = Bridge(from, from.transposed(rise), Lift { style, beats, pick })
   var words = List<Text>()
   for i, slot in bridge.slots {
     star = if bridge.purposes[i] == :pivot { "*" } else { "" }
@@ -36,8 +36,10 @@ test "an abrupt bridge waits until its last beat" {
 }
 
 test "another pivot can be chosen, and one that isn't there gives the best" {
-  expect built(c_major, 7, :smooth, choice: 2) == "*Am:2 Am7:1 D7:1"
-  expect built(c_major, 2, :smooth, choice: 2) == "*G:2 Em7:1 A7:1"
+  expect built(c_major, 7, :smooth, pick: Pick { above_tonic: 2, kind: :minor })
+    == "*Am:2 Am7:1 D7:1"
+  expect built(c_major, 2, :smooth, pick: Pick { above_tonic: 9, kind: :minor })
+    == "*G:2 Em7:1 A7:1"
 }
 
 test "with no pivot, the link has both of the notes that the keys share" {

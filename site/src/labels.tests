@@ -1,15 +1,15 @@
 import ./bridge { Lift }
 import ./key { Mode }
 import ./musician { notes_of, notes_of_role, pitch_of, scale_of, share_a_chord }
+import ./pick { Pick, role_of }
+import ./pivot { pivots }
 import ./route { Style }
 
-// Eight beats have room for all of a style's chords, and no two keys have more than six pivots.
+// Eight beats have room for all of a style's chords.
 fn bridges(from: Key, to: Key) -> List<Bridge> {
-  Style.all.flat_map(style => List.filled_by(6, choice => Bridge(from, to, Lift {
-    style,
-    beats: 8,
-    choice,
-  })))
+  var picks: List<Pick?> = [none]
+  for chord in pivots(from, to) { picks.push(role_of(chord, to)) }
+  Style.all.flat_map(style => picks.map(pick => Bridge(from, to, Lift { style, beats: 8, pick })))
 }
 
 fn expect_role(role: Role, chord_name: Str, key: Key) {

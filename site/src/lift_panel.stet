@@ -5,6 +5,7 @@ import ./chord { Chord }
 import ./key { Key }
 import ./labels
 import ./names { key_name }
+import ./pick
 import ./pivot { pivots }
 import ./player
 import ./route { Style }
@@ -99,13 +100,13 @@ view Pivots(floor: Floor, built: Bridge) {
     <p>{labels.verdict(built)}</p>
     if built.pivot() is some(chosen) {
       <div class="choices" role="group" aria-label="Pivots">
-        for choice, chord in pivots(built.from, built.to) key choice {
+        for place, chord in pivots(built.from, built.to) key place {
           name = names.chord_name(chord, built.from)
           <button
             class="small"
             aria-label="Pivot on {name}"
             aria-pressed={chord == chosen}
-            on.click={rig(floor, Lift { ..floor.lift, choice })}
+            on.click={rig(floor, Lift { ..floor.lift, pick: pick.role_of(chord, built.to) })}
           >
             {name}
           </button>

@@ -3,6 +3,7 @@ import ./bridge { Lift }
 import ./examples { Example }
 import ./helpers { chords, copied_address, keys }
 import ./key { Key }
+import ./pick { Pick }
 import ./sketches { Sketch, skyscraper }
 import ./song { Floor }
 import ./tower { expect_tower }
@@ -21,10 +22,13 @@ test "a link from the first version still opens" {
   kept = "song=eyJjaG9ydXMiOiJG4pmvbTcgfCBEzpQvQSIsInN0YXRlZF9rZXkiOnsidG9uaWMiOjYsIm1vZGUiOiJt"
     + "aW5vciJ9LCJmbG9vcnMiOlt7ImlkIjoxLCJzaGlmdCI6LTUsImxpZnQiOnsic3R5bGUiOiJ0aGVhdHJpY2FsI"
     + "iwiYmVhdHMiOjcsImNob2ljZSI6Mn19XSwidGVtcG8iOjc2LCJncm9vdmUiOiJiYWxsYWQifQ"
+
+  // The third pivot from F♯ minor to C♯ minor was E.
+  pick = Pick { above_tonic: 3, kind: :major }
   expect song_in(kept) == Song {
     chorus: "F♯m7 | DΔ/A",
     stated_key: Key { tonic: 6, mode: :minor },
-    floors: [Floor { id: 1, shift: -5, lift: Lift { style: :theatrical, beats: 7, choice: 2 } }],
+    floors: [Floor { id: 1, shift: -5, lift: Lift { style: :theatrical, beats: 7, pick } }],
     tempo: 76,
     groove: :ballad,
   }

@@ -1,6 +1,7 @@
 // Finds the chords that belong to two keys at once.
 import ./chord { Chord, Pitch, Quality, interval, raised }
 import ./key { Key, Mode }
+import ./pick
 
 pub fn is_pivot(chord: Chord, from: Key, to: Key) -> Bool {
   claim result == every pitch: Pitch {
@@ -34,6 +35,9 @@ fn shared_chords(from: Key, to: Key, qualities: [Quality]) -> List<Chord> {
 // may still share a suspended one, since that leaves out the third that they disagree on.
 pub fn pivots(from: Key, to: Key) -> List<Chord> {
   claim every chord in result { is_pivot(chord, from, to) }
+
+  // Each of them can be picked.
+  claim every chord in result { pick.role_of(chord, to)?.chord_in(to) == chord }
   claim result.is_empty() == not any chord: Chord { is_pivot(chord, from, to) }
   claim if from.mode == to.mode {
     result.is_empty() == (interval(from.tonic, to.tonic) is 1 | 6 | 11)

@@ -5,7 +5,7 @@ import ./song { Song }
 
 // The one that was last used comes first. Two of them may be alike, if only while a tempo slides.
 pub type Shelf { pub readonly songs: List<Song> }
-pub Shelf is Json
+pub Shelf is Json { is_saved = true }
 
 pub fn Shelf.new() -> Shelf { Shelf { songs: [] } }
 

@@ -4,15 +4,14 @@ import test_tabs { BrowserTab, open_blank_tab }
 import ./bridge { Beats, Lift }
 import ./chord { Chord, Quality }
 import ./key { Key }
+import ./pick { Pick }
 import ./route { Style }
 import ./song { Floor, Groove, Shift, Song, Tempo }
 
 pub type Bar = List<Chord> where 1 <= it.size <= 4
 pub type Bars = List<Bar> where 1 <= it.size <= 8
 
-// No two keys have more than six pivots, so this goes one past the last.
-pub type Choice = Int where 0 <= it <= 6
-pub data Rigging { shift: Shift, style: Style, beats: Beats, choice: Choice }
+pub data Rigging { shift: Shift, style: Style, beats: Beats, pick: Pick? }
 pub type Riggings = List<Rigging> where it.size <= 12
 
 pub data Sketch { bars: Bars, stated_key: Key?, floors: Riggings, tempo: Tempo, groove: Groove }
@@ -29,8 +28,8 @@ pub fn Sketch.song(self) -> Song {
     chorus: @bars.map(bar => bar.map(typed).join(" ") + " |").join(" "),
     stated_key: @stated_key,
     floors: List.filled_by(@floors.size, i => {
-      Rigging { shift, style, beats, choice } = @floors[i]
-      Floor { id: i + 1, shift, lift: Lift { style, beats, choice } }
+      Rigging { shift, style, beats, pick } = @floors[i]
+      Floor { id: i + 1, shift, lift: Lift { style, beats, pick } }
     }),
     tempo: @tempo,
     groove: @groove,
@@ -53,7 +52,7 @@ pub fn skyscraper() -> Sketch {
       shift: shifts[i],
       style: Style.all[i % 3],
       beats: 8,
-      choice: i % 2,
+      pick: if i % 2 == 1 { Pick { above_tonic: 10, kind: :major } } else { none },
     }),
     tempo: 180,
     groove: :disco,

@@ -4,6 +4,7 @@ import ./bridge { Lift }
 import ./chord { Pitch, interval, octave }
 import ./chorus { Slot }
 import ./key { Key }
+import ./song_v1 { SongV1 }
 import ./typing
 
 // Beyond these, the bass is inaudible or the tune is shrill.
@@ -46,7 +47,11 @@ pub data Song {
   groove: Groove = :pop,
 }
 
-pub Song is Json
+pub Song is Json {
+  is_saved = true
+  version = 2
+  fn upgrade(take old: SongV1) -> Song { old.upgraded() }
+}
 
 // The floors are numbered afresh, since text from outside could give two of them the same id.
 pub fn from_json(text: Str) -> Song? {

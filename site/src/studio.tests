@@ -2,11 +2,13 @@ import random
 import test_tabs { BrowserTab, css, open_tab }
 import ./bridge { Beats }
 import ./chord { Chord, Quality }
+import ./chorus
 import ./helpers { FakeSpeakers, chords, keys }
 import ./key { Mode }
 import ./names
+import ./pick { Kind, Pick }
 import ./route { Style }
-import ./sketches { Bar, Choice, Rigging, Sketch, skyscraper }
+import ./sketches { Bar, Rigging, Sketch, skyscraper }
 import ./song { Shift }
 import ./speakers { Speakers }
 import ./tower { expect_tower }
@@ -56,7 +58,7 @@ test "each slide of the tempo is its own step" {
   expect tab.is_visible("90 bpm")
 }
 
-type FloorEdit = remove | shift(Shift) | style(Style) | beats(Beats) | pivot(Choice)
+type FloorEdit = remove | shift(Shift) | style(Style) | beats(Beats) | pivot(place: Size)
 
 // A floor's position is taken modulo the number of floors.
 type Edit = chorus(Bar) | home(Key) | stack(Pitch) | floor(position: u8, change: FloorEdit)
@@ -82,10 +84,15 @@ fn edit_floor(tab: BrowserTab, edit sketch: Sketch, index: Size, wanted: FloorEd
       tab.type("Beats", "{beats}")
       sketch.floors[index].beats = beats
     }
-    :pivot(choice) => if tab.texts(css(".verdict button")).get(choice) is some(name) {
+    :pivot(place) => if tab.texts(css(".verdict button")).get(place) is some(name) {
       tab.click("Pivot on {name}")
       expect tab.texts(css(".span.selected .pivot .name")) == [name]
-      sketch.floors[index].choice = choice
+      tonic = sketch.song().home().tonic + sketch.floors[index].shift
+      chord = chorus.read_chord(name) else panic("not a chord")
+      sketch.floors[index].pick = Pick {
+        above_tonic: (chord.root - tonic).floor_mod(12),
+        kind: Kind.from_name(chord.quality.name) else panic("not a kind of pivot"),
+      }
     }
   }
 }
@@ -107,7 +114,7 @@ fn make_edit(tab: BrowserTab, edit sketch: Sketch, wanted: Edit) {
       var shift: Int = sketch.floors.last()?.shift else 0
       while (sketch.song().home().tonic + shift).floor_mod(12) != tonic { shift += 1 }
       if shift > 12 { shift -= 12 }
-      sketch.floors = sketch.floors + [Rigging { shift, style: :smooth, beats: 4, choice: 0 }]
+      sketch.floors = sketch.floors + [Rigging { shift, style: :smooth, beats: 4, pick: none }]
     }
     :floor(position, wanted_there) => if not sketch.floors.is_empty() {
       index = position % sketch.floors.size

@@ -159,7 +159,7 @@ test "a lift by each of the twelve intervals is drawn right, in each style and m
     shift: rise * (rise + 1) / 2 % 12,
     style,
     beats: 2 + rise % 7,
-    choice: 0,
+    pick: none,
   })
 
   sketch = Sketch {

@@ -1,5 +1,5 @@
 import random
-import test_tabs { css, open_tab }
+import test_tabs { BrowserTab, css, open_blank_tab, open_tab }
 import ./helpers { chords, copied_address, drawn, keys }
 import ./key { Mode }
 import ./musician { Notes, notes_of, scale_of, share_a_chord }
@@ -128,4 +128,45 @@ test "a lift pivots on the picked role whenever that's on offer, and otherwise o
     expected = offered.first_where(name => role_of(name, above) == picked) else offered.first()
     expect tab.texts(css("#section-3 .pivot .name")).first() == expected
   }
+}
+
+fn stack_on_a_minor(key: Str) -> BrowserTab {
+  tab = open_blank_tab()
+  tab.store(:local, "song", `{"chorus": "Am F Dm E7"}`)
+  tab.visit("/")
+  tab.click("Stack {key}")
+  tab
+}
+
+test "A minor pivots to B♭ minor on F, which is its major V" {
+  tab = stack_on_a_minor("B♭ minor")
+  expect (chords(tab, 2), drawn(tab, 2, ".pivot .name")) == ("F E♭m7 F7", "F")
+  expect drawn(tab, 2, ".numeral.old") == "VI (♭v7) (VI7)"
+  expect drawn(tab, 2, ".numeral.new") == "V iv7 V7"
+  expect tab.is_visible("F, pivot, 2 beats: VI in A minor, V in B♭ minor")
+  expect tab.is_visible("F7, dominant, 1 beat: VI7 from outside A minor, V7 in B♭ minor")
+  tab.click("Abrupt")
+  expect chords(tab, 2) == "F F7"
+  expect tab.is_visible("F, pivot, 3 beats: VI in A minor, V in B♭ minor")
+
+  tab.click("Undo")
+  tab.click("Undo")
+  expect tab.attribute("Stack B♭ minor", "aria-description") == "Has a pivot"
+  expect tab.texts(css(".piano-key:not(.has-pivot)")) == ["E♭"]
+}
+
+test "a major V is offered after the other triads, and before the suspended chords" {
+  (key, offered) = each(
+    ("C minor", "G Fsus2 Csus2 Csus4 Gsus4"),
+    ("C♯ minor", "E Asus2 Esus4"),
+    ("F minor", "C Fsus2 Csus4"),
+    ("F♯ minor", "E Dsus2 Asus2 Asus4 Esus4"),
+    ("G♯ minor", "E"),
+    ("A minor", "F Dm C G Am Em E"),
+    ("B minor", "G Em"),
+    ("E♭ minor", ""),
+  )
+  tab = stack_on_a_minor(key)
+  expect tab.texts(css(".verdict button")).join(" ") == offered
+  expect tab.has_text(css(".verdict"), "No pivot exists.") == offered.is_empty()
 }

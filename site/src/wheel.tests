@@ -55,3 +55,10 @@ test "any lift's wheel has the notes of its keys, and of each chord" (home: Key,
     expect pitches(tab, "sounding") == notes_of(name).tones.sorted()
   }
 }
+
+test "E7 belongs to A minor" {
+  tab = open_tab("/")
+  tab.type("Chorus chords", "Am F Dm E7")
+  tab.click(css("#section-0 .window", showing: "E7"))
+  expect shown(tab) == "D E G♯ B E7 belongs only to A minor."
+}

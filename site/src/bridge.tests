@@ -44,7 +44,7 @@ test "another pivot can be chosen, and one that isn't there gives the best" {
 
 test "with no pivot, the link has both of the notes that the keys share" {
   from = Key { tonic: each(0..12), mode: each(Mode.major, Mode.minor) }
-  to = from.transposed(each(1, 6, 11))
+  to = from.transposed(if from.mode == :major { each(1, 6, 11) } else { 6 })
   bridge = Bridge(from, to, Lift {})
   expect bridge.pivot() is none and bridge.purposes[0] == :link
   expect bridge.slots[0].chord.tones().count(tone => from.has(tone) and to.has(tone)) == 2

@@ -46,6 +46,7 @@ test "a piano key has a dot just when there's a pivot to it" (home: Key, rigging
   top = drawn(tab, 3, ".plaque strong")
   reached =
     tab.texts(css(".piano-key")).filter(tonic => share_a_chord(top, "{tonic} {home.mode.name}"))
-  expect reached.size == 9 and tab.texts(css(".has-pivot")) == reached
+  expect reached.size == (if home.mode == :major { 9 } else { 11 })
+  expect tab.texts(css(".has-pivot")) == reached
   expect tab.texts(css(`.piano-key[aria-description="Has a pivot"]`)) == reached
 }

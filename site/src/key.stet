@@ -26,11 +26,22 @@ claim every key: Key {
   }
 }
 
-// Whether the chord belongs to this key.
-pub fn Key.holds(self, chord: Chord) -> Bool {
-  claim result == every pitch: Pitch {
-    if chord.has(pitch) { @has(pitch) }
+// A chord belongs to a key if its notes are all in the signature. A minor key also has its major V
+// and V7, over any of the chord's own notes.
+pub spec fn belongs(chord: Chord, key: Key) -> Bool {
+  is_in_signature = every pitch: Pitch {
+    if chord.has(pitch) { key.has(pitch) }
   }
+
+  bass = (chord.bass - key.tonic).floor_mod(12)
+  is_dominant = chord.root == (key.tonic + 7) % 12
+    and ((chord.quality == :major and bass is 7 | 11 | 2)
+      or (chord.quality == :seventh and bass is 7 | 11 | 2 | 5))
+  is_in_signature or (key.mode == :minor and is_dominant)
+}
+
+pub fn Key.holds(self, chord: Chord) -> Bool {
+  claim result == belongs(chord, self)
 
   @has(chord.bass) and chord.quality.intervals.all(semitones => @has(raised(chord.root, semitones)))
 }

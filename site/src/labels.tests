@@ -36,28 +36,30 @@ test "every bridge chord's name and both of its roles stand for its notes" {
   }
 }
 
-fn share_a_triad(shared: [Int]) -> Bool {
-  shared.any(
-    root => shared.has((root + 7) % 12)
-      and (shared.has((root + 3) % 12) or shared.has((root + 4) % 12))
-  )
+fn share_a_triad(below: Str, above: Str) -> Bool {
+  ["C", "Cm"].any(chord => scale_of(below).any(root => {
+    notes = notes_of(chord).raised(root)
+    notes.are_in(below) and notes.are_in(above)
+  }))
 }
 
-test "the verdict is true of every pair of keys" {
+test "the verdict is true of every pair of keys, whichever pivot is picked" {
   from = Key { tonic: each(0..12), mode: each(Mode.all) }
   to = from.transposed(each(1..12))
   (below, above) = (names.key_name(from), names.key_name(to))
   shared: List<Int> =
     scale_of(below).filter(pitch => scale_of(above).has(pitch)).map(pitch => Int(pitch))
-  said = verdict(Bridge(from, to, Lift {}))
-  if share_a_triad(shared) {
-    expect said.starts_with("The pivot belongs to both keys.")
-  } else if share_a_chord(below, above) {
-    expect said.starts_with("These keys share no major or minor chord")
-  } else {
-    rest = said.strip_prefix("No pivot exists. {below} and {above} share only the notes ")
-      else panic("it should say that there's no pivot")
-    listed = rest.cut(',').0.replace(" and ", " ").words().list().map(note => Int(pitch_of(note)))
-    expect listed == shared.sorted()
+  for bridge in bridges(from, to) {
+    said = verdict(bridge)
+    if share_a_triad(below, above) {
+      expect said.starts_with("The pivot belongs to both keys.")
+    } else if share_a_chord(below, above) {
+      expect said.starts_with("These keys share no major or minor chord")
+    } else {
+      rest = said.strip_prefix("No pivot exists. {below} and {above} share only the notes ")
+        else panic("it should say that there's no pivot")
+      listed = rest.cut(',').0.replace(" and ", " ").words().list().map(note => Int(pitch_of(note)))
+      expect listed == shared.sorted()
+    }
   }
 }

@@ -59,9 +59,16 @@ pub fn scale_of(key: Str) -> List<Pitch> {
 // The tones start from the root.
 pub data Notes { tones: List<Pitch>, bass: Pitch }
 
-pub fn Notes.are_in(self, key: Str) -> Bool {
+pub fn Notes.are_in_signature(self, key: Str) -> Bool {
   scale = scale_of(key)
   scale.has(@bass) and @tones.all(tone => scale.has(tone))
+}
+
+// C minor has G and G7 too, in any inversion. C major's signature has them already.
+pub fn Notes.are_in(self, key: Str) -> Bool {
+  tonic = scale_of(key)[0]
+  is_dominant = @tones == moved("G B D", tonic) or @tones == moved("G B D F", tonic)
+  @are_in_signature(key) or (is_dominant and @tones.has(@bass))
 }
 
 pub fn Notes.raised(self, semitones: Int) -> Notes {
@@ -117,5 +124,6 @@ test "the musician reads a few names as a textbook does" {
   expect scale_of("F♯ minor") == [6, 8, 9, 11, 1, 2, 4]
   expect notes_of("B♭m7♭5/E") == Notes { tones: [10, 1, 4, 8], bass: 4 }
   expect notes_of_role("♭vii7", "D major") == notes_of("Cm7")
+  expect notes_of("E7/G♯").are_in("A minor") and not notes_of("G♯dim").are_in("A minor")
   expect share_a_chord("C", "E") and not share_a_chord("C", "F♯")
 }

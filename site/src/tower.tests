@@ -171,5 +171,5 @@ test "a lift by each of the twelve intervals is drawn right, in each style and m
 
   tab = sketch.open()
   expect_tower(tab, sketch)
-  expect tab.count(css(".no-pivot")) == 3
+  expect tab.count(css(".no-pivot")) == (if mode == :major { 3 } else { 1 })
 }

@@ -46,13 +46,21 @@ fn pitches(tab: BrowserTab, part: Str) -> List<Pitch> {
   tab.texts(css(".note.{part}")).map(note => pitch_of(note))
 }
 
+// A key has the notes of its signature, and all of those of a chord that belongs to it.
+fn notes_marked(key: Str, chord: Str) -> List<Pitch> {
+  notes = notes_of(chord)
+  extra = notes.tones.filter(tone => notes.are_in(key) and not scale_of(key).has(tone))
+  (scale_of(key) + extra).sorted()
+}
+
 test "any lift's wheel has the notes of its keys, and of each chord" (home: Key, rigging: Rigging) {
   tab = two_storeys(home, rigging).open()
-  expect pitches(tab, "old") == scale_of(drawn(tab, 1, ".plaque strong")).sorted()
-  expect pitches(tab, "new") == scale_of(drawn(tab, 3, ".plaque strong")).sorted()
+  (below, above) = (drawn(tab, 1, ".plaque strong"), drawn(tab, 3, ".plaque strong"))
   for i, name in tab.texts(css(".crate .name")) {
     tab.click(css(".crate:nth-child({i + 1})"))
     expect pitches(tab, "sounding") == notes_of(name).tones.sorted()
+    expect pitches(tab, "old") == notes_marked(below, name)
+    expect pitches(tab, "new") == notes_marked(above, name)
   }
 }
 

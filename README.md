@@ -20,7 +20,7 @@ It's written in Stet, whose pages are experimental. It has only been tried in Ch
 4. **Play the ascent.** Press any chord to hear it, or to jump there. You can edit as it plays.
 
 Each bridge chord has its role in the old key below it, and its role in the new key above. A numeral
-is in parentheses if the chord has a note from outside that key. The circle of fifths shows why.
+is in parentheses if the chord doesn't belong to that key. The circle of fifths shows why.
 
 Your songs are saved in your browser, and you can take one away as a link, a chord chart or a MIDI file.
 
@@ -33,10 +33,10 @@ These hold for every song that the page accepts. The claims are in site/src.
 | The rule | Its claims | Where the proof stops |
 |-|-|-|
 | Every floor has the chorus's chords for the same beats, with every note moved by exactly that floor's number of semitones. | ascent | It starts from the chorus as it was read, and is about note names. Octaves are only tested. |
-| Every note of a chord that's labeled as a pivot is in the key below and in the key above. | bridge, labels, ascent | It takes the ground floor's key as stated or guessed. |
+| A chord that's labeled as a pivot belongs to the key below and to the key above. | bridge, key, labels, ascent | It takes the ground floor's key as stated or guessed. |
 | A bridge's chords add up to exactly the beats that it was given. | bridge, ascent | Which chords each style uses is only tested. |
-| A bridge begins on a pivot whenever one exists. That's the role that you picked whenever it's among the lift's pivots, and otherwise the first. It reports that there's none just when no chord belongs to both keys, which is when they're a semitone or a tritone apart. | bridge, pivot, pick | A chord is one of the 18 kinds that the page knows, over any bass note. Which pivots are listed, and in what order, is only tested. |
-| A bridge chord is labeled as outside a key just when it has a note from outside it. | labels | Its name and its numerals are only tested. |
+| A bridge begins on a pivot whenever one exists. That's the role that you picked whenever it's among the lift's pivots, and otherwise the first. It reports that there's none just when no chord belongs to both keys, which is when they're a tritone apart, or major and a semitone apart. | bridge, pivot, pick | A chord is one of the 18 kinds that the page knows, over any bass note. Which pivots are listed, and in what order, is only tested. |
+| A bridge chord is labeled as outside a key just when it doesn't belong to it. | labels, key | Its name and its numerals are only tested. |
 | Each kind of chord has just the notes that its symbol calls for, and each key has the seven of its signature. | chord, key | What a symbol means is written out in `symbols.stet`, and taken as given. |
 | A typed suffix, such as `min7` or `Δ`, is never read as a chord with other notes. A chorus is one to eight whole bars. | chorus | That a chord is accepted, its root and its bass, and where one chord ends, are only tested. |
 | Apart from the drums, the band's arrangement has no note from outside the chord of the moment, and none that's held into the next chord. | band | That no note of the chord is left out is only tested, and so is turning notes into sound. |
@@ -76,15 +76,18 @@ breaks a limit on floors, shifts, beats or tempo.
 
 ## What was decided where the brief is silent
 
-- **A key is the seven notes of its signature.** So a minor key is its natural minor, and its V7 is
-  shown in parentheses. Every floor has the ground floor's mode, as an exact transposition must.
-- **A chord has at least three notes, and a suspended chord can be a pivot.** Keys three or four
-  semitones apart share no major or minor chord, so they pivot on a sus2 or a sus4. Only keys a
-  semitone or a tritone apart have no pivot.
+- **A chord belongs to a key if its notes are all in the signature.** A minor key also has its major V
+  and V7, over any of the chord's own notes, so E, E7 and E7/G♯ belong to A minor. Nothing else is added:
+  not E9, E/A or E/D, and not even the diminished chords on the raised seventh, G♯dim and G♯dim7. Every
+  floor has the ground floor's mode, as an exact transposition must.
+- **A chord has at least three notes, and a suspended chord can be a pivot.** Signatures three or four
+  semitones apart share no major or minor chord, so a sus2 or a sus4 is offered there. A pivot that's a
+  minor key's major V is listed after the other major and minor ones, and before the suspended ones.
+  Only keys a tritone apart, and major keys a semitone apart, have no pivot.
 - **A pick keeps its role in the new key:** the same kind of chord, the same distance above the tonic.
   While that chord isn't among the lift's pivots the crane takes the first, and the pick returns once it is.
-- Songs and links from before picks were roles open on the pivots that they had. A release from before
-  then can't open today's.
+- Songs and links from before picks were roles open on the pivots that they had, and a lift that had
+  none gets any new one. A release from before then can't open today's.
 - Only a bridge's first chord is labeled as its pivot, though a later one may belong to both keys too.
 - A chorus has up to 8 bars of 4 beats, and a bridge has 2 to 8 beats. There can be 12 floors above
   the ground, each from 5 semitones below it to 12 above. A new floor that would be higher than that

@@ -1,8 +1,8 @@
 // Builds the bridge from one key to the next.
 import json { Json }
-import ./chord { Chord, Pitch }
+import ./chord { Chord }
 import ./chorus { Slot, share_beats, total_beats }
-import ./key { Key }
+import ./key { Key, belongs }
 import ./pick { Pick }
 import ./pivot { is_pivot, pivots }
 import ./route { Purpose, Step, Style }
@@ -28,12 +28,10 @@ pub type Bridge {
   claim total_beats(@slots) == @lift.beats
   // The band kicks the door in on an abrupt bridge's last chord, and takes one beat to do it.
   claim if @lift.style == :abrupt { @slots[@slots.size - 1].beats == 1 }
-  // Every note of a chord that's labeled as a pivot is in both keys.
+  // A chord that's labeled as a pivot belongs to both keys.
   claim every i in 0..@slots.size {
     if @purposes[i] == :pivot {
-      every pitch: Pitch {
-        if @slots[i].chord.has(pitch) { @from.has(pitch) and @to.has(pitch) }
-      }
+      belongs(@slots[i].chord, @from) and belongs(@slots[i].chord, @to)
     }
   }
   // It begins on a pivot, unless no chord at all belongs to both keys.

@@ -1,3 +1,4 @@
+import ./chord { Pitch }
 import ./key { Mode }
 import ./names { chord_name }
 

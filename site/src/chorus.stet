@@ -110,8 +110,20 @@ pub fn share_beats(chords: [Chord], beats: Int) -> List<Slot> {
   slots
 }
 
+proof fn gaps_are_blank(text: [u8]) {
+  claim if text.all(byte => byte is ' ' | '\t' | '\n' | '\r' | 12) {
+    every code in utf8_chars(text) { is_blank_char(code) }
+  }
+
+  if text.size > 0 { gaps_are_blank(text[1..]) }
+}
+
 fn read_bar(bar: Str) -> List<Slot> {
+  proved require not bar.is_blank()
   claim if succeeds { total_beats(result) == 4 }
+
+  // So the bar has a word. Upgrading an older song reads its chorus, and that mustn't panic.
+  proof gaps_are_blank(bar)
 
   var chords = List<Chord>()
   for word in bar.words() {

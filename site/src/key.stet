@@ -5,7 +5,7 @@ import ./chord { Chord, Pitch, Quality, interval, raised }
 pub type Mode = major | minor
 pub Mode is Json
 
-// A key is the seven notes of its signature, so a minor key is its natural minor scale.
+// A key's notes are the seven of its signature, so a minor key's are its natural minor scale.
 pub data Key { tonic: Pitch, mode: Mode }
 pub Key is Json
 
@@ -26,6 +26,14 @@ claim every key: Key {
   }
 }
 
+pub fn Key.has_notes_of(self, chord: Chord) -> Bool {
+  claim result == every pitch: Pitch {
+    if chord.has(pitch) { @has(pitch) }
+  }
+
+  @has(chord.bass) and chord.quality.intervals.all(semitones => @has(raised(chord.root, semitones)))
+}
+
 // A chord belongs to a key if its notes are all in the signature. A minor key also has its major V
 // and V7, over any of the chord's own notes.
 pub spec fn belongs(chord: Chord, key: Key) -> Bool {
@@ -43,7 +51,8 @@ pub spec fn belongs(chord: Chord, key: Key) -> Bool {
 pub fn Key.holds(self, chord: Chord) -> Bool {
   claim result == belongs(chord, self)
 
-  @has(chord.bass) and chord.quality.intervals.all(semitones => @has(raised(chord.root, semitones)))
+  is_dominant = chord.root == raised(@tonic, 7) and chord.quality is :major | :seventh
+  @has_notes_of(chord) or (@mode == :minor and is_dominant and chord.tones().has(chord.bass))
 }
 
 pub fn Key.transposed(self, semitones: Int) -> Key {

@@ -4,6 +4,7 @@ import ./bridge { Bridge }
 import ./chord { Chord, octave }
 import ./key { Key }
 import ./names
+import ./pivot { pivots }
 import ./route { Purpose }
 import ./song { Song, Tempo }
 
@@ -39,7 +40,7 @@ pub fn label(bridge: Bridge, slot: Size) -> Label {
   }
 }
 
-// A numeral is in parentheses if its chord has a note from outside the key.
+// A numeral is in parentheses if its chord doesn't belong to the key.
 pub fn Role.written(self) -> Text {
   if @belongs { @numeral } else { "({@numeral})" }
 }
@@ -79,7 +80,7 @@ fn shared_notes(bridge: Bridge) -> List<Text> {
 pub fn verdict(bridge: Bridge) -> Text {
   (from, to) = (names.key_name(bridge.from), names.key_name(bridge.to))
   first = label(bridge, 0)
-  pivot = bridge.pivot() else {
+  if bridge.pivot() is none {
     way = if first.purpose == :link {
       "links them with {first.name}, which has both"
     } else {
@@ -87,7 +88,13 @@ pub fn verdict(bridge: Bridge) -> Text {
     }
 
     notes = shared_notes(bridge).join(" and ")
-    return "No pivot exists. {from} and {to} share only the notes {notes}, and a chord needs three. The crane {way}."
+    aside = if bridge.from.mode == :minor {
+      " Neither key’s major V belongs to the other."
+    } else {
+      ""
+    }
+
+    return "No pivot exists. {from} and {to} share only the notes {notes}, and a chord needs three. The crane {way}.{aside}"
   }
 
   if bridge.from == bridge.to {
@@ -96,7 +103,7 @@ pub fn verdict(bridge: Bridge) -> Text {
 
   roles =
     "{first.name} is {first.in_old_key.numeral} in {from} and {first.in_new_key.numeral} in {to}."
-  if pivot.quality is :sus2 | :sus4 {
+  if pivots(bridge.from, bridge.to).all(chord => chord.quality is :sus2 | :sus4) {
     "These keys share no major or minor chord, so the pivot is a suspended one. {roles}"
   } else {
     "The pivot belongs to both keys. {roles}"

@@ -155,6 +155,13 @@ test "A minor pivots to B♭ minor on F, which is its major V" {
   expect tab.texts(css(".piano-key:not(.has-pivot)")) == ["E♭"]
 }
 
+test "minor keys a tritone apart have no pivot, even with their major Vs" {
+  expect stack_on_a_minor("E♭ minor").texts(css(".verdict")) == [
+    "No pivot exists. A minor and E♭ minor share only the notes F and B, and a chord needs three. "
+      + "The crane links them with G7, which has both. Neither key’s major V belongs to the other.",
+  ]
+}
+
 test "a major V is offered after the other triads, and before the suspended chords" {
   (key, offered) = each(
     ("C minor", "G Fsus2 Csus2 Csus4 Gsus4"),

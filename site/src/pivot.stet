@@ -1,14 +1,16 @@
 // Finds the chords that belong to two keys at once.
 import ./chord { Chord, Pitch, Quality, interval, raised }
-import ./key { Key, Mode }
-import ./pick
+import ./key { Key, Mode, belongs }
 
 pub fn is_pivot(chord: Chord, from: Key, to: Key) -> Bool {
-  claim result == every pitch: Pitch {
-    if chord.has(pitch) { from.has(pitch) and to.has(pitch) }
-  }
+  claim result == (belongs(chord, from) and belongs(chord, to))
 
   from.holds(chord) and to.holds(chord)
+}
+
+// The only other pivots are a minor key's major V and V7.
+fn is_in_both_signatures(chord: Chord, from: Key, to: Key) -> Bool {
+  from.has_notes_of(chord) and to.has_notes_of(chord)
 }
 
 // The new key's notes, in semitones above its tonic. Those whose chords lead best toward its
@@ -20,6 +22,7 @@ table preferred_roots(mode: Mode) -> [Int] {
 
 fn shared_chords(from: Key, to: Key, qualities: [Quality]) -> List<Chord> {
   claim every chord in result { is_pivot(chord, from, to) }
+  claim every chord in result { chord.bass == chord.root and qualities.has(chord.quality) }
   claim every root in preferred_roots(to.mode) {
     every quality in qualities {
       if is_pivot(to.chord_on(root, quality), from, to) { not result.is_empty() }
@@ -31,28 +34,44 @@ fn shared_chords(from: Key, to: Key, qualities: [Quality]) -> List<Chord> {
     .filter(chord => is_pivot(chord, from, to))
 }
 
-// The pivots that the crane can choose from, best first. Keys that share no major or minor chord
-// may still share a suspended one, since that leaves out the third that they disagree on.
+// The pivots that the crane can choose from, best first. Signatures that share no major or minor
+// chord may still share a suspended one, since that leaves out the third that they disagree on.
 pub fn pivots(from: Key, to: Key) -> List<Chord> {
   claim every chord in result { is_pivot(chord, from, to) }
 
-  // Each of them can be picked.
-  claim every chord in result { pick.role_of(chord, to)?.chord_in(to) == chord }
+  // So each of them can be picked.
+  claim every chord in result {
+    chord.bass == chord.root and chord.quality is :major | :minor | :sus2 | :sus4
+  }
+
   claim result.is_empty() == not any chord: Chord { is_pivot(chord, from, to) }
+  spec rise = interval(from.tonic, to.tonic)
   claim if from.mode == to.mode {
-    result.is_empty() == (interval(from.tonic, to.tonic) is 1 | 6 | 11)
+    result.is_empty() == (rise == 6 or (from.mode == :major and rise is 1 | 11))
   }
 
   if are_distant(from, to) {
-    prove every chord: Chord { not is_pivot(chord, from, to) } by {
-      distant_keys_share_no_chord(from, to, chord)
+    prove every chord: Chord {
+      if is_pivot(chord, from, to) { share_a_dominant(from, to) }
+    } by {
+      distant_keys_share_only_a_dominant(from, to, chord)
+    }
+
+    proof pivot_root_is_tried(from, to, from.chord_on(7, :major))
+    proof pivot_root_is_tried(from, to, to.chord_on(7, :major))
+    if from.mode == to.mode {
+      proof when_distant_keys_share_a_dominant(from, to)
     }
   } else {
     proof near_keys_share_a_suspension(from, to)
   }
 
   triads = shared_chords(from, to, [:major, :minor])
-  if triads.is_empty() { shared_chords(from, to, [:sus2, :sus4]) } else { triads }
+  plain = triads.filter(chord => is_in_both_signatures(chord, from, to))
+  dominants = triads.filter(chord => not is_in_both_signatures(chord, from, to))
+  suspended = if plain.is_empty() { shared_chords(from, to, [:sus2, :sus4]) } else { [] }
+  prove triads.is_empty() == (plain.is_empty() and dominants.is_empty())
+  plain + dominants + suspended
 }
 
 // The rest of this file proves that `pivots` is empty only when no pivot exists.
@@ -61,7 +80,7 @@ fn relative_major(key: Key) -> Pitch {
   raised(key.tonic, if key.mode == :major { 0 } else { 3 })
 }
 
-// Such keys have only two notes in common, and a chord needs three.
+// Such keys' signatures have only two notes in common, and a chord needs three.
 fn are_distant(from: Key, to: Key) -> Bool {
   interval(relative_major(from), relative_major(to)) is 1 | 6 | 11
 }
@@ -75,9 +94,67 @@ proof fn distant_keys_share_two_notes(from: Key, to: Key, a: Pitch, b: Pitch, c:
   }
 }
 
-proof fn distant_keys_share_no_chord(from: Key, to: Key, chord: Chord) {
+spec fn share_a_dominant(from: Key, to: Key) -> Bool {
+  is_pivot(from.chord_on(7, :major), from, to) or is_pivot(to.chord_on(7, :major), from, to)
+}
+
+proof fn pivot_root_is_tried(from: Key, to: Key, chord: Chord) {
+  require chord == Chord(chord.root, :major)
+  claim if is_pivot(chord, from, to) {
+    any root in preferred_roots(to.mode) { is_pivot(to.chord_on(root, :major), from, to) }
+  }
+
+  if is_pivot(chord, from, to) {
+    spec root = interval(to.tonic, chord.root)
+    prove to.has(chord.root)
+    prove preferred_roots(to.mode).has(root) and to.chord_on(root, :major) == chord
+  }
+}
+
+// Minor keys a semitone apart share the upper one's V, which is the lower one's VI.
+proof fn when_distant_keys_share_a_dominant(from: Key, to: Key) {
+  require are_distant(from, to) and from.mode == to.mode
+
+  spec rise = interval(from.tonic, to.tonic)
+  claim share_a_dominant(from, to) == (from.mode == :minor and rise != 6)
+
+  if from.mode == :minor and rise == 1 {
+    sixth_is_next_dominant(from, to)
+  } else if from.mode == :minor and rise == 11 {
+    sixth_is_next_dominant(to, from)
+  } else {
+    dominant_is_foreign(from, to)
+    dominant_is_foreign(to, from)
+  }
+}
+
+proof fn dominant_is_foreign(key: Key, other: Key) {
+  spec rise = interval(key.tonic, other.tonic)
+
+  require key.mode == other.mode and (rise == 6 or (key.mode == :major and rise is 1 | 11))
+
+  spec chord = key.chord_on(7, :major)
+  claim not other.holds(chord)
+
+  prove not (other.has(chord.root)
+    and other.has(raised(chord.root, 4))
+    and other.has(raised(chord.root, 7)))
+}
+
+proof fn sixth_is_next_dominant(lower: Key, upper: Key) {
+  require lower.mode == :minor and upper.mode == :minor and interval(lower.tonic, upper.tonic) == 1
+
+  spec chord = upper.chord_on(7, :major)
+  claim lower.holds(chord) and upper.holds(chord)
+
+  prove lower.has(chord.root)
+    and lower.has(raised(chord.root, 4))
+    and lower.has(raised(chord.root, 7))
+}
+
+proof fn distant_keys_share_only_a_dominant(from: Key, to: Key, chord: Chord) {
   require are_distant(from, to)
-  claim not is_pivot(chord, from, to)
+  claim if is_pivot(chord, from, to) { share_a_dominant(from, to) }
 
   spec intervals = chord.quality.intervals
 

@@ -22,8 +22,6 @@ table link(mode: Mode, rise: Pitch) -> (Int, Quality) {
   :major | 1  => (5, :minor)
   :major | 11 => (4, :minor)
   :major | _  => (7, :seventh)
-  :minor | 1  => (8, :major)
-  :minor | 11 => (7, :major)
   :minor | _  => (10, :seventh)
 }
 

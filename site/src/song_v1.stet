@@ -38,12 +38,14 @@ fn in_both_signatures(from: Key, to: Key, kinds: [Kind]) -> List<Pick> {
     .filter(pick => pick.chord_in(to).tones().all(tone => from.has(tone) and to.has(tone)))
 }
 
-// This has the list as it was then, so it mustn't follow changes to `pivots`. The first place also
-// stood for no pick, and so did one past the end.
+// This has the list as it was then, so it mustn't follow changes to `pivots`.
 fn pick_at(choice: Size, from: Key, to: Key) -> Pick? {
-  triads = in_both_signatures(from, to, [:major, :minor])
-  listed = if triads.is_empty() { in_both_signatures(from, to, [:sus2, :sus4]) } else { triads }
-  if choice == 0 { none } else { listed.get(choice) }
+  has_triads = not in_both_signatures(from, to, [:major, :minor]).is_empty()
+  listed = in_both_signatures(from, to, if has_triads { [:major, :minor] } else { [:sus2, :sus4] })
+  if 0 < choice < listed.size { return listed[choice] }
+
+  // Any other place gave the first. That needs no pick, unless a major V now comes before it.
+  if to.mode == :minor and not has_triads { listed.first() } else { none }
 }
 
 pub fn SongV1.upgraded(self) -> Song {
@@ -56,12 +58,13 @@ pub fn SongV1.upgraded(self) -> Song {
   }
 
   home = ground.home()
-  floors = List.filled_by(@floors.size, i => {
-    FloorV1 { id, shift, lift } = @floors[i]
-    below = if i == 0 { 0 } else { @floors[i - 1].shift }
-    pick = pick_at(lift.choice, home.transposed(below), home.transposed(shift))
-    Floor { id, shift, lift: Lift { style: lift.style, beats: lift.beats, pick } }
-  })
+  var floors = List<Floor>()
+  for floor in @floors {
+    below = home.transposed(floors.last()?.shift else 0)
+    pick = pick_at(floor.lift.choice, below, home.transposed(floor.shift))
+    lift = Lift { style: floor.lift.style, beats: floor.lift.beats, pick }
+    floors.push(Floor { id: floor.id, shift: floor.shift, lift })
+  }
 
   Song { ..ground, floors }
 }

@@ -83,10 +83,10 @@ test "an older song's pivots outlast a change and a reload, wherever it's from" 
     tab.click("Am F Dm E7 · 3 lifts, 120 bpm")
   }
 
-  expect pivots_drawn(tab) == "Fsus2 B♭sus4"
+  expect pivots_drawn(tab) == "Fsus2 B♭sus4 C♭"
   tab.type("Tempo", "90")
   tab.reload()
-  expect (pivots_drawn(tab), tab.value("Tempo")) == ("Fsus2 B♭sus4", "90")
+  expect (pivots_drawn(tab), tab.value("Tempo")) == ("Fsus2 B♭sus4 C♭", "90")
   tab.click("Your songs")
   expect tab.texts(css(".title")) == ["Am F Dm E7 · 3 lifts, 90 bpm"]
 }

@@ -1,5 +1,6 @@
 // Draws a lift on the circle of fifths. There a key is an arc of seven notes, so a pivot is a chord
-// whose corners all lie where the two arcs overlap.
+// whose corners all lie where the two arcs overlap. A minor key's major V has one note that's off
+// its arc, and that gets a short arc of its own while the chord is shown.
 import math { tau }
 import ./chord { Chord, Pitch, octave }
 import ./key { Key }
@@ -16,9 +17,21 @@ fn point(hour: F64, radius: F64) -> Text {
   "{(radius * angle.sin()).to_fixed(1)} {(-radius * angle.cos()).to_fixed(1)}"
 }
 
-fn arc(key: Key, radius: F64) -> Text {
+fn is_marked(pitch: Pitch, key: Key, chord: Chord) -> Bool {
+  key.has(pitch) or (key.holds(chord) and chord.has(pitch))
+}
+
+fn arc(key: Key, chord: Chord, radius: F64) -> Text {
   first = F64(hour_of(key.tonic)) - (if key.mode == :major { 1.0 } else { 4.0 })
-  "M {point(first - 0.25, radius)} A {radius} {radius} 0 1 1 {point(first + 6.25, radius)}"
+  var path =
+    "M {point(first - 0.25, radius)} A {radius} {radius} 0 1 1 {point(first + 6.25, radius)}"
+  for pitch in chord.tones() {
+    if key.has(pitch) or not is_marked(pitch, key, chord) { continue }
+    hour = F64(hour_of(pitch))
+    path += " M {point(hour - 0.25, radius)} A {radius} {radius} 0 0 1 {point(hour + 0.25, radius)}"
+  }
+
+  path
 }
 
 fn outline(chord: Chord) -> Text {
@@ -36,8 +49,8 @@ pub view Wheel(from: Key, to: Key, chord: Chord, spelled_in: Key) {
 
   <figure>
     <svg viewBox="-105 -105 210 210" role="img" aria-label="Both keys on the circle of fifths">
-      <path class="arc old" d={arc(from, 92.0)}/>
-      <path class="arc new" d={arc(to, 100.0)}/>
+      <path class="arc old" d={arc(from, chord, 92.0)}/>
+      <path class="arc new" d={arc(to, chord, 100.0)}/>
       <polygon points={outline(chord)}/>
       for pitch in 0..octave {
         letter = if chord.has(pitch) {
@@ -47,8 +60,8 @@ pub view Wheel(from: Key, to: Key, chord: Chord, spelled_in: Key) {
         }
         <g
           class="note"
-          class.old={from.has(pitch)}
-          class.new={to.has(pitch)}
+          class.old={is_marked(pitch, from, chord)}
+          class.new={is_marked(pitch, to, chord)}
           class.sounding={chord.has(pitch)}
           transform="translate({point(F64(hour_of(pitch)), note_radius)})"
         >
@@ -62,7 +75,10 @@ pub view Wheel(from: Key, to: Key, chord: Chord, spelled_in: Key) {
       <p class="hint">
         "The arcs span the notes of " <span class="old">{names.key_name(from)}</span>
         " and " <span class="new">{names.key_name(to)}</span>
-        ". On the tower, a numeral in (parentheses) means that the chord has a note from outside that key."
+        if from.mode == :minor {
+          ". A minor key also has its major V and V7, which raise its seventh"
+        }
+        ". On the tower, a numeral in (parentheses) means that the chord doesn’t belong to that key."
       </p>
     </figcaption>
   </figure>

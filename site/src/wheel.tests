@@ -69,4 +69,8 @@ test "E7 belongs to A minor" {
   tab.type("Chorus chords", "Am F Dm E7")
   tab.click(css("#section-0 .window", showing: "E7"))
   expect shown(tab) == "D E G♯ B E7 belongs only to A minor."
+
+  // G♯ is at eight o'clock.
+  expect tab.attribute(css(".arc.old"), "d")
+    == "M -56.0 -73.0 A 92 92 0 1 1 35.2 85.0 M -73.0 56.0 A 92 92 0 0 1 -85.0 35.2"
 }

@@ -37,3 +37,12 @@ pub fn copied_address(tab: BrowserTab, host: Str = "page.test") -> Text {
   expect page == "https://{host}/"
   "/#{after else ""}"
 }
+
+// The titles under "Your songs".
+pub fn listed(tab: BrowserTab) -> List<Text> {
+  if tab.is_disabled("Your songs") { return [] }
+  tab.click("Your songs")
+  titles = tab.texts(css("[role=menuitem] .title"))
+  tab.press("escape")
+  titles
+}

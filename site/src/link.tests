@@ -1,7 +1,7 @@
 import test_tabs { BrowserTab, css, open_blank_tab, open_tab }
 import ./bridge { Lift }
 import ./examples { Example }
-import ./helpers { chords, copied_address, keys }
+import ./helpers { chords, copied_address, keys, listed }
 import ./key { Key }
 import ./pick { Pick }
 import ./sketches { Sketch, skyscraper }
@@ -116,4 +116,16 @@ test "a link has the chorus that's on the tower, and never a draft" {
   drafted = Song { chorus: "C", draft: "D" }
   expect fragment(drafted) == fragment(Song { chorus: "C" })
   expect song_in("song={codec.base64_url(json.encode(drafted))}") == Song { chorus: "C" }
+}
+
+test "Back from a link brings my song back, and Forward the link's" with test_tabs {
+  tab = open_tab("/")
+  tab.type("Chorus chords", "E B")
+  tab.visit("/#{fragment(Song { chorus: "D A" })}")
+  mine: List<Text> = ["E B · 3 lifts, 120 bpm"]
+  expect (chords(tab, 1), listed(tab)) == ("D A", mine)
+  tab.back()
+  expect (chords(tab, 1), listed(tab)) == ("E B", mine)
+  tab.forward()
+  expect (chords(tab, 1), listed(tab)) == ("D A", mine)
 }

@@ -1,18 +1,11 @@
 import json
 import random
 import test_tabs { BrowserTab, css, open_blank_tab, open_tab, role }
-import ./helpers { FakeSpeakers, chords }
+import ./helpers { FakeSpeakers, chords, listed }
 import ./link
 import ./speakers { Speakers }
 
 with test_tabs, Speakers = FakeSpeakers {}
-
-fn listed(tab: BrowserTab) -> List<Text> {
-  tab.click("Your songs")
-  titles = tab.texts(role(:menuitem))
-  tab.press("escape")
-  titles
-}
 
 fn open_example(tab: BrowserTab) {
   tab.click("Examples")

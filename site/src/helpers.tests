@@ -46,3 +46,10 @@ pub fn listed(tab: BrowserTab) -> List<Text> {
   tab.press("escape")
   titles
 }
+
+// Replaces the chorus in one change, which is one step to undo.
+pub fn type_afresh(tab: BrowserTab, chorus: Str) {
+  tab.press_in("Chorus chords", "ctrl+a")
+  tab.paste("Chorus chords", chorus)
+  tab.focus("Tempo")
+}

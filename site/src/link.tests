@@ -1,7 +1,8 @@
+import random
 import test_tabs { BrowserTab, css, open_blank_tab, open_tab }
 import ./bridge { Lift }
 import ./examples { Example }
-import ./helpers { chords, copied_address, keys, listed }
+import ./helpers { chords, copied_address, keys, listed, type_afresh }
 import ./key { Key }
 import ./pick { Pick }
 import ./sketches { Sketch, skyscraper }
@@ -128,4 +129,50 @@ test "Back from a link brings my song back, and Forward the link's" with test_ta
   expect (chords(tab, 1), listed(tab)) == ("E B", mine)
   tab.forward()
   expect (chords(tab, 1), listed(tab)) == ("D A", mine)
+}
+
+// The model has the linked chorus, if any, of each address in the tab's history. `own` is the
+// chorus that the tab last had at an address with no link, and `saved` is the last one typed.
+test "each address shows its link's song, or the tab's own, however it's reached" with test_tabs {
+  set_time_limit(120s)
+  var dice = random.new(each<u64>(1, 2, 3))
+  tab = open_tab("/")
+  var addresses: List<Text?> = [none], now = 0, own = "C G Am F", saved = "C G Am F"
+  for turn in 0..40 {
+    fresh = "{Char("ABCDEFG"[turn / 7])}7 {Char("ABCDEFG"[turn % 7])}6"
+    shelf = tab.stored(:local, "shelf")
+    move = dice.below(9)
+    match move {
+      0 => {
+        type_afresh(tab, fresh)
+        (addresses[now], own, saved) = (none, fresh, fresh)
+      }
+      1 => {
+        other = open_tab("/#{fragment(Song { chorus: "C" })}")
+        type_afresh(other, fresh)
+        other.close()
+        saved = fresh
+      }
+      2 | 3 => {
+        tab.visit("/#{fragment(Song { chorus: fresh })}")
+        now += 1
+        addresses = addresses[..now] + [some(fresh)]
+      }
+      4 | 5 | 6 => if now > 0 {
+        tab.back()
+        now -= 1
+      }
+      7 => if now < addresses.size - 1 {
+        tab.forward()
+        now += 1
+      }
+      else => {
+        tab.reload()
+        own = saved
+      }
+    }
+
+    expect tab.value("Chorus chords") == (addresses[now] else own)
+    if move > 1 { expect tab.stored(:local, "shelf") == shelf }
+  }
 }

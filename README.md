@@ -103,6 +103,8 @@ breaks a limit on floors, shifts, beats or tempo.
 - The page opens on the song that was last changed or picked in any tab. Every other song that you've
   worked on is under "Your songs". Two tabs that change the same song leave two songs. Opening a link
   doesn't save its song.
+- Back from a link shows the song that the tab had before it, and Forward shows the link's again. Once you
+  change a linked song, it's the tab's own: the link leaves the address, and Back keeps showing that song.
 - A song can have a name of up to 60 characters, which is saved and undone like any change. The list
   shows it in place of the chords. It travels in the link, and is the chart's first line. A name of only
   spaces is no name.

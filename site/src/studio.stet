@@ -78,16 +78,28 @@ fn save(before: Version) {
 
   if @shelved.has_failed { return }
   @saved.set(@current)
+  drop_link()
+}
 
-  // A linked song's link has to go now, or a reload would bring it back.
+// While the address has a link, this is the song that the tab had before it, for Back to return to.
+var left_behind: Song? = none
+
+// The open song is now the tab's own, so a link has to go, or a reload would bring its song back.
+fn drop_link() {
+  @left_behind = none
   if not router.fragment().is_empty() { router.replace("/") }
 }
 
-// Opening a link doesn't save its song.
-task open_link {
+// Neither opening a link nor going back from one saves a song.
+task follow_address {
   restart on router.url
 
-  if not router.fragment().starts_with(link.prefix) { return }
+  if not router.fragment().starts_with(link.prefix) {
+    if @left_behind.take() is some(own) { open(own) }
+    return
+  }
+
+  if @left_behind is none { @left_behind = @current.renumbered() }
   shared = link.song_in(router.fragment())
     else return toasts.show("That link’s song couldn’t be read.", kind: :error)
   open(shared)

@@ -72,7 +72,7 @@ by `musician.tests`, which shares no table with the page.
 ### Checked as it runs
 
 A song from a link or from the browser's storage is refused if its chorus can't be read, or if it
-breaks a limit on floors, shifts, beats or tempo.
+breaks a limit on floors, shifts, beats, tempo or its name.
 
 ## What was decided where the brief is silent
 
@@ -107,7 +107,7 @@ breaks a limit on floors, shifts, beats or tempo.
   change a linked song, it's the tab's own: the link leaves the address, and Back keeps showing that song.
 - A song can have a name of up to 60 characters, which is saved and undone like any change. The list
   shows it in place of the chords. It travels in the link, and is the chart's first line. A name of only
-  spaces is no name.
+  spaces is no name. A character is a Unicode code point, and the field cuts off any past the 60th.
 - A song can be deleted from "Your songs", and Undo brings it back. Otherwise it stays gone, unless a tab
   that still has it open changes it. Deleting the open song opens the first one left, or "The grand tour".
 - Sound needs https, or a page that's served from your own computer. Without that, the page says so,

@@ -23,5 +23,6 @@ pub fn write(song: Song) -> Text {
     :finale => "Big finish: {chords(section)}"
   })
 
-  "{song.tempo} bpm. Beats are in parentheses.\n{lines.join("\n")}"
+  heading = if song.shown_name() is some(name) { "{name}\n" } else { "" }
+  "{heading}{song.tempo} bpm. Beats are in parentheses.\n{lines.join("\n")}"
 }

@@ -1,4 +1,4 @@
-// Where the chorus is typed, and its key is set.
+// Where the chorus is typed, its key is set and the song is named.
 import ./chord { octave }
 import ./chorus
 import ./key { Key, Mode }
@@ -47,6 +47,16 @@ pub view ChorusForm() {
         <option value="">"{key_name(@guess)} (a guess)"</option>
         for name in all_keys.map(key => key_name(key)) { <option value={name}>{name}</option> }
       </select>
+    </label>
+    <label class="inline">
+      "Song name"
+      <input
+        placeholder="Untitled"
+        autocomplete="off"
+        value={studio.current.name else ""}
+        on.input={studio.type_name(value)}
+        on.blur={studio.end_gesture()}
+      />
     </label>
   </section>
 }

@@ -1,5 +1,5 @@
-import test_tabs { css, open_tab }
-import ./helpers { chords, keys }
+import test_tabs { BrowserTab, css, open_tab }
+import ./helpers { chords, copied_address, keys, listed }
 
 with test_tabs
 
@@ -53,4 +53,60 @@ test "Undo takes back just a mistaken paste, and Redo brings it back" {
   expect tab.value("Chorus chords") == "C G Am F" and keys(tab).ends_with("B major")
   tab.click("Redo")
   expect tab.value("Chorus chords") == "C G Am F H7 Em"
+}
+
+fn chart_lines(tab: BrowserTab) -> List<Text> {
+  tab.click("Copy chart")
+  (tab.copied() else panic("nothing was copied")).lines().map(line => Text(line))
+}
+
+test "a name is listed, charted and linked, and one Undo takes it away" {
+  tab = open_tab("/")
+  tab.click("Examples")
+  tab.click("Douze points")
+  nameless = chart_lines(tab)
+  tab.type("Song name", "Final, Malmö")
+  expect listed(tab) == ["Final, Malmö · 3 lifts, 132 bpm"]
+  expect chart_lines(tab) == ["Final, Malmö"] + nameless
+  expect open_tab(copied_address(tab), browser: "friend").value("Song name") == "Final, Malmö"
+  expect open_tab("/").value("Song name") == "Final, Malmö"
+
+  tab.click("Undo")
+  expect (tab.value("Song name"), tab.value("Chorus chords")) == ("", "Am F Dm E7")
+  expect chart_lines(tab) == nameless and listed(tab) == []
+  tab.click("Redo")
+  expect listed(tab) == ["Final, Malmö · 3 lifts, 132 bpm"]
+}
+
+test "naming a song and typing its chorus are separate steps" {
+  tab = open_tab("/")
+  tab.type("Chorus chords", "E B")
+  tab.type("Song name", "One")
+  tab.focus("Tempo")
+  tab.type("Song name", "Two")
+  tab.click("Undo")
+  expect tab.value("Song name") == "One"
+  tab.click("Undo")
+  expect listed(tab) == ["E B · 3 lifts, 120 bpm"]
+}
+
+test "a name of only spaces is no name" {
+  tab = open_tab("/")
+  tab.type("Song name", "  \u{a0}")
+  expect listed(tab) == [] and tab.is_disabled("Undo")
+  tab.type("Chorus chords", "E B")
+  tab.type("Song name", "Mine")
+  tab.type("Song name", "   ")
+  expect listed(tab) == ["E B · 3 lifts, 120 bpm"] and chart_lines(tab)[0].starts_with("120 bpm")
+}
+
+test "a name stops at 60 characters, however many bytes they take" {
+  tab = open_tab("/")
+  letter = each("x", "ö", "🎤")
+  tab.paste("Song name", letter.repeat(70))
+  expect tab.value("Song name") == letter.repeat(60)
+  tab.paste("Song name", "y")
+  expect tab.value("Song name") == letter.repeat(60)
+  tab.reload()
+  expect listed(tab) == ["{letter.repeat(60)} · 3 lifts, 120 bpm"]
 }

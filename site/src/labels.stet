@@ -117,9 +117,10 @@ pub fn summary(sections: [Section], tempo: Tempo) -> Text {
   "{changes.with_noun("key change", "key changes")} in {seconds / 60}:{(seconds % 60).zero_pad(2)}"
 }
 
-// Songs have no names, so this is such as "C G Am F · 3 lifts, 120 bpm".
+// Such as "Final · 3 lifts, 120 bpm". A song with no name goes by its chords.
 pub fn song_title(song: Song) -> Text {
-  "{song.chorus.trim()} · {song.floors.size.with_noun("lift", "lifts")}, {song.tempo} bpm"
+  name = song.shown_name() else song.chorus.trim()
+  "{name} · {song.floors.size.with_noun("lift", "lifts")}, {song.tempo} bpm"
 }
 
 pub fn belonging(chord: Chord, from: Key, to: Key) -> Text {

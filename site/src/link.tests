@@ -6,11 +6,11 @@ import ./helpers { chords, copied_address, keys, listed, type_afresh }
 import ./key { Key }
 import ./pick { Pick }
 import ./sketches { Sketch, skyscraper }
-import ./song { Floor }
+import ./song { Floor, Name }
 import ./tower { expect_tower }
 
-test "a song comes back from its link" (stated_key: Key?) {
-  shared = Song { ..each(Example.all).song(), stated_key }
+test "a song comes back from its link" (stated_key: Key?, name: Name?) {
+  shared = Song { ..each(Example.all).song(), stated_key, name }
   expect song_in(fragment(shared)) == shared
 }
 
@@ -39,6 +39,7 @@ test "a link that breaks a limit is refused" {
   forged = each(
     `{"chorus": "C H"}`,
     `{"chorus": "C", "tempo": 0}`,
+    `{"stet_version": 2, "chorus": "C", "name": "` + "x".repeat(61) + `"}`,
     `{"chorus": "C", "floors": [{"id": 1, "shift": 13}]}`,
     `{"chorus": "C", "floors": [{"id": 1, "shift": 1, "lift": {"beats": 1}}]}`,
   )

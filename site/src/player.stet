@@ -2,7 +2,7 @@
 import ./ascent { Spot }
 import ./band
 import ./chorus { beats_per_bar }
-import ./song { Floors }
+import ./song { Floors, Song }
 import ./speakers { Speakers }
 import ./studio
 import ./synth { Cue }
@@ -122,7 +122,7 @@ action perform(from_beat: F64, end: Int) {
   @playhead = none
 }
 
-live music = studio.current.without_draft()
+live music = Song { ..studio.current.without_draft(), name: none }
 
 // The band picks up an edit at once, from the same place on the same floor. A lift that's being
 // rehearsed starts again, so that all of the change is heard.

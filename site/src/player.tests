@@ -207,3 +207,10 @@ test "typing a mistake doesn't interrupt the band" {
   tab.paste("Chorus chords", " H7")
   expect tab.count(css(".mistake")) == 1 and Speakers.play.calls.size == 1
 }
+
+test "naming the song doesn't interrupt the band" {
+  tab = open_tab("/")
+  tab.click("Hear this lift")
+  tab.type("Song name", "Help")
+  expect tab.value("Song name") == "Help" and Speakers.play.calls.size == 1
+}

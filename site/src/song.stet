@@ -1,5 +1,6 @@
 // All that the songwriter has decided. The rest is worked out from this.
 import json { Json }
+import unicode
 import ./bridge { Lift }
 import ./chord { Pitch, interval, octave }
 import ./chorus { Slot }
@@ -36,9 +37,13 @@ pub Floor is Json
 pub type Floors = List<Floor> where it.size <= max_floors
 pub type ChorusText = Text where chorus.mistake_in(it) is none
 
+pub const longest_name = 60
+pub type Name = Text where it.char_count() <= longest_name
+
 // If there's no `stated_key`, it's guessed from the chorus. The floors go from the bottom up.
 // `draft` is what's in the chorus field, while that has a mistake.
 pub data Song {
+  name: Name? = none,
   chorus: ChorusText,
   draft: Text? = none,
   stated_key: Key? = none,
@@ -84,6 +89,23 @@ pub fn Song.type_chorus(edit self, text: Str) {
 }
 
 pub fn Song.without_draft(self) -> Song { Song { ..self, draft: none } }
+
+// Text that's too long is cut short. Spaces at its ends are kept, since more may be typed.
+pub fn Song.type_name(edit self, text: Str) {
+  var kept = ""
+  for letter in text.chars {
+    if kept.char_count() >= longest_name { break }
+    kept.push_char(letter)
+  }
+
+  @name = if kept.is_blank() { none } else { kept }
+}
+
+// A name of only spaces is no name, even if a link has one.
+pub fn Song.shown_name(self) -> Text? {
+  name = try @name
+  if name.is_blank() { none } else { unicode.trim(name) }
+}
 
 pub fn Song.slots(self) -> List<Slot> {
   chorus.parse(@chorus) catch _ { panic("a ChorusText has no mistakes") }

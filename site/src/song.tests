@@ -21,3 +21,8 @@ test "a new floor doesn't take the id of one that's still there" {
   for tonic in [3, 4] { song.stack(tonic) }
   expect song.floors.map(floor => floor.id) == [2, 1, 3]
 }
+
+test "a name is shown without the spaces round it, and a link's blank one isn't shown" {
+  expect Song { chorus: "C", name: " Final, take 2\u{a0}" }.shown_name() == "Final, take 2"
+  expect Song { chorus: "C", name: each("", "  ", "\u{3000}") }.shown_name() is none
+}

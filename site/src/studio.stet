@@ -44,7 +44,7 @@ pub fn select_level(level: Int) {
 pub var history = undo.History<Version>.new()
 
 // A spell of typing, or one slide of the tempo, is a single step to undo.
-type Gesture = typing | sliding
+type Gesture = typing | naming | sliding
 var ongoing: Gesture? = none
 
 pub fn end_gesture() { @ongoing = none }
@@ -127,6 +127,8 @@ pub fn load(other: Song) {
 }
 
 pub fn type_chorus(text: Str) { change(it => it.type_chorus(text), gesture: :typing) }
+
+pub fn type_name(text: Str) { change(it => it.type_name(text), gesture: :naming) }
 
 pub fn state_key(key: Key?) { change(it => it.stated_key = key) }
 

@@ -110,6 +110,8 @@ breaks a limit on floors, shifts, beats, tempo or its name.
   spaces is no name. A character is a Unicode code point, and the field cuts off any past the 60th.
 - A song can be deleted from "Your songs", and Undo brings it back. Otherwise it stays gone, unless a tab
   that still has it open changes it. Deleting the open song opens the first one left, or "The grand tour".
+  A deletion is a step like any other, so undoing all that came after it brings the song back too. So does
+  an Undo in another tab that goes back to that song. Back from a link doesn't.
 - Sound needs https, or a page that's served from your own computer. Without that, the page says so,
   and the band mimes.
 

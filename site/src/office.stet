@@ -2,10 +2,12 @@
 import icons { Icon }
 import widgets/menus
 import widgets/shortcuts
+import widgets/toasts
 import ./commands
 import ./examples { Example }
 import ./labels
 import ./player
+import ./shelf { Entry }
 import ./song { Song }
 import ./studio
 
@@ -20,9 +22,13 @@ pub view Office() {
     <menus.Menu class="ghost" disabled={studio.own_songs.is_empty()}>
       view label() { "Your songs" <Icon name={icons.chevron_down}/> }
       for place, song in studio.own_songs key place {
-        <menus.MenuItem on.click={open(song)}>
-          <span class="title">{labels.song_title(song)}</span>
-        </menus.MenuItem>
+        title = labels.song_title(song)
+        <div class="song" role="none">
+          <menus.MenuItem on.click={open(song)}><span class="title">{title}</span></menus.MenuItem>
+          <menus.MenuItem aria-label="Delete {title}" on.click={delete(Entry { song, place })}>
+            <Icon name={icons.trash_2}/>
+          </menus.MenuItem>
+        </div>
       }
     </menus.Menu>
     <button
@@ -57,4 +63,10 @@ pub view Office() {
 fn open(song: Song) {
   player.stop()
   studio.load(song)
+}
+
+fn delete(entry: Entry) {
+  if studio.is_open(entry) { player.stop() }
+  studio.delete(entry)
+  toasts.show("The song is deleted. Undo brings it back.")
 }

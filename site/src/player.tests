@@ -214,3 +214,18 @@ test "naming the song doesn't interrupt the band" {
   tab.type("Song name", "Help")
   expect tab.value("Song name") == "Help" and Speakers.play.calls.size == 1
 }
+
+test "deleting a song stops the band only if it's the one that's playing" {
+  tab = open_tab("/")
+  tab.type("Song name", "Other")
+  tab.click("Examples")
+  tab.click("Douze points")
+  tab.type("Song name", "Open")
+  tab.click("Play the ascent")
+  tab.click("Your songs")
+  tab.click("Delete Other · 3 lifts, 120 bpm")
+  expect lit(tab) == "Am" and Speakers.play.calls.size == 1
+  tab.click("Your songs")
+  tab.click("Delete Open · 3 lifts, 132 bpm")
+  expect tab.is_visible("Play the ascent")
+}

@@ -26,3 +26,35 @@ pub fn Shelf.put(edit self, song: Song, earlier: Song) {
   if @songs.find(earlier) is some(place) { _ = @songs.remove(place) }
   if not is_example(song) { @songs.insert(0, song) }
 }
+
+// Whether the song can be opened from one of the menus.
+pub fn Shelf.offers(self, song: Song) -> Bool { @songs.has(song) or is_example(song) }
+
+// The place tells songs that are alike apart.
+pub data Entry { song: Song, place: Size }
+
+// Another tab may have moved the song, or changed it, since it was at this place.
+pub fn Shelf.remove(edit self, entry: Entry) {
+  spec before = old @songs
+
+  // One copy of this song goes, if there's one, and no other song does.
+  claim every other in before {
+    copies(@songs, other) == copies(before, other) - (if other == entry.song { 1 } else { 0 })
+  }
+
+  claim @songs.size == before.size - (if before.has(entry.song) { 1 } else { 0 })
+
+  is_in_place = @songs.get(entry.place) == entry.song
+  place = if is_in_place { entry.place } else { @songs.find(entry.song) else return }
+  _ = @songs.remove(place)
+}
+
+pub fn Shelf.restore(edit self, entry: Entry) {
+  spec place = min(entry.place, old @songs.size)
+  claim @songs == old @songs[..place] + [entry.song] + old @songs[place..]
+
+  @songs.insert(min(entry.place, @songs.size), entry.song)
+}
+
+// What opens in place of a song that's deleted.
+pub fn Shelf.first_or_tour(self) -> Song { @songs.first() else Example.tour.song() }

@@ -8,7 +8,7 @@ import ./chord { Pitch }
 import ./examples { Example }
 import ./key { Key }
 import ./link
-import ./shelf { Shelf }
+import ./shelf { Entry, Shelf }
 import ./song { Floors, Floor, Groove, Song, Tempo }
 import ./typing
 
@@ -18,7 +18,8 @@ live shelved = storage.slot("shelf", Shelf())
 pub live own_songs = @shelved.value.songs
 
 // `opening` goes up when another song is opened, so it's the same for all the versions of one.
-pub data Version { song: Song, opening: Int = 0 }
+// If the step that led to this version was a deletion, `deleted` has what it took from the shelf.
+pub data Version { song: Song, opening: Int = 0, deleted: Entry? = none }
 
 // Each tab works on its own copy, so a friend's song in one tab doesn't replace yours in another.
 var version = Version { song: @saved.value }
@@ -53,6 +54,7 @@ fn change(make_change: fn(edit Song), gesture: Gesture? = none) {
   before = copy @version
   make_change(edit @version.song)
   if @version == before { return }
+  @version.deleted = none
   if gesture is none or gesture != @ongoing { @history.record(before) }
   @ongoing = gesture
   save(before)
@@ -95,8 +97,9 @@ task follow_address {
   restart on router.url
 
   if not router.fragment().starts_with(link.prefix) {
-    if @left_behind.take() is some(own) { open(own) }
-    return
+    // It may have been deleted meanwhile.
+    own = @left_behind.take() else return
+    return open(if @shelved.value.offers(own) { own } else { @saved.value.renumbered() })
   }
 
   if @left_behind is none { @left_behind = @current.renumbered() }
@@ -109,6 +112,11 @@ pub fn step_back() {
   before = copy @version
   if not @history.undo(edit @version) { return }
   end_gesture()
+  if before.deleted is some(entry) {
+    @shelved.change(it => it.restore(entry))
+    if before.opening == @version.opening { return }
+  }
+
   save(before)
 }
 
@@ -116,7 +124,9 @@ pub fn step_forward() {
   before = copy @version
   if not @history.redo(edit @version) { return }
   end_gesture()
-  save(before)
+  entry = copy @version.deleted else return save(before)
+  unshelve(entry)
+  if before.opening != @version.opening { drop_link() }
 }
 
 pub fn load(other: Song) {
@@ -124,6 +134,31 @@ pub fn load(other: Song) {
   open(other.renumbered())
   save(before)
   @selected_id = none
+}
+
+// Of songs that are alike, the first is the one that was last used.
+pub fn is_open(entry: Entry) -> Bool { @own_songs.find(@current.renumbered()) == entry.place }
+
+// This doesn't save the open song, which may be a link's, or one that another tab has deleted.
+pub fn delete(entry: Entry) {
+  was_open = is_open(entry)
+  end_gesture()
+  @history.record(@version)
+  unshelve(entry)
+  @version.deleted = entry
+  if not was_open { return }
+  @version.song = @shelved.value.first_or_tour()
+  @version.opening += 1
+  @selected_id = none
+  drop_link()
+}
+
+fn unshelve(entry: Entry) {
+  @shelved.change(it => it.remove(entry))
+
+  // If it stayed as the last song saved, a reload would open it and the next save would shelve it.
+  @saved.read_again()
+  if @saved.found?.renumbered() == entry.song { @saved.set(@shelved.value.first_or_tour()) }
 }
 
 pub fn type_chorus(text: Str) { change(it => it.type_chorus(text), gesture: :typing) }

@@ -377,3 +377,13 @@ test "only a deletion takes a song from the list, and it stays gone, whatever tw
     expect names_listed(tab) == kept.join(" ")
   }
 }
+
+test "a song that has lost a floor is still one song, and goes when it's deleted" {
+  tab = open_tab("/")
+  tab.click("Remove D major")
+  tab.type("Tempo", "90")
+  expect listed(tab) == ["C G Am F · 2 lifts, 90 bpm"]
+  delete(tab, "C G Am F · 2 lifts, 90 bpm")
+  tab.reload()
+  expect (listed(tab), tab.count(css(".span"))) == ([], 3)
+}

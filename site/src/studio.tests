@@ -1,3 +1,4 @@
+import json
 import random
 import test_tabs { BrowserTab, css, open_tab }
 import ./bridge { Beats }
@@ -154,6 +155,12 @@ fn expect_tower_follows(moves: [Move]) {
     }
 
     expect song.from_json(tab.stored(:local, "song") else "") == versions[now].song()
+
+    // However it's edited, the song is listed once, as it is now.
+    if tab.stored(:local, "shelf") is some(text) {
+      expect json.decode<Shelf>(text).songs == [versions[now].song()]
+    }
+
     expect (tab.is_enabled("Undo"), tab.is_enabled("Redo")) == (now > 0, now < versions.size - 1)
 
     // Reading the whole tower takes a second, so it's done after every fifth move and the last.

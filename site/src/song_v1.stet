@@ -58,12 +58,14 @@ pub fn SongV1.upgraded(self) -> Song {
   }
 
   home = ground.home()
+
+  // The floors are numbered afresh, since the shelf didn't always get them that way.
   var floors = List<Floor>()
-  for floor in @floors {
+  for i, floor in @floors {
     below = home.transposed(floors.last()?.shift else 0)
     pick = pick_at(floor.lift.choice, below, home.transposed(floor.shift))
     lift = Lift { style: floor.lift.style, beats: floor.lift.beats, pick }
-    floors.push(Floor { id: floor.id, shift: floor.shift, lift })
+    floors.push(Floor { id: i + 1, shift: floor.shift, lift })
   }
 
   Song { ..ground, floors }

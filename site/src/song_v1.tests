@@ -2,6 +2,7 @@ import codec
 import test_tabs { BrowserTab, css, open_blank_tab, role }
 import ./ascent
 import ./examples { Example }
+import ./helpers { listed }
 import ./names
 
 // What the last release that saved places offered, for a lift by each interval.
@@ -25,7 +26,7 @@ const old_lists: List<(Text, List<Text>)> = [
 test "an older song opens on the pivot that it had, whatever its lift and its place" {
   (chorus, lists) = each(old_lists)
   for shift in 0..12 {
-    listed = lists[shift].words().list()
+    offered = lists[shift].words().list()
     for choice in 0..=6 {
       old_text = json.fill(
         `{"chorus": ?, "floors": [{"id": 1, "shift": ?, "lift": {"choice": ?}}]}`,
@@ -35,7 +36,7 @@ test "an older song opens on the pivot that it had, whatever its lift and its pl
       )
       opened = song.from_json(old_text) else panic("it was refused")
       :bridge(built) = ascent.sections(opened)[1].part else panic("not a bridge")
-      if (listed.get(choice) else listed.first()) is some(had) {
+      if (offered.get(choice) else offered.first()) is some(had) {
         expect built.pivot().map(chord => names.chord_name(chord, built.from)) == had
       } else {
         expect built.lift.pick is none
@@ -57,6 +58,15 @@ test "an example that was saved before is still that example, with no picks" {
 
 test "an older song keeps a chorus that has a mistake" {
   expect song.from_json(`{"chorus": "C", "draft": "C H"}`) == Song { chorus: "C", draft: "C H" }
+}
+
+test "a song on an older shelf isn't listed twice for the ids of its floors" with test_tabs {
+  tab = open_blank_tab()
+  tab.store(:local, "shelf", `{"songs": [{"chorus": "E B", "floors": [{"id": 2, "shift": 7}]}]}`)
+  tab.visit("/")
+  tab.click("Your songs")
+  tab.click("E B · 1 lift, 120 bpm")
+  expect listed(tab) == ["E B · 1 lift, 120 bpm"]
 }
 
 const three_lifts = `{"chorus":"Am F Dm E7","floors":[`
@@ -87,6 +97,5 @@ test "an older song's pivots outlast a change and a reload, wherever it's from" 
   tab.type("Tempo", "90")
   tab.reload()
   expect (pivots_drawn(tab), tab.value("Tempo")) == ("Fsus2 B♭sus4 C♭", "90")
-  tab.click("Your songs")
-  expect tab.texts(css(".title")) == ["Am F Dm E7 · 3 lifts, 90 bpm"]
+  expect listed(tab) == ["Am F Dm E7 · 3 lifts, 90 bpm"]
 }

@@ -12,7 +12,8 @@ import ./shelf { Entry, Shelf }
 import ./song { Floors, Floor, Groove, Song, Tempo }
 import ./typing
 
-// The page opens on the song that was last saved.
+// The page opens on the song that was last saved. Songs are renumbered before they go in either
+// slot, so that they can be compared.
 live saved = storage.slot("song", Example.tour.song(), from_text: song.from_json)
 live shelved = storage.slot("shelf", Shelf())
 pub live own_songs = @shelved.value.songs
@@ -79,7 +80,7 @@ fn save(before: Version) {
   })
 
   if @shelved.has_failed { return }
-  @saved.set(@current)
+  @saved.set(newest)
   drop_link()
 }
 
@@ -99,7 +100,7 @@ task follow_address {
   if not router.fragment().starts_with(link.prefix) {
     // It may have been deleted meanwhile.
     own = @left_behind.take() else return
-    return open(if @shelved.value.offers(own) { own } else { @saved.value.renumbered() })
+    return open(if @shelved.value.offers(own) { own } else { @saved.value })
   }
 
   if @left_behind is none { @left_behind = @current.renumbered() }
@@ -158,7 +159,7 @@ fn unshelve(entry: Entry) {
 
   // If it stayed as the last song saved, a reload would open it and the next save would shelve it.
   @saved.read_again()
-  if @saved.found?.renumbered() == entry.song { @saved.set(@shelved.value.first_or_tour()) }
+  if @saved.found == entry.song { @saved.set(@shelved.value.first_or_tour()) }
 }
 
 pub fn type_chorus(text: Str) { change(it => it.type_chorus(text), gesture: :typing) }

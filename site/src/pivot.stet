@@ -106,7 +106,6 @@ proof fn pivot_root_is_tried(from: Key, to: Key, chord: Chord) {
 
   if is_pivot(chord, from, to) {
     spec root = interval(to.tonic, chord.root)
-    prove to.has(chord.root)
     prove preferred_roots(to.mode).has(root) and to.chord_on(root, :major) == chord
   }
 }
@@ -121,8 +120,10 @@ proof fn when_distant_keys_share_a_dominant(from: Key, to: Key) {
   if from.mode == :minor and rise == 1 {
     sixth_is_next_dominant(from, to)
   } else if from.mode == :minor and rise == 11 {
+    // Going down, it's the same two keys the other way round.
     sixth_is_next_dominant(to, from)
   } else {
+    // Otherwise, neither key's V is in the other.
     dominant_is_foreign(from, to)
     dominant_is_foreign(to, from)
   }
@@ -135,10 +136,6 @@ proof fn dominant_is_foreign(key: Key, other: Key) {
 
   spec chord = key.chord_on(7, :major)
   claim not other.holds(chord)
-
-  prove not (other.has(chord.root)
-    and other.has(raised(chord.root, 4))
-    and other.has(raised(chord.root, 7)))
 }
 
 proof fn sixth_is_next_dominant(lower: Key, upper: Key) {
@@ -146,10 +143,6 @@ proof fn sixth_is_next_dominant(lower: Key, upper: Key) {
 
   spec chord = upper.chord_on(7, :major)
   claim lower.holds(chord) and upper.holds(chord)
-
-  prove lower.has(chord.root)
-    and lower.has(raised(chord.root, 4))
-    and lower.has(raised(chord.root, 7))
 }
 
 proof fn distant_keys_share_only_a_dominant(from: Key, to: Key, chord: Chord) {

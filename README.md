@@ -14,7 +14,7 @@ It's written in Stet, whose pages are experimental. It has only been tried in Ch
 ## Using it
 
 1. **Write a chorus,** such as `C G Am F`. Each chord gets a bar, unless you add bar lines:
-   `Bb F/A | Gm7 | Ebmaj7`. The page guesses the key, and you can correct it.
+   `Bb F/A | Gm7 | Ebmaj7`. The page guesses the key, and you can correct it, and name the song.
 2. **Stack some keys** from the keyboard, and drag the floors into another order if you like.
 3. **Rig each lift.** Make it smooth, theatrical or abrupt, give it its beats, and pick its pivot.
 4. **Play the ascent.** Press any chord to hear it, or to jump there. You can edit as it plays.
@@ -35,12 +35,12 @@ These hold for every song that the page accepts. The claims are in site/src.
 | Every floor has the chorus's chords for the same beats, with every note moved by exactly that floor's number of semitones. | ascent | It starts from the chorus as it was read, and is about note names. Octaves are only tested. |
 | A chord that's labeled as a pivot belongs to the key below and to the key above. | bridge, key, labels, ascent | It takes the ground floor's key as stated or guessed. |
 | A bridge's chords add up to exactly the beats that it was given. | bridge, ascent | Which chords each style uses is only tested. |
-| A bridge begins on a pivot whenever one exists. That's the role that you picked whenever it's among the lift's pivots, and otherwise the first. It reports that there's none just when no chord belongs to both keys, which is when they're a tritone apart, or major and a semitone apart. | bridge, pivot, pick | A chord is one of the 18 kinds that the page knows, over any bass note. Which pivots are listed, and in what order, is only tested. |
+| A bridge begins on a pivot whenever one exists. That's the role that you picked whenever it's among the lift's pivots, and otherwise the first. It reports that there's none just when no chord belongs to both keys, which is when they're a tritone apart, or major and a semitone apart. | bridge, pivot, pick | A chord is one of the 18 kinds that the page knows, over any bass note. Which pivots are listed, and in what order, is only tested, and so is that a button saves its own pick. |
 | A bridge chord is labeled as outside a key just when it doesn't belong to it. | labels, key | Its name and its numerals are only tested. |
-| Each kind of chord has just the notes that its symbol calls for, and each key has the seven of its signature. | chord, key | What a symbol means is written out in `symbols.stet`, and taken as given. |
+| Each kind of chord has just the notes that its symbol calls for, and each key has the seven of its signature. | chord, key | What a symbol means is written out in `symbols.stet`, and what belongs to a key in `belongs`. Both are taken as given. |
 | A typed suffix, such as `min7` or `Δ`, is never read as a chord with other notes. A chorus is one to eight whole bars. | chorus | That a chord is accepted, its root and its bass, and where one chord ends, are only tested. |
 | Apart from the drums, the band's arrangement has no note from outside the chord of the moment, and none that's held into the next chord. | band | That no note of the chord is left out is only tested, and so is turning notes into sound. |
-| Putting a song among "Your songs" removes nothing but the version that it was made from. | shelf | That the page does so for every change, and names the right version, is only tested. |
+| Putting a song among "Your songs" removes nothing but the version that it was made from. Deleting one removes one copy of it and no other song, and putting it back removes none. | shelf | That the page does so for every change, and names the right version or song, is only tested. So is that a deleted song stays gone. |
 | The song ends with a bar of the top floor's home chord. | ascent, key | That it's a plain triad is only tested. |
 
 No proof covers what a view draws, or says that the page never panics.
@@ -54,7 +54,10 @@ by `musician.tests`, which shares no table with the page.
   for generated songs, for a lift by every interval in each style and mode, and for the largest song.
   The wheel, the pivot buttons and the keyboard's dots are read for generated lifts. Widths and
   positions in pixels are tried on a few fixed songs.
-- **Names and roles** of bridge chords, for every pair of keys that a song can have, and every pivot.
+- **Names and roles** of bridge chords, for every pair of keys that a song can have, and every pivot. So
+  are the order of the pivots, and the sentence about them.
+- **Picks** are followed through changes of key and reloads, in a few random sessions. Older songs are
+  opened with every place that they could have picked, for a lift by every interval from C and from Am.
 - **Typing.** Every suffix is tried on every root, against notes that are written out by hand. Chords
   that have a dash or a gap in them are tried beside each separator. Guessing the key is tried on a few
   well-known loops.
@@ -63,9 +66,13 @@ by `musician.tests`, which shares no table with the page.
   Keeping its place through edits is tried from every section of one song.
 - **The MIDI file** is read back as a General MIDI sequencer would read it, and has the band's notes,
   instruments, tracks and tempo. **The chart** is read back too. Both are tried on generated songs.
-- **A link** points at the top of the site that it was copied from, and opens the same song.
+- **A link** points at the top of the site that it was copied from, and opens the same song. Back and
+  Forward are compared with a list of the tab's addresses, in a few random sessions.
 - **Edits, undo and saving** are compared with a plain list of the song's versions, in a few random
-  sessions. So is typing that has mistakes. Others check that two tabs, examples and links lose no song.
+  sessions. So is typing that has mistakes. Others check that two tabs, examples and links lose no song,
+  and that none is overwritten when the storage has room for a song but not for the list.
+- **A song's name** is tried on a few examples. **Deleting** is compared with a plain list in random
+  sessions of two tabs, and is tried by keyboard and on a phone's screen.
 - **The sound.** The synthesizer's pitch and timing are measured from its samples, and `test/sound.mjs`
   checks two chords that the built page sends to the speakers. Nobody has yet judged the mix by ear.
 
@@ -87,7 +94,8 @@ breaks a limit on floors, shifts, beats, tempo or its name.
 - **A pick keeps its role in the new key:** the same kind of chord, the same distance above the tonic.
   While that chord isn't among the lift's pivots the crane takes the first, and the pick returns once it is.
 - Songs and links from before picks were roles open on the pivots that they had, and a lift that had
-  none gets any new one. A release from before then can't open today's.
+  none gets any new one. A release from before then can't read today's songs. Its open tabs refuse to
+  save over them, but after a rollback it starts a new list, and sets today's aside as "shelf.unread".
 - Only a bridge's first chord is labeled as its pivot, though a later one may belong to both keys too.
 - A chorus has up to 8 bars of 4 beats, and a bridge has 2 to 8 beats. There can be 12 floors above
   the ground, each from 5 semitones below it to 12 above. A new floor that would be higher than that

@@ -17,12 +17,31 @@ It's written in Stet, whose pages are experimental. It has only been tried in Ch
    `Bb F/A | Gm7 | Ebmaj7`. The page guesses the key, and you can correct it, and name the song.
 2. **Stack some keys** from the keyboard, and drag the floors into another order if you like.
 3. **Rig each lift.** Make it smooth, theatrical or abrupt, give it its beats, and pick its pivot.
+   Or write its bridge yourself, such as `F (3) G N.C. A7`.
 4. **Play the ascent.** Press any chord to hear it, or to jump there. You can edit as it plays.
 
 Each bridge chord has its role in the old key below it, and its role in the new key above. A numeral
 is in parentheses if the chord doesn't belong to that key. The circle of fifths shows why.
 
 Your songs are saved in your browser, and you can take one away as a link, a chord chart or a MIDI file.
+
+### Writing your own bridge
+
+- **"Bridge chords"** takes one to eight chords, spelled and separated as in a chorus, with no bar lines.
+  While it's blank, the crane builds the bridge. "Start from the crane's" fills it with the crane's chords.
+  `N.C.` counts as a chord, but only the drums play, and it has no roles. Text with a mistake is explained,
+  and the last text that made sense stands.
+- **Only "Beats" sets the length.** A chord may be followed by a space and a count, from `(1)` to `(8)`. The
+  others share what's left evenly, and the earlier ones get any left over. If your chords can't fill the
+  beats exactly, with at least one each, the lift is marked "Doesn't fit", and has the crane's bridge until they do.
+- **The pivot** is the first of your chords that belongs to both keys, and the others are labeled "written". If
+  a pivot exists and you've used none, the page says "Pivot not used". While your bridge is in use, a pivot
+  button replaces your pivot, or else your first chord, and leaves the beats and the crane's pick alone.
+- **Your chords move with the floor that they lead to,** by as many semitones as "To" or a retyped chorus moves
+  its key signature. "It's written in" never moves them, and nor does moving or removing floors.
+- **The style** still decides how the band plays, and an abrupt lift kicks on its last beat.
+- Your chords are saved, undone and linked even while they don't fit. The chart and the MIDI file have the
+  bridge that's played.
 
 ## The rules, and how they're checked
 
@@ -96,7 +115,7 @@ breaks a limit on floors, shifts, beats, tempo or its name.
 - Songs and links from before picks were roles open on the pivots that they had, and a lift that had
   none gets any new one. A release from before then can't read today's songs. Its open tabs refuse to
   save over them, but after a rollback it starts a new list, and sets today's aside as "shelf.unread".
-- Only a bridge's first chord is labeled as its pivot, though a later one may belong to both keys too.
+- The crane's bridge has only its first chord labeled as a pivot, though a later one may belong to both keys too.
 - A chorus has up to 8 bars of 4 beats, and a bridge has 2 to 8 beats. There can be 12 floors above
   the ground, each from 5 semitones below it to 12 above. A new floor that would be higher than that
   drops an octave. The song ends with a bar of the top floor's home chord.

@@ -1,6 +1,13 @@
+import codec
+import sha256
+import ./ascent
+import ./band
+import ./chart
 import ./chord { Pitch }
 import ./key { Mode }
+import ./midi
 import ./names { chord_name }
+import ./song { Floor, Song }
 
 const c_major = Key { tonic: 0, mode: :major }
 const a_minor = Key { tonic: 9, mode: :minor }
@@ -63,4 +70,28 @@ test "a bridge always moves, and a dominant is the new key's V7" (
     expect chord != bridge.slots[i - 1].chord
     if bridge.purposes[i] == :dominant { expect names.role(chord, bridge.to) == "V7" }
   }
+}
+
+// The digests are from the last release in which only the crane built bridges.
+test "the crane's bridges have the charts and the MIDI files that they had" {
+  (chorus, digest) = each(("C", "95da026bce616e42"), ("Am", "4556b0e327738098"))
+  var hash = sha256.Sha256()
+  for style in Style.all {
+    for beats in min_beats..=max_beats {
+      pick: Pick? = if beats % 2 == 1 { Pick { above_tonic: 5, kind: :minor } } else { none }
+
+      // Each floor rises by a semitone more than the last did.
+      floors = List.filled_by(12, rise => Floor {
+        id: rise + 1,
+        shift: rise * (rise + 1) / 2 % 12,
+        lift: Lift { style, beats, pick },
+      })
+
+      song = Song { chorus, floors }
+      hash.add(chart.write(song))
+      hash.add(midi.write(band.arrange(ascent.sections(song), song.groove), song.tempo))
+    }
+  }
+
+  expect codec.hex(hash.digest()[..8]) == digest
 }

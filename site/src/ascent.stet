@@ -1,9 +1,10 @@
 // Lays a song out in the order that it's played. Both the drawing and the band read from this.
 import ./bridge { Bridge }
 import ./chord { Pitch }
-import ./chorus { Slot, beats_per_bar, total_beats }
+import ./chorus { Slot, beats_per_bar }
 import ./key { Key }
 import ./song { Floor, Shift, Song }
+import ./stint { Stint, total_beats }
 
 pub type Part = floor | bridge(Bridge) | finale
 
@@ -13,7 +14,7 @@ pub type Section {
   pub readonly level: Int,
   pub readonly shift: Shift,
   pub readonly key: Key,
-  pub readonly slots: List<Slot>,
+  pub readonly slots: List<Stint>,
 }
   claim @slots.size >= 1
   // The tower draws a bridge's own slots, and the band plays its section's.
@@ -22,12 +23,13 @@ pub type Section {
 pub fn Section.beats(self) -> Int { total_beats(@slots) }
 
 // The same chords for the same beats, with every note exactly this much higher.
-spec fn is_transposition(moved: [Slot], original: [Slot], semitones: Shift) -> Bool {
+spec fn is_transposition(moved: [Stint], original: [Slot], semitones: Shift) -> Bool {
   moved.size == original.size and every i in 0..original.size {
     moved[i].beats == original[i].beats
-      and moved[i].chord.bass == (original[i].chord.bass + semitones).floor_mod(12)
+      and moved[i].chord is some(chord)
+      and chord.bass == (original[i].chord.bass + semitones).floor_mod(12)
       and every pitch: Pitch {
-        moved[i].chord.has((pitch + semitones).floor_mod(12)) == original[i].chord.has(pitch)
+        chord.has((pitch + semitones).floor_mod(12)) == original[i].chord.has(pitch)
       }
   }
 }
@@ -41,7 +43,7 @@ fn floor_section(slots: [Slot], home: Key, level: Int, shift: Shift) -> Section 
     level,
     shift,
     key: home.transposed(shift),
-    slots: chorus.transposed(slots, shift),
+    slots: stint.from_slots(chorus.transposed(slots, shift)),
   }
 }
 
@@ -101,13 +103,13 @@ pub fn sections(song: Song) -> List<Section> {
   all.push(Section {
     ..top,
     part: :finale,
-    slots: [Slot { chord: top.key.home_chord(), beats: beats_per_bar }],
+    slots: [Stint { chord: top.key.home_chord(), beats: beats_per_bar }],
   })
 
   all
 }
 
-pub spec fn beats_of(slots: [Slot]) -> Int { slots.sum(slot => slot.beats) }
+pub spec fn beats_of(slots: [Stint]) -> Int { slots.sum(slot => slot.beats) }
 
 pub spec fn beats_in(all: [Section]) -> Int { all.sum(section => beats_of(section.slots)) }
 

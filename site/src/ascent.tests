@@ -1,5 +1,5 @@
 import ./bridge { Lift }
-import ./names { chord_name }
+import ./names
 
 const two_lifts = Song {
   chorus: "C G/B | Am",
@@ -11,7 +11,7 @@ const two_lifts = Song {
 
 test "floors and bridges take turns, and end on the top floor's home chord" {
   written = sections(two_lifts)
-    .map(section => section.slots.map(slot => chord_name(slot.chord, section.key)).join(" "))
+    .map(section => section.slots.map(slot => names.symbol(slot.chord, section.key)).join(" "))
   expect written == ["C G/B Am", "G Em7 A7", "D A/C♯ Bm", "Esus2 F♯7", "B F♯/A♯ G♯m", "B"]
 }
 

@@ -1,31 +1,32 @@
 // Arranges the ascent for the band, as notes.
 import ./ascent { Section, beats_in, beats_of }
 import ./chord { Chord, Pitch, octave }
-import ./chorus { Slot }
 import ./patterns { Instrument, Line }
 import ./route { Style }
 import ./song { Groove, Shift }
+import ./stint { Stint }
 
 pub const ticks_per_beat = 4
 
 // `number` is a MIDI note, the times are in ticks, and `force` is from 0 to 1.
 pub data Note { instrument: Instrument, number: Int, start: Int, length: Int, force: F64 = 1.0 }
 
-// A drum has no pitch, so it suits any chord. They're listed here, so that a slip in the `is_drum`
-// column can't excuse another player.
-spec fn suits(instrument: Instrument, number: Int, chord: Chord) -> Bool {
-  (instrument is :kick | :snare | :hat | :tom | :crash) or chord.has(number.floor_mod(12))
+// A drum has no pitch, so it suits any chord, and nothing else suits N.C. They're listed here, so
+// that a slip in the `is_drum` column can't excuse another player.
+spec fn suits(instrument: Instrument, number: Int, chord: Chord?) -> Bool {
+  (instrument is :kick | :snare | :hat | :tom | :crash)
+    or (chord is some(held) and held.has(number.floor_mod(12)))
 }
 
 // The note is one of this chord's, and sounds only while that's held, which is from the tick
 // `start`.
-spec fn fits(note: Note, slot: Slot, start: Int) -> Bool {
+spec fn fits(note: Note, slot: Stint, start: Int) -> Bool {
   suits(note.instrument, note.number, slot.chord)
     and start <= note.start < note.start + note.length <= start + 4 * slot.beats
 }
 
 // It fits one of these chords, which are played in turn from the tick `start`.
-spec fn fits_one(note: Note, slots: [Slot], start: Int) -> Bool {
+spec fn fits_one(note: Note, slots: [Stint], start: Int) -> Bool {
   any i in 0..slots.size { fits(note, slots[i], start + 4 * beats_of(slots[..i])) }
 }
 
@@ -38,10 +39,11 @@ fn placed(pitch: Pitch, lowest: Int) -> Int {
 
 // Keeping every chord within one octave makes the voices move by small steps. That octave rises
 // with the floor, so each floor has the ground floor's voicings exactly.
-fn voicing(instrument: Instrument, chord: Chord, shift: Shift) -> List<Int> {
-  claim every number in result { suits(instrument, number, chord) }
+fn voicing(instrument: Instrument, held: Chord?, shift: Shift) -> List<Int> {
+  claim every number in result { suits(instrument, number, held) }
 
   if instrument.is_drum { return [instrument.note] }
+  chord = held else return []
   if instrument == :bass { return [placed(chord.bass, instrument.note + shift)] }
 
   // A thick chord leaves its root to the bass.
@@ -66,11 +68,14 @@ fn held_mark(pattern: Str, tick: Int) -> u8 {
 }
 
 // Plays one chord from the tick `start`. A note that would be held into it is struck afresh.
-fn play(line: Line, slot: Slot, start: Int, shift: Shift) -> List<Note> {
+fn play(line: Line, slot: Stint, start: Int, shift: Shift) -> List<Note> {
   claim every note in result { fits(note, slot, start) }
 
   (instrument, pattern) = line
   end = start + slot.beats * ticks_per_beat
+  numbers = voicing(instrument, slot.chord, shift)
+  if numbers.is_empty() { return [] }
+
   var notes = List<Note>()
   for tick in start..end {
     mark = if tick == start { held_mark(pattern, tick) } else { pattern[tick % pattern.size] }
@@ -79,7 +84,7 @@ fn play(line: Line, slot: Slot, start: Int, shift: Shift) -> List<Note> {
     while tick + length < end and pattern[(tick + length) % pattern.size] == '-' { length += 1 }
 
     force = if tick % ticks_per_beat == 0 { 1.0 } else { 0.8 }
-    for number in struck(mark, voicing(instrument, slot.chord, shift)) {
+    for number in struck(mark, numbers) {
       notes.push(Note { instrument, number, start: tick, length, force })
     }
   }
@@ -88,7 +93,7 @@ fn play(line: Line, slot: Slot, start: Int, shift: Shift) -> List<Note> {
 }
 
 // The strings hold every chord for its whole length, whoever else is playing.
-fn play_all(lines: [Line], slots: [Slot], shift: Shift) -> List<Note> {
+fn play_all(lines: [Line], slots: [Stint], shift: Shift) -> List<Note> {
   claim every note in result { fits_one(note, slots, 0) }
 
   var notes = List<Note>(), start = 0
@@ -167,8 +172,8 @@ pub fn arrange(sections: [Section], groove: Groove) -> List<Note> {
 }
 
 // One chord by itself.
-pub fn strike(chord: Chord, shift: Shift) -> List<Note> {
+pub fn strike(chord: Chord?, shift: Shift) -> List<Note> {
   claim every note in result { suits(note.instrument, note.number, chord) }
 
-  play_all([(:bass, "-"), (:piano, "-")], [Slot { chord, beats: 2 }], shift)
+  play_all([(:bass, "-"), (:piano, "-")], [Stint { chord, beats: 2 }], shift)
 }

@@ -47,7 +47,7 @@ test "the band plays just the chord that's shown, for just its beats" (
   for slot in sections.flat_map(section => section.slots) {
     played = excerpt(notes, beat, slot.beats)
     for pitch in 0..12 {
-      expect played.any(note => note.number % 12 == pitch) == slot.chord.has(pitch)
+      expect played.any(note => note.number % 12 == pitch) == slot.chord?.has(pitch)
     }
 
     expect played.any(note => note.length == slot.beats * 4)
@@ -76,8 +76,9 @@ test "every chord of any song is heard in full, over its own bass" (sketch: Sket
     end = start + slot.beats * 4
     first = notes.partition_point(note => note.start < start)
     played = notes[first..notes.partition_point(note => note.start < end)]
-    expect slot.chord.tones().all(tone => played.any(note => note.number % 12 == tone))
-    expect played.min_by(note => note.number).map(note => note.number % 12) == slot.chord.bass
+    chord = slot.chord else panic("the crane never writes N.C.")
+    expect chord.tones().all(tone => played.any(note => note.number % 12 == tone))
+    expect played.min_by(note => note.number).map(note => note.number % 12) == chord.bass
     expect played.any(note => note.length == end - start)
     start = end
   }
@@ -103,4 +104,11 @@ test "a chord that's pressed is heard in full" (chord: Chord, shift: Shift) {
   for pitch in 0..12 {
     expect notes.any(note => note.number % 12 == pitch) == chord.has(pitch)
   }
+}
+
+test "with no chord, the drums play as they would have, and nobody else does" (chord: Chord) {
+  lines = patterns.bridge_lines(each(Style.all)) + patterns.door_kick
+  drums = play_all(lines, [Stint { chord, beats: 3 }], 0).filter(note => note.instrument.is_drum)
+  expect play_all(lines, [Stint { chord: none, beats: 3 }], 0) == drums
+  expect strike(none, 0).is_empty()
 }

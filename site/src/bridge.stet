@@ -1,11 +1,12 @@
 // Builds the bridge from one key to the next.
 import json { Json }
 import ./chord { Chord }
-import ./chorus { Slot, share_beats, total_beats }
+import ./chorus { share_beats }
 import ./key { Key, belongs }
 import ./pick { Pick }
 import ./pivot { is_pivot, pivots }
 import ./route { Purpose, Step, Style }
+import ./stint { Stint, total_beats }
 
 pub const min_beats = 2
 pub const max_beats = 8
@@ -20,7 +21,7 @@ pub type Bridge {
   pub readonly from: Key,
   pub readonly to: Key,
   pub readonly lift: Lift,
-  pub readonly slots: List<Slot>,
+  pub readonly slots: List<Stint>,
   pub readonly purposes: List<Purpose>,
 }
   claim @purposes.size == @slots.size and @slots.size >= 1
@@ -31,7 +32,7 @@ pub type Bridge {
   // A chord that's labeled as a pivot belongs to both keys.
   claim every i in 0..@slots.size {
     if @purposes[i] == :pivot {
-      belongs(@slots[i].chord, @from) and belongs(@slots[i].chord, @to)
+      @slots[i].chord is some(chord) and belongs(chord, @from) and belongs(chord, @to)
     }
   }
   // It begins on a pivot, unless no chord at all belongs to both keys.
@@ -57,12 +58,12 @@ table most_chords(beats: Beats) -> Size {
   else  => 4
 }
 
-fn timed(chords: [Chord], lift: Lift) -> List<Slot> {
+fn timed(chords: [Chord], lift: Lift) -> List<Stint> {
   if lift.style == :abrupt and chords is [held, kick] {
-    return [Slot { chord: held, beats: lift.beats - 1 }, Slot { chord: kick, beats: 1 }]
+    return [Stint { chord: held, beats: lift.beats - 1 }, Stint { chord: kick, beats: 1 }]
   }
 
-  share_beats(chords, lift.beats)
+  stint.from_slots(share_beats(chords, lift.beats))
 }
 
 pub fn Bridge.new(from: Key, to: Key, lift: Lift) -> Bridge {

@@ -6,7 +6,7 @@ import ./chart
 import ./chord { Pitch }
 import ./key { Mode }
 import ./midi
-import ./names { chord_name }
+import ./names
 import ./song { Floor, Song }
 
 const c_major = Key { tonic: 0, mode: :major }
@@ -18,7 +18,7 @@ fn built(from: Key, rise: Int, style: Style, beats: Beats = 4, pick: Pick? = non
   var words = List<Text>()
   for i, slot in bridge.slots {
     star = if bridge.purposes[i] == :pivot { "*" } else { "" }
-    words.push("{star}{chord_name(slot.chord, bridge.to)}:{slot.beats}")
+    words.push("{star}{names.symbol(slot.chord, bridge.to)}:{slot.beats}")
   }
 
   words.join(" ")
@@ -55,7 +55,7 @@ test "with no pivot, the link has both of the notes that the keys share" {
   to = from.transposed(if from.mode == :major { each(1, 6, 11) } else { 6 })
   bridge = Bridge(from, to, Lift {})
   expect bridge.pivot() is none and bridge.purposes[0] == :link
-  expect bridge.slots[0].chord.tones().count(tone => from.has(tone) and to.has(tone)) == 2
+  expect bridge.slots[0].chord?.tones().count(tone => from.has(tone) and to.has(tone)) == 2
 }
 
 test "a bridge always moves, and a dominant is the new key's V7" (
@@ -66,7 +66,7 @@ test "a bridge always moves, and a dominant is the new key's V7" (
   bridge = Bridge(from, from.transposed(rise), lift)
   expect bridge.slots.size >= 2
   for i in 1..bridge.slots.size {
-    chord = bridge.slots[i].chord
+    chord = bridge.slots[i].chord else panic("the crane never writes N.C.")
     expect chord != bridge.slots[i - 1].chord
     if bridge.purposes[i] == :dominant { expect names.role(chord, bridge.to) == "V7" }
   }

@@ -6,7 +6,7 @@ import ./names
 import ./song { Song }
 
 fn chords(section: Section) -> Text {
-  section.slots.map(slot => "{names.chord_name(slot.chord, section.key)} ({slot.beats})").join(" ")
+  section.slots.map(slot => "{names.symbol(slot.chord, section.key)} ({slot.beats})").join(" ")
 }
 
 fn bridge_lines(bridge: Bridge) -> Text {

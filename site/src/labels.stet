@@ -11,32 +11,47 @@ import ./song { Song, Tempo }
 // What a chord is in one key, and whether it belongs there.
 pub data Role { numeral: Text, belongs: Bool }
 
-pub data Label { name: Text, purpose: Purpose, beats: Int, in_old_key: Role, in_new_key: Role }
+pub data Roles { in_old_key: Role, in_new_key: Role }
+
+// N.C. has no roles.
+pub data Label { name: Text, purpose: Purpose, beats: Int, roles: Roles? }
 
 // The first chord is heard from the old key, so it's spelled as that key would spell it.
 pub fn spelling_key(bridge: Bridge, slot: Size) -> Key {
   if slot == 0 { bridge.from } else { bridge.to }
 }
 
-pub fn label(bridge: Bridge, slot: Size) -> Label {
-  require slot < bridge.slots.size
-  spec held = bridge.slots[slot]
-  claim result.purpose == bridge.purposes[slot] and result.beats == held.beats
-  claim result.in_old_key.belongs == bridge.from.holds(held.chord)
-  claim result.in_new_key.belongs == bridge.to.holds(held.chord)
-  claim if result.purpose == :pivot { result.in_old_key.belongs and result.in_new_key.belongs }
-
-  chord = bridge.slots[slot].chord
-  spelled_in = spelling_key(bridge, slot)
-  Label {
-    name: names.chord_name(chord, spelled_in),
-    purpose: bridge.purposes[slot],
-    beats: bridge.slots[slot].beats,
+fn roles_of(chord: Chord, bridge: Bridge, spelled_in: Key) -> Roles {
+  Roles {
     in_old_key: Role {
       numeral: names.role_as_spelled(chord, bridge.from, spelled_in),
       belongs: bridge.from.holds(chord),
     },
     in_new_key: Role { numeral: names.role(chord, bridge.to), belongs: bridge.to.holds(chord) },
+  }
+}
+
+pub fn label(bridge: Bridge, slot: Size) -> Label {
+  require slot < bridge.slots.size
+  spec held = bridge.slots[slot]
+  claim result.purpose == bridge.purposes[slot] and result.beats == held.beats
+  claim (result.roles is none) == (held.chord is none)
+  claim if result.roles is some(found) and held.chord is some(played) {
+    found.in_old_key.belongs == bridge.from.holds(played)
+      and found.in_new_key.belongs == bridge.to.holds(played)
+  }
+
+  claim if result.purpose == :pivot {
+    result.roles is some(found) and found.in_old_key.belongs and found.in_new_key.belongs
+  }
+
+  chord = bridge.slots[slot].chord
+  spelled_in = spelling_key(bridge, slot)
+  Label {
+    name: names.symbol(chord, spelled_in),
+    purpose: bridge.purposes[slot],
+    beats: bridge.slots[slot].beats,
+    roles: chord.map(it => roles_of(it, bridge, spelled_in)),
   }
 }
 
@@ -51,9 +66,11 @@ fn Role.spoken(self, key_name: Str) -> Text {
 
 pub fn description(bridge: Bridge, slot: Size) -> Text {
   found = label(bridge, slot)
-  before = found.in_old_key.spoken(names.key_name(bridge.from))
-  after = found.in_new_key.spoken(names.key_name(bridge.to))
-  "{found.name}, {found.purpose.name}, {found.beats.with_noun("beat", "beats")}: {before}, {after}"
+  length = found.beats.with_noun("beat", "beats")
+  roles = found.roles else return "{found.name}, {length}"
+  before = roles.in_old_key.spoken(names.key_name(bridge.from))
+  after = roles.in_new_key.spoken(names.key_name(bridge.to))
+  "{found.name}, {found.purpose.name}, {length}: {before}, {after}"
 }
 
 pub fn floor_name(level: Int) -> Text {
@@ -101,8 +118,8 @@ pub fn verdict(bridge: Bridge) -> Text {
     return "Both floors are in {to}, so any of its chords is a pivot."
   }
 
-  roles =
-    "{first.name} is {first.in_old_key.numeral} in {from} and {first.in_new_key.numeral} in {to}."
+  Roles { in_old_key, in_new_key } = first.roles else panic("a pivot has both of its roles")
+  roles = "{first.name} is {in_old_key.numeral} in {from} and {in_new_key.numeral} in {to}."
   if pivots(bridge.from, bridge.to).all(chord => chord.quality is :sus2 | :sus4) {
     "These keys share no major or minor chord, so the pivot is a suspended one. {roles}"
   } else {
@@ -123,7 +140,8 @@ pub fn song_title(song: Song) -> Text {
   "{name} · {song.floors.size.with_noun("lift", "lifts")}, {song.tempo} bpm"
 }
 
-pub fn belonging(chord: Chord, from: Key, to: Key) -> Text {
+pub fn belonging(held: Chord?, from: Key, to: Key) -> Text {
+  chord = held else return "is no chord, so only the drums play"
   match (from.holds(chord), to.holds(chord)) {
     (true, true) => "belongs to both keys"
     (true, false) => "belongs only to {names.key_name(from)}"

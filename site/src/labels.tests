@@ -29,9 +29,10 @@ test "every bridge chord's name and both of its roles stand for its notes" {
   for bridge in bridges(from, to) {
     for slot, held in bridge.slots {
       found = label(bridge, slot)
-      expect notes_of(found.name).tones == held.chord.tones()
-      expect_role(found.in_old_key, found.name, from)
-      expect_role(found.in_new_key, found.name, to)
+      expect notes_of(found.name).tones == held.chord?.tones()
+      roles = found.roles else panic("a chord has roles")
+      expect_role(roles.in_old_key, found.name, from)
+      expect_role(roles.in_new_key, found.name, to)
     }
   }
 }

@@ -50,7 +50,7 @@ pub view LiftPanel() {
 
 // The chord that was last heard, and the key that spells it, if it's in the selected bridge or on a
 // floor next to it.
-fn featured_chord() -> (Chord, Key)? {
+fn featured_chord() -> (Chord?, Key)? {
   spot = try (if player.is_playing { player.spot } else { player.touched })
   if (spot.section - studio.selected_section).abs() > 1 { return none }
   section = try studio.sections.get(spot.section)

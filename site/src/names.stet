@@ -84,6 +84,10 @@ pub fn chord_name(chord: Chord, key: Key) -> Text {
   if chord.bass == chord.root { name } else { "{name}/{tone_name(chord.bass, chord, key)}" }
 }
 
+pub const no_chord = "N.C."
+
+pub fn symbol(chord: Chord?, key: Key) -> Text { chord_name(chord else return no_chord, key) }
+
 fn numeral(root: Place, quality: Quality, key: Key) -> Text {
   place = plainest(root, flattest_place(key))
   degree = numerals_by_fifths[(place - tonic_place(key)).floor_mod(7)]

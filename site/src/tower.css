@@ -110,6 +110,7 @@ li {
 }
 
 .load {
+  grid-row: 2;
   display: grid;
   place-content: center;
   border-radius: 0.2rem;

@@ -75,7 +75,7 @@ view Roof(index: Size, section: Section) {
 view Windows(index: Size, section: Section) {
   <div class="windows" style.--columns={layout.beats_per_row(section)}>
     for slot, held in section.slots key slot {
-      name = names.chord_name(held.chord, section.key)
+      name = names.symbol(held.chord, section.key)
       spot = Spot { section: index, slot }
       <button
         class="plain window"
@@ -103,7 +103,8 @@ view Span(index: Size, bridge: Bridge, is_selected: Bool) {
     </div>
     <div class="crates">
       // A crate is keyed by its chord, so that a changed one is lowered into place afresh.
-      for slot, held in bridge.slots key "{slot} {held.chord.root} {held.chord.quality.name}" {
+      for slot, held in bridge.slots
+          key "{slot} {held.chord?.root else -1} {held.chord?.quality.name else ""}" {
         <Crate bridge={bridge} spot={Spot { section: index, slot }}/>
       }
     </div>
@@ -121,12 +122,12 @@ view Crate(bridge: Bridge, spot: Spot) {
     class.lit={player.spot == spot}
     on.click={touch(spot)}
   >
-    <Numeral class="new" role={@label.in_new_key}/>
+    if @label.roles is some(roles) { <Numeral class="new" role={roles.in_new_key}/> }
     <span class="load">
       <span class="name" style.--letters={@label.name.char_count()}>{@label.name}</span>
       <span class="purpose">{@label.purpose.name}</span>
     </span>
-    <Numeral class="old" role={@label.in_old_key}/>
+    if @label.roles is some(roles) { <Numeral class="old" role={roles.in_old_key}/> }
   </button>
 }
 

@@ -111,8 +111,9 @@ fn expect_bridge(tab: BrowserTab, sketch: Sketch, level: Size, played: Section) 
   section = 2 * level + 1
   below = texts(tab, section - 1, ".plaque strong")[0]
   above = texts(tab, section + 1, ".plaque strong")[0]
-  expect texts(tab, section, ".name").map(name => notes_of(name))
-    == played.slots.map(slot => notes_of(typed(slot.chord)))
+  expect texts(tab, section, ".name").map(name => notes_of(name)) == played.slots.map(
+    slot => notes_of(typed(slot.chord else panic("the crane never writes N.C.")))
+  )
   expect_roles(tab, section, "old", below)
   expect_roles(tab, section, "new", above)
 

@@ -17,15 +17,17 @@ fn point(hour: F64, radius: F64) -> Text {
   "{(radius * angle.sin()).to_fixed(1)} {(-radius * angle.cos()).to_fixed(1)}"
 }
 
-fn is_marked(pitch: Pitch, key: Key, chord: Chord) -> Bool {
-  key.has(pitch) or (key.holds(chord) and chord.has(pitch))
+fn is_sounding(pitch: Pitch, chord: Chord?) -> Bool { chord is some(held) and held.has(pitch) }
+
+fn is_marked(pitch: Pitch, key: Key, chord: Chord?) -> Bool {
+  key.has(pitch) or (chord is some(held) and key.holds(held) and held.has(pitch))
 }
 
-fn arc(key: Key, chord: Chord, radius: F64) -> Text {
+fn arc(key: Key, chord: Chord?, radius: F64) -> Text {
   first = F64(hour_of(key.tonic)) - (if key.mode == :major { 1.0 } else { 4.0 })
   var path =
     "M {point(first - 0.25, radius)} A {radius} {radius} 0 1 1 {point(first + 6.25, radius)}"
-  for pitch in chord.tones() {
+  for pitch in chord?.tones() else [] {
     if key.has(pitch) or not is_marked(pitch, key, chord) { continue }
     hour = F64(hour_of(pitch))
     path += " M {point(hour - 0.25, radius)} A {radius} {radius} 0 0 1 {point(hour + 0.25, radius)}"
@@ -34,18 +36,18 @@ fn arc(key: Key, chord: Chord, radius: F64) -> Text {
   path
 }
 
-fn outline(chord: Chord) -> Text {
+fn outline(chord: Chord?) -> Text {
   var corners = List<Text>()
   for hour in 0..octave {
-    if chord.has(hour_of(hour)) { corners.push(point(F64(hour), note_radius)) }
+    if is_sounding(hour_of(hour), chord) { corners.push(point(F64(hour), note_radius)) }
   }
 
   corners.join(" ")
 }
 
 // The chord is named as the tower names it, which is in `spelled_in`.
-pub view Wheel(from: Key, to: Key, chord: Chord, spelled_in: Key) {
-  live name = names.chord_name(chord, spelled_in)
+pub view Wheel(from: Key, to: Key, chord: Chord?, spelled_in: Key) {
+  live name = names.symbol(chord, spelled_in)
 
   <figure>
     <svg viewBox="-105 -105 210 210" role="img" aria-label="Both keys on the circle of fifths">
@@ -53,8 +55,8 @@ pub view Wheel(from: Key, to: Key, chord: Chord, spelled_in: Key) {
       <path class="arc new" d={arc(to, chord, 100.0)}/>
       <polygon points={outline(chord)}/>
       for pitch in 0..octave {
-        letter = if chord.has(pitch) {
-          names.tone_name(pitch, chord, spelled_in)
+        letter = if chord is some(held) and held.has(pitch) {
+          names.tone_name(pitch, held, spelled_in)
         } else {
           names.note_name(pitch, if from.has(pitch) { from } else { to })
         }
@@ -62,7 +64,7 @@ pub view Wheel(from: Key, to: Key, chord: Chord, spelled_in: Key) {
           class="note"
           class.old={is_marked(pitch, from, chord)}
           class.new={is_marked(pitch, to, chord)}
-          class.sounding={chord.has(pitch)}
+          class.sounding={is_sounding(pitch, chord)}
           transform="translate({point(F64(hour_of(pitch)), note_radius)})"
         >
           <circle r="13"/>

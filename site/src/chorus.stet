@@ -146,6 +146,9 @@ fn with_spaces(text: Str) -> Text {
   spaced
 }
 
+// What's between the separators, in text that has no bar lines.
+pub fn words(text: Str) -> List<Text> { with_spaces(text).words().list().map(word => Text(word)) }
+
 // Each chord gets a bar, as in "C G Am F". If there are bar lines, as in "C G | Am | F", the chords
 // between them share a bar.
 pub fn parse(text: Str) -> List<Slot> {

@@ -1,6 +1,7 @@
 // What's typed is held to more than `chorus.parse` asks, since that has to go on reading the songs
 // that people have saved and linked to.
 import ./chorus { Mistake }
+import ./written
 
 fn words_in(text: Str, gaps: [Text]) -> List<Text> {
   var spaced: Text = text
@@ -30,14 +31,33 @@ fn stray_flat(text: Str) -> Text? {
   none
 }
 
-// Says why the text won't do as a chorus, or returns none if it will.
-pub fn objection_to(text: Str) -> Text? {
-  claim if result is none { chorus.mistake_in(text) is none }
-
+fn misreading(text: Str) -> Text? {
   if hanging_dash(text) is some(word) { return Mistake.unknown_chord(word).advice() }
   if stray_flat(text) is some(word) {
     return "The band can’t add “{word}” to a chord. If it’s a chord of its own, give it a capital B."
   }
 
-  chorus.mistake_in(text).map(mistake => mistake.advice())
+  none
+}
+
+// Says why the text won't do as a chorus, or returns none if it will.
+pub fn objection_to(text: Str) -> Text? {
+  claim if result is none { chorus.mistake_in(text) is none }
+
+  misreading(text) else chorus.mistake_in(text).map(mistake => mistake.advice())
+}
+
+// Only spaces may come before a count, or "A–(2)" would be two beats of A major.
+fn has_loose_count(text: Str) -> Bool {
+  packed = words_in(text, ["\u{a0}"]).join("")
+  [",(", "-(", "–(", "—("].any(loose => packed.contains(loose))
+}
+
+// The same for the chords of a bridge.
+pub fn objection_to_bridge(text: Str) -> Text? {
+  claim if result is none { written.mistake_in(text) is none }
+
+  if misreading(text) is some(reason) { return reason }
+  if written.mistake_in(text) is some(mistake) { return mistake.advice() }
+  if has_loose_count(text) { written.rule_for_counts } else { none }
 }

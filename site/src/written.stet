@@ -1,0 +1,123 @@
+// A bridge that the songwriter writes: reading one that was typed, and fitting it to its beats.
+import ./bridge { Beats, max_beats }
+import ./chord { Chord }
+import ./chorus
+import ./names { no_chord }
+import ./stint { Stint, total_beats }
+
+pub const max_chords = 8
+
+pub type Count = Int where 1 <= it <= max_beats
+
+// A chord, or none for N.C., and the count of beats that follows it, if any.
+pub data Entry { chord: Chord?, count: Count? = none }
+
+pub type Mistake = empty | unknown_chord(word: Text) | bad_count(word: Text) | bar_line | too_many
+
+pub const rule_for_counts =
+  "A count is from 1 to {max_beats} beats, and follows its chord and a space, as in F (3)."
+
+pub fn Mistake.advice(self) -> Text {
+  match self {
+    :empty => "Type a few chords, such as G Em7 A7, or leave this blank."
+    :unknown_chord(word) => chorus.Mistake.unknown_chord(word).advice()
+    :bad_count(word) => "The band can’t count “{word}”. {rule_for_counts}"
+    :bar_line => "A bridge has no bar lines. Give a chord its beats, as in F (3)."
+    :too_many => "A bridge holds at most {max_chords} chords."
+  }
+}
+
+fn read_count(word: Str) -> Count? {
+  ['(', digit, ')'] = word.bytes else return none
+  Count.of(try digit.to_digit(10))
+}
+
+fn read_entry(word: Str) -> Entry {
+  if word.upper_ascii() == no_chord { return Entry { chord: none } }
+  chord = chorus.read_chord(word) else fail Mistake.unknown_chord(word)
+  Entry { chord }
+}
+
+// Reads text such as "F (3) G N.C. A7".
+pub fn parse(text: Str) -> List<Entry> {
+  claim if succeeds { 1 <= result.size <= 8 }
+
+  if text.has('|') { fail Mistake.bar_line }
+
+  // A hyphen comes between chords before N.C. too.
+  words = chorus.words(text.replace("-N.", " N.").replace("-n.", " n."))
+
+  var entries = List<Entry>()
+  for word in words {
+    if word.has('(') {
+      count = read_count(word) else fail Mistake.bad_count(word)
+      last = entries.pop() else fail Mistake.bad_count(word)
+      if last.count is not none { fail Mistake.bad_count(word) }
+      entries.push(Entry { ..last, count })
+    } else {
+      entries.push(read_entry(word))
+    }
+  }
+
+  if entries.is_empty() { fail Mistake.empty }
+  if entries.size > max_chords { fail Mistake.too_many }
+  entries
+}
+
+pub fn mistake_in(text: Str) -> Mistake? {
+  _ = parse(text) catch mistake { return mistake }
+  none
+}
+
+// These are just those chords, in their order, and each one that has a count lasts for that.
+pub spec fn are_played(entries: [Entry], stints: [Stint]) -> Bool {
+  stints.size == entries.size and every i in 0..entries.size {
+    stints[i].chord == entries[i].chord
+      and (entries[i].count is none or entries[i].count == stints[i].beats)
+  }
+}
+
+// Chords with no count differ by a beat at most, and the longer ones come first.
+pub spec fn share_evenly(entries: [Entry], stints: [Stint]) -> Bool {
+  stints.size == entries.size and every later in 0..entries.size {
+    every earlier in 0..later {
+      if entries[earlier].count is none and entries[later].count is none {
+        0 <= stints[earlier].beats - stints[later].beats <= 1
+      }
+    }
+  }
+}
+
+pub fn fewest_beats(entries: [Entry]) -> Int { entries.sum(entry => entry.count else 1) }
+
+// A chord with no count can take up any slack.
+pub fn fit(entries: [Entry], beats: Beats) -> Bool {
+  fewest_beats(entries) == beats
+    or (fewest_beats(entries) < beats and entries.any(entry => entry.count is none))
+}
+
+// Returns none if the chords can't fill the beats exactly, with at least one each.
+pub fn timed(entries: [Entry], beats: Beats) -> List<Stint>? {
+  claim (result is not none) == fit(entries, beats)
+  claim if result is some(found) {
+    total_beats(found) == beats and are_played(entries, found) and share_evenly(entries, found)
+  }
+
+  if not fit(entries, beats) { return none }
+
+  var stints = List<Stint>()
+  var spare = beats - fewest_beats(entries)
+  var sharers = entries.count(entry => entry.count is none)
+  for entry in entries {
+    if entry.count is some(count) {
+      stints.push(Stint { chord: entry.chord, beats: count })
+    } else {
+      extra = spare.ceil_div(sharers)
+      stints.push(Stint { chord: entry.chord, beats: 1 + extra })
+      spare -= extra
+      sharers -= 1
+    }
+  }
+
+  stints
+}

@@ -111,7 +111,6 @@ fn play_all(lines: [Line], slots: [Stint], shift: Shift) -> List<Note> {
 const cymbal = Note { instrument: :crash, number: Instrument.crash.note, start: 0, length: 1 }
 
 fn bridge_notes(section: Section, style: Style) -> List<Note> {
-  proved require if style == :abrupt { section.slots.last()?.beats == 1 }
   claim every note in result { fits_one(note, section.slots, 0) }
 
   ticks = section.beats() * ticks_per_beat
@@ -125,7 +124,7 @@ fn bridge_notes(section: Section, style: Style) -> List<Note> {
       }
     }
     :abrupt => {
-      kick = section.slots[section.slots.size - 1]
+      kick = Stint { chord: section.slots[section.slots.size - 1].chord, beats: 1 }
       for line in patterns.door_kick {
         notes.append(play(line, kick, ticks - ticks_per_beat, section.shift))
       }

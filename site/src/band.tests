@@ -1,8 +1,10 @@
-import ./bridge { Lift }
+import ./bridge { Beats, Lift }
 import ./key { Key }
 import ./names { chord_name }
+import ./pick { Pick }
 import ./sketches { Sketch }
 import ./song { Floor, Song }
+import ./written { Written }
 
 // The first three chords share a bar, so the chorus has chords of one, two and four beats.
 fn one_lift(chords: [Chord; 4], key: Key, shift: Shift, lift: Lift) -> List<Section> {
@@ -22,9 +24,12 @@ test "a floor is the ground floor note for note, but for its shift" (
   chords: [Chord; 4],
   key: Key,
   shift: Shift,
-  lift: Lift,
+  style: Style,
+  beats: Beats,
+  pick: Pick?,
   groove: Groove,
 ) {
+  lift = Lift { style, beats, pick }
   notes = arrange(one_lift(chords, key, shift, lift), groove)
   var expected = excerpt(notes, 0, 8)
   for edit note in expected {
@@ -38,10 +43,12 @@ test "the band plays just the chord that's shown, for just its beats" (
   chords: [Chord; 4],
   key: Key,
   shift: Shift,
-  lift: Lift,
+  style: Style,
+  beats: Beats,
+  pick: Pick?,
   groove: Groove,
 ) {
-  sections = one_lift(chords, key, shift, lift)
+  sections = one_lift(chords, key, shift, Lift { style, beats, pick })
   notes = arrange(sections, groove).filter(note => not note.instrument.is_drum)
   var beat = 0
   for slot in sections.flat_map(section => section.slots) {
@@ -61,6 +68,33 @@ test "the drums sit out an abrupt bridge until its last beat" {
   floor = Floor { id: 1, shift: 1, lift: Lift { style: :abrupt, beats: 5 } }
   notes = arrange(ascent.sections(Song { chorus: "C", floors: [floor] }), :pop)
   expect excerpt(notes, 4, 5).first_where(note => note.instrument.is_drum)?.start == 16
+}
+
+fn with_bridge(text: Str, style: Style) -> List<Note> {
+  floor = Floor { id: 1, shift: 2, lift: Lift { style, written: Written { text } } }
+  arrange(ascent.sections(Song { chorus: "C G Am F", floors: [floor] }), :pop)
+}
+
+fn pitches_in(notes: [Note], beat: Int) -> List<Int> {
+  heard = notes.filter(note => note.start < 4 * beat + 4 and note.start + note.length > 4 * beat)
+  pitches = heard.filter(note => not note.instrument.is_drum).map(note => note.number % 12)
+  List.filled_by(12, pitch => Int(pitch)).filter(pitch => pitches.has(pitch))
+}
+
+test "an abrupt lift stops dead for N.C., and kicks on its last beat, partway through a chord" {
+  notes = with_bridge("G (1) N.C. (1) A7", :abrupt)
+  (g, a7, d) = ([2, 7, 11], [1, 4, 7, 9], [2, 6, 9])
+  expect pitches_in(notes, 16) == g and pitches_in(notes, 17).is_empty()
+  expect pitches_in(notes, 18) == a7 and pitches_in(notes, 19) == a7 and pitches_in(notes, 20) == d
+  for player in [Instrument.kick, :brass] {
+    expect excerpt(notes, 16, 4).first_where(note => note.instrument == player)?.start == 12
+  }
+}
+
+test "a bridge of N.C. has the drums of its style, and nothing else" {
+  style = each(Style.all)
+  drums = excerpt(with_bridge("G", style), 16, 4).filter(note => note.instrument.is_drum)
+  expect excerpt(with_bridge("N.C.", style), 16, 4) == drums and not drums.is_empty()
 }
 
 test "a slash chord has its own bass note" {

@@ -7,37 +7,71 @@ import ./pick { Pick }
 import ./pivot { is_pivot, pivots }
 import ./route { Purpose, Step, Style }
 import ./stint { Stint, total_beats }
+import ./written { Entry, Written, are_played, share_evenly }
 
 pub const min_beats = 2
 pub const max_beats = 8
 pub type Beats = Int where min_beats <= it <= max_beats
 
-// What the songwriter asks of the crane. A pick is kept even while it isn't among the pivots.
-pub data Lift { style: Style = :smooth, beats: Beats = 4, pick: Pick? = none }
+// What the songwriter asks of the crane. A pick is kept even while it isn't among the pivots, and
+// written chords even while they don't fit. `draft` is what's in their field, while that has a
+// mistake.
+pub data Lift {
+  style: Style = :smooth,
+  beats: Beats = 4,
+  pick: Pick? = none,
+  written: Written? = none,
+  draft: Text? = none,
+}
+
 pub Lift is Json
+
+// The songwriter's chords. There are none while the field is blank.
+pub fn Lift.entries(self) -> List<Entry> { @written?.entries() else [] }
+
+// N.C. belongs to no key.
+spec fn is_common(held: Stint, from: Key, to: Key) -> Bool {
+  held.chord is some(chord) and belongs(chord, from) and belongs(chord, to)
+}
 
 // `purposes` has the label of each of the slots.
 pub type Bridge {
   pub readonly from: Key,
   pub readonly to: Key,
   pub readonly lift: Lift,
+  pub readonly is_written: Bool,
   pub readonly slots: List<Stint>,
   pub readonly purposes: List<Purpose>,
 }
   claim @purposes.size == @slots.size and @slots.size >= 1
   // It fills its allotted beats.
   claim total_beats(@slots) == @lift.beats
-  // The band kicks the door in on an abrupt bridge's last chord, and takes one beat to do it.
-  claim if @lift.style == :abrupt { @slots[@slots.size - 1].beats == 1 }
   // A chord that's labeled as a pivot belongs to both keys.
   claim every i in 0..@slots.size {
-    if @purposes[i] == :pivot {
-      @slots[i].chord is some(chord) and belongs(chord, @from) and belongs(chord, @to)
+    if @purposes[i] == :pivot { is_common(@slots[i], @from, @to) }
+  }
+  // Whenever the songwriter's chords fit, it's exactly those, in their order and for their beats.
+  claim @is_written == written.fit(@lift.entries(), @lift.beats)
+  claim if @is_written {
+    are_played(@lift.entries(), @slots) and share_evenly(@lift.entries(), @slots)
+  }
+  // The first of them that belongs to both keys is the pivot.
+  claim if @is_written {
+    every i in 0..@slots.size {
+      is_first = is_common(@slots[i], @from, @to)
+        and every j in 0..i { not is_common(@slots[j], @from, @to) }
+      @purposes[i] == (if is_first { :pivot } else { :written })
     }
   }
-  // It begins on a pivot, unless no chord at all belongs to both keys.
-  claim (@purposes[0] == :pivot) == any chord: Chord { is_pivot(chord, @from, @to) }
-  claim every i in 1..@purposes.size { @purposes[i] != :pivot }
+  // The crane's begins on a pivot, unless no chord at all belongs to both keys.
+  claim if not @is_written {
+    (@purposes[0] == :pivot) == any chord: Chord { is_pivot(chord, @from, @to) }
+  }
+  claim if not @is_written {
+    every i in 1..@purposes.size { @purposes[i] != :pivot }
+  }
+  // The crane gives an abrupt bridge's last chord just the beat on which the door is kicked in.
+  claim if not @is_written and @lift.style == :abrupt { @slots[@slots.size - 1].beats == 1 }
 
 fn first_step(from: Key, to: Key, lift: Lift) -> Step {
   claim if result.purpose == :pivot {
@@ -66,27 +100,50 @@ fn timed(chords: [Chord], lift: Lift) -> List<Stint> {
   stint.from_slots(share_beats(chords, lift.beats))
 }
 
+fn labeled(own: [Stint], from: Key, to: Key) -> List<Purpose> {
+  first = own.find_where(held => held.chord is some(chord) and is_pivot(chord, from, to))
+  List.filled_by(own.size, i => if i == first { :pivot } else { :written })
+}
+
 pub fn Bridge.new(from: Key, to: Key, lift: Lift) -> Bridge {
   claim result.from == from and result.to == to and result.lift == lift
 
-  // It begins on the picked role whenever that's among its pivots, and otherwise on the first.
+  // The crane begins on the picked role whenever that's among its pivots, and otherwise on the
+  // first.
   spec offered = pivots(from, to)
-  claim if lift.pick is some(picked) and offered.has(picked.chord_in(to)) {
-    result.slots[0].chord == picked.chord_in(to)
-  } else {
-    offered.is_empty() or result.slots[0].chord == offered[0]
+  claim result.is_written
+    or if lift.pick is some(picked) and offered.has(picked.chord_in(to)) {
+      result.slots[0].chord == picked.chord_in(to)
+    } else {
+      offered.is_empty() or result.slots[0].chord == offered[0]
+    }
+
+  if written.timed(lift.entries(), lift.beats) is some(own) {
+    return Bridge { from, to, lift, is_written: true, slots: own, purposes: labeled(own, from, to) }
   }
 
   var steps: List<Step> = [first_step(from, to, lift)]
   steps.append(route.arrival(lift.style, to, most_chords(lift.beats) - 1))
   slots = timed(steps.map(step => step.chord), lift)
-  Bridge { from, to, lift, slots, purposes: steps.map(step => step.purpose) }
+  Bridge { from, to, lift, is_written: false, slots, purposes: steps.map(step => step.purpose) }
 }
 
-// The page says that no pivot exists just when this is none.
-pub fn Bridge.pivot(self) -> Chord? {
-  claim (result is none) == not any chord: Chord { is_pivot(chord, @from, @to) }
-  claim if result is some(chord) { chord == @slots[0].chord }
+pub type Pivoting = at(slot: Size) | unused | impossible
 
-  if @purposes[0] == :pivot { @slots[0].chord } else { none }
+// The page says that no pivot exists, or that none is used, just when this does.
+pub fn Bridge.pivoting(self) -> Pivoting {
+  claim (result == :impossible) == not any chord: Chord { is_pivot(chord, @from, @to) }
+  claim if result is :at(slot) { slot < @slots.size and @purposes[slot] == :pivot }
+  claim if result == :unused {
+    @is_written and every held in @slots { not is_common(held, @from, @to) }
+  }
+
+  if @purposes.find(:pivot) is some(slot) { return :at(slot) }
+  if pivots(@from, @to).is_empty() { :impossible } else { :unused }
+}
+
+// The chord that's labeled as the pivot.
+pub fn Bridge.pivot(self) -> Chord? {
+  :at(slot) = @pivoting() else return none
+  @slots[slot].chord
 }

@@ -13,8 +13,7 @@ const c_major = Key { tonic: 0, mode: :major }
 const a_minor = Key { tonic: 9, mode: :minor }
 
 // A star marks a pivot.
-fn built(from: Key, rise: Int, style: Style, beats: Beats = 4, pick: Pick? = none) -> Text {
-  bridge = Bridge(from, from.transposed(rise), Lift { style, beats, pick })
+fn starred(bridge: Bridge) -> Text {
   var words = List<Text>()
   for i, slot in bridge.slots {
     star = if bridge.purposes[i] == :pivot { "*" } else { "" }
@@ -22,6 +21,14 @@ fn built(from: Key, rise: Int, style: Style, beats: Beats = 4, pick: Pick? = non
   }
 
   words.join(" ")
+}
+
+fn built(from: Key, rise: Int, style: Style, beats: Beats = 4, pick: Pick? = none) -> Text {
+  starred(Bridge(from, from.transposed(rise), Lift { style, beats, pick }))
+}
+
+fn own(text: Str, rise: Int = 2, beats: Beats = 4) -> Bridge {
+  Bridge(c_major, c_major.transposed(rise), Lift { beats, written: Written { text } })
 }
 
 test "a smooth bridge goes from the pivot to the new dominant" {
@@ -61,15 +68,36 @@ test "with no pivot, the link has both of the notes that the keys share" {
 test "a bridge always moves, and a dominant is the new key's V7" (
   from: Key,
   rise: Pitch,
-  lift: Lift,
+  style: Style,
+  beats: Beats,
+  pick: Pick?,
 ) {
-  bridge = Bridge(from, from.transposed(rise), lift)
+  bridge = Bridge(from, from.transposed(rise), Lift { style, beats, pick })
   expect bridge.slots.size >= 2
   for i in 1..bridge.slots.size {
     chord = bridge.slots[i].chord else panic("the crane never writes N.C.")
     expect chord != bridge.slots[i - 1].chord
     if bridge.purposes[i] == :dominant { expect names.role(chord, bridge.to) == "V7" }
   }
+}
+
+test "a written bridge pivots on its first chord that belongs to both keys" {
+  expect starred(own("F G/B Em7 A7")) == "F:1 *G/B:1 Em7:1 A7:1"
+  expect starred(own("N.C. G/F Em")) == "N.C.:2 G/F:1 *Em:1"
+  expect own("N.C. G/F Em").pivoting() == :at(2)
+  expect [2, 6].map(rise => own("Bb C", rise: rise).pivoting()) == [:unused, :impossible]
+}
+
+test "chords that don't fit leave the crane's bridge, with its pick" (
+  style: Style,
+  beats: Beats,
+  pick: Pick?,
+) {
+  lift = Lift { style, beats, pick }
+  too_long = Lift { ..lift, written: Written { text: "F (8) G" } }
+  to = c_major.transposed(each(0..12))
+  (plain, found) = (Bridge(c_major, to, lift), Bridge(c_major, to, too_long))
+  expect (found.slots, found.purposes) == (plain.slots, plain.purposes)
 }
 
 // The digests are from the last release in which only the crane built bridges.

@@ -11,7 +11,12 @@ fn chords(section: Section) -> Text {
 
 fn bridge_lines(bridge: Bridge) -> Text {
   var text = "  {bridge.lift.style.label} lift"
-  if bridge.pivot() is none { text += ", where no pivot exists" }
+  match bridge.pivoting() {
+    :at(_) => {}
+    :unused => text += ". Pivot not used"
+    :impossible => text += ", where no pivot exists"
+  }
+
   for slot in 0..bridge.slots.size { text += "\n    {labels.description(bridge, slot)}" }
   text
 }

@@ -1,5 +1,8 @@
+import ./bridge { Lift }
 import ./musician { notes_of, notes_of_role, share_a_chord }
 import ./sketches { Sketch, typed }
+import ./song { Floor, Shift }
+import ./written { Written }
 
 fn key_of(chorus_line: Str) -> Text { chorus_line.cut(':').0.replace("Chorus in ", "") }
 
@@ -44,4 +47,22 @@ test "a musician who reads any song's chart plays that song" (sketch: Sketch) {
     (below, above) = (choruses[level], choruses[level + 1])
     expect_bridge(lines[below + 1..above], key_of(lines[below]), key_of(lines[above]), floor.beats)
   }
+}
+
+fn bridge_of(text: Str, shift: Shift = 2) -> List<Text> {
+  floor = Floor { id: 1, shift, lift: Lift { written: Written { text } } }
+  chart = write(Song { chorus: "C G Am F", floors: [floor] })
+  chart.lines().filter(line => line.starts_with(" ")).map(line => Text(line.trim()))
+}
+
+test "the chart labels written chords, and says when a pivot isn't used" {
+  expect bridge_of("F G/B N.C. A7") == [
+    "Smooth lift",
+    "F, written, 1 beat: IV in C major, ♭III from outside D major",
+    "G/B, pivot, 1 beat: V in C major, IV in D major",
+    "N.C., 1 beat",
+    "A7, written, 1 beat: VI7 from outside C major, V7 in D major",
+  ]
+  expect bridge_of("N.C.") == ["Smooth lift. Pivot not used", "N.C., 4 beats"]
+  expect bridge_of("N.C.", shift: 6) == ["Smooth lift, where no pivot exists", "N.C., 4 beats"]
 }

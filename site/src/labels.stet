@@ -93,33 +93,40 @@ fn shared_notes(bridge: Bridge) -> List<Text> {
   shared
 }
 
-// Says what the bridge pivots on, or why it can't.
-pub fn verdict(bridge: Bridge) -> Text {
+fn why_no_pivot(bridge: Bridge) -> Text {
   (from, to) = (names.key_name(bridge.from), names.key_name(bridge.to))
   first = label(bridge, 0)
-  if bridge.pivot() is none {
-    way = if first.purpose == :link {
-      "links them with {first.name}, which has both"
-    } else {
-      "stalls on {first.name}, and then jumps"
-    }
+  way = match first.purpose {
+    :link => " The crane links them with {first.name}, which has both."
+    :stall => " The crane stalls on {first.name}, and then jumps."
+    else => ""
+  }
 
-    notes = shared_notes(bridge).join(" and ")
-    aside = if bridge.from.mode == :minor {
-      " Neither key’s major V belongs to the other."
-    } else {
-      ""
-    }
+  notes = shared_notes(bridge).join(" and ")
+  aside = if bridge.from.mode == :minor {
+    " Neither key’s major V belongs to the other."
+  } else {
+    ""
+  }
 
-    return "No pivot exists. {from} and {to} share only the notes {notes}, and a chord needs three. The crane {way}.{aside}"
+  "No pivot exists. {from} and {to} share only the notes {notes}, and a chord needs three.{way}{aside}"
+}
+
+// Says what the bridge pivots on, or why it doesn't.
+pub fn verdict(bridge: Bridge) -> Text {
+  (from, to) = (names.key_name(bridge.from), names.key_name(bridge.to))
+  found = match bridge.pivoting() {
+    :at(slot) => label(bridge, slot)
+    :unused => return "Pivot not used. None of your chords belongs to both keys. Press one that does, and it replaces your first."
+    :impossible => return why_no_pivot(bridge)
   }
 
   if bridge.from == bridge.to {
     return "Both floors are in {to}, so any of its chords is a pivot."
   }
 
-  Roles { in_old_key, in_new_key } = first.roles else panic("a pivot has both of its roles")
-  roles = "{first.name} is {in_old_key.numeral} in {from} and {in_new_key.numeral} in {to}."
+  Roles { in_old_key, in_new_key } = found.roles else panic("a pivot has both of its roles")
+  roles = "{found.name} is {in_old_key.numeral} in {from} and {in_new_key.numeral} in {to}."
   if pivots(bridge.from, bridge.to).all(chord => chord.quality is :sus2 | :sus4) {
     "These keys share no major or minor chord, so the pivot is a suspended one. {roles}"
   } else {

@@ -1,9 +1,12 @@
 import ./bridge { Lift }
+import ./chord { Quality }
 import ./key { Mode }
 import ./musician { notes_of, notes_of_role, pitch_of, scale_of, share_a_chord }
 import ./pick { Pick, role_of }
 import ./pivot { pivots }
 import ./route { Style }
+import ./sketches { typed }
+import ./written { Written }
 
 // Eight beats have room for all of a style's chords.
 fn bridges(from: Key, to: Key) -> List<Bridge> {
@@ -33,6 +36,25 @@ test "every bridge chord's name and both of its roles stand for its notes" {
       roles = found.roles else panic("a chord has roles")
       expect_role(roles.in_old_key, found.name, from)
       expect_role(roles.in_new_key, found.name, to)
+    }
+  }
+}
+
+test "any written chord's name and roles stand for its notes, whether or not it comes first" {
+  set_time_limit(120s)
+  from = Key { tonic: each(0..12), mode: each(Mode.all) }
+  to = from.transposed(each(0..12))
+  for root in 0..12 {
+    for quality in Quality.all {
+      chord = Chord(root, quality)
+      bridge = Bridge(from, to, Lift { written: Written { text: "{typed(chord)} {typed(chord)}" } })
+      for slot in 0..2 {
+        found = label(bridge, slot)
+        roles = found.roles else panic("a chord has roles")
+        expect notes_of(found.name) == notes_of(typed(chord))
+        expect_role(roles.in_old_key, found.name, from)
+        expect_role(roles.in_new_key, found.name, to)
+      }
     }
   }
 }

@@ -96,16 +96,16 @@ view Controls(floor: Floor) {
 }
 
 view Pivots(floor: Floor, built: Bridge) {
-  <div class="verdict" class.stuck={built.pivot() is none}>
+  <div class="verdict" class.stuck={built.pivoting() == :impossible}>
     <p>{labels.verdict(built)}</p>
-    if built.pivot() is some(chosen) {
+    if built.pivoting() != :impossible {
       <div class="choices" role="group" aria-label="Pivots">
         for place, chord in pivots(built.from, built.to) key place {
           name = names.chord_name(chord, built.from)
           <button
             class="small"
             aria-label="Pivot on {name}"
-            aria-pressed={chord == chosen}
+            aria-pressed={chord == built.pivot()}
             on.click={rig(floor, Lift { ..floor.lift, pick: pick.role_of(chord, built.to) })}
           >
             {name}

@@ -35,6 +35,14 @@ test "a link from the first version still opens" {
   }
 }
 
+test "a link from before bridges were written still opens" {
+  kept = `{"stet_version":2,"name":"Up","chorus":"C","floors":[{"id":1,"shift":2,"lift":`
+    + `{"style":"abrupt","beats":7,"pick":{"above_tonic":2,"kind":"minor"}}}],"tempo":76,"groove":"pop"}`
+  lift = Lift { style: :abrupt, beats: 7, pick: Pick { above_tonic: 2, kind: :minor } }
+  expect song_in("song={codec.base64_url(kept)}")
+    == Song { name: "Up", chorus: "C", floors: [Floor { id: 1, shift: 2, lift }], tempo: 76 }
+}
+
 test "a link that breaks a limit is refused" {
   forged = each(
     `{"chorus": "C H"}`,
@@ -42,6 +50,8 @@ test "a link that breaks a limit is refused" {
     `{"stet_version": 2, "chorus": "C", "name": "` + "x".repeat(61) + `"}`,
     `{"chorus": "C", "floors": [{"id": 1, "shift": 13}]}`,
     `{"chorus": "C", "floors": [{"id": 1, "shift": 1, "lift": {"beats": 1}}]}`,
+    `{"stet_version": 2, "chorus": "C", "floors": [{"id": 1, "shift": 1, "lift": `
+      + `{"written": {"text": "G H"}}}]}`,
   )
   expect song_in("song={codec.base64_url(forged)}") is none
 }

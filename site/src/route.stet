@@ -12,7 +12,7 @@ pub table Style | label: Str   | blurb: Str {
 pub Style is Json
 
 // What a chord is doing in a bridge.
-pub type Purpose = pivot | link | stall | approach | suspense | fanfare | dominant
+pub type Purpose = pivot | link | stall | approach | suspense | fanfare | dominant | written
 
 pub data Step { chord: Chord, purpose: Purpose }
 

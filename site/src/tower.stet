@@ -97,7 +97,7 @@ view Span(index: Size, bridge: Bridge, is_selected: Bool) {
       <span class="new">"in {names.short_key_name(bridge.to)}"</span>
       <span class="manner">
         {bridge.lift.style.label}
-        if bridge.pivot() is none { <strong class="no-pivot">"No pivot"</strong> }
+        if bridge.pivoting() == :impossible { <strong class="no-pivot">"No pivot"</strong> }
       </span>
       <span class="old">"in {names.short_key_name(bridge.from)}"</span>
     </div>

@@ -1,4 +1,5 @@
 // A bridge that the songwriter writes: reading one that was typed, and fitting it to its beats.
+import json { Json }
 import ./bridge { Beats, max_beats }
 import ./chord { Chord }
 import ./chorus
@@ -67,6 +68,16 @@ pub fn parse(text: Str) -> List<Entry> {
 pub fn mistake_in(text: Str) -> Mistake? {
   _ = parse(text) catch mistake { return mistake }
   none
+}
+
+pub type BridgeText = Text where mistake_in(it) is none
+
+// The last text that made sense in a lift's field.
+pub data Written { text: BridgeText }
+pub Written is Json
+
+pub fn Written.entries(self) -> List<Entry> {
+  parse(@text) catch _ { panic("a BridgeText has no mistakes") }
 }
 
 // These are just those chords, in their order, and each one that has a count lasts for that.

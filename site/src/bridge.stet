@@ -7,6 +7,7 @@ import ./pick { Pick }
 import ./pivot { is_pivot, pivots }
 import ./route { Purpose, Step, Style }
 import ./stint { Stint, total_beats }
+import ./typing
 import ./written { Entry, Written, are_played, share_evenly }
 
 pub const min_beats = 2
@@ -28,6 +29,28 @@ pub Lift is Json
 
 // The songwriter's chords. There are none while the field is blank.
 pub fn Lift.entries(self) -> List<Entry> { @written?.entries() else [] }
+
+// Text that has a mistake leaves the lift with the last chords that didn't.
+pub fn Lift.type_chords(edit self, text: Str) {
+  claim (@style, @beats, @pick) == old (@style, @beats, @pick)
+  claim if text.is_blank() {
+    @written is none and @draft is none
+  } else if typing.objection_to_bridge(text) is none {
+    @written?.text == text and @draft is none
+  } else {
+    @written == old @written and @draft == text
+  }
+
+  if text.is_blank() {
+    @written = none
+    @draft = none
+  } else if typing.objection_to_bridge(text) is none {
+    @written = Written { text }
+    @draft = none
+  } else {
+    @draft = text
+  }
+}
 
 // N.C. belongs to no key.
 spec fn is_common(held: Stint, from: Key, to: Key) -> Bool {
@@ -127,6 +150,9 @@ pub fn Bridge.new(from: Key, to: Key, lift: Lift) -> Bridge {
   slots = timed(steps.map(step => step.chord), lift)
   Bridge { from, to, lift, is_written: false, slots, purposes: steps.map(step => step.purpose) }
 }
+
+// The songwriter has chords for this lift, but the crane's are used.
+pub fn Bridge.is_misfit(self) -> Bool { @lift.written is not none and not @is_written }
 
 pub type Pivoting = at(slot: Size) | unused | impossible
 

@@ -1,5 +1,7 @@
 // Reads the page back, for the page tests.
-import test_tabs { BrowserTab, css }
+import json
+import test_tabs { BrowserTab, css, open_blank_tab }
+import ./song { Floor, Shift, Song }
 import ./speakers { Speakers }
 import ./synth { Cue }
 
@@ -25,6 +27,35 @@ pub fn drawn(tab: BrowserTab, section: Int, part: Str) -> Text {
 }
 
 pub fn chords(tab: BrowserTab, section: Int) -> Text { drawn(tab, section, ".name") }
+
+// Sections count from 0 here. The style sheet makes a chord as wide as its `--beats`.
+pub fn beats_drawn(tab: BrowserTab, section: Int) -> List<Int> {
+  List.filled_by(tab.count(css("#section-{section} button")), i => {
+    style = tab.attribute(css("#section-{section} button:nth-child({i + 1})"), "style") else ""
+    (style.cut_text("--beats:").1 else "").cut(';').0.trim().to_int() else panic("it has no beats")
+  })
+}
+
+// The bridge to a floor, as in "*G:2 A7:2". A star marks a pivot.
+pub fn bridge_drawn(tab: BrowserTab, level: Int = 1) -> Text {
+  section = 2 * level - 1
+  (beats, purposes) = (beats_drawn(tab, section), tab.texts(css("#section-{section} .purpose")))
+  var words = List<Text>()
+  for i, name in tab.texts(css("#section-{section} .name")) {
+    words.push("{if purposes[i] == "pivot" { "*" } else { "" }}{name}:{beats[i]}")
+  }
+
+  words.join(" ")
+}
+
+// Each lift is smooth, and of four beats.
+pub fn open_song(chorus: Str = "C G Am F", shifts: [Shift] = [2]) -> BrowserTab {
+  floors = List.filled_by(shifts.size, i => Floor { id: i + 1, shift: shifts[i] })
+  tab = open_blank_tab()
+  tab.store(:local, "song", json.encode(Song { chorus, floors }))
+  tab.visit("/")
+  tab
+}
 
 pub fn keys(tab: BrowserTab) -> Text { tab.texts(css(".plaque strong")).join(", ") }
 

@@ -1,12 +1,13 @@
 // What the page writes about a bridge.
 import ./ascent { Section }
-import ./bridge { Bridge }
+import ./bridge { Bridge, Lift }
 import ./chord { Chord, octave }
 import ./key { Key }
 import ./names
 import ./pivot { pivots }
 import ./route { Purpose }
 import ./song { Song, Tempo }
+import ./written
 
 // What a chord is in one key, and whether it belongs there.
 pub data Role { numeral: Text, belongs: Bool }
@@ -71,6 +72,23 @@ pub fn description(bridge: Bridge, slot: Size) -> Text {
   before = roles.in_old_key.spoken(names.key_name(bridge.from))
   after = roles.in_new_key.spoken(names.key_name(bridge.to))
   "{found.name}, {found.purpose.name}, {length}: {before}, {after}"
+}
+
+// What the lift's "Bridge chords" field shows.
+pub fn field_text(bridge: Bridge) -> Text {
+  bridge.lift.draft else bridge.lift.written?.text else ""
+}
+
+pub fn why_misfit(lift: Lift) -> Text {
+  entries = lift.entries()
+  needed = written.fewest_beats(entries).with_noun("beat", "beats")
+  problem = if entries.all(entry => entry.count is not none) {
+    "Your counts add up to {needed}"
+  } else {
+    "Your chords need at least {needed}"
+  }
+
+  "{problem}, and the lift has {lift.beats}. The crane’s bridge is used until they fit."
 }
 
 pub fn floor_name(level: Int) -> Text {

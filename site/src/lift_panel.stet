@@ -1,6 +1,7 @@
 // The controls for the selected lift.
 import icons { Icon }
 import ./bridge { Bridge, Lift, max_beats, min_beats }
+import ./bridge_form { BridgeForm }
 import ./chord { Chord }
 import ./key { Key }
 import ./labels
@@ -37,8 +38,9 @@ pub view LiftPanel() {
         <small>{labels.distance(floor.shift - studio.sections[@index - 1].shift)}</small>
       </p>
       <Controls floor={floor}/>
+      <BridgeForm key={floor.id} floor_id={floor.id} built={built}/>
       <Pivots floor={floor} built={built}/>
-      (chord, spelled_in) = featured_chord() else (built.slots[0].chord, built.from)
+      (chord, spelled_in) = featured_chord() else main_chord(built)
       <Wheel from={built.from} to={built.to} chord={chord} spelled_in={spelled_in}/>
     } else {
       <p class="hint">
@@ -57,6 +59,12 @@ fn featured_chord() -> (Chord?, Key)? {
   slot = try section.slots.get(spot.slot)
   :bridge(built) = section.part else return (slot.chord, section.key)
   (slot.chord, labels.spelling_key(built, spot.slot))
+}
+
+// The pivot, or else the first chord.
+fn main_chord(built: Bridge) -> (Chord?, Key) {
+  slot = if built.pivoting() is :at(found) { found } else { 0 }
+  (built.slots[slot].chord, labels.spelling_key(built, slot))
 }
 
 fn rig(floor: Floor, lift: Lift) { studio.replace_floor(Floor { ..floor, lift }) }

@@ -125,9 +125,11 @@ test "a kept song whose chorus can't be typed any more still opens, with a warni
 }
 
 test "a link has the chorus that's on the tower, and never a draft" {
-  drafted = Song { chorus: "C", draft: "D" }
-  expect fragment(drafted) == fragment(Song { chorus: "C" })
-  expect song_in("song={codec.base64_url(json.encode(drafted))}") == Song { chorus: "C" }
+  plain = Song { chorus: "C", floors: [Floor { id: 1, shift: 2 }] }
+  floor = Floor { id: 1, shift: 2, lift: Lift { draft: "E" } }
+  drafted = Song { chorus: "C", draft: "D", floors: [floor] }
+  expect fragment(drafted) == fragment(plain)
+  expect song_in("song={codec.base64_url(json.encode(drafted))}") == plain
 }
 
 test "Back from a link brings my song back, and Forward the link's" with test_tabs {

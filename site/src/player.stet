@@ -122,7 +122,7 @@ action perform(from_beat: F64, end: Int) {
   @playhead = none
 }
 
-live music = Song { ..studio.current.without_draft(), name: none }
+live music = Song { ..studio.current.without_drafts(), name: none }
 
 // The band picks up an edit at once, from the same place on the same floor. A lift that's being
 // rehearsed starts again, so that all of the change is heard.

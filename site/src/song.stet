@@ -88,7 +88,16 @@ pub fn Song.type_chorus(edit self, text: Str) {
   }
 }
 
-pub fn Song.without_draft(self) -> Song { Song { ..self, draft: none } }
+pub fn Song.type_bridge(edit self, id: Int, text: Str) {
+  for edit floor in @floors {
+    if floor.id == id { floor.lift.type_chords(text) }
+  }
+}
+
+pub fn Song.without_drafts(self) -> Song {
+  floors = @floors.map(floor => Floor { ..floor, lift: Lift { ..floor.lift, draft: none } })
+  Song { ..self, draft: none, floors }
+}
 
 // Text that's too long is cut short. Spaces at its ends are kept, since more may be typed.
 pub fn Song.type_name(edit self, text: Str) {

@@ -46,7 +46,7 @@ pub fn select_level(level: Int) {
 pub var history = undo.History<Version>.new()
 
 // A spell of typing, or one slide of the tempo, is a single step to undo.
-type Gesture = typing | naming | sliding
+type Gesture = typing | writing(floor_id: Int) | naming | sliding
 var ongoing: Gesture? = none
 
 pub fn end_gesture() { @ongoing = none }
@@ -163,6 +163,10 @@ fn unshelve(entry: Entry) {
 }
 
 pub fn type_chorus(text: Str) { change(it => it.type_chorus(text), gesture: :typing) }
+
+pub fn type_bridge(id: Int, text: Str) {
+  change(it => it.type_bridge(id, text), gesture: :writing(id))
+}
 
 pub fn type_name(text: Str) { change(it => it.type_name(text), gesture: :naming) }
 

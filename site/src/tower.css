@@ -86,19 +86,22 @@ li {
 
 .span.selected { border-color: var(--crane) }
 .legend, .crate { display: grid; grid-template: 1.25rem 1fr 1.25rem / 100%; gap: 0.1rem }
-.legend { place-items: center; padding: 0; font-size: 0.75rem }
+.legend { grid-template-rows: 1.25rem minmax(0, 1fr) 1.25rem; place-items: center; padding: 0; font-size: 0.75rem }
 .legend .old, .legend .new { color: var(--tone); font-weight: 700 }
 .old { --tone: var(--old-key) }
 .new { --tone: var(--new-key) }
 .manner { display: grid; gap: 0.2rem; justify-items: center; color: var(--paper) }
 
-.no-pivot {
+.mark {
   padding: 0.1rem 0.3rem;
   border-radius: 0.15rem;
   background: var(--alarm);
   color: var(--ink);
+  text-align: center;
   rotate: -4deg;
 }
+
+.mark.unused { max-width: 4.2rem; background: var(--dim) }
 
 .crates { display: flex; gap: 0.25rem }
 

@@ -97,7 +97,12 @@ view Span(index: Size, bridge: Bridge, is_selected: Bool) {
       <span class="new">"in {names.short_key_name(bridge.to)}"</span>
       <span class="manner">
         {bridge.lift.style.label}
-        if bridge.pivoting() == :impossible { <strong class="no-pivot">"No pivot"</strong> }
+        match bridge.pivoting() {
+          :at(_) => {}
+          :unused => <strong class="mark unused">"Pivot not used"</strong>
+          :impossible => <strong class="mark no-pivot">"No pivot"</strong>
+        }
+        if bridge.is_misfit() { <strong class="mark">"Doesn’t fit"</strong> }
       </span>
       <span class="old">"in {names.short_key_name(bridge.from)}"</span>
     </div>

@@ -1,6 +1,6 @@
 import test_tabs { BrowserTab, css, open_tab }
 import ./chord { Chord }
-import ./helpers { chords, drawn, keys }
+import ./helpers { beats_drawn, chords, drawn, keys }
 import ./key { Key, Mode }
 import ./musician { notes_of, notes_of_role, scale_of, share_a_chord }
 import ./route { Style }
@@ -65,14 +65,6 @@ test "pressing a chord marks the bridge that reaches its floor" {
 // would.
 fn texts(tab: BrowserTab, section: Int, part: Str) -> List<Text> {
   tab.texts(css("#section-{section} {part}"))
-}
-
-// The style sheet makes a chord as wide as its `--beats`.
-fn beats_drawn(tab: BrowserTab, section: Int) -> List<Int> {
-  List.filled_by(tab.count(css("#section-{section} button")), i => {
-    style = tab.attribute(css("#section-{section} button:nth-child({i + 1})"), "style") else ""
-    (style.cut_text("--beats:").1 else "").cut(';').0.trim().to_int() else panic("it has no beats")
-  })
 }
 
 table shares_of_a_bar(chord_count: Int) -> List<Int> {

@@ -1,0 +1,35 @@
+// Where a lift's own chords are typed.
+import ./bridge { Bridge }
+import ./labels
+import ./studio
+import ./typing
+
+pub view BridgeForm(floor_id: Int, built: Bridge) {
+  live typed = labels.field_text(built)
+  live objection = if @typed.is_blank() { none } else { typing.objection_to_bridge(@typed) }
+  live is_amiss = @objection is not none or built.is_misfit()
+
+  <label for="bridge-chords">"Bridge chords"</label>
+  <textarea
+    id="bridge-chords"
+    aria-describedby="bridge-help"
+    aria-invalid={@is_amiss}
+    placeholder="The crane’s"
+    rows="1"
+    spellcheck="false"
+    autocapitalize="off"
+    value={@typed}
+    on.input={studio.type_bridge(floor_id, value)}
+    on.blur={studio.end_gesture()}
+  ></textarea>
+  <p id="bridge-help" class="hint" class.mistake={@is_amiss} aria-live="polite">
+    if @objection is some(objection) {
+      "{objection} The lift keeps the last bridge that made sense. "
+    }
+    if built.is_misfit() { {labels.why_misfit(built.lift)} }
+    if not @is_amiss {
+      "Add a count of beats to any chord, and N.C. for just drums: "
+      <samp>"G (2) N.C. A7"</samp>
+    }
+  </p>
+}

@@ -1,0 +1,161 @@
+import test_tabs { BrowserTab, css, open_tab, wait }
+import ./helpers { FakeSpeakers, bridge_drawn, copied_address, drawn, last_cue, lit, open_song }
+import ./speakers { Speakers }
+
+with test_tabs, Speakers = FakeSpeakers {}
+
+const field = "Bridge chords"
+
+fn help(tab: BrowserTab) -> Text { tab.texts(css("#bridge-help.mistake")).join("") }
+
+fn marks(tab: BrowserTab) -> Text { drawn(tab, 2, ".mark") }
+
+fn chart(tab: BrowserTab) -> Text {
+  tab.click("Copy chart")
+  tab.copied() else panic("nothing was copied")
+}
+
+fn midi_file(tab: BrowserTab) -> List<u8> {
+  tab.click("Download MIDI")
+  tab.downloads().last()?.body else panic("nothing was downloaded")
+}
+
+test "the first of my chords that belongs to both keys is the pivot, and the others are written" {
+  tab = open_song()
+  tab.type(field, "F G/B Em7 A7")
+  expect bridge_drawn(tab) == "F:1 *G/B:1 Em7:1 A7:1" and marks(tab) == "" and help(tab) == ""
+  expect drawn(tab, 2, ".purpose") == "written pivot written written"
+  expect drawn(tab, 2, ".numeral.old") == "IV V iii7 (VI7)"
+  expect drawn(tab, 2, ".numeral.new") == "(♭III) IV ii7 V7"
+  expect tab.is_visible("The pivot belongs to both keys. G/B is V in C major and IV in D major.")
+  expect tab.is_visible("G/B belongs to both keys.")
+  expect chart(tab).lines()[3..5].map(line => line.trim()) == [
+    "F, written, 1 beat: IV in C major, ♭III from outside D major",
+    "G/B, pivot, 1 beat: V in C major, IV in D major",
+  ]
+}
+
+test "a pivot that isn't used is told apart from one that doesn't exist" {
+  tab = open_song()
+  tab.type(field, "Bb C")
+  expect bridge_drawn(tab) == "B♭:2 C:2" and marks(tab) == "Pivot not used"
+  expect tab.has_text(css(".verdict"), "Pivot not used") and chart(tab).contains("Pivot not used")
+  expect not tab.has_text(css("body"), "No pivot")
+  expect tab.texts(css(".verdict button")) == ["G", "Em"]
+
+  tab.type("To", "F♯ major (+6)")
+  tab.type(field, "D E")
+  expect marks(tab) == "No pivot" and not tab.has_text(css("body"), "Pivot not used")
+  expect tab.texts(css(".verdict")) == [
+    "No pivot exists. C major and F♯ major share only the notes F and B, and a chord needs three.",
+  ]
+}
+
+test "chords that don't fit give way to the crane's, and are kept until they do" {
+  tab = open_song()
+  tab.type("Beats", "5")
+  (cranes_chart, cranes_file) = (chart(tab), midi_file(tab))
+  tab.type("Beats", "8")
+  tab.type(field, "F (3) G Em7 A7")
+  expect bridge_drawn(tab) == "F:3 *G:2 Em7:2 A7:1" and midi_file(tab) != cranes_file
+  tab.type("Beats", "6")
+  expect bridge_drawn(tab) == "F:3 *G:1 Em7:1 A7:1"
+  tab.type("Beats", "5")
+  expect bridge_drawn(tab) == "*G:2 Em7:2 A7:1" and marks(tab) == "Doesn’t fit"
+  expect help(tab).starts_with("Your chords need at least 6 beats, and the lift has 5.")
+  expect chart(tab) == cranes_chart and midi_file(tab) == cranes_file
+
+  friend = open_tab(copied_address(tab), browser: "friend")
+  tab.reload()
+  for later in [tab, friend] {
+    expect later.value(field) == "F (3) G Em7 A7" and marks(later) == "Doesn’t fit"
+    later.type("Beats", "8")
+    expect bridge_drawn(later) == "F:3 *G:2 Em7:2 A7:1" and marks(later) == ""
+  }
+
+  tab.type(field, "G (2) A7 (2)")
+  expect marks(tab) == "Doesn’t fit"
+  expect help(tab).starts_with("Your counts add up to 4 beats, and the lift has 8.")
+}
+
+test "a mistake is explained, even after a reload, and stays out of the bridge and the link" {
+  tab = open_song()
+  tab.type(field, "G A7 H7")
+  tab.reload()
+  expect tab.value(field) == "G A7 H7" and help(tab).starts_with("The band doesn’t know “H7”.")
+  expect bridge_drawn(tab) == "*G:2 A7:2" and tab.attribute(field, "aria-invalid") == "true"
+  friend = open_tab(copied_address(tab), browser: "friend")
+  expect (friend.value(field), help(friend), bridge_drawn(friend)) == ("G A7 ", "", "*G:2 A7:2")
+}
+
+test "any mistake leaves the last bridge that made sense, whoever wrote that" {
+  tab = open_song()
+  (before, kept) = each(("", "*G:2 Em7:1 A7:1"), ("Em A7", "*Em:2 A7:2"))
+  tab.type(field, before)
+  for text in ["A– D7", "G(2) A7", "G (0) A7", "(2) G", "G | A7", "C D E F G A B C D"] {
+    tab.press_in(field, "ctrl+a")
+    tab.paste(field, text)
+    expect tab.value(field) == text and bridge_drawn(tab) == kept
+    expect help(tab).ends_with("The lift keeps the last bridge that made sense.")
+  }
+}
+
+test "a field of only spaces is blank" {
+  tab = open_song()
+  tab.type(field, " \u{a0}")
+  expect tab.is_disabled("Undo") and help(tab) == ""
+  tab.type(field, " F A7")
+  expect bridge_drawn(tab) == "F:2 A7:2"
+  tab.type(field, " ")
+  expect bridge_drawn(tab) == "*G:2 Em7:1 A7:1" and help(tab) == ""
+}
+
+test "each lift has its own field, and a spell of typing in one is a step to undo" {
+  tab = open_tab("/")
+  tab.type(field, "F A7")
+  tab.click("Rig the lift to G major")
+  expect tab.value(field) == ""
+  tab.type(field, "Bm D7")
+  tab.focus("Tempo")
+  tab.type(field, "Bm H7")
+  tab.click("Undo")
+  expect (tab.value(field), bridge_drawn(tab, level: 2)) == ("Bm D7", "*Bm:4 D7:4")
+  tab.click("Undo")
+  expect tab.value(field) == "" and bridge_drawn(tab) == "F:2 A7:2"
+  tab.click("Undo")
+  expect bridge_drawn(tab) == "*G:2 Em7:1 A7:1" and tab.is_disabled("Undo")
+}
+
+test "N.C. has no roles, no notes and nothing on the wheel" {
+  tab = open_song()
+  tab.click("Abrupt")
+  tab.type(field, "G (1) N.C. (1) A7")
+  expect bridge_drawn(tab) == "*G:1 N.C.:1 A7:2" and drawn(tab, 2, ".numeral.old") == "V (VI7)"
+  expect chart(tab).lines()[4].trim() == "N.C., 1 beat"
+  tab.click(css(".crate", showing: "A7"))
+  expect Set.of(last_cue().notes.map(note => note.number % 12)) == Set.of([9, 1, 4, 7])
+  expect tab.texts(css(".sounding")) == ["C♯", "E", "G", "A"]
+  tab.click("N.C., 1 beat")
+  expect last_cue().notes.is_empty() and tab.count(css(".sounding")) == 0
+  expect tab.is_visible("N.C. is no chord, so only the drums play.")
+  tab.type(field, "N.C.")
+  expect bridge_drawn(tab) == "N.C.:4" and marks(tab) == "Pivot not used"
+}
+
+test "my chords can be jumped to and edited as the band plays, and a mistake doesn't stop it" {
+  tab = open_song()
+  tab.set_frame_rate(10)
+  tab.type(field, "F G N.C. A7")
+  tab.click("Play the ascent")
+  tab.click("N.C., 1 beat")
+  expect lit(tab) == "N.C." and last_cue().from_beat == 18.0
+  tab.press_in(field, "ctrl+a")
+  tab.paste(field, "Bb")
+  expect lit(tab) == "B♭" and 18.0 <= last_cue().from_beat < 18.5
+  expect last_cue().notes.any(note => note.start == 64 and note.number % 12 == 10)
+
+  cues = Speakers.play.calls.size
+  tab.paste(field, " H")
+  wait(1200ms)
+  expect lit(tab) == "D" and Speakers.play.calls.size == cues
+}

@@ -173,3 +173,23 @@ pub fn Bridge.pivot(self) -> Chord? {
   :at(slot) = @pivoting() else return none
   @slots[slot].chord
 }
+
+// The place of the pivot, or else of the first chord.
+pub fn Bridge.main_slot(self) -> Size {
+  if @pivoting() is :at(slot) { slot } else { 0 }
+}
+
+// What the crane would build for this lift, with a count for every chord.
+pub fn Bridge.cranes_entries(self) -> List<Entry> {
+  cranes = Bridge(@from, @to, Lift { ..@lift, written: none })
+  cranes.slots.map(held => Entry { chord: held.chord, count: held.beats })
+}
+
+// The songwriter's chords, with this one in place of their pivot, or else of their first.
+pub fn Bridge.entries_pivoting_on(self, chord: Chord) -> List<Entry> {
+  require @is_written
+
+  var entries = @lift.entries()
+  entries[@main_slot()].chord = chord
+  entries
+}

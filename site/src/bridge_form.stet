@@ -9,7 +9,15 @@ pub view BridgeForm(floor_id: Int, built: Bridge) {
   live objection = if @typed.is_blank() { none } else { typing.objection_to_bridge(@typed) }
   live is_amiss = @objection is not none or built.is_misfit()
 
-  <label for="bridge-chords">"Bridge chords"</label>
+  <div class="heading">
+    <label for="bridge-chords">"Bridge chords"</label>
+    <button
+      class="small"
+      on.click={studio.fill_bridge(floor_id, labels.as_typed(built.cranes_entries(), built))}
+    >
+      "Start from the crane’s"
+    </button>
+  </div>
   <textarea
     id="bridge-chords"
     aria-describedby="bridge-help"

@@ -159,3 +159,61 @@ test "my chords can be jumped to and edited as the band plays, and a mistake doe
   wait(1200ms)
   expect lit(tab) == "D" and Speakers.play.calls.size == cues
 }
+
+const start = "Start from the crane’s"
+
+test "I can start from the crane's chords, change their pivot, and go back to the crane's" {
+  tab = open_song()
+  cranes_file = midi_file(tab)
+  tab.click(start)
+  expect tab.value(field) == "G (2) Em7 (1) A7 (1)" and midi_file(tab) == cranes_file
+  expect drawn(tab, 2, ".purpose") == "pivot written written"
+  tab.click("Pivot on Em")
+  expect tab.value(field) == "Em (2) Em7 (1) A7 (1)"
+  expect tab.texts(css(".verdict [aria-pressed=true]")) == ["Em"]
+  tab.type(field, "")
+  expect bridge_drawn(tab) == "*G:2 Em7:1 A7:1"
+  expect drawn(tab, 2, ".purpose") == "pivot approach dominant"
+}
+
+test "starting from the crane's has its pick, and replaces whatever was typed in one step" {
+  tab = open_song()
+  tab.click("Pivot on Em")
+  tab.click("Abrupt")
+  typed = each("F A7", "F (8) A7", "F H7")
+  tab.type(field, typed)
+  tab.click(start)
+  expect tab.value(field) == "Em (3) A7 (1)" and help(tab) == ""
+  tab.click("Undo")
+  expect tab.value(field) == typed
+}
+
+test "a pivot button replaces my pivot, or else my first chord" {
+  tab = open_song()
+  (typed, pivot, shown, expected) = each(
+    ("F G/B Em7 A7", "Em", "F Em Em7 A7", "F:1 *Em:1 Em7:1 A7:1"),
+    ("F G/B Em7 A7", "G", "F G Em7 A7", "F:1 *G:1 Em7:1 A7:1"),
+    ("Bb C", "G", "G C", "*G:2 C:2"),
+    ("N.C. (3) A7", "Em", "Em (3) A7", "*Em:3 A7:1"),
+    ("G A7 H7", "Em", "Em A7", "*Em:2 A7:2"),
+  )
+  tab.type(field, typed)
+  tab.click("Pivot on {pivot}")
+  expect (tab.value(field), bridge_drawn(tab)) == (shown, expected)
+  tab.click("Undo")
+  expect tab.value(field) == typed
+}
+
+test "pressing the pivot that I already have changes nothing" {
+  tab = open_song()
+  tab.type(field, "f, g")
+  tab.click("Pivot on G")
+  expect tab.value(field) == "f, g"
+}
+
+test "while my chords don't fit, a pivot button picks the crane's pivot" {
+  tab = open_song()
+  tab.type(field, "G (5)")
+  tab.click("Pivot on Em")
+  expect (tab.value(field), bridge_drawn(tab)) == ("G (5)", "*Em:2 Em7:1 A7:1")
+}

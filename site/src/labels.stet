@@ -7,7 +7,7 @@ import ./names
 import ./pivot { pivots }
 import ./route { Purpose }
 import ./song { Song, Tempo }
-import ./written
+import ./written { Entry }
 
 // What a chord is in one key, and whether it belongs there.
 pub data Role { numeral: Text, belongs: Bool }
@@ -72,6 +72,17 @@ pub fn description(bridge: Bridge, slot: Size) -> Text {
   before = roles.in_old_key.spoken(names.key_name(bridge.from))
   after = roles.in_new_key.spoken(names.key_name(bridge.to))
   "{found.name}, {found.purpose.name}, {length}: {before}, {after}"
+}
+
+// Writes chords out for this bridge's field, named as the tower would name them.
+pub fn as_typed(entries: [Entry], bridge: Bridge) -> Text {
+  var words = List<Text>()
+  for slot, entry in entries {
+    words.push(names.symbol(entry.chord, spelling_key(bridge, slot)))
+    if entry.count is some(count) { words.push("({count})") }
+  }
+
+  words.join(" ")
 }
 
 // What the lift's "Bridge chords" field shows.

@@ -6,7 +6,8 @@ import ./pick { Pick, role_of }
 import ./pivot { pivots }
 import ./route { Style }
 import ./sketches { typed }
-import ./written { Written }
+import ./typing
+import ./written { Count, Written }
 
 // Eight beats have room for all of a style's chords.
 fn bridges(from: Key, to: Key) -> List<Bridge> {
@@ -56,6 +57,33 @@ test "any written chord's name and roles stand for its notes, whether or not it 
         expect_role(roles.in_new_key, found.name, to)
       }
     }
+  }
+}
+
+test "any chords that are written out for the field read back the same" {
+  set_time_limit(120s)
+  key = Key { tonic: each(0..12), mode: each(Mode.all) }
+  bridge = Bridge(key, key, Lift {})
+  for quality in Quality.all {
+    for root in 0..12 {
+      for bass in 0..12 {
+        entry = Entry { chord: Chord { root, quality, bass }, count: Count.of(bass) }
+        entries: List<Entry> = [entry, Entry { chord: none }, entry]
+        text = as_typed(entries, bridge)
+        expect typing.objection_to_bridge(text) is none and written.parse(text) == entries
+      }
+    }
+  }
+}
+
+test "starting from the crane's keeps every chord, its name and its beats, and the pivot" {
+  from = Key { tonic: each(0..12), mode: each(Mode.all) }
+  to = from.transposed(each(0..12))
+  for cranes in bridges(from, to) {
+    text = as_typed(cranes.cranes_entries(), cranes)
+    own = Bridge(from, to, Lift { ..cranes.lift, written: Written { text } })
+    expect own.is_written and own.slots == cranes.slots and own.pivoting() == cranes.pivoting()
+    expect text.starts_with("{label(cranes, 0).name} (")
   }
 }
 

@@ -61,13 +61,20 @@ fn featured_chord() -> (Chord?, Key)? {
   (slot.chord, labels.spelling_key(built, spot.slot))
 }
 
-// The pivot, or else the first chord.
 fn main_chord(built: Bridge) -> (Chord?, Key) {
-  slot = if built.pivoting() is :at(found) { found } else { 0 }
+  slot = built.main_slot()
   (built.slots[slot].chord, labels.spelling_key(built, slot))
 }
 
 fn rig(floor: Floor, lift: Lift) { studio.replace_floor(Floor { ..floor, lift }) }
+
+fn pivot_on(chord: Chord, floor: Floor, built: Bridge) {
+  if not built.is_written {
+    rig(floor, Lift { ..floor.lift, pick: pick.role_of(chord, built.to) })
+  } else if chord != built.pivot() {
+    studio.fill_bridge(floor.id, labels.as_typed(built.entries_pivoting_on(chord), built))
+  }
+}
 
 view Controls(floor: Floor) {
   live home = studio.current.home()
@@ -114,7 +121,7 @@ view Pivots(floor: Floor, built: Bridge) {
             class="small"
             aria-label="Pivot on {name}"
             aria-pressed={chord == built.pivot()}
-            on.click={rig(floor, Lift { ..floor.lift, pick: pick.role_of(chord, built.to) })}
+            on.click={pivot_on(chord, floor, built)}
           >
             {name}
           </button>

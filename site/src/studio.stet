@@ -168,6 +168,9 @@ pub fn type_bridge(id: Int, text: Str) {
   change(it => it.type_bridge(id, text), gesture: :writing(id))
 }
 
+// A button fills the field in one step.
+pub fn fill_bridge(id: Int, text: Str) { change(it => it.type_bridge(id, text)) }
+
 pub fn type_name(text: Str) { change(it => it.type_name(text), gesture: :naming) }
 
 pub fn state_key(key: Key?) { change(it => it.stated_key = key) }

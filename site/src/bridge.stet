@@ -1,6 +1,6 @@
 // Builds the bridge from one key to the next.
 import json { Json }
-import ./chord { Chord }
+import ./chord { Chord, raised }
 import ./chorus { share_beats }
 import ./key { Key, belongs }
 import ./pick { Pick }
@@ -36,7 +36,7 @@ pub fn Lift.type_chords(edit self, text: Str) {
   claim if text.is_blank() {
     @written is none and @draft is none
   } else if typing.objection_to_bridge(text) is none {
-    @written?.text == text and @draft is none
+    @written is some(kept) and kept.text == text and kept.moved == 0 and @draft is none
   } else {
     @written == old @written and @draft == text
   }
@@ -49,6 +49,31 @@ pub fn Lift.type_chords(edit self, text: Str) {
     @draft = none
   } else {
     @draft = text
+  }
+}
+
+// The same counts and kinds of chord, with every root and bass note this much higher.
+spec fn are_moved(moved: [Entry], original: [Entry], semitones: Int) -> Bool {
+  moved.size == original.size and every i in 0..original.size {
+    moved[i].count == original[i].count and match original[i].chord {
+      none => moved[i].chord is none
+      some(before) => moved[i].chord is some(after)
+        and after.quality == before.quality
+        and after.root == (before.root + semitones).floor_mod(12)
+        and after.bass == (before.bass + semitones).floor_mod(12)
+    }
+  }
+}
+
+// Moves the written chords. Text that has a mistake stays as it was typed.
+pub fn Lift.transposed(self, semitones: Int) -> Lift {
+  claim are_moved(result.entries(), @entries(), semitones)
+  claim result == Lift { ..self, written: result.written }
+  claim if @written is none or semitones == 0 { result == self }
+
+  Lift {
+    ..self,
+    written: @written.map(own => Written { ..own, moved: raised(own.moved, semitones) }),
   }
 }
 

@@ -1,5 +1,7 @@
 import test_tabs { BrowserTab, css, open_tab, wait }
-import ./helpers { FakeSpeakers, bridge_drawn, copied_address, drawn, last_cue, lit, open_song }
+import ./helpers {
+  FakeSpeakers, bridge_drawn, copied_address, drawn, keys, last_cue, lit, open_song,
+}
 import ./speakers { Speakers }
 
 with test_tabs, Speakers = FakeSpeakers {}
@@ -43,8 +45,11 @@ test "a pivot that isn't used is told apart from one that doesn't exist" {
   expect not tab.has_text(css("body"), "No pivot")
   expect tab.texts(css(".verdict button")) == ["G", "Em"]
 
+  tab.click("Pivot on G")
+  expect bridge_drawn(tab) == "*G:2 C:2" and marks(tab) == ""
+  tab.click("Undo")
   tab.type("To", "F♯ major (+6)")
-  tab.type(field, "D E")
+  expect bridge_drawn(tab) == "D:2 E:2"
   expect marks(tab) == "No pivot" and not tab.has_text(css("body"), "Pivot not used")
   expect tab.texts(css(".verdict")) == [
     "No pivot exists. C major and F♯ major share only the notes F and B, and a chord needs three.",
@@ -216,4 +221,65 @@ test "while my chords don't fit, a pivot button picks the crane's pivot" {
   tab.type(field, "G (5)")
   tab.click("Pivot on Em")
   expect (tab.value(field), bridge_drawn(tab)) == ("G (5)", "*Em:2 Em7:1 A7:1")
+}
+
+test "my chords move with To and with the chorus, but not with the key that it's written in" {
+  tab = open_song()
+  tab.type(field, "F G/B Em7 A7")
+  tab.type("To", "G major (+7)")
+  expect (tab.value(field), bridge_drawn(tab)) == ("B♭ C/E Am7 D7", "B♭:1 *C/E:1 Am7:1 D7:1")
+  tab.type("Chorus chords", "D A Bm G")
+  expect (tab.value(field), bridge_drawn(tab)) == ("C D/F♯ Bm7 E7", "C:1 *D/F♯:1 Bm7:1 E7:1")
+  expect drawn(tab, 2, ".numeral.old") == "(♭VII) I vi7 (II7)"
+
+  tab.type("It’s written in", "G major")
+  expect keys(tab) == "G major, D major" and drawn(tab, 2, ".numeral.old") == "IV V iii7 (VI7)"
+  expect (tab.value(field), bridge_drawn(tab)) == ("C D/F♯ Bm7 E7", "C:1 *D/F♯:1 Bm7:1 E7:1")
+
+  // A key that's stated holds the floors where they are, whatever the chorus.
+  tab.type("Chorus chords", "E B")
+  expect tab.value(field) == "C D/F♯ Bm7 E7"
+  for _ in 0..3 { tab.click("Undo") }
+  expect (tab.value("Chorus chords"), tab.value(field)) == ("C G Am F", "B♭ C/E Am7 D7")
+}
+
+test "a change that keeps the key signature moves nothing" {
+  tab = open_song(chorus: "C G D G")
+  tab.type(field, "d, e7")
+  expect keys(tab) == "G major, A major"
+  tab.type("Chorus chords", "C G D Em")
+  expect keys(tab) == "E minor, F♯ minor"
+  expect (tab.value(field), bridge_drawn(tab)) == ("d, e7", "*D:2 E7:2")
+}
+
+test "chords that don't fit move too, and so do those behind a mistake, which stays as typed" {
+  tab = open_song()
+  tab.type(field, "G (4) N.C. A7")
+  tab.type("To", "G major (+7)")
+  expect tab.value(field) == "C (4) N.C. D7"
+  tab.paste(field, " H7")
+  tab.type("To", "F major (+5)")
+  tab.type("Beats", "6")
+  expect (tab.value(field), bridge_drawn(tab)) == ("C (4) N.C. D7 H7", "B♭:4 N.C.:1 C7:1")
+  friend = open_tab(copied_address(tab), browser: "friend")
+  expect friend.value(field) == "B♭ (4) N.C. C7"
+}
+
+test "removing, moving or rekeying the floor below changes my labels, and not my chords" {
+  tab = open_song(shifts: [2, 7])
+  tab.click("Rig the lift to G major")
+  tab.type(field, "Bm7 Am7 D7")
+  expect bridge_drawn(tab, level: 2) == "*Bm7:2 Am7:1 D7:1"
+  tab.click("Remove D major")
+  expect bridge_drawn(tab) == "Bm7:2 *Am7:1 D7:1"
+
+  tab.click("Undo")
+  tab.click("Rig the lift to D major")
+  tab.type("To", "C major (+0)")
+  expect bridge_drawn(tab, level: 2) == "Bm7:2 *Am7:1 D7:1"
+
+  tab.press_in("Move G major", "space")
+  tab.press("down")
+  tab.press("space")
+  expect keys(tab) == "C major, G major, C major" and bridge_drawn(tab) == "Bm7:2 *Am7:1 D7:1"
 }

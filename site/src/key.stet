@@ -59,6 +59,17 @@ pub fn Key.transposed(self, semitones: Int) -> Key {
   Key { tonic: raised(@tonic, semitones), mode: @mode }
 }
 
+pub fn relative_major(key: Key) -> Pitch {
+  raised(key.tonic, if key.mode == :major { 0 } else { 3 })
+}
+
+// How far the first key's signature has to be raised to be the second's.
+pub fn signature_shift(from: Key, to: Key) -> Pitch {
+  claim every pitch: Pitch { to.has(raised(pitch, result)) == from.has(pitch) }
+
+  interval(relative_major(from), relative_major(to))
+}
+
 // The chord whose root is this many semitones above the tonic.
 pub fn Key.chord_on(self, semitones: Int, quality: Quality) -> Chord {
   Chord(raised(@tonic, semitones), quality)

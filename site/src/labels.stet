@@ -85,9 +85,11 @@ pub fn as_typed(entries: [Entry], bridge: Bridge) -> Text {
   words.join(" ")
 }
 
-// What the lift's "Bridge chords" field shows.
+// What the lift's "Bridge chords" field shows. That's just what was typed, unless it has moved.
 pub fn field_text(bridge: Bridge) -> Text {
-  bridge.lift.draft else bridge.lift.written?.text else ""
+  if bridge.lift.draft is some(draft) { return draft }
+  own = bridge.lift.written else return ""
+  if own.moved == 0 { own.text } else { as_typed(own.entries(), bridge) }
 }
 
 pub fn why_misfit(lift: Lift) -> Text {

@@ -1,6 +1,6 @@
 // Finds the chords that belong to two keys at once.
 import ./chord { Chord, Pitch, Quality, interval, raised }
-import ./key { Key, Mode, belongs }
+import ./key { Key, Mode, belongs, relative_major }
 
 pub fn is_pivot(chord: Chord, from: Key, to: Key) -> Bool {
   claim result == (belongs(chord, from) and belongs(chord, to))
@@ -75,10 +75,6 @@ pub fn pivots(from: Key, to: Key) -> List<Chord> {
 }
 
 // The rest of this file proves that `pivots` is empty only when no pivot exists.
-
-fn relative_major(key: Key) -> Pitch {
-  raised(key.tonic, if key.mode == :major { 0 } else { 3 })
-}
 
 // Such keys' signatures have only two notes in common, and a chord needs three.
 fn are_distant(from: Key, to: Key) -> Bool {

@@ -4,7 +4,7 @@ import unicode
 import ./bridge { Lift }
 import ./chord { Pitch, interval, octave }
 import ./chorus { Slot }
-import ./key { Key }
+import ./key { Key, signature_shift }
 import ./song_v1 { SongV1 }
 import ./typing
 
@@ -75,14 +75,32 @@ pub fn Song.renumbered(self) -> Song {
 
 pub fn Song.typed(self) -> Text { @draft else @chorus }
 
+// A floor's written chords have moved just as its key signature has, and its lift is otherwise the
+// same.
+spec fn has_followed(after: Lift, before: Lift, was_in: Key, is_in: Key) -> Bool {
+  after == before.transposed(signature_shift(was_in, is_in))
+}
+
 // Text that has a mistake leaves the song with the last chorus that didn't.
 pub fn Song.type_chorus(edit self, text: Str) {
   claim @typed() == text
   claim @chorus == (if typing.objection_to(text) is none { text } else { old @chorus })
+  claim @floors.size == old @floors.size and every i, floor in old @floors {
+    @floors[i] == Floor { ..floor, lift: @floors[i].lift }
+      and has_followed(
+        @floors[i].lift,
+        floor.lift,
+        (old @home()).transposed(floor.shift),
+        @home().transposed(floor.shift),
+      )
+  }
 
   if typing.objection_to(text) is none {
+    was_in = @home()
     @chorus = text
     @draft = none
+    moved = signature_shift(was_in, @home())
+    @floors = @floors.map(floor => Floor { ..floor, lift: floor.lift.transposed(moved) })
   } else {
     @draft = text
   }
@@ -152,6 +170,26 @@ pub fn Song.stack(edit self, tonic: Pitch) {
 
 pub fn Song.remove_floor(edit self, id: Int) { @floors = @floors.filter(floor => floor.id != id) }
 
+// If the floor goes to another key, its written chords go with it.
 pub fn Song.replace_floor(edit self, changed: Floor) {
-  @floors = @floors.map(floor => if floor.id == changed.id { changed } else { floor })
+  claim self == Song { ..old self, floors: @floors }
+  claim @floors.size == old @floors.size and every i, floor in old @floors {
+    if floor.id == changed.id {
+      @floors[i] == Floor { ..changed, lift: @floors[i].lift }
+        and has_followed(
+          @floors[i].lift,
+          changed.lift,
+          @home().transposed(floor.shift),
+          @home().transposed(changed.shift),
+        )
+    } else {
+      @floors[i] == floor
+    }
+  }
+
+  @floors = @floors.map(floor => if floor.id == changed.id {
+    Floor { ..changed, lift: changed.lift.transposed(changed.shift - floor.shift) }
+  } else {
+    floor
+  })
 }

@@ -1,7 +1,7 @@
 // A bridge that the songwriter writes: reading one that was typed, and fitting it to its beats.
 import json { Json }
 import ./bridge { Beats, max_beats }
-import ./chord { Chord }
+import ./chord { Chord, Pitch }
 import ./chorus
 import ./names { no_chord }
 import ./stint { Stint, total_beats }
@@ -72,12 +72,13 @@ pub fn mistake_in(text: Str) -> Mistake? {
 
 pub type BridgeText = Text where mistake_in(it) is none
 
-// The last text that made sense in a lift's field.
-pub data Written { text: BridgeText }
+// The last text that made sense in a lift's field, and how far its chords have been raised since.
+pub data Written { text: BridgeText, moved: Pitch = 0 }
 pub Written is Json
 
 pub fn Written.entries(self) -> List<Entry> {
-  parse(@text) catch _ { panic("a BridgeText has no mistakes") }
+  typed = parse(@text) catch _ { panic("a BridgeText has no mistakes") }
+  typed.map(entry => Entry { ..entry, chord: entry.chord?.transposed(@moved) })
 }
 
 // These are just those chords, in their order, and each one that has a count lasts for that.

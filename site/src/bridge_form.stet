@@ -36,7 +36,7 @@ pub view BridgeForm(floor_id: Int, built: Bridge) {
     }
     if built.is_misfit() { {labels.why_misfit(built.lift)} }
     if not @is_amiss {
-      "Add a count of beats to any chord, and N.C. for just drums: "
+      "With a count, or just drums: "
       <samp>"G (2) N.C. A7"</samp>
     }
   </p>

@@ -31,6 +31,19 @@ test "a smooth lift carries the band steadily to the next floor, where there's c
   expect above(tab, 3) == 0.0 and tab.count(css(".confetti")) > 0
 }
 
+test "the band is lifted past a bridge of several rows, and lands on its floor" {
+  tab = open_tab("/")
+  tab.set_frame_rate(10)
+  tab.type("Beats", "8")
+  tab.paste("Bridge chords", "C D E F G A B N.C.")
+  tab.click("Play the ascent")
+  tab.click("N.C., 1 beat")
+  wait(400ms)
+  expect -10.0 < above(tab, 3) <= 0.0
+  wait(600ms)
+  expect above(tab, 3) == 0.0
+}
+
 test "an abrupt lift doesn't move until its last beat" {
   tab = open_tab("/")
   tab.click("Play the ascent")

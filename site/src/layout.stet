@@ -1,13 +1,14 @@
 // The tower's measurements, in rem. The crane goes by these too, so nothing has to be measured.
 import math { pi }
 import ./ascent { Section }
+import ./bridge { Bridge }
 import ./chorus { beats_per_bar }
 import ./key { Key }
 import ./route { Style }
 
 const window_row_height = 2.5
 const wall_height = 1.0
-const bridge_height = 6.0
+const crate_row_height = 6.0
 const roof_height = 2.75
 
 // A row of windows holds whole bars, and no window is less than a quarter of it.
@@ -16,11 +17,18 @@ pub fn beats_per_row(floor: Section) -> Int {
   min(floor.beats(), shortest * beats_per_bar)
 }
 
+// On a phone, a row has room for four chords like the crane's. If there are more, or one has a name
+// as long as F♯m7♭5/C, they go three to a row.
+pub fn is_stacked(bridge: Bridge) -> Bool {
+  bridge.slots.size > 4
+    or bridge.slots.any(held => held.chord is some(chord) and chord.bass != chord.root and chord.quality.suffix.size > 3)
+}
+
 pub fn height(section: Section) -> F64 {
   match section.part {
     :floor =>
       wall_height + window_row_height * F64(section.beats().ceil_div(beats_per_row(section)))
-    :bridge(_) => bridge_height
+    :bridge(bridge) => crate_row_height * F64(if is_stacked(bridge) { bridge.slots.size.ceil_div(3) } else { 1 })
     :finale => roof_height
   }
 }
@@ -51,7 +59,7 @@ pub fn altitude(sections: [Section], index: Size, beats_in: F64) -> F64 {
     :floor => base
     :bridge(bridge) => {
       floor = height(sections[index - 1])
-      base - floor + (floor + bridge_height) * lifted(bridge.lift.style, beats_in / beats, beats)
+      base - floor + (floor + height(section)) * lifted(bridge.lift.style, beats_in / beats, beats)
     }
     :finale => base - height(sections[index - 1]) * (1.0 - eased(beats_in))
   }

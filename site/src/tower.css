@@ -75,6 +75,7 @@ li {
 .window:hover { background: #120e2b88 }
 
 .span {
+  grid-template-rows: minmax(0, 1fr);
   margin-inline: 0.25rem;
   padding: 0.3rem 0.2rem 0.3rem 0;
   border-inline: 0.2rem solid #7d76ad;
@@ -86,7 +87,15 @@ li {
 
 .span.selected { border-color: var(--crane) }
 .legend, .crate { display: grid; grid-template: 1.25rem 1fr 1.25rem / 100%; gap: 0.1rem }
-.legend { grid-template-rows: 1.25rem minmax(0, 1fr) 1.25rem; place-items: center; padding: 0; font-size: 0.75rem }
+
+/* The keys' names give up some of their room to the marks between them. */
+.legend {
+  grid-template-rows: minmax(min-content, 1.25rem) 1fr minmax(min-content, 1.25rem);
+  place-items: center;
+  padding: 0;
+  font-size: 0.75rem;
+}
+
 .legend .old, .legend .new { color: var(--tone); font-weight: 700 }
 .old { --tone: var(--old-key) }
 .new { --tone: var(--new-key) }
@@ -111,6 +120,9 @@ li {
   min-width: 22%;
   animation: lower 0.5s cubic-bezier(0.3, 1.4, 0.6, 1);
 }
+
+.stacked { flex-wrap: wrap; row-gap: 0.6rem }
+.stacked .crate { flex-basis: 30% }
 
 .load {
   grid-row: 2;

@@ -106,7 +106,7 @@ view Span(index: Size, bridge: Bridge, is_selected: Bool) {
       </span>
       <span class="old">"in {names.short_key_name(bridge.from)}"</span>
     </div>
-    <div class="crates">
+    <div class="crates" class.stacked={layout.is_stacked(bridge)}>
       // A crate is keyed by its chord, so that a changed one is lowered into place afresh.
       for slot, held in bridge.slots
           key "{slot} {held.chord?.root else -1} {held.chord?.quality.name else ""}" {

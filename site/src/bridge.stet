@@ -213,6 +213,12 @@ pub fn Bridge.cranes_entries(self) -> List<Entry> {
 // The songwriter's chords, with this one in place of their pivot, or else of their first.
 pub fn Bridge.entries_pivoting_on(self, chord: Chord) -> List<Entry> {
   require @is_written
+  spec before = @lift.entries()
+  claim result.size == before.size and every i in 0..before.size {
+    is_replaced = @purposes[i] == :pivot or (i == 0 and not @purposes.has(:pivot))
+    result[i].count == before[i].count
+      and result[i].chord == (if is_replaced { chord } else { before[i].chord })
+  }
 
   var entries = @lift.entries()
   entries[@main_slot()].chord = chord

@@ -21,14 +21,19 @@ pub fn beats_per_row(floor: Section) -> Int {
 // as long as F♯m7♭5/C, they go three to a row.
 pub fn is_stacked(bridge: Bridge) -> Bool {
   bridge.slots.size > 4
-    or bridge.slots.any(held => held.chord is some(chord) and chord.bass != chord.root and chord.quality.suffix.size > 3)
+    or bridge.slots.any(
+      held => held.chord is some(chord)
+        and chord.bass != chord.root
+        and chord.quality.suffix.size > 3
+    )
 }
 
 pub fn height(section: Section) -> F64 {
   match section.part {
     :floor =>
       wall_height + window_row_height * F64(section.beats().ceil_div(beats_per_row(section)))
-    :bridge(bridge) => crate_row_height * F64(if is_stacked(bridge) { bridge.slots.size.ceil_div(3) } else { 1 })
+    :bridge(bridge) =>
+      crate_row_height * F64(if is_stacked(bridge) { bridge.slots.size.ceil_div(3) } else { 1 })
     :finale => roof_height
   }
 }

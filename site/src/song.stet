@@ -99,8 +99,11 @@ pub fn Song.type_chorus(edit self, text: Str) {
     was_in = @home()
     @chorus = text
     @draft = none
-    moved = signature_shift(was_in, @home())
-    @floors = @floors.map(floor => Floor { ..floor, lift: floor.lift.transposed(moved) })
+    is_in = @home()
+    @floors = @floors.map(floor => {
+      moved = signature_shift(was_in.transposed(floor.shift), is_in.transposed(floor.shift))
+      Floor { ..floor, lift: floor.lift.transposed(moved) }
+    })
   } else {
     @draft = text
   }
@@ -187,8 +190,10 @@ pub fn Song.replace_floor(edit self, changed: Floor) {
     }
   }
 
+  home = @home()
   @floors = @floors.map(floor => if floor.id == changed.id {
-    Floor { ..changed, lift: changed.lift.transposed(changed.shift - floor.shift) }
+    moved = signature_shift(home.transposed(floor.shift), home.transposed(changed.shift))
+    Floor { ..changed, lift: changed.lift.transposed(moved) }
   } else {
     floor
   })

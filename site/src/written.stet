@@ -108,6 +108,15 @@ pub fn fit(entries: [Entry], beats: Beats) -> Bool {
     or (fewest_beats(entries) < beats and entries.any(entry => entry.count is none))
 }
 
+// So chords are never turned away if there's any way to fill the beats with them.
+pub proof fn fit_if_playable(entries: [Entry], stints: [Stint]) {
+  require are_played(entries, stints)
+  claim fewest_beats(entries) <= total_beats(stints)
+  claim fewest_beats(entries) == total_beats(stints) or entries.any(entry => entry.count is none)
+
+  if entries.size > 0 { fit_if_playable(entries[1..], stints[1..]) }
+}
+
 // Returns none if the chords can't fill the beats exactly, with at least one each.
 pub fn timed(entries: [Entry], beats: Beats) -> List<Stint>? {
   claim (result is not none) == fit(entries, beats)
@@ -120,7 +129,19 @@ pub fn timed(entries: [Entry], beats: Beats) -> List<Stint>? {
   var stints = List<Stint>()
   var spare = beats - fewest_beats(entries)
   var sharers = entries.count(entry => entry.count is none)
-  for entry in entries {
+  for done, entry in entries {
+    invariant total_beats(stints) + fewest_beats(entries[done..]) + spare == beats
+    invariant sharers == entries[done..].count(other => other.count is none)
+    invariant 0 <= spare <= 8 and (sharers > 0 or spare == 0)
+    invariant are_played(entries[..done], stints) and share_evenly(entries[..done], stints)
+
+    // What's spare would give each chord to come as many beats as an earlier one, or one fewer.
+    invariant every i in 0..done {
+      if entries[i].count is none {
+        (stints[i].beats - 2) * sharers <= spare <= (stints[i].beats - 1) * sharers
+      }
+    }
+
     if entry.count is some(count) {
       stints.push(Stint { chord: entry.chord, beats: count })
     } else {

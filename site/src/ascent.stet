@@ -60,6 +60,7 @@ spec fn is_bridge(section: Section, below: Section, above: Section, floor: Floor
     and built.from == below.key
     and built.to == above.key
     and built.lift == floor.lift
+    and built.entries == floor.lift.entries()
     and section.slots == built.slots
     and section.key == above.key
     and section.shift == above.shift

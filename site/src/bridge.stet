@@ -82,11 +82,13 @@ spec fn is_common(held: Stint, from: Key, to: Key) -> Bool {
   held.chord is some(chord) and belongs(chord, from) and belongs(chord, to)
 }
 
-// `purposes` has the label of each of the slots.
+// `entries` has the lift's written chords, and `is_written` says whether the slots are those or the
+// crane's. `purposes` has the label of each of the slots.
 pub type Bridge {
   pub readonly from: Key,
   pub readonly to: Key,
   pub readonly lift: Lift,
+  pub readonly entries: List<Entry>,
   pub readonly is_written: Bool,
   pub readonly slots: List<Stint>,
   pub readonly purposes: List<Purpose>,
@@ -99,9 +101,9 @@ pub type Bridge {
     if @purposes[i] == :pivot { is_common(@slots[i], @from, @to) }
   }
   // Whenever the songwriter's chords fit, it's exactly those, in their order and for their beats.
-  claim @is_written == written.fit(@lift.entries(), @lift.beats)
+  claim @is_written == written.fit(@entries, @lift.beats)
   claim if @is_written {
-    are_played(@lift.entries(), @slots) and share_evenly(@lift.entries(), @slots)
+    are_played(@entries, @slots) and share_evenly(@entries, @slots)
   }
   // The first of them that belongs to both keys is the pivot.
   claim if @is_written {
@@ -155,6 +157,7 @@ fn labeled(own: [Stint], from: Key, to: Key) -> List<Purpose> {
 
 pub fn Bridge.new(from: Key, to: Key, lift: Lift) -> Bridge {
   claim result.from == from and result.to == to and result.lift == lift
+  claim result.entries == lift.entries()
 
   // The crane begins on the picked role whenever that's among its pivots, and otherwise on the
   // first.
@@ -166,14 +169,31 @@ pub fn Bridge.new(from: Key, to: Key, lift: Lift) -> Bridge {
       offered.is_empty() or result.slots[0].chord == offered[0]
     }
 
-  if written.timed(lift.entries(), lift.beats) is some(own) {
-    return Bridge { from, to, lift, is_written: true, slots: own, purposes: labeled(own, from, to) }
+  entries = lift.entries()
+  if written.timed(entries, lift.beats) is some(own) {
+    return Bridge {
+      from,
+      to,
+      lift,
+      entries,
+      is_written: true,
+      slots: own,
+      purposes: labeled(own, from, to),
+    }
   }
 
   var steps: List<Step> = [first_step(from, to, lift)]
   steps.append(route.arrival(lift.style, to, most_chords(lift.beats) - 1))
   slots = timed(steps.map(step => step.chord), lift)
-  Bridge { from, to, lift, is_written: false, slots, purposes: steps.map(step => step.purpose) }
+  Bridge {
+    from,
+    to,
+    lift,
+    entries,
+    is_written: false,
+    slots,
+    purposes: steps.map(step => step.purpose),
+  }
 }
 
 // The songwriter has chords for this lift, but the crane's are used.
@@ -213,14 +233,13 @@ pub fn Bridge.cranes_entries(self) -> List<Entry> {
 // The songwriter's chords, with this one in place of their pivot, or else of their first.
 pub fn Bridge.entries_pivoting_on(self, chord: Chord) -> List<Entry> {
   require @is_written
-  spec before = @lift.entries()
-  claim result.size == before.size and every i in 0..before.size {
+  claim result.size == @entries.size and every i in 0..@entries.size {
     is_replaced = @purposes[i] == :pivot or (i == 0 and not @purposes.has(:pivot))
-    result[i].count == before[i].count
-      and result[i].chord == (if is_replaced { chord } else { before[i].chord })
+    result[i].count == @entries[i].count
+      and result[i].chord == (if is_replaced { chord } else { @entries[i].chord })
   }
 
-  var entries = @lift.entries()
+  var entries = copy @entries
   entries[@main_slot()].chord = chord
   entries
 }

@@ -34,7 +34,7 @@ pub view BridgeForm(floor_id: Int, built: Bridge) {
     if @objection is some(objection) {
       "{objection} The lift keeps the last bridge that made sense. "
     }
-    if built.is_misfit() { {labels.why_misfit(built.lift)} }
+    if built.is_misfit() { {labels.why_misfit(built)} }
     if not @is_amiss {
       "With a count, or just drums: "
       <samp>"G (2) N.C. A7"</samp>

@@ -1,6 +1,6 @@
 // What the page writes about a bridge.
 import ./ascent { Section }
-import ./bridge { Bridge, Lift }
+import ./bridge { Bridge }
 import ./chord { Chord, octave }
 import ./key { Key }
 import ./names
@@ -89,19 +89,18 @@ pub fn as_typed(entries: [Entry], bridge: Bridge) -> Text {
 pub fn field_text(bridge: Bridge) -> Text {
   if bridge.lift.draft is some(draft) { return draft }
   own = bridge.lift.written else return ""
-  if own.moved == 0 { own.text } else { as_typed(own.entries(), bridge) }
+  if own.moved == 0 { own.text } else { as_typed(bridge.entries, bridge) }
 }
 
-pub fn why_misfit(lift: Lift) -> Text {
-  entries = lift.entries()
-  needed = written.fewest_beats(entries).with_noun("beat", "beats")
-  problem = if entries.all(entry => entry.count is not none) {
+pub fn why_misfit(bridge: Bridge) -> Text {
+  needed = written.fewest_beats(bridge.entries).with_noun("beat", "beats")
+  problem = if bridge.entries.all(entry => entry.count is not none) {
     "Your counts add up to {needed}"
   } else {
     "Your chords need at least {needed}"
   }
 
-  "{problem}, and the lift has {lift.beats}. The crane’s bridge is used until they fit."
+  "{problem}, and the lift has {bridge.lift.beats}. The crane’s bridge is used until they fit."
 }
 
 pub fn floor_name(level: Int) -> Text {

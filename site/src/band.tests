@@ -110,10 +110,14 @@ test "every chord of any song is heard in full, over its own bass" (sketch: Sket
     end = start + slot.beats * 4
     first = notes.partition_point(note => note.start < start)
     played = notes[first..notes.partition_point(note => note.start < end)]
-    chord = slot.chord else panic("the crane never writes N.C.")
-    expect chord.tones().all(tone => played.any(note => note.number % 12 == tone))
-    expect played.min_by(note => note.number).map(note => note.number % 12) == chord.bass
-    expect played.any(note => note.length == end - start)
+    if slot.chord is some(chord) {
+      expect chord.tones().all(tone => played.any(note => note.number % 12 == tone))
+      expect played.min_by(note => note.number).map(note => note.number % 12) == chord.bass
+      expect played.any(note => note.length == end - start)
+    } else {
+      expect played.is_empty()
+    }
+
     start = end
   }
 }
@@ -130,6 +134,17 @@ test "every floor of any song is the ground floor, in the right octave" (sketch:
     } else {
       Note { ..note, number: note.number + floor.shift }
     })
+  }
+}
+
+test "every abrupt lift of any song has drums on its last beat, and not before" (sketch: Sketch) {
+  notes = arrange(ascent.sections(sketch.song()), sketch.groove)
+  var beat = 0
+  for floor in sketch.floors {
+    beat += 4 * sketch.bars.size + floor.beats
+    if floor.style != :abrupt { continue }
+    lift = excerpt(notes, beat - floor.beats, floor.beats)
+    expect lift.first_where(note => note.instrument.is_drum)?.start == 4 * (floor.beats - 1)
   }
 }
 

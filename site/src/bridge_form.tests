@@ -1,7 +1,10 @@
+import random
 import test_tabs { BrowserTab, css, open_tab, wait }
 import ./helpers {
   FakeSpeakers, bridge_drawn, copied_address, drawn, keys, last_cue, lit, open_song,
 }
+import ./musician { Notes, scale_of }
+import ./sketches { heard }
 import ./speakers { Speakers }
 
 with test_tabs, Speakers = FakeSpeakers {}
@@ -282,4 +285,72 @@ test "removing, moving or rekeying the floor below changes my labels, and not my
   tab.press("down")
   tab.press("space")
   expect keys(tab) == "C major, G major, C major" and bridge_drawn(tab) == "Bm7:2 *Am7:1 D7:1"
+}
+
+// How far one key's notes have to be raised to be another's.
+fn signature_rise(from: Str, to: Str) -> Int {
+  wanted = scale_of(to).sorted()
+  List
+      .filled_by(12, rise => Int(rise))
+      .first_where(rise => scale_of(from).map(pitch => (pitch + rise) % 12).sorted() == wanted)
+    else panic("every signature is another one, raised")
+}
+
+fn notes_in(names: Str) -> List<Notes?> { names.words().list().map(name => heard(name)) }
+
+// The model keeps every version of the upper lift's notes, and reads its key off the tower.
+test "my chords move just as their floor's signature does, through random edits, undos and reloads" {
+  set_time_limit(120s)
+  var dice = random.new(each<u64>(1, 2, 3))
+  tab = open_song(shifts: [2, 7])
+  tab.click(css("#section-3 .crate:first-child"))
+  tab.paste(field, "F♯m7/E N.C. B♭")
+  tab.reload()
+  var versions: List<List<Notes?>> = [notes_in("F♯m7/E N.C. B♭")], now = 0
+  choruses: List<Text> = ["C G D G", "C G D Em", "Cm Fm G7", "Eb Bb", "F#m D A E", "D H7"]
+  keys_stated: List<Text> = ["", "C major", "E minor", "A♭ major"]
+  bridges: List<Text> = ["G/B A7", "N.C. E♭dim7 C9/G", "D♭"]
+  for _ in 0..40 {
+    tab.click(css("#section-3 .crate:first-child"))
+    (was_in, saved) = (drawn(tab, 5, ".plaque strong"), tab.stored(:local, "song"))
+    var next = versions[now]
+    move = dice.below(9)
+    match move {
+      0 | 1 => tab.type("Chorus chords", choruses[dice.below(choruses.size)])
+      2 | 3 => tab.type("To", "{dice.below(18) - 5}")
+      4 => tab.type("It’s written in", keys_stated[dice.below(keys_stated.size)])
+      5 => {
+        tab.click(css("#section-1 .crate:first-child"))
+        tab.type("To", "{dice.below(18) - 5}")
+      }
+      6 => {
+        typed = bridges[dice.below(bridges.size)]
+        tab.type(field, typed)
+        next = notes_in(typed)
+      }
+      7 => {
+        tab.press_in("Copy link", "ctrl+z")
+        now = max(now - 1, 0)
+      }
+      else => {
+        tab.reload()
+        (versions, now) = ([next], 0)
+      }
+    }
+
+    if move <= 3 {
+      rise = signature_rise(was_in, drawn(tab, 5, ".plaque strong"))
+      next = next.map(held => held.map(notes => notes.raised(rise)))
+    }
+
+    // Typing is a step even if it ends with the text that it began with.
+    if move is 0 | 1 | 6 or (move <= 5 and tab.stored(:local, "song") != saved) {
+      now += 1
+      versions = versions[..now] + [next]
+    }
+
+    tab.click(css("#section-3 .crate:first-child"))
+    expect notes_in(drawn(tab, 4, ".name")) == versions[now]
+    expect notes_in(tab.value(field)) == versions[now]
+  }
 }

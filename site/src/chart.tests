@@ -1,6 +1,6 @@
 import ./bridge { Lift }
-import ./musician { notes_of, notes_of_role, share_a_chord }
-import ./sketches { Sketch, typed }
+import ./musician { Notes, notes_of, notes_of_role, share_a_chord }
+import ./sketches { Rigging, Sketch, heard, typed }
 import ./song { Floor, Shift }
 import ./written { Written }
 
@@ -9,26 +9,39 @@ fn key_of(chorus_line: Str) -> Text { chorus_line.cut(':').0.replace("Chorus in 
 // A role is written as "V in C major", or as "VI7 from outside C major".
 fn expect_role(written: Str, chord: Str, key: Str) {
   ending = if notes_of(chord).are_in(key) { " in {key}" } else { " from outside {key}" }
-  expect written.strip_suffix(ending).map(numeral => notes_of_role(numeral, key)) == notes_of(chord)
+  expect written.strip_suffix(ending).map(numeral => notes_of_role(numeral, key))
+    == notes_of(chord).over_root()
+}
+
+fn beats_in(length: Str) -> Int {
+  length.cut(' ').0.to_int() else panic("not a number of beats")
 }
 
 // The first line is the lift's heading, and each of the others has a chord.
-fn expect_bridge(lines: [Str], below: Str, above: Str, beats: Int) {
+fn expect_bridge(lines: [Str], below: Str, above: Str, floor: Rigging) {
   expect lines[0].ends_with("where no pivot exists") == not share_a_chord(below, above)
-  var total = 0
+  var played = List<(Notes?, Int)>(), has_pivot = false
   for line in lines[1..] {
     parts = line.replace(":", ",").split(',').list().map(part => Text(part.trim()))
+    if parts is ["N.C.", rest] {
+      played.push((none, beats_in(rest)))
+      continue
+    }
+
     [chord, purpose, length, old_role, new_role] = parts else panic("a chord's line has five parts")
     if purpose == "pivot" {
       expect notes_of(chord).are_in(below) and notes_of(chord).are_in(above)
+      has_pivot = true
     }
 
     expect_role(old_role, chord, below)
     expect_role(new_role, chord, above)
-    total += length.cut(' ').0.to_int() else panic("not a number of beats")
+    played.push((heard(chord), beats_in(length)))
   }
 
-  expect total == beats
+  expect played.sum(((_, beats)) => beats) == floor.beats
+  expect lines[0].ends_with("Pivot not used") == (share_a_chord(below, above) and not has_pivot)
+  if floor.own_bridge() is some(own) { expect played == own }
 }
 
 test "a musician who reads any song's chart plays that song" (sketch: Sketch) {
@@ -45,7 +58,7 @@ test "a musician who reads any song's chart plays that song" (sketch: Sketch) {
 
   for level, floor in sketch.floors {
     (below, above) = (choruses[level], choruses[level + 1])
-    expect_bridge(lines[below + 1..above], key_of(lines[below]), key_of(lines[above]), floor.beats)
+    expect_bridge(lines[below + 1..above], key_of(lines[below]), key_of(lines[above]), floor)
   }
 }
 

@@ -68,7 +68,16 @@ test "any lift offers only true pivots, or says that there's none" (home: Key, r
   expect offered.all(name => notes_of(name).are_in(below) and notes_of(name).are_in(above))
   expect offered.is_empty() == not share_a_chord(below, above)
   expect tab.has_text(css(".verdict"), "No pivot exists.") == offered.is_empty()
-  expect tab.texts(css(".verdict [aria-pressed=true]")).join(" ") == drawn(tab, 2, ".pivot .name")
+  pressed = tab.texts(css(".verdict [aria-pressed=true]"))
+  marked = tab.texts(css(".pivot .name"))
+  expect tab.has_text(css(".verdict"), "Pivot not used")
+    == (marked.is_empty() and not offered.is_empty())
+  if rigging.own_bridge() is none {
+    expect pressed == marked
+  } else {
+    // A written pivot, such as G/B, may not be among those on offer.
+    expect pressed == offered.filter(name => marked.any(other => notes_of(other) == notes_of(name)))
+  }
 }
 
 test "a pick outlasts a removed floor, a new chorus, a key that lacks it, a reload and a link" {

@@ -71,6 +71,9 @@ pub fn Notes.are_in(self, key: Str) -> Bool {
   @are_in_signature(key) or (is_dominant and @tones.has(@bass))
 }
 
+// A numeral doesn't say what's in the bass, so G/B is V, as G is.
+pub fn Notes.over_root(self) -> Notes { Notes { ..self, bass: @tones[0] } }
+
 pub fn Notes.raised(self, semitones: Int) -> Notes {
   Notes {
     tones: @tones.map(tone => (tone + semitones).floor_mod(12)),

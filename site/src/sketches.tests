@@ -2,16 +2,29 @@
 import json
 import test_tabs { BrowserTab, open_blank_tab }
 import ./bridge { Beats, Lift }
-import ./chord { Chord, Quality }
+import ./chord { Chord, Pitch, Quality }
 import ./key { Key }
+import ./musician { Notes, notes_of }
 import ./pick { Pick }
 import ./route { Style }
 import ./song { Floor, Groove, Shift, Song, Tempo }
+import ./written { Count, Entry, Written }
 
 pub type Bar = List<Chord> where 1 <= it.size <= 4
 pub type Bars = List<Bar> where 1 <= it.size <= 8
 
-pub data Rigging { shift: Shift, style: Style, beats: Beats, pick: Pick? }
+pub type Entries = List<Entry> where it.size <= 8
+
+// `own` has the chords that were typed for the lift, which have since been raised by `moved`.
+pub data Rigging {
+  shift: Shift,
+  style: Style,
+  beats: Beats,
+  pick: Pick?,
+  own: Entries = [],
+  moved: Pitch = 0,
+}
+
 pub type Riggings = List<Rigging> where it.size <= 12
 
 pub data Sketch { bars: Bars, stated_key: Key?, floors: Riggings, tempo: Tempo, groove: Groove }
@@ -23,27 +36,58 @@ pub fn typed(chord: Chord) -> Text {
   if chord.bass == chord.root { name } else { "{name}/{letters[chord.bass]}" }
 }
 
+pub fn typed_entry(entry: Entry) -> Text {
+  name = entry.chord.map(chord => typed(chord)) else "N.C."
+  if entry.count is some(count) { "{name} ({count})" } else { name }
+}
+
+// A model, which deals the beats out one at a time, round the chords that have no count.
+pub fn dealt(counts: [Count?], beats: Int) -> List<Int>? {
+  var lengths: List<Int> = counts.map(count => Int(count else 0))
+  takers = List.filled_by(counts.size, i => i).filter(i => counts[i] is none)
+  if not takers.is_empty() {
+    for turn in 0..beats - lengths.sum() { lengths[takers[turn % takers.size]] += 1 }
+  }
+
+  if lengths.sum() == beats and not lengths.has(0) { lengths } else { none }
+}
+
+// The notes of a chord that the page has named, or none for N.C.
+pub fn heard(name: Str) -> Notes? {
+  if name == "N.C." { none } else { notes_of(name) }
+}
+
+// The notes and beats that the bridge should have, or none if it's left to the crane.
+pub fn Rigging.own_bridge(self) -> List<(Notes?, Int)>? {
+  lengths = try dealt(@own.map(entry => entry.count), @beats)
+  List.filled_by(
+    @own.size,
+    i => (@own[i].chord.map(chord => notes_of(typed(chord)).raised(@moved)), lengths[i]),
+  )
+}
+
 pub fn Sketch.song(self) -> Song {
   Song {
     chorus: @bars.map(bar => bar.map(typed).join(" ") + " |").join(" "),
     stated_key: @stated_key,
     floors: List.filled_by(@floors.size, i => {
-      Rigging { shift, style, beats, pick } = @floors[i]
-      Floor { id: i + 1, shift, lift: Lift { style, beats, pick } }
+      Rigging { shift, style, beats, pick, own, moved } = @floors[i]
+      text = own.map(typed_entry).join(" ")
+      written: Written? = if own.is_empty() { none } else { Written { text, moved } }
+      Floor { id: i + 1, shift, lift: Lift { style, beats, pick, written } }
     }),
     tempo: @tempo,
     groove: @groove,
   }
 }
 
+fn sketch_chord(i: Size) -> Chord {
+  Chord { root: i * 7 % 12, quality: Quality.all[i % Quality.all.size], bass: i % 12 }
+}
+
 // Generated songs seldom reach every limit at once. This one does, and has every kind of chord.
 pub fn skyscraper() -> Sketch {
-  chords = List.filled_by(32, i => Chord {
-    root: i * 7 % 12,
-    quality: Quality.all[i % Quality.all.size],
-    bass: i % 12,
-  })
-
+  chords = List.filled_by(32, i => sketch_chord(i))
   shifts: List<Shift> = [12, -5, 1, 2, 2, 5, 9, 4, -1, 8, 6, 12]
   Sketch {
     bars: List.filled_by(8, bar => chords[4 * bar..4 * bar + 4]),
@@ -57,6 +101,20 @@ pub fn skyscraper() -> Sketch {
     tempo: 180,
     groove: :disco,
   }
+}
+
+// The same, with eight written chords for every lift.
+pub fn written_skyscraper() -> Sketch {
+  var sketch = skyscraper()
+  for level, edit floor in sketch.floors {
+    floor.moved = level
+    floor.own = List.filled_by(8, i => Entry {
+      chord: if i == level { none } else { sketch_chord(8 * level + i) },
+      count: if i % 3 == 0 { 1 } else { none },
+    })
+  }
+
+  sketch
 }
 
 // Opens the page with this as its saved song.

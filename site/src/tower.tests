@@ -4,7 +4,7 @@ import ./helpers { beats_drawn, chords, drawn, keys }
 import ./key { Key, Mode }
 import ./musician { notes_of, notes_of_role, scale_of, share_a_chord }
 import ./route { Style }
-import ./sketches { Rigging, Sketch, skyscraper, typed }
+import ./sketches { Rigging, Sketch, heard, skyscraper, typed, written_skyscraper }
 
 with test_tabs
 
@@ -92,9 +92,10 @@ fn expect_roles(tab: BrowserTab, section: Int, side: Str, key: Str) {
   expect texts(tab, section, ".legend .{side}").map(text => scale_of(text.replace("in ", "")))
     == [scale_of(key)]
 
-  held = texts(tab, section, ".name").map(name => notes_of(name))
+  held = texts(tab, section, ".name").filter_map(name => heard(name))
   roles = texts(tab, section, ".numeral.{side}")
-  expect roles.map(role => notes_of_role(role.replace("(", "").replace(")", ""), key)) == held
+  expect roles.map(role => notes_of_role(role.replace("(", "").replace(")", ""), key))
+    == held.map(notes => notes.over_root())
   expect roles.map(role => role.starts_with("(")) == held.map(notes => not notes.are_in(key))
 }
 
@@ -103,9 +104,8 @@ fn expect_bridge(tab: BrowserTab, sketch: Sketch, level: Size, played: Section) 
   section = 2 * level + 1
   below = texts(tab, section - 1, ".plaque strong")[0]
   above = texts(tab, section + 1, ".plaque strong")[0]
-  expect texts(tab, section, ".name").map(name => notes_of(name)) == played.slots.map(
-    slot => notes_of(typed(slot.chord else panic("the crane never writes N.C.")))
-  )
+  held = texts(tab, section, ".name").map(name => heard(name))
+  expect held == played.slots.map(slot => slot.chord.map(chord => notes_of(typed(chord))))
   expect_roles(tab, section, "old", below)
   expect_roles(tab, section, "new", above)
 
@@ -115,7 +115,20 @@ fn expect_bridge(tab: BrowserTab, sketch: Sketch, level: Size, played: Section) 
   has_pivot = share_a_chord(below, above)
   marked = texts(tab, section, ".pivot .name")
   expect marked.all(name => notes_of(name).are_in(below) and notes_of(name).are_in(above))
-  expect marked.size == (if has_pivot { 1 } else { 0 })
+
+  own = sketch.floors[level].own_bridge()
+  if own is some(expected) {
+    expect List.filled_by(held.size, i => (held[i], beats[i])) == expected
+    first = held.find_where(it => it is some(notes) and notes.are_in(below) and notes.are_in(above))
+    expect texts(tab, section, ".purpose")
+      == List.filled_by(held.size, i => Text(if i == first { "pivot" } else { "written" }))
+  } else {
+    expect marked.size == (if has_pivot { 1 } else { 0 }) and not held.has(none)
+  }
+
+  marks = texts(tab, section, ".mark")
+  expect marks.has("Pivot not used") == (has_pivot and marked.is_empty())
+  expect marks.has("Doesn’t fit") == (own is none and not sketch.floors[level].own.is_empty())
   expect texts(tab, section, ".pivot .purpose").all(word => word == "pivot")
   expect not texts(tab, section, ".crate:not(.pivot) .purpose").has("pivot")
   expect texts(tab, section, ".no-pivot").join("") == (if has_pivot { "" } else { "No pivot" })
@@ -143,7 +156,8 @@ test "any song is drawn with the right chords, roles, beats and pivots" (sketch:
 
 test "the largest song is drawn right" {
   set_time_limit(120s)
-  expect_tower(skyscraper().open(), skyscraper())
+  sketch = if each(false, true) { written_skyscraper() } else { skyscraper() }
+  expect_tower(sketch.open(), sketch)
 }
 
 test "a lift by each of the twelve intervals is drawn right, in each style and mode" {

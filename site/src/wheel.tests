@@ -1,7 +1,7 @@
 import test_tabs { BrowserTab, css, open_tab, wait }
 import ./helpers { FakeSpeakers, drawn }
-import ./musician { notes_of, pitch_of, scale_of }
-import ./sketches { Rigging, two_storeys }
+import ./musician { pitch_of, scale_of }
+import ./sketches { Rigging, heard, two_storeys }
 import ./speakers { Speakers }
 
 with test_tabs, Speakers = FakeSpeakers {}
@@ -48,7 +48,7 @@ fn pitches(tab: BrowserTab, part: Str) -> List<Pitch> {
 
 // A key has the notes of its signature, and all of those of a chord that belongs to it.
 fn notes_marked(key: Str, chord: Str) -> List<Pitch> {
-  notes = notes_of(chord)
+  notes = heard(chord) else return scale_of(key).sorted()
   extra = notes.tones.filter(tone => notes.are_in(key) and not scale_of(key).has(tone))
   (scale_of(key) + extra).sorted()
 }
@@ -58,7 +58,9 @@ test "any lift's wheel has the notes of its keys, and of each chord" (home: Key,
   (below, above) = (drawn(tab, 1, ".plaque strong"), drawn(tab, 3, ".plaque strong"))
   for i, name in tab.texts(css(".crate .name")) {
     tab.click(css(".crate:nth-child({i + 1})"))
-    expect pitches(tab, "sounding") == notes_of(name).tones.sorted()
+    sounded = heard(name).map(notes => notes.tones + [notes.bass]) else []
+    expect pitches(tab, "sounding")
+      == List.filled_by(12, pitch => Pitch(pitch)).filter(pitch => sounded.has(pitch))
     expect pitches(tab, "old") == notes_marked(below, name)
     expect pitches(tab, "new") == notes_marked(above, name)
   }

@@ -1,5 +1,5 @@
 import ./key { Key }
-import ./sketches { Bar, typed }
+import ./sketches { Bar, dealt, typed, typed_entry }
 import ./typing { objection_to_bridge }
 
 const c_major = Key { tonic: 0, mode: :major }
@@ -27,17 +27,6 @@ test played {
 
 type Few = List<Entry> where 1 <= it.size <= 8
 
-// The model deals the beats out one at a time, round the chords that have no count.
-fn dealt(counts: [Count?], beats: Int) -> List<Int>? {
-  var lengths: List<Int> = counts.map(count => Int(count else 0))
-  takers = List.filled_by(counts.size, i => i).filter(i => counts[i] is none)
-  if not takers.is_empty() {
-    for turn in 0..beats - lengths.sum() { lengths[takers[turn % takers.size]] += 1 }
-  }
-
-  if lengths.sum() == beats and not lengths.has(0) { lengths } else { none }
-}
-
 test "beats are shared as if they were dealt round, for any mix of small counts" {
   (size, beats) = (each(1..=8), each(2..=8))
   for mix in 0..3.pow(size) {
@@ -48,12 +37,7 @@ test "beats are shared as if they were dealt round, for any mix of small counts"
 }
 
 test "any chords and counts are read as they're typed, whatever is between them" (entries: Few) {
-  words = entries.map(entry => {
-    name = entry.chord.map(chord => typed(chord)) else "N.C."
-    if entry.count is some(count) { "{name} ({count})" } else { name }
-  })
-
-  text = words.join(each(" ", "\u{a0}", "\n", ", ", ",", "-", " - ", "–", " — "))
+  text = entries.map(typed_entry).join(each(" ", "\u{a0}", "\n", ", ", ",", "-", " - ", "–", " — "))
   expect objection_to_bridge(text) is none and parse(text) == entries
 }
 

@@ -121,6 +121,8 @@ proof fn when_distant_keys_share_a_dominant(from: Key, to: Key) {
   } else {
     // Otherwise, neither key's V is in the other.
     dominant_is_foreign(from, to)
+
+    // That holds both ways round.
     dominant_is_foreign(to, from)
   }
 }

@@ -53,12 +53,15 @@ These hold for every song that the page accepts. The claims are in site/src.
 |-|-|-|
 | Every floor has the chorus's chords for the same beats, with every note moved by exactly that floor's number of semitones. | ascent | It starts from the chorus as it was read, and is about note names. Octaves are only tested. |
 | A chord that's labeled as a pivot belongs to the key below and to the key above. | bridge, key, labels, ascent | It takes the ground floor's key as stated or guessed. |
-| A bridge's chords add up to exactly the beats that it was given. | bridge, ascent | Which chords each style uses is only tested. |
-| A bridge begins on a pivot whenever one exists. That's the role that you picked whenever it's among the lift's pivots, and otherwise the first. It reports that there's none just when no chord belongs to both keys, which is when they're a tritone apart, or major and a semitone apart. | bridge, pivot, pick | A chord is one of the 18 kinds that the page knows, over any bass note. Which pivots are listed, and in what order, is only tested, and so is that a button saves its own pick. |
+| A bridge's chords add up to exactly the beats that it was given, whoever wrote it. | bridge, ascent | Which chords each style uses is only tested. |
+| Whenever your chords can fill the beats, the bridge is exactly those, in your order. Each one that has a count lasts for that, and the others differ by a beat at most, with the longer ones first. | written, bridge, ascent | It starts from the chords as they were read. Reading your text is only tested, and so is the mark "Doesn't fit". |
+| The first of your chords that belongs to both keys is labeled as the pivot, and no other is. Pivoting on another chord replaces just that one, or else your first, and keeps every count. | bridge | Writing the new chords into the field is only tested. |
+| Retyping the chorus or changing a floor moves its written chords, and their bass notes, just as far as its key signature moves. Changing one floor leaves the others alone. | song, bridge, key | That the controls do this, that the field shows it, and that nothing else moves your chords, are only tested. |
+| The crane's bridge begins on a pivot whenever one exists. That's the role that you picked whenever it's among the lift's pivots, and otherwise the first. Any bridge reports that there's none just when no chord belongs to both keys, which is when they're a tritone apart, or major and a semitone apart. It reports an unused pivot just when one exists and none of its chords is one. | bridge, pivot, pick | A chord is one of the 18 kinds that the page knows, over any bass note. Which pivots are listed, and in what order, is only tested, and so is that a button saves its own pick. |
 | A bridge chord is labeled as outside a key just when it doesn't belong to it. | labels, key | Its name and its numerals are only tested. |
 | Each kind of chord has just the notes that its symbol calls for, and each key has the seven of its signature. | chord, key | What a symbol means is written out in `symbols.stet`, and what belongs to a key in `belongs`. Both are taken as given. |
 | A typed suffix, such as `min7` or `Δ`, is never read as a chord with other notes. A chorus is one to eight whole bars. | chorus | That a chord is accepted, its root and its bass, and where one chord ends, are only tested. |
-| Apart from the drums, the band's arrangement has no note from outside the chord of the moment, and none that's held into the next chord. | band | That no note of the chord is left out is only tested, and so is turning notes into sound. |
+| Apart from the drums, the band's arrangement has no note from outside the chord of the moment, none that's held into the next chord, and none at all during N.C. | band | That no note of the chord is left out is only tested, and so is turning notes into sound. |
 | Putting a song among "Your songs" removes nothing but the version that it was made from. Deleting one removes one copy of it and no other song, and putting it back removes none. | shelf | That the page does so for every change, and names the right version or song, is only tested. So is that a deleted song stays gone. |
 | The song ends with a bar of the top floor's home chord. | ascent, key | That it's a plain triad is only tested. |
 
@@ -69,19 +72,24 @@ No proof covers what a view draws, or says that the page never panics.
 Many of the tests use songs generated by `sketches.tests`. They read the page's words back into notes
 by `musician.tests`, which shares no table with the page.
 
-- **The drawing.** The tower's chords, keys, beats, roles, pivots and "No pivot" are read off the page
+- **The drawing.** The tower's chords, keys, beats, roles, pivots and marks are read off the page
   for generated songs, for a lift by every interval in each style and mode, and for the largest song.
   The wheel, the pivot buttons and the keyboard's dots are read for generated lifts. Widths and
   positions in pixels are tried on a few fixed songs.
 - **Names and roles** of bridge chords, for every pair of keys that a song can have, and every pivot. So
   are the order of the pivots, and the sentence about them.
+- **Written bridges** are in the generated songs, where their beats are compared with dealing them out one
+  at a time. Every chord is written into the field and read back in every key. They're followed through
+  changes of key, undos and reloads in a few random sessions. Eight long names are measured on a phone's screen.
+- **A blank field** gives the charts and MIDI files of the release before there was one, for every interval,
+  style and length, from C and from Am.
 - **Picks** are followed through changes of key and reloads, in a few random sessions. Older songs are
   opened with every place that they could have picked, for a lift by every interval from C and from Am.
 - **Typing.** Every suffix is tried on every root, against notes that are written out by hand. Chords
   that have a dash or a gap in them are tried beside each separator. Guessing the key is tried on a few
   well-known loops.
 - **The band** plays every note of each chord over its bass, and each floor is the ground floor note for
-  note, in the right octave. Play sends all of that to the speakers. That's tried on generated songs.
+  note, in the right octave. An abrupt lift kicks on its last beat. Play sends all of that to the speakers. That's tried on generated songs.
   Keeping its place through edits is tried from every section of one song.
 - **The MIDI file** is read back as a General MIDI sequencer would read it, and has the band's notes,
   instruments, tracks and tempo. **The chart** is read back too. Both are tried on generated songs.
@@ -97,7 +105,7 @@ by `musician.tests`, which shares no table with the page.
 
 ### Checked as it runs
 
-A song from a link or from the browser's storage is refused if its chorus can't be read, or if it
+A song from a link or from the browser's storage is refused if its chorus or a written bridge can't be read, or if it
 breaks a limit on floors, shifts, beats, tempo or its name.
 
 ## What was decided where the brief is silent
@@ -116,6 +124,19 @@ breaks a limit on floors, shifts, beats, tempo or its name.
   none gets any new one. A release from before then can't read today's songs. Its open tabs refuse to
   save over them, but after a rollback it starts a new list, and sets today's aside as "shelf.unread".
 - The crane's bridge has only its first chord labeled as a pivot, though a later one may belong to both keys too.
+- **Written chords are named by their place,** as the crane's are: the first as the old key would spell it, and
+  the rest as the new key would, even a pivot. A numeral doesn't show the bass. The field keeps your own
+  spelling, unless the chords have moved from where you typed them, or a button has rewritten them.
+- `N.C.` may be typed as `n.c.`. The tower labels it "written", and it's silent when pressed. In an abrupt lift
+  it's a dead stop, and if it comes last the drums kick alone. Only spaces may come between a chord and its
+  count, so `A–(2)` and `G, (2)` are mistakes. A field of only spaces is blank.
+- "Start from the crane's" replaces whatever is in the field, and so does a pivot button that changes your
+  bridge, even if the text has a mistake. Undo brings the text back. While your chords don't fit, a pivot
+  button picks the crane's pivot.
+- A bridge of more than four chords, or with a name as long as F♯m7♭5/C, is drawn three to a row.
+- A release from before written bridges opens today's songs and links with the crane's bridges. Its open tabs
+  refuse to save over written chords. After a rollback, though, its first save drops them from the list, and
+  sets the old list aside as "shelf.replaced".
 - A chorus has up to 8 bars of 4 beats, and a bridge has 2 to 8 beats. There can be 12 floors above
   the ground, each from 5 semitones below it to 12 above. A new floor that would be higher than that
   drops an octave. The song ends with a bar of the top floor's home chord.
@@ -146,14 +167,14 @@ breaks a limit on floors, shifts, beats, tempo or its name.
 
 | In site/src | Files |
 |-|-|
-| The music's rules | symbols, chord, key, pivot, pick, route, bridge, chorus, typing, song, song_v1, ascent |
+| The music's rules | symbols, chord, key, pivot, pick, route, bridge, written, chorus, stint, typing, song, song_v1, ascent |
 | Words and measurements | names, labels, layout, examples |
 | Sound | patterns and band make notes, voice and synth make samples, and speakers plays them |
 | Exports | link, chart, midi |
 | State | studio has the song, shelf has the saved ones, player has the playhead, and commands has the shortcuts |
-| Views | app, tower, crane, wheel, chorus_form, floor_list, lift_panel, transport, office, takeaway |
+| Views | app, tower, crane, wheel, chorus_form, floor_list, lift_panel, bridge_form, transport, office, takeaway |
 
 Of Stet's own parts, it uses the look, icons, extra/sortable, extra/undo, menus, toasts, tooltips
-and shortcuts. It leaves out combobox's MultiSelect, since a chorus has repeats and bar lines, which
-are easier to type or paste as text. It leaves out extra/zoomable, since a tall tower has to scroll
+and shortcuts. It leaves out combobox's MultiSelect, since a chorus or a bridge has repeats, bar lines or
+counts, which are easier to type or paste as text. It leaves out extra/zoomable, since a tall tower has to scroll
 after the band at a size that can be read, and dialog, since any change can be undone.

@@ -17,7 +17,7 @@ It's written in Stet, whose pages are experimental. It has only been tried in Ch
    `Bb F/A | Gm7 | Ebmaj7`. The page guesses the key, and you can correct it, and name the song.
 2. **Stack some keys** from the keyboard, and drag the floors into another order if you like.
 3. **Rig each lift.** Make it smooth, theatrical or abrupt, give it its beats, and pick its pivot.
-   Or write its bridge yourself, such as `F (3) G N.C. A7`.
+   Or write its bridge yourself, such as `F (3) G N.C. A7`. Either kind can have a pedal bass.
 4. **Play the ascent.** Press any chord to hear it, or to jump there. You can edit as it plays.
 
 Each bridge chord has its role in the old key below it, and its role in the new key above. A numeral
@@ -42,6 +42,17 @@ Your songs are saved in your browser, and you can take one away as a link, a cho
 - **The style** still decides how the band plays, and an abrupt lift kicks on its last beat.
 - Your chords are saved, undone and linked even while they don't fit. The chart and the MIDI file have the
   bridge that's played.
+
+### A pedal bass
+
+- **"Pedal bass"** starts off. While it's on, the bass plays the fifth of the new key under every chord of
+  that bridge, in place of any bass note that you wrote. The chords above it, their order and their beats are
+  those that the lift has with it off. The style still sets the bass's rhythm, and `N.C.` is still only drums.
+- **Each chord is named over the pedal,** as G/A, on the tower, by the wheel and in the chart.
+- **It's never written into "Bridge chords",** and the pivot buttons keep their plain names. So turning it off
+  gives you just the bridge that you'd have had.
+- The switch is saved, is one step to undo, travels in links, and can be changed during play. Older songs
+  and links open with it off.
 
 ## The rules, and how they're checked
 
@@ -137,6 +148,14 @@ breaks a limit on floors, shifts, beats, tempo or its name.
 - A release from before written bridges opens today's songs and links with the crane's bridges. Its open tabs
   refuse to save over written chords. After a rollback, though, its first save drops them from the list, and
   sets the old list aside as "shelf.replaced".
+- **The pedal counts as one of a chord's notes,** as any slash chord's bass does, since a chord that's labeled as
+  a pivot has to belong to both keys. From C major to E♭ major, Fsus2 is a pivot and Fsus2/B♭ isn't. The crane's
+  chord is then labeled "link", yours is labeled "written", and the page says "Pivot not used", and why. It can
+  go the other way: from C major to D major, your G/F isn't a pivot, but over the pedal it's G/A, which is.
+- **The pivot buttons go by the bridge with its pedal off,** both in which one is lit and in which of your chords
+  they replace. Otherwise the pedal would leave a trace in the field.
+- The pedal is spelled like any other bass note, so in a bridge's first chord it's as the old key would spell it.
+  From C major to F♯ major, that gives G7/D♭ and then G♯m7/C♯.
 - A chorus has up to 8 bars of 4 beats, and a bridge has 2 to 8 beats. There can be 12 floors above
   the ground, each from 5 semitones below it to 12 above. A new floor that would be higher than that
   drops an octave. The song ends with a bar of the top floor's home chord.

@@ -149,7 +149,7 @@ breaks a limit on floors, shifts, beats, tempo or its name.
   refuse to save over written chords. After a rollback, though, its first save drops them from the list, and
   sets the old list aside as "shelf.replaced".
 - **The pedal counts as one of a chord's notes,** as any slash chord's bass does, since a chord that's labeled as
-  a pivot has to belong to both keys. From C major to E♭ major, Fsus2 is a pivot and Fsus2/B♭ isn't. The crane's
+  a pivot has to belong to both keys. From C major to E♭ major, Csus2 is a pivot and Csus2/B♭ isn't. The crane's
   chord is then labeled "link", yours is labeled "written", and the page says "Pivot not used", and why. It can
   go the other way: from C major to D major, your G/F isn't a pivot, but over the pedal it's G/A, which is.
 - **The pivot buttons go by the bridge with its pedal off,** both in which one is lit and in which of your chords

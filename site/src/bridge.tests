@@ -5,6 +5,7 @@ import ./band
 import ./chart
 import ./chord { Pitch }
 import ./key { Mode }
+import ./link
 import ./midi
 import ./names
 import ./song { Floor, Song }
@@ -118,6 +119,29 @@ test "the crane's bridges have the charts and the MIDI files that they had" {
       song = Song { chorus, floors }
       hash.add(chart.write(song))
       hash.add(midi.write(band.arrange(ascent.sections(song), song.groove), song.tempo))
+    }
+  }
+
+  expect codec.hex(hash.digest()[..8]) == digest
+}
+
+// These digests are from the last release that had no pedal.
+test "written bridges have the charts, the MIDI files and the links that they had" {
+  (chorus, digest) = each(("C", "ee0669ac20f2189e"), ("Am", "302afac10281739f"))
+  texts: List<Text> = ["F G/B N.C. A7", "G/F Em (2) E7/G#", "Bb C", "Csus4 (7) Fsus2"]
+  var hash = sha256.Sha256()
+  for style in Style.all {
+    for text in texts {
+      floors = List.filled_by(12, rise => Floor {
+        id: rise + 1,
+        shift: rise * (rise + 1) / 2 % 12,
+        lift: Lift { style, beats: 4 + rise % 5, written: Written { text } },
+      })
+
+      song = Song { chorus, floors }
+      hash.add(chart.write(song))
+      hash.add(midi.write(band.arrange(ascent.sections(song), song.groove), song.tempo))
+      hash.add(link.fragment(song))
     }
   }
 

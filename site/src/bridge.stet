@@ -14,6 +14,11 @@ pub const min_beats = 2
 pub const max_beats = 8
 pub type Beats = Int where min_beats <= it <= max_beats
 
+// The note of the new key that the bass holds. A lift has this or none, and not a Bool, since none
+// isn't saved. So a song that has no pedal is still one that an older release reads in full.
+pub type Pedal = fifth
+pub Pedal is Json
+
 // What the songwriter asks of the crane. A pick is kept even while it isn't among the pivots, and
 // written chords even while they don't fit. `draft` is what's in their field, while that has a
 // mistake.
@@ -23,6 +28,7 @@ pub data Lift {
   pick: Pick? = none,
   written: Written? = none,
   draft: Text? = none,
+  pedal: Pedal? = none,
 }
 
 pub Lift is Json
@@ -82,14 +88,29 @@ spec fn is_common(held: Stint, from: Key, to: Key) -> Bool {
   held.chord is some(chord) and belongs(chord, from) and belongs(chord, to)
 }
 
-// `entries` has the lift's written chords, and `is_written` says whether the slots are those or the
-// crane's. `purposes` has the label of each of the slots.
+// The same chords for the same beats, with the key's fifth in the bass. N.C. is still N.C.
+spec fn are_over_fifth(played: [Stint], plain: [Stint], key: Key) -> Bool {
+  played.size == plain.size and every i in 0..plain.size {
+    played[i].beats == plain[i].beats and match plain[i].chord {
+      none => played[i].chord is none
+      some(before) => played[i].chord is some(after)
+        and after.root == before.root
+        and after.quality == before.quality
+        and after.bass == (key.tonic + 7) % 12
+    }
+  }
+}
+
+// `entries` has the lift's written chords, and `is_written` says whether the bridge has those or
+// the crane's. `plain_slots` has its chords with the pedal off, and `slots` has them as they're
+// played and shown. `purposes` has the label of each of the slots.
 pub type Bridge {
   pub readonly from: Key,
   pub readonly to: Key,
   pub readonly lift: Lift,
   pub readonly entries: List<Entry>,
   pub readonly is_written: Bool,
+  pub readonly plain_slots: List<Stint>,
   pub readonly slots: List<Stint>,
   pub readonly purposes: List<Purpose>,
 }
@@ -100,10 +121,16 @@ pub type Bridge {
   claim every i in 0..@slots.size {
     if @purposes[i] == :pivot { is_common(@slots[i], @from, @to) }
   }
+  // The pedal changes the bass, and no other note or beat.
+  claim if @lift.pedal is none {
+    @slots == @plain_slots
+  } else {
+    are_over_fifth(@slots, @plain_slots, @to)
+  }
   // Whenever the songwriter's chords fit, it's exactly those, in their order and for their beats.
   claim @is_written == written.fit(@entries, @lift.beats)
   claim if @is_written {
-    are_played(@entries, @slots) and share_evenly(@entries, @slots)
+    are_played(@entries, @plain_slots) and share_evenly(@entries, @plain_slots)
   }
   // The first of them that belongs to both keys is the pivot.
   claim if @is_written {
@@ -113,10 +140,12 @@ pub type Bridge {
       @purposes[i] == (if is_first { :pivot } else { :written })
     }
   }
-  // The crane's begins on a pivot, unless no chord at all belongs to both keys.
+  // The crane's begins on a pivot, unless no chord at all belongs to both keys. It's labeled as one
+  // unless the pedal takes it out of a key.
   claim if not @is_written {
-    (@purposes[0] == :pivot) == any chord: Chord { is_pivot(chord, @from, @to) }
+    is_common(@plain_slots[0], @from, @to) == any chord: Chord { is_pivot(chord, @from, @to) }
   }
+  claim if not @is_written { (@purposes[0] == :pivot) == is_common(@slots[0], @from, @to) }
   claim if not @is_written {
     every i in 1..@purposes.size { @purposes[i] != :pivot }
   }
@@ -150,24 +179,17 @@ fn timed(chords: [Chord], lift: Lift) -> List<Stint> {
   stint.from_slots(share_beats(chords, lift.beats))
 }
 
+fn pivots_on(held: Stint, from: Key, to: Key) -> Bool {
+  held.chord is some(chord) and is_pivot(chord, from, to)
+}
+
 fn labeled(own: [Stint], from: Key, to: Key) -> List<Purpose> {
-  first = own.find_where(held => held.chord is some(chord) and is_pivot(chord, from, to))
+  first = own.find_where(held => pivots_on(held, from, to))
   List.filled_by(own.size, i => if i == first { :pivot } else { :written })
 }
 
-pub fn Bridge.new(from: Key, to: Key, lift: Lift) -> Bridge {
-  claim result.from == from and result.to == to and result.lift == lift
-  claim result.entries == lift.entries()
-
-  // The crane begins on the picked role whenever that's among its pivots, and otherwise on the
-  // first.
-  spec offered = pivots(from, to)
-  claim result.is_written
-    or if lift.pick is some(picked) and offered.has(picked.chord_in(to)) {
-      result.slots[0].chord == picked.chord_in(to)
-    } else {
-      offered.is_empty() or result.slots[0].chord == offered[0]
-    }
+fn plain_bridge(from: Key, to: Key, lift: Lift) -> Bridge {
+  proved require lift.pedal is none
 
   entries = lift.entries()
   if written.timed(entries, lift.beats) is some(own) {
@@ -177,6 +199,7 @@ pub fn Bridge.new(from: Key, to: Key, lift: Lift) -> Bridge {
       lift,
       entries,
       is_written: true,
+      plain_slots: own,
       slots: own,
       purposes: labeled(own, from, to),
     }
@@ -191,9 +214,45 @@ pub fn Bridge.new(from: Key, to: Key, lift: Lift) -> Bridge {
     lift,
     entries,
     is_written: false,
+    plain_slots: slots,
     slots,
     purposes: steps.map(step => step.purpose),
   }
+}
+
+// The pedal is one of a chord's notes, so the pivot is judged afresh over it.
+fn over_pedal(plain: Bridge, pedal: Pedal) -> Bridge {
+  proved require plain.lift.pedal is none
+
+  bass = raised(plain.to.tonic, 7)
+  slots =
+    plain.slots.map(held => Stint { ..held, chord: held.chord.map(it => Chord { ..it, bass }) })
+  var purposes = copy plain.purposes
+  if plain.is_written {
+    purposes = labeled(slots, plain.from, plain.to)
+  } else if purposes[0] == :pivot and not pivots_on(slots[0], plain.from, plain.to) {
+    purposes[0] = :link
+  }
+
+  Bridge { ..plain, lift: Lift { ..plain.lift, pedal }, slots, purposes }
+}
+
+pub fn Bridge.new(from: Key, to: Key, lift: Lift) -> Bridge {
+  claim result.from == from and result.to == to and result.lift == lift
+  claim result.entries == lift.entries()
+
+  // The crane begins on the picked role whenever that's among its pivots, and otherwise on the
+  // first.
+  spec offered = pivots(from, to)
+  claim result.is_written
+    or if lift.pick is some(picked) and offered.has(picked.chord_in(to)) {
+      result.plain_slots[0].chord == picked.chord_in(to)
+    } else {
+      offered.is_empty() or result.plain_slots[0].chord == offered[0]
+    }
+
+  plain = plain_bridge(from, to, Lift { ..lift, pedal: none })
+  if lift.pedal is some(pedal) { over_pedal(plain, pedal) } else { plain }
 }
 
 // The songwriter has chords for this lift, but the crane's are used.
@@ -206,7 +265,8 @@ pub fn Bridge.pivoting(self) -> Pivoting {
   claim (result == :impossible) == not any chord: Chord { is_pivot(chord, @from, @to) }
   claim if result is :at(slot) { slot < @slots.size and @purposes[slot] == :pivot }
   claim if result == :unused {
-    @is_written and every held in @slots { not is_common(held, @from, @to) }
+    (@is_written or @lift.pedal is not none)
+      and every held in @slots { not is_common(held, @from, @to) }
   }
 
   if @purposes.find(:pivot) is some(slot) { return :at(slot) }
@@ -227,7 +287,7 @@ pub fn Bridge.main_slot(self) -> Size {
 // What the crane would build for this lift, with a count for every chord.
 pub fn Bridge.cranes_entries(self) -> List<Entry> {
   cranes = Bridge(@from, @to, Lift { ..@lift, written: none })
-  cranes.slots.map(held => Entry { chord: held.chord, count: held.beats })
+  cranes.plain_slots.map(held => Entry { chord: held.chord, count: held.beats })
 }
 
 // The songwriter's chords, with this one in place of their pivot, or else of their first.

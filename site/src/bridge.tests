@@ -101,6 +101,47 @@ test "chords that don't fit leave the crane's bridge, with its pick" (
   expect (found.slots, found.purposes) == (plain.slots, plain.purposes)
 }
 
+fn pedaled(from: Key, rise: Int, lift: Lift = Lift {}) -> Bridge {
+  Bridge(from, from.transposed(rise), Lift { ..lift, pedal: :fifth })
+}
+
+fn pedaled_own(text: Str, rise: Int = 2, from: Key = c_major) -> Text {
+  starred(pedaled(from, rise, lift: Lift { written: Written { text } }))
+}
+
+test "a pedal puts the new key's fifth under each of the crane's chords" {
+  expect starred(pedaled(c_major, 2)) == "*G/A:2 Em7/A:1 A7:1"
+  expect starred(pedaled(c_major, 2, lift: Lift { style: :theatrical, beats: 8 }))
+    == "*G/A:2 Gm7/A:2 B♭/A:2 C/A:2"
+  expect starred(pedaled(c_major, 2, lift: Lift { style: :abrupt })) == "*G/A:3 A7:1"
+  expect starred(pedaled(c_major, 7)) == "*Em/D:2 Am7/D:1 D7:1"
+  expect starred(pedaled(c_major, 1)) == "Fm/A♭:2 E♭m7/A♭:1 A♭7:1"
+  expect starred(pedaled(a_minor, 7)) == "*C/B:2 Am7/B:1 B7:1"
+}
+
+test "a pedal replaces a written bass note, and leaves N.C. alone" {
+  expect pedaled_own("F G/B N.C. A7/C#") == "F/A:1 *G/A:1 N.C.:1 A7:1"
+  expect pedaled_own("N.C.") == "N.C.:4"
+  expect pedaled_own("F (8) G") == "*G/A:2 Em7/A:1 A7:1"
+}
+
+test "the crane's pivot isn't one over a pedal that's outside the old key" {
+  bridge = pedaled(c_major, 3)
+  expect starred(bridge) == "Csus2/B♭:2 Fm7/B♭:1 B♭7:1"
+  expect bridge.purposes == [:link, :approach, :dominant] and bridge.pivoting() == :unused
+  expect pedaled(c_major, 1).pivoting() == :impossible
+
+  // A minor key has its major V only over that chord's own notes.
+  expect starred(pedaled(a_minor, 4)).starts_with("*E/G♯:2")
+  expect starred(pedaled(a_minor, 9)).starts_with("E/C♯:2")
+}
+
+test "a written bridge pivots on its first chord that belongs to both keys over the pedal" {
+  expect pedaled_own("G/F Em") == "*G/A:2 Em/A:2"
+  expect pedaled_own("Csus2 Bb7", rise: 3) == "Csus2/B♭:2 B♭7:2"
+  expect pedaled_own("Asus2 E", rise: 4, from: a_minor) == "Asus2/G♯:2 *E/G♯:2"
+}
+
 // The digests are from the last release in which only the crane built bridges.
 test "the crane's bridges have the charts and the MIDI files that they had" {
   (chorus, digest) = each(("C", "95da026bce616e42"), ("Am", "4556b0e327738098"))

@@ -1,7 +1,8 @@
 import random
 import test_tabs { BrowserTab, css, open_tab, wait }
 import ./helpers {
-  FakeSpeakers, bridge_drawn, copied_address, drawn, keys, last_cue, lit, open_song,
+  FakeSpeakers, bridge_drawn, chart, copied_address, drawn, keys, last_cue, lit, midi_file,
+  open_song,
 }
 import ./musician { Notes, scale_of }
 import ./sketches { heard }
@@ -14,16 +15,6 @@ const field = "Bridge chords"
 fn help(tab: BrowserTab) -> Text { tab.texts(css("#bridge-help.mistake")).join("") }
 
 fn marks(tab: BrowserTab) -> Text { drawn(tab, 2, ".mark") }
-
-fn chart(tab: BrowserTab) -> Text {
-  tab.click("Copy chart")
-  tab.copied() else panic("nothing was copied")
-}
-
-fn midi_file(tab: BrowserTab) -> List<u8> {
-  tab.click("Download MIDI")
-  tab.downloads().last()?.body else panic("nothing was downloaded")
-}
 
 test "the first of my chords that belongs to both keys is the pivot, and the others are written" {
   tab = open_song()

@@ -69,6 +69,16 @@ pub fn copied_address(tab: BrowserTab, host: Str = "page.test") -> Text {
   "/#{after else ""}"
 }
 
+pub fn chart(tab: BrowserTab) -> Text {
+  tab.click("Copy chart")
+  tab.copied() else panic("nothing was copied")
+}
+
+pub fn midi_file(tab: BrowserTab) -> List<u8> {
+  tab.click("Download MIDI")
+  tab.downloads().last()?.body else panic("nothing was downloaded")
+}
+
 // The titles under "Your songs".
 pub fn listed(tab: BrowserTab) -> List<Text> {
   if tab.is_disabled("Your songs") { return [] }

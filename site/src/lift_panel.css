@@ -10,6 +10,8 @@ header { display: flex; align-items: center; justify-content: space-between; mar
 .choices button { flex: 1 1 auto; padding-inline: 0.5rem }
 .choices [aria-pressed="true"] { border-color: var(--crane); background: #ffc23c26; color: var(--crane) }
 .fields { display: grid; grid-template-columns: minmax(0, 1fr) auto; gap: 0.6rem }
+.pedal { display: flex; flex-wrap: wrap; gap: 0 0.6rem; align-items: center; justify-content: space-between }
+.pedal input { flex: none }
 
 .verdict {
   display: grid;

@@ -108,6 +108,18 @@ view Controls(floor: Floor) {
       </select>
     </label>
   </div>
+  <div class="pedal">
+    <label class="inline">
+      <input
+        type="checkbox"
+        aria-describedby="pedal-help"
+        checked={floor.lift.pedal is not none}
+        on.change={rig(floor, Lift { ..floor.lift, pedal: if checked { :fifth } else { none } })}
+      />
+      "Pedal bass"
+    </label>
+    <span id="pedal-help" class="hint">"Holds the new key’s fifth"</span>
+  </div>
 }
 
 view Pivots(floor: Floor, built: Bridge) {

@@ -38,7 +38,7 @@ table drum_sound(number: Int) -> Instrument? {
 const drum_channel = 9
 
 // The times are in pulses.
-data Heard { track: Text, instrument: Instrument, number: Int, start: Int, end: Int, velocity: Int }
+pub data Heard { track: Text, instrument: Instrument, number: Int, start: Int, end: Int, velocity: Int }
 
 type Reader { bytes: List<u8>, at: Size = 0 }
 
@@ -148,6 +148,13 @@ fn play_file(bytes: [u8]) -> Sequencer {
 
 fn in_order(notes: [Heard]) -> List<Heard> {
   notes.sorted_by(note => (note.start, Int(note.instrument), note.number))
+}
+
+// The notes that sound at some time in these beats, which count from 0.
+pub fn heard_in(bytes: [u8], from: Int, beats: Int) -> List<Heard> {
+  played = play_file(bytes)
+  (start, end) = (from * played.pulses_per_beat, (from + beats) * played.pulses_per_beat)
+  in_order(played.heard.filter(note => note.start < end and note.end > start))
 }
 
 pub fn expect_file_plays(bytes: [u8], notes: [Note], tempo: Tempo) {

@@ -1,0 +1,162 @@
+// A pedal bass, as it's used on the page.
+import codec
+import test_tabs { BrowserTab, css, open_tab, wait }
+import ./helpers {
+  FakeSpeakers, bridge_drawn, chart, chords, copied_address, drawn, last_cue, lit, midi_file,
+  open_song,
+}
+import ./midi { heard_in }
+import ./musician { pitch_of }
+import ./speakers { Speakers }
+
+with test_tabs, Speakers = FakeSpeakers {}
+
+const pedal = "Pedal bass"
+const field = "Bridge chords"
+
+fn open_pedaled(chorus: Str = "C G Am F") -> BrowserTab {
+  tab = open_song(chorus: chorus)
+  tab.click(pedal)
+  tab
+}
+
+fn pitches(notes: Str) -> List<Int> { notes.words().list().map(note => Int(pitch_of(note))) }
+
+// The bass's notes in some beats of the MIDI file.
+fn bass_line(tab: BrowserTab, from: Int, beats: Int) -> List<Int> {
+  heard_in(midi_file(tab), from, beats)
+    .filter(note => note.instrument == :bass)
+    .map(note => note.number % 12)
+}
+
+test "the pedal is on the tower, by the wheel, in the chart and in the MIDI file until it's off" {
+  tab = open_song()
+  (plain_chart, plain_file) = (chart(tab), midi_file(tab))
+  expect not tab.is_checked(pedal) and bass_line(tab, 16, 4) == pitches("G E A")
+
+  tab.click(pedal)
+  expect bridge_drawn(tab) == "*G/A:2 Em7/A:1 A7:1" and tab.value(field) == ""
+  expect tab.is_visible("G/A belongs to both keys.")
+  expect tab.texts(css(".sounding")) == ["D", "G", "A", "B"]
+  expect chart(tab).lines()[3].trim() == "G/A, pivot, 2 beats: V in C major, IV in D major"
+  expect bass_line(tab, 16, 4) == pitches("A A A")
+  file = midi_file(tab)
+  for from in [0, 20] {
+    expect heard_in(file, from, 16) == heard_in(plain_file, from, 16)
+  }
+
+  tab.click(pedal)
+  expect chart(tab) == plain_chart and midi_file(tab) == plain_file
+}
+
+test "the style still sets the bass's rhythm" {
+  tab = open_pedaled()
+  tab.click("Theatrical")
+  tab.type("Beats", "8")
+  expect bridge_drawn(tab) == "*G/A:2 Gm7/A:2 B♭/A:2 C/A:2"
+  expect bass_line(tab, 16, 8) == pitches("A A A A A A A A")
+
+  tab.click("Abrupt")
+  tab.type("Beats", "4")
+  expect bridge_drawn(tab) == "*G/A:3 A7:1" and bass_line(tab, 16, 4) == pitches("A A")
+  file = midi_file(tab)
+  expect not heard_in(file, 16, 3).any(note => note.instrument.is_drum)
+  expect heard_in(file, 19, 1).any(note => note.instrument == :kick)
+}
+
+test "the pedal follows the floor's key" {
+  tab = open_pedaled()
+  tab.type("To", "G major (+7)")
+  expect chords(tab, 2) == "Em/D Am7/D D7" and bass_line(tab, 16, 4) == pitches("D D D")
+  tab.type("To", "D♭ major (+1)")
+  expect chords(tab, 2) == "Fm/A♭ E♭m7/A♭ A♭7" and drawn(tab, 2, ".mark") == "No pivot"
+  expect tab.has_text(css(".verdict"), "No pivot exists.")
+
+  tab.type("Chorus chords", "Am Dm E Am")
+  tab.type("To", "E minor (+7)")
+  expect bridge_drawn(tab) == "*C/B:2 Am7/B:1 B7:1"
+
+  // This moves no written chord, but it does change the floor's key.
+  tab.type(field, "C D")
+  tab.type("It’s written in", "C major")
+  expect chords(tab, 2) == "C/D D"
+}
+
+test "the pedal replaces my bass notes, but not in the field, and rests for N.C." {
+  tab = open_pedaled()
+  tab.type(field, "F G/B N.C. A7")
+  expect chords(tab, 2) == "F/A G/A N.C. A7" and tab.value(field) == "F G/B N.C. A7"
+  expect bass_line(tab, 16, 4) == pitches("A A A") and bass_line(tab, 18, 1).is_empty()
+  tab.click(pedal)
+  expect chords(tab, 2) == "F G/B N.C. A7"
+
+  tab.click(pedal)
+  tab.type("To", "G major (+7)")
+  expect chords(tab, 2) == "B♭/D C/D N.C. D7" and tab.value(field) == "B♭ C/E N.C. D7"
+}
+
+test "a chord that's pressed is heard over the pedal" {
+  tab = open_pedaled()
+  tab.click(css(".crate", showing: "Em7/A"))
+  notes = last_cue().notes
+  expect Set.of(notes.map(note => note.number % 12)) == Set.of(pitches("A E G B D"))
+  expect notes.min_by(note => note.number).map(note => note.number % 12) == pitch_of("A")
+  expect tab.is_visible("Em7/A belongs to both keys.")
+}
+
+test "each lift has its own switch, which is undone, saved and linked" {
+  tab = open_song(shifts: [2, 7])
+  tab.click(pedal)
+  expect (chords(tab, 2), chords(tab, 4)) == ("G/A Em7/A A7", "Em Am7 D7")
+  tab.press_in(pedal, "ctrl+z")
+  expect not tab.is_checked(pedal) and chords(tab, 2) == "G Em7 A7" and tab.is_disabled("Undo")
+  tab.click("Redo")
+  expect tab.is_checked(pedal)
+
+  friend = open_tab(copied_address(tab), browser: "friend")
+  tab.reload()
+  for later in [tab, friend] {
+    expect later.is_checked(pedal) and chords(later, 2) == "G/A Em7/A A7"
+    later.click("Rig the lift to G major")
+    expect not later.is_checked(pedal) and chords(later, 4) == "Em Am7 D7"
+  }
+}
+
+test "a link or a song from before there was a pedal opens with it off" {
+  kept = `{"stet_version":2,"chorus":"C G Am F","floors":[`
+    + `{"id":1,"shift":2,"lift":{"style":"smooth","beats":4}},`
+    + `{"id":2,"shift":7,"lift":{"style":"smooth","beats":4}}],"tempo":120,"groove":"pop"}`
+  tab = open_tab("/#song={codec.base64_url(kept)}")
+  if each(false, true) {
+    tab.store(:local, "song", kept)
+    tab.visit("/")
+    tab.reload()
+  }
+
+  expect (chords(tab, 2), chords(tab, 4)) == ("G Em7 A7", "Em Am7 D7")
+  for key in ["D", "G"] {
+    tab.click("Rig the lift to {key} major")
+    expect not tab.is_checked(pedal)
+  }
+
+  // Once it's off again, the song is saved as it was then.
+  tab.click(pedal)
+  tab.click(pedal)
+  expect tab.stored(:local, "song") == kept
+}
+
+test "the pedal can be switched as the band plays, which keeps its place" {
+  tab = open_song()
+  tab.set_frame_rate(10)
+  tab.click("Play the ascent")
+  tab.click(css(".crate.pivot"))
+  for (shown, bass) in [("G/A", "A A A"), ("G", "G E A")] {
+    tab.click(pedal)
+    expect lit(tab) == shown and 16.0 <= last_cue().from_beat < 17.0
+    played = last_cue().notes.filter(note => note.instrument == :bass and 64 <= note.start < 80)
+    expect played.map(note => note.number % 12) == pitches(bass)
+  }
+
+  wait(2100ms)
+  expect lit(tab) == "D"
+}

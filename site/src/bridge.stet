@@ -255,6 +255,12 @@ pub fn Bridge.new(from: Key, to: Key, lift: Lift) -> Bridge {
   if lift.pedal is some(pedal) { over_pedal(plain, pedal) } else { plain }
 }
 
+pub fn Bridge.without_pedal(self) -> Bridge {
+  claim result.lift == Lift { ..@lift, pedal: none }
+
+  if @lift.pedal is none { self } else { Bridge(@from, @to, Lift { ..@lift, pedal: none }) }
+}
+
 // The songwriter has chords for this lift, but the crane's are used.
 pub fn Bridge.is_misfit(self) -> Bool { @lift.written is not none and not @is_written }
 
@@ -290,9 +296,10 @@ pub fn Bridge.cranes_entries(self) -> List<Entry> {
   cranes.plain_slots.map(held => Entry { chord: held.chord, count: held.beats })
 }
 
-// The songwriter's chords, with this one in place of their pivot, or else of their first.
+// The songwriter's chords, with this one in place of their pivot, or else of their first. A pedal can
+// move the pivot, and mustn't decide which of them is lost.
 pub fn Bridge.entries_pivoting_on(self, chord: Chord) -> List<Entry> {
-  require @is_written
+  require @is_written and @lift.pedal is none
   claim result.size == @entries.size and every i in 0..@entries.size {
     is_replaced = @purposes[i] == :pivot or (i == 0 and not @purposes.has(:pivot))
     result[i].count == @entries[i].count

@@ -142,12 +142,20 @@ fn why_no_pivot(bridge: Bridge) -> Text {
   "No pivot exists. {from} and {to} share only the notes {notes}, and a chord needs three.{way}{aside}"
 }
 
+fn why_unused(bridge: Bridge) -> Text {
+  plain = bridge.without_pedal()
+  :at(slot) = plain.pivoting()
+    else return "None of your chords belongs to both keys. Press one that does, and it replaces your first."
+  (alone, pedaled) = (label(plain, slot).name, label(bridge, slot).name)
+  "{alone} belongs to both keys, but over the pedal it’s {pedaled}, which doesn’t."
+}
+
 // Says what the bridge pivots on, or why it doesn't.
 pub fn verdict(bridge: Bridge) -> Text {
   (from, to) = (names.key_name(bridge.from), names.key_name(bridge.to))
   found = match bridge.pivoting() {
     :at(slot) => label(bridge, slot)
-    :unused => return "Pivot not used. None of your chords belongs to both keys. Press one that does, and it replaces your first."
+    :unused => return "Pivot not used. {why_unused(bridge)}"
     :impossible => return why_no_pivot(bridge)
   }
 

@@ -68,11 +68,11 @@ fn main_chord(built: Bridge) -> (Chord?, Key) {
 
 fn rig(floor: Floor, lift: Lift) { studio.replace_floor(Floor { ..floor, lift }) }
 
-fn pivot_on(chord: Chord, floor: Floor, built: Bridge) {
-  if not built.is_written {
-    rig(floor, Lift { ..floor.lift, pick: pick.role_of(chord, built.to) })
-  } else if chord != built.pivot() {
-    studio.fill_bridge(floor.id, labels.as_typed(built.entries_pivoting_on(chord), built))
+fn pivot_on(chord: Chord, floor: Floor, plain: Bridge) {
+  if not plain.is_written {
+    rig(floor, Lift { ..floor.lift, pick: pick.role_of(chord, plain.to) })
+  } else if chord != plain.pivot() {
+    studio.fill_bridge(floor.id, labels.as_typed(plain.entries_pivoting_on(chord), plain))
   }
 }
 
@@ -123,6 +123,9 @@ view Controls(floor: Floor) {
 }
 
 view Pivots(floor: Floor, built: Bridge) {
+  // The buttons go by this, so that turning the pedal off gives the bridge that there'd have been.
+  live plain = built.without_pedal()
+
   <div class="verdict" class.stuck={built.pivoting() == :impossible}>
     <p>{labels.verdict(built)}</p>
     if built.pivoting() != :impossible {
@@ -132,13 +135,16 @@ view Pivots(floor: Floor, built: Bridge) {
           <button
             class="small"
             aria-label="Pivot on {name}"
-            aria-pressed={chord == built.pivot()}
-            on.click={pivot_on(chord, floor, built)}
+            aria-pressed={chord == @plain.pivot()}
+            on.click={pivot_on(chord, floor, @plain)}
           >
             {name}
           </button>
         }
       </div>
+    }
+    if built.pivoting() != @plain.pivoting() {
+      <p class="hint">"These buttons go by the bridge with its pedal off."</p>
     }
   </div>
 }

@@ -1,5 +1,6 @@
 // A pedal bass, as it's used on the page.
 import codec
+import random
 import test_tabs { BrowserTab, css, open_tab, wait }
 import ./helpers {
   FakeSpeakers, bridge_drawn, chart, chords, copied_address, drawn, last_cue, lit, midi_file,
@@ -159,4 +160,89 @@ test "the pedal can be switched as the band plays, which keeps its place" {
 
   wait(2100ms)
   expect lit(tab) == "D"
+}
+
+const start = "Start from the crane’s"
+
+fn lit_buttons(tab: BrowserTab) -> List<Text> { tab.texts(css(".verdict [aria-pressed=true]")) }
+
+test "the buttons keep their plain names, and write no pedal into the field" {
+  tab = open_pedaled()
+  expect tab.texts(css(".verdict button")) == ["G", "Em"] and lit_buttons(tab) == ["G"]
+  tab.click("Pivot on Em")
+  expect chords(tab, 2) == "Em/A Em7/A A7" and lit_buttons(tab) == ["Em"]
+  tab.click(start)
+  expect (tab.value(field), chords(tab, 2)) == ("Em (2) Em7 (1) A7 (1)", "Em/A Em7/A A7")
+
+  tab.type(field, "f, g, A7/C#")
+  tab.click("Pivot on G")
+  expect tab.value(field) == "f, g, A7/C#"
+  tab.click("Pivot on Em")
+  expect (tab.value(field), chords(tab, 2)) == ("F Em A7/C♯", "F/A Em/A A7")
+  expect tab.count(css(".verdict .hint")) == 0
+}
+
+test "the page says when the pedal takes the pivot out of the old key" {
+  tab = open_pedaled()
+  tab.type("To", "E♭ major (+3)")
+  (typed, purposes) = each(("", "link approach dominant"), ("Ab Csus2", "written written"))
+  tab.type(field, typed)
+  expect drawn(tab, 2, ".purpose") == purposes and drawn(tab, 2, ".mark") == "Pivot not used"
+  expect tab.texts(css(".verdict p")) == [
+    "Pivot not used. Csus2 belongs to both keys, but over the pedal it’s Csus2/B♭, which doesn’t.",
+    "These buttons go by the bridge with its pedal off.",
+  ]
+  expect lit_buttons(tab) == ["Csus2"] and chart(tab).contains("Smooth lift. Pivot not used")
+
+  tab.click(pedal)
+  expect drawn(tab, 2, ".pivot .name") == "Csus2" and drawn(tab, 2, ".mark") == ""
+}
+
+test "a pivot button replaces the chord that it would with the pedal off" {
+  tab = open_pedaled()
+  tab.type(field, "G/F Em")
+  expect bridge_drawn(tab) == "*G/A:2 Em/A:2" and lit_buttons(tab) == ["Em"]
+  tab.click("Pivot on G")
+  expect tab.value(field) == "G/F G"
+
+  tab.type("To", "E♭ major (+3)")
+  tab.type(field, "Ab Csus2")
+  tab.click("Pivot on Fsus2")
+  expect tab.value(field) == "A♭ Fsus2"
+}
+
+// The model is a second browser, which gets the same edits and never has a pedal.
+test "whatever is done while the pedal is on, turning it off gives the song that I'd have had" {
+  set_time_limit(120s)
+  var dice = random.new(each<u64>(1, 2, 3))
+  (tab, model) = (open_tab("/"), open_tab("/", browser: "model"))
+  choruses: List<Text> = ["C G Am F", "Am Dm E Am", "Eb Bb"]
+  bridges: List<Text> = ["", "G/F Em A7", "Ab Csus2", "N.C. Asus2 E/G#", "F (8) G", "H"]
+  tab.click(pedal)
+  for _ in 0..40 {
+    (move, choice) = (dice.below(8), dice.below(18))
+    for either in [tab, model] {
+      offered = either.texts(css(".verdict button"))
+      match move {
+        0 => either.type("Chorus chords", choruses[choice % choruses.size])
+        1 | 2 => either.type("To", "{choice - 5}")
+        3 | 4 => {
+          either.type(field, "")
+          either.paste(field, bridges[choice % bridges.size])
+        }
+        5 => either.click(start)
+        else => if not offered.is_empty() {
+          either.click("Pivot on {offered[choice % offered.size]}")
+        }
+      }
+    }
+
+    expect (tab.value(field), lit_buttons(tab)) == (model.value(field), lit_buttons(model))
+    tab.click(pedal)
+    expect chart(tab) == chart(model)
+    tab.click(pedal)
+  }
+
+  tab.click(pedal)
+  expect tab.stored(:local, "song") == model.stored(:local, "song")
 }

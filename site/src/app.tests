@@ -1,5 +1,5 @@
 import test_tabs { BrowserTab, css, open_tab, wait }
-import ./helpers { FakeSpeakers, bridge_drawn, open_song }
+import ./helpers { FakeSpeakers, bridge_drawn, chords, open_song }
 
 with test_tabs, Speakers = FakeSpeakers {}
 
@@ -38,6 +38,36 @@ test "eight written chords and their roles can be read on a phone" {
   // high.
   expect tab.bounding_boxes(css(".crate")).all(box => box.width > 64.0)
   expect tab.bounding_boxes(css(".crate .name")).all(box => box.height > 15.0)
+}
+
+test "eight written chords can be read on a phone over a pedal too" {
+  tab = open_song()
+  tab.set_reduced_motion(true)
+  tab.resize(390, 800)
+  tab.type("Beats", "8")
+  tab.click("Pedal bass")
+  tab.paste("Bridge chords", "Cmaj7/G F#m7b5 Bbmaj9 G7sus4 Ebdim7 Em9/B A7sus4 A9/C#")
+  expect chords(tab, 2) == "Cmaj7/A F♯m7♭5/A B♭maj9/A G7sus4/A D♯dim7/A Em9/A A7sus4 A9"
+  expect_clear(tab, ".name, .numeral, .purpose")
+  expect not tab.overflows_horizontally(css("html, .crate, .load, .numeral, .pedal"))
+  expect tab.bounding_boxes(css(".crate .name")).all(box => box.height > 15.0)
+}
+
+fn smallest_name(tab: BrowserTab) -> F64 {
+  tab.bounding_boxes(css(".crate .name")).map(box => box.height).min()
+    else panic("it has no chords")
+}
+
+test "on a phone, a pedal gives the crane's bridge no smaller lettering than it had" {
+  (shift, shown) = each((1, "Fm/A♭ E♭m7/A♭ A♭7sus4 A♭7"), (3, "Csus2/B♭ Fm7/B♭ B♭7sus4 B♭7"))
+  tab = open_song(shifts: [shift])
+  tab.set_reduced_motion(true)
+  tab.resize(390, 800)
+  tab.type("Beats", "8")
+  before = smallest_name(tab)
+  tab.click("Pedal bass")
+  expect chords(tab, 2) == shown and smallest_name(tab) >= before
+  expect_clear(tab, ".name, .numeral, .purpose")
 }
 
 test "a few long names get as much room on a phone as eight do" {

@@ -148,6 +148,37 @@ test "every abrupt lift of any song has drums on its last beat, and not before" 
   }
 }
 
+test "any lift's pedal has the bass on the new key's fifth, and changes nothing else of the song" (
+  sketch: Sketch,
+  position: u8,
+) {
+  if sketch.floors.is_empty() { return }
+  level = position % sketch.floors.size
+  var off = copy sketch, on = copy sketch
+  off.floors[level].has_pedal = false
+  on.floors[level].has_pedal = true
+  plain = arrange(ascent.sections(off.song()), sketch.groove)
+  pedaled = arrange(ascent.sections(on.song()), sketch.groove)
+
+  start =
+    4 * (4 * sketch.bars.size * (level + 1) + sketch.floors[..level].sum(floor => floor.beats))
+  end = start + 4 * sketch.floors[level].beats
+  expect pedaled.filter(note => note.start + note.length <= start or note.start >= end)
+    == plain.filter(note => note.start + note.length <= start or note.start >= end)
+
+  fifth = (sketch.song().home().tonic + sketch.floors[level].shift + 7).floor_mod(12)
+  within = pedaled.filter(note => note.start + note.length > start and note.start < end)
+  expect within.all(note => note.instrument != :bass or note.number % 12 == fifth)
+  expect rhythm(pedaled) == rhythm(plain)
+}
+
+// When the bass and the drums play.
+fn rhythm(notes: [Note]) -> List<Note> {
+  notes
+    .filter(note => note.instrument == :bass or note.instrument.is_drum)
+    .map(note => Note { ..note, number: 0 })
+}
+
 test "a chord that's pressed is heard in full" (chord: Chord, shift: Shift) {
   notes = strike(chord, shift)
   for pitch in 0..12 {

@@ -296,8 +296,8 @@ pub fn Bridge.cranes_entries(self) -> List<Entry> {
   cranes.plain_slots.map(held => Entry { chord: held.chord, count: held.beats })
 }
 
-// The songwriter's chords, with this one in place of their pivot, or else of their first. A pedal can
-// move the pivot, and mustn't decide which of them is lost.
+// The songwriter's chords, with this one in place of their pivot, or else of their first. A pedal
+// can move the pivot, and mustn't decide which of them is lost.
 pub fn Bridge.entries_pivoting_on(self, chord: Chord) -> List<Entry> {
   require @is_written and @lift.pedal is none
   claim result.size == @entries.size and every i in 0..@entries.size {

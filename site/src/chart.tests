@@ -41,7 +41,8 @@ fn expect_bridge(lines: [Str], below: Str, above: Str, floor: Rigging) {
 
   expect played.sum(((_, beats)) => beats) == floor.beats
   expect lines[0].ends_with("Pivot not used") == (share_a_chord(below, above) and not has_pivot)
-  if floor.own_bridge() is some(own) { expect played == own }
+  expect played.all(((notes, _)) => notes == floor.as_played(notes, above))
+  if floor.own_bridge(above) is some(own) { expect played == own }
 }
 
 test "a musician who reads any song's chart plays that song" (sketch: Sketch) {

@@ -41,6 +41,29 @@ test "every bridge chord's name and both of its roles stand for its notes" {
   }
 }
 
+test "over a pedal, every bridge chord's name has the fifth in its bass, and its labels are true" {
+  from = Key { tonic: each(0..12), mode: each(Mode.all) }
+  to = from.transposed(each(0..12))
+  (below, above) = (names.key_name(from), names.key_name(to))
+  for plain in bridges(from, to) {
+    bridge = Bridge(from, to, Lift { ..plain.lift, pedal: :fifth })
+    for slot in 0..bridge.slots.size {
+      (found, before) = (label(bridge, slot), label(plain, slot))
+      notes = notes_of(found.name)
+      expect found.name.cut('/').0 == before.name and notes.bass == scale_of(above)[4]
+      roles = found.roles else panic("a chord has roles")
+      expect roles.in_old_key.belongs == notes.are_in(below)
+      expect roles.in_new_key.belongs == notes.are_in(above)
+      expect (found.purpose == :pivot)
+        == (slot == 0 and notes.are_in(below) and notes.are_in(above))
+    }
+
+    is_lost = share_a_chord(below, above) and label(bridge, 0).purpose != :pivot
+    expect verdict(bridge).contains("but over the pedal") == is_lost
+    expect verdict(bridge).starts_with("No pivot exists.") == not share_a_chord(below, above)
+  }
+}
+
 test "any written chord's name and roles stand for its notes, whether or not it comes first" {
   set_time_limit(120s)
   from = Key { tonic: each(0..12), mode: each(Mode.all) }

@@ -72,11 +72,15 @@ test "any lift offers only true pivots, or says that there's none" (home: Key, r
   marked = tab.texts(css(".pivot .name"))
   expect tab.has_text(css(".verdict"), "Pivot not used")
     == (marked.is_empty() and not offered.is_empty())
-  if rigging.own_bridge() is none {
-    expect pressed == marked
+
+  // The buttons go by the bridge with its pedal off.
+  if rigging.has_pedal { tab.click("Pedal bass") }
+  plain = tab.texts(css(".pivot .name"))
+  if rigging.own_bridge(above) is none {
+    expect pressed == plain
   } else {
     // A written pivot, such as G/B, may not be among those on offer.
-    expect pressed == offered.filter(name => marked.any(other => notes_of(other) == notes_of(name)))
+    expect pressed == offered.filter(name => plain.any(other => notes_of(other) == notes_of(name)))
   }
 }
 

@@ -38,7 +38,14 @@ table drum_sound(number: Int) -> Instrument? {
 const drum_channel = 9
 
 // The times are in pulses.
-pub data Heard { track: Text, instrument: Instrument, number: Int, start: Int, end: Int, velocity: Int }
+pub data Heard {
+  track: Text,
+  instrument: Instrument,
+  number: Int,
+  start: Int,
+  end: Int,
+  velocity: Int,
+}
 
 type Reader { bytes: List<u8>, at: Size = 0 }
 

@@ -1,10 +1,10 @@
 // Generates songs for the tests. Random text is seldom a chorus, so this types one out from chords.
 import json
 import test_tabs { BrowserTab, open_blank_tab }
-import ./bridge { Beats, Lift }
+import ./bridge { Beats, Lift, Pedal }
 import ./chord { Chord, Pitch, Quality }
 import ./key { Key }
-import ./musician { Notes, notes_of }
+import ./musician { Notes, notes_of, scale_of }
 import ./pick { Pick }
 import ./route { Style }
 import ./song { Floor, Groove, Shift, Song, Tempo }
@@ -23,6 +23,7 @@ pub data Rigging {
   pick: Pick?,
   own: Entries = [],
   moved: Pitch = 0,
+  has_pedal: Bool = false,
 }
 
 pub type Riggings = List<Rigging> where it.size <= 12
@@ -57,13 +58,16 @@ pub fn heard(name: Str) -> Notes? {
   if name == "N.C." { none } else { notes_of(name) }
 }
 
+// What a chord should be in this lift, which goes to the key that's named.
+pub fn Rigging.as_played(self, plain: Notes?, above: Str) -> Notes? {
+  plain.map(notes => if @has_pedal { Notes { ..notes, bass: scale_of(above)[4] } } else { notes })
+}
+
 // The notes and beats that the bridge should have, or none if it's left to the crane.
-pub fn Rigging.own_bridge(self) -> List<(Notes?, Int)>? {
+pub fn Rigging.own_bridge(self, above: Str) -> List<(Notes?, Int)>? {
   lengths = try dealt(@own.map(entry => entry.count), @beats)
-  List.filled_by(
-    @own.size,
-    i => (@own[i].chord.map(chord => notes_of(typed(chord)).raised(@moved)), lengths[i]),
-  )
+  plain = @own.map(entry => entry.chord.map(chord => notes_of(typed(chord)).raised(@moved)))
+  List.filled_by(@own.size, i => (@as_played(plain[i], above), lengths[i]))
 }
 
 pub fn Sketch.song(self) -> Song {
@@ -71,10 +75,11 @@ pub fn Sketch.song(self) -> Song {
     chorus: @bars.map(bar => bar.map(typed).join(" ") + " |").join(" "),
     stated_key: @stated_key,
     floors: List.filled_by(@floors.size, i => {
-      Rigging { shift, style, beats, pick, own, moved } = @floors[i]
+      Rigging { shift, style, beats, pick, own, moved, has_pedal } = @floors[i]
       text = own.map(typed_entry).join(" ")
       written: Written? = if own.is_empty() { none } else { Written { text, moved } }
-      Floor { id: i + 1, shift, lift: Lift { style, beats, pick, written } }
+      pedal: Pedal? = if has_pedal { :fifth } else { none }
+      Floor { id: i + 1, shift, lift: Lift { style, beats, pick, written, pedal } }
     }),
     tempo: @tempo,
     groove: @groove,
@@ -115,6 +120,10 @@ pub fn written_skyscraper() -> Sketch {
   }
 
   sketch
+}
+
+pub fn Sketch.with_pedals(self) -> Sketch {
+  Sketch { ..self, floors: @floors.map(floor => Rigging { ..floor, has_pedal: true }) }
 }
 
 // Opens the page with this as its saved song.

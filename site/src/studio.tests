@@ -59,7 +59,7 @@ test "each slide of the tempo is its own step" {
   expect tab.is_visible("90 bpm")
 }
 
-type FloorEdit = remove | shift(Shift) | style(Style) | beats(Beats) | pivot(place: Size)
+type FloorEdit = remove | shift(Shift) | style(Style) | beats(Beats) | pivot(place: Size) | pedal
 
 // A floor's position is taken modulo the number of floors.
 type Edit = chorus(Bar) | home(Key) | stack(Pitch) | floor(position: u8, change: FloorEdit)
@@ -85,9 +85,18 @@ fn edit_floor(tab: BrowserTab, edit sketch: Sketch, index: Size, wanted: FloorEd
       tab.type("Beats", "{beats}")
       sketch.floors[index].beats = beats
     }
+    :pedal => {
+      tab.click("Pedal bass")
+      sketch.floors[index].has_pedal = not sketch.floors[index].has_pedal
+    }
     :pivot(place) => if tab.texts(css(".verdict button")).get(place) is some(name) {
       tab.click("Pivot on {name}")
-      expect tab.texts(css(".span.selected .pivot .name")) == [name]
+      if sketch.floors[index].has_pedal {
+        expect tab.texts(css(".span.selected .name"))[0].cut('/').0 == name
+      } else {
+        expect tab.texts(css(".span.selected .pivot .name")) == [name]
+      }
+
       tonic = sketch.song().home().tonic + sketch.floors[index].shift
       chord = chorus.read_chord(name) else panic("not a chord")
       sketch.floors[index].pick = Pick {
@@ -172,7 +181,7 @@ fn random_moves(seed: u64, count: Size) -> List<Move> {
   var dice = random.new(seed), moves = List<Move>()
   for _ in 0..count {
     (pitch, position) = (dice.below(12), u8(dice.below(256)))
-    moves.push(match dice.below(13) {
+    moves.push(match dice.below(15) {
       0 => :make(:chorus([Chord(pitch, Quality.all[dice.below(Quality.all.size)])]))
       1 => :make(:home(Key { tonic: pitch, mode: Mode.all[dice.below(2)] }))
       2 | 3 => :make(:stack(pitch))
@@ -183,6 +192,7 @@ fn random_moves(seed: u64, count: Size) -> List<Move> {
       8 => :make(:floor(position, :pivot(dice.below(4))))
       9 | 10 => :undo
       11 => :redo
+      12 | 13 => :make(:floor(position, :pedal))
       else => :reload
     })
   }
@@ -203,6 +213,7 @@ test "the tower is right after one edit of each kind" {
     :undo,
     :make(:floor(1, :pivot(2))),
     :make(:floor(1, :shift(2))),
+    :make(:floor(1, :pedal)),
     :make(:floor(0, :beats(3))),
     :make(:floor(2, :style(:theatrical))),
     :make(:floor(0, :remove)),

@@ -116,14 +116,19 @@ fn expect_bridge(tab: BrowserTab, sketch: Sketch, level: Size, played: Section) 
   marked = texts(tab, section, ".pivot .name")
   expect marked.all(name => notes_of(name).are_in(below) and notes_of(name).are_in(above))
 
-  own = sketch.floors[level].own_bridge()
+  own = sketch.floors[level].own_bridge(above)
   if own is some(expected) {
     expect List.filled_by(held.size, i => (held[i], beats[i])) == expected
     first = held.find_where(it => it is some(notes) and notes.are_in(below) and notes.are_in(above))
     expect texts(tab, section, ".purpose")
       == List.filled_by(held.size, i => Text(if i == first { "pivot" } else { "written" }))
   } else {
-    expect marked.size == (if has_pivot { 1 } else { 0 }) and not held.has(none)
+    // The crane's chords are over their roots, or else over the pedal, which may spoil the pivot.
+    plain = held.map(notes => notes?.over_root() else panic("the crane never writes N.C."))
+    expect held == plain.map(notes => sketch.floors[level].as_played(notes, above))
+    expect (plain[0].are_in(below) and plain[0].are_in(above)) == has_pivot
+    is_kept = held[0] is some(notes) and notes.are_in(below) and notes.are_in(above)
+    expect marked.size == (if is_kept { 1 } else { 0 })
   }
 
   marks = texts(tab, section, ".mark")
@@ -156,17 +161,19 @@ test "any song is drawn with the right chords, roles, beats and pivots" (sketch:
 
 test "the largest song is drawn right" {
   set_time_limit(120s)
-  sketch = if each(false, true) { written_skyscraper() } else { skyscraper() }
+  plain = if each(false, true) { written_skyscraper() } else { skyscraper() }
+  sketch = if each(false, true) { plain.with_pedals() } else { plain }
   expect_tower(sketch.open(), sketch)
 }
 
 test "a lift by each of the twelve intervals is drawn right, in each style and mode" {
-  (style, mode) = (each(Style.all), each(Mode.all))
+  (style, mode, has_pedal) = (each(Style.all), each(Mode.all), each(false, true))
   floors = List.filled_by(12, rise => Rigging {
     shift: rise * (rise + 1) / 2 % 12,
     style,
     beats: 2 + rise % 7,
     pick: none,
+    has_pedal,
   })
 
   sketch = Sketch {

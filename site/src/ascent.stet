@@ -57,6 +57,7 @@ spec fn is_floor(section: Section, slots: [Slot], home: Key, shift: Shift) -> Bo
 
 spec fn is_bridge(section: Section, below: Section, above: Section, floor: Floor) -> Bool {
   section.part is :bridge(built)
+    and built == Bridge(below.key, above.key, floor.lift)
     and built.from == below.key
     and built.to == above.key
     and built.lift == floor.lift

@@ -12,10 +12,12 @@ pub const ticks_per_beat = 4
 pub data Note { instrument: Instrument, number: Int, start: Int, length: Int, force: F64 = 1.0 }
 
 // A drum has no pitch, so it suits any chord, and nothing else suits N.C. They're listed here, so
-// that a slip in the `is_drum` column can't excuse another player.
+// that a slip in the `is_drum` column can't excuse another player. The bass has just one note.
 spec fn suits(instrument: Instrument, number: Int, chord: Chord?) -> Bool {
   (instrument is :kick | :snare | :hat | :tom | :crash)
-    or (chord is some(held) and held.has(number.floor_mod(12)))
+    or (chord is some(held)
+      and held.has(number.floor_mod(12))
+      and (instrument != :bass or number.floor_mod(12) == held.bass))
 }
 
 // The note is one of this chord's, and sounds only while that's held, which is from the tick
@@ -28,6 +30,11 @@ spec fn fits(note: Note, slot: Stint, start: Int) -> Bool {
 // It fits one of these chords, which are played in turn from the tick `start`.
 spec fn fits_one(note: Note, slots: [Stint], start: Int) -> Bool {
   any i in 0..slots.size { fits(note, slots[i], start + 4 * beats_of(slots[..i])) }
+}
+
+spec fn sounds_during(note: Note, sections: [Section], index: Size) -> Bool {
+  note.start < 4 * beats_in(sections[..index + 1])
+    and note.start + note.length > 4 * beats_in(sections[..index])
 }
 
 // The first note of this pitch, going up from `lowest`.
@@ -153,6 +160,18 @@ pub fn arrange(sections: [Section], groove: Groove) -> List<Note> {
   claim every note in result {
     any i in 0..sections.size {
       fits_one(note, sections[i].slots, 4 * beats_in(sections[..i]))
+    }
+  }
+
+  // At no time in a bridge that has a pedal does the bass sound any note but the new key's fifth.
+  claim every note in result {
+    every i in 0..sections.size {
+      if note.instrument == :bass
+          and sections[i].part is :bridge(bridge)
+          and bridge.lift.pedal is not none
+          and sounds_during(note, sections, i) {
+        note.number.floor_mod(12) == (bridge.to.tonic + 7) % 12
+      }
     }
   }
 

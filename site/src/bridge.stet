@@ -149,6 +149,16 @@ pub type Bridge {
   claim if not @is_written {
     every i in 1..@purposes.size { @purposes[i] != :pivot }
   }
+  // If its first chord isn't a pivot, no later one could have been. Over a pedal, that's because
+  // none is on the new key's minor third.
+  claim if not @is_written {
+    every i in 1..@slots.size {
+      @slots[i].chord is some(chord) and chord.root != (@to.tonic + 3) % 12
+    }
+  }
+  claim if not @is_written and @purposes[0] != :pivot {
+    every held in @slots { not is_common(held, @from, @to) }
+  }
   // The crane gives an abrupt bridge's last chord just the beat on which the door is kicked in.
   claim if not @is_written and @lift.style == :abrupt { @slots[@slots.size - 1].beats == 1 }
 
@@ -220,6 +230,16 @@ fn plain_bridge(from: Key, to: Key, lift: Lift) -> Bridge {
   }
 }
 
+// Only a pedal from outside the old signature can spoil a pivot. The only chord that the old key
+// has over such a note is its major V, which is then on the new key's minor third.
+proof fn pedal_that_spoils_one_spoils_all(from: Key, to: Key, first: Chord, later: Chord) {
+  require later.bass == (to.tonic + 7) % 12 and later.root != (to.tonic + 3) % 12
+  require is_pivot(first, from, to) and not is_pivot(Chord { ..first, bass: later.bass }, from, to)
+  claim not belongs(later, from)
+
+  prove not from.has(later.bass)
+}
+
 // The pedal is one of a chord's notes, so the pivot is judged afresh over it.
 fn over_pedal(plain: Bridge, pedal: Pedal) -> Bridge {
   proved require plain.lift.pedal is none
@@ -232,6 +252,11 @@ fn over_pedal(plain: Bridge, pedal: Pedal) -> Bridge {
     purposes = labeled(slots, plain.from, plain.to)
   } else if purposes[0] == :pivot and not pivots_on(slots[0], plain.from, plain.to) {
     purposes[0] = :link
+    prove every i in 1..slots.size { not is_common(slots[i], plain.from, plain.to) } by {
+      if plain.slots[0].chord is some(first) and slots[i].chord is some(later) {
+        pedal_that_spoils_one_spoils_all(plain.from, plain.to, first, later)
+      }
+    }
   }
 
   Bridge { ..plain, lift: Lift { ..plain.lift, pedal }, slots, purposes }
@@ -253,6 +278,15 @@ pub fn Bridge.new(from: Key, to: Key, lift: Lift) -> Bridge {
 
   plain = plain_bridge(from, to, Lift { ..lift, pedal: none })
   if lift.pedal is some(pedal) { over_pedal(plain, pedal) } else { plain }
+}
+
+// Under its pedal, a bridge has just the chords that the lift has with none.
+pub proof fn pedal_keeps_the_chords(from: Key, to: Key, lift: Lift) {
+  spec on = Bridge(from, to, Lift { ..lift, pedal: :fifth })
+  spec off = Bridge(from, to, Lift { ..lift, pedal: none })
+  claim are_over_fifth(on.slots, off.slots, to)
+  claim on.without_pedal() == off
+  claim on.cranes_entries() == off.cranes_entries()
 }
 
 pub fn Bridge.without_pedal(self) -> Bridge {

@@ -56,6 +56,7 @@ table cadence(style: Style, mode: Mode) -> List<(Int, Quality, Purpose)> {
 pub fn arrival(style: Style, to: Key, most: Size) -> List<Step> {
   claim result.size <= most
   claim every step in result { step.purpose != :pivot }
+  claim every step in result { step.chord.root != (to.tonic + 3) % 12 }
 
   var steps = cadence(style, to.mode)
     .map(((root, quality, purpose)) => Step { chord: to.chord_on(root, quality), purpose })

@@ -114,6 +114,7 @@ proof fn when_distant_keys_share_a_dominant(from: Key, to: Key) {
   claim share_a_dominant(from, to) == (from.mode == :minor and rise != 6)
 
   if from.mode == :minor and rise == 1 {
+    // Going up, the old key's VI is the new key's V.
     sixth_is_next_dominant(from, to)
   } else if from.mode == :minor and rise == 11 {
     // Going down, it's the same two keys the other way round.

@@ -63,12 +63,14 @@ These hold for every song that the page accepts. The claims are in site/src.
 | The rule | Its claims | Where the proof stops |
 |-|-|-|
 | Every floor has the chorus's chords for the same beats, with every note moved by exactly that floor's number of semitones. | ascent | It starts from the chorus as it was read, and is about note names. Octaves are only tested. |
-| A chord that's labeled as a pivot belongs to the key below and to the key above. | bridge, key, labels, ascent | It takes the ground floor's key as stated or guessed. |
+| A chord that's labeled as a pivot belongs to the key below and to the key above, with any pedal that's under it. | bridge, key, labels, ascent | It takes the ground floor's key as stated or guessed. |
 | A bridge's chords add up to exactly the beats that it was given, whoever wrote it. | bridge, ascent | Which chords each style uses is only tested. |
-| Whenever your chords can fill the beats, the bridge is exactly those, in your order. Each one that has a count lasts for that, and the others differ by a beat at most, with the longer ones first. | written, bridge, ascent | It starts from the chords as they were read. Reading your text is only tested, and so is the mark "Doesn't fit". |
-| The first of your chords that belongs to both keys is labeled as the pivot, and no other is. Pivoting on another chord replaces just that one, or else your first, and keeps every count. | bridge | Writing the new chords into the field is only tested. |
+| Whenever your chords can fill the beats, the bridge is exactly those, in your order, but for a pedal in the bass. Each one that has a count lasts for that, and the others differ by a beat at most, with the longer ones first. | written, bridge, ascent | It starts from the chords as they were read. Reading your text is only tested, and so is the mark "Doesn't fit". |
+| The first of your chords that belongs to both keys, as it's played, is labeled as the pivot, and no other is. Pivoting on another chord replaces just the one that's the pivot with the pedal off, or else your first, and keeps every count. | bridge | Writing the new chords into the field is only tested, and so is that a button goes by the bridge with its pedal off. |
 | Retyping the chorus or changing a floor moves its written chords, and their bass notes, just as far as its key signature moves. Changing one floor leaves the others alone. | song, bridge, key | That the controls do this, that the field shows it, and that nothing else moves your chords, are only tested. |
-| The crane's bridge begins on a pivot whenever one exists. That's the role that you picked whenever it's among the lift's pivots, and otherwise the first. Any bridge reports that there's none just when no chord belongs to both keys, which is when they're a tritone apart, or major and a semitone apart. It reports an unused pivot just when one exists and none of its chords is one. | bridge, pivot, pick | A chord is one of the 18 kinds that the page knows, over any bass note. Which pivots are listed, and in what order, is only tested, and so is that a button saves its own pick. |
+| With its pedal off, the crane's bridge begins on a pivot whenever one exists. That's the role that you picked whenever it's among the lift's pivots, and otherwise the first. Over a pedal, that chord keeps its label just when it still belongs to both keys. Any bridge reports that there's none just when no chord belongs to both keys, which is when they're a tritone apart, or major and a semitone apart. It reports an unused pivot just when one exists and none of its chords is one. | bridge, pivot, pick | A chord is one of the 18 kinds that the page knows, over any bass note. Which pivots are listed, and in what order, is only tested, and so is that a button saves its own pick. |
+| With the pedal on, a bridge has the chords, the order and the beats that it has with it off, each over the new key's fifth, and N.C. is still N.C. The bass sounds no other note at any time in that bridge. "Start from the crane's" has the same chords either way. | bridge, band | That the bass does play, in its style's rhythm, is only tested. So are that each name shows its bass, and what a pressed chord or the MIDI file is given. |
+| A bridge depends only on its two keys and its own lift, so a pedal changes no other. Every floor is the chorus, whatever the pedals. | ascent | It's about chords and beats. That the band's other notes stay the same is only tested, and so is that the switch changes just its own lift. |
 | A bridge chord is labeled as outside a key just when it doesn't belong to it. | labels, key | Its name and its numerals are only tested. |
 | Each kind of chord has just the notes that its symbol calls for, and each key has the seven of its signature. | chord, key | What a symbol means is written out in `symbols.stet`, and what belongs to a key in `belongs`. Both are taken as given. |
 | A typed suffix, such as `min7` or `Δ`, is never read as a chord with other notes. A chorus is one to eight whole bars. | chorus | That a chord is accepted, its root and its bass, and where one chord ends, are only tested. |
@@ -94,6 +96,10 @@ by `musician.tests`, which shares no table with the page.
   changes of key, undos and reloads in a few random sessions. Eight long names are measured on a phone's screen.
 - **A blank field** gives the charts and MIDI files of the release before there was one, for every interval,
   style and length, from C and from Am.
+- **Pedals** are in the generated songs and the random edits, and the crane's chords are read back over one for every
+  pair of keys. In a few random sessions, a second browser gets the same edits with no pedal, and has to end with
+  the same song. With the pedal off, a sample of written bridges has the charts, MIDI files and links of the
+  release before there was one. The ticket's eight long names are measured on a phone's screen.
 - **Picks** are followed through changes of key and reloads, in a few random sessions. Older songs are
   opened with every place that they could have picked, for a lift by every interval from C and from Am.
 - **Typing.** Every suffix is tried on every root, against notes that are written out by hand. Chords
@@ -156,6 +162,8 @@ breaks a limit on floors, shifts, beats, tempo or its name.
   they replace. Otherwise the pedal would leave a trace in the field.
 - The pedal is spelled like any other bass note, so in a bridge's first chord it's as the old key would spell it.
   From C major to F♯ major, that gives G7/D♭ and then G♯m7/C♯.
+- A song with no pedal is saved and linked just as it was before there was one. A release from before then opens
+  a song that has one with it off, and loses the pedal if it saves that song.
 - A chorus has up to 8 bars of 4 beats, and a bridge has 2 to 8 beats. There can be 12 floors above
   the ground, each from 5 semitones below it to 12 above. A new floor that would be higher than that
   drops an octave. The song ends with a bar of the top floor's home chord.

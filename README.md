@@ -58,27 +58,53 @@ Your songs are saved in your browser, and you can take one away as a link, a cho
 
 ### Proved
 
-These hold for every song that the page accepts. The claims are in site/src.
+These hold for every song that the page accepts. The proofs are about the chords, beats and notes that the
+page works out, and they all stop at the same places:
 
-| The rule | Its claims | Where the proof stops |
+- **What goes in is only tested.** That's reading your text, apart from the two rules about typing below,
+  guessing the key, and that each control makes the change that it should. The proofs trust the ground
+  floor's key, even if it's guessed or stated wrongly.
+- **What comes out is only tested.** That's all that the page draws or says, such as chord names, numerals,
+  their parentheses and the marks on a lift. So are the chart, the MIDI file, links, the browser's storage
+  and the sound. No proof says that the page never panics.
+- **The music theory is taken as given.** A chord is one of the 18 kinds that the page knows, over any bass
+  note. `symbols.stet` says what each symbol means, and `belongs` in `key.stet` says what belongs to a key.
+
+The claims are in the files of site/src that are named here.
+
+| The rule | Its claims | Also only tested |
 |-|-|-|
-| Every floor has the chorus's chords for the same beats, with every note moved by exactly that floor's number of semitones. | ascent | It starts from the chorus as it was read, and is about note names. Octaves are only tested. |
-| A chord that's labeled as a pivot belongs to the key below and to the key above, with any pedal that's under it. | bridge, key, labels, ascent | It takes the ground floor's key as stated or guessed. |
-| A bridge's chords add up to exactly the beats that it was given, whoever wrote it. | bridge, ascent | Which chords each style uses is only tested. |
-| Whenever your chords can fill the beats, the bridge is exactly those, in your order, but for a pedal in the bass. Each one that has a count lasts for that, and the others differ by a beat at most, with the longer ones first. | written, bridge, ascent | It starts from the chords as they were read. Reading your text is only tested, and so is the mark "Doesn't fit". |
-| The first of your chords that belongs to both keys, as it's played, is labeled as the pivot, and no other is. Pivoting on another chord replaces just the one that's the pivot with the pedal off, or else your first, and keeps every count. | bridge | Writing the new chords into the field is only tested, and so is that a button goes by the bridge with its pedal off. |
-| Retyping the chorus or changing a floor moves its written chords, and their bass notes, just as far as its key signature moves. Changing one floor leaves the others alone. | song, bridge, key | That the controls do this, that the field shows it, and that nothing else moves your chords, are only tested. |
-| With its pedal off, the crane's bridge begins on a pivot whenever one exists. That's the role that you picked whenever it's among the lift's pivots, and otherwise the first. Over a pedal, that chord keeps its label just when it still belongs to both keys. Any bridge reports that there's none just when no chord belongs to both keys, which is when they're a tritone apart, or major and a semitone apart. It reports an unused pivot just when one exists and none of its chords is one. | bridge, pivot, pick | A chord is one of the 18 kinds that the page knows, over any bass note. Which pivots are listed, and in what order, is only tested, and so is that a button saves its own pick. |
-| With the pedal on, a bridge has the chords, the order and the beats that it has with it off, each over the new key's fifth, and N.C. is still N.C. The bass sounds no other note at any time in that bridge. "Start from the crane's" has the same chords either way. | bridge, band | That the bass does play, in its style's rhythm, is only tested. So are that each name shows its bass, and what a pressed chord or the MIDI file is given. |
-| A bridge depends only on its two keys and its own lift, so a pedal changes no other. Every floor is the chorus, whatever the pedals. | ascent | It's about chords and beats. That the band's other notes stay the same is only tested, and so is that the switch changes just its own lift. |
-| A bridge chord is labeled as outside a key just when it doesn't belong to it. | labels, key | Its name and its numerals are only tested. |
-| Each kind of chord has just the notes that its symbol calls for, and each key has the seven of its signature. | chord, key | What a symbol means is written out in `symbols.stet`, and what belongs to a key in `belongs`. Both are taken as given. |
-| A typed suffix, such as `min7` or `Δ`, is never read as a chord with other notes. A chorus is one to eight whole bars. | chorus | That a chord is accepted, its root and its bass, and where one chord ends, are only tested. |
-| Apart from the drums, the band's arrangement has no note from outside the chord of the moment, none that's held into the next chord, and none at all during N.C. | band | That no note of the chord is left out is only tested, and so is turning notes into sound. |
-| Putting a song among "Your songs" removes nothing but the version that it was made from. Deleting one removes one copy of it and no other song, and putting it back removes none. | shelf | That the page does so for every change, and names the right version or song, is only tested. So is that a deleted song stays gone. |
-| The song ends with a bar of the top floor's home chord. | ascent, key | That it's a plain triad is only tested. |
-
-No proof covers what a view draws, or says that the page never panics.
+| **Floors** | | |
+| Every floor has the chorus's chords for the same beats, with every note moved by exactly that floor's number of semitones. | ascent | Which octave a note is played in. |
+| The song ends with a bar of the top floor's home chord. | ascent, key | That it's a plain triad. |
+| **Every bridge** | | |
+| Its chords add up to exactly the beats that it was given. | bridge, ascent | |
+| A chord that's labeled as a pivot belongs to both keys, counting any pedal under it. | bridge, key, labels, ascent | |
+| A chord counts as outside a key just when it doesn't belong to it. | labels, key | |
+| A lift has "No pivot" just when no chord belongs to both keys. That's when they're a tritone apart, or major and a semitone apart. | bridge, pivot | |
+| A lift has "Pivot not used" just when a pivot exists and none of the bridge's chords is one. | bridge | |
+| A bridge depends only on its two keys and its own lift's settings, so one lift's pedal changes no other bridge. | ascent | That the band plays the other bridges and the floors note for note as before. |
+| **The crane's bridge** | | |
+| With the pedal off, it begins on a pivot whenever one exists. That's your pick if it's on offer, and otherwise the first on offer. | bridge, pivot, pick | Which pivots are offered, in what order, and which chords follow in each style. |
+| With the pedal on, that first chord is labeled as a pivot just when it still belongs to both keys. | bridge | |
+| **Your own bridge** | | |
+| Whenever your chords can fill the beats, the bridge is exactly those, in your order, apart from a pedal in the bass. | written, bridge, ascent | |
+| A chord with a count lasts for that many beats. The others differ by a beat at most, with the longer ones first. | written, bridge | |
+| The first of your chords that belongs to both keys, counting any pedal, is labeled as the pivot, and no other is. | bridge | |
+| Choosing another pivot replaces just your pivot, or your first chord if you have none, and keeps every count. | bridge | That it goes by the bridge with its pedal off. |
+| Retyping the chorus or changing a floor's key moves your chords, and their bass notes, just as far as that floor's key signature moves. Changing one floor leaves the others' chords alone. | song, bridge, key | That nothing else moves your chords. |
+| **A pedal bass** | | |
+| The bridge has the chords, order and beats that it has with the pedal off, each over the new key's fifth. N.C. is still N.C. | bridge | |
+| The band's bass has no other note at any time in that bridge. | band | That it plays at all, its rhythm, and what you hear when you press a chord. |
+| The chords for "Start from the crane's" are the same with the pedal on or off. | bridge | That they're the crane's. |
+| **Notes and typing** | | |
+| Apart from the drums, the band has no note from outside the chord of the moment, holds none into the next chord, and has none during N.C. | band | That no note of the chord is left out. |
+| Each kind of chord has just the notes that its symbol calls for, and each key has the seven of its signature. | chord, key | |
+| A typed suffix, such as `min7` or `Δ`, is never read as a kind of chord with other notes. | chorus | That a chord is accepted, its root and its bass, and where one chord ends. |
+| A chorus is one to eight whole bars. | chorus | That each chord is in the bar where you typed it. |
+| **Your songs** | | |
+| Adding a song to the list removes nothing but the version that it was made from. | shelf | That every change is added, unless it's just an example, and that the page names the right version. |
+| Deleting a song removes one copy of it and no other song. Putting it back removes none. | shelf | That a deleted song stays gone. |
 
 ### Only tested
 
@@ -163,7 +189,8 @@ breaks a limit on floors, shifts, beats, tempo or its name.
 - The pedal is spelled like any other bass note, so in a bridge's first chord it's as the old key would spell it.
   From C major to F♯ major, that gives G7/D♭ and then G♯m7/C♯.
 - A song with no pedal is saved and linked just as it was before there was one. A release from before then opens
-  a song that has one with it off, and loses the pedal if it saves that song.
+  a song that has one with it off, and its open tabs refuse to save over it. After a rollback, though, saving any
+  song drops the pedals of all of them, and sets the old list aside as "shelf.replaced".
 - A chorus has up to 8 bars of 4 beats, and a bridge has 2 to 8 beats. There can be 12 floors above
   the ground, each from 5 semitones below it to 12 above. A new floor that would be higher than that
   drops an octave. The song ends with a bar of the top floor's home chord.

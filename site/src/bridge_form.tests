@@ -1,8 +1,9 @@
+import codec
 import random
 import test_tabs { BrowserTab, css, open_tab, wait }
 import ./helpers {
-  FakeSpeakers, bridge_drawn, chart, copied_address, drawn, keys, last_cue, lit, midi_file,
-  open_song,
+  FakeSpeakers, bridge_drawn, chart, chords, copied_address, drawn, keys, last_cue, lit, midi_file,
+  open_song, type_afresh,
 }
 import ./musician { Notes, scale_of }
 import ./sketches { heard }
@@ -235,6 +236,53 @@ test "my chords move with To and with the chorus, but not with the key that it's
   expect tab.value(field) == "C D/F♯ Bm7 E7"
   for _ in 0..3 { tab.click("Undo") }
   expect (tab.value("Chorus chords"), tab.value(field)) == ("C G Am F", "B♭ C/E Am7 D7")
+}
+
+test "correcting a guess that moved my chords brings them back" {
+  tab = open_song()
+  tab.type(field, "G A7")
+  type_afresh(tab, "C G Am D")
+  expect (keys(tab), bridge_drawn(tab)) == ("G major, A major", "*D:2 E7:2")
+  tab.type("It’s written in", "C major")
+  expect (tab.value(field), bridge_drawn(tab)) == ("G A7", "*G:2 A7:2")
+  tab.click("Undo")
+  expect (tab.value("It’s written in"), bridge_drawn(tab)) == ("", "*D:2 E7:2")
+  tab.click("Redo")
+  expect bridge_drawn(tab) == "*G:2 A7:2"
+
+  type_afresh(tab, "C G Am F")
+  expect bridge_drawn(tab) == "*G:2 A7:2"
+  friend = open_tab(copied_address(tab), browser: "friend")
+  tab.reload()
+  for later in [tab, friend] {
+    expect (later.value(field), bridge_drawn(later)) == ("G A7", "*G:2 A7:2")
+  }
+}
+
+test "stating a key moves my chords only if it changes the signature" {
+  tab = open_song()
+  tab.type(field, "G A7")
+  tab.type("It’s written in", "A minor")
+  expect (tab.value(field), chords(tab, 2)) == ("G A7", "G A7")
+  tab.type("It’s written in", "C major")
+  type_afresh(tab, "E B C#m A")
+  expect (tab.value(field), chords(tab, 2)) == ("G A7", "G A7")
+  for key in ["E major", "E major (a guess)"] {
+    tab.type("It’s written in", key)
+    expect (tab.value(field), bridge_drawn(tab)) == ("B C♯7", "*B:2 C♯7:2")
+  }
+}
+
+test "a song or a link from when a stated key moved nothing opens with the chords that it had" {
+  stated = each("", `"stated_key":{"tonic":0,"mode":"major"},`)
+  kept = `{"stet_version":2,"chorus":"C G Am D",`
+    + stated
+    + `"floors":[{"id":1,"shift":2,"lift":{"written":{"text":"G A7","moved":7}}}]}`
+  linked = open_tab("/#song={codec.base64_url(kept)}")
+  linked.store(:local, "song", kept)
+  for tab in [linked, open_tab("/")] {
+    expect (tab.value(field), chords(tab, 2)) == ("D E7", "D E7")
+  }
 }
 
 test "a change that keeps the key signature moves nothing" {

@@ -377,7 +377,8 @@ test "my chords move just as their floor's signature does, through random edits,
       }
     }
 
-    if move <= 3 {
+    // Unless they're retyped or undone, it doesn't matter which control was used.
+    if move is not 6 | 7 {
       rise = signature_rise(was_in, drawn(tab, 5, ".plaque strong"))
       next = next.map(held => held.map(notes => notes.raised(rise)))
     }

@@ -81,19 +81,24 @@ spec fn has_followed(after: Lift, before: Lift, was_in: Key, is_in: Key) -> Bool
   after == before.transposed(signature_shift(was_in, is_in))
 }
 
+// The same of every floor, when it's the ground floor's key that may have changed.
+spec fn have_all_followed(after: Song, before: Song) -> Bool {
+  after.floors.size == before.floors.size and every i, floor in before.floors {
+    after.floors[i] == Floor { ..floor, lift: after.floors[i].lift }
+      and has_followed(
+        after.floors[i].lift,
+        floor.lift,
+        before.home().transposed(floor.shift),
+        after.home().transposed(floor.shift),
+      )
+  }
+}
+
 // Text that has a mistake leaves the song with the last chorus that didn't.
 pub fn Song.type_chorus(edit self, text: Str) {
   claim @typed() == text
   claim @chorus == (if typing.objection_to(text) is none { text } else { old @chorus })
-  claim @floors.size == old @floors.size and every i, floor in old @floors {
-    @floors[i] == Floor { ..floor, lift: @floors[i].lift }
-      and has_followed(
-        @floors[i].lift,
-        floor.lift,
-        (old @home()).transposed(floor.shift),
-        @home().transposed(floor.shift),
-      )
-  }
+  claim have_all_followed(self, old self)
 
   if typing.objection_to(text) is none {
     was_in = @home()
@@ -107,6 +112,14 @@ pub fn Song.type_chorus(edit self, text: Str) {
   } else {
     @draft = text
   }
+}
+
+// With no key, the song goes back to the guess.
+pub fn Song.state_key(edit self, key: Key?) {
+  claim self == Song { ..old self, stated_key: key, floors: @floors }
+  claim have_all_followed(self, old self)
+
+  @stated_key = key
 }
 
 pub fn Song.type_bridge(edit self, id: Int, text: Str) {

@@ -173,7 +173,7 @@ pub fn fill_bridge(id: Int, text: Str) { change(it => it.type_bridge(id, text)) 
 
 pub fn type_name(text: Str) { change(it => it.type_name(text), gesture: :naming) }
 
-pub fn state_key(key: Key?) { change(it => it.stated_key = key) }
+pub fn state_key(key: Key?) { change(it => it.state_key(key)) }
 
 pub fn stack(tonic: Pitch) {
   change(it => it.stack(tonic))

@@ -37,8 +37,9 @@ Your songs are saved in your browser, and you can take one away as a link, a cho
 - **The pivot** is the first of your chords that belongs to both keys, and the others are labeled "written". If
   a pivot exists and you've used none, the page says "Pivot not used". While your bridge is in use, a pivot
   button replaces your pivot, or else your first chord, and leaves the beats and the crane's pick alone.
-- **Your chords move with the floor that they lead to,** by as many semitones as "To" or a retyped chorus moves
-  its key signature. "It's written in" never moves them, and nor does moving or removing floors.
+- **Your chords move with the floor that they lead to,** by as many semitones as its key signature moves, whether
+  that's by "To", a retyped chorus or "It's written in". Moving or removing floors doesn't move them. The limit is
+  that a bridge written by ear under a wrong key moves when that's corrected, so check the key before you write one.
 - **The style** still decides how the band plays, and an abrupt lift kicks on its last beat.
 - Your chords are saved, undone and linked even while they don't fit. The chart and the MIDI file have the
   bridge that's played.
@@ -92,7 +93,7 @@ The claims are in the files of site/src that are named here.
 | A chord with a count lasts for that many beats. The others differ by a beat at most, with the longer ones first. | written, bridge | |
 | The first of your chords that belongs to both keys, counting any pedal, is labeled as the pivot, and no other is. | bridge | |
 | Choosing another pivot replaces just your pivot, or your first chord if you have none, and keeps every count. | bridge | That it goes by the bridge with its pedal off. |
-| Retyping the chorus or changing a floor's key moves your chords, and their bass notes, just as far as that floor's key signature moves. Changing one floor leaves the others' chords alone. | song, bridge, key | That nothing else moves your chords. |
+| Retyping the chorus, stating its key, going back to the guess or changing a floor's key moves your chords, and their bass notes, just as far as that floor's key signature moves. Changing one floor leaves the others' chords alone. | song, bridge, key | That nothing else moves your chords. |
 | **A pedal bass** | | |
 | The bridge has the chords, order and beats that it has with the pedal off, each over the new key's fifth. N.C. is still N.C. | bridge | |
 | The band's bass has no other note at any time in that bridge. | band | That it plays at all, its rhythm, and what you hear when you press a chord. |

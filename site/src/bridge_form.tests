@@ -218,7 +218,7 @@ test "while my chords don't fit, a pivot button picks the crane's pivot" {
   expect (tab.value(field), bridge_drawn(tab)) == ("G (5)", "*Em:2 Em7:1 A7:1")
 }
 
-test "my chords move with To and with the chorus, but not with the key that it's written in" {
+test "my chords move with To, with the chorus and with the key that it's written in" {
   tab = open_song()
   tab.type(field, "F G/B Em7 A7")
   tab.type("To", "G major (+7)")
@@ -228,12 +228,12 @@ test "my chords move with To and with the chorus, but not with the key that it's
   expect drawn(tab, 2, ".numeral.old") == "(♭VII) I vi7 (II7)"
 
   tab.type("It’s written in", "G major")
-  expect keys(tab) == "G major, D major" and drawn(tab, 2, ".numeral.old") == "IV V iii7 (VI7)"
-  expect (tab.value(field), bridge_drawn(tab)) == ("C D/F♯ Bm7 E7", "C:1 *D/F♯:1 Bm7:1 E7:1")
+  expect keys(tab) == "G major, D major" and drawn(tab, 2, ".numeral.old") == "(♭VII) I vi7 (II7)"
+  expect (tab.value(field), bridge_drawn(tab)) == ("F G/B Em7 A7", "F:1 *G/B:1 Em7:1 A7:1")
 
   // A key that's stated holds the floors where they are, whatever the chorus.
   tab.type("Chorus chords", "E B")
-  expect tab.value(field) == "C D/F♯ Bm7 E7"
+  expect tab.value(field) == "F G/B Em7 A7"
   for _ in 0..3 { tab.click("Undo") }
   expect (tab.value("Chorus chords"), tab.value(field)) == ("C G Am F", "B♭ C/E Am7 D7")
 }

@@ -94,6 +94,15 @@ spec fn have_all_followed(after: Song, before: Song) -> Bool {
   }
 }
 
+// The ground floor was in this key, so every floor's has changed with it.
+fn Song.move_bridges_from(edit self, was_in: Key) {
+  is_in = @home()
+  @floors = @floors.map(floor => {
+    moved = signature_shift(was_in.transposed(floor.shift), is_in.transposed(floor.shift))
+    Floor { ..floor, lift: floor.lift.transposed(moved) }
+  })
+}
+
 // Text that has a mistake leaves the song with the last chorus that didn't.
 pub fn Song.type_chorus(edit self, text: Str) {
   claim @typed() == text
@@ -104,11 +113,7 @@ pub fn Song.type_chorus(edit self, text: Str) {
     was_in = @home()
     @chorus = text
     @draft = none
-    is_in = @home()
-    @floors = @floors.map(floor => {
-      moved = signature_shift(was_in.transposed(floor.shift), is_in.transposed(floor.shift))
-      Floor { ..floor, lift: floor.lift.transposed(moved) }
-    })
+    @move_bridges_from(was_in)
   } else {
     @draft = text
   }
@@ -119,7 +124,9 @@ pub fn Song.state_key(edit self, key: Key?) {
   claim self == Song { ..old self, stated_key: key, floors: @floors }
   claim have_all_followed(self, old self)
 
+  was_in = @home()
   @stated_key = key
+  @move_bridges_from(was_in)
 }
 
 pub fn Song.type_bridge(edit self, id: Int, text: Str) {

@@ -1,6 +1,7 @@
 #!/usr/bin/env node
 // Page tests fake the speakers. This opens the built site in Chromium, and listens to what the
-// audio thread really sends to them.
+// audio thread really sends to them, on a good connection and on bad ones.
+import { equal } from "node:assert/strict";
 import { spawn } from "node:child_process";
 import { mkdtempSync, readFileSync, rmSync, writeFileSync } from "node:fs";
 import { createServer } from "node:http";
@@ -9,8 +10,17 @@ import { join } from "node:path";
 import { once } from "node:events";
 import { setTimeout as sleep } from "node:timers/promises";
 
-const server = createServer((request, response) => {
+// How the server answers for the synthesizer, which the page downloads at the first press.
+let synthesizer = {};
+
+const server = createServer(async (request, response) => {
   const name = request.url === "/" ? "index.html" : request.url;
+  if (name.startsWith("/assets/audio-")) {
+    const { delay = 0, isDown = false } = synthesizer;
+    await sleep(delay);
+    if (isDown) return response.writeHead(503).end();
+  }
+
   try {
     const body = readFileSync(join(process.env.SITE, name));
     response.setHeader("content-type", name.endsWith(".js") ? "text/javascript" : "text/html");
@@ -24,7 +34,14 @@ await once(server, "listening");
 const profile = mkdtempSync(join(tmpdir(), "crane-"));
 const chromium = spawn(
   process.env.CHROME_PATH ?? "chromium",
-  ["--headless", "--no-sandbox", "--remote-debugging-pipe", `--user-data-dir=${profile}`],
+  [
+    "--headless",
+    "--no-sandbox",
+    "--remote-debugging-pipe",
+    `--user-data-dir=${profile}`,
+    // By this name, the server is like another computer's, on plain http.
+    "--host-resolver-rules=MAP elsewhere.test 127.0.0.1",
+  ],
   { stdio: ["ignore", "ignore", "ignore", "pipe", "pipe"] },
 );
 await once(chromium, "spawn").catch(() => {
@@ -48,9 +65,7 @@ function send(method, params, sessionId) {
   });
 }
 
-const url = `http://127.0.0.1:${server.address().port}/`;
-const { targetId } = await send("Target.createTarget", { url });
-const { sessionId } = await send("Target.attachToTarget", { targetId, flatten: true });
+let targetId, sessionId;
 
 async function inPage(code, argument) {
   const expression = `(${code})(${JSON.stringify(argument)})`;
@@ -79,6 +94,7 @@ function tapSpeakers() {
 
 // The three strongest notes, or "silence".
 function heard() {
+  if (!window.ear) return "silence";
   const names = "C Db D Eb E F Gb G Ab A Bb B".split(" ");
   const decibels = new Float32Array(ear.frequencyBinCount);
   ear.getFloatFrequencyData(decibels);
@@ -94,15 +110,78 @@ function heard() {
 
 const click = (selector) => inPage((found) => document.querySelector(found).click(), selector);
 
-try {
+const notice = () => document.querySelector(".transport p")?.textContent ?? "";
+const lit = () => document.querySelector(".lit .name")?.textContent ?? "";
+
+const loading = "The sound is still loading, so the band is miming.";
+const failed =
+  "The sound’s download failed. Press Play or a chord to try again, and reload if it keeps failing.";
+
+async function openPage(download = {}, host = "127.0.0.1") {
+  if (targetId) await send("Target.closeTarget", { targetId });
+  synthesizer = download;
+  const url = `http://${host}:${server.address().port}/`;
+  ({ targetId } = await send("Target.createTarget", { url }));
+  ({ sessionId } = await send("Target.attachToTarget", { targetId, flatten: true }));
   await expectSoon(() => document.querySelector(".play")?.textContent, "Play the ascent");
   await inPage(tapSpeakers);
+}
+
+async function playsTheLitChords() {
+  await openPage();
   await click(".play");
   await expectSoon(heard, "C E G");
   await click(".tower > li:nth-child(7) .window");
   await expectSoon(heard, "Ab C Eb");
   await click(".play");
   await expectSoon(heard, "silence");
+}
+
+// The band sets off after three seconds, so it has played C by the time that the sound comes.
+async function joinsInLate() {
+  await openPage({ delay: 5000 });
+  await click(".play");
+  await expectSoon(notice, loading);
+  await expectSoon(notice, "");
+  await expectSoon(heard, "A C E");
+  equal(await inPage(lit), "Am");
+}
+
+async function staysStopped() {
+  await openPage({ delay: 5000 });
+  await click(".play");
+  await expectSoon(notice, loading);
+  await click(".play");
+  await expectSoon(notice, "");
+  await sleep(1000);
+  equal(await inPage(heard), "silence");
+}
+
+async function triesAgain(press) {
+  await openPage({ isDown: true });
+  await click(".play");
+  await expectSoon(notice, failed);
+  await click(".play");
+  synthesizer = {};
+  await click(press);
+  await expectSoon(heard, "C E G");
+  equal(await inPage(notice), "");
+}
+
+async function blamesPlainHttp() {
+  await openPage({}, "elsewhere.test");
+  await click(".play");
+  await expectSoon(notice, "This browser won’t make sound here, so the band is miming.");
+  await expectSoon(lit, "G");
+}
+
+try {
+  await playsTheLitChords();
+  await blamesPlainHttp();
+  await triesAgain(".play");
+  await triesAgain(".window");
+  await joinsInLate();
+  await staysStopped();
 } finally {
   send("Browser.close");
   await once(chromium, "exit");

@@ -145,7 +145,9 @@ by `musician.tests`, which shares no table with the page.
 - **A song's name** is tried on a few examples. **Deleting** is compared with a plain list in random
   sessions of two tabs, and is tried by keyboard and on a phone's screen.
 - **The sound.** The synthesizer's pitch and timing are measured from its samples, and `test/sound.mjs`
-  checks two chords that the built page sends to the speakers. Nobody has yet judged the mix by ear.
+  checks two chords that the built page sends to the speakers. It also tries a late download, a failed one and plain
+  http. Random presses are tried against slow and failing downloads, with fake speakers. Nobody has yet judged the
+  mix by ear.
 
 ### Checked as it runs
 
@@ -217,6 +219,11 @@ breaks a limit on floors, shifts, beats, tempo or its name.
   an Undo in another tab that goes back to that song. Back from a link doesn't.
 - Sound needs https, or a page that's served from your own computer. Without that, the page says so,
   and the band mimes.
+- The synthesizer is downloaded at the first press. The band waits three seconds for it, and then mimes, and the
+  page says that it's loading. It joins in where the band has got to, but a chord that was pressed by itself isn't
+  sounded that late. If the download fails, the page says so, and tries again at the next Play, "Hear this lift" or
+  pressed chord. It can't tell when only a reload would help, as after a new release, so it suggests one if the
+  download keeps failing.
 
 ## The code
 

@@ -113,7 +113,7 @@ const click = (selector) => inPage((found) => document.querySelector(found).clic
 const notice = () => document.querySelector(".transport p")?.textContent ?? "";
 const lit = () => document.querySelector(".lit .name")?.textContent ?? "";
 
-const loading = "The sound is still loading, so the band is miming.";
+const loading = "The sound is still loading.";
 const failed =
   "The sound’s download failed. Press Play or a chord to try again, and reload if it keeps failing.";
 

@@ -2,13 +2,15 @@
 import json
 import test_tabs { BrowserTab, css, open_blank_tab }
 import ./song { Floor, Shift, Song }
-import ./speakers { Speakers }
+import ./speakers { Progress, Speakers }
 import ./synth { Cue }
 
 // These have no clock, so the page goes by the test's.
 pub data FakeSpeakers {}
 
 pub FakeSpeakers is Speakers {
+  fn load(self) {}
+  fn progress(self) -> Progress { :loaded }
   fn play(self, _cue: Cue) -> Speakers.play { :playing }
   fn hush(self) {}
   fn clock(self) -> F64? { none }

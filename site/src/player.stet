@@ -9,8 +9,12 @@ import ./synth { Cue }
 
 // This is none while the band is resting.
 pub var playhead: F64? = none
-pub var is_silent = false
 var is_rehearsing = false
+
+// The band waits while the sound is `awaited`, and mimes if it's `late` or worse.
+pub type Sound = ready | awaited | late | failed | refused
+pub var sound = Sound.ready
+const patience = 3s
 
 // The chord that was last sounded by itself, until the song changes or is played.
 pub var touched: Spot? = none
@@ -35,6 +39,9 @@ pub live beats_in =
 var bookmark: (Size, F64) = (0, 0.0)
 var bookmarked_floors: Floors = []
 
+// The beat on which the band will stop, which comes early in a rehearsal.
+var ending = 0
+
 fn whole(beat: F64) -> Int { beat.floor().to_int() else panic("a beat is a small number") }
 
 pub fn toggle() {
@@ -44,6 +51,7 @@ pub fn toggle() {
 fn play_from(beat: Int) {
   @is_rehearsing = false
   @is_following = true
+  load_sound()
   perform(F64(beat), ascent.length(studio.sections))
 }
 
@@ -52,6 +60,7 @@ pub fn rehearse() {
   if studio.current.floors.is_empty() { return stop() }
   @is_rehearsing = true
   @is_following = false
+  load_sound()
   start = ascent.start_of(studio.sections, studio.selected_section)
   landing = ascent.start_of(studio.sections, studio.selected_section + 1)
   perform(F64(start - beats_per_bar), landing + min(2 * beats_per_bar, studio.sections[0].beats()))
@@ -72,6 +81,7 @@ pub fn touch(target: Spot) {
     play_from(ascent.start_of(studio.sections, target.section, slot: target.slot))
   } else {
     @touched = target
+    load_sound()
     audition(Cue { notes: band.strike(section.slots[target.slot].chord, section.shift) })
   }
 }
@@ -82,14 +92,37 @@ action audition(cue: Cue) {
   await send(cue)
 }
 
+// Each press calls this, so a download that failed is tried again.
+action load_sound() {
+  skip if running
+
+  began = Clock.monotonic()
+  Speakers.load()
+  loop {
+    was_late = @sound == :late
+    @sound = match Speakers.progress() {
+      :loading => if Clock.monotonic() - began < patience { :awaited } else { :late }
+      :loaded => :ready
+      :failed => :failed
+      :unsupported => :refused
+    }
+
+    // Late sound joins in where the band has got to.
+    if was_late and @sound == :ready and @playhead is some(beat) { perform(beat, @ending) }
+    if @sound is not :awaited | :late { return }
+    await sleep(20ms)
+  }
+}
+
 fn send(cue: Cue) {
-  answer = await Speakers.play(cue)
-  @is_silent = answer is not :playing
+  await until @sound != :awaited
+  if @sound != :ready { return }
+  if await Speakers.play(cue) is not :playing { @sound = :refused }
 }
 
 // The drawing goes by the sound's clock where it can, so that the two never drift apart.
 fn seconds(origin: MonotonicTime) -> F64 {
-  if not @is_silent and Speakers.clock() is some(time) { return time }
+  if @sound == :ready and Speakers.clock() is some(time) { return time }
   F64((Clock.monotonic() - origin).ms()) / 1000.0
 }
 
@@ -107,6 +140,7 @@ action perform(from_beat: F64, end: Int) {
   notes = band.arrange(studio.sections, studio.current.groove)
     .filter(note => note.start < end * band.ticks_per_beat)
   @bookmarked_floors = studio.current.floors
+  @ending = end
   move_playhead(from_beat)
   await send(Cue { notes, tempo, from_beat })
 

@@ -1,6 +1,7 @@
 import test_tabs { BrowserTab, css, open_tab, role, wait }
 import ./helpers { FakeSpeakers, drawn, last_cue, lit }
 import ./sketches { Sketch }
+import ./speakers { Progress }
 
 with test_tabs, Speakers = FakeSpeakers {}
 
@@ -186,6 +187,8 @@ test "a pressed chord sounds in its own floor's octave" {
 data SlowSpeakers {}
 
 SlowSpeakers is Speakers {
+  fn load(self) {}
+  fn progress(self) -> Progress { :loaded }
   fn play(self, _cue: Cue) -> Speakers.play { :playing }
   fn hush(self) {}
   fn clock(self) -> F64? { F64(Clock.now().ms()) / 2000.0 }

@@ -3,7 +3,16 @@ import browser
 import sound
 import ./synth { Cue, Synth }
 
+// How far the synthesizer has got. There's nothing to load in a browser that can't run it.
+pub type Progress = loading | loaded | failed | unsupported
+
 pub port Speakers {
+  // Begins to download the synthesizer, unless it's here or on its way.
+  load()
+
+  // How the last `load` is going.
+  progress() -> Progress
+
   // Replaces what's playing, and returns once the cue has begun.
   play(cue: Cue) within 3s -> playing | silent
 
@@ -15,7 +24,6 @@ pub port Speakers {
 
 // A browser allows sound only after a click or a key press, so this is made for the first cue.
 var audio: AudioContext? = none
-var is_broken = false
 var is_connected = false
 var pending: Cue? = none
 
@@ -25,7 +33,9 @@ task run_synth {
   context = @audio else return
   rate = context.sample_rate
   var (node, kept) = await sound.keep(context, () => Synth(rate), Synth.fill, channels: 2) else {
-    @is_broken = true
+    // The next `load` starts afresh.
+    await context.close() catch _ {}
+    @audio = none
     return
   }
 
@@ -39,20 +49,34 @@ task run_synth {
   }
 }
 
-// Returns false if this browser can't run the synthesizer.
-fn switch_on() -> Bool {
-  if @audio is none and window.supports("AudioContext") { @audio = AudioContext() }
-  context = @audio else return false
-  await context.resume() catch _ { return false }
-  await until @is_connected or @is_broken
-  @is_connected
+// `sound.keep` doesn't tell a browser that has no audio thread from a download that failed.
+fn is_supported() -> Bool {
+  window.supports("AudioContext")
+    and window.supports("AudioWorkletNode")
+    and window.is_secure_context
 }
 
 pub data BrowserSpeakers {}
 
 pub BrowserSpeakers is Speakers {
+  fn load(self) {
+    if speakers.audio is none and is_supported() { speakers.audio = AudioContext() }
+  }
+
+  fn progress(self) -> Progress {
+    if not is_supported() { return :unsupported }
+    if speakers.is_connected {
+      :loaded
+    } else if speakers.audio is none {
+      :failed
+    } else {
+      :loading
+    }
+  }
+
   fn play(self, cue: Cue) -> Speakers.play {
-    if not await switch_on() { return :silent }
+    context = speakers.audio else return :silent
+    await context.resume() catch _ { return :silent }
     speakers.pending = cue
     :playing
   }

@@ -24,9 +24,19 @@ fn DistantSpeakers.download(self) -> Download {
 }
 
 DistantSpeakers is Speakers {
-  fn play(edit self, cue: Cue) -> Speakers.play {
+  fn load(edit self) {
     if @download() is :not_begun | :failed { @downloads.push(Clock.monotonic()) }
-    if @download() is :under_way(_) { return :timed_out }
+  }
+
+  fn progress(self) -> Progress {
+    match @download() {
+      :under_way(_) => :loading
+      :done => :loaded
+      :not_begun | :failed => :failed
+    }
+  }
+
+  fn play(edit self, cue: Cue) -> Speakers.play {
     if @download() != :done { return :silent }
     (@cue, @cued_at) = (cue, Clock.monotonic())
     :playing
@@ -108,4 +118,36 @@ test "whatever the download does, the notice is true, and the lit chord is heard
     wait(frame / 2)
     if is_hushed { expect Speakers.cue.notes.is_empty() }
   }
+}
+
+fn open_distant(delay: Duration) -> BrowserTab {
+  Speakers.delay = delay
+  tab = open_tab("/")
+  tab.set_frame_rate(10)
+  tab
+}
+
+test "the band waits for sound that comes soon, so its first beat is heard" {
+  tab = open_distant(2s)
+  tab.click("Play the ascent")
+  pass(2500ms)
+  expect Speakers.play.calls.map(call => call.args.cue.from_beat) == [0.0] and lit(tab) == "C"
+}
+
+test "late sound joins a rehearsal where it has got to, and ends with it" {
+  tab = open_distant(5s)
+  tab.click("Hear this lift")
+  pass(5500ms)
+  expect 15.5 < Speakers.cue.from_beat < 16.5 and lit(tab) == "G"
+  expect Speakers.cue.notes.map(note => note.start + note.length).max() == 28 * 4
+  pass(6s)
+  expect tab.is_visible("Play the ascent")
+}
+
+test "a pressed chord is heard if its sound comes soon, but not long after" {
+  (delay, is_heard) = each((2s, true), (5s, false))
+  tab = open_distant(delay)
+  tab.click("Bm")
+  pass(8s)
+  expect Speakers.cue.notes.is_empty() != is_heard and tab.count(css(".transport p")) == 0
 }

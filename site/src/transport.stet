@@ -1,8 +1,15 @@
 // The controls for the band.
 import icons { Icon }
-import ./player
+import ./player { Sound }
 import ./song { Groove, fastest_tempo, slowest_tempo }
 import ./studio
+
+table notice_of(sound: Sound) -> Text? {
+  :ready or :awaited => none
+  :late              => "The sound is still loading."
+  :failed            => "The sound’s download failed. Press Play or a chord to try again, and reload if it keeps failing."
+  :refused           => "This browser won’t make sound here, so the band is miming."
+}
 
 pub view Transport() {
   <div class="transport">
@@ -29,8 +36,6 @@ pub view Transport() {
       />
       <span>"{studio.current.tempo} bpm"</span>
     </div>
-    if player.is_silent {
-      <p role="alert">"This browser won’t make sound here, so the band is miming."</p>
-    }
+    if notice_of(player.sound) is some(notice) { <p role="alert">{notice}</p> }
   </div>
 }

@@ -47,6 +47,9 @@ pub data Heard {
   velocity: Int,
 }
 
+// A time signature such as 3/4, and the pulse at which it comes.
+data Signature { start: Int, count: Int, unit: Int }
+
 type Reader { bytes: List<u8>, at: Size = 0 }
 
 fn Reader.next(edit self, count: Size) -> List<u8> {
@@ -81,6 +84,7 @@ type Sequencer {
   programs: Map<Int, Int> = Map(),
   sounding: Map<(Int, Int), Heard> = Map(),
   heard: List<Heard> = [],
+  signatures: List<Signature> = [],
 }
 
 fn Sequencer.sound_of(self, channel: Int, number: Int) -> Instrument? {
@@ -135,6 +139,14 @@ fn Sequencer.play_track(edit self, take events: Reader) {
     match kind {
       0x03 => name = events.next(size).utf8_lossy()
       0x51 => @microseconds_per_beat = events.fixed(size)
+      0x58 => {
+        expect size == 4
+        (count, unit) = (events.fixed(1), 1 << events.fixed(1))
+        @signatures.push(Signature { start: now, count, unit })
+
+        // The metronome clicks on each quarter note, which has eight thirty-second notes.
+        expect (events.fixed(1), events.fixed(1)) == (24, 8)
+      }
       0x2f => break
       else => panic("an unexpected meta event")
     }
@@ -162,6 +174,13 @@ pub fn heard_in(bytes: [u8], from: Int, beats: Int) -> List<Heard> {
   played = play_file(bytes)
   (start, end) = (from * played.pulses_per_beat, (from + beats) * played.pulses_per_beat)
   in_order(played.heard.filter(note => note.start < end and note.end > start))
+}
+
+// Such as "4/4 at 0, 3/4 at 16", which counts beats from 0.
+pub fn signatures_in(bytes: [u8]) -> Text {
+  played = play_file(bytes)
+  expect played.signatures.all(it => it.start % played.pulses_per_beat == 0)
+  played.signatures.map(it => "{it.count}/{it.unit} at {it.start / played.pulses_per_beat}").join(", ")
 }
 
 pub fn expect_file_plays(bytes: [u8], notes: [Note], tempo: Tempo) {

@@ -1,6 +1,7 @@
 import codec
 import test_tabs { open_tab }
-import ./helpers { FakeSpeakers, last_cue }
+import ./helpers { FakeSpeakers, last_cue, midi_file, open_song }
+import ./midi { signatures_in }
 import ./patterns { Instrument }
 import ./speakers { Speakers }
 
@@ -52,4 +53,24 @@ test "the MIDI file has just what Play sends to the speakers" {
   cue = last_cue()
   expect Set.of(cue.notes.map(note => note.instrument)).size == Instrument.all.size
   midi.expect_file_plays(file.body, cue.notes, cue.tempo)
+}
+
+test "the MIDI file has a time signature at its start, and round each bridge of two beats" {
+  tab = open_tab("/")
+  expect signatures_in(midi_file(tab)) == "4/4 at 0"
+  tab.click("Examples")
+  tab.click("Truck driver’s gear change")
+  expect signatures_in(midi_file(tab))
+    == "4/4 at 0, 2/4 at 8, 4/4 at 10, 2/4 at 18, 4/4 at 20, "
+      + "2/4 at 28, 4/4 at 30, 2/4 at 38, 4/4 at 40"
+}
+
+test "a bridge of eight beats is in 4/4, and one of three or seven is a bar of its own" {
+  tab = open_song(shifts: [2, 7])
+  tab.type("Beats", "3")
+  tab.click("Rig the lift to G major")
+  tab.type("Beats", "8")
+  expect signatures_in(midi_file(tab)) == "4/4 at 0, 3/4 at 16, 4/4 at 19"
+  tab.type("Beats", "7")
+  expect signatures_in(midi_file(tab)) == "4/4 at 0, 3/4 at 16, 4/4 at 19, 7/4 at 35, 4/4 at 42"
 }

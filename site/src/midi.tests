@@ -180,7 +180,9 @@ pub fn heard_in(bytes: [u8], from: Int, beats: Int) -> List<Heard> {
 pub fn signatures_in(bytes: [u8]) -> Text {
   played = play_file(bytes)
   expect played.signatures.all(it => it.start % played.pulses_per_beat == 0)
-  played.signatures.map(it => "{it.count}/{it.unit} at {it.start / played.pulses_per_beat}").join(", ")
+  played.signatures
+    .map(it => "{it.count}/{it.unit} at {it.start / played.pulses_per_beat}")
+    .join(", ")
 }
 
 pub fn expect_file_plays(bytes: [u8], notes: [Note], tempo: Tempo) {
@@ -204,4 +206,40 @@ pub fn expect_file_plays(bytes: [u8], notes: [Note], tempo: Tempo) {
 test "a sequencer plays just what the band does" (sketch: Sketch) {
   notes = band.arrange(ascent.sections(sketch.song()), sketch.groove)
   expect_file_plays(write(notes, sketch.tempo), notes, sketch.tempo)
+}
+
+// The beat on which each bar begins, up to and including `end`. A file begins in 4/4, unless it
+// says otherwise.
+fn bar_lines(bytes: [u8], end: Int) -> List<Int> {
+  played = play_file(bytes)
+  var lines = List<Int>(), beat = 0, count = 4, unread = played.signatures.reversed()
+  while beat <= end {
+    if unread.last() is some(next) and next.start == beat * played.pulses_per_beat {
+      expect next.unit == 4 and (beat == 0 or next.count != count)
+      count = next.count
+      _ = unread.pop()
+    }
+
+    lines.push(beat)
+    beat += count
+  }
+
+  // One that came in mid-bar would be left.
+  expect unread.is_empty()
+  lines
+}
+
+test "a sequencer starts every chorus on a bar line, and has the bars that I wrote" (
+  sketch: Sketch,
+) {
+  var bars = List.filled(sketch.bars.size, 4)
+  for floor in sketch.floors {
+    bars.append(if floor.beats == 8 { [4, 4] } else { [floor.beats] })
+    bars.append(List.filled(sketch.bars.size, 4))
+  }
+
+  // The finish is a bar too.
+  bars.push(4)
+  file = write(band.arrange(ascent.sections(sketch.song()), sketch.groove), sketch.tempo)
+  expect bar_lines(file, bars.sum()) == List.filled_by(bars.size + 1, i => bars[..i].sum())
 }

@@ -24,6 +24,7 @@ Each bridge chord has its role in the old key below it, and its role in the new 
 is in parentheses if the chord doesn't belong to that key. The circle of fifths shows why.
 
 Your songs are saved in your browser, and you can take one away as a link, a chord chart or a MIDI file.
+The MIDI file is in 4/4, except that a bridge that isn't 4 or 8 beats is one bar of its own length, such as 3/4 or 7/4.
 
 ### Writing your own bridge
 
@@ -78,6 +79,7 @@ The claims are in the files of site/src that are named here.
 | **Floors** | | |
 | Every floor has the chorus's chords for the same beats, with every note moved by exactly that floor's number of semitones. | ascent | Which octave a note is played in. |
 | The song ends with a bar of the top floor's home chord. | ascent, key | That it's a plain triad. |
+| In the meters that are worked out for the MIDI file, every chorus and bridge starts on a bar line, and so does the finish. | meter | Which meters those are, and writing them into the file. |
 | **Every bridge** | | |
 | Its chords add up to exactly the beats that it was given. | bridge, ascent | |
 | A chord that's labeled as a pivot belongs to both keys, counting any pedal under it. | bridge, key, labels, ascent | |
@@ -122,7 +124,7 @@ by `musician.tests`, which shares no table with the page.
   at a time. Every chord is written into the field and read back in every key. They're followed through
   changes of key, undos and reloads in a few random sessions. Eight long names are measured on a phone's screen.
 - **A blank field** gives the charts and MIDI files of the release before there was one, for every interval,
-  style and length, from C and from Am.
+  style and length, from C and from Am. Here and below, that's apart from the files' time signatures.
 - **Pedals** are in the generated songs and the random edits, and the crane's chords are read back over one for every
   pair of keys. In a few random sessions, a second browser gets the same edits with no pedal, and has to end with
   the same song. With the pedal off, a sample of written bridges has the charts, MIDI files and links of the
@@ -136,7 +138,7 @@ by `musician.tests`, which shares no table with the page.
   note, in the right octave. An abrupt lift kicks on its last beat. Play sends all of that to the speakers. That's tried on generated songs.
   Keeping its place through edits is tried from every section of one song.
 - **The MIDI file** is read back as a General MIDI sequencer would read it, and has the band's notes,
-  instruments, tracks and tempo. **The chart** is read back too. Both are tried on generated songs.
+  instruments, tracks, tempo and bars. **The chart** is read back too. Both are tried on generated songs.
 - **A link** points at the top of the site that it was copied from, and opens the same song. Back and
   Forward are compared with a list of the tab's addresses, in a few random sessions.
 - **Edits, undo and saving** are compared with a plain list of the song's versions, in a few random
@@ -232,7 +234,7 @@ breaks a limit on floors, shifts, beats, tempo or its name.
 | The music's rules | symbols, chord, key, pivot, pick, route, bridge, written, chorus, stint, typing, song, song_v1, ascent |
 | Words and measurements | names, labels, layout, examples |
 | Sound | patterns and band make notes, voice and synth make samples, and speakers plays them |
-| Exports | link, chart, midi |
+| Exports | link, chart, meter, midi |
 | State | studio has the song, shelf has the saved ones, player has the playhead, and commands has the shortcuts |
 | Views | app, tower, crane, wheel, chorus_form, floor_list, lift_panel, bridge_form, transport, office, takeaway |
 

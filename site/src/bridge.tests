@@ -1,12 +1,10 @@
 import codec
 import sha256
-import ./ascent
-import ./band
 import ./chart
 import ./chord { Pitch }
 import ./key { Mode }
 import ./link
-import ./midi
+import ./midi { without_signatures }
 import ./names
 import ./song { Floor, Song }
 
@@ -142,7 +140,8 @@ test "a written bridge pivots on its first chord that belongs to both keys over 
   expect pedaled_own("Asus2 E", rise: 4, from: a_minor) == "Asus2/G♯:2 *E/G♯:2"
 }
 
-// The digests are from the last release in which only the crane built bridges.
+// The digests are from the last release in which only the crane built bridges. A MIDI file had no
+// time signatures then.
 test "the crane's bridges have the charts and the MIDI files that they had" {
   (chorus, digest) = each(("C", "95da026bce616e42"), ("Am", "4556b0e327738098"))
   var hash = sha256.Sha256()
@@ -159,7 +158,7 @@ test "the crane's bridges have the charts and the MIDI files that they had" {
 
       song = Song { chorus, floors }
       hash.add(chart.write(song))
-      hash.add(midi.write(band.arrange(ascent.sections(song), song.groove), song.tempo))
+      hash.add(without_signatures(midi.write(song)))
     }
   }
 
@@ -181,7 +180,7 @@ test "written bridges have the charts, the MIDI files and the links that they ha
 
       song = Song { chorus, floors }
       hash.add(chart.write(song))
-      hash.add(midi.write(band.arrange(ascent.sections(song), song.groove), song.tempo))
+      hash.add(without_signatures(midi.write(song)))
       hash.add(link.fragment(song))
     }
   }

@@ -1,7 +1,9 @@
 // Writes the band's notes as a Standard MIDI File, with a track for each player.
+import ./ascent
 import ./band { Note, ticks_per_beat }
+import ./meter { Meter, meters }
 import ./patterns { Instrument }
-import ./song { Tempo }
+import ./song { Song, Tempo }
 
 const pulses_per_tick = 24
 const note_on = 0x90
@@ -55,16 +57,23 @@ fn track(messages: [Message]) -> List<u8> {
   chunk + body
 }
 
-fn tempo_track(tempo: Tempo) -> List<u8> {
-  microseconds = 60_000_000 / tempo
-  track([
-    Message {
-      tick: 0,
-      bytes: [0xff, 0x51, 3, microseconds >> 16, (microseconds >> 8) & 255, microseconds & 255],
-    },
-  ])
+// After the beats in a bar come a quarter note as a power of two, the MIDI clocks in a click of the
+// metronome, and the thirty-second notes in a quarter.
+fn time_signature(meter: Meter) -> Message {
+  Message { tick: meter.start * ticks_per_beat, bytes: [0xff, 0x58, 4, meter.beats, 2, 24, 8] }
 }
 
+fn tempo_track(tempo: Tempo, changes: [Meter]) -> List<u8> {
+  microseconds = 60_000_000 / tempo
+  set_tempo = Message {
+    tick: 0,
+    bytes: [0xff, 0x51, 3, microseconds >> 16, (microseconds >> 8) & 255, microseconds & 255],
+  }
+
+  track([set_tempo] + changes.map(time_signature))
+}
+
+// The notes have to be in the order that they start.
 fn player_track(player: Player, notes: [Note]) -> List<u8> {
   name = player.name.bytes.map(byte => Int(byte))
   var messages: List<Message> = [
@@ -89,8 +98,10 @@ fn player_track(player: Player, notes: [Note]) -> List<u8> {
   track(messages.sorted_by(message => message.tick))
 }
 
-// The notes have to be in the order that they start.
-pub fn write(notes: [Note], tempo: Tempo) -> List<u8> {
+pub fn write(song: Song) -> List<u8> {
+  sections = ascent.sections(song)
+  notes = band.arrange(sections, song.groove)
+
   // The header has its own length, the format, the number of tracks, and the pulses in a beat.
   var file = concat(["MThd"])
   file.put_be32(6)
@@ -98,7 +109,7 @@ pub fn write(notes: [Note], tempo: Tempo) -> List<u8> {
     file.put_be16(u16(field))
   }
 
-  file.append(tempo_track(tempo))
+  file.append(tempo_track(song.tempo, meters(sections)))
   for player in Player.all { file.append(player_track(player, notes)) }
   file
 }

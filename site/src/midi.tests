@@ -1,5 +1,4 @@
 import codec
-import ./ascent
 import ./sketches { Sketch }
 
 test "lengths are written as in the standard's own examples" {
@@ -185,6 +184,21 @@ pub fn signatures_in(bytes: [u8]) -> Text {
     .join(", ")
 }
 
+// The same bytes, but for the time signatures, which have to follow the tempo in the first track.
+pub fn without_signatures(bytes: [u8]) -> List<u8> {
+  var file = Reader { bytes }
+  header = file.next(14)
+  var first = file.chunk("MTrk")
+  var kept = first.next(7)
+  while first.at < first.bytes.size - 4 {
+    _ = first.variable()
+    expect first.next(7).starts_with([0xff, 0x58, 4])
+  }
+
+  kept.append(first.next(4))
+  concat([header, "MTrk", [0, 0, 0, u8(kept.size)], kept, bytes[file.at..]])
+}
+
 pub fn expect_file_plays(bytes: [u8], notes: [Note], tempo: Tempo) {
   played = play_file(bytes)
   expect played.microseconds_per_beat == 60_000_000 / tempo
@@ -205,7 +219,7 @@ pub fn expect_file_plays(bytes: [u8], notes: [Note], tempo: Tempo) {
 
 test "a sequencer plays just what the band does" (sketch: Sketch) {
   notes = band.arrange(ascent.sections(sketch.song()), sketch.groove)
-  expect_file_plays(write(notes, sketch.tempo), notes, sketch.tempo)
+  expect_file_plays(write(sketch.song()), notes, sketch.tempo)
 }
 
 // The beat on which each bar begins, up to and including `end`. A file begins in 4/4, unless it
@@ -240,6 +254,6 @@ test "a sequencer starts every chorus on a bar line, and has the bars that I wro
 
   // The finish is a bar too.
   bars.push(4)
-  file = write(band.arrange(ascent.sections(sketch.song()), sketch.groove), sketch.tempo)
+  file = write(sketch.song())
   expect bar_lines(file, bars.sum()) == List.filled_by(bars.size + 1, i => bars[..i].sum())
 }

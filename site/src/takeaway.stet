@@ -2,7 +2,6 @@
 import browser
 import icons { Icon }
 import widgets/toasts
-import ./band
 import ./chart
 import ./link
 import ./midi
@@ -23,7 +22,7 @@ fn copy_link() {
 }
 
 fn download_midi() {
-  bytes = midi.write(band.arrange(studio.sections, studio.current.groove), studio.current.tempo)
+  bytes = midi.write(studio.current)
   Files.download(Files.from_bytes("key-change-crane.mid", "audio/midi", bytes))
 }
 

@@ -37,7 +37,9 @@ test "the MIDI file has the song's tempo and notes" {
   [file] = tab.downloads() else panic("there should be one file")
   written = codec.hex(file.body)
   expect file.name == "key-change-crane.mid"
-  expect written.starts_with("4d546864000000060001000700604d54726b0000000b00ff51030927c0")
+  expect written.starts_with(
+    "4d546864000000060001000700604d54726b0000001300ff51030927c000ff580404021808"
+  )
 
   // The bass is given its program, and begins on D, which is note 38.
   expect written.contains("00c02100902664")

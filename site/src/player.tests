@@ -232,3 +232,24 @@ test "deleting a song stops the band only if it's the one that's playing" {
   tab.click("Delete Open · 3 lifts, 132 bpm")
   expect tab.is_visible("Play the ascent")
 }
+
+fn journey(tab: BrowserTab) -> Text { tab.texts(css(".journey strong")).join(" to ") }
+
+test "after P, Space still changes the lift that I was rigging" {
+  set_time_limit(120s)
+  tab = open_tab("/")
+  tab.set_frame_rate(2)
+  tab.click("Rig the lift to A♭ major")
+  tab.click("Pedal bass")
+  tab.press("p")
+  wait(1s)
+  tab.press("space")
+  expect not tab.has_text(css(".tower"), "/") and journey(tab) == "G major to A♭ major"
+  wait(20s)
+  expect drawn(tab, 4, ".lit") != "" and journey(tab) == "G major to A♭ major"
+
+  tab.click("Stop")
+  tab.click("Play the ascent")
+  wait(21s)
+  expect journey(tab) == "D major to G major"
+}

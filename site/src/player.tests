@@ -1,5 +1,5 @@
 import test_tabs { BrowserTab, css, open_tab, role, wait }
-import ./helpers { FakeSpeakers, drawn, last_cue, lit }
+import ./helpers { FakeSpeakers, drawn, last_cue, lit, open_song }
 import ./sketches { Sketch }
 import ./speakers { Progress }
 
@@ -252,4 +252,52 @@ test "after P, Space still changes the lift that I was rigging" {
   tab.click("Play the ascent")
   wait(21s)
   expect journey(tab) == "D major to G major"
+}
+
+// The lifts that the panel shows, in turn, until the band rests.
+fn journeys_during_play(tab: BrowserTab) -> List<Text> {
+  var seen = List<Text>()
+  while tab.is_visible("Stop") {
+    if seen.last() != journey(tab) { seen.push(journey(tab)) }
+    wait(1s)
+  }
+
+  seen
+}
+
+fn open_short_song() -> BrowserTab {
+  tab = open_song(chorus: "C", shifts: [2, 7])
+  tab.set_frame_rate(1)
+  tab.type("Tempo", "180")
+  tab.click("Rig the lift to G major")
+  tab
+}
+
+test "playing selects no other lift, whichever of the panel's controls has the focus" {
+  set_time_limit(120s)
+  tab = open_short_song()
+  tab.focus("Hear this lift")
+  var tried = 0
+  while tab.count(css(".rigging :focus")) == 1 {
+    // A field keeps its letters to itself.
+    if tab.count(css(":is(textarea, select):focus")) == 0 {
+      tab.press("p")
+      expect journeys_during_play(tab) == ["D major to G major"]
+      tried += 1
+    }
+
+    tab.press("tab")
+  }
+
+  expect tried == tab.count(css(".rigging :is(button, input)"))
+}
+
+test "the panel follows the band if the focus is anywhere else, or has left it" {
+  tab = open_short_song()
+  tab.focus("Pedal bass")
+  is_late = each(false, true)
+  if is_late { tab.press("p") }
+  tab.focus(if is_late { "Undo" } else { "Copy link" })
+  if not is_late { tab.press("p") }
+  expect journeys_during_play(tab).reversed()[..2] == ["D major to G major", "C major to D major"]
 }

@@ -136,7 +136,8 @@ by `musician.tests`, which shares no table with the page.
   well-known loops.
 - **The band** plays every note of each chord over its bass, and each floor is the ground floor note for
   note, in the right octave. An abrupt lift kicks on its last beat. Play sends all of that to the speakers. That's tried on generated songs.
-  Keeping its place through edits is tried from every section of one song.
+  Keeping its place through edits is tried from every section of one song. That playing leaves the selected lift
+  alone is tried from each button and switch of "Rig the lift".
 - **The MIDI file** is read back as a General MIDI sequencer would read it, and has the band's notes,
   instruments, tracks, tempo and bars. **The chart** is read back too. Both are tried on generated songs.
 - **A link** points at the top of the site that it was copied from, and opens the same song. Back and
@@ -206,6 +207,8 @@ breaks a limit on floors, shifts, beats, tempo or its name.
 - A chorus that has a mistake is saved and can be undone like any other, but a link, a chart and a
   MIDI file have the last one that made sense.
 - If floors are moved, added or removed during play, the band keeps to the floor that it's on.
+- "Rig the lift" follows the band until you use a control in either side panel. While the focus is in "Rig the
+  lift", playing never selects another lift, though the tower still scrolls after the band.
 - Chords are respelled to suit the key, so a chorus that's typed in G♭ is shown in F♯.
 - The page opens on the song that was last changed or picked in any tab. Every other song that you've
   worked on is under "Your songs". Two tabs that change the same song leave two songs. Opening a link

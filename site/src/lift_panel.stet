@@ -14,10 +14,12 @@ import ./song { Floor, highest_shift, lowest_shift }
 import ./studio
 import ./wheel { Wheel }
 
+pub fn has_focus() -> Bool { Window.find("#lift-panel *", "id").any(((_, is_focused)) => is_focused) }
+
 pub view LiftPanel() {
   live index = studio.selected_section
 
-  <section class="step">
+  <section id="lift-panel" class="step">
     <header>
       <h2>"Rig the lift"</h2>
       <button

@@ -19,7 +19,8 @@ const patience = 3s
 // The chord that was last sounded by itself, until the song changes or is played.
 pub var touched: Spot? = none
 
-// While this is true, the page scrolls after the band, and selects each lift that it reaches.
+// While this is true, the page scrolls after the band, and selects each lift that it reaches
+// unless the lift panel has the focus.
 pub var is_following = false
 
 pub live is_playing = @playhead is not none

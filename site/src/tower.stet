@@ -3,6 +3,7 @@ import ./ascent { Section, Spot }
 import ./bridge { Bridge }
 import ./labels { Role }
 import ./layout
+import ./lift_panel
 import ./names
 import ./player
 import ./studio
@@ -20,7 +21,9 @@ pub view Tower() {
     restart on @playing
 
     index = @playing else return
-    studio.select_level(studio.sections[index].level)
+
+    // Play may have been started from the panel, where the next key is meant for the same lift.
+    if not lift_panel.has_focus() { studio.select_level(studio.sections[index].level) }
     Window.scroll_into_view("section-{index}")
   }
 

@@ -189,3 +189,38 @@ test "each address shows its link's song, or the tab's own, however it's reached
     if move > 1 { expect tab.stored(:local, "shelf") == shelf }
   }
 }
+
+// The first tab has `E B`, and the second has opened it too.
+fn two_tabs() -> (BrowserTab, BrowserTab) {
+  first = open_tab("/")
+  type_afresh(first, "E B")
+  (first, open_tab("/"))
+}
+
+fn song_shown(tab: BrowserTab) -> (Text, Int) { (chords(tab, 1), tab.count(css(".span"))) }
+
+test "Back shows my song as I had it, though another tab has changed it since" with test_tabs {
+  (first, second) = two_tabs()
+  second.click("Stack G major")
+  second.click("Examples")
+  second.click("Douze points")
+  first.visit("/#{fragment(Song { chorus: "D A" })}")
+  first.back()
+  expect song_shown(first) == ("E B", 3)
+  first.forward()
+  expect song_shown(first) == ("D A", 0) and listed(first) == ["E B · 4 lifts, 120 bpm"]
+  first.back()
+  first.type("Tempo", "90")
+  expect listed(first) == ["E B · 3 lifts, 90 bpm", "E B · 4 lifts, 120 bpm"]
+}
+
+test "Back shows a song that another tab deleted, and only a change lists it again" with test_tabs {
+  (first, second) = two_tabs()
+  second.click("Your songs")
+  second.click("Delete E B · 3 lifts, 120 bpm")
+  first.visit("/#{fragment(Song { chorus: "D A" })}")
+  first.back()
+  expect song_shown(first) == ("E B", 3) and listed(first) == []
+  first.type("Tempo", "90")
+  expect listed(first) == ["E B · 3 lifts, 90 bpm"]
+}

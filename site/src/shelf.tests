@@ -387,3 +387,51 @@ test "a song that has lost a floor is still one song, and goes when it's deleted
   tab.reload()
   expect (listed(tab), tab.count(css(".span"))) == ([], 3)
 }
+
+// Each change gives the song a new name. The model has only this tab's own song, and whether this
+// tab has deleted it.
+test "Back shows this tab's song unless this tab deleted it, whatever is done to the list" {
+  set_time_limit(120s)
+  var dice = random.new(each<u64>(1, 2, 3))
+  tab = write_songs(open_tab("/"), ["One", "Two"])
+  other = open_tab("/")
+  for turn in 0..8 {
+    own = "Mine{turn}"
+    _ = write_songs(tab, [own])
+    tab.visit("/#{link.fragment(Song { chorus: "D A" })}")
+
+    var is_deleted = false
+    for step in 0..3 {
+      // This tab's song is usually one of the first two.
+      name = copy names_listed(tab).words().list().map(word => Text(word)).get(dice.below(2))
+        else continue
+      match dice.below(4) {
+        0 => {
+          other.click("Your songs")
+          other.click(title(name))
+          other.paste("Song name", "By{step}")
+        }
+        1 => delete(other, title(name))
+        else => {
+          delete(tab, title(name))
+          undos_and_redos = dice.below(3)
+          if undos_and_redos >= 1 { tab.click("Undo") }
+          if undos_and_redos == 2 { tab.click("Redo") }
+          if name == own { is_deleted = undos_and_redos != 1 }
+        }
+      }
+    }
+
+    stored = (tab.stored(:local, "song"), tab.stored(:local, "shelf"))
+    tab.back()
+    shown = tab.value("Song name")
+    expect (shown == own) == not is_deleted
+
+    // Going there and back again changes nothing, even if another tab then deletes what's shown.
+    tab.forward()
+    expect (tab.stored(:local, "song"), tab.stored(:local, "shelf")) == stored
+    if listed(other).has(title(shown)) { delete(other, title(shown)) }
+    tab.back()
+    expect tab.value("Song name") == shown
+  }
+}

@@ -141,7 +141,8 @@ by `musician.tests`, which shares no table with the page.
 - **The MIDI file** is read back as a General MIDI sequencer would read it, and has the band's notes,
   instruments, tracks, tempo and bars. **The chart** is read back too. Both are tried on generated songs.
 - **A link** points at the top of the site that it was copied from, and opens the same song. Back and
-  Forward are compared with a list of the tab's addresses, in a few random sessions.
+  Forward are compared with a list of the tab's addresses, in a few random sessions. In others, both tabs change
+  the list of songs before Back.
 - **Edits, undo and saving** are compared with a plain list of the song's versions, in a few random
   sessions. So is typing that has mistakes. Others check that two tabs, examples and links lose no song,
   and that none is overwritten when the storage has room for a song but not for the list.
@@ -213,15 +214,18 @@ breaks a limit on floors, shifts, beats, tempo or its name.
 - The page opens on the song that was last changed or picked in any tab. Every other song that you've
   worked on is under "Your songs". Two tabs that change the same song leave two songs. Opening a link
   doesn't save its song.
-- Back from a link shows the song that the tab had before it, and Forward shows the link's again. Once you
-  change a linked song, it's the tab's own: the link leaves the address, and Back keeps showing that song.
+- Back from a link shows the song just as the tab had it, whatever other tabs have done, and Forward shows the
+  link's again. Neither saves anything. If this tab has deleted that song, Back shows the one last saved. A reload
+  makes the tab forget its song, even on a link, and take the one last saved as its own. Once you change a linked
+  song, it's the tab's own: the link leaves the address, and Back keeps showing that song.
 - A song can have a name of up to 60 characters, which is saved and undone like any change. The list
   shows it in place of the chords. It travels in the link, and is the chart's first line. A name of only
   spaces is no name. A character is a Unicode code point, and the field cuts off any past the 60th.
 - A song can be deleted from "Your songs", and Undo brings it back. Otherwise it stays gone, unless a tab
   that still has it open changes it. Deleting the open song opens the first one left, or "The grand tour".
   A deletion is a step like any other, so undoing all that came after it brings the song back too. So does
-  an Undo in another tab that goes back to that song. Back from a link doesn't.
+  an Undo in another tab that goes back to that song. Back from a link doesn't, though another tab that had the
+  song still shows it.
 - Sound needs https, or a page that's served from your own computer. Without that, the page says so,
   and the band mimes.
 - The synthesizer is downloaded at the first press. The band waits three seconds for it, and then mimes, and the

@@ -85,7 +85,13 @@ fn save(before: Version) {
 }
 
 // While the address has a link, this is the song that the tab had before it, for Back to return to.
-var left_behind: Song? = none
+// The shelf can't say whether this tab has deleted it since, because other tabs change that too.
+data LeftBehind { song: Song, is_deleted_here: Bool = false }
+var left_behind: LeftBehind? = none
+
+fn note_deletion(entry: Entry, is_deleted: Bool) {
+  if edit @left_behind is some(own) and own.song == entry.song { own.is_deleted_here = is_deleted }
+}
 
 // The open song is now the tab's own, so a link has to go, or a reload would bring its song back.
 fn drop_link() {
@@ -98,12 +104,14 @@ task follow_address {
   restart on router.url
 
   if not router.fragment().starts_with(link.prefix) {
-    // It may have been deleted meanwhile.
     own = @left_behind.take() else return
-    return open(if @shelved.value.offers(own) { own } else { @saved.value })
+
+    // If there were two alike, the other is still there.
+    is_gone = own.is_deleted_here and not @shelved.value.offers(own.song)
+    return open(if is_gone { @saved.value } else { own.song })
   }
 
-  if @left_behind is none { @left_behind = @current.renumbered() }
+  if @left_behind is none { @left_behind = LeftBehind { song: @current.renumbered() } }
   shared = link.song_in(router.fragment())
     else return toasts.show("That link’s song couldn’t be read.", kind: :error)
   open(shared)
@@ -115,6 +123,7 @@ pub fn step_back() {
   end_gesture()
   if before.deleted is some(entry) {
     @shelved.change(it => it.restore(entry))
+    note_deletion(entry, false)
     if before.opening == @version.opening { return }
   }
 
@@ -156,6 +165,7 @@ pub fn delete(entry: Entry) {
 
 fn unshelve(entry: Entry) {
   @shelved.change(it => it.remove(entry))
+  note_deletion(entry, true)
 
   // If it stayed as the last song saved, a reload would open it and the next save would shelve it.
   @saved.read_again()

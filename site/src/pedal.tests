@@ -96,6 +96,41 @@ test "the pedal replaces my bass notes, but not in the field, and rests for N.C.
   expect chords(tab, 2) == "B♭/D C/D N.C. D7" and tab.value(field) == "B♭ C/E N.C. D7"
 }
 
+test "a held pedal has one name, on the tower, by the wheel and in the chart" {
+  (chorus, typed, shown) = each(
+    ("F C Dm Bb", "", "B♭m/C♯ G♯m7/C♯ C♯7"),
+    ("Bb F Gm Eb", "", "E♭m/F♯ C♯m7/F♯ F♯7"),
+    ("Cm Fm G Cm", "", "G♯ F♯m7/G♯ G♯7"),
+    ("C G Am F", "Fm E Ab7", "Fm/A♭ E/A♭ A♭7"),
+  )
+  tab = open_pedaled(chorus: chorus)
+  tab.type("To", "1")
+  tab.type(field, typed)
+  named = shown.words().list()
+  expect chords(tab, 2) == shown and tab.value(field) == typed
+  expect chart(tab).lines()[3..6].map(line => line.trim().cut(',').0) == named
+  expect tab.has_text(css("figcaption"), "{named[0]} belongs")
+  for i, name in named {
+    tab.click(css(".crate:nth-child({i + 1})"))
+    expect tab.texts(css("figcaption strong"))[0].starts_with("{name} belongs")
+  }
+}
+
+test "the sentence about the pivot has the pedal's name, but numerals, buttons and field don't" {
+  tab = open_pedaled(chorus: "Cm Fm G Cm")
+  tab.type("To", "1")
+  expect tab.is_visible("The pivot belongs to both keys. G♯ is VI in C minor and V in C♯ minor.")
+  expect drawn(tab, 2, ".pivot .numeral") == "V VI" and lit_buttons(tab) == ["A♭"]
+  tab.click(start)
+  expect tab.value(field) == "A♭ (2) F♯m7 (1) G♯7 (1)"
+  tab.click(pedal)
+  expect chords(tab, 2) == "A♭ F♯m7 G♯7"
+
+  other = open_pedaled(chorus: "F C Dm Bb")
+  other.type("To", "1")
+  expect other.has_text(css(".verdict"), "The crane links them with B♭m/C♯, which has both.")
+}
+
 test "a chord that's pressed is heard over the pedal" {
   tab = open_pedaled()
   tab.click(css(".crate", showing: "Em7/A"))

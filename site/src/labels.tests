@@ -1,7 +1,7 @@
 import ./bridge { Lift }
 import ./chord { Quality }
 import ./key { Mode }
-import ./musician { notes_of, notes_of_role, pitch_of, scale_of, share_a_chord }
+import ./musician { fifth_of, notes_of, notes_of_role, pitch_of, scale_of, share_a_chord }
 import ./pick { Pick, role_of }
 import ./pivot { pivots }
 import ./route { Style }
@@ -61,6 +61,32 @@ test "over a pedal, every bridge chord's name has the fifth in its bass, and its
     is_lost = share_a_chord(below, above) and label(bridge, 0).purpose != :pivot
     expect verdict(bridge).contains("but over the pedal") == is_lost
     expect verdict(bridge).starts_with("No pivot exists.") == not share_a_chord(below, above)
+  }
+}
+
+test "any chord over a pedal spells it as the new key's fifth, and keeps its other letters" {
+  set_time_limit(120s)
+  from = Key { tonic: each(0..12), mode: each(Mode.all) }
+  to = from.transposed(each(0..12))
+  fifth = fifth_of(names.key_name(to))
+  for root in 0..12 {
+    for quality in Quality.all {
+      name = typed(Chord(root, quality))
+      plain = Bridge(from, to, Lift { written: Written { text: "{name} {name}" } })
+      bridge = Bridge(from, to, Lift { ..plain.lift, pedal: :fifth })
+      for slot in 0..2 {
+        (found, before) = (label(bridge, slot), label(plain, slot))
+        expect found.name
+          == (if root == pitch_of(fifth) {
+            "{fifth}{quality.suffix}"
+          } else {
+            "{before.name}/{fifth}"
+          })
+
+        expect found.roles?.in_old_key.numeral == before.roles?.in_old_key.numeral
+        expect found.roles?.in_new_key.numeral == before.roles?.in_new_key.numeral
+      }
+    }
   }
 }
 

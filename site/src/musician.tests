@@ -56,6 +56,12 @@ pub fn scale_of(key: Str) -> List<Pitch> {
   }
 }
 
+// How a key such as "F♯ minor" spells its fifth.
+pub fn fifth_of(key: Str) -> Text {
+  line = "D♭ A♭ E♭ B♭ F C G D A E B F♯ C♯ G♯ D♯".words().list()
+  line[(line.find(key.cut(' ').0) else panic("not a key")) + 1]
+}
+
 // The tones start from the root.
 pub data Notes { tones: List<Pitch>, bass: Pitch }
 

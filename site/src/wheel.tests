@@ -58,6 +58,7 @@ test "any lift's wheel has the notes of its keys, and of each chord" (home: Key,
   (below, above) = (drawn(tab, 1, ".plaque strong"), drawn(tab, 3, ".plaque strong"))
   for i, name in tab.texts(css(".crate .name")) {
     tab.click(css(".crate:nth-child({i + 1})"))
+    expect tab.texts(css("figcaption strong"))[0].starts_with("{name} ")
     sounded = heard(name).map(notes => notes.tones + [notes.bass]) else []
     expect pitches(tab, "sounding")
       == List.filled_by(12, pitch => Pitch(pitch)).filter(pitch => sounded.has(pitch))

@@ -50,7 +50,9 @@ The MIDI file is in 4/4, except that a bridge that isn't 4 or 8 beats is one bar
 - **"Pedal bass"** starts off. While it's on, the bass plays the fifth of the new key under every chord of
   that bridge, in place of any bass note that you wrote. The chords above it, their order and their beats are
   those that the lift has with it off. The style still sets the bass's rhythm, and `N.C.` is still only drums.
-- **Each chord is named over the pedal,** as G/A, on the tower, by the wheel and in the chart.
+- **Each chord is named over the pedal,** as G/A, on the tower, by the wheel and in the chart. The pedal is always
+  spelled as the new key's fifth, after a slash or as a root, so F major goes to F♯ major by B♭m/C♯, G♯m7/C♯, C♯7.
+  Other letters, the numerals and the notes round the wheel are as they are with it off.
 - **It's never written into "Bridge chords",** and the pivot buttons keep their plain names. So turning it off
   gives you just the bridge that you'd have had.
 - The switch is saved, is one step to undo, travels in links, and can be changed during play. Older songs
@@ -126,7 +128,7 @@ by `musician.tests`, which shares no table with the page.
 - **A blank field** gives the charts and MIDI files of the release before there was one, for every interval,
   style and length, from C and from Am. Here and below, that's apart from the files' time signatures.
 - **Pedals** are in the generated songs and the random edits, and the crane's chords are read back over one for every
-  pair of keys. In a few random sessions, a second browser gets the same edits with no pedal, and has to end with
+  pair of keys. So is its spelling, under every chord. In a few random sessions, a second browser gets the same edits with no pedal, and has to end with
   the same song. With the pedal off, a sample of written bridges has the charts, MIDI files and links of the
   release before there was one. The ticket's eight long names are measured on a phone's screen.
 - **Picks** are followed through changes of key and reloads, in a few random sessions. Older songs are
@@ -193,8 +195,6 @@ breaks a limit on floors, shifts, beats, tempo or its name.
   go the other way: from C major to D major, your G/F isn't a pivot, but over the pedal it's G/A, which is.
 - **The pivot buttons go by the bridge with its pedal off,** both in which one is lit and in which of your chords
   they replace. Otherwise the pedal would leave a trace in the field.
-- The pedal is spelled like any other bass note, so in a bridge's first chord it's as the old key would spell it.
-  From C major to F♯ major, that gives G7/D♭ and then G♯m7/C♯.
 - A song with no pedal is saved and linked just as it was before there was one. A release from before then opens
   a song that has one with it off, and its open tabs refuse to save over it. After a rollback, though, saving any
   song drops the pedals of all of them, and sets the old list aside as "shelf.replaced".

@@ -244,7 +244,7 @@ proof fn pedal_that_spoils_one_spoils_all(from: Key, to: Key, first: Chord, late
 fn over_pedal(plain: Bridge, pedal: Pedal) -> Bridge {
   proved require plain.lift.pedal is none
 
-  bass = raised(plain.to.tonic, 7)
+  bass = plain.to.fifth()
   slots =
     plain.slots.map(held => Stint { ..held, chord: held.chord.map(it => Chord { ..it, bass }) })
   var purposes = copy plain.purposes

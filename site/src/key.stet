@@ -59,6 +59,8 @@ pub fn Key.transposed(self, semitones: Int) -> Key {
   Key { tonic: raised(@tonic, semitones), mode: @mode }
 }
 
+pub fn Key.fifth(self) -> Pitch { raised(@tonic, 7) }
+
 pub fn relative_major(key: Key) -> Pitch {
   raised(key.tonic, if key.mode == :major { 0 } else { 3 })
 }

@@ -22,6 +22,17 @@ pub fn spelling_key(bridge: Bridge, slot: Size) -> Key {
   if slot == 0 { bridge.from } else { bridge.to }
 }
 
+// A pedal is one held note, so it's spelled as the new key's fifth under every chord.
+fn pedal_name(bridge: Bridge) -> Text { names.note_name(bridge.to.fifth(), bridge.to) }
+
+fn name_of(chord: Chord?, bridge: Bridge, spelled_in: Key) -> Text {
+  if bridge.lift.pedal is not none and chord is some(played) {
+    names.chord_name_over(played, spelled_in, pedal_name(bridge))
+  } else {
+    names.symbol(chord, spelled_in)
+  }
+}
+
 fn roles_of(chord: Chord, bridge: Bridge, spelled_in: Key) -> Roles {
   Roles {
     in_old_key: Role {
@@ -49,7 +60,7 @@ pub fn label(bridge: Bridge, slot: Size) -> Label {
   chord = bridge.slots[slot].chord
   spelled_in = spelling_key(bridge, slot)
   Label {
-    name: names.symbol(chord, spelled_in),
+    name: name_of(chord, bridge, spelled_in),
     purpose: bridge.purposes[slot],
     beats: bridge.slots[slot].beats,
     roles: chord.map(it => roles_of(it, bridge, spelled_in)),

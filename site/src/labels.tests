@@ -50,7 +50,8 @@ test "over a pedal, every bridge chord's name has the fifth in its bass, and its
     for slot in 0..bridge.slots.size {
       (found, before) = (label(bridge, slot), label(plain, slot))
       notes = notes_of(found.name)
-      expect found.name.cut('/').0 == before.name and notes.bass == scale_of(above)[4]
+      expect notes.tones == notes_of(before.name).tones and notes.bass == scale_of(above)[4]
+      if notes.tones[0] != notes.bass { expect found.name.cut('/').0 == before.name }
       roles = found.roles else panic("a chord has roles")
       expect roles.in_old_key.belongs == notes.are_in(below)
       expect roles.in_new_key.belongs == notes.are_in(above)

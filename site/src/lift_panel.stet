@@ -14,7 +14,9 @@ import ./song { Floor, highest_shift, lowest_shift }
 import ./studio
 import ./wheel { Wheel }
 
-pub fn has_focus() -> Bool { Window.find("#lift-panel *", "id").any(((_, is_focused)) => is_focused) }
+pub fn has_focus() -> Bool {
+  Window.find("#lift-panel *", "id").any(((_, is_focused)) => is_focused)
+}
 
 pub view LiftPanel() {
   live index = studio.selected_section
@@ -42,8 +44,8 @@ pub view LiftPanel() {
       <Controls floor={floor}/>
       <BridgeForm key={floor.id} floor_id={floor.id} built={built}/>
       <Pivots floor={floor} built={built}/>
-      (chord, spelled_in) = featured_chord() else main_chord(built)
-      <Wheel from={built.from} to={built.to} chord={chord} spelled_in={spelled_in}/>
+      (chord, name, spelled_in) = featured_chord() else bridge_chord(built, built.main_slot())
+      <Wheel from={built.from} to={built.to} chord={chord} name={name} spelled_in={spelled_in}/>
     } else {
       <p class="hint">
         "It’s a bungalow so far. Stack a key, and the crane will build a bridge to it."
@@ -52,20 +54,19 @@ pub view LiftPanel() {
   </section>
 }
 
-// The chord that was last heard, and the key that spells it, if it's in the selected bridge or on a
-// floor next to it.
-fn featured_chord() -> (Chord?, Key)? {
+// The chord that was last heard, its name and the key that spells it, if it's in the selected
+// bridge or on a floor next to it.
+fn featured_chord() -> (Chord?, Text, Key)? {
   spot = try (if player.is_playing { player.spot } else { player.touched })
   if (spot.section - studio.selected_section).abs() > 1 { return none }
   section = try studio.sections.get(spot.section)
   slot = try section.slots.get(spot.slot)
-  :bridge(built) = section.part else return (slot.chord, section.key)
-  (slot.chord, labels.spelling_key(built, spot.slot))
+  if section.part is :bridge(built) { return bridge_chord(built, spot.slot) }
+  (slot.chord, names.symbol(slot.chord, section.key), section.key)
 }
 
-fn main_chord(built: Bridge) -> (Chord?, Key) {
-  slot = built.main_slot()
-  (built.slots[slot].chord, labels.spelling_key(built, slot))
+fn bridge_chord(built: Bridge, slot: Size) -> (Chord?, Text, Key) {
+  (built.slots[slot].chord, labels.label(built, slot).name, labels.spelling_key(built, slot))
 }
 
 fn rig(floor: Floor, lift: Lift) { studio.replace_floor(Floor { ..floor, lift }) }

@@ -79,9 +79,14 @@ pub fn tone_name(pitch: Pitch, chord: Chord, key: Key) -> Text {
   )
 }
 
+// The bass has the name that's given, whether it's the root or comes after a slash.
+pub fn chord_name_over(chord: Chord, key: Key, bass: Str) -> Text {
+  if chord.bass == chord.root { return "{bass}{chord.quality.suffix}" }
+  "{tone_name(chord.root, chord, key)}{chord.quality.suffix}/{bass}"
+}
+
 pub fn chord_name(chord: Chord, key: Key) -> Text {
-  name = "{tone_name(chord.root, chord, key)}{chord.quality.suffix}"
-  if chord.bass == chord.root { name } else { "{name}/{tone_name(chord.bass, chord, key)}" }
+  chord_name_over(chord, key, tone_name(chord.bass, chord, key))
 }
 
 pub const no_chord = "N.C."

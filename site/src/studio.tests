@@ -6,6 +6,7 @@ import ./chord { Chord, Quality }
 import ./chorus
 import ./helpers { FakeSpeakers, chords, keys }
 import ./key { Mode }
+import ./musician { notes_of }
 import ./names
 import ./pick { Kind, Pick }
 import ./route { Style }
@@ -92,7 +93,10 @@ fn edit_floor(tab: BrowserTab, edit sketch: Sketch, index: Size, wanted: FloorEd
     :pivot(place) => if tab.texts(css(".verdict button")).get(place) is some(name) {
       tab.click("Pivot on {name}")
       if sketch.floors[index].has_pedal {
-        expect tab.texts(css(".span.selected .name"))[0].cut('/').0 == name
+        // A root that's the pedal may be spelled another way than on its button.
+        shown = tab.texts(css(".span.selected .name"))
+        (upper, bass) = shown[0].cut('/')
+        expect if bass is none { notes_of(upper) == notes_of(name) } else { upper == name }
       } else {
         expect tab.texts(css(".span.selected .pivot .name")) == [name]
       }

@@ -45,10 +45,8 @@ fn outline(chord: Chord?) -> Text {
   corners.join(" ")
 }
 
-// The chord is named as the tower names it, which is in `spelled_in`.
-pub view Wheel(from: Key, to: Key, chord: Chord?, spelled_in: Key) {
-  live name = names.symbol(chord, spelled_in)
-
+// `name` is the tower's name for the chord, whose notes are spelled in `spelled_in`.
+pub view Wheel(from: Key, to: Key, chord: Chord?, name: Str, spelled_in: Key) {
   <figure>
     <svg viewBox="-105 -105 210 210" role="img" aria-label="Both keys on the circle of fifths">
       <path class="arc old" d={arc(from, chord, 92.0)}/>
@@ -73,7 +71,7 @@ pub view Wheel(from: Key, to: Key, chord: Chord?, spelled_in: Key) {
       }
     </svg>
     <figcaption>
-      <strong>"{@name} {labels.belonging(chord, from, to)}."</strong>
+      <strong>"{name} {labels.belonging(chord, from, to)}."</strong>
       <p class="hint">
         "The arcs span the notes of " <span class="old">{names.key_name(from)}</span>
         " and " <span class="new">{names.key_name(to)}</span>

@@ -233,6 +233,28 @@ test "the page says when the pedal takes the pivot out of the old key" {
   expect drawn(tab, 2, ".pivot .name") == "Csus2" and drawn(tab, 2, ".mark") == ""
 }
 
+fn verdict(tab: BrowserTab) -> Text { tab.texts(css(".verdict p"))[0] }
+
+const advice = "Pivot not used. None of your chords belongs to both keys. Press one that does, and it replaces your first."
+
+test "the page doesn't tell me to press a pivot that the pedal rules out" {
+  tab = open_pedaled()
+  tab.type("To", "E♭ major (+3)")
+  tab.type(field, "Ab Bb7")
+  expect chords(tab, 2) == "A♭/B♭ B♭7"
+  expect verdict(tab)
+    == "Pivot not used. The pedal rules out the pivots, since none of them belongs to both keys over B♭."
+  tab.click(pedal)
+  expect verdict(tab) == advice
+
+  tab.click(pedal)
+  tab.type("To", "D major (+2)")
+  tab.type(field, "Bb C")
+  expect verdict(tab) == advice
+  tab.click("Pivot on G")
+  expect bridge_drawn(tab) == "*G/A:2 C/A:2"
+}
+
 test "a pivot button replaces the chord that it would with the pedal off" {
   tab = open_pedaled()
   tab.type(field, "G/F Em")

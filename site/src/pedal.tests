@@ -255,6 +255,28 @@ test "the page doesn't tell me to press a pivot that the pedal rules out" {
   expect bridge_drawn(tab) == "*G/A:2 C/A:2"
 }
 
+// The lift is the crane's, or has no pivot, or has one with the pedal off, or doesn't fit.
+test "the page says that the pedal rules out the pivots just when no button gives one" {
+  set_time_limit(120s)
+  tab = open_song(chorus: each("C", "Am"), shifts: [each(0..12)])
+  tab.click(pedal)
+  offered = tab.texts(css(".verdict button"))
+  for typed in ["", "N.C.", "N.C. {offered.last() else ""}", "N.C. (8)"] {
+    tab.type(field, typed)
+    said = verdict(tab)
+    var can_pivot = false
+    for name in offered {
+      tab.type(field, typed)
+      tab.click("Pivot on {name}")
+      can_pivot = tab.count(css(".crate.pivot")) == 1
+      if can_pivot { break }
+    }
+
+    expect said.contains("The pedal rules out the pivots") == not (can_pivot or offered.is_empty())
+    if said.contains("Press") { expect can_pivot }
+  }
+}
+
 test "a pivot button replaces the chord that it would with the pedal off" {
   tab = open_pedaled()
   tab.type(field, "G/F Em")

@@ -55,6 +55,8 @@ The MIDI file is in 4/4, except that a bridge that isn't 4 or 8 beats is one bar
   Other letters, the numerals and the notes round the wheel are as they are with it off.
 - **It's never written into "Bridge chords",** and the pivot buttons keep their plain names. So turning it off
   gives you just the bridge that you'd have had.
+- **Where no pivot button would give a pivot,** the page says that the pedal rules them out, and doesn't tell you to
+  press one. That goes for the crane's bridge too.
 - The switch is saved, is one step to undo, travels in links, and can be changed during play. Older songs
   and links open with it off.
 
@@ -128,7 +130,8 @@ by `musician.tests`, which shares no table with the page.
 - **A blank field** gives the charts and MIDI files of the release before there was one, for every interval,
   style and length, from C and from Am. Here and below, that's apart from the files' time signatures.
 - **Pedals** are in the generated songs and the random edits, and the crane's chords are read back over one for every
-  pair of keys. So is its spelling, under every chord. In a few random sessions, a second browser gets the same edits with no pedal, and has to end with
+  pair of keys. So is its spelling, under every chord. The advice about pivots is checked by pressing the buttons,
+  for a lift by every interval from C and from Am. In a few random sessions, a second browser gets the same edits with no pedal, and has to end with
   the same song. With the pedal off, a sample of written bridges has the charts, MIDI files and links of the
   release before there was one. The ticket's eight long names are measured on a phone's screen.
 - **Picks** are followed through changes of key and reloads, in a few random sessions. Older songs are

@@ -313,6 +313,13 @@ pub fn Bridge.pivoting(self) -> Pivoting {
   if pivots(@from, @to).is_empty() { :impossible } else { :unused }
 }
 
+// Whether any pivot on offer would be one in this bridge, counting its pedal.
+pub fn Bridge.can_pivot(self) -> Bool {
+  pivots(@from, @to).any(chord => {
+    @lift.pedal is none or is_pivot(Chord { ..chord, bass: @to.fifth() }, @from, @to)
+  })
+}
+
 // The chord that's labeled as the pivot.
 pub fn Bridge.pivot(self) -> Chord? {
   :at(slot) = @pivoting() else return none

@@ -154,11 +154,23 @@ fn why_no_pivot(bridge: Bridge) -> Text {
 }
 
 fn why_unused(bridge: Bridge) -> Text {
+  var reasons = List<Text>()
   plain = bridge.without_pedal()
-  :at(slot) = plain.pivoting()
-    else return "None of your chords belongs to both keys. Press one that does, and it replaces your first."
-  (alone, pedaled) = (label(plain, slot).name, label(bridge, slot).name)
-  "{alone} belongs to both keys, but over the pedal it’s {pedaled}, which doesn’t."
+  if plain.pivoting() is :at(slot) {
+    (alone, pedaled) = (label(plain, slot).name, label(bridge, slot).name)
+    reasons.push("{alone} belongs to both keys, but over the pedal it’s {pedaled}, which doesn’t.")
+  } else if bridge.can_pivot() {
+    return "None of your chords belongs to both keys. Press one that does, and it replaces your first."
+  }
+
+  if not bridge.can_pivot() {
+    pedal = pedal_name(bridge)
+    reasons.push(
+      "The pedal rules out the pivots, since none of them belongs to both keys over {pedal}."
+    )
+  }
+
+  reasons.join(" ")
 }
 
 // Says what the bridge pivots on, or why it doesn't.

@@ -224,7 +224,8 @@ test "the page says when the pedal takes the pivot out of the old key" {
   tab.type(field, typed)
   expect drawn(tab, 2, ".purpose") == purposes and drawn(tab, 2, ".mark") == "Pivot not used"
   expect tab.texts(css(".verdict p")) == [
-    "Pivot not used. Csus2 belongs to both keys, but over the pedal it’s Csus2/B♭, which doesn’t.",
+    "Pivot not used. Csus2 belongs to both keys, but over the pedal it’s Csus2/B♭, which doesn’t. "
+      + "The pedal rules out the pivots, since none of them belongs to both keys over B♭.",
     "These buttons go by the bridge with its pedal off.",
   ]
   expect lit_buttons(tab) == ["Csus2"] and chart(tab).contains("Smooth lift. Pivot not used")

@@ -130,10 +130,11 @@ by `musician.tests`, which shares no table with the page.
 - **A blank field** gives the charts and MIDI files of the release before there was one, for every interval,
   style and length, from C and from Am. Here and below, that's apart from the files' time signatures.
 - **Pedals** are in the generated songs and the random edits, and the crane's chords are read back over one for every
-  pair of keys. So is its spelling, under every chord. The advice about pivots is checked by pressing the buttons,
-  for a lift by every interval from C and from Am. In a few random sessions, a second browser gets the same edits with no pedal, and has to end with
+  pair of keys. In a few random sessions, a second browser gets the same edits with no pedal, and has to end with
   the same song. With the pedal off, a sample of written bridges has the charts, MIDI files and links of the
-  release before there was one. The ticket's eight long names are measured on a phone's screen.
+  release before there was one. The ticket's eight long names are measured on a phone's screen. The pedal's spelling
+  is checked under every chord, for every pair of keys. The advice about pivots is checked by pressing the buttons,
+  for a lift by every interval from C and from Am.
 - **Picks** are followed through changes of key and reloads, in a few random sessions. Older songs are
   opened with every place that they could have picked, for a lift by every interval from C and from Am.
 - **Typing.** Every suffix is tried on every root, against notes that are written out by hand. Chords

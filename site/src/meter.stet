@@ -24,6 +24,8 @@ pub fn meters(sections: [Section]) -> List<Meter> {
   for done, section in sections {
     invariant start == beats_in(sections[..done])
     invariant every i in 0..done { beats_in(sections[..i]) <= start }
+
+    // The earlier sections stay on bar lines, and the last meter has had only whole bars.
     invariant every i in 0..done { is_bar_line(found, beats_in(sections[..i])) }
     invariant if found.last() is some(last) {
       last.start <= start and (start - last.start) % last.beats == 0

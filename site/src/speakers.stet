@@ -22,7 +22,7 @@ pub port Speakers {
   clock() -> F64?
 }
 
-// A browser allows sound only after a click or a key press, so this is made for the first cue.
+// A browser allows sound only after a click or a key press, so this is made by `load`.
 var audio: AudioContext? = none
 var is_connected = false
 var pending: Cue? = none

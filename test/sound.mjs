@@ -143,8 +143,7 @@ async function joinsInLate() {
   await click(".play");
   await expectSoon(notice, loading);
   await expectSoon(notice, "");
-  await expectSoon(heard, "A C E");
-  equal(await inPage(lit), "Am");
+  await expectSoon(`() => (${lit})() + ": " + (${heard})()`, "Am: A C E");
 }
 
 async function staysStopped() {

@@ -3,6 +3,7 @@ import test_tabs { open_tab }
 import ./helpers { FakeSpeakers, last_cue, midi_file, open_song }
 import ./midi { signatures_in }
 import ./patterns { Instrument }
+import ./sketches { Rigging, Sketch, skyscraper }
 import ./speakers { Speakers }
 
 with test_tabs, Speakers = FakeSpeakers {}
@@ -75,4 +76,11 @@ test "a bridge of eight beats is in 4/4, and one of three or seven is a bar of i
   expect signatures_in(midi_file(tab)) == "4/4 at 0, 3/4 at 16, 4/4 at 19"
   tab.type("Beats", "7")
   expect signatures_in(midi_file(tab)) == "4/4 at 0, 3/4 at 16, 4/4 at 19, 7/4 at 35, 4/4 at 42"
+}
+
+test "the largest song's MIDI file has a change of meter round each of its twelve bridges" {
+  set_time_limit(120s)
+  floors = skyscraper().floors.map(floor => Rigging { ..floor, beats: 7 })
+  found = signatures_in(midi_file(Sketch { ..skyscraper(), floors }.open()))
+  expect found.split(',').list().size == 25 and found.ends_with("7/4 at 461, 4/4 at 468")
 }

@@ -238,6 +238,15 @@ breaks a limit on floors, shifts, beats, tempo or its name.
   pressed chord. It can't tell when only a reload would help, as after a new release, so it suggests one if the
   download keeps failing.
 
+## Known limits
+
+- A stated key outlasts a retyped chorus, with no warning.
+- The same loop can get a different guess in another key, as `C Bb F C` and `G F C G` do.
+- Mending a bridge's mistake gives the chords as typed, even if the floor has moved since.
+- A small letter doesn't mean minor, and an empty bar is dropped.
+- Forced colors hide the pivot dots and the lit chorus chord.
+- A touch screen narrower than 360 pixels gets a page of 360.
+
 ## The code
 
 | In site/src | Files |

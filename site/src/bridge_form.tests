@@ -100,6 +100,19 @@ test "any mistake leaves the last bridge that made sense, whoever wrote that" {
   }
 }
 
+test "a dash separates N.C. and a count from the next chord, but a chorus has no N.C." {
+  tab = open_song()
+  (typed, shown) = each(
+    ("G-n.c.—A7 (2)", "*G:1 N.C.:1 A7:2"),
+    ("N.C.-G", "N.C.:2 *G:2"),
+    ("G (2)-A7", "*G:2 A7:2"),
+  )
+  tab.paste(field, typed)
+  expect (bridge_drawn(tab), help(tab)) == (shown, "")
+  type_afresh(tab, "C-N.C.")
+  expect tab.texts(css("#chorus-help.mistake"))[0].starts_with("The band doesn’t know “C-N.C.”.")
+}
+
 test "a field of only spaces is blank" {
   tab = open_song()
   tab.type(field, " \u{a0}")
@@ -305,6 +318,23 @@ test "chords that don't fit move too, and so do those behind a mistake, which st
   expect (tab.value(field), bridge_drawn(tab)) == ("C (4) N.C. D7 H7", "B♭:4 N.C.:1 C7:1")
   friend = open_tab(copied_address(tab), browser: "friend")
   expect friend.value(field) == "B♭ (4) N.C. C7"
+}
+
+test "mending a mistake gives my chords as they're typed, though the floor has moved since" {
+  tab = open_song()
+  tab.type(field, "G A7 H")
+  tab.type("To", "G major (+7)")
+  expect (tab.value(field), bridge_drawn(tab)) == ("G A7 H", "*C:2 D7:2")
+  tab.press_in(field, "backspace")
+  expect (tab.value(field), bridge_drawn(tab)) == ("G A7 ", "*G:2 A7:2")
+}
+
+test "a loop that's retyped in another key and gets the same guess leaves my chords alone" {
+  tab = open_song()
+  type_afresh(tab, "C Bb F C")
+  tab.type(field, "G A7")
+  type_afresh(tab, "G F C G")
+  expect (keys(tab), chords(tab, 3), chords(tab, 2)) == ("C major, D major", "A G D A", "G A7")
 }
 
 test "removing, moving or rekeying the floor below changes my labels, and not my chords" {

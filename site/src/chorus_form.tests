@@ -1,5 +1,5 @@
 import test_tabs { BrowserTab, css, open_tab }
-import ./helpers { chords, copied_address, keys, listed }
+import ./helpers { beats_drawn, chords, copied_address, keys, listed, open_song, type_afresh }
 
 with test_tabs
 
@@ -9,6 +9,15 @@ test "a new chorus rebuilds every floor" {
   expect keys(tab) == "E minor, F♯ minor, B minor, C minor"
   expect [1, 3, 5, 7].map(section => chords(tab, section))
     == ["Em Cmaj7 G/B B7", "F♯m Dmaj7 A/C♯ C♯7", "Bm Gmaj7 D/F♯ F♯7", "Cm A♭maj7 E♭/G G7"]
+}
+
+test "a small letter doesn't mean minor, and an empty bar is dropped" {
+  tab = open_song()
+  type_afresh(tab, "a F C G")
+  expect (keys(tab), chords(tab, 1), chords(tab, 3)) == ("C major, D major", "A F C G", "B G D A")
+  type_afresh(tab, "C | | G | |")
+  expect chords(tab, 1) == "C G" and beats_drawn(tab, 0) == [4, 4]
+  expect tab.is_visible("1 key change in 0:12")
 }
 
 test "a mistake is explained, and the tower keeps the last good chorus" {

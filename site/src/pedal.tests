@@ -256,6 +256,18 @@ test "the page doesn't tell me to press a pivot that the pedal rules out" {
   expect bridge_drawn(tab) == "*G/A:2 C/A:2"
 }
 
+test "a pedal can spoil my pivot and leave another on offer" {
+  tab = open_song(chorus: "Am Dm E Am", shifts: [4])
+  tab.click("Pivot on Asus2")
+  tab.click(pedal)
+  expect bridge_drawn(tab) == "Asus2/G♯:2 F♯m7/G♯:1 G♯7:1"
+  expect verdict(tab)
+    == "Pivot not used. Asus2 belongs to both keys, but over the pedal it’s Asus2/G♯, which doesn’t."
+  tab.click("Pivot on E")
+  expect bridge_drawn(tab) == "*E/G♯:2 F♯m7/G♯:1 G♯7:1"
+  expect tab.is_visible("E/G♯, pivot, 2 beats: V in A minor, III in C♯ minor")
+}
+
 // The lift is the crane's, or has no pivot, or has one with the pedal off, or doesn't fit.
 test "the page says that the pedal rules out the pivots just when no button gives one" {
   set_time_limit(120s)

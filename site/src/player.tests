@@ -145,6 +145,32 @@ test "a lift is rehearsed from the bar before it, and again after a change" {
   expect lit(tab) == ""
 }
 
+test "a rehearsal ends with a chorus of one bar, before the big finish" {
+  tab = open_song(chorus: "C")
+  tab.set_frame_rate(20)
+  tab.click("Hear this lift")
+  for (pause, section, name) in [(250ms, 1, "C"), (2s, 2, "G"), (2s, 3, "D"), (1500ms, 3, "D")] {
+    wait(pause)
+    expect drawn(tab, section, ".lit .name") == name
+  }
+
+  wait(500ms)
+  expect lit(tab) == "" and tab.is_visible("Play the ascent")
+  expect last_cue().notes.map(note => note.start + note.length).max() == 12 * 4
+}
+
+test "with no lift to hear, H plays nothing, and stops the band" {
+  tab = open_tab("/")
+  tab.click("Examples")
+  tab.click("Just a ground floor")
+  tab.press("h")
+  expect lit(tab) == "" and Speakers.play.calls.is_empty()
+  tab.press("p")
+  expect lit(tab) == "C"
+  tab.press("h")
+  expect lit(tab) == "" and tab.is_visible("Play the ascent")
+}
+
 test "the lift panel follows the band, until someone uses it" {
   tab = open_tab("/")
   tab.set_frame_rate(4)

@@ -435,3 +435,37 @@ test "Back shows this tab's song unless this tab deleted it, whatever is done to
     expect tab.value("Song name") == shown
   }
 }
+
+test "Back shows a song that I deleted for as long as its like is listed" {
+  tab = write_songs(open_tab("/"), ["Twin", "Other", "Twin"])
+  tab.visit("/#{link.fragment(Song { chorus: "D A" })}")
+  for (row, shown, left) in [(1, "Twin", "Other Twin"), (2, "Other", "Other")] {
+    tab.click("Your songs")
+    tab.click(css(".song:nth-of-type({row}) [aria-label]"))
+    tab.back()
+    expect (tab.value("Song name"), names_listed(tab)) == (shown, left)
+    tab.forward()
+  }
+}
+
+test "Back shows a song whose last deletion I undid, though another tab has deleted it since" {
+  tab = write_songs(open_tab("/"), ["Other", "Twin", "Twin"])
+  tab.visit("/#{link.fragment(Song { chorus: "D A" })}")
+  tab.click("Your songs")
+  tab.click(css(".song:nth-of-type(1) [aria-label]"))
+  delete(tab, title("Twin"))
+  tab.click("Undo")
+  delete(open_tab("/"), title("Twin"))
+  tab.back()
+  expect (tab.value("Song name"), names_listed(tab)) == ("Twin", "Other")
+}
+
+test "Back takes no account of what I deleted before I opened the link" {
+  tab = write_songs(open_tab("/"), ["Other", "Twin", "Twin"])
+  tab.click("Your songs")
+  tab.click(css(".song:nth-of-type(2) [aria-label]"))
+  tab.visit("/#{link.fragment(Song { chorus: "D A" })}")
+  delete(open_tab("/"), title("Twin"))
+  tab.back()
+  expect (tab.value("Song name"), names_listed(tab)) == ("Twin", "Other")
+}

@@ -1,5 +1,5 @@
 import test_tabs { BrowserTab, css, open_tab, wait }
-import ./helpers { FakeSpeakers, drawn }
+import ./helpers { FakeSpeakers, drawn, open_song }
 import ./musician { pitch_of, scale_of }
 import ./sketches { Rigging, heard, two_storeys }
 import ./speakers { Speakers }
@@ -31,6 +31,19 @@ test "it shows the chord that's pressed, until the song changes" {
   expect shown(tab) == "C E♭ G B♭ Cm7 belongs to neither key."
   tab.type("Beats", "2")
   expect shown(tab) == "E G B Em belongs to both keys."
+}
+
+test "it shows a chord from either of the lift's floors, but not the big finish" {
+  tab = open_song()
+  tab.click("Pedal bass")
+  for (section, name, caption) in [
+    (2, "Bm", "Bm belongs only to D major."),
+    (3, "D", "G/A belongs to both keys."),
+    (0, "Am", "Am belongs only to C major."),
+  ] {
+    tab.click(css("#section-{section} .window", text: name))
+    expect tab.texts(css("figcaption strong")) == [caption]
+  }
 }
 
 test "it shows the chord that the band is playing" {

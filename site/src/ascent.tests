@@ -1,4 +1,4 @@
-import ./bridge { Lift }
+import ./lift { Lift }
 import ./names
 
 const two_lifts = Song {

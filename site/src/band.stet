@@ -1,8 +1,8 @@
 // Arranges the ascent for the band, as notes.
 import ./ascent { Section, beats_in, beats_of }
 import ./chord { Chord, Pitch, octave }
+import ./lift { Style }
 import ./patterns { Instrument, Line }
-import ./route { Style }
 import ./song { Groove, Shift }
 import ./stint { Stint }
 

@@ -1,9 +1,10 @@
-import ./bridge { Beats, Lift }
 import ./key { Key }
+import ./lift { Lift }
 import ./names { chord_name }
 import ./pick { Pick }
 import ./sketches { Sketch }
 import ./song { Floor, Song }
+import ./stint { Beats }
 import ./written { Written }
 
 // The first three chords share a bar, so the chorus has chords of one, two and four beats.

@@ -3,10 +3,14 @@ import sha256
 import ./chart
 import ./chord { Pitch }
 import ./key { Mode }
+import ./lift { Style }
 import ./link
 import ./midi { without_signatures }
 import ./names
+import ./pick { Pick }
 import ./song { Floor, Song }
+import ./stint { max_beats, min_beats }
+import ./written { Written }
 
 const c_major = Key { tonic: 0, mode: :major }
 const a_minor = Key { tonic: 9, mode: :minor }

@@ -1,4 +1,4 @@
-import ./bridge { Lift }
+import ./lift { Lift }
 import ./musician { Notes, notes_of, notes_of_role, share_a_chord }
 import ./sketches { Rigging, Sketch, heard, typed }
 import ./song { Floor, Shift }

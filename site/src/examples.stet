@@ -1,7 +1,7 @@
 // Towers to start from.
-import ./bridge { Beats, Lift }
-import ./route { Style }
+import ./lift { Lift, Style }
 import ./song { Floor, Shift, Song }
+import ./stint { Beats }
 
 pub table Example | title: Str {
   tour            | "The grand tour"

@@ -1,10 +1,9 @@
-import ./bridge { Lift }
 import ./chord { Quality }
 import ./key { Mode }
+import ./lift { Lift, Style }
 import ./musician { fifth_of, notes_of, notes_of_role, pitch_of, scale_of, share_a_chord }
 import ./pick { Pick, role_of }
 import ./pivot { pivots }
-import ./route { Style }
 import ./sketches { typed }
 import ./typing
 import ./written { Count, Written }

@@ -4,7 +4,7 @@ import ./ascent { Section }
 import ./bridge { Bridge }
 import ./chorus { beats_per_bar }
 import ./key { Key }
-import ./route { Style }
+import ./lift { Style }
 
 const window_row_height = 2.5
 const wall_height = 1.0

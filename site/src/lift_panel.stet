@@ -1,16 +1,17 @@
 // The controls for the selected lift.
 import icons { Icon }
-import ./bridge { Bridge, Lift, max_beats, min_beats }
+import ./bridge { Bridge }
 import ./bridge_form { BridgeForm }
 import ./chord { Chord }
 import ./key { Key }
 import ./labels
+import ./lift { Lift, Style }
 import ./names { key_name }
 import ./pick
 import ./pivot { pivots }
 import ./player
-import ./route { Style }
 import ./song { Floor, highest_shift, lowest_shift }
+import ./stint { max_beats, min_beats }
 import ./studio
 import ./wheel { Wheel }
 

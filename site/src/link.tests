@@ -1,9 +1,9 @@
 import random
 import test_tabs { BrowserTab, css, open_blank_tab, open_tab }
-import ./bridge { Lift }
 import ./examples { Example }
 import ./helpers { chords, copied_address, keys, listed, type_afresh }
 import ./key { Key }
+import ./lift { Lift }
 import ./pick { Pick }
 import ./sketches { Sketch, skyscraper }
 import ./song { Floor, Name }

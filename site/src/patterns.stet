@@ -1,6 +1,6 @@
 // What each player does, with a character for each sixteenth of a bar. An "x" plays all of the
 // player's notes, a digit plays just one of them, a "-" holds, and a "." rests. Patterns repeat.
-import ./route { Style }
+import ./lift { Style }
 import ./song { Groove }
 
 // `note` is a MIDI number. It's the lowest that an instrument plays on the ground floor, or a

@@ -1,15 +1,7 @@
 // The crane's repertoire: which chords each style of lift uses.
-import json { Json }
 import ./chord { Chord, Pitch, Quality, interval }
 import ./key { Key, Mode }
-
-pub table Style | label: Str   | blurb: Str {
-  smooth        | "Smooth"     | "Eases in by the new key’s dominant. Nobody spills a drink."
-  theatrical    | "Theatrical" | "Brass and a drum roll. Everyone rises from their stool."
-  abrupt        | "Abrupt"     | "The drums stop dead, then kick the door in on the last beat."
-}
-
-pub Style is Json
+import ./lift { Style }
 
 // What a chord is doing in a bridge.
 pub type Purpose = pivot | link | stall | approach | suspense | fanfare | dominant | written

@@ -1,13 +1,14 @@
 // Generates songs for the tests. Random text is seldom a chorus, so this types one out from chords.
 import json
 import test_tabs { BrowserTab, open_blank_tab }
-import ./bridge { Beats, Lift, Pedal }
 import ./chord { Chord, Pitch, Quality }
 import ./key { Key }
+import ./lift { Lift, Style }
 import ./musician { Notes, notes_of, scale_of }
+import ./pedal { Pedal }
 import ./pick { Pick }
-import ./route { Style }
 import ./song { Floor, Groove, Shift, Song, Tempo }
+import ./stint { Beats }
 import ./written { Count, Entry, Written }
 
 pub type Bar = List<Chord> where 1 <= it.size <= 4

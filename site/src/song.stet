@@ -1,10 +1,10 @@
 // All that the songwriter has decided. The rest is worked out from this.
 import json { Json }
 import unicode
-import ./bridge { Lift }
 import ./chord { Pitch, interval, octave }
 import ./chorus { Slot }
 import ./key { Key, signature_shift }
+import ./lift { Lift }
 import ./song_v1 { SongV1 }
 import ./typing
 

@@ -1,11 +1,11 @@
 // Reads the songs and links from when a pick was a place in the list of pivots.
 import json { Json }
-import ./bridge { Beats, Lift }
 import ./chord { Pitch }
 import ./key { Key }
+import ./lift { Lift, Style }
 import ./pick { Kind, Pick }
-import ./route { Style }
 import ./song { ChorusText, Floor, Groove, Shift, Song, Tempo, max_floors }
+import ./stint { Beats }
 
 data LiftV1 { style: Style = :smooth, beats: Beats = 4, choice: Size = 0 }
 pub LiftV1 is Json

@@ -1,18 +1,18 @@
 import json
 import random
 import test_tabs { BrowserTab, css, open_tab }
-import ./bridge { Beats }
 import ./chord { Chord, Quality }
 import ./chorus
 import ./helpers { FakeSpeakers, chords, keys }
 import ./key { Mode }
+import ./lift { Style }
 import ./musician { notes_of }
 import ./names
 import ./pick { Kind, Pick }
-import ./route { Style }
 import ./sketches { Bar, Rigging, Sketch, skyscraper }
 import ./song { Shift }
 import ./speakers { Speakers }
+import ./stint { Beats }
 import ./tower { expect_tower }
 
 with test_tabs, Speakers = FakeSpeakers {}

@@ -2,8 +2,8 @@ import test_tabs { BrowserTab, css, open_tab }
 import ./chord { Chord }
 import ./helpers { beats_drawn, chords, drawn, keys }
 import ./key { Key, Mode }
+import ./lift { Style }
 import ./musician { notes_of, notes_of_role, scale_of, share_a_chord }
-import ./route { Style }
 import ./sketches { Rigging, Sketch, heard, skyscraper, typed, written_skyscraper }
 
 with test_tabs

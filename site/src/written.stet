@@ -1,10 +1,9 @@
 // A bridge that the songwriter writes: reading one that was typed, and fitting it to its beats.
 import json { Json }
-import ./bridge { Beats, max_beats }
 import ./chord { Chord, Pitch }
 import ./chorus
 import ./names { no_chord }
-import ./stint { Stint, total_beats }
+import ./stint { Beats, Stint, max_beats, total_beats }
 
 pub const max_chords = 8
 

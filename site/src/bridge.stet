@@ -1,30 +1,16 @@
-// Builds the bridge from one key to the next.
+// The bridge from one key to the next: the songwriter's chords or the crane's, over any pedal.
 import ./chord { Chord }
-import ./chorus { share_beats }
 import ./key { Key, belongs }
 import ./lift { Lift }
-import ./pedal { Pedal }
+import ./pedal { are_over_fifth }
 import ./pivot { is_pivot, pivots }
-import ./route { Purpose, Step }
-import ./stint { Beats, Stint, total_beats }
+import ./route { Purpose }
+import ./stint { Stint, total_beats }
 import ./written { Entry, are_played, share_evenly }
 
 // N.C. belongs to no key.
 spec fn is_common(held: Stint, from: Key, to: Key) -> Bool {
   held.chord is some(chord) and belongs(chord, from) and belongs(chord, to)
-}
-
-// The same chords for the same beats, with the key's fifth in the bass. N.C. is still N.C.
-spec fn are_over_fifth(played: [Stint], plain: [Stint], key: Key) -> Bool {
-  played.size == plain.size and every i in 0..plain.size {
-    played[i].beats == plain[i].beats and match plain[i].chord {
-      none => played[i].chord is none
-      some(before) => played[i].chord is some(after)
-        and after.root == before.root
-        and after.quality == before.quality
-        and after.bass == (key.tonic + 7) % 12
-    }
-  }
 }
 
 // `entries` has the lift's written chords, and `is_written` says whether the bridge has those or
@@ -75,118 +61,12 @@ pub type Bridge {
   claim if not @is_written {
     every i in 1..@purposes.size { @purposes[i] != :pivot }
   }
-  // If its first chord isn't a pivot, no later one could have been. Over a pedal, that's because
-  // none is on the new key's minor third.
-  claim if not @is_written {
-    every i in 1..@slots.size {
-      @slots[i].chord is some(chord) and chord.root != (@to.tonic + 3) % 12
-    }
-  }
+  // If its first chord isn't a pivot, no later one could have been.
   claim if not @is_written and @purposes[0] != :pivot {
     every held in @slots { not is_common(held, @from, @to) }
   }
   // The crane gives an abrupt bridge's last chord just the beat on which the door is kicked in.
   claim if not @is_written and @lift.style == :abrupt { @slots[@slots.size - 1].beats == 1 }
-
-fn first_step(from: Key, to: Key, lift: Lift) -> Step {
-  claim if result.purpose == :pivot {
-    is_pivot(result.chord, from, to)
-  } else {
-    not any chord: Chord { is_pivot(chord, from, to) }
-  }
-
-  shared = pivots(from, to)
-  best = shared.first() else return route.departure(lift.style, from, to)
-  picked = lift.pick?.chord_in(to) else best
-  Step { chord: if shared.has(picked) { picked } else { best }, purpose: :pivot }
-}
-
-table most_chords(beats: Beats) -> Size {
-  2     => 2
-  3..=5 => 3
-  else  => 4
-}
-
-fn timed(chords: [Chord], lift: Lift) -> List<Stint> {
-  if lift.style == :abrupt and chords is [held, kick] {
-    return [Stint { chord: held, beats: lift.beats - 1 }, Stint { chord: kick, beats: 1 }]
-  }
-
-  stint.from_slots(share_beats(chords, lift.beats))
-}
-
-fn pivots_on(held: Stint, from: Key, to: Key) -> Bool {
-  held.chord is some(chord) and is_pivot(chord, from, to)
-}
-
-fn labeled(own: [Stint], from: Key, to: Key) -> List<Purpose> {
-  first = own.find_where(held => pivots_on(held, from, to))
-  List.filled_by(own.size, i => if i == first { :pivot } else { :written })
-}
-
-fn plain_bridge(from: Key, to: Key, lift: Lift) -> Bridge {
-  proved require lift.pedal is none
-
-  entries = lift.entries()
-  if written.timed(entries, lift.beats) is some(own) {
-    return Bridge {
-      from,
-      to,
-      lift,
-      entries,
-      is_written: true,
-      plain_slots: own,
-      slots: own,
-      purposes: labeled(own, from, to),
-    }
-  }
-
-  var steps: List<Step> = [first_step(from, to, lift)]
-  steps.append(route.arrival(lift.style, to, most_chords(lift.beats) - 1))
-  slots = timed(steps.map(step => step.chord), lift)
-  Bridge {
-    from,
-    to,
-    lift,
-    entries,
-    is_written: false,
-    plain_slots: slots,
-    slots,
-    purposes: steps.map(step => step.purpose),
-  }
-}
-
-// Only a pedal from outside the old signature can spoil a pivot. The only chord that the old key
-// has over such a note is its major V, which is then on the new key's minor third.
-proof fn pedal_that_spoils_one_spoils_all(from: Key, to: Key, first: Chord, later: Chord) {
-  require later.bass == (to.tonic + 7) % 12 and later.root != (to.tonic + 3) % 12
-  require is_pivot(first, from, to) and not is_pivot(Chord { ..first, bass: later.bass }, from, to)
-  claim not belongs(later, from)
-
-  prove not from.has(later.bass)
-}
-
-// The pedal is one of a chord's notes, so the pivot is judged afresh over it.
-fn over_pedal(plain: Bridge, pedal: Pedal) -> Bridge {
-  proved require plain.lift.pedal is none
-
-  bass = plain.to.fifth()
-  slots =
-    plain.slots.map(held => Stint { ..held, chord: held.chord.map(it => Chord { ..it, bass }) })
-  var purposes = copy plain.purposes
-  if plain.is_written {
-    purposes = labeled(slots, plain.from, plain.to)
-  } else if purposes[0] == :pivot and not pivots_on(slots[0], plain.from, plain.to) {
-    purposes[0] = :link
-    prove every i in 1..slots.size { not is_common(slots[i], plain.from, plain.to) } by {
-      if plain.slots[0].chord is some(first) and slots[i].chord is some(later) {
-        pedal_that_spoils_one_spoils_all(plain.from, plain.to, first, later)
-      }
-    }
-  }
-
-  Bridge { ..plain, lift: Lift { ..plain.lift, pedal }, slots, purposes }
-}
 
 pub fn Bridge.new(from: Key, to: Key, lift: Lift) -> Bridge {
   claim result.from == from and result.to == to and result.lift == lift
@@ -202,8 +82,19 @@ pub fn Bridge.new(from: Key, to: Key, lift: Lift) -> Bridge {
       offered.is_empty() or result.plain_slots[0].chord == offered[0]
     }
 
-  plain = plain_bridge(from, to, Lift { ..lift, pedal: none })
-  if lift.pedal is some(pedal) { over_pedal(plain, pedal) } else { plain }
+  entries = lift.entries()
+  own = written.timed(entries, lift.beats)
+  is_written = own is not none
+  var (plain_slots, purposes) = match take own {
+    some(stints) => (stints, List.filled(entries.size, Purpose.written))
+    none => route.plan(from, to, lift)
+  }
+
+  slots = pedal.under_all(plain_slots, lift.pedal, to)
+
+  // The pedal is one of a chord's notes, so the pivot is judged over it.
+  if pivot.first_in(slots, from, to) is some(slot) { purposes[slot] = :pivot }
+  Bridge { from, to, lift, entries, is_written, plain_slots, slots, purposes }
 }
 
 // Under its pedal, a bridge has just the chords that the lift has with none.
@@ -211,18 +102,20 @@ pub proof fn pedal_keeps_the_chords(from: Key, to: Key, lift: Lift) {
   spec on = Bridge(from, to, Lift { ..lift, pedal: :fifth })
   spec off = Bridge(from, to, Lift { ..lift, pedal: none })
   claim are_over_fifth(on.slots, off.slots, to)
-  claim on.without_pedal() == off
-  claim on.cranes_entries() == off.cranes_entries()
-}
-
-pub fn Bridge.without_pedal(self) -> Bridge {
-  claim result.lift == Lift { ..@lift, pedal: none }
-
-  if @lift.pedal is none { self } else { Bridge(@from, @to, Lift { ..@lift, pedal: none }) }
+  claim on.plain_slots == off.slots and on.is_written == off.is_written
+  claim on.plain_pivot_slot() == off.pivot_slot()
 }
 
 // The songwriter has chords for this lift, but the crane's are used.
 pub fn Bridge.is_misfit(self) -> Bool { @lift.written is not none and not @is_written }
+
+// The place of the chord that's labeled as the pivot.
+pub fn Bridge.pivot_slot(self) -> Size? { @purposes.find(:pivot) }
+
+// The same for the bridge with its pedal off.
+pub fn Bridge.plain_pivot_slot(self) -> Size? { pivot.first_in(@plain_slots, @from, @to) }
+
+pub fn Bridge.plain_pivot(self) -> Chord? { @plain_slots[try @plain_pivot_slot()].chord }
 
 pub type Pivoting = at(slot: Size) | unused | impossible
 
@@ -235,45 +128,6 @@ pub fn Bridge.pivoting(self) -> Pivoting {
       and every held in @slots { not is_common(held, @from, @to) }
   }
 
-  if @purposes.find(:pivot) is some(slot) { return :at(slot) }
+  if @pivot_slot() is some(slot) { return :at(slot) }
   if pivots(@from, @to).is_empty() { :impossible } else { :unused }
-}
-
-// Whether any pivot on offer would be one in this bridge, counting its pedal.
-pub fn Bridge.can_pivot(self) -> Bool {
-  pivots(@from, @to).any(chord => {
-    @lift.pedal is none or is_pivot(Chord { ..chord, bass: @to.fifth() }, @from, @to)
-  })
-}
-
-// The chord that's labeled as the pivot.
-pub fn Bridge.pivot(self) -> Chord? {
-  :at(slot) = @pivoting() else return none
-  @slots[slot].chord
-}
-
-// The place of the pivot, or else of the first chord.
-pub fn Bridge.main_slot(self) -> Size {
-  if @pivoting() is :at(slot) { slot } else { 0 }
-}
-
-// What the crane would build for this lift, with a count for every chord.
-pub fn Bridge.cranes_entries(self) -> List<Entry> {
-  cranes = Bridge(@from, @to, Lift { ..@lift, written: none })
-  cranes.plain_slots.map(held => Entry { chord: held.chord, count: held.beats })
-}
-
-// The songwriter's chords, with this one in place of their pivot, or else of their first. A pedal
-// can move the pivot, and mustn't decide which of them is lost.
-pub fn Bridge.entries_pivoting_on(self, chord: Chord) -> List<Entry> {
-  require @is_written and @lift.pedal is none
-  claim result.size == @entries.size and every i in 0..@entries.size {
-    is_replaced = @purposes[i] == :pivot or (i == 0 and not @purposes.has(:pivot))
-    result[i].count == @entries[i].count
-      and result[i].chord == (if is_replaced { chord } else { @entries[i].chord })
-  }
-
-  var entries = copy @entries
-  entries[@main_slot()].chord = chord
-  entries
 }

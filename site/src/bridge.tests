@@ -9,7 +9,7 @@ import ./midi { without_signatures }
 import ./names
 import ./pick { Pick }
 import ./song { Floor, Song }
-import ./stint { max_beats, min_beats }
+import ./stint { Beats, max_beats, min_beats }
 import ./written { Written }
 
 const c_major = Key { tonic: 0, mode: :major }
@@ -64,7 +64,7 @@ test "with no pivot, the link has both of the notes that the keys share" {
   from = Key { tonic: each(0..12), mode: each(Mode.major, Mode.minor) }
   to = from.transposed(if from.mode == :major { each(1, 6, 11) } else { 6 })
   bridge = Bridge(from, to, Lift {})
-  expect bridge.pivot() is none and bridge.purposes[0] == :link
+  expect bridge.pivot_slot() is none and bridge.purposes[0] == :link
   expect bridge.slots[0].chord?.tones().count(tone => from.has(tone) and to.has(tone)) == 2
 }
 

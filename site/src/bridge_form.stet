@@ -1,5 +1,6 @@
 // Where a lift's own chords are typed.
 import ./bridge { Bridge }
+import ./bridge_edits { cranes_entries }
 import ./labels
 import ./studio
 import ./typing
@@ -13,7 +14,7 @@ pub view BridgeForm(floor_id: Int, built: Bridge) {
     <label for="bridge-chords">"Bridge chords"</label>
     <button
       class="small"
-      on.click={studio.fill_bridge(floor_id, labels.as_typed(built.cranes_entries(), built))}
+      on.click={studio.fill_bridge(floor_id, labels.as_typed(cranes_entries(built), built))}
     >
       "Start from the crane’s"
     </button>

@@ -4,6 +4,7 @@ import ./bridge { Bridge }
 import ./chord { Chord, octave }
 import ./key { Key }
 import ./names
+import ./pedal
 import ./pivot { pivots }
 import ./route { Purpose }
 import ./song { Song, Tempo }
@@ -153,24 +154,27 @@ fn why_no_pivot(bridge: Bridge) -> Text {
   "No pivot exists. {from} and {to} share only the notes {notes}, and a chord needs three.{way}{aside}"
 }
 
+// The chord in this slot is the pivot with the pedal off, and not with it on.
+fn why_spoiled(bridge: Bridge, slot: Size) -> Text {
+  alone = names.symbol(bridge.plain_slots[slot].chord, spelling_key(bridge, slot))
+  pedaled = label(bridge, slot).name
+  "{alone} belongs to both keys, but over the pedal it’s {pedaled}, which doesn’t."
+}
+
+fn why_ruled_out(bridge: Bridge) -> Text {
+  over = pedal_name(bridge)
+  "The pedal rules out the pivots, since none of them belongs to both keys over {over}."
+}
+
 fn why_unused(bridge: Bridge) -> Text {
-  var reasons = List<Text>()
-  plain = bridge.without_pedal()
-  if plain.pivoting() is :at(slot) {
-    (alone, pedaled) = (label(plain, slot).name, label(bridge, slot).name)
-    reasons.push("{alone} belongs to both keys, but over the pedal it’s {pedaled}, which doesn’t.")
-  } else if bridge.can_pivot() {
-    return "None of your chords belongs to both keys. Press one that does, and it replaces your first."
+  can_pivot = pedal.leaves_a_pivot(bridge.lift.pedal, bridge.from, bridge.to)
+  match (bridge.plain_pivot_slot(), can_pivot) {
+    (none, true) =>
+      "None of your chords belongs to both keys. Press one that does, and it replaces your first."
+    (none, false) => why_ruled_out(bridge)
+    (some(slot), true) => why_spoiled(bridge, slot)
+    (some(slot), false) => "{why_spoiled(bridge, slot)} {why_ruled_out(bridge)}"
   }
-
-  if not bridge.can_pivot() {
-    pedal = pedal_name(bridge)
-    reasons.push(
-      "The pedal rules out the pivots, since none of them belongs to both keys over {pedal}."
-    )
-  }
-
-  reasons.join(" ")
 }
 
 // Says what the bridge pivots on, or why it doesn't.

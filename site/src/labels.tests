@@ -1,3 +1,4 @@
+import ./bridge_edits { cranes_entries }
 import ./chord { Quality }
 import ./key { Mode }
 import ./lift { Lift, Style }
@@ -129,7 +130,7 @@ test "starting from the crane's keeps every chord, its name and its beats, and t
   from = Key { tonic: each(0..12), mode: each(Mode.all) }
   to = from.transposed(each(0..12))
   for cranes in bridges(from, to) {
-    text = as_typed(cranes.cranes_entries(), cranes)
+    text = as_typed(cranes_entries(cranes), cranes)
     own = Bridge(from, to, Lift { ..cranes.lift, written: Written { text } })
     expect own.is_written and own.slots == cranes.slots and own.pivoting() == cranes.pivoting()
     expect text.starts_with("{label(cranes, 0).name} (")

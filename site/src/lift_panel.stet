@@ -1,6 +1,7 @@
 // The controls for the selected lift.
 import icons { Icon }
 import ./bridge { Bridge }
+import ./bridge_edits { entries_pivoting_on }
 import ./bridge_form { BridgeForm }
 import ./chord { Chord }
 import ./key { Key }
@@ -45,7 +46,8 @@ pub view LiftPanel() {
       <Controls floor={floor}/>
       <BridgeForm key={floor.id} floor_id={floor.id} built={built}/>
       <Pivots floor={floor} built={built}/>
-      (chord, name, spelled_in) = featured_chord() else bridge_chord(built, built.main_slot())
+      (chord, name, spelled_in) =
+        featured_chord() else bridge_chord(built, built.pivot_slot() else 0)
       <Wheel from={built.from} to={built.to} chord={chord} name={name} spelled_in={spelled_in}/>
     } else {
       <p class="hint">
@@ -72,11 +74,11 @@ fn bridge_chord(built: Bridge, slot: Size) -> (Chord?, Text, Key) {
 
 fn rig(floor: Floor, lift: Lift) { studio.replace_floor(Floor { ..floor, lift }) }
 
-fn pivot_on(chord: Chord, floor: Floor, plain: Bridge) {
-  if not plain.is_written {
-    rig(floor, Lift { ..floor.lift, pick: pick.role_of(chord, plain.to) })
-  } else if chord != plain.pivot() {
-    studio.fill_bridge(floor.id, labels.as_typed(plain.entries_pivoting_on(chord), plain))
+fn pivot_on(chord: Chord, floor: Floor, built: Bridge) {
+  if not built.is_written {
+    rig(floor, Lift { ..floor.lift, pick: pick.role_of(chord, built.to) })
+  } else if chord != built.plain_pivot() {
+    studio.fill_bridge(floor.id, labels.as_typed(entries_pivoting_on(chord, built), built))
   }
 }
 
@@ -127,8 +129,7 @@ view Controls(floor: Floor) {
 }
 
 view Pivots(floor: Floor, built: Bridge) {
-  // The buttons go by this, so that turning the pedal off gives the bridge that there'd have been.
-  live plain = built.without_pedal()
+  live pressed = built.plain_pivot()
 
   <div class="verdict" class.stuck={built.pivoting() == :impossible}>
     <p>{labels.verdict(built)}</p>
@@ -139,15 +140,15 @@ view Pivots(floor: Floor, built: Bridge) {
           <button
             class="small"
             aria-label="Pivot on {name}"
-            aria-pressed={chord == @plain.pivot()}
-            on.click={pivot_on(chord, floor, @plain)}
+            aria-pressed={chord == @pressed}
+            on.click={pivot_on(chord, floor, built)}
           >
             {name}
           </button>
         }
       </div>
     }
-    if built.pivoting() != @plain.pivoting() {
+    if built.pivot_slot() != built.plain_pivot_slot() {
       <p class="hint">"These buttons go by the bridge with its pedal off."</p>
     }
   </div>

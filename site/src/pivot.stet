@@ -1,11 +1,17 @@
 // Finds the chords that belong to two keys at once.
 import ./chord { Chord, Pitch, Quality, interval, raised }
 import ./key { Key, Mode, belongs, relative_major }
+import ./stint { Stint }
 
 pub fn is_pivot(chord: Chord, from: Key, to: Key) -> Bool {
   claim result == (belongs(chord, from) and belongs(chord, to))
 
   from.holds(chord) and to.holds(chord)
+}
+
+// The place of the first of these that belongs to both keys.
+pub fn first_in(stints: [Stint], from: Key, to: Key) -> Size? {
+  stints.find_where(held => held.chord is some(chord) and is_pivot(chord, from, to))
 }
 
 // The only other pivots are a minor key's major V and V7.

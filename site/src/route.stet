@@ -1,12 +1,15 @@
-// The crane's repertoire: which chords each style of lift uses.
+// The crane's bridge: which chords each style of lift uses, and for how long.
 import ./chord { Chord, Pitch, Quality, interval }
-import ./key { Key, Mode }
-import ./lift { Style }
+import ./chorus { share_beats }
+import ./key { Key, Mode, belongs }
+import ./lift { Lift, Style }
+import ./pivot { is_pivot, pivots }
+import ./stint { Beats, Stint, total_beats }
 
 // What a chord is doing in a bridge.
 pub type Purpose = pivot | link | stall | approach | suspense | fanfare | dominant | written
 
-pub data Step { chord: Chord, purpose: Purpose }
+data Step { chord: Chord, purpose: Purpose }
 
 // Keys with no pivot still share two notes, and this chord has both of them. It's given by its
 // root's height above the old tonic.
@@ -18,13 +21,23 @@ table link(mode: Mode, rise: Pitch) -> (Int, Quality) {
 }
 
 // The first chord of a bridge between keys that have no pivot.
-pub fn departure(style: Style, from: Key, to: Key) -> Step {
+fn departure(style: Style, from: Key, to: Key) -> Step {
   if style == :abrupt {
     return Step { chord: from.chord_on(7, :seventh), purpose: :stall }
   }
 
   (root, quality) = link(from.mode, interval(from.tonic, to.tonic))
   Step { chord: from.chord_on(root, quality), purpose: :link }
+}
+
+// The bridge labels its own pivot, so the purpose here is for one that a pedal spoils.
+fn first_step(from: Key, to: Key, lift: Lift) -> Step {
+  claim is_pivot(result.chord, from, to) == any chord: Chord { is_pivot(chord, from, to) }
+
+  shared = pivots(from, to)
+  best = shared.first() else return departure(lift.style, from, to)
+  picked = lift.pick?.chord_in(to) else best
+  Step { chord: if shared.has(picked) { picked } else { best }, purpose: :link }
 }
 
 // Each chord is given by its root's height above the new tonic. A short bridge keeps the last ones.
@@ -45,9 +58,12 @@ table cadence(style: Style, mode: Mode) -> List<(Int, Quality, Purpose)> {
 }
 
 // The chords that lead into the new key, of which there's room for `most`.
-pub fn arrival(style: Style, to: Key, most: Size) -> List<Step> {
+fn arrival(style: Style, to: Key, most: Size) -> List<Step> {
   claim result.size <= most
   claim every step in result { step.purpose != :pivot }
+
+  // A chord on the new key's minor third could be a pivot over a pedal that has spoiled the first
+  // chord. The lemma below shows that no other could.
   claim every step in result { step.chord.root != (to.tonic + 3) % 12 }
 
   var steps = cadence(style, to.mode)
@@ -56,4 +72,65 @@ pub fn arrival(style: Style, to: Key, most: Size) -> List<Step> {
   // A smooth bridge gives up its suspension first, which leaves it a plain cadence.
   if style == :smooth and steps.size > most { steps.retain(step => step.purpose != :suspense) }
   steps[max(steps.size - most, 0)..]
+}
+
+spec fn is_pivot_over_fifth(held: Chord?, from: Key, to: Key) -> Bool {
+  held is some(chord) and is_pivot(Chord { ..chord, bass: to.fifth() }, from, to)
+}
+
+// Only a pedal from outside the old signature can spoil a pivot. The only chord that the old key
+// has over such a note is its major V, which is then on the new key's minor third.
+proof fn pedal_that_spoils_one_spoils_all(from: Key, to: Key, first: Chord, later: Chord) {
+  require later.bass == (to.tonic + 7) % 12 and later.root != (to.tonic + 3) % 12
+  require is_pivot(first, from, to) and not is_pivot(Chord { ..first, bass: later.bass }, from, to)
+  claim not belongs(later, from)
+
+  prove not from.has(later.bass)
+}
+
+table most_chords(beats: Beats) -> Size {
+  2     => 2
+  3..=5 => 3
+  else  => 4
+}
+
+fn timed(chords: [Chord], lift: Lift) -> List<Stint> {
+  if lift.style == :abrupt and chords is [held, kick] {
+    return [Stint { chord: held, beats: lift.beats - 1 }, Stint { chord: kick, beats: 1 }]
+  }
+
+  stint.from_slots(share_beats(chords, lift.beats))
+}
+
+// The crane's chords, with the pedal off, and the purpose of each.
+pub fn plan(from: Key, to: Key, lift: Lift) -> (List<Stint>, List<Purpose>) {
+  claim total_beats(result.0) == lift.beats
+
+  spec offered = pivots(from, to)
+  claim if lift.pick is some(picked) and offered.has(picked.chord_in(to)) {
+    result.0[0].chord == picked.chord_in(to)
+  } else {
+    offered.is_empty() or result.0[0].chord == offered[0]
+  }
+
+  // If the first chord isn't a pivot over a pedal, no later one is.
+  claim every held in result.0 {
+    if is_pivot_over_fifth(held.chord, from, to) {
+      is_pivot_over_fifth(result.0[0].chord, from, to)
+    }
+  }
+
+  first = first_step(from, to, lift)
+  var steps: List<Step> = [first]
+  steps.append(arrival(lift.style, to, most_chords(lift.beats) - 1))
+  prove every i in 1..steps.size {
+    if is_pivot_over_fifth(steps[i].chord, from, to) { is_pivot_over_fifth(first.chord, from, to) }
+  } by {
+    spec later = Chord { ..steps[i].chord, bass: to.fifth() }
+    if is_pivot(later, from, to) and not is_pivot_over_fifth(first.chord, from, to) {
+      pedal_that_spoils_one_spoils_all(from, to, first.chord, later)
+    }
+  }
+
+  (timed(steps.map(step => step.chord), lift), steps.map(step => step.purpose))
 }

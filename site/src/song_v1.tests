@@ -37,7 +37,7 @@ test "an older song opens on the pivot that it had, whatever its lift and its pl
       opened = song.from_json(old_text) else panic("it was refused")
       :bridge(built) = ascent.sections(opened)[1].part else panic("not a bridge")
       if (offered.get(choice) else offered.first()) is some(had) {
-        expect built.pivot().map(chord => names.chord_name(chord, built.from)) == had
+        expect built.plain_pivot().map(chord => names.chord_name(chord, built.from)) == had
       } else {
         expect built.lift.pick is none
       }

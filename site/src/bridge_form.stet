@@ -3,6 +3,7 @@ import ./bridge { Bridge }
 import ./bridge_edits { cranes_entries }
 import ./labels
 import ./studio
+import ./timeline
 import ./typing
 
 pub view BridgeForm(floor_id: Int, built: Bridge) {
@@ -29,7 +30,7 @@ pub view BridgeForm(floor_id: Int, built: Bridge) {
     autocapitalize="off"
     value={@typed}
     on.input={studio.type_bridge(floor_id, value)}
-    on.blur={studio.end_gesture()}
+    on.blur={timeline.end_gesture()}
   ></textarea>
   <p id="bridge-help" class="hint" class.mistake={@is_amiss} aria-live="polite">
     if @objection is some(objection) {

@@ -4,6 +4,7 @@ import ./chorus
 import ./key { Key, Mode }
 import ./names { key_name }
 import ./studio
+import ./timeline
 
 const all_keys = Mode.all.flat_map(mode => List.filled_by(octave, tonic => Key { tonic, mode }))
 
@@ -23,7 +24,7 @@ pub view ChorusForm() {
       autocapitalize="off"
       value={studio.current.typed()}
       on.input={studio.type_chorus(value)}
-      on.blur={studio.end_gesture()}
+      on.blur={timeline.end_gesture()}
     ></textarea>
     <p
       id="chorus-help"
@@ -55,7 +56,7 @@ pub view ChorusForm() {
         autocomplete="off"
         value={studio.current.name else ""}
         on.input={studio.type_name(value)}
-        on.blur={studio.end_gesture()}
+        on.blur={timeline.end_gesture()}
       />
     </label>
   </section>

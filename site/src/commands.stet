@@ -1,7 +1,7 @@
 // The keyboard shortcuts.
 import widgets/shortcuts { Command }
 import ./player
-import ./studio
+import ./steps
 
 pub type Action = play | rehearse | undo | redo
 
@@ -19,7 +19,7 @@ pub fn press(event: KeyEvent) {
   match pressed {
     :play => player.toggle()
     :rehearse => player.rehearse()
-    :undo => studio.step_back()
-    :redo => studio.step_forward()
+    :undo => steps.undo()
+    :redo => steps.redo()
   }
 }

@@ -7,9 +7,12 @@ import ./commands
 import ./examples { Example }
 import ./labels
 import ./player
+import ./saving
 import ./shelf { Entry }
 import ./song { Song }
+import ./steps
 import ./studio
+import ./timeline
 
 pub view Office() {
   <div class="office">
@@ -19,9 +22,9 @@ pub view Office() {
         <menus.MenuItem on.click={open(example.song())}>{example.title}</menus.MenuItem>
       }
     </menus.Menu>
-    <menus.Menu class="ghost" disabled={studio.own_songs.is_empty()}>
+    <menus.Menu class="ghost" disabled={saving.own_songs.is_empty()}>
       view label() { "Your songs" <Icon name={icons.chevron_down}/> }
-      for place, song in studio.own_songs key place {
+      for place, song in saving.own_songs key place {
         title = labels.song_title(song)
         <div class="song" role="none">
           <menus.MenuItem on.click={open(song)}><span class="title">{title}</span></menus.MenuItem>
@@ -35,8 +38,8 @@ pub view Office() {
       class="ghost icon"
       aria-label="Undo"
       data-tip="Undo"
-      disabled={not studio.history.can_undo()}
-      on.click={studio.step_back()}
+      disabled={not timeline.can_undo}
+      on.click={steps.undo()}
     >
       <Icon name={icons.undo_2}/>
     </button>
@@ -44,8 +47,8 @@ pub view Office() {
       class="ghost icon"
       aria-label="Redo"
       data-tip="Redo"
-      disabled={not studio.history.can_redo()}
-      on.click={studio.step_forward()}
+      disabled={not timeline.can_redo}
+      on.click={steps.redo()}
     >
       <Icon name={icons.redo_2}/>
     </button>
@@ -60,13 +63,19 @@ pub view Office() {
   </div>
 }
 
-fn open(song: Song) {
+// Another song is about to open, and its lowest lift is the one to show.
+fn leave_song() {
   player.stop()
-  studio.load(song)
+  studio.select_level(0)
+}
+
+fn open(song: Song) {
+  leave_song()
+  steps.open(song)
 }
 
 fn delete(entry: Entry) {
-  if studio.is_open(entry) { player.stop() }
-  studio.delete(entry)
+  if steps.is_open(entry) { leave_song() }
+  steps.delete(entry)
   toasts.show("The song is deleted. Undo brings it back.")
 }

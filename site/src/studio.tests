@@ -3,12 +3,14 @@ import random
 import test_tabs { BrowserTab, css, open_tab }
 import ./chord { Chord, Quality }
 import ./chorus
+import ./examples { Example }
 import ./helpers { FakeSpeakers, chords, keys }
 import ./key { Mode }
 import ./lift { Style }
 import ./musician { notes_of }
 import ./names
 import ./pick { Kind, Pick }
+import ./shelf { Shelf }
 import ./sketches { Bar, Rigging, Sketch, skyscraper }
 import ./song { Shift }
 import ./speakers { Speakers }

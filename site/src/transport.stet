@@ -3,6 +3,7 @@ import icons { Icon }
 import ./player { Sound }
 import ./song { Groove, fastest_tempo, slowest_tempo }
 import ./studio
+import ./timeline
 
 table notice_of(sound: Sound) -> Text? {
   :ready or :awaited => none
@@ -32,7 +33,7 @@ pub view Transport() {
         step="2"
         value={studio.current.tempo}
         on.input={studio.set_tempo(value)}
-        on.change={studio.end_gesture()}
+        on.change={timeline.end_gesture()}
       />
       <span>"{studio.current.tempo} bpm"</span>
     </div>

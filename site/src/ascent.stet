@@ -1,10 +1,9 @@
 // Lays a song out in the order that it's played. Both the drawing and the band read from this.
 import ./bridge { Bridge }
 import ./chord { Pitch }
-import ./chorus { Slot, beats_per_bar }
 import ./key { Key }
 import ./song { Floor, Shift, Song }
-import ./stint { Stint, total_beats }
+import ./stint { Stint, beats_per_bar, total_beats }
 
 pub type Part = floor | bridge(Bridge) | finale
 
@@ -23,19 +22,20 @@ pub type Section {
 pub fn Section.beats(self) -> Int { total_beats(@slots) }
 
 // The same chords for the same beats, with every note exactly this much higher.
-spec fn is_transposition(moved: [Stint], original: [Slot], semitones: Shift) -> Bool {
+spec fn is_transposition(moved: [Stint], original: [Stint], semitones: Shift) -> Bool {
   moved.size == original.size and every i in 0..original.size {
     moved[i].beats == original[i].beats
+      and original[i].chord is some(before)
       and moved[i].chord is some(chord)
-      and chord.bass == (original[i].chord.bass + semitones).floor_mod(12)
+      and chord.bass == (before.bass + semitones).floor_mod(12)
       and every pitch: Pitch {
-        chord.has((pitch + semitones).floor_mod(12)) == original[i].chord.has(pitch)
+        chord.has((pitch + semitones).floor_mod(12)) == before.has(pitch)
       }
   }
 }
 
-fn floor_section(slots: [Slot], home: Key, level: Int, shift: Shift) -> Section {
-  proved require slots.size >= 1
+fn floor_section(slots: [Stint], home: Key, level: Int, shift: Shift) -> Section {
+  proved require slots.size >= 1 and every held in slots { held.chord is not none }
   claim is_transposition(result.slots, slots, shift)
 
   Section {
@@ -43,11 +43,11 @@ fn floor_section(slots: [Slot], home: Key, level: Int, shift: Shift) -> Section 
     level,
     shift,
     key: home.transposed(shift),
-    slots: stint.from_slots(chorus.transposed(slots, shift)),
+    slots: stint.transposed(slots, shift),
   }
 }
 
-spec fn is_floor(section: Section, slots: [Slot], home: Key, shift: Shift) -> Bool {
+spec fn is_floor(section: Section, slots: [Stint], home: Key, shift: Shift) -> Bool {
   section.part is :floor
     and section.shift == shift
     and section.key.tonic == (home.tonic + shift).floor_mod(12)

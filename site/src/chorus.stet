@@ -1,19 +1,10 @@
-// A chorus: reading one that was typed, guessing its key, and transposing it.
+// A chorus: reading one that was typed, and guessing its key.
 import ./chord { Chord, Pitch, Quality, octave, raised }
 import ./key { Key, Mode }
+import ./stint { Stint, beats_per_bar, share_beats, total_beats }
 import ./symbols
 
-pub const beats_per_bar = 4
 pub const max_bars = 8
-
-// A chord, and how long it's held.
-pub data Slot { chord: Chord, beats: Int } where 1 <= beats <= 2 * beats_per_bar
-
-pub fn total_beats(slots: [Slot]) -> Int { slots.sum(slot => slot.beats) }
-
-pub fn transposed(slots: [Slot], semitones: Int) -> List<Slot> {
-  slots.map(slot => Slot { chord: slot.chord.transposed(semitones), beats: slot.beats })
-}
 
 pub type Mistake = empty | unknown_chord(word: Text) | crowded_bar | too_long
 
@@ -94,22 +85,6 @@ pub fn read_chord(word: Str) -> Chord? {
   if rest.is_empty() { Chord { root, quality, bass } } else { none }
 }
 
-// Shares out some beats as evenly as it can. The earlier chords get any that are left over.
-pub fn share_beats(chords: [Chord], beats: Int) -> List<Slot> {
-  require 1 <= chords.size <= beats_per_bar and chords.size <= beats <= 2 * beats_per_bar
-  claim total_beats(result) == beats
-  claim result.size == chords.size and every i in 0..chords.size { result[i].chord == chords[i] }
-
-  var slots = List<Slot>(), beats_left = beats
-  for i, chord in chords {
-    share = beats_left.ceil_div(chords.size - i)
-    slots.push(Slot { chord, beats: share })
-    beats_left -= share
-  }
-
-  slots
-}
-
 proof fn gaps_are_blank(text: [u8]) {
   claim if text.all(byte => byte is ' ' | '\t' | '\n' | '\r' | 12) {
     every code in utf8_chars(text) { is_blank_char(code) }
@@ -118,9 +93,12 @@ proof fn gaps_are_blank(text: [u8]) {
   if text.size > 0 { gaps_are_blank(text[1..]) }
 }
 
-fn read_bar(bar: Str) -> List<Slot> {
+fn read_bar(bar: Str) -> List<Stint> {
   proved require not bar.is_blank()
   claim if succeeds { total_beats(result) == 4 }
+  claim if succeeds {
+    every held in result { held.chord is not none }
+  }
 
   // So the bar has a word. Upgrading an older song reads its chorus, and that mustn't panic.
   proof gaps_are_blank(bar)
@@ -151,17 +129,22 @@ pub fn words(text: Str) -> List<Text> { with_spaces(text).words().list().map(wor
 
 // Each chord gets a bar, as in "C G Am F". If there are bar lines, as in "C G | Am | F", the chords
 // between them share a bar.
-pub fn parse(text: Str) -> List<Slot> {
+pub fn parse(text: Str) -> List<Stint> {
   // A chorus is from one to eight whole bars.
   claim if succeeds {
     total_beats(result) % 4 == 0 and 4 <= total_beats(result) <= 32
+  }
+
+  // It has no N.C.
+  claim if succeeds {
+    every held in result { held.chord is not none }
   }
 
   spaced = with_spaces(text)
   barred = if spaced.has('|') { spaced.replace("\n", "|") } else { spaced.words().list().join("|") }
   bars = barred.split('|').list().filter(bar => not bar.is_blank())
 
-  var slots = List<Slot>()
+  var slots = List<Stint>()
   spec var done = 0
   for bar in bars {
     invariant total_beats(slots) == 4 * done
@@ -182,17 +165,18 @@ pub fn mistake_in(text: Str) -> Mistake? {
 
 // A key scores for each beat that belongs to it, and a chorus tends to begin or end at home.
 // Only a chord's triad counts, or the sevenths of a blues would all point to other keys.
-fn fit(slots: [Slot], key: Key) -> Int {
+fn fit(slots: [Stint], key: Key) -> Int {
   var score = 0
   for i, slot in slots {
-    is_dominant = slot.chord.root == raised(key.tonic, 7) and slot.chord.has(raised(key.tonic, -1))
-    if slot.chord.tones()[..3].all(tone => key.has(tone)) {
+    chord = slot.chord else continue
+    is_dominant = chord.root == raised(key.tonic, 7) and chord.has(raised(key.tonic, -1))
+    if chord.tones()[..3].all(tone => key.has(tone)) {
       score += 4 * slot.beats
     } else if is_dominant {
       score += 3 * slot.beats
     }
 
-    if slot.chord.root == key.tonic and key.home_chord().tones().all(tone => slot.chord.has(tone)) {
+    if chord.root == key.tonic and key.home_chord().tones().all(tone => chord.has(tone)) {
       score += if i == 0 { 13 } else if i == slots.size - 1 { 5 } else { 2 }
     }
   }
@@ -201,7 +185,7 @@ fn fit(slots: [Slot], key: Key) -> Int {
 }
 
 // A tie goes to a major key.
-pub fn guess_key(slots: [Slot]) -> Key {
+pub fn guess_key(slots: [Stint]) -> Key {
   var best = Key { tonic: 0, mode: :major }
   for mode in Mode.all {
     for tonic in 0..octave {

@@ -3,7 +3,7 @@ import ./names { chord_name, key_name }
 
 fn described(text: Str) -> Text {
   slots = parse(text)
-  slots.map(slot => "{chord_name(slot.chord, guess_key(slots))}:{slot.beats}").join(" ")
+  slots.map(slot => "{names.symbol(slot.chord, guess_key(slots))}:{slot.beats}").join(" ")
 }
 
 test "each chord gets a bar" {
@@ -45,7 +45,7 @@ fn note_spellings() -> List<Text> {
 
 fn only_chord(word: Str) -> Chord {
   [slot] = parse(word) else panic("it should be one chord")
-  slot.chord
+  slot.chord else panic("a chorus has no N.C.")
 }
 
 test "every suffix on every root is read as the notes that it names" {

@@ -2,9 +2,9 @@
 import math { pi }
 import ./ascent { Section }
 import ./bridge { Bridge }
-import ./chorus { beats_per_bar }
 import ./key { Key }
 import ./lift { Style }
+import ./stint { beats_per_bar }
 
 const window_row_height = 2.5
 const wall_height = 1.0

@@ -1,6 +1,6 @@
 // Divides the ascent into bars.
 import ./ascent { Section, beats_in }
-import ./chorus { beats_per_bar }
+import ./stint { beats_per_bar }
 
 // From the beat `start` until the next meter, each bar has this many beats.
 pub data Meter { start: Int, beats: Int } where beats >= 1

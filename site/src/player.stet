@@ -1,9 +1,9 @@
 // Plays the ascent, and keeps track of where the band has got to.
 import ./ascent { Spot }
 import ./band
-import ./chorus { beats_per_bar }
 import ./song { Floors, Song }
 import ./speakers { Speakers }
+import ./stint { beats_per_bar }
 import ./studio
 import ./synth { Cue }
 

@@ -1,10 +1,9 @@
 // The crane's bridge: which chords each style of lift uses, and for how long.
 import ./chord { Chord, Pitch, Quality, interval }
-import ./chorus { share_beats }
 import ./key { Key, Mode, belongs }
 import ./lift { Lift, Style }
 import ./pivot { is_pivot, pivots }
-import ./stint { Beats, Stint, total_beats }
+import ./stint { Beats, Stint, share_beats, total_beats }
 
 // What a chord is doing in a bridge.
 pub type Purpose = pivot | link | stall | approach | suspense | fanfare | dominant | written
@@ -99,7 +98,7 @@ fn timed(chords: [Chord], lift: Lift) -> List<Stint> {
     return [Stint { chord: held, beats: lift.beats - 1 }, Stint { chord: kick, beats: 1 }]
   }
 
-  stint.from_slots(share_beats(chords, lift.beats))
+  share_beats(chords, lift.beats)
 }
 
 // The crane's chords, with the pedal off, and the purpose of each.

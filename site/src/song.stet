@@ -2,10 +2,11 @@
 import json { Json }
 import unicode
 import ./chord { Pitch, interval, octave }
-import ./chorus { Slot }
+import ./chorus
 import ./key { Key, signature_shift }
 import ./lift { Lift }
 import ./song_v1 { SongV1 }
+import ./stint { Stint }
 import ./typing
 
 // Beyond these, the bass is inaudible or the tune is shrill.
@@ -157,7 +158,7 @@ pub fn Song.shown_name(self) -> Text? {
   if name.is_blank() { none } else { unicode.trim(name) }
 }
 
-pub fn Song.slots(self) -> List<Slot> {
+pub fn Song.slots(self) -> List<Stint> {
   chorus.parse(@chorus) catch _ { panic("a ChorusText has no mistakes") }
 }
 

@@ -13,13 +13,13 @@ pub type Section {
   pub readonly level: Int,
   pub readonly shift: Shift,
   pub readonly key: Key,
-  pub readonly slots: List<Stint>,
+  pub readonly stints: List<Stint>,
 }
-  claim @slots.size >= 1
-  // The tower draws a bridge's own slots, and the band plays its section's.
-  claim if @part is :bridge(built) { @slots == built.slots }
+  claim @stints.size >= 1
+  // The tower draws a bridge's own stints, and the band plays its section's.
+  claim if @part is :bridge(built) { @stints == built.stints }
 
-pub fn Section.beats(self) -> Int { total_beats(@slots) }
+pub fn Section.beats(self) -> Int { total_beats(@stints) }
 
 // The same chords for the same beats, with every note exactly this much higher.
 spec fn is_transposition(moved: [Stint], original: [Stint], semitones: Shift) -> Bool {
@@ -34,25 +34,25 @@ spec fn is_transposition(moved: [Stint], original: [Stint], semitones: Shift) ->
   }
 }
 
-fn floor_section(slots: [Stint], home: Key, level: Int, shift: Shift) -> Section {
-  proved require slots.size >= 1 and every held in slots { held.chord is not none }
-  claim is_transposition(result.slots, slots, shift)
+fn floor_section(stints: [Stint], home: Key, level: Int, shift: Shift) -> Section {
+  proved require stints.size >= 1 and every held in stints { held.chord is not none }
+  claim is_transposition(result.stints, stints, shift)
 
   Section {
     part: :floor,
     level,
     shift,
     key: home.transposed(shift),
-    slots: stint.transposed(slots, shift),
+    stints: stint.transposed(stints, shift),
   }
 }
 
-spec fn is_floor(section: Section, slots: [Stint], home: Key, shift: Shift) -> Bool {
+spec fn is_floor(section: Section, stints: [Stint], home: Key, shift: Shift) -> Bool {
   section.part is :floor
     and section.shift == shift
     and section.key.tonic == (home.tonic + shift).floor_mod(12)
     and section.key.mode == home.mode
-    and is_transposition(section.slots, slots, shift)
+    and is_transposition(section.stints, stints, shift)
 }
 
 spec fn is_bridge(section: Section, below: Section, above: Section, floor: Floor) -> Bool {
@@ -62,7 +62,7 @@ spec fn is_bridge(section: Section, below: Section, above: Section, floor: Floor
     and built.to == above.key
     and built.lift == floor.lift
     and built.entries == floor.lift.entries()
-    and section.slots == built.slots
+    and section.stints == built.stints
     and section.key == above.key
     and section.shift == above.shift
     and section.beats() == floor.lift.beats
@@ -73,7 +73,7 @@ spec fn is_finale(section: Section, top: Section) -> Bool {
   section.part is :finale
     and section.key == top.key
     and section.shift == top.shift
-    and section.slots is [last]
+    and section.stints is [last]
     and last.chord == top.key.home_chord()
     and last.beats == 4
 }
@@ -81,9 +81,9 @@ spec fn is_finale(section: Section, top: Section) -> Bool {
 // The ground floor, then a bridge and a floor for each one above it, and then a last chord.
 pub fn sections(song: Song) -> List<Section> {
   claim result.size == 2 * song.floors.size + 2
-  claim is_floor(result[0], song.slots(), song.home(), 0)
+  claim is_floor(result[0], song.stints(), song.home(), 0)
   claim every i in 0..song.floors.size {
-    is_floor(result[2 * i + 2], song.slots(), song.home(), song.floors[i].shift)
+    is_floor(result[2 * i + 2], song.stints(), song.home(), song.floors[i].shift)
   }
 
   claim every i in 0..song.floors.size {
@@ -92,12 +92,12 @@ pub fn sections(song: Song) -> List<Section> {
 
   claim is_finale(result[result.size - 1], result[result.size - 2])
 
-  (slots, home) = (song.slots(), song.home())
-  var all: List<Section> = [floor_section(slots, home, 0, 0)]
+  (stints, home) = (song.stints(), song.home())
+  var all: List<Section> = [floor_section(stints, home, 0, 0)]
   for i, floor in song.floors {
-    above = floor_section(slots, home, i + 1, floor.shift)
+    above = floor_section(stints, home, i + 1, floor.shift)
     built = Bridge(all[2 * i].key, above.key, floor.lift)
-    all.push(Section { ..above, part: :bridge(built), slots: built.slots })
+    all.push(Section { ..above, part: :bridge(built), stints: built.stints })
     all.push(above)
   }
 
@@ -105,21 +105,21 @@ pub fn sections(song: Song) -> List<Section> {
   all.push(Section {
     ..top,
     part: :finale,
-    slots: [Stint { chord: top.key.home_chord(), beats: beats_per_bar }],
+    stints: [Stint { chord: top.key.home_chord(), beats: beats_per_bar }],
   })
 
   all
 }
 
-pub spec fn beats_of(slots: [Stint]) -> Int { slots.sum(slot => slot.beats) }
+pub spec fn beats_of(stints: [Stint]) -> Int { stints.sum(held => held.beats) }
 
-pub spec fn beats_in(all: [Section]) -> Int { all.sum(section => beats_of(section.slots)) }
+pub spec fn beats_in(all: [Section]) -> Int { all.sum(section => beats_of(section.stints)) }
 
 // The beat on which one of a section's chords begins, counted from the start of the song.
-pub fn start_of(all: [Section], section: Size, slot: Size = 0) -> Int {
-  claim result == beats_in(all[..section]) + beats_of(all[section].slots[..slot])
+pub fn start_of(all: [Section], section: Size, place: Size = 0) -> Int {
+  claim result == beats_in(all[..section]) + beats_of(all[section].stints[..place])
 
-  length(all[..section]) + total_beats(all[section].slots[..slot])
+  length(all[..section]) + total_beats(all[section].stints[..place])
 }
 
 pub fn length(all: [Section]) -> Int {
@@ -128,14 +128,14 @@ pub fn length(all: [Section]) -> Int {
   all.sum(section => section.beats())
 }
 
-// One chord of the ascent.
-pub data Spot { section: Size, slot: Size }
+// One chord of the ascent: its section's index, and its place among that section's stints.
+pub data Spot { section: Size, place: Size }
 
 // Whether this beat is one of those for which the chord at `spot` is held.
 spec fn is_held(all: [Section], spot: Spot, beat: Int) -> Bool {
   section = all.get(spot.section) else return false
-  held = section.slots.get(spot.slot) else return false
-  start = beats_in(all[..spot.section]) + beats_of(section.slots[..spot.slot])
+  held = section.stints.get(spot.place) else return false
+  start = beats_in(all[..spot.section]) + beats_of(section.stints[..spot.place])
   start <= beat < start + held.beats
 }
 
@@ -149,11 +149,11 @@ pub fn spot_at(all: [Section], beat: Int) -> Spot? {
   for section in 0..all.size {
     invariant end == beats_in(all[..section]) and (beat < 0 or end <= beat)
 
-    for slot, held in all[section].slots {
-      invariant end == beats_in(all[..section]) + beats_of(all[section].slots[..slot])
+    for place, held in all[section].stints {
+      invariant end == beats_in(all[..section]) + beats_of(all[section].stints[..place])
 
       end += held.beats
-      if beat < end { return Spot { section, slot } }
+      if beat < end { return Spot { section, place } }
     }
   }
 

@@ -22,14 +22,14 @@ spec fn suits(instrument: Instrument, number: Int, chord: Chord?) -> Bool {
 
 // The note is one of this chord's, and sounds only while that's held, which is from the tick
 // `start`.
-spec fn fits(note: Note, slot: Stint, start: Int) -> Bool {
-  suits(note.instrument, note.number, slot.chord)
-    and start <= note.start < note.start + note.length <= start + 4 * slot.beats
+spec fn fits(note: Note, held: Stint, start: Int) -> Bool {
+  suits(note.instrument, note.number, held.chord)
+    and start <= note.start < note.start + note.length <= start + 4 * held.beats
 }
 
 // It fits one of these chords, which are played in turn from the tick `start`.
-spec fn fits_one(note: Note, slots: [Stint], start: Int) -> Bool {
-  any i in 0..slots.size { fits(note, slots[i], start + 4 * beats_of(slots[..i])) }
+spec fn fits_one(note: Note, stints: [Stint], start: Int) -> Bool {
+  any i in 0..stints.size { fits(note, stints[i], start + 4 * beats_of(stints[..i])) }
 }
 
 spec fn sounds_during(note: Note, sections: [Section], index: Size) -> Bool {
@@ -75,12 +75,12 @@ fn held_mark(pattern: Str, tick: Int) -> u8 {
 }
 
 // Plays one chord from the tick `start`. A note that would be held into it is struck afresh.
-fn play(line: Line, slot: Stint, start: Int, shift: Shift) -> List<Note> {
-  claim every note in result { fits(note, slot, start) }
+fn play(line: Line, held: Stint, start: Int, shift: Shift) -> List<Note> {
+  claim every note in result { fits(note, held, start) }
 
   (instrument, pattern) = line
-  end = start + slot.beats * ticks_per_beat
-  numbers = voicing(instrument, slot.chord, shift)
+  end = start + held.beats * ticks_per_beat
+  numbers = voicing(instrument, held.chord, shift)
   if numbers.is_empty() { return [] }
 
   var notes = List<Note>()
@@ -100,16 +100,16 @@ fn play(line: Line, slot: Stint, start: Int, shift: Shift) -> List<Note> {
 }
 
 // The strings hold every chord for its whole length, whoever else is playing.
-fn play_all(lines: [Line], slots: [Stint], shift: Shift) -> List<Note> {
-  claim every note in result { fits_one(note, slots, 0) }
+fn play_all(lines: [Line], stints: [Stint], shift: Shift) -> List<Note> {
+  claim every note in result { fits_one(note, stints, 0) }
 
   var notes = List<Note>(), start = 0
-  for done, slot in slots {
-    invariant start == 4 * beats_of(slots[..done])
+  for done, held in stints {
+    invariant start == 4 * beats_of(stints[..done])
 
-    notes.append(play((:strings, "-"), slot, start, shift))
-    for line in lines { notes.append(play(line, slot, start, shift)) }
-    start += slot.beats * ticks_per_beat
+    notes.append(play((:strings, "-"), held, start, shift))
+    for line in lines { notes.append(play(line, held, start, shift)) }
+    start += held.beats * ticks_per_beat
   }
 
   notes
@@ -118,10 +118,10 @@ fn play_all(lines: [Line], slots: [Stint], shift: Shift) -> List<Note> {
 const cymbal = Note { instrument: :crash, number: Instrument.crash.note, start: 0, length: 1 }
 
 fn bridge_notes(section: Section, style: Style) -> List<Note> {
-  claim every note in result { fits_one(note, section.slots, 0) }
+  claim every note in result { fits_one(note, section.stints, 0) }
 
   ticks = section.beats() * ticks_per_beat
-  var notes = play_all(patterns.bridge_lines(style), section.slots, section.shift)
+  var notes = play_all(patterns.bridge_lines(style), section.stints, section.shift)
   match style {
     :smooth => {}
     :theatrical => {
@@ -131,7 +131,7 @@ fn bridge_notes(section: Section, style: Style) -> List<Note> {
       }
     }
     :abrupt => {
-      kick = Stint { chord: section.slots[section.slots.size - 1].chord, beats: 1 }
+      kick = Stint { chord: section.stints[section.stints.size - 1].chord, beats: 1 }
       for line in patterns.door_kick {
         notes.append(play(line, kick, ticks - ticks_per_beat, section.shift))
       }
@@ -143,7 +143,7 @@ fn bridge_notes(section: Section, style: Style) -> List<Note> {
 
 // The times count from the start of the section.
 fn section_notes(section: Section, groove: Groove) -> List<Note> {
-  claim every note in result { fits_one(note, section.slots, 0) }
+  claim every note in result { fits_one(note, section.stints, 0) }
 
   lines: List<Line> = match section.part {
     :bridge(bridge) => return bridge_notes(section, bridge.lift.style)
@@ -151,7 +151,7 @@ fn section_notes(section: Section, groove: Groove) -> List<Note> {
     :finale => patterns.last_chord
   }
 
-  play_all(lines, section.slots, section.shift) + [cymbal]
+  play_all(lines, section.stints, section.shift) + [cymbal]
 }
 
 // Every note of the ascent, in the order that they start.
@@ -159,7 +159,7 @@ pub fn arrange(sections: [Section], groove: Groove) -> List<Note> {
   // Nobody plays a wrong note, or holds one into the next chord.
   claim every note in result {
     any i in 0..sections.size {
-      fits_one(note, sections[i].slots, 4 * beats_in(sections[..i]))
+      fits_one(note, sections[i].stints, 4 * beats_in(sections[..i]))
     }
   }
 

@@ -52,16 +52,16 @@ test "the band plays just the chord that's shown, for just its beats" (
   sections = one_lift(chords, key, shift, Lift { style, beats, pick })
   notes = arrange(sections, groove).filter(note => not note.instrument.is_drum)
   var beat = 0
-  for slot in sections.flat_map(section => section.slots) {
-    played = excerpt(notes, beat, slot.beats)
+  for held in sections.flat_map(section => section.stints) {
+    played = excerpt(notes, beat, held.beats)
     for pitch in 0..12 {
-      expect played.any(note => note.number % 12 == pitch) == slot.chord?.has(pitch)
+      expect played.any(note => note.number % 12 == pitch) == held.chord?.has(pitch)
     }
 
-    expect played.any(note => note.length == slot.beats * 4)
-    expect played.all(note => note.start + note.length <= slot.beats * 4)
+    expect played.any(note => note.length == held.beats * 4)
+    expect played.all(note => note.start + note.length <= held.beats * 4)
     expect played.count(note => note.instrument == :lead and note.start == 0) <= 1
-    beat += slot.beats
+    beat += held.beats
   }
 }
 
@@ -107,11 +107,11 @@ test "every chord of any song is heard in full, over its own bass" (sketch: Sket
   sections = ascent.sections(sketch.song())
   notes = arrange(sections, sketch.groove).filter(note => not note.instrument.is_drum)
   var start = 0
-  for slot in sections.flat_map(section => section.slots) {
-    end = start + slot.beats * 4
+  for held in sections.flat_map(section => section.stints) {
+    end = start + held.beats * 4
     first = notes.partition_point(note => note.start < start)
     played = notes[first..notes.partition_point(note => note.start < end)]
-    if slot.chord is some(chord) {
+    if held.chord is some(chord) {
       expect chord.tones().all(tone => played.any(note => note.number % 12 == tone))
       expect played.min_by(note => note.number).map(note => note.number % 12) == chord.bass
       expect played.any(note => note.length == end - start)

@@ -18,9 +18,9 @@ const a_minor = Key { tonic: 9, mode: :minor }
 // A star marks a pivot.
 fn starred(bridge: Bridge) -> Text {
   var words = List<Text>()
-  for i, slot in bridge.slots {
+  for i, held in bridge.stints {
     star = if bridge.purposes[i] == :pivot { "*" } else { "" }
-    words.push("{star}{names.symbol(slot.chord, bridge.to)}:{slot.beats}")
+    words.push("{star}{names.symbol(held.chord, bridge.to)}:{held.beats}")
   }
 
   words.join(" ")
@@ -64,8 +64,8 @@ test "with no pivot, the link has both of the notes that the keys share" {
   from = Key { tonic: each(0..12), mode: each(Mode.major, Mode.minor) }
   to = from.transposed(if from.mode == :major { each(1, 6, 11) } else { 6 })
   bridge = Bridge(from, to, Lift {})
-  expect bridge.pivot_slot() is none and bridge.purposes[0] == :link
-  expect bridge.slots[0].chord?.tones().count(tone => from.has(tone) and to.has(tone)) == 2
+  expect bridge.pivot_place() is none and bridge.purposes[0] == :link
+  expect bridge.stints[0].chord?.tones().count(tone => from.has(tone) and to.has(tone)) == 2
 }
 
 test "a bridge always moves, and a dominant is the new key's V7" (
@@ -76,10 +76,10 @@ test "a bridge always moves, and a dominant is the new key's V7" (
   pick: Pick?,
 ) {
   bridge = Bridge(from, from.transposed(rise), Lift { style, beats, pick })
-  expect bridge.slots.size >= 2
-  for i in 1..bridge.slots.size {
-    chord = bridge.slots[i].chord else panic("the crane never writes N.C.")
-    expect chord != bridge.slots[i - 1].chord
+  expect bridge.stints.size >= 2
+  for i in 1..bridge.stints.size {
+    chord = bridge.stints[i].chord else panic("the crane never writes N.C.")
+    expect chord != bridge.stints[i - 1].chord
     if bridge.purposes[i] == :dominant { expect names.role(chord, bridge.to) == "V7" }
   }
 }
@@ -100,7 +100,7 @@ test "chords that don't fit leave the crane's bridge, with its pick" (
   too_long = Lift { ..lift, written: Written { text: "F (8) G" } }
   to = c_major.transposed(each(0..12))
   (plain, found) = (Bridge(c_major, to, lift), Bridge(c_major, to, too_long))
-  expect (found.slots, found.purposes) == (plain.slots, plain.purposes)
+  expect (found.stints, found.purposes) == (plain.stints, plain.purposes)
 }
 
 fn pedaled(from: Key, rise: Int, lift: Lift = Lift {}) -> Bridge {

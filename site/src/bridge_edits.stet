@@ -25,7 +25,7 @@ pub fn entries_pivoting_on(chord: Chord, bridge: Bridge) -> List<Entry> {
   }
 
   var entries = copy bridge.entries
-  entries[bridge.plain_pivot_slot() else 0].chord = chord
+  entries[bridge.plain_pivot_place() else 0].chord = chord
   entries
 }
 

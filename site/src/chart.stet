@@ -6,7 +6,7 @@ import ./names
 import ./song { Song }
 
 fn chords(section: Section) -> Text {
-  section.slots.map(slot => "{names.symbol(slot.chord, section.key)} ({slot.beats})").join(" ")
+  section.stints.map(held => "{names.symbol(held.chord, section.key)} ({held.beats})").join(" ")
 }
 
 fn bridge_lines(bridge: Bridge) -> Text {
@@ -17,7 +17,7 @@ fn bridge_lines(bridge: Bridge) -> Text {
     :impossible => text += ", where no pivot exists"
   }
 
-  for slot in 0..bridge.slots.size { text += "\n    {labels.description(bridge, slot)}" }
+  for place in 0..bridge.stints.size { text += "\n    {labels.description(bridge, place)}" }
   text
 }
 

@@ -144,18 +144,18 @@ pub fn parse(text: Str) -> List<Stint> {
   barred = if spaced.has('|') { spaced.replace("\n", "|") } else { spaced.words().list().join("|") }
   bars = barred.split('|').list().filter(bar => not bar.is_blank())
 
-  var slots = List<Stint>()
+  var stints = List<Stint>()
   spec var done = 0
   for bar in bars {
-    invariant total_beats(slots) == 4 * done
+    invariant total_beats(stints) == 4 * done
 
-    slots.append(read_bar(bar))
+    stints.append(read_bar(bar))
     spec done += 1
   }
 
-  if slots.is_empty() { fail Mistake.empty }
+  if stints.is_empty() { fail Mistake.empty }
   if bars.size > max_bars { fail Mistake.too_long }
-  slots
+  stints
 }
 
 pub fn mistake_in(text: Str) -> Mistake? {
@@ -165,19 +165,19 @@ pub fn mistake_in(text: Str) -> Mistake? {
 
 // A key scores for each beat that belongs to it, and a chorus tends to begin or end at home.
 // Only a chord's triad counts, or the sevenths of a blues would all point to other keys.
-fn fit(slots: [Stint], key: Key) -> Int {
+fn fit(stints: [Stint], key: Key) -> Int {
   var score = 0
-  for i, slot in slots {
-    chord = slot.chord else continue
+  for i, held in stints {
+    chord = held.chord else continue
     is_dominant = chord.root == raised(key.tonic, 7) and chord.has(raised(key.tonic, -1))
     if chord.tones()[..3].all(tone => key.has(tone)) {
-      score += 4 * slot.beats
+      score += 4 * held.beats
     } else if is_dominant {
-      score += 3 * slot.beats
+      score += 3 * held.beats
     }
 
     if chord.root == key.tonic and key.home_chord().tones().all(tone => chord.has(tone)) {
-      score += if i == 0 { 13 } else if i == slots.size - 1 { 5 } else { 2 }
+      score += if i == 0 { 13 } else if i == stints.size - 1 { 5 } else { 2 }
     }
   }
 
@@ -185,11 +185,11 @@ fn fit(slots: [Stint], key: Key) -> Int {
 }
 
 // A tie goes to a major key.
-pub fn guess_key(slots: [Stint]) -> Key {
+pub fn guess_key(stints: [Stint]) -> Key {
   var best = Key { tonic: 0, mode: :major }
   for mode in Mode.all {
     for tonic in 0..octave {
-      if fit(slots, Key { tonic, mode }) > fit(slots, best) { best = Key { tonic, mode } }
+      if fit(stints, Key { tonic, mode }) > fit(stints, best) { best = Key { tonic, mode } }
     }
   }
 

@@ -2,8 +2,8 @@ import ./musician { pitch_of, vocabulary }
 import ./names { chord_name, key_name }
 
 fn described(text: Str) -> Text {
-  slots = parse(text)
-  slots.map(slot => "{names.symbol(slot.chord, guess_key(slots))}:{slot.beats}").join(" ")
+  stints = parse(text)
+  stints.map(held => "{names.symbol(held.chord, guess_key(stints))}:{held.beats}").join(" ")
 }
 
 test "each chord gets a bar" {
@@ -44,8 +44,8 @@ fn note_spellings() -> List<Text> {
 }
 
 fn only_chord(word: Str) -> Chord {
-  [slot] = parse(word) else panic("it should be one chord")
-  slot.chord else panic("a chorus has no N.C.")
+  [held] = parse(word) else panic("it should be one chord")
+  held.chord else panic("a chorus has no N.C.")
 }
 
 test "every suffix on every root is read as the notes that it names" {

@@ -9,7 +9,7 @@ import ./timeline
 const all_keys = Mode.all.flat_map(mode => List.filled_by(octave, tonic => Key { tonic, mode }))
 
 pub view ChorusForm() {
-  live guess = chorus.guess_key(studio.current.slots())
+  live guess = chorus.guess_key(studio.current.stints())
   live stated = studio.current.stated_key.map(key => key_name(key)) else ""
 
   <section class="step">

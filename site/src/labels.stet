@@ -19,8 +19,8 @@ pub data Roles { in_old_key: Role, in_new_key: Role }
 pub data Label { name: Text, purpose: Purpose, beats: Int, roles: Roles? }
 
 // The first chord is heard from the old key, so it's spelled as that key would spell it.
-pub fn spelling_key(bridge: Bridge, slot: Size) -> Key {
-  if slot == 0 { bridge.from } else { bridge.to }
+pub fn spelling_key(bridge: Bridge, place: Size) -> Key {
+  if place == 0 { bridge.from } else { bridge.to }
 }
 
 // A pedal is one held note, so it's spelled as the new key's fifth under every chord.
@@ -44,10 +44,10 @@ fn roles_of(chord: Chord, bridge: Bridge, spelled_in: Key) -> Roles {
   }
 }
 
-pub fn label(bridge: Bridge, slot: Size) -> Label {
-  require slot < bridge.slots.size
-  spec held = bridge.slots[slot]
-  claim result.purpose == bridge.purposes[slot] and result.beats == held.beats
+pub fn label(bridge: Bridge, place: Size) -> Label {
+  require place < bridge.stints.size
+  spec held = bridge.stints[place]
+  claim result.purpose == bridge.purposes[place] and result.beats == held.beats
   claim (result.roles is none) == (held.chord is none)
   claim if result.roles is some(found) and held.chord is some(played) {
     found.in_old_key.belongs == bridge.from.holds(played)
@@ -58,12 +58,12 @@ pub fn label(bridge: Bridge, slot: Size) -> Label {
     result.roles is some(found) and found.in_old_key.belongs and found.in_new_key.belongs
   }
 
-  chord = bridge.slots[slot].chord
-  spelled_in = spelling_key(bridge, slot)
+  chord = bridge.stints[place].chord
+  spelled_in = spelling_key(bridge, place)
   Label {
     name: name_of(chord, bridge, spelled_in),
-    purpose: bridge.purposes[slot],
-    beats: bridge.slots[slot].beats,
+    purpose: bridge.purposes[place],
+    beats: bridge.stints[place].beats,
     roles: chord.map(it => roles_of(it, bridge, spelled_in)),
   }
 }
@@ -77,8 +77,8 @@ fn Role.spoken(self, key_name: Str) -> Text {
   if @belongs { "{@numeral} in {key_name}" } else { "{@numeral} from outside {key_name}" }
 }
 
-pub fn description(bridge: Bridge, slot: Size) -> Text {
-  found = label(bridge, slot)
+pub fn description(bridge: Bridge, place: Size) -> Text {
+  found = label(bridge, place)
   length = found.beats.with_noun("beat", "beats")
   roles = found.roles else return "{found.name}, {length}"
   before = roles.in_old_key.spoken(names.key_name(bridge.from))
@@ -89,8 +89,8 @@ pub fn description(bridge: Bridge, slot: Size) -> Text {
 // Writes chords out for this bridge's field, named as the tower would name them.
 pub fn as_typed(entries: [Entry], bridge: Bridge) -> Text {
   var words = List<Text>()
-  for slot, entry in entries {
-    words.push(names.symbol(entry.chord, spelling_key(bridge, slot)))
+  for place, entry in entries {
+    words.push(names.symbol(entry.chord, spelling_key(bridge, place)))
     if entry.count is some(count) { words.push("({count})") }
   }
 
@@ -154,10 +154,10 @@ fn why_no_pivot(bridge: Bridge) -> Text {
   "No pivot exists. {from} and {to} share only the notes {notes}, and a chord needs three.{way}{aside}"
 }
 
-// The chord in this slot is the pivot with the pedal off, and not with it on.
-fn why_spoiled(bridge: Bridge, slot: Size) -> Text {
-  alone = names.symbol(bridge.plain_slots[slot].chord, spelling_key(bridge, slot))
-  pedaled = label(bridge, slot).name
+// The chord at this place is the pivot with the pedal off, and not with it on.
+fn why_spoiled(bridge: Bridge, place: Size) -> Text {
+  alone = names.symbol(bridge.plain_stints[place].chord, spelling_key(bridge, place))
+  pedaled = label(bridge, place).name
   "{alone} belongs to both keys, but over the pedal it’s {pedaled}, which doesn’t."
 }
 
@@ -168,12 +168,12 @@ fn why_ruled_out(bridge: Bridge) -> Text {
 
 fn why_unused(bridge: Bridge) -> Text {
   can_pivot = pedal.leaves_a_pivot(bridge.lift.pedal, bridge.from, bridge.to)
-  match (bridge.plain_pivot_slot(), can_pivot) {
+  match (bridge.plain_pivot_place(), can_pivot) {
     (none, true) =>
       "None of your chords belongs to both keys. Press one that does, and it replaces your first."
     (none, false) => why_ruled_out(bridge)
-    (some(slot), true) => why_spoiled(bridge, slot)
-    (some(slot), false) => "{why_spoiled(bridge, slot)} {why_ruled_out(bridge)}"
+    (some(place), true) => why_spoiled(bridge, place)
+    (some(place), false) => "{why_spoiled(bridge, place)} {why_ruled_out(bridge)}"
   }
 }
 
@@ -181,7 +181,7 @@ fn why_unused(bridge: Bridge) -> Text {
 pub fn verdict(bridge: Bridge) -> Text {
   (from, to) = (names.key_name(bridge.from), names.key_name(bridge.to))
   found = match bridge.pivoting() {
-    :at(slot) => label(bridge, slot)
+    :at(place) => label(bridge, place)
     :unused => return "Pivot not used. {why_unused(bridge)}"
     :impossible => return why_no_pivot(bridge)
   }

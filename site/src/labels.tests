@@ -31,8 +31,8 @@ test "every bridge chord's name and both of its roles stand for its notes" {
   from = Key { tonic: each(0..12), mode: each(Mode.all) }
   to = from.transposed(each(0..12))
   for bridge in bridges(from, to) {
-    for slot, held in bridge.slots {
-      found = label(bridge, slot)
+    for place, held in bridge.stints {
+      found = label(bridge, place)
       expect notes_of(found.name).tones == held.chord?.tones()
       roles = found.roles else panic("a chord has roles")
       expect_role(roles.in_old_key, found.name, from)
@@ -47,8 +47,8 @@ test "over a pedal, every bridge chord's name has the fifth in its bass, and its
   (below, above) = (names.key_name(from), names.key_name(to))
   for plain in bridges(from, to) {
     bridge = Bridge(from, to, Lift { ..plain.lift, pedal: :fifth })
-    for slot in 0..bridge.slots.size {
-      (found, before) = (label(bridge, slot), label(plain, slot))
+    for place in 0..bridge.stints.size {
+      (found, before) = (label(bridge, place), label(plain, place))
       notes = notes_of(found.name)
       expect notes.tones == notes_of(before.name).tones and notes.bass == scale_of(above)[4]
       if notes.tones[0] != notes.bass { expect found.name.cut('/').0 == before.name }
@@ -56,7 +56,7 @@ test "over a pedal, every bridge chord's name has the fifth in its bass, and its
       expect roles.in_old_key.belongs == notes.are_in(below)
       expect roles.in_new_key.belongs == notes.are_in(above)
       expect (found.purpose == :pivot)
-        == (slot == 0 and notes.are_in(below) and notes.are_in(above))
+        == (place == 0 and notes.are_in(below) and notes.are_in(above))
     }
 
     is_lost = share_a_chord(below, above) and label(bridge, 0).purpose != :pivot
@@ -75,8 +75,8 @@ test "any chord over a pedal spells it as the new key's fifth, and keeps its oth
       name = typed(Chord(root, quality))
       plain = Bridge(from, to, Lift { written: Written { text: "{name} {name}" } })
       bridge = Bridge(from, to, Lift { ..plain.lift, pedal: :fifth })
-      for slot in 0..2 {
-        (found, before) = (label(bridge, slot), label(plain, slot))
+      for place in 0..2 {
+        (found, before) = (label(bridge, place), label(plain, place))
         expect found.name
           == (if root == pitch_of(fifth) {
             "{fifth}{quality.suffix}"
@@ -99,8 +99,8 @@ test "any written chord's name and roles stand for its notes, whether or not it 
     for quality in Quality.all {
       chord = Chord(root, quality)
       bridge = Bridge(from, to, Lift { written: Written { text: "{typed(chord)} {typed(chord)}" } })
-      for slot in 0..2 {
-        found = label(bridge, slot)
+      for place in 0..2 {
+        found = label(bridge, place)
         roles = found.roles else panic("a chord has roles")
         expect notes_of(found.name) == notes_of(typed(chord))
         expect_role(roles.in_old_key, found.name, from)
@@ -132,7 +132,7 @@ test "starting from the crane's keeps every chord, its name and its beats, and t
   for cranes in bridges(from, to) {
     text = as_typed(cranes_entries(cranes), cranes)
     own = Bridge(from, to, Lift { ..cranes.lift, written: Written { text } })
-    expect own.is_written and own.slots == cranes.slots and own.pivoting() == cranes.pivoting()
+    expect own.is_written and own.stints == cranes.stints and own.pivoting() == cranes.pivoting()
     expect text.starts_with("{label(cranes, 0).name} (")
   }
 }

@@ -13,15 +13,15 @@ const roof_height = 2.75
 
 // A row of windows holds whole bars, and no window is less than a quarter of it.
 pub fn beats_per_row(floor: Section) -> Int {
-  shortest = floor.slots.map(slot => slot.beats).min() else beats_per_bar
+  shortest = floor.stints.map(held => held.beats).min() else beats_per_bar
   min(floor.beats(), shortest * beats_per_bar)
 }
 
 // On a phone, a row has room for four chords like the crane's. If there are more, or one has a name
 // as long as F♯m7♭5/C, they go three to a row.
 pub fn is_stacked(bridge: Bridge) -> Bool {
-  bridge.slots.size > 4
-    or bridge.slots.any(
+  bridge.stints.size > 4
+    or bridge.stints.any(
       held => held.chord is some(chord)
         and chord.bass != chord.root
         and chord.quality.suffix.size > 3
@@ -33,7 +33,7 @@ pub fn height(section: Section) -> F64 {
     :floor =>
       wall_height + window_row_height * F64(section.beats().ceil_div(beats_per_row(section)))
     :bridge(bridge) =>
-      crate_row_height * F64(if is_stacked(bridge) { bridge.slots.size.ceil_div(3) } else { 1 })
+      crate_row_height * F64(if is_stacked(bridge) { bridge.stints.size.ceil_div(3) } else { 1 })
     :finale => roof_height
   }
 }

@@ -47,7 +47,7 @@ pub view LiftPanel() {
       <BridgeForm key={floor.id} floor_id={floor.id} built={built}/>
       <Pivots floor={floor} built={built}/>
       (chord, name, spelled_in) =
-        featured_chord() else bridge_chord(built, built.pivot_slot() else 0)
+        featured_chord() else bridge_chord(built, built.pivot_place() else 0)
       <Wheel from={built.from} to={built.to} chord={chord} name={name} spelled_in={spelled_in}/>
     } else {
       <p class="hint">
@@ -63,13 +63,13 @@ fn featured_chord() -> (Chord?, Text, Key)? {
   spot = try (if player.is_playing { player.spot } else { player.touched })
   if (spot.section - studio.selected_section).abs() > 1 { return none }
   section = try studio.sections.get(spot.section)
-  slot = try section.slots.get(spot.slot)
-  if section.part is :bridge(built) { return bridge_chord(built, spot.slot) }
-  (slot.chord, names.symbol(slot.chord, section.key), section.key)
+  held = try section.stints.get(spot.place)
+  if section.part is :bridge(built) { return bridge_chord(built, spot.place) }
+  (held.chord, names.symbol(held.chord, section.key), section.key)
 }
 
-fn bridge_chord(built: Bridge, slot: Size) -> (Chord?, Text, Key) {
-  (built.slots[slot].chord, labels.label(built, slot).name, labels.spelling_key(built, slot))
+fn bridge_chord(built: Bridge, place: Size) -> (Chord?, Text, Key) {
+  (built.stints[place].chord, labels.label(built, place).name, labels.spelling_key(built, place))
 }
 
 fn rig(floor: Floor, lift: Lift) { studio.replace_floor(Floor { ..floor, lift }) }
@@ -148,7 +148,7 @@ view Pivots(floor: Floor, built: Bridge) {
         }
       </div>
     }
-    if built.pivot_slot() != built.plain_pivot_slot() {
+    if built.pivot_place() != built.plain_pivot_place() {
       <p class="hint">"These buttons go by the bridge with its pedal off."</p>
     }
   </div>

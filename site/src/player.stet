@@ -79,11 +79,11 @@ pub fn stop() {
 pub fn touch(target: Spot) {
   section = studio.sections[target.section]
   if @is_playing {
-    play_from(ascent.start_of(studio.sections, target.section, slot: target.slot))
+    play_from(ascent.start_of(studio.sections, target.section, place: target.place))
   } else {
     @touched = target
     load_sound()
-    audition(Cue { notes: band.strike(section.slots[target.slot].chord, section.shift) })
+    audition(Cue { notes: band.strike(section.stints[target.place].chord, section.shift) })
   }
 }
 

@@ -158,11 +158,11 @@ pub fn Song.shown_name(self) -> Text? {
   if name.is_blank() { none } else { unicode.trim(name) }
 }
 
-pub fn Song.slots(self) -> List<Stint> {
+pub fn Song.stints(self) -> List<Stint> {
   chorus.parse(@chorus) catch _ { panic("a ChorusText has no mistakes") }
 }
 
-pub fn Song.home(self) -> Key { @stated_key else chorus.guess_key(@slots()) }
+pub fn Song.home(self) -> Key { @stated_key else chorus.guess_key(@stints()) }
 
 pub fn Song.top_shift(self) -> Shift { @floors.last()?.shift else 0 }
 

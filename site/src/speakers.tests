@@ -64,7 +64,7 @@ fn heard(ago: Duration) -> Text {
   if Speakers.cue.notes.all(note => note.start + note.length <= 4 * beat) { return "" }
   sections = ascent.sections(Example.tour.song())
   spot = ascent.spot_at(sections, beat) else return ""
-  names.symbol(sections[spot.section].slots[spot.slot].chord, sections[spot.section].key)
+  names.symbol(sections[spot.section].stints[spot.place].chord, sections[spot.section].key)
 }
 
 fn expect_honest(tab: BrowserTab) {

@@ -4,7 +4,11 @@ import ./saving
 import ./song { Song }
 
 // What led to a version. A deletion has its place in the log of deletions.
-pub type Step = edited | opened | deleted_open_song(deletion: Size) | deleted_another(deletion: Size)
+pub type Step =
+  | edited
+  | opened
+  | deleted_open_song(deletion: Size)
+  | deleted_another(deletion: Size)
 
 data Version { song: Song, step: Step }
 

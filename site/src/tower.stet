@@ -77,9 +77,9 @@ view Roof(index: Size, section: Section) {
 
 view Windows(index: Size, section: Section) {
   <div class="windows" style.--columns={layout.beats_per_row(section)}>
-    for slot, held in section.slots key slot {
+    for place, held in section.stints key place {
       name = names.symbol(held.chord, section.key)
-      spot = Spot { section: index, slot }
+      spot = Spot { section: index, place }
       <button
         class="plain window"
         class.lit={player.spot == spot}
@@ -111,22 +111,22 @@ view Span(index: Size, bridge: Bridge, is_selected: Bool) {
     </div>
     <div class="crates" class.stacked={layout.is_stacked(bridge)}>
       // A crate is keyed by its chord, so that a changed one is lowered into place afresh.
-      for slot, held in bridge.slots
-          key "{slot} {held.chord?.root else -1} {held.chord?.quality.name else ""}" {
-        <Crate bridge={bridge} spot={Spot { section: index, slot }}/>
+      for place, held in bridge.stints
+          key "{place} {held.chord?.root else -1} {held.chord?.quality.name else ""}" {
+        <Crate bridge={bridge} spot={Spot { section: index, place }}/>
       }
     </div>
   </div>
 }
 
 view Crate(bridge: Bridge, spot: Spot) {
-  live label = labels.label(bridge, spot.slot)
+  live label = labels.label(bridge, spot.place)
 
   <button
     class="plain crate"
     class.pivot={@label.purpose == :pivot}
     style.--beats={@label.beats}
-    aria-label={labels.description(bridge, spot.slot)}
+    aria-label={labels.description(bridge, spot.place)}
     class.lit={player.spot == spot}
     on.click={touch(spot)}
   >

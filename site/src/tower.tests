@@ -105,12 +105,12 @@ fn expect_bridge(tab: BrowserTab, sketch: Sketch, level: Size, played: Section) 
   below = texts(tab, section - 1, ".plaque strong")[0]
   above = texts(tab, section + 1, ".plaque strong")[0]
   held = texts(tab, section, ".name").map(name => heard(name))
-  expect held == played.slots.map(slot => slot.chord.map(chord => notes_of(typed(chord))))
+  expect held == played.stints.map(it => it.chord.map(chord => notes_of(typed(chord))))
   expect_roles(tab, section, "old", below)
   expect_roles(tab, section, "new", above)
 
   beats = beats_drawn(tab, section)
-  expect beats == played.slots.map(slot => slot.beats) and beats.sum() == sketch.floors[level].beats
+  expect beats == played.stints.map(it => it.beats) and beats.sum() == sketch.floors[level].beats
 
   has_pivot = share_a_chord(below, above)
   marked = texts(tab, section, ".pivot .name")

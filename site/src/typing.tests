@@ -30,7 +30,7 @@ test "whole chords are still told apart by any gap or dash" {
   gap = each(gaps + dashes)
   (text, meant) = each(("e{gap}b7{gap}B9{gap}A", "E B7 B9 A"), ("b9{gap}e|b6", "B9 E B6"))
   expect objection_to(text) is none
-  expect chorus.parse(text).map(slot => slot.chord) == chorus.parse(meant).map(slot => slot.chord)
+  expect chorus.parse(text).map(held => held.chord) == chorus.parse(meant).map(held => held.chord)
 }
 
 test "any chorus of chords that the band knows is accepted" (sketch: Sketch) {

@@ -165,7 +165,7 @@ pub fn mistake_in(text: Str) -> Mistake? {
 
 // A key scores for each beat that belongs to it, and a chorus tends to begin or end at home.
 // Only a chord's triad counts, or the sevenths of a blues would all point to other keys.
-fn fit(stints: [Stint], key: Key) -> Int {
+fn key_score(stints: [Stint], key: Key) -> Int {
   var score = 0
   for i, held in stints {
     chord = held.chord else continue
@@ -189,7 +189,9 @@ pub fn guess_key(stints: [Stint]) -> Key {
   var best = Key { tonic: 0, mode: :major }
   for mode in Mode.all {
     for tonic in 0..octave {
-      if fit(stints, Key { tonic, mode }) > fit(stints, best) { best = Key { tonic, mode } }
+      if key_score(stints, Key { tonic, mode }) > key_score(stints, best) {
+        best = Key { tonic, mode }
+      }
     }
   }
 

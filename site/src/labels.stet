@@ -10,6 +10,10 @@ import ./route { Purpose }
 import ./song { Song, Tempo }
 import ./written { Entry }
 
+// A chord, or none for N.C., with the tower's name for it and the key that its notes are spelled
+// in.
+pub data NamedChord { chord: Chord?, name: Text, spelled_in: Key }
+
 // What a chord is in one key, and whether it belongs there.
 pub data Role { numeral: Text, belongs: Bool }
 
@@ -19,19 +23,28 @@ pub data Roles { in_old_key: Role, in_new_key: Role }
 pub data Label { name: Text, purpose: Purpose, beats: Int, roles: Roles? }
 
 // The first chord is heard from the old key, so it's spelled as that key would spell it.
-pub fn spelling_key(bridge: Bridge, place: Size) -> Key {
+fn spelling_key(bridge: Bridge, place: Size) -> Key {
   if place == 0 { bridge.from } else { bridge.to }
 }
 
 // A pedal is one held note, so it's spelled as the new key's fifth under every chord.
 fn pedal_name(bridge: Bridge) -> Text { names.note_name(bridge.to.fifth(), bridge.to) }
 
-fn name_of(chord: Chord?, bridge: Bridge, spelled_in: Key) -> Text {
-  if bridge.lift.pedal is not none and chord is some(played) {
+pub fn bridge_chord(bridge: Bridge, place: Size) -> NamedChord {
+  (chord, spelled_in) = (bridge.stints[place].chord, spelling_key(bridge, place))
+  name = if bridge.lift.pedal is not none and chord is some(played) {
     names.chord_name_over(played, spelled_in, pedal_name(bridge))
   } else {
     names.symbol(chord, spelled_in)
   }
+
+  NamedChord { chord, name, spelled_in }
+}
+
+pub fn section_chord(section: Section, place: Size) -> NamedChord {
+  if section.part is :bridge(bridge) { return bridge_chord(bridge, place) }
+  chord = section.stints[place].chord
+  NamedChord { chord, name: names.symbol(chord, section.key), spelled_in: section.key }
 }
 
 fn roles_of(chord: Chord, bridge: Bridge, spelled_in: Key) -> Roles {
@@ -58,10 +71,9 @@ pub fn label(bridge: Bridge, place: Size) -> Label {
     result.roles is some(found) and found.in_old_key.belongs and found.in_new_key.belongs
   }
 
-  chord = bridge.stints[place].chord
-  spelled_in = spelling_key(bridge, place)
+  NamedChord { chord, name, spelled_in } = bridge_chord(bridge, place)
   Label {
-    name: name_of(chord, bridge, spelled_in),
+    name,
     purpose: bridge.purposes[place],
     beats: bridge.stints[place].beats,
     roles: chord.map(it => roles_of(it, bridge, spelled_in)),
@@ -157,7 +169,7 @@ fn why_no_pivot(bridge: Bridge) -> Text {
 // The chord at this place is the pivot with the pedal off, and not with it on.
 fn why_spoiled(bridge: Bridge, place: Size) -> Text {
   alone = names.symbol(bridge.plain_stints[place].chord, spelling_key(bridge, place))
-  pedaled = label(bridge, place).name
+  pedaled = bridge_chord(bridge, place).name
   "{alone} belongs to both keys, but over the pedal it’s {pedaled}, which doesn’t."
 }
 

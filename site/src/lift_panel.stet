@@ -4,8 +4,7 @@ import ./bridge { Bridge }
 import ./bridge_edits { entries_pivoting_on }
 import ./bridge_form { BridgeForm }
 import ./chord { Chord }
-import ./key { Key }
-import ./labels
+import ./labels { NamedChord }
 import ./lift { Lift, Style }
 import ./names { key_name }
 import ./pick
@@ -46,9 +45,8 @@ pub view LiftPanel() {
       <Controls floor={floor}/>
       <BridgeForm key={floor.id} floor_id={floor.id} built={built}/>
       <Pivots floor={floor} built={built}/>
-      (chord, name, spelled_in) =
-        featured_chord() else bridge_chord(built, built.pivot_place() else 0)
-      <Wheel from={built.from} to={built.to} chord={chord} name={name} spelled_in={spelled_in}/>
+      shown = last_heard() else labels.bridge_chord(built, built.pivot_place() else 0)
+      <Wheel from={built.from} to={built.to} shown={shown}/>
     } else {
       <p class="hint">
         "It’s a bungalow so far. Stack a key, and the crane will build a bridge to it."
@@ -57,19 +55,14 @@ pub view LiftPanel() {
   </section>
 }
 
-// The chord that was last heard, its name and the key that spells it, if it's in the selected
-// bridge or on a floor next to it.
-fn featured_chord() -> (Chord?, Text, Key)? {
+// The chord that was last heard, if it's in the selected bridge or on a floor next to it.
+fn last_heard() -> NamedChord? {
   spot = try (if player.is_playing { player.spot } else { player.touched })
   if (spot.section - studio.selected_section).abs() > 1 { return none }
-  section = try studio.sections.get(spot.section)
-  held = try section.stints.get(spot.place)
-  if section.part is :bridge(built) { return bridge_chord(built, spot.place) }
-  (held.chord, names.symbol(held.chord, section.key), section.key)
-}
 
-fn bridge_chord(built: Bridge, place: Size) -> (Chord?, Text, Key) {
-  (built.stints[place].chord, labels.label(built, place).name, labels.spelling_key(built, place))
+  // An edit may just have taken the chord away.
+  section = try studio.sections.get(spot.section)
+  if spot.place < section.stints.size { labels.section_chord(section, spot.place) } else { none }
 }
 
 fn rig(floor: Floor, lift: Lift) { studio.replace_floor(Floor { ..floor, lift }) }

@@ -1,7 +1,7 @@
 import random
 import test_tabs { BrowserTab, css, open_blank_tab, open_tab }
 import ./helpers { chords, copied_address, drawn, keys }
-import ./key { Mode }
+import ./key { Key, Mode }
 import ./musician { Notes, notes_of, scale_of, share_a_chord }
 import ./sketches { Rigging, two_storeys }
 

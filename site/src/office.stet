@@ -8,7 +8,7 @@ import ./examples { Example }
 import ./labels
 import ./player
 import ./saving
-import ./shelf { Entry }
+import ./shelf { Listing }
 import ./song { Song }
 import ./steps
 import ./studio
@@ -28,7 +28,7 @@ pub view Office() {
         title = labels.song_title(song)
         <div class="song" role="none">
           <menus.MenuItem on.click={open(song)}><span class="title">{title}</span></menus.MenuItem>
-          <menus.MenuItem aria-label="Delete {title}" on.click={delete(Entry { song, place })}>
+          <menus.MenuItem aria-label="Delete {title}" on.click={delete(Listing { song, place })}>
             <Icon name={icons.trash_2}/>
           </menus.MenuItem>
         </div>
@@ -74,8 +74,8 @@ fn open(song: Song) {
   steps.open(song)
 }
 
-fn delete(entry: Entry) {
-  if steps.is_open(entry) { leave_song() }
-  steps.delete(entry)
+fn delete(listing: Listing) {
+  if steps.is_open(listing) { leave_song() }
+  steps.delete(listing)
   toasts.show("The song is deleted. Undo brings it back.")
 }

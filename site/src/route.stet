@@ -93,7 +93,7 @@ table most_chords(beats: Beats) -> Size {
   else  => 4
 }
 
-fn timed(chords: [Chord], lift: Lift) -> List<Stint> {
+fn beats_for_style(chords: [Chord], lift: Lift) -> List<Stint> {
   if lift.style == :abrupt and chords is [held, kick] {
     return [Stint { chord: held, beats: lift.beats - 1 }, Stint { chord: kick, beats: 1 }]
   }
@@ -131,5 +131,5 @@ pub fn plan(from: Key, to: Key, lift: Lift) -> (List<Stint>, List<Purpose>) {
     }
   }
 
-  (timed(steps.map(step => step.chord), lift), steps.map(step => step.purpose))
+  (beats_for_style(steps.map(step => step.chord), lift), steps.map(step => step.purpose))
 }

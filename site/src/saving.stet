@@ -1,7 +1,7 @@
 // The songs in the browser's storage, which every tab shares.
 import storage
 import ./examples { Example }
-import ./shelf { Entry, Shelf }
+import ./shelf { Listing, Shelf }
 import ./song { Song }
 
 live saved = storage.slot("song", Example.tour.song(), from_text: song.from_json)
@@ -31,12 +31,12 @@ pub fn save(newest: Song, earlier: Song) -> Bool {
   true
 }
 
-pub fn remove(entry: Entry) {
-  @shelved.change(it => it.remove(entry))
+pub fn remove(listing: Listing) {
+  @shelved.change(it => it.remove(listing))
 
   // If it stayed as the last song saved, a reload would open it and the next save would shelve it.
   @saved.read_again()
-  if @saved.found == entry.song { @saved.set(first_or_tour()) }
+  if @saved.found == listing.song { @saved.set(first_or_tour()) }
 }
 
-pub fn restore(entry: Entry) { @shelved.change(it => it.restore(entry)) }
+pub fn restore(listing: Listing) { @shelved.change(it => it.restore(listing)) }

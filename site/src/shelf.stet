@@ -30,30 +30,30 @@ pub fn Shelf.put(edit self, song: Song, earlier: Song) {
 // Whether the song can be opened from one of the menus.
 pub fn Shelf.offers(self, song: Song) -> Bool { @songs.has(song) or is_example(song) }
 
-// The place tells songs that are alike apart.
-pub data Entry { song: Song, place: Size }
+// A song as it's listed. The place tells songs that are alike apart.
+pub data Listing { song: Song, place: Size }
 
 // Another tab may have moved the song, or changed it, since it was at this place.
-pub fn Shelf.remove(edit self, entry: Entry) {
+pub fn Shelf.remove(edit self, listing: Listing) {
   spec before = old @songs
 
   // One copy of this song goes, if there's one, and no other song does.
   claim every other in before {
-    copies(@songs, other) == copies(before, other) - (if other == entry.song { 1 } else { 0 })
+    copies(@songs, other) == copies(before, other) - (if other == listing.song { 1 } else { 0 })
   }
 
-  claim @songs.size == before.size - (if before.has(entry.song) { 1 } else { 0 })
+  claim @songs.size == before.size - (if before.has(listing.song) { 1 } else { 0 })
 
-  is_in_place = @songs.get(entry.place) == entry.song
-  place = if is_in_place { entry.place } else { @songs.find(entry.song) else return }
+  is_in_place = @songs.get(listing.place) == listing.song
+  place = if is_in_place { listing.place } else { @songs.find(listing.song) else return }
   _ = @songs.remove(place)
 }
 
-pub fn Shelf.restore(edit self, entry: Entry) {
-  spec place = min(entry.place, old @songs.size)
-  claim @songs == old @songs[..place] + [entry.song] + old @songs[place..]
+pub fn Shelf.restore(edit self, listing: Listing) {
+  spec place = min(listing.place, old @songs.size)
+  claim @songs == old @songs[..place] + [listing.song] + old @songs[place..]
 
-  @songs.insert(min(entry.place, @songs.size), entry.song)
+  @songs.insert(min(listing.place, @songs.size), listing.song)
 }
 
 // What opens in place of a song that's deleted.

@@ -2,7 +2,7 @@
 import ./address
 import ./deletions
 import ./saving
-import ./shelf { Entry }
+import ./shelf { Listing }
 import ./song { Song }
 import ./timeline { Gesture }
 
@@ -25,13 +25,15 @@ pub fn open(other: Song) {
 }
 
 // Of songs that are alike, the first is the one that was last used.
-pub fn is_open(entry: Entry) -> Bool { saving.own_songs.find(timeline.snapshot) == entry.place }
+pub fn is_open(listing: Listing) -> Bool {
+  saving.own_songs.find(timeline.snapshot) == listing.place
+}
 
 // Deleting never saves the song that's open afterward, and nor does redoing it. That may be a
 // link's song, or one that another tab has deleted.
-pub fn delete(entry: Entry) {
-  was_open = is_open(entry)
-  deletion = deletions.delete(entry)
+pub fn delete(listing: Listing) {
+  was_open = is_open(listing)
+  deletion = deletions.delete(listing)
   if was_open {
     timeline.advance(:deleted_open_song(deletion), saving.first_or_tour())
     address.drop_link()

@@ -4,7 +4,7 @@
 import math { tau }
 import ./chord { Chord, Pitch, octave }
 import ./key { Key }
-import ./labels
+import ./labels { NamedChord }
 import ./names
 
 const note_radius = 72.0
@@ -45,8 +45,9 @@ fn outline(chord: Chord?) -> Text {
   corners.join(" ")
 }
 
-// `name` is the tower's name for the chord, whose notes are spelled in `spelled_in`.
-pub view Wheel(from: Key, to: Key, chord: Chord?, name: Str, spelled_in: Key) {
+pub view Wheel(from: Key, to: Key, shown: NamedChord) {
+  NamedChord { chord, name, spelled_in } = shown
+
   <figure>
     <svg viewBox="-105 -105 210 210" role="img" aria-label="Both keys on the circle of fifths">
       <path class="arc old" d={arc(from, chord, 92.0)}/>

@@ -47,7 +47,7 @@ test "eight written chords can be read on a phone over a pedal too" {
   tab.type("Beats", "8")
   tab.click("Pedal bass")
   tab.paste("Bridge chords", "Cmaj7/G F#m7b5 Bbmaj9 G7sus4 Ebdim7 Em9/B A7sus4 A9/C#")
-  expect chords(tab, 2) == "Cmaj7/A F♯m7♭5/A B♭maj9/A G7sus4/A D♯dim7/A Em9/A A7sus4 A9"
+  expect chords(tab, 1) == "Cmaj7/A F♯m7♭5/A B♭maj9/A G7sus4/A D♯dim7/A Em9/A A7sus4 A9"
   expect_clear(tab, ".name, .numeral, .purpose")
   expect not tab.overflows_horizontally(css("html, .crate, .load, .numeral, .pedal"))
   expect tab.bounding_boxes(css(".crate .name")).all(box => box.height > 15.0)
@@ -66,7 +66,7 @@ test "on a phone, a pedal gives the crane's bridge no smaller lettering than it 
   tab.type("Beats", "8")
   before = smallest_name(tab)
   tab.click("Pedal bass")
-  expect chords(tab, 2) == shown and smallest_name(tab) >= before
+  expect chords(tab, 1) == shown and smallest_name(tab) >= before
   expect_clear(tab, ".name, .numeral, .purpose")
 }
 

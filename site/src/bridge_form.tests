@@ -15,15 +15,15 @@ const field = "Bridge chords"
 
 fn help(tab: BrowserTab) -> Text { tab.texts(css("#bridge-help.mistake")).join("") }
 
-fn marks(tab: BrowserTab) -> Text { drawn(tab, 2, ".mark") }
+fn marks(tab: BrowserTab) -> Text { drawn(tab, 1, ".mark") }
 
 test "the first of my chords that belongs to both keys is the pivot, and the others are written" {
   tab = open_song()
   tab.type(field, "F G/B Em7 A7")
   expect bridge_drawn(tab) == "F:1 *G/B:1 Em7:1 A7:1" and marks(tab) == "" and help(tab) == ""
-  expect drawn(tab, 2, ".purpose") == "written pivot written written"
-  expect drawn(tab, 2, ".numeral.old") == "IV V iii7 (VI7)"
-  expect drawn(tab, 2, ".numeral.new") == "(♭III) IV ii7 V7"
+  expect drawn(tab, 1, ".purpose") == "written pivot written written"
+  expect drawn(tab, 1, ".numeral.old") == "IV V iii7 (VI7)"
+  expect drawn(tab, 1, ".numeral.new") == "(♭III) IV ii7 V7"
   expect tab.is_visible("The pivot belongs to both keys. G/B is V in C major and IV in D major.")
   expect tab.is_visible("G/B belongs to both keys.")
   expect chart(tab).lines()[3..5].map(line => line.trim()) == [
@@ -132,7 +132,7 @@ test "each lift has its own field, and a spell of typing in one is a step to und
   tab.focus("Tempo")
   tab.type(field, "Bm H7")
   tab.click("Undo")
-  expect (tab.value(field), bridge_drawn(tab, level: 2)) == ("Bm D7", "*Bm:4 D7:4")
+  expect (tab.value(field), bridge_drawn(tab, section: 3)) == ("Bm D7", "*Bm:4 D7:4")
   tab.click("Undo")
   expect tab.value(field) == "" and bridge_drawn(tab) == "F:2 A7:2"
   tab.click("Undo")
@@ -143,7 +143,7 @@ test "N.C. has no roles, no notes and nothing on the wheel" {
   tab = open_song()
   tab.click("Abrupt")
   tab.type(field, "G (1) N.C. (1) A7")
-  expect bridge_drawn(tab) == "*G:1 N.C.:1 A7:2" and drawn(tab, 2, ".numeral.old") == "V (VI7)"
+  expect bridge_drawn(tab) == "*G:1 N.C.:1 A7:2" and drawn(tab, 1, ".numeral.old") == "V (VI7)"
   expect chart(tab).lines()[4].trim() == "N.C., 1 beat"
   tab.click(css(".crate", showing: "A7"))
   expect Set.of(last_cue().notes.map(note => note.number % 12)) == Set.of([9, 1, 4, 7])
@@ -180,13 +180,13 @@ test "I can start from the crane's chords, change their pivot, and go back to th
   cranes_file = midi_file(tab)
   tab.click(start)
   expect tab.value(field) == "G (2) Em7 (1) A7 (1)" and midi_file(tab) == cranes_file
-  expect drawn(tab, 2, ".purpose") == "pivot written written"
+  expect drawn(tab, 1, ".purpose") == "pivot written written"
   tab.click("Pivot on Em")
   expect tab.value(field) == "Em (2) Em7 (1) A7 (1)"
   expect tab.texts(css(".verdict [aria-pressed=true]")) == ["Em"]
   tab.type(field, "")
   expect bridge_drawn(tab) == "*G:2 Em7:1 A7:1"
-  expect drawn(tab, 2, ".purpose") == "pivot approach dominant"
+  expect drawn(tab, 1, ".purpose") == "pivot approach dominant"
 }
 
 test "starting from the crane's has its pick, and replaces whatever was typed in one step" {
@@ -238,10 +238,10 @@ test "my chords move with To, with the chorus and with the key that it's written
   expect (tab.value(field), bridge_drawn(tab)) == ("B♭ C/E Am7 D7", "B♭:1 *C/E:1 Am7:1 D7:1")
   tab.type("Chorus chords", "D A Bm G")
   expect (tab.value(field), bridge_drawn(tab)) == ("C D/F♯ Bm7 E7", "C:1 *D/F♯:1 Bm7:1 E7:1")
-  expect drawn(tab, 2, ".numeral.old") == "(♭VII) I vi7 (II7)"
+  expect drawn(tab, 1, ".numeral.old") == "(♭VII) I vi7 (II7)"
 
   tab.type("It’s written in", "G major")
-  expect keys(tab) == "G major, D major" and drawn(tab, 2, ".numeral.old") == "(♭VII) I vi7 (II7)"
+  expect keys(tab) == "G major, D major" and drawn(tab, 1, ".numeral.old") == "(♭VII) I vi7 (II7)"
   expect (tab.value(field), bridge_drawn(tab)) == ("F G/B Em7 A7", "F:1 *G/B:1 Em7:1 A7:1")
 
   // A key that's stated holds the floors where they are, whatever the chorus.
@@ -276,10 +276,10 @@ test "stating a key moves my chords only if it changes the signature" {
   tab = open_song()
   tab.type(field, "G A7")
   tab.type("It’s written in", "A minor")
-  expect (tab.value(field), chords(tab, 2)) == ("G A7", "G A7")
+  expect (tab.value(field), chords(tab, 1)) == ("G A7", "G A7")
   tab.type("It’s written in", "C major")
   type_afresh(tab, "E B C#m A")
-  expect (tab.value(field), chords(tab, 2)) == ("G A7", "G A7")
+  expect (tab.value(field), chords(tab, 1)) == ("G A7", "G A7")
   for key in ["E major", "E major (a guess)"] {
     tab.type("It’s written in", key)
     expect (tab.value(field), bridge_drawn(tab)) == ("B C♯7", "*B:2 C♯7:2")
@@ -294,7 +294,7 @@ test "a song or a link from when a stated key moved nothing opens with the chord
   linked = open_tab("/#song={codec.base64_url(kept)}")
   linked.store(:local, "song", kept)
   for tab in [linked, open_tab("/")] {
-    expect (tab.value(field), chords(tab, 2)) == ("D E7", "D E7")
+    expect (tab.value(field), chords(tab, 1)) == ("D E7", "D E7")
   }
 }
 
@@ -334,21 +334,21 @@ test "a loop that's retyped in another key and gets the same guess leaves my cho
   type_afresh(tab, "C Bb F C")
   tab.type(field, "G A7")
   type_afresh(tab, "G F C G")
-  expect (keys(tab), chords(tab, 3), chords(tab, 2)) == ("C major, D major", "A G D A", "G A7")
+  expect (keys(tab), chords(tab, 2), chords(tab, 1)) == ("C major, D major", "A G D A", "G A7")
 }
 
 test "removing, moving or rekeying the floor below changes my labels, and not my chords" {
   tab = open_song(shifts: [2, 7])
   tab.click("Rig the lift to G major")
   tab.type(field, "Bm7 Am7 D7")
-  expect bridge_drawn(tab, level: 2) == "*Bm7:2 Am7:1 D7:1"
+  expect bridge_drawn(tab, section: 3) == "*Bm7:2 Am7:1 D7:1"
   tab.click("Remove D major")
   expect bridge_drawn(tab) == "Bm7:2 *Am7:1 D7:1"
 
   tab.click("Undo")
   tab.click("Rig the lift to D major")
   tab.type("To", "C major (+0)")
-  expect bridge_drawn(tab, level: 2) == "Bm7:2 *Am7:1 D7:1"
+  expect bridge_drawn(tab, section: 3) == "Bm7:2 *Am7:1 D7:1"
 
   tab.press_in("Move G major", "space")
   tab.press("down")
@@ -381,7 +381,7 @@ test "my chords move just as their floor's signature does, through random edits,
   bridges: List<Text> = ["G/B A7", "N.C. E♭dim7 C9/G", "D♭"]
   for _ in 0..40 {
     tab.click(css("#section-3 .crate:first-child"))
-    (was_in, saved) = (drawn(tab, 5, ".plaque strong"), tab.stored(:local, "song"))
+    (was_in, saved) = (drawn(tab, 4, ".plaque strong"), tab.stored(:local, "song"))
     var next = versions[now]
     move = dice.below(9)
     match move {
@@ -409,7 +409,7 @@ test "my chords move just as their floor's signature does, through random edits,
 
     // Unless they're retyped or undone, it doesn't matter which control was used.
     if move is not 6 | 7 {
-      rise = signature_rise(was_in, drawn(tab, 5, ".plaque strong"))
+      rise = signature_rise(was_in, drawn(tab, 4, ".plaque strong"))
       next = next.map(held => held.map(notes => notes.raised(rise)))
     }
 
@@ -420,7 +420,7 @@ test "my chords move just as their floor's signature does, through random edits,
     }
 
     tab.click(css("#section-3 .crate:first-child"))
-    expect notes_in(drawn(tab, 4, ".name")) == versions[now]
+    expect notes_in(drawn(tab, 3, ".name")) == versions[now]
     expect notes_in(tab.value(field)) == versions[now]
   }
 }

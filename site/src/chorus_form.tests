@@ -7,16 +7,16 @@ test "a new chorus rebuilds every floor" {
   tab = open_tab("/")
   tab.type("Chorus chords", "Em Cmaj7 | G/B | B7")
   expect keys(tab) == "E minor, F♯ minor, B minor, C minor"
-  expect [1, 3, 5, 7].map(section => chords(tab, section))
+  expect [0, 2, 4, 6].map(section => chords(tab, section))
     == ["Em Cmaj7 G/B B7", "F♯m Dmaj7 A/C♯ C♯7", "Bm Gmaj7 D/F♯ F♯7", "Cm A♭maj7 E♭/G G7"]
 }
 
 test "a small letter doesn't mean minor, and an empty bar is dropped" {
   tab = open_song()
   type_afresh(tab, "a F C G")
-  expect (keys(tab), chords(tab, 1), chords(tab, 3)) == ("C major, D major", "A F C G", "B G D A")
+  expect (keys(tab), chords(tab, 0), chords(tab, 2)) == ("C major, D major", "A F C G", "B G D A")
   type_afresh(tab, "C | | G | |")
-  expect chords(tab, 1) == "C G" and beats_drawn(tab, 0) == [4, 4]
+  expect chords(tab, 0) == "C G" and beats_drawn(tab, 0) == [4, 4]
   expect tab.is_visible("1 key change in 0:12")
 }
 
@@ -24,34 +24,34 @@ test "a mistake is explained, and the tower keeps the last good chorus" {
   tab = open_tab("/")
   tab.type("Chorus chords", "G D H7")
   expect tab.has_text(css(".mistake"), "The band doesn’t know “H7”.")
-  expect tab.value("Chorus chords") == "G D H7" and chords(tab, 1) == "G D"
+  expect tab.value("Chorus chords") == "G D H7" and chords(tab, 0) == "G D"
   tab.type("Chorus chords", "")
-  expect tab.has_text(css(".mistake"), "Type a few chords") and chords(tab, 1) == "G D"
+  expect tab.has_text(css(".mistake"), "Type a few chords") and chords(tab, 0) == "G D"
   tab.type("Chorus chords", "G D B7")
-  expect tab.count(css(".mistake")) == 0 and chords(tab, 1) == "G D B7"
+  expect tab.count(css(".mistake")) == 0 and chords(tab, 0) == "G D B7"
 }
 
 test "stating the key changes the bridges, and not the chorus" {
   tab = open_tab("/")
   tab.type("It’s written in", "A minor")
   expect keys(tab) == "A minor, B minor, E minor, F minor"
-  expect chords(tab, 1) == "C G Am F" and chords(tab, 2) == "G Em7 F♯7"
+  expect chords(tab, 0) == "C G Am F" and chords(tab, 1) == "G Em7 F♯7"
   tab.type("It’s written in", "C major (a guess)")
-  expect chords(tab, 2) == "G Em7 A7"
+  expect chords(tab, 1) == "G Em7 A7"
 }
 
 test "a chord that ends in a dash or a flat ninth isn't played as other chords" {
   tab = open_tab("/")
   (text, word, kept) = each(("A– D– E7", "A–", "A"), ("C7-b9 F", "b9", "C7 B"))
   tab.type("Chorus chords", text)
-  expect tab.has_text(css(".mistake"), "“{word}”") and chords(tab, 1) == kept
+  expect tab.has_text(css(".mistake"), "“{word}”") and chords(tab, 0) == kept
 }
 
 test "a chorus that has a mistake is still there to mend after a reload" {
   tab = open_tab("/")
   tab.type("Chorus chords", "G D H7 Em C")
   tab.reload()
-  expect tab.value("Chorus chords") == "G D H7 Em C" and chords(tab, 1) == "G D"
+  expect tab.value("Chorus chords") == "G D H7 Em C" and chords(tab, 0) == "G D"
 }
 
 test "Undo takes back just a mistaken paste, and Redo brings it back" {

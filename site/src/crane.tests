@@ -7,7 +7,7 @@ with test_tabs, Speakers = FakeSpeakers {}
 // How many pixels the band's platform is above the bottom of one of the tower's sections.
 fn above(tab: BrowserTab, section: Int) -> F64 {
   band = tab.bounding_box(css(".hoist"))
-  floor = tab.bounding_box(css(".tower > li:nth-child({section})"))
+  floor = tab.bounding_box(css("#section-{section}"))
   (floor.y + floor.height - band.y - band.height).round()
 }
 
@@ -24,11 +24,11 @@ test "a smooth lift carries the band steadily to the next floor, where there's c
   tab.set_frame_rate(10)
   tab.click("Play the ascent")
   wait(7s)
-  expect above(tab, 1) == 0.0
+  expect above(tab, 0) == 0.0
   wait(2s)
-  expect above(tab, 1) > 50.0 and above(tab, 3) < -50.0 and tab.count(css(".confetti")) == 0
+  expect above(tab, 0) > 50.0 and above(tab, 2) < -50.0 and tab.count(css(".confetti")) == 0
   wait(1500ms)
-  expect above(tab, 3) == 0.0 and tab.count(css(".confetti")) > 0
+  expect above(tab, 2) == 0.0 and tab.count(css(".confetti")) > 0
 }
 
 test "the band is lifted past a bridge of several rows, and lands on its floor" {
@@ -39,9 +39,9 @@ test "the band is lifted past a bridge of several rows, and lands on its floor" 
   tab.click("Play the ascent")
   tab.click("N.C., 1 beat")
   wait(400ms)
-  expect -10.0 < above(tab, 3) <= 0.0
+  expect -10.0 < above(tab, 2) <= 0.0
   wait(600ms)
-  expect above(tab, 3) == 0.0
+  expect above(tab, 2) == 0.0
 }
 
 test "an abrupt lift doesn't move until its last beat" {
@@ -49,7 +49,7 @@ test "an abrupt lift doesn't move until its last beat" {
   tab.click("Play the ascent")
   tab.click(css(".crate", showing: "stall"))
   wait(1400ms)
-  expect above(tab, 5) == 0.0
+  expect above(tab, 4) == 0.0
   wait(500ms)
-  expect above(tab, 7) == 0.0
+  expect above(tab, 6) == 0.0
 }

@@ -22,15 +22,19 @@ pub fn last_cue() -> Cue {
 
 pub fn lit(tab: BrowserTab) -> Text { tab.texts(css(".lit .name")).join(" ") }
 
-// The texts of some part of the tower. Its sections count from 1, which is the ground floor, so the
-// bridges are the even ones.
+// The texts of some part of the tower. Every test counts sections as the page does, from 0 for the
+// ground floor, so the bridges are the odd ones.
+pub fn texts(tab: BrowserTab, section: Int, part: Str) -> List<Text> {
+  tab.texts(css("#section-{section} {part}"))
+}
+
 pub fn drawn(tab: BrowserTab, section: Int, part: Str) -> Text {
-  tab.texts(css(".tower > li:nth-child({section}) {part}")).join(" ")
+  texts(tab, section, part).join(" ")
 }
 
 pub fn chords(tab: BrowserTab, section: Int) -> Text { drawn(tab, section, ".name") }
 
-// Sections count from 0 here. The style sheet makes a chord as wide as its `--beats`.
+// The style sheet makes a chord as wide as its `--beats`.
 pub fn beats_drawn(tab: BrowserTab, section: Int) -> List<Int> {
   List.filled_by(tab.count(css("#section-{section} button")), i => {
     style = tab.attribute(css("#section-{section} button:nth-child({i + 1})"), "style") else ""
@@ -38,12 +42,11 @@ pub fn beats_drawn(tab: BrowserTab, section: Int) -> List<Int> {
   })
 }
 
-// The bridge to a floor, as in "*G:2 A7:2". A star marks a pivot.
-pub fn bridge_drawn(tab: BrowserTab, level: Int = 1) -> Text {
-  section = 2 * level - 1
-  (beats, purposes) = (beats_drawn(tab, section), tab.texts(css("#section-{section} .purpose")))
+// A bridge, as in "*G:2 A7:2". A star marks a pivot.
+pub fn bridge_drawn(tab: BrowserTab, section: Int = 1) -> Text {
+  (beats, purposes) = (beats_drawn(tab, section), texts(tab, section, ".purpose"))
   var words = List<Text>()
-  for i, name in tab.texts(css("#section-{section} .name")) {
+  for i, name in texts(tab, section, ".name") {
     words.push("{if purposes[i] == "pivot" { "*" } else { "" }}{name}:{beats[i]}")
   }
 

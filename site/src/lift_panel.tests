@@ -11,13 +11,13 @@ test "the style and the beats change only the selected bridge" {
   tab = open_tab("/")
   expect tab.texts(css(".journey")) == ["C major → D major Up 2 semitones"]
   tab.click("Theatrical")
-  expect chords(tab, 2) == "G B♭ C"
+  expect chords(tab, 1) == "G B♭ C"
   tab.click("Rig the lift to G major")
   expect tab.texts(css(".journey")) == ["D major → G major Up 5 semitones"]
   expect tab.value("Beats") == "8"
   tab.click("Abrupt")
   tab.type("Beats", "6")
-  expect (chords(tab, 2), chords(tab, 4)) == ("G B♭ C", "Em D7")
+  expect (chords(tab, 1), chords(tab, 3)) == ("G B♭ C", "Em D7")
   expect tab.is_visible("Em, pivot, 5 beats: ii in D major, vi in G major")
 }
 
@@ -25,7 +25,7 @@ test "another pivot can be picked" {
   tab = open_tab("/")
   expect tab.texts(css(".verdict button")) == ["G", "Em"]
   tab.click("Pivot on Em")
-  expect drawn(tab, 2, ".pivot .name") == "Em"
+  expect drawn(tab, 1, ".pivot .name") == "Em"
   expect tab.is_visible("The pivot belongs to both keys. Em is iii in C major and ii in D major.")
 }
 
@@ -63,7 +63,7 @@ test "a new floor is selected, and removing the selected one moves on" {
 
 test "any lift offers only true pivots, or says that there's none" (home: Key, rigging: Rigging) {
   tab = two_storeys(home, rigging).open()
-  (below, above) = (drawn(tab, 1, ".plaque strong"), drawn(tab, 3, ".plaque strong"))
+  (below, above) = (drawn(tab, 0, ".plaque strong"), drawn(tab, 2, ".plaque strong"))
   offered = tab.texts(css(".verdict button"))
   expect offered.all(name => notes_of(name).are_in(below) and notes_of(name).are_in(above))
   expect offered.is_empty() == not share_a_chord(below, above)
@@ -92,18 +92,18 @@ test "a pick outlasts a removed floor, a new chorus, a key that lacks it, a relo
   tab.type("Beats", "4")
   tab.click("Pivot on G")
   tab.click("Remove D major")
-  expect drawn(tab, 2, ".pivot .name") == "G"
+  expect drawn(tab, 1, ".pivot .name") == "G"
 
   tab.type("Chorus chords", "D A Bm G")
-  expect (keys(tab), drawn(tab, 2, ".pivot .name")) == ("D major, A major", "A")
+  expect (keys(tab), drawn(tab, 1, ".pivot .name")) == ("D major, A major", "A")
   tab.type("To", "C major (+10)")
-  expect drawn(tab, 2, ".pivot .name") == "Em"
+  expect drawn(tab, 1, ".pivot .name") == "Em"
   tab.reload()
   tab.type("To", "A major (+7)")
-  expect drawn(tab, 2, ".pivot .name") == "A"
+  expect drawn(tab, 1, ".pivot .name") == "A"
 
   friend = open_tab(copied_address(tab), browser: "friend")
-  expect drawn(friend, 2, ".pivot .name") == "A"
+  expect drawn(friend, 1, ".pivot .name") == "A"
 }
 
 // A role is a chord's notes, counted from the tonic of the key that the lift goes to.
@@ -131,7 +131,7 @@ test "a lift pivots on the picked role whenever that's on offer, and otherwise o
 
     // The second lift is the one that's watched, since both of its keys can change.
     tab.click(css("#section-3 .crate:first-child"))
-    (above, offered) = (drawn(tab, 5, ".plaque strong"), tab.texts(css(".verdict button")))
+    (above, offered) = (drawn(tab, 4, ".plaque strong"), tab.texts(css(".verdict button")))
     if move == 4 and not offered.is_empty() {
       name = offered[dice.below(offered.size)]
       tab.click("Pivot on {name}")
@@ -153,13 +153,13 @@ fn stack_on_a_minor(key: Str) -> BrowserTab {
 
 test "A minor pivots to B♭ minor on F, which is its major V" {
   tab = stack_on_a_minor("B♭ minor")
-  expect (chords(tab, 2), drawn(tab, 2, ".pivot .name")) == ("F E♭m7 F7", "F")
-  expect drawn(tab, 2, ".numeral.old") == "VI (♭v7) (VI7)"
-  expect drawn(tab, 2, ".numeral.new") == "V iv7 V7"
+  expect (chords(tab, 1), drawn(tab, 1, ".pivot .name")) == ("F E♭m7 F7", "F")
+  expect drawn(tab, 1, ".numeral.old") == "VI (♭v7) (VI7)"
+  expect drawn(tab, 1, ".numeral.new") == "V iv7 V7"
   expect tab.is_visible("F, pivot, 2 beats: VI in A minor, V in B♭ minor")
   expect tab.is_visible("F7, dominant, 1 beat: VI7 from outside A minor, V7 in B♭ minor")
   tab.click("Abrupt")
-  expect chords(tab, 2) == "F F7"
+  expect chords(tab, 1) == "F F7"
   expect tab.is_visible("F, pivot, 3 beats: VI in A minor, V in B♭ minor")
 
   tab.click("Undo")

@@ -78,9 +78,9 @@ test "two tabs keep their own songs, and the one last changed is saved" with tes
   first.type("Chorus chords", "D A")
   second.type("Chorus chords", "E B")
   first.type("Tempo", "90")
-  expect (chords(first, 1), chords(second, 1), second.value("Tempo")) == ("D A", "E B", "120")
+  expect (chords(first, 0), chords(second, 0), second.value("Tempo")) == ("D A", "E B", "120")
   second.reload()
-  expect (chords(second, 1), second.value("Tempo")) == ("D A", "90")
+  expect (chords(second, 0), second.value("Tempo")) == ("D A", "90")
 }
 
 test "a copied link opens the whole song in another browser, and can be passed on" with test_tabs {
@@ -103,25 +103,25 @@ test "a friend who opens a link keeps their own song until they edit" with test_
   friend.type("Chorus chords", "E B")
   visit = open_tab(address, browser: "friend")
   friend.reload()
-  expect (chords(visit, 1), chords(friend, 1)) == ("D A", "E B")
+  expect (chords(visit, 0), chords(friend, 0)) == ("D A", "E B")
 
   visit.type("Chorus chords", "D A G")
   expect visit.address() == "/" and visit.is_focused("Chorus chords")
   visit.reload()
-  expect chords(visit, 1) == "D A G"
+  expect chords(visit, 0) == "D A G"
 }
 
 test "a damaged link or save gives the first song" with test_tabs {
   tab = open_blank_tab()
   tab.store(:local, "song", `{"chorus": "nonsense"}`)
   tab.visit("/#song=eyJjaG9")
-  expect chords(tab, 1) == "C G Am F" and tab.is_visible("That link’s song couldn’t be read.")
+  expect chords(tab, 0) == "C G Am F" and tab.is_visible("That link’s song couldn’t be read.")
 }
 
 test "a kept song whose chorus can't be typed any more still opens, with a warning" with test_tabs {
   kept = json.encode(Song { chorus: "C7-b9 A–" })
   tab = open_tab("/#song={codec.base64_url(kept)}")
-  expect chords(tab, 1) == "C7 B9 A" and tab.has_text(css(".mistake"), "“A–”")
+  expect chords(tab, 0) == "C7 B9 A" and tab.has_text(css(".mistake"), "“A–”")
 }
 
 test "a link has the chorus that's on the tower, and never a draft" {
@@ -137,11 +137,11 @@ test "Back from a link brings my song back, and Forward the link's" with test_ta
   tab.type("Chorus chords", "E B")
   tab.visit("/#{fragment(Song { chorus: "D A" })}")
   mine: List<Text> = ["E B · 3 lifts, 120 bpm"]
-  expect (chords(tab, 1), listed(tab)) == ("D A", mine)
+  expect (chords(tab, 0), listed(tab)) == ("D A", mine)
   tab.back()
-  expect (chords(tab, 1), listed(tab)) == ("E B", mine)
+  expect (chords(tab, 0), listed(tab)) == ("E B", mine)
   tab.forward()
-  expect (chords(tab, 1), listed(tab)) == ("D A", mine)
+  expect (chords(tab, 0), listed(tab)) == ("D A", mine)
 }
 
 // The model has the linked chorus, if any, of each address in the tab's history. `own` is the
@@ -197,7 +197,7 @@ fn two_tabs() -> (BrowserTab, BrowserTab) {
   (first, open_tab("/"))
 }
 
-fn song_shown(tab: BrowserTab) -> (Text, Int) { (chords(tab, 1), tab.count(css(".span"))) }
+fn song_shown(tab: BrowserTab) -> (Text, Int) { (chords(tab, 0), tab.count(css(".span"))) }
 
 test "Back shows my song as I had it, though another tab has changed it since" with test_tabs {
   (first, second) = two_tabs()

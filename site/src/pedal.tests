@@ -68,9 +68,9 @@ test "the style still sets the bass's rhythm" {
 test "the pedal follows the floor's key" {
   tab = open_pedaled()
   tab.type("To", "G major (+7)")
-  expect chords(tab, 2) == "Em/D Am7/D D7" and bass_line(tab, 16, 4) == pitches("D D D")
+  expect chords(tab, 1) == "Em/D Am7/D D7" and bass_line(tab, 16, 4) == pitches("D D D")
   tab.type("To", "D♭ major (+1)")
-  expect chords(tab, 2) == "Fm/A♭ E♭m7/A♭ A♭7" and drawn(tab, 2, ".mark") == "No pivot"
+  expect chords(tab, 1) == "Fm/A♭ E♭m7/A♭ A♭7" and drawn(tab, 1, ".mark") == "No pivot"
   expect tab.has_text(css(".verdict"), "No pivot exists.")
 
   tab.type("Chorus chords", "Am Dm E Am")
@@ -80,20 +80,20 @@ test "the pedal follows the floor's key" {
   // This moves no written chord, but it does change the floor's key.
   tab.type(field, "C D")
   tab.type("It’s written in", "C major")
-  expect chords(tab, 2) == "C/D D"
+  expect chords(tab, 1) == "C/D D"
 }
 
 test "the pedal replaces my bass notes, but not in the field, and rests for N.C." {
   tab = open_pedaled()
   tab.type(field, "F G/B N.C. A7")
-  expect chords(tab, 2) == "F/A G/A N.C. A7" and tab.value(field) == "F G/B N.C. A7"
+  expect chords(tab, 1) == "F/A G/A N.C. A7" and tab.value(field) == "F G/B N.C. A7"
   expect bass_line(tab, 16, 4) == pitches("A A A") and bass_line(tab, 18, 1).is_empty()
   tab.click(pedal)
-  expect chords(tab, 2) == "F G/B N.C. A7"
+  expect chords(tab, 1) == "F G/B N.C. A7"
 
   tab.click(pedal)
   tab.type("To", "G major (+7)")
-  expect chords(tab, 2) == "B♭/D C/D N.C. D7" and tab.value(field) == "B♭ C/E N.C. D7"
+  expect chords(tab, 1) == "B♭/D C/D N.C. D7" and tab.value(field) == "B♭ C/E N.C. D7"
 }
 
 test "a held pedal has one name, on the tower, by the wheel and in the chart" {
@@ -107,7 +107,7 @@ test "a held pedal has one name, on the tower, by the wheel and in the chart" {
   tab.type("To", "1")
   tab.type(field, typed)
   named = shown.words().list()
-  expect chords(tab, 2) == shown and tab.value(field) == typed
+  expect chords(tab, 1) == shown and tab.value(field) == typed
   expect chart(tab).lines()[3..6].map(line => line.trim().cut(',').0) == named
   expect tab.has_text(css("figcaption"), "{named[0]} belongs")
   for i, name in named {
@@ -120,11 +120,11 @@ test "the sentence about the pivot has the pedal's name, but numerals, buttons a
   tab = open_pedaled(chorus: "Cm Fm G Cm")
   tab.type("To", "1")
   expect tab.is_visible("The pivot belongs to both keys. G♯ is VI in C minor and V in C♯ minor.")
-  expect drawn(tab, 2, ".pivot .numeral") == "V VI" and lit_buttons(tab) == ["A♭"]
+  expect drawn(tab, 1, ".pivot .numeral") == "V VI" and lit_buttons(tab) == ["A♭"]
   tab.click(start)
   expect tab.value(field) == "A♭ (2) F♯m7 (1) G♯7 (1)"
   tab.click(pedal)
-  expect chords(tab, 2) == "A♭ F♯m7 G♯7"
+  expect chords(tab, 1) == "A♭ F♯m7 G♯7"
 
   other = open_pedaled(chorus: "F C Dm Bb")
   other.type("To", "1")
@@ -143,18 +143,18 @@ test "a chord that's pressed is heard over the pedal" {
 test "each lift has its own switch, which is undone, saved and linked" {
   tab = open_song(shifts: [2, 7])
   tab.click(pedal)
-  expect (chords(tab, 2), chords(tab, 4)) == ("G/A Em7/A A7", "Em Am7 D7")
+  expect (chords(tab, 1), chords(tab, 3)) == ("G/A Em7/A A7", "Em Am7 D7")
   tab.press_in(pedal, "ctrl+z")
-  expect not tab.is_checked(pedal) and chords(tab, 2) == "G Em7 A7" and tab.is_disabled("Undo")
+  expect not tab.is_checked(pedal) and chords(tab, 1) == "G Em7 A7" and tab.is_disabled("Undo")
   tab.click("Redo")
   expect tab.is_checked(pedal)
 
   friend = open_tab(copied_address(tab), browser: "friend")
   tab.reload()
   for later in [tab, friend] {
-    expect later.is_checked(pedal) and chords(later, 2) == "G/A Em7/A A7"
+    expect later.is_checked(pedal) and chords(later, 1) == "G/A Em7/A A7"
     later.click("Rig the lift to G major")
-    expect not later.is_checked(pedal) and chords(later, 4) == "Em Am7 D7"
+    expect not later.is_checked(pedal) and chords(later, 3) == "Em Am7 D7"
   }
 }
 
@@ -169,7 +169,7 @@ test "a link or a song from before there was a pedal opens with it off" {
     tab.reload()
   }
 
-  expect (chords(tab, 2), chords(tab, 4)) == ("G Em7 A7", "Em Am7 D7")
+  expect (chords(tab, 1), chords(tab, 3)) == ("G Em7 A7", "Em Am7 D7")
   for key in ["D", "G"] {
     tab.click("Rig the lift to {key} major")
     expect not tab.is_checked(pedal)
@@ -205,15 +205,15 @@ test "the buttons keep their plain names, and write no pedal into the field" {
   tab = open_pedaled()
   expect tab.texts(css(".verdict button")) == ["G", "Em"] and lit_buttons(tab) == ["G"]
   tab.click("Pivot on Em")
-  expect chords(tab, 2) == "Em/A Em7/A A7" and lit_buttons(tab) == ["Em"]
+  expect chords(tab, 1) == "Em/A Em7/A A7" and lit_buttons(tab) == ["Em"]
   tab.click(start)
-  expect (tab.value(field), chords(tab, 2)) == ("Em (2) Em7 (1) A7 (1)", "Em/A Em7/A A7")
+  expect (tab.value(field), chords(tab, 1)) == ("Em (2) Em7 (1) A7 (1)", "Em/A Em7/A A7")
 
   tab.type(field, "f, g, A7/C#")
   tab.click("Pivot on G")
   expect tab.value(field) == "f, g, A7/C#"
   tab.click("Pivot on Em")
-  expect (tab.value(field), chords(tab, 2)) == ("F Em A7/C♯", "F/A Em/A A7")
+  expect (tab.value(field), chords(tab, 1)) == ("F Em A7/C♯", "F/A Em/A A7")
   expect tab.count(css(".verdict .hint")) == 0
 }
 
@@ -222,7 +222,7 @@ test "the page says when the pedal takes the pivot out of the old key" {
   tab.type("To", "E♭ major (+3)")
   (typed, purposes) = each(("", "link approach dominant"), ("Ab Csus2", "written written"))
   tab.type(field, typed)
-  expect drawn(tab, 2, ".purpose") == purposes and drawn(tab, 2, ".mark") == "Pivot not used"
+  expect drawn(tab, 1, ".purpose") == purposes and drawn(tab, 1, ".mark") == "Pivot not used"
   expect tab.texts(css(".verdict p")) == [
     "Pivot not used. Csus2 belongs to both keys, but over the pedal it’s Csus2/B♭, which doesn’t. "
       + "The pedal rules out the pivots, since none of them belongs to both keys over B♭.",
@@ -231,7 +231,7 @@ test "the page says when the pedal takes the pivot out of the old key" {
   expect lit_buttons(tab) == ["Csus2"] and chart(tab).contains("Smooth lift. Pivot not used")
 
   tab.click(pedal)
-  expect drawn(tab, 2, ".pivot .name") == "Csus2" and drawn(tab, 2, ".mark") == ""
+  expect drawn(tab, 1, ".pivot .name") == "Csus2" and drawn(tab, 1, ".mark") == ""
 }
 
 fn verdict(tab: BrowserTab) -> Text { tab.texts(css(".verdict p"))[0] }
@@ -242,7 +242,7 @@ test "the page doesn't tell me to press a pivot that the pedal rules out" {
   tab = open_pedaled()
   tab.type("To", "E♭ major (+3)")
   tab.type(field, "Ab Bb7")
-  expect chords(tab, 2) == "A♭/B♭ B♭7"
+  expect chords(tab, 1) == "A♭/B♭ B♭7"
   expect verdict(tab)
     == "Pivot not used. The pedal rules out the pivots, since none of them belongs to both keys over B♭."
   tab.click(pedal)

@@ -52,7 +52,7 @@ test "an edit is heard at once, and the band keeps its place" {
   tab.click("Play the ascent")
   tab.click("Bm")
   tab.type("Beats", "8")
-  expect drawn(tab, 3, ".lit") == "Bm" and 32.0 <= last_cue().from_beat < 32.5
+  expect drawn(tab, 2, ".lit") == "Bm" and 32.0 <= last_cue().from_beat < 32.5
   tab.type("Groove", "Disco")
   expect last_cue().notes.count(note => note.instrument == :kick and note.start < 16) == 4
   tab.type("Tempo", "60")
@@ -149,7 +149,7 @@ test "a rehearsal ends with a chorus of one bar, before the big finish" {
   tab = open_song(chorus: "C")
   tab.set_frame_rate(20)
   tab.click("Hear this lift")
-  for (pause, section, name) in [(250ms, 1, "C"), (2s, 2, "G"), (2s, 3, "D"), (1500ms, 3, "D")] {
+  for (pause, section, name) in [(250ms, 0, "C"), (2s, 1, "G"), (2s, 2, "D"), (1500ms, 2, "D")] {
     wait(pause)
     expect drawn(tab, section, ".lit .name") == name
   }
@@ -272,7 +272,7 @@ test "after P, Space still changes the lift that I was rigging" {
   tab.press("space")
   expect not tab.has_text(css(".tower"), "/") and journey(tab) == "G major to A♭ major"
   wait(20s)
-  expect drawn(tab, 4, ".lit") != "" and journey(tab) == "G major to A♭ major"
+  expect drawn(tab, 3, ".lit") != "" and journey(tab) == "G major to A♭ major"
 
   tab.click("Stop")
   tab.click("Play the ascent")

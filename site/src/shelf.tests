@@ -27,7 +27,7 @@ test "each song is listed once, however often it's changed, and an example isn't
 
   tab.click("Your songs")
   tab.click("E B · 1 lift, 120 bpm")
-  expect chords(tab, 3) == "G D"
+  expect chords(tab, 2) == "G D"
   tab.click("Undo")
   expect listed(tab) == ["C F G C · 0 lifts, 90 bpm", "E B · 1 lift, 120 bpm"]
 }
@@ -226,9 +226,9 @@ test "a deleted song comes back with Undo, and otherwise stays gone" {
 
   delete(tab, title("Two", tempo: 90))
   delete(tab, title("One"))
-  expect (listed(tab), chords(tab, 1), tab.count(css(".span"))) == ([], "C G Am F", 3)
+  expect (listed(tab), chords(tab, 0), tab.count(css(".span"))) == ([], "C G Am F", 3)
   tab.reload()
-  expect (listed(tab), chords(tab, 1), tab.count(css(".span"))) == ([], "C G Am F", 3)
+  expect (listed(tab), chords(tab, 0), tab.count(css(".span"))) == ([], "C G Am F", 3)
 }
 
 test "Undo opens a deleted song again if it was open, and Redo deletes it again" {
@@ -268,7 +268,7 @@ test "deleting while a link is open doesn't save the link's song, and Back doesn
   tab = three_songs()
   tab.visit("/#{link.fragment(Song { chorus: "D A" })}")
   delete(tab, title("Three"))
-  expect (names_listed(tab), chords(tab, 1)) == ("Two One", "D A")
+  expect (names_listed(tab), chords(tab, 0)) == ("Two One", "D A")
   tab.back()
   expect (names_listed(tab), tab.value("Song name")) == ("Two One", "Two")
 }

@@ -43,9 +43,9 @@ test "a spell of typing is one step to undo" {
   tab.click("Undo")
   expect tab.value("Chorus chords") == "G Em C D" and tab.count(css(".mistake")) == 0
   tab.press("ctrl+z")
-  expect chords(tab, 1) == "C G Am F" and tab.is_disabled("Undo")
+  expect chords(tab, 0) == "C G Am F" and tab.is_disabled("Undo")
   tab.press("ctrl+shift+z")
-  expect chords(tab, 1) == "G Em C D" and tab.value("Chorus chords") == "G Em C D"
+  expect chords(tab, 0) == "G Em C D" and tab.value("Chorus chords") == "G Em C D"
 }
 
 test "choosing what's already chosen isn't a step" {
@@ -268,6 +268,6 @@ test "whatever is typed can be undone, redone and reloaded, even if it has a mis
       }
     }
 
-    expect (tab.value("Chorus chords"), chords(tab, 1)) == versions[now]
+    expect (tab.value("Chorus chords"), chords(tab, 0)) == versions[now]
   }
 }

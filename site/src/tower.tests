@@ -1,6 +1,6 @@
 import test_tabs { BrowserTab, css, open_tab }
 import ./chord { Chord }
-import ./helpers { beats_drawn, chords, drawn, keys }
+import ./helpers { beats_drawn, chords, drawn, keys, texts }
 import ./key { Key, Mode }
 import ./lift { Style }
 import ./musician { notes_of, notes_of_role, scale_of, share_a_chord }
@@ -13,27 +13,27 @@ test "each floor shows the chorus in its own key" {
   expect keys(tab) == "C major, D major, G major, A♭ major"
   expect tab.texts(css(".plaque small"))
     == ["Ground", "Floor 1 · +2", "Floor 2 · +7", "Floor 3 · +8"]
-  expect [1, 3, 5, 7, 8].map(section => chords(tab, section))
+  expect [0, 2, 4, 6, 7].map(section => chords(tab, section))
     == ["C G Am F", "D A Bm G", "G D Em C", "A♭ E♭ Fm D♭", "A♭"]
 }
 
 test "each bridge chord has its role in the old key and the new" {
   tab = open_tab("/")
-  expect chords(tab, 2) == "G Em7 A7"
-  expect drawn(tab, 2, ".purpose") == "pivot approach dominant"
-  expect drawn(tab, 2, ".old") == "in C V iii7 (VI7)"
-  expect drawn(tab, 2, ".new") == "in D IV ii7 V7"
+  expect chords(tab, 1) == "G Em7 A7"
+  expect drawn(tab, 1, ".purpose") == "pivot approach dominant"
+  expect drawn(tab, 1, ".old") == "in C V iii7 (VI7)"
+  expect drawn(tab, 1, ".new") == "in D IV ii7 V7"
   expect tab.is_visible("A7, dominant, 1 beat: VI7 from outside C major, V7 in D major")
 
-  expect chords(tab, 4) == "Em Cm7 E♭ F"
-  expect drawn(tab, 4, ".old") == "in D ii (♭vii7) (♭II) (♭III)"
-  expect drawn(tab, 4, ".new") == "in G vi (iv7) (♭VI) (♭VII)"
+  expect chords(tab, 3) == "Em Cm7 E♭ F"
+  expect drawn(tab, 3, ".old") == "in D ii (♭vii7) (♭II) (♭III)"
+  expect drawn(tab, 3, ".new") == "in G vi (iv7) (♭VI) (♭VII)"
 }
 
 test "only the bridge that has no pivot says so" {
   tab = open_tab("/")
-  expect [2, 4, 6].map(section => drawn(tab, section, ".no-pivot")) == ["", "", "No pivot"]
-  expect [2, 4, 6].map(section => drawn(tab, section, ".pivot .name")) == ["G", "Em", ""]
+  expect [1, 3, 5].map(section => drawn(tab, section, ".no-pivot")) == ["", "", "No pivot"]
+  expect [1, 3, 5].map(section => drawn(tab, section, ".pivot .name")) == ["G", "Em", ""]
 }
 
 test "a chord is drawn as wide as it's long" {
@@ -61,11 +61,7 @@ test "pressing a chord marks the bridge that reaches its floor" {
   expect tab.texts(css(".span.selected .name")) == ["D7", "E♭7"]
 }
 
-// From here on, sections count from 0, and what's drawn is judged by reading it as a musician
-// would.
-fn texts(tab: BrowserTab, section: Int, part: Str) -> List<Text> {
-  tab.texts(css("#section-{section} {part}"))
-}
+// From here on, what's drawn is judged by reading it as a musician would.
 
 table shares_of_a_bar(chord_count: Int) -> List<Int> {
   1    => [4]

@@ -68,7 +68,7 @@ fn notes_marked(key: Str, chord: Str) -> List<Pitch> {
 
 test "any lift's wheel has the notes of its keys, and of each chord" (home: Key, rigging: Rigging) {
   tab = two_storeys(home, rigging).open()
-  (below, above) = (drawn(tab, 1, ".plaque strong"), drawn(tab, 3, ".plaque strong"))
+  (below, above) = (drawn(tab, 0, ".plaque strong"), drawn(tab, 2, ".plaque strong"))
   for i, name in tab.texts(css(".crate .name")) {
     tab.click(css(".crate:nth-child({i + 1})"))
     expect tab.texts(css("figcaption strong"))[0].starts_with("{name} ")

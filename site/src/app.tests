@@ -1,5 +1,5 @@
 import test_tabs { BrowserTab, css, open_tab, wait }
-import ./helpers { FakeSpeakers, bridge_drawn, chords, open_song }
+import ./helpers { FakeSpeakers, bridge_drawn, chords, open_example, open_song }
 
 with test_tabs, Speakers = FakeSpeakers {}
 
@@ -95,8 +95,7 @@ test "a tall tower scrolls to keep the band in view" {
   tab = open_tab("/")
   tab.set_reduced_motion(true)
   tab.set_frame_rate(1)
-  tab.click("Examples")
-  tab.click("All twelve keys")
+  open_example(tab, "All twelve keys")
   tab.click("Play the ascent")
   wait(46s)
   expect 100.0 < tab.bounding_box(css(".lit")).y < 750.0

@@ -8,6 +8,7 @@ import ./link
 import ./midi { without_signatures }
 import ./names
 import ./pick { Pick }
+import ./sketches { twelve_intervals }
 import ./song { Floor, Song }
 import ./stint { Beats, max_beats, min_beats }
 import ./written { Written }
@@ -153,10 +154,9 @@ test "the crane's bridges have the charts and the MIDI files that they had" {
     for beats in min_beats..=max_beats {
       pick: Pick? = if beats % 2 == 1 { Pick { above_tonic: 5, kind: :minor } } else { none }
 
-      // Each floor rises by a semitone more than the last did.
-      floors = List.filled_by(12, rise => Floor {
+      floors = twelve_intervals((rise, shift) => Floor {
         id: rise + 1,
-        shift: rise * (rise + 1) / 2 % 12,
+        shift,
         lift: Lift { style, beats, pick },
       })
 
@@ -176,9 +176,9 @@ test "written bridges have the charts, the MIDI files and the links that they ha
   var hash = sha256.Sha256()
   for style in Style.all {
     for text in texts {
-      floors = List.filled_by(12, rise => Floor {
+      floors = twelve_intervals((rise, shift) => Floor {
         id: rise + 1,
-        shift: rise * (rise + 1) / 2 % 12,
+        shift,
         lift: Lift { style, beats: 4 + rise % 5, written: Written { text } },
       })
 

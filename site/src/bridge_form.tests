@@ -3,11 +3,12 @@ import random
 import test_tabs { BrowserTab, css, open_tab, wait }
 import ./helpers {
   FakeSpeakers, bridge_drawn, chart, chords, copied_address, drawn, keys, last_cue, lit, midi_file,
-  open_song, type_afresh,
+  open_song, paste_over, type_afresh,
 }
 import ./musician { Notes, scale_of }
-import ./sketches { heard }
+import ./sketches { notes_named }
 import ./speakers { Speakers }
+import ./versions { Versions }
 
 with test_tabs, Speakers = FakeSpeakers {}
 
@@ -93,8 +94,7 @@ test "any mistake leaves the last bridge that made sense, whoever wrote that" {
   (before, kept) = each(("", "*G:2 Em7:1 A7:1"), ("Em A7", "*Em:2 A7:2"))
   tab.type(field, before)
   for text in ["A– D7", "G(2) A7", "G (0) A7", "(2) G", "G | A7", "C D E F G A B C D"] {
-    tab.press_in(field, "ctrl+a")
-    tab.paste(field, text)
+    paste_over(tab, field, text)
     expect tab.value(field) == text and bridge_drawn(tab) == kept
     expect help(tab).ends_with("The lift keeps the last bridge that made sense.")
   }
@@ -162,8 +162,7 @@ test "my chords can be jumped to and edited as the band plays, and a mistake doe
   tab.click("Play the ascent")
   tab.click("N.C., 1 beat")
   expect lit(tab) == "N.C." and last_cue().from_beat == 18.0
-  tab.press_in(field, "ctrl+a")
-  tab.paste(field, "Bb")
+  paste_over(tab, field, "Bb")
   expect lit(tab) == "B♭" and 18.0 <= last_cue().from_beat < 18.5
   expect last_cue().notes.any(note => note.start == 64 and note.number % 12 == 10)
 
@@ -365,7 +364,7 @@ fn signature_rise(from: Str, to: Str) -> Int {
     else panic("every signature is another one, raised")
 }
 
-fn notes_in(names: Str) -> List<Notes?> { names.words().list().map(name => heard(name)) }
+fn notes_in(names: Str) -> List<Notes?> { names.words().list().map(name => notes_named(name)) }
 
 // The model keeps every version of the upper lift's notes, and reads its key off the tower.
 test "my chords move just as their floor's signature does, through random edits, undos and reloads" {
@@ -375,14 +374,14 @@ test "my chords move just as their floor's signature does, through random edits,
   tab.click(css("#section-3 .crate:first-child"))
   tab.paste(field, "F♯m7/E N.C. B♭")
   tab.reload()
-  var versions: List<List<Notes?>> = [notes_in("F♯m7/E N.C. B♭")], now = 0
+  var versions = Versions<List<Notes?>>(notes_in("F♯m7/E N.C. B♭"))
   choruses: List<Text> = ["C G D G", "C G D Em", "Cm Fm G7", "Eb Bb", "F#m D A E", "D H7"]
   keys_stated: List<Text> = ["", "C major", "E minor", "A♭ major"]
   bridges: List<Text> = ["G/B A7", "N.C. E♭dim7 C9/G", "D♭"]
   for _ in 0..40 {
     tab.click(css("#section-3 .crate:first-child"))
     (was_in, saved) = (drawn(tab, 4, ".plaque strong"), tab.stored(:local, "song"))
-    var next = versions[now]
+    var next = versions.shown()
     move = dice.below(9)
     match move {
       0 | 1 => tab.type("Chorus chords", choruses[dice.below(choruses.size)])
@@ -397,13 +396,10 @@ test "my chords move just as their floor's signature does, through random edits,
         tab.type(field, typed)
         next = notes_in(typed)
       }
-      7 => {
-        tab.press_in("Copy link", "ctrl+z")
-        now = max(now - 1, 0)
-      }
+      7 => versions.undo(tab)
       else => {
         tab.reload()
-        (versions, now) = ([next], 0)
+        versions = Versions(next)
       }
     }
 
@@ -415,12 +411,11 @@ test "my chords move just as their floor's signature does, through random edits,
 
     // Typing is a step even if it ends with the text that it began with.
     if move is 0 | 1 | 6 or (move <= 5 and tab.stored(:local, "song") != saved) {
-      now += 1
-      versions = versions[..now] + [next]
+      versions.add(next)
     }
 
     tab.click(css("#section-3 .crate:first-child"))
-    expect notes_in(drawn(tab, 3, ".name")) == versions[now]
-    expect notes_in(tab.value(field)) == versions[now]
+    expect notes_in(drawn(tab, 3, ".name")) == versions.shown()
+    expect notes_in(tab.value(field)) == versions.shown()
   }
 }

@@ -1,6 +1,6 @@
 import ./lift { Lift }
 import ./musician { Notes, notes_of, notes_of_role, share_a_chord }
-import ./sketches { Rigging, Sketch, heard, typed }
+import ./sketches { Rigging, Sketch, notes_named, typed }
 import ./song { Floor, Shift }
 import ./written { Written }
 
@@ -36,7 +36,7 @@ fn expect_bridge(lines: [Str], below: Str, above: Str, floor: Rigging) {
 
     expect_role(old_role, chord, below)
     expect_role(new_role, chord, above)
-    played.push((heard(chord), beats_in(length)))
+    played.push((notes_named(chord), beats_in(length)))
   }
 
   expect played.sum(((_, beats)) => beats) == floor.beats

@@ -1,5 +1,7 @@
 import test_tabs { BrowserTab, css, open_tab }
-import ./helpers { beats_drawn, chords, copied_address, keys, listed, open_song, type_afresh }
+import ./helpers {
+  beats_drawn, chart, chords, copied_address, keys, listed, open_example, open_song, type_afresh,
+}
 
 with test_tabs
 
@@ -64,25 +66,19 @@ test "Undo takes back just a mistaken paste, and Redo brings it back" {
   expect tab.value("Chorus chords") == "C G Am F H7 Em"
 }
 
-fn chart_lines(tab: BrowserTab) -> List<Text> {
-  tab.click("Copy chart")
-  (tab.copied() else panic("nothing was copied")).lines().map(line => Text(line))
-}
-
 test "a name is listed, charted and linked, and one Undo takes it away" {
   tab = open_tab("/")
-  tab.click("Examples")
-  tab.click("Douze points")
-  nameless = chart_lines(tab)
+  open_example(tab, "Douze points")
+  nameless = chart(tab)
   tab.type("Song name", "Final, Malmö")
   expect listed(tab) == ["Final, Malmö · 3 lifts, 132 bpm"]
-  expect chart_lines(tab) == ["Final, Malmö"] + nameless
+  expect chart(tab) == "Final, Malmö\n{nameless}"
   expect open_tab(copied_address(tab), browser: "friend").value("Song name") == "Final, Malmö"
   expect open_tab("/").value("Song name") == "Final, Malmö"
 
   tab.click("Undo")
   expect (tab.value("Song name"), tab.value("Chorus chords")) == ("", "Am F Dm E7")
-  expect chart_lines(tab) == nameless and listed(tab) == []
+  expect chart(tab) == nameless and listed(tab) == []
   tab.click("Redo")
   expect listed(tab) == ["Final, Malmö · 3 lifts, 132 bpm"]
 }
@@ -106,7 +102,7 @@ test "a name of only spaces is no name" {
   tab.type("Chorus chords", "E B")
   tab.type("Song name", "Mine")
   tab.type("Song name", "   ")
-  expect listed(tab) == ["E B · 3 lifts, 120 bpm"] and chart_lines(tab)[0].starts_with("120 bpm")
+  expect listed(tab) == ["E B · 3 lifts, 120 bpm"] and chart(tab).starts_with("120 bpm")
 }
 
 test "a name stops at 60 characters, however many bytes they take" {

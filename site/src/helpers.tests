@@ -1,4 +1,4 @@
-// Reads the page back, for the page tests.
+// Opens the page, works it and reads it back, for the page tests.
 import json
 import test_tabs { BrowserTab, css, open_blank_tab }
 import ./song { Floor, Shift, Song }
@@ -53,15 +53,6 @@ pub fn bridge_drawn(tab: BrowserTab, section: Int = 1) -> Text {
   words.join(" ")
 }
 
-// Each lift is smooth, and of four beats.
-pub fn open_song(chorus: Str = "C G Am F", shifts: [Shift] = [2]) -> BrowserTab {
-  floors = List.filled_by(shifts.size, i => Floor { id: i + 1, shift: shifts[i] })
-  tab = open_blank_tab()
-  tab.store(:local, "song", json.encode(Song { chorus, floors }))
-  tab.visit("/")
-  tab
-}
-
 pub fn keys(tab: BrowserTab) -> Text { tab.texts(css(".plaque strong")).join(", ") }
 
 // A test tab is served the page at any path, but a real host has it only at the top. So opening a
@@ -93,9 +84,38 @@ pub fn listed(tab: BrowserTab) -> List<Text> {
   titles
 }
 
-// Replaces the chorus in one change, which is one step to undo.
-pub fn type_afresh(tab: BrowserTab, chorus: Str) {
-  tab.press_in("Chorus chords", "ctrl+a")
-  tab.paste("Chorus chords", chorus)
+// Opens the page with this JSON as its saved song.
+pub fn open_stored(text: Str) -> BrowserTab {
+  tab = open_blank_tab()
+  tab.store(:local, "song", text)
+  tab.visit("/")
+  tab
+}
+
+// Each lift is smooth, and of four beats.
+pub fn open_song(chorus: Str = "C G Am F", shifts: [Shift] = [2]) -> BrowserTab {
+  floors = List.filled_by(shifts.size, i => Floor { id: i + 1, shift: shifts[i] })
+  open_stored(json.encode(Song { chorus, floors }))
+}
+
+pub fn open_example(tab: BrowserTab, title: Str) {
+  tab.click("Examples")
+  tab.click(title)
+}
+
+// Replaces a field's text in one change, and leaves the focus there.
+pub fn paste_over(tab: BrowserTab, field: Str, text: Str) {
+  tab.press_in(field, "ctrl+a")
+  tab.paste(field, text)
+}
+
+// Then moves the focus away, so that the change is a step of its own to undo.
+pub fn type_afresh(tab: BrowserTab, text: Str, field: Str = "Chorus chords") {
+  paste_over(tab, field, text)
   tab.focus("Tempo")
+}
+
+// A chorus that no other turn of a random session has, for up to 49 turns.
+pub fn fresh_chorus(turn: Int) -> Text {
+  "{Char("ABCDEFG"[turn / 7])}7 {Char("ABCDEFG"[turn % 7])}6"
 }

@@ -1,6 +1,6 @@
 import random
-import test_tabs { BrowserTab, css, open_blank_tab, open_tab }
-import ./helpers { chords, copied_address, drawn, keys }
+import test_tabs { BrowserTab, css, open_tab }
+import ./helpers { chords, copied_address, drawn, keys, open_stored }
 import ./key { Key, Mode }
 import ./musician { Notes, notes_of, scale_of, share_a_chord }
 import ./sketches { Rigging, two_storeys }
@@ -144,9 +144,7 @@ test "a lift pivots on the picked role whenever that's on offer, and otherwise o
 }
 
 fn stack_on_a_minor(key: Str) -> BrowserTab {
-  tab = open_blank_tab()
-  tab.store(:local, "song", `{"chorus": "Am F Dm E7"}`)
-  tab.visit("/")
+  tab = open_stored(`{"chorus": "Am F Dm E7"}`)
   tab.click("Stack {key}")
   tab
 }

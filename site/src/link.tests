@@ -1,7 +1,7 @@
 import random
 import test_tabs { BrowserTab, css, open_blank_tab, open_tab }
 import ./examples { Example }
-import ./helpers { chords, copied_address, keys, listed, type_afresh }
+import ./helpers { chords, copied_address, fresh_chorus, keys, listed, open_example, type_afresh }
 import ./key { Key }
 import ./lift { Lift }
 import ./pick { Pick }
@@ -152,7 +152,7 @@ test "each address shows its link's song, or the tab's own, however it's reached
   tab = open_tab("/")
   var addresses: List<Text?> = [none], now = 0, own = "C G Am F", saved = "C G Am F"
   for turn in 0..40 {
-    fresh = "{Char("ABCDEFG"[turn / 7])}7 {Char("ABCDEFG"[turn % 7])}6"
+    fresh = fresh_chorus(turn)
     shelf = tab.stored(:local, "shelf")
     move = dice.below(9)
     match move {
@@ -202,8 +202,7 @@ fn song_shown(tab: BrowserTab) -> (Text, Int) { (chords(tab, 0), tab.count(css("
 test "Back shows my song as I had it, though another tab has changed it since" with test_tabs {
   (first, second) = two_tabs()
   second.click("Stack G major")
-  second.click("Examples")
-  second.click("Douze points")
+  open_example(second, "Douze points")
   first.visit("/#{fragment(Song { chorus: "D A" })}")
   first.back()
   expect song_shown(first) == ("E B", 3)

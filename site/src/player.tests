@@ -1,5 +1,5 @@
 import test_tabs { BrowserTab, css, open_tab, role, wait }
-import ./helpers { FakeSpeakers, drawn, last_cue, lit, open_song }
+import ./helpers { FakeSpeakers, drawn, last_cue, lit, open_example, open_song }
 import ./sketches { Sketch }
 import ./speakers { Progress }
 
@@ -161,8 +161,7 @@ test "a rehearsal ends with a chorus of one bar, before the big finish" {
 
 test "with no lift to hear, H plays nothing, and stops the band" {
   tab = open_tab("/")
-  tab.click("Examples")
-  tab.click("Just a ground floor")
+  open_example(tab, "Just a ground floor")
   tab.press("h")
   expect lit(tab) == "" and Speakers.play.calls.is_empty()
   tab.press("p")
@@ -247,8 +246,7 @@ test "naming the song doesn't interrupt the band" {
 test "deleting a song stops the band only if it's the one that's playing" {
   tab = open_tab("/")
   tab.type("Song name", "Other")
-  tab.click("Examples")
-  tab.click("Douze points")
+  open_example(tab, "Douze points")
   tab.type("Song name", "Open")
   tab.click("Play the ascent")
   tab.click("Your songs")

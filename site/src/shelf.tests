@@ -1,24 +1,23 @@
 import json
 import random
 import test_tabs { BrowserTab, css, open_blank_tab, open_tab, role }
-import ./helpers { FakeSpeakers, chords, copied_address, listed }
+import ./helpers {
+  FakeSpeakers, chords, copied_address, fresh_chorus, listed, open_example, open_stored,
+  type_afresh,
+}
 import ./link
 import ./speakers { Speakers }
+import ./versions { Versions }
 
 with test_tabs, Speakers = FakeSpeakers {}
 
-fn open_example(tab: BrowserTab) {
-  tab.click("Examples")
-  tab.click("Just a ground floor")
-}
-
 test "each song is listed once, however often it's changed, and an example isn't" {
   tab = open_tab("/")
-  open_example(tab)
+  open_example(tab, "Just a ground floor")
   expect tab.is_disabled("Your songs")
   tab.type("Chorus chords", "E B")
   tab.click("Stack G major")
-  open_example(tab)
+  open_example(tab, "Just a ground floor")
   tab.type("Tempo", "90")
   tab.type("Tempo", "80")
   tab.click("Undo")
@@ -34,9 +33,9 @@ test "each song is listed once, however often it's changed, and an example isn't
 
 test "a song isn't lost when another is like it for a moment" {
   tab = open_tab("/")
-  open_example(tab)
+  open_example(tab, "Just a ground floor")
   tab.type("Tempo", "90")
-  open_example(tab)
+  open_example(tab, "Just a ground floor")
   for tempo in ["100", "90", "80"] { tab.type("Tempo", tempo) }
   expect listed(tab) == ["C F G C · 0 lifts, 80 bpm", "C F G C · 0 lifts, 90 bpm"]
 }
@@ -52,12 +51,10 @@ test "a song whose floors were moved is still one song after a reload" {
 }
 
 test "a song from before there was a shelf is kept too" {
-  tab = open_blank_tab()
-  tab.store(:local, "song", `{"chorus": "E B", "floors": [{"id": 5, "shift": 2}]}`)
-  tab.visit("/")
+  tab = open_stored(`{"chorus": "E B", "floors": [{"id": 5, "shift": 2}]}`)
   is_changed = each(false, true)
   if is_changed { tab.type("Tempo", "90") }
-  open_example(tab)
+  open_example(tab, "Just a ground floor")
   expect listed(tab) == ["E B · 1 lift, {if is_changed { 90 } else { 120 }} bpm"]
 }
 
@@ -65,7 +62,7 @@ test "while the storage is full, the page says so, and no song is overwritten" {
   tab = open_tab("/")
   tab.type("Chorus chords", "E B")
   tab.set_storage_full(true)
-  open_example(tab)
+  open_example(tab, "Just a ground floor")
   tab.type("Tempo", "90")
   expect tab.has_text(role(:alert), "couldn't be saved")
   tab.set_storage_full(false)
@@ -88,7 +85,7 @@ test "a song isn't overwritten when there's room to replace it, but none to list
   tab.store(:local, "song", `{"chorus":"E B","floors":[],"tempo":120,"groove":"pop"}`)
 
   tab.visit("/")
-  open_example(tab)
+  open_example(tab, "Just a ground floor")
   tab.type("Tempo", "90")
   expect tab.has_text(role(:alert), "couldn't be saved") and tab.stored(:local, "shelf") is none
   tab.reload()
@@ -114,8 +111,7 @@ test "a song isn't lost to an example, or to a change in a friend's song" {
     tab.visit("/#{link.fragment(Song { chorus: "D A" })}")
     tab.type("Tempo", "90")
   } else {
-    tab.click("Examples")
-    tab.click("Douze points")
+    open_example(tab, "Douze points")
   }
 
   tab.reload()
@@ -124,16 +120,14 @@ test "a song isn't lost to an example, or to a change in a friend's song" {
 
 // Each version of a song has a chorus of its own, and versions of one song have the same `origin`.
 data Version { chorus: Text, origin: Int, is_made: Bool = false }
-data Desk { tab: BrowserTab, versions: List<Version>, now: Size = 0 }
+data Desk { tab: BrowserTab, versions: Versions<Version> }
 
 fn new_desk(tab: BrowserTab, origin: Int) -> Desk {
-  Desk { tab, versions: [Version { chorus: tab.value("Chorus chords"), origin }] }
+  Desk { tab, versions: Versions(Version { chorus: tab.value("Chorus chords"), origin }) }
 }
 
 fn Desk.add(edit self, version: Version) {
-  if version.chorus == @versions[@now].chorus { return }
-  @now += 1
-  @versions = @versions[..@now] + [version]
+  if version.chorus != @versions.shown().chorus { @versions.add(version) }
 }
 
 // A song that someone made may only give way to another version of itself.
@@ -144,32 +138,23 @@ test "no song is lost, whatever two tabs open, change, undo or reload" {
   var made = List<Text>()
   for turn in 0..40 {
     edit desk = desks[dice.below(2)]
-    (tab, before) = (desk.tab, copy desk.versions[desk.now])
-    fresh = "{Char("ABCDEFG"[turn / 7])}7 {Char("ABCDEFG"[turn % 7])}6"
+    (tab, before) = (desk.tab, copy desk.versions.shown())
+    fresh = fresh_chorus(turn)
     match dice.below(9) {
       0 | 1 | 2 => {
-        tab.press_in("Chorus chords", "ctrl+a")
-        tab.paste("Chorus chords", fresh)
-        tab.focus("Tempo")
+        type_afresh(tab, fresh)
         desk.add(Version { chorus: fresh, origin: before.origin, is_made: true })
       }
       3 => {
-        tab.click("Examples")
-        tab.click("Just a ground floor")
+        open_example(tab, "Just a ground floor")
         desk.add(Version { chorus: "C F G C", origin: turn })
       }
       4 => {
         tab.visit("/#{link.fragment(Song { chorus: fresh })}")
         desk.add(Version { chorus: fresh, origin: turn })
       }
-      5 | 6 => {
-        tab.press_in("Copy link", "ctrl+z")
-        desk.now = max(desk.now - 1, 0)
-      }
-      7 => {
-        tab.press_in("Copy link", "ctrl+shift+z")
-        desk.now = min(desk.now + 1, desk.versions.size - 1)
-      }
+      5 | 6 => desk.versions.undo(tab)
+      7 => desk.versions.redo(tab)
       else => {
         tab.visit("/")
         tab.reload()
@@ -177,7 +162,7 @@ test "no song is lost, whatever two tabs open, change, undo or reload" {
       }
     }
 
-    after = desk.versions[desk.now]
+    after = desk.versions.shown()
     expect tab.value("Chorus chords") == after.chorus
     if after != before {
       if after.origin == before.origin { made.retain(chorus => chorus != before.chorus) }
@@ -202,7 +187,7 @@ fn delete(tab: BrowserTab, title: Str) {
 // The last of them is left open.
 fn write_songs(tab: BrowserTab, names: [Str]) -> BrowserTab {
   for name in names {
-    open_example(tab)
+    open_example(tab, "Just a ground floor")
     tab.paste("Song name", name)
   }
 
@@ -357,7 +342,7 @@ test "only a deletion takes a song from the list, and it stays gone, whatever tw
         tab.click(css(".title", showing: "{name} "))
         kept = [name] + without(kept, name)
       }
-      (3, _) => open_example(tab)
+      (3, _) => open_example(tab, "Just a ground floor")
       (4, _) => {
         tab.visit("/#{link.fragment(Song { chorus: "D A" })}")
         if dice.below(2) == 0 { tab.back() }
@@ -367,9 +352,7 @@ test "only a deletion takes a song from the list, and it stays gone, whatever tw
         expect tab.value("Song name") == "" or kept.has(tab.value("Song name"))
       }
       else => {
-        tab.press_in("Song name", "ctrl+a")
-        tab.paste("Song name", "Take{turn}")
-        tab.focus("Tempo")
+        type_afresh(tab, "Take{turn}", field: "Song name")
         kept = ["Take{turn}"] + without(kept, opened)
       }
     }

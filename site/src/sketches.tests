@@ -1,7 +1,8 @@
 // Generates songs for the tests. Random text is seldom a chorus, so this types one out from chords.
 import json
-import test_tabs { BrowserTab, open_blank_tab }
+import test_tabs { BrowserTab }
 import ./chord { Chord, Pitch, Quality }
+import ./helpers { open_stored }
 import ./key { Key }
 import ./lift { Lift, Style }
 import ./musician { Notes, notes_of, scale_of }
@@ -55,7 +56,7 @@ pub fn dealt(counts: [Count?], beats: Int) -> List<Int>? {
 }
 
 // The notes of a chord that the page has named, or none for N.C.
-pub fn heard(name: Str) -> Notes? {
+pub fn notes_named(name: Str) -> Notes? {
   if name == "N.C." { none } else { notes_of(name) }
 }
 
@@ -123,17 +124,17 @@ pub fn written_skyscraper() -> Sketch {
   sketch
 }
 
+// A tower whose lifts go up by each of the twelve intervals in turn, from 0 semitones to 11.
+pub fn twelve_intervals<T>(make_floor: fn(Size, Shift) -> T) -> List<T> {
+  List.filled_by(12, rise => make_floor(rise, rise * (rise + 1) / 2 % 12))
+}
+
 pub fn Sketch.with_pedals(self) -> Sketch {
   Sketch { ..self, floors: @floors.map(floor => Rigging { ..floor, has_pedal: true }) }
 }
 
 // Opens the page with this as its saved song.
-pub fn Sketch.open(self) -> BrowserTab {
-  tab = open_blank_tab()
-  tab.store(:local, "song", json.encode(@song()))
-  tab.visit("/")
-  tab
-}
+pub fn Sketch.open(self) -> BrowserTab { open_stored(json.encode(@song())) }
 
 pub fn two_storeys(home: Key, rigging: Rigging) -> Sketch {
   Sketch {

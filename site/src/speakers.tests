@@ -57,7 +57,7 @@ fn pass(time: Duration) {
 }
 
 // The chord of "The grand tour" that the speakers had reached a while ago, if they're playing it.
-fn heard(ago: Duration) -> Text {
+fn chord_at_speakers(ago: Duration) -> Text {
   began = Speakers.cued_at else return ""
   played = F64(max((Clock.monotonic() - began - ago).ms(), 0)) * F64(Speakers.cue.tempo) / 60_000.0
   beat = (Speakers.cue.from_beat + played).floor().to_int() else panic("a beat is a small number")
@@ -80,7 +80,7 @@ fn expect_honest(tab: BrowserTab) {
 
   // The lights may be a frame behind.
   if Speakers.download() == :done and tab.is_visible("Stop") {
-    expect lit(tab) != "" and [heard(0s), heard(frame)].has(lit(tab))
+    expect lit(tab) != "" and [chord_at_speakers(0s), chord_at_speakers(frame)].has(lit(tab))
   }
 }
 

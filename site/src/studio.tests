@@ -4,7 +4,7 @@ import test_tabs { BrowserTab, css, open_tab }
 import ./chord { Chord, Quality }
 import ./chorus
 import ./examples { Example }
-import ./helpers { FakeSpeakers, chords, keys }
+import ./helpers { FakeSpeakers, chords, keys, open_example, type_afresh }
 import ./key { Mode }
 import ./lift { Style }
 import ./musician { notes_of }
@@ -16,6 +16,7 @@ import ./song { Shift }
 import ./speakers { Speakers }
 import ./stint { Beats }
 import ./tower { expect_tower }
+import ./versions { Versions }
 
 with test_tabs, Speakers = FakeSpeakers {}
 
@@ -23,8 +24,7 @@ test "each example opens, and Undo brings back the song before it" {
   tab = open_tab("/")
   tab.type("Chorus chords", "D A")
   example = each(Example.all)
-  tab.click("Examples")
-  tab.click(example.title)
+  open_example(tab, example.title)
   expect tab.value("Chorus chords") == example.song().chorus
   expect tab.count(css(".span")) == example.song().floors.size
   tab.click("Undo")
@@ -139,47 +139,38 @@ fn make_edit(tab: BrowserTab, edit sketch: Sketch, wanted: Edit) {
   }
 }
 
-// The model keeps every version of the song, and `now` is the one that should be showing.
+// The model keeps every version of the song.
 fn expect_tower_follows(moves: [Move]) {
   first = Sketch { ..skyscraper(), bars: [[Chord(3, :minor)]], floors: skyscraper().floors[..3] }
   tab = first.open()
-  var versions: List<Sketch> = [first], now = 0
+  var versions = Versions<Sketch>(first)
   for i, move in moves {
     match move {
       :make(wanted) => {
-        var next = versions[now]
+        var next = versions.shown()
         make_edit(tab, edit next, wanted)
-        if next != versions[now] {
-          now += 1
-          versions = versions[..now] + [next]
-        }
+        if next != versions.shown() { versions.add(next) }
       }
-      :undo => {
-        tab.press_in("Copy link", "ctrl+z")
-        now = max(now - 1, 0)
-      }
-      :redo => {
-        tab.press_in("Copy link", "ctrl+shift+z")
-        now = min(now + 1, versions.size - 1)
-      }
+      :undo => versions.undo(tab)
+      :redo => versions.redo(tab)
       :reload => {
         tab.reload()
-        versions = [versions[now]]
-        now = 0
+        versions = Versions(versions.shown())
       }
     }
 
-    expect song.from_json(tab.stored(:local, "song") else "") == versions[now].song()
+    expect song.from_json(tab.stored(:local, "song") else "") == versions.shown().song()
 
     // However it's edited, the song is listed once, as it is now.
     if tab.stored(:local, "shelf") is some(text) {
-      expect json.decode<Shelf>(text).songs == [versions[now].song()]
+      expect json.decode<Shelf>(text).songs == [versions.shown().song()]
     }
 
-    expect (tab.is_enabled("Undo"), tab.is_enabled("Redo")) == (now > 0, now < versions.size - 1)
+    expect (tab.is_enabled("Undo"), tab.is_enabled("Redo"))
+      == (versions.can_undo(), versions.can_redo())
 
     // Reading the whole tower takes a second, so it's done after every fifth move and the last.
-    if i % 5 == 4 or i == moves.size - 1 { expect_tower(tab, versions[now]) }
+    if i % 5 == 4 or i == moves.size - 1 { expect_tower(tab, versions.shown()) }
   }
 }
 
@@ -238,36 +229,24 @@ test "whatever is typed can be undone, redone and reloaded, even if it has a mis
   set_time_limit(120s)
   var dice = random.new(each<u64>(1, 2, 3))
   tab = open_tab("/")
-  var versions: List<(Text, Text)> = [("C G Am F", "C G Am F")], now = 0
+  var versions = Versions<(Text, Text)>(("C G Am F", "C G Am F"))
   for _ in 0..25 {
     match dice.below(6) {
       0 | 1 | 2 => {
         texts: List<Text> = ["D A", "Em C", "D H7", "A– D", "C D E F G | C", "|"]
         choice = dice.below(texts.size)
-        tab.press_in("Chorus chords", "ctrl+a")
-        tab.paste("Chorus chords", texts[choice])
-        tab.focus("Tempo")
-        next = (texts[choice], if choice < 2 { texts[choice] } else { versions[now].1 })
-        if next != versions[now] {
-          now += 1
-          versions = versions[..now] + [next]
-        }
+        type_afresh(tab, texts[choice])
+        next = (texts[choice], if choice < 2 { texts[choice] } else { versions.shown().1 })
+        if next != versions.shown() { versions.add(next) }
       }
-      3 => {
-        tab.press_in("Copy link", "ctrl+z")
-        now = max(now - 1, 0)
-      }
-      4 => {
-        tab.press_in("Copy link", "ctrl+shift+z")
-        now = min(now + 1, versions.size - 1)
-      }
+      3 => versions.undo(tab)
+      4 => versions.redo(tab)
       else => {
         tab.reload()
-        versions = [versions[now]]
-        now = 0
+        versions = Versions(versions.shown())
       }
     }
 
-    expect (tab.value("Chorus chords"), chords(tab, 0)) == versions[now]
+    expect (tab.value("Chorus chords"), chords(tab, 0)) == versions.shown()
   }
 }

@@ -1,6 +1,6 @@
 import codec
 import test_tabs { open_tab }
-import ./helpers { FakeSpeakers, last_cue, midi_file, open_song }
+import ./helpers { FakeSpeakers, last_cue, midi_file, open_example, open_song }
 import ./midi { signatures_in }
 import ./patterns { Instrument }
 import ./sketches { Rigging, Sketch, skyscraper }
@@ -61,8 +61,7 @@ test "the MIDI file has just what Play sends to the speakers" {
 test "the MIDI file has a time signature at its start, and round each bridge of two beats" {
   tab = open_tab("/")
   expect signatures_in(midi_file(tab)) == "4/4 at 0"
-  tab.click("Examples")
-  tab.click("Truck driver’s gear change")
+  open_example(tab, "Truck driver’s gear change")
   expect signatures_in(midi_file(tab))
     == "4/4 at 0, 2/4 at 8, 4/4 at 10, 2/4 at 18, 4/4 at 20, "
       + "2/4 at 28, 4/4 at 30, 2/4 at 38, 4/4 at 40"

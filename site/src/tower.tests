@@ -4,7 +4,9 @@ import ./helpers { beats_drawn, chords, drawn, keys, texts }
 import ./key { Key, Mode }
 import ./lift { Style }
 import ./musician { notes_of, notes_of_role, scale_of, share_a_chord }
-import ./sketches { Rigging, Sketch, heard, skyscraper, typed, written_skyscraper }
+import ./sketches {
+  Rigging, Sketch, notes_named, skyscraper, twelve_intervals, typed, written_skyscraper,
+}
 
 with test_tabs
 
@@ -88,7 +90,7 @@ fn expect_roles(tab: BrowserTab, section: Int, side: Str, key: Str) {
   expect texts(tab, section, ".legend .{side}").map(text => scale_of(text.replace("in ", "")))
     == [scale_of(key)]
 
-  held = texts(tab, section, ".name").filter_map(name => heard(name))
+  held = texts(tab, section, ".name").filter_map(name => notes_named(name))
   roles = texts(tab, section, ".numeral.{side}")
   expect roles.map(role => notes_of_role(role.replace("(", "").replace(")", ""), key))
     == held.map(notes => notes.over_root())
@@ -100,7 +102,7 @@ fn expect_bridge(tab: BrowserTab, sketch: Sketch, level: Size, played: Section) 
   section = 2 * level + 1
   below = texts(tab, section - 1, ".plaque strong")[0]
   above = texts(tab, section + 1, ".plaque strong")[0]
-  held = texts(tab, section, ".name").map(name => heard(name))
+  held = texts(tab, section, ".name").map(name => notes_named(name))
   expect held == played.stints.map(it => it.chord.map(chord => notes_of(typed(chord))))
   expect_roles(tab, section, "old", below)
   expect_roles(tab, section, "new", above)
@@ -164,8 +166,8 @@ test "the largest song is drawn right" {
 
 test "a lift by each of the twelve intervals is drawn right, in each style and mode" {
   (style, mode, has_pedal) = (each(Style.all), each(Mode.all), each(false, true))
-  floors = List.filled_by(12, rise => Rigging {
-    shift: rise * (rise + 1) / 2 % 12,
+  floors = twelve_intervals((rise, shift) => Rigging {
+    shift,
     style,
     beats: 2 + rise % 7,
     pick: none,

@@ -1,7 +1,7 @@
 import test_tabs { BrowserTab, css, open_tab, wait }
 import ./helpers { FakeSpeakers, drawn, open_song }
 import ./musician { pitch_of, scale_of }
-import ./sketches { Rigging, heard, two_storeys }
+import ./sketches { Rigging, notes_named, two_storeys }
 import ./speakers { Speakers }
 
 with test_tabs, Speakers = FakeSpeakers {}
@@ -61,7 +61,7 @@ fn pitches(tab: BrowserTab, part: Str) -> List<Pitch> {
 
 // A key has the notes of its signature, and all of those of a chord that belongs to it.
 fn notes_marked(key: Str, chord: Str) -> List<Pitch> {
-  notes = heard(chord) else return scale_of(key).sorted()
+  notes = notes_named(chord) else return scale_of(key).sorted()
   extra = notes.tones.filter(tone => notes.are_in(key) and not scale_of(key).has(tone))
   (scale_of(key) + extra).sorted()
 }
@@ -72,7 +72,7 @@ test "any lift's wheel has the notes of its keys, and of each chord" (home: Key,
   for i, name in tab.texts(css(".crate .name")) {
     tab.click(css(".crate:nth-child({i + 1})"))
     expect tab.texts(css("figcaption strong"))[0].starts_with("{name} ")
-    sounded = heard(name).map(notes => notes.tones + [notes.bass]) else []
+    sounded = notes_named(name).map(notes => notes.tones + [notes.bass]) else []
     expect pitches(tab, "sounding")
       == List.filled_by(12, pitch => Pitch(pitch)).filter(pitch => sounded.has(pitch))
     expect pitches(tab, "old") == notes_marked(below, name)

@@ -1,7 +1,8 @@
 import test_tabs { BrowserTab, css, open_tab }
 import ./helpers {
-  beats_drawn, chart, chords, copied_address, keys, listed, open_example, open_song, type_afresh,
+  beats_drawn, chart, chords, copied_address, keys, open_example, open_song, type_afresh,
 }
+import ./your_songs { listed }
 
 with test_tabs
 

@@ -75,15 +75,6 @@ pub fn midi_file(tab: BrowserTab) -> List<u8> {
   tab.downloads().last()?.body else panic("nothing was downloaded")
 }
 
-// The titles under "Your songs".
-pub fn listed(tab: BrowserTab) -> List<Text> {
-  if tab.is_disabled("Your songs") { return [] }
-  tab.click("Your songs")
-  titles = tab.texts(css("[role=menuitem] .title"))
-  tab.press("escape")
-  titles
-}
-
 // Opens the page with this JSON as its saved song.
 pub fn open_stored(text: Str) -> BrowserTab {
   tab = open_blank_tab()

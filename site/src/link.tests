@@ -1,7 +1,6 @@
-import random
-import test_tabs { BrowserTab, css, open_blank_tab, open_tab }
+import test_tabs { css, open_blank_tab, open_tab }
 import ./examples { Example }
-import ./helpers { chords, copied_address, fresh_chorus, keys, listed, open_example, type_afresh }
+import ./helpers { chords, copied_address }
 import ./key { Key }
 import ./lift { Lift }
 import ./pick { Pick }
@@ -62,27 +61,6 @@ test "floors that share an id are told apart" {
   expect found.floors.map(floor => floor.id) == [1, 2]
 }
 
-test "the song outlasts a reload, and so does an undo" with test_tabs {
-  tab = open_tab("/")
-  tab.type("Chorus chords", "D A")
-  tab.click("Stack B major")
-  tab.click("Stack C major")
-  tab.click("Undo")
-  tab.reload()
-  expect tab.value("Chorus chords") == "D A"
-  expect keys(tab) == "D major, E major, A major, B♭ major, B major"
-}
-
-test "two tabs keep their own songs, and the one last changed is saved" with test_tabs {
-  (first, second) = (open_tab("/"), open_tab("/"))
-  first.type("Chorus chords", "D A")
-  second.type("Chorus chords", "E B")
-  first.type("Tempo", "90")
-  expect (chords(first, 0), chords(second, 0), second.value("Tempo")) == ("D A", "E B", "120")
-  second.reload()
-  expect (chords(second, 0), second.value("Tempo")) == ("D A", "90")
-}
-
 test "a copied link opens the whole song in another browser, and can be passed on" with test_tabs {
   set_time_limit(120s)
   address = copied_address(skyscraper().open())
@@ -130,96 +108,4 @@ test "a link has the chorus that's on the tower, and never a draft" {
   drafted = Song { chorus: "C", draft: "D", floors: [floor] }
   expect fragment(drafted) == fragment(plain)
   expect song_in("song={codec.base64_url(json.encode(drafted))}") == plain
-}
-
-test "Back from a link brings my song back, and Forward the link's" with test_tabs {
-  tab = open_tab("/")
-  tab.type("Chorus chords", "E B")
-  tab.visit("/#{fragment(Song { chorus: "D A" })}")
-  mine: List<Text> = ["E B · 3 lifts, 120 bpm"]
-  expect (chords(tab, 0), listed(tab)) == ("D A", mine)
-  tab.back()
-  expect (chords(tab, 0), listed(tab)) == ("E B", mine)
-  tab.forward()
-  expect (chords(tab, 0), listed(tab)) == ("D A", mine)
-}
-
-// The model has the linked chorus, if any, of each address in the tab's history. `own` is the
-// chorus that the tab last had at an address with no link, and `saved` is the last one typed.
-test "each address shows its link's song, or the tab's own, however it's reached" with test_tabs {
-  set_time_limit(120s)
-  var dice = random.new(each<u64>(1, 2, 3))
-  tab = open_tab("/")
-  var addresses: List<Text?> = [none], now = 0, own = "C G Am F", saved = "C G Am F"
-  for turn in 0..40 {
-    fresh = fresh_chorus(turn)
-    shelf = tab.stored(:local, "shelf")
-    move = dice.below(9)
-    match move {
-      0 => {
-        type_afresh(tab, fresh)
-        (addresses[now], own, saved) = (none, fresh, fresh)
-      }
-      1 => {
-        other = open_tab("/#{fragment(Song { chorus: "C" })}")
-        type_afresh(other, fresh)
-        other.close()
-        saved = fresh
-      }
-      2 | 3 => {
-        tab.visit("/#{fragment(Song { chorus: fresh })}")
-        now += 1
-        addresses = addresses[..now] + [some(fresh)]
-      }
-      4 | 5 | 6 => if now > 0 {
-        tab.back()
-        now -= 1
-      }
-      7 => if now < addresses.size - 1 {
-        tab.forward()
-        now += 1
-      }
-      else => {
-        tab.reload()
-        own = saved
-      }
-    }
-
-    expect tab.value("Chorus chords") == (addresses[now] else own)
-    if move > 1 { expect tab.stored(:local, "shelf") == shelf }
-  }
-}
-
-// The first tab has `E B`, and the second has opened it too.
-fn two_tabs() -> (BrowserTab, BrowserTab) {
-  first = open_tab("/")
-  type_afresh(first, "E B")
-  (first, open_tab("/"))
-}
-
-fn song_shown(tab: BrowserTab) -> (Text, Int) { (chords(tab, 0), tab.count(css(".span"))) }
-
-test "Back shows my song as I had it, though another tab has changed it since" with test_tabs {
-  (first, second) = two_tabs()
-  second.click("Stack G major")
-  open_example(second, "Douze points")
-  first.visit("/#{fragment(Song { chorus: "D A" })}")
-  first.back()
-  expect song_shown(first) == ("E B", 3)
-  first.forward()
-  expect song_shown(first) == ("D A", 0) and listed(first) == ["E B · 4 lifts, 120 bpm"]
-  first.back()
-  first.type("Tempo", "90")
-  expect listed(first) == ["E B · 3 lifts, 90 bpm", "E B · 4 lifts, 120 bpm"]
-}
-
-test "Back shows a song that another tab deleted, and only a change lists it again" with test_tabs {
-  (first, second) = two_tabs()
-  second.click("Your songs")
-  second.click("Delete E B · 3 lifts, 120 bpm")
-  first.visit("/#{fragment(Song { chorus: "D A" })}")
-  first.back()
-  expect song_shown(first) == ("E B", 3) and listed(first) == []
-  first.type("Tempo", "90")
-  expect listed(first) == ["E B · 3 lifts, 90 bpm"]
 }

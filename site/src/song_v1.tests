@@ -2,8 +2,8 @@ import codec
 import test_tabs { BrowserTab, css, open_blank_tab, role }
 import ./ascent
 import ./examples { Example }
-import ./helpers { listed }
 import ./names
+import ./your_songs { listed }
 
 // What the last release that saved places offered, for a lift by each interval.
 const old_lists: List<(Text, List<Text>)> = [

@@ -4,9 +4,9 @@ import ./chorus_form { ChorusForm }
 import ./commands
 import ./crane { Crane }
 import ./floor_list { FloorList }
+import ./following
 import ./lift_panel { LiftPanel }
 import ./office { Office }
-import ./player
 import ./speakers { BrowserSpeakers, Speakers }
 import ./takeaway { Takeaway }
 import ./tower { Tower }
@@ -36,14 +36,8 @@ view Page() {
   </div>
 }
 
-// Once someone reaches for a control, the selected lift mustn't change under their hand.
 view Panel(children: view(), ...div) {
-  <div
-    class="panel"
-    on.pointerdown={player.stop_following()}
-    on.focusin={player.stop_following()}
-    ...
-  >
+  <div class="panel" on.pointerdown={following.stop()} on.focusin={following.stop()} ...>
     children()
   </div>
 }

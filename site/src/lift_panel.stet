@@ -15,10 +15,6 @@ import ./stint { max_beats, min_beats }
 import ./studio
 import ./wheel { Wheel }
 
-pub fn has_focus() -> Bool {
-  Window.find("#lift-panel *", "id").any(((_, is_focused)) => is_focused)
-}
-
 pub view LiftPanel() {
   live index = studio.selected_section
 

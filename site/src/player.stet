@@ -9,7 +9,10 @@ import ./synth { Cue }
 
 // This is none while the band is resting.
 pub var playhead: F64? = none
-var is_rehearsing = false
+pub var is_rehearsing = false
+
+// Counts the times that Play or a jump has set the band off. Picking up an edit isn't one.
+pub var starts = 0
 
 // The band waits while the sound is `awaited`, and mimes if it's `late` or worse.
 pub type Sound = ready | awaited | late | failed | refused
@@ -18,10 +21,6 @@ const patience = 3s
 
 // The chord that was last sounded by itself, until the song changes or is played.
 pub var touched: Spot? = none
-
-// While this is true, the page scrolls after the band, and selects each lift that it reaches
-// unless the lift panel has the focus.
-pub var is_following = false
 
 pub live is_playing = @playhead is not none
 
@@ -51,7 +50,7 @@ pub fn toggle() {
 
 fn play_from(beat: Int) {
   @is_rehearsing = false
-  @is_following = true
+  @starts += 1
   load_sound()
   perform(F64(beat), ascent.length(studio.sections))
 }
@@ -60,14 +59,11 @@ fn play_from(beat: Int) {
 pub fn rehearse() {
   if studio.current.floors.is_empty() { return stop() }
   @is_rehearsing = true
-  @is_following = false
   load_sound()
   start = ascent.start_of(studio.sections, studio.selected_section)
   landing = ascent.start_of(studio.sections, studio.selected_section + 1)
   perform(F64(start - beats_per_bar), landing + min(2 * beats_per_bar, studio.sections[0].beats()))
 }
-
-pub fn stop_following() { @is_following = false }
 
 pub fn stop() {
   perform.stop()

@@ -1,9 +1,9 @@
 // Draws the floors, and the bridges between them.
 import ./ascent { Section, Spot }
 import ./bridge { Bridge }
+import ./following
 import ./labels { Role }
 import ./layout
-import ./lift_panel
 import ./names
 import ./player
 import ./studio
@@ -14,25 +14,11 @@ fn touch(spot: Spot) {
 }
 
 pub view Tower() {
-  live playing = player.spot?.section
-
-  task follow_band {
-    run while player.is_following
-    restart on @playing
-
-    index = @playing else return
-
-    // Play may have been started from the panel, where the next key is meant for the same lift.
-    if not lift_panel.has_focus() { studio.select_level(studio.sections[index].level) }
-    Window.scroll_into_view("section-{index}")
-  }
-
   // In a narrower window, this would scroll away from the controls that are being used.
   task show_selected {
     restart on studio.selected_section
 
-    if not (player.is_playing and player.is_following)
-        and Window.matches_media("(min-width: 72rem)") {
+    if not following.is_on and Window.matches_media("(min-width: 72rem)") {
       Window.scroll_into_view("section-{studio.selected_section}")
     }
   }

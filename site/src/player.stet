@@ -2,6 +2,7 @@
 import ./ascent { Spot }
 import ./band
 import ./song { Floors, Song }
+import ./soundcheck
 import ./speakers { Speakers }
 import ./stint { beats_per_bar }
 import ./studio
@@ -13,11 +14,6 @@ pub var is_rehearsing = false
 
 // Counts the times that Play or a jump has set the band off. Picking up an edit isn't one.
 pub var starts = 0
-
-// The band waits while the sound is `awaited`, and mimes if it's `late` or worse.
-pub type Sound = ready | awaited | late | failed | refused
-pub var sound = Sound.ready
-const patience = 3s
 
 // The chord that was last sounded by itself, until the song changes or is played.
 pub var touched: Spot? = none
@@ -86,41 +82,17 @@ pub fn touch(target: Spot) {
 action audition(cue: Cue) {
   restart if running
 
-  await send(cue)
+  await soundcheck.send(cue)
 }
 
 // Each press calls this, so a download that failed is tried again.
 action load_sound() {
   skip if running
 
-  began = Clock.monotonic()
-  Speakers.load()
-  loop {
-    was_late = @sound == :late
-    @sound = match Speakers.progress() {
-      :loading => if Clock.monotonic() - began < patience { :awaited } else { :late }
-      :loaded => :ready
-      :failed => :failed
-      :unsupported => :refused
-    }
+  came_late = await soundcheck.load()
 
-    // Late sound joins in where the band has got to.
-    if was_late and @sound == :ready and @playhead is some(beat) { perform(beat, @ending) }
-    if @sound is not :awaited | :late { return }
-    await sleep(20ms)
-  }
-}
-
-fn send(cue: Cue) {
-  await until @sound != :awaited
-  if @sound != :ready { return }
-  if await Speakers.play(cue) is not :playing { @sound = :refused }
-}
-
-// The drawing goes by the sound's clock where it can, so that the two never drift apart.
-fn seconds(origin: MonotonicTime) -> F64 {
-  if @sound == :ready and Speakers.clock() is some(time) { return time }
-  F64((Clock.monotonic() - origin).ms()) / 1000.0
+  // Late sound joins in where the band has got to.
+  if came_late and @playhead is some(beat) { perform(beat, @ending) }
 }
 
 fn move_playhead(beat: F64) {
@@ -139,13 +111,13 @@ action perform(from_beat: F64, end: Int) {
   @bookmarked_floors = studio.current.floors
   @ending = end
   move_playhead(from_beat)
-  await send(Cue { notes, tempo, from_beat })
+  await soundcheck.send(Cue { notes, tempo, from_beat })
 
   origin = Clock.monotonic()
-  began = seconds(origin)
+  began = soundcheck.seconds(origin)
   loop {
     _ = await Window.next_frame()
-    beat = from_beat + (seconds(origin) - began) * F64(tempo) / 60.0
+    beat = from_beat + (soundcheck.seconds(origin) - began) * F64(tempo) / 60.0
     if beat >= F64(end) { break }
     move_playhead(beat)
   }

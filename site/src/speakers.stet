@@ -3,8 +3,13 @@ import browser
 import sound
 import ./synth { Cue, Synth }
 
-// How far the synthesizer has got. There's nothing to load in a browser that can't run it.
-pub type Progress = loading | loaded | failed | unsupported
+// How far the synthesizer has got. It's `failed` if its download did, and `refused` if the browser
+// won't make sound.
+pub type Progress = not_begun | loading | loaded | failed | refused
+
+// How long a browser gets to begin a cue, once the synthesizer has loaded. That's another wait from
+// the `patience` for its download in soundcheck.stet, and the two needn't agree.
+const longest_start = 3s
 
 pub port Speakers {
   // Begins to download the synthesizer, unless it's here or on its way.
@@ -14,7 +19,7 @@ pub port Speakers {
   progress() -> Progress
 
   // Replaces what's playing, and returns once the cue has begun.
-  play(cue: Cue) within 3s -> playing | silent
+  play(cue: Cue) within longest_start -> playing | silent
 
   hush()
 
@@ -24,7 +29,7 @@ pub port Speakers {
 
 // A browser allows sound only after a click or a key press, so this is made by `load`.
 var audio: AudioContext? = none
-var is_connected = false
+var download = Progress.not_begun
 var pending: Cue? = none
 
 task run_synth {
@@ -36,11 +41,12 @@ task run_synth {
     // The next `load` starts afresh.
     await context.close() catch _ {}
     @audio = none
+    @download = :failed
     return
   }
 
   node.connect(context.destination)
-  @is_connected = true
+  @download = :loaded
 
   loop {
     await until @pending is not none
@@ -60,18 +66,13 @@ pub data BrowserSpeakers {}
 
 pub BrowserSpeakers is Speakers {
   fn load(self) {
-    if speakers.audio is none and is_supported() { speakers.audio = AudioContext() }
+    if speakers.audio is not none or not is_supported() { return }
+    speakers.audio = AudioContext()
+    speakers.download = :loading
   }
 
   fn progress(self) -> Progress {
-    if not is_supported() { return :unsupported }
-    if speakers.is_connected {
-      :loaded
-    } else if speakers.audio is none {
-      :failed
-    } else {
-      :loading
-    }
+    if is_supported() { speakers.download } else { :refused }
   }
 
   fn play(self, cue: Cue) -> Speakers.play {

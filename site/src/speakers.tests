@@ -32,7 +32,8 @@ DistantSpeakers is Speakers {
     match @download() {
       :under_way(_) => :loading
       :done => :loaded
-      :not_begun | :failed => :failed
+      :failed => :failed
+      :not_begun => :not_begun
     }
   }
 

@@ -1,15 +1,18 @@
 // The controls for the band.
 import icons { Icon }
-import ./player { Sound }
+import ./player
 import ./song { Groove, fastest_tempo, slowest_tempo }
+import ./soundcheck
+import ./speakers { Progress }
 import ./studio
 import ./timeline
 
-table notice_of(sound: Sound) -> Text? {
-  :ready or :awaited => none
-  :late              => "The sound is still loading."
-  :failed            => "The sound’s download failed. Press Play or a chord to try again, and reload if it keeps failing."
-  :refused           => "This browser won’t make sound here, so the band is miming."
+table notice_of(progress: Progress, is_late: Bool) -> Text? {
+  :not_begun or :loaded | _ => none
+  :loading | false => none
+  :loading | true => "The sound is still loading."
+  :failed | _ => "The sound’s download failed. Press Play or a chord to try again, and reload if it keeps failing."
+  :refused | _ => "This browser won’t make sound here, so the band is miming."
 }
 
 pub view Transport() {
@@ -37,6 +40,6 @@ pub view Transport() {
       />
       <span>"{studio.current.tempo} bpm"</span>
     </div>
-    if notice_of(player.sound) is some(notice) { <p role="alert">{notice}</p> }
+    if notice_of(soundcheck.progress, soundcheck.is_late) is some(notice) { <p role="alert">{notice}</p> }
   </div>
 }

@@ -1,6 +1,7 @@
 // A chorus: reading one that was typed, and guessing its key.
 import ./chord { Chord, Pitch, Quality, octave, raised }
 import ./key { Key, Mode }
+import ./separators
 import ./stint { Stint, beats_per_bar, share_beats, total_beats }
 import ./symbols
 
@@ -112,21 +113,6 @@ fn read_bar(bar: Str) -> List<Stint> {
   share_beats(chords, beats_per_bar)
 }
 
-// The last of these is the space that doesn't break, which chord sites are full of.
-const separators: List<Text> = [",", " -", "–", "—", "\u{a0}"]
-
-// A hyphen separates the chords in "C-G". But "A-" is A minor on a jazz chart, so that hyphen is
-// left to be refused, rather than played as A major.
-fn with_spaces(text: Str) -> Text {
-  var spaced: Text = text
-  for separator in separators { spaced = spaced.replace(separator, " ") }
-  for letter in "ABCDEFGabcdefg".chars { spaced = spaced.replace("-{letter}", " {letter}") }
-  spaced
-}
-
-// What's between the separators, in text that has no bar lines.
-pub fn words(text: Str) -> List<Text> { with_spaces(text).words().list().map(word => Text(word)) }
-
 // Each chord gets a bar, as in "C G Am F". If there are bar lines, as in "C G | Am | F", the chords
 // between them share a bar.
 pub fn parse(text: Str) -> List<Stint> {
@@ -140,7 +126,7 @@ pub fn parse(text: Str) -> List<Stint> {
     every held in result { held.chord is not none }
   }
 
-  spaced = with_spaces(text)
+  spaced = separators.with_spaces(text)
   barred = if spaced.has('|') { spaced.replace("\n", "|") } else { spaced.words().list().join("|") }
   bars = barred.split('|').list().filter(bar => not bar.is_blank())
 

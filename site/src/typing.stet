@@ -1,19 +1,15 @@
 // What's typed is held to more than `chorus.parse` asks, since that has to go on reading the songs
 // that people have saved and linked to.
 import ./chorus { Mistake }
+import ./separators
 import ./written
 
-fn words_in(text: Str, gaps: [Text]) -> List<Text> {
-  var spaced: Text = text
-  for gap in gaps { spaced = spaced.replace(gap, " ") }
-  spaced.words().list().map(word => Text(word))
-}
-
-// The long dash in "A– D7" means minor, but the parser would drop it.
+// The long dash in "A– D7" means minor, but the parser would drop it. Dashes by themselves are
+// only a gap, and the parser refuses a hanging hyphen itself.
 fn hanging_dash(text: Str) -> Text? {
-  for word in words_in(text, ["\u{a0}", ",", "|"]) {
-    chord = word.strip_suffix("–") else word.strip_suffix("—") else continue
-    if not words_in(chord, ["-", "–", "—"]).is_empty() { return word }
+  for word in separators.words_with_dashes(text) {
+    ends_in_dash = separators.long_dashes.any(dash => word.ends_with(dash))
+    if ends_in_dash and not separators.pieces(word).is_empty() { return word }
   }
 
   none
@@ -23,7 +19,7 @@ fn hanging_dash(text: Str) -> Text? {
 // seventh isn't written that way, so "e a b7" is three chords.
 fn stray_flat(text: Str) -> Text? {
   for bar in text.split('|') {
-    for i, word in words_in(bar, ["\u{a0}", ",", "-", "–", "—"]) {
+    for i, word in separators.pieces(bar) {
       if i > 0 and word.cut('/').0 is "b2" | "b6" | "b9" { return word }
     }
   }
@@ -48,10 +44,7 @@ pub fn objection_to(text: Str) -> Text? {
 }
 
 // Only spaces may come before a count, or "A–(2)" would be two beats of A major.
-fn has_loose_count(text: Str) -> Bool {
-  packed = words_in(text, ["\u{a0}"]).join("")
-  [",(", "-(", "–(", "—("].any(loose => packed.contains(loose))
-}
+fn has_loose_count(text: Str) -> Bool { separators.has_punctuation_before("(", text) }
 
 // The same for the chords of a bridge.
 pub fn objection_to_bridge(text: Str) -> Text? {

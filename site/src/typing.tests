@@ -36,3 +36,10 @@ test "whole chords are still told apart by any gap or dash" {
 test "any chorus of chords that the band knows is accepted" (sketch: Sketch) {
   expect objection_to(sketch.song().chorus) is none
 }
+
+test "a hyphen that stands alone needs a plain space or a comma before it" {
+  (gap, is_accepted) =
+    each((" ", true), (",", true), ("\t", false), ("\u{a0}", false), ("–", false))
+  expect (objection_to("C{gap}- G") is none) == is_accepted
+  expect (objection_to_bridge("C{gap}- N.C.") is none) == is_accepted
+}

@@ -3,6 +3,7 @@ import json { Json }
 import ./chord { Chord, Pitch }
 import ./chorus
 import ./names { no_chord }
+import ./separators
 import ./stint { Beats, Stint, max_beats, total_beats }
 
 pub const max_chords = 8
@@ -44,11 +45,8 @@ pub fn parse(text: Str) -> List<Entry> {
 
   if text.has('|') { fail Mistake.bar_line }
 
-  // A hyphen comes between chords before N.C. too.
-  words = chorus.words(text.replace("-N.", " N.").replace("-n.", " n."))
-
   var entries = List<Entry>()
-  for word in words {
+  for word in separators.bridge_words(text) {
     if word.has('(') {
       count = read_count(word) else fail Mistake.bad_count(word)
       last = entries.pop() else fail Mistake.bad_count(word)

@@ -1,12 +1,30 @@
 import codec
-import test_tabs { open_tab }
-import ./helpers { FakeSpeakers, last_cue, midi_file, open_example, open_song }
+import test_tabs { css, open_tab }
+import ./helpers { FakeSpeakers, chart, last_cue, midi_file, open_example, open_song }
 import ./midi { signatures_in }
 import ./patterns { Instrument }
 import ./sketches { Rigging, Sketch, skyscraper }
 import ./speakers { Speakers }
 
 with test_tabs, Speakers = FakeSpeakers {}
+
+test "the example in README.md gives the chart that it shows" {
+  tab = open_tab("/")
+  open_example(tab, "Just a ground floor")
+  tab.type("Chorus chords", "C G Am F")
+  tab.click(css(".piano-key", text: "D"))
+  tab.click("Play the ascent")
+  expect chart(tab) == """
+    120 bpm. Beats are in parentheses.
+    Chorus in C major: C (4) G (4) Am (4) F (4)
+      Smooth lift
+        G, pivot, 2 beats: V in C major, IV in D major
+        Em7, approach, 1 beat: iii7 in C major, ii7 in D major
+        A7, dominant, 1 beat: VI7 from outside C major, V7 in D major
+    Chorus in D major: D (4) A (4) Bm (4) G (4)
+    Big finish: D (4)
+    """
+}
 
 test "the chart has every floor and bridge" {
   tab = open_tab("/")

@@ -7,7 +7,8 @@ import ./studio
 var abandoned_start: Int? = none
 
 // Each Play or jump is followed afresh. A rehearsal isn't, since it's of the lift that's selected.
-pub live is_on = player.is_playing and not player.is_rehearsing and @abandoned_start != player.starts
+pub live is_on =
+  player.is_playing and not player.is_rehearsing and @abandoned_start != player.starts
 
 // Once someone reaches for a control, the selected lift mustn't change under their hand.
 pub fn stop() { @abandoned_start = player.starts }

@@ -8,7 +8,7 @@ import ./stint { Beats, Stint, share_beats, total_beats }
 // What a chord is doing in a bridge.
 pub type Purpose = pivot | link | stall | approach | suspense | fanfare | dominant | written
 
-data Step { chord: Chord, purpose: Purpose }
+data Planned { chord: Chord, purpose: Purpose }
 
 // Keys with no pivot still share two notes, and this chord has both of them. It's given by its
 // root's height above the old tonic.
@@ -20,23 +20,23 @@ table link(mode: Mode, rise: Pitch) -> (Int, Quality) {
 }
 
 // The first chord of a bridge between keys that have no pivot.
-fn departure(style: Style, from: Key, to: Key) -> Step {
+fn departure(style: Style, from: Key, to: Key) -> Planned {
   if style == :abrupt {
-    return Step { chord: from.chord_on(7, :seventh), purpose: :stall }
+    return Planned { chord: from.chord_on(7, :seventh), purpose: :stall }
   }
 
   (root, quality) = link(from.mode, interval(from.tonic, to.tonic))
-  Step { chord: from.chord_on(root, quality), purpose: :link }
+  Planned { chord: from.chord_on(root, quality), purpose: :link }
 }
 
 // The bridge labels its own pivot, so the purpose here is for one that a pedal spoils.
-fn first_step(from: Key, to: Key, lift: Lift) -> Step {
+fn first_chord(from: Key, to: Key, lift: Lift) -> Planned {
   claim is_pivot(result.chord, from, to) == any chord: Chord { is_pivot(chord, from, to) }
 
   shared = pivots(from, to)
   best = shared.first() else return departure(lift.style, from, to)
   picked = lift.pick?.chord_in(to) else best
-  Step { chord: if shared.has(picked) { picked } else { best }, purpose: :link }
+  Planned { chord: if shared.has(picked) { picked } else { best }, purpose: :link }
 }
 
 // Each chord is given by its root's height above the new tonic. A short bridge keeps the last ones.
@@ -57,20 +57,23 @@ table cadence(style: Style, mode: Mode) -> List<(Int, Quality, Purpose)> {
 }
 
 // The chords that lead into the new key, of which there's room for `most`.
-fn arrival(style: Style, to: Key, most: Size) -> List<Step> {
+fn arrival(style: Style, to: Key, most: Size) -> List<Planned> {
   claim result.size <= most
-  claim every step in result { step.purpose != :pivot }
+  claim every planned in result { planned.purpose != :pivot }
 
   // A chord on the new key's minor third could be a pivot over a pedal that has spoiled the first
   // chord. The lemma below shows that no other could.
-  claim every step in result { step.chord.root != (to.tonic + 3) % 12 }
+  claim every planned in result { planned.chord.root != (to.tonic + 3) % 12 }
 
-  var steps = cadence(style, to.mode)
-    .map(((root, quality, purpose)) => Step { chord: to.chord_on(root, quality), purpose })
+  var chords = cadence(style, to.mode)
+    .map(((root, quality, purpose)) => Planned { chord: to.chord_on(root, quality), purpose })
 
   // A smooth bridge gives up its suspension first, which leaves it a plain cadence.
-  if style == :smooth and steps.size > most { steps.retain(step => step.purpose != :suspense) }
-  steps[max(steps.size - most, 0)..]
+  if style == :smooth and chords.size > most {
+    chords.retain(planned => planned.purpose != :suspense)
+  }
+
+  chords[max(chords.size - most, 0)..]
 }
 
 spec fn is_pivot_over_fifth(held: Chord?, from: Key, to: Key) -> Bool {
@@ -119,17 +122,20 @@ pub fn plan(from: Key, to: Key, lift: Lift) -> (List<Stint>, List<Purpose>) {
     }
   }
 
-  first = first_step(from, to, lift)
-  var steps: List<Step> = [first]
-  steps.append(arrival(lift.style, to, most_chords(lift.beats) - 1))
-  prove every i in 1..steps.size {
-    if is_pivot_over_fifth(steps[i].chord, from, to) { is_pivot_over_fifth(first.chord, from, to) }
+  first = first_chord(from, to, lift)
+  var chords: List<Planned> = [first]
+  chords.append(arrival(lift.style, to, most_chords(lift.beats) - 1))
+  prove every i in 1..chords.size {
+    if is_pivot_over_fifth(chords[i].chord, from, to) { is_pivot_over_fifth(first.chord, from, to) }
   } by {
-    spec later = Chord { ..steps[i].chord, bass: to.fifth() }
+    spec later = Chord { ..chords[i].chord, bass: to.fifth() }
     if is_pivot(later, from, to) and not is_pivot_over_fifth(first.chord, from, to) {
       pedal_that_spoils_one_spoils_all(from, to, first.chord, later)
     }
   }
 
-  (beats_for_style(steps.map(step => step.chord), lift), steps.map(step => step.purpose))
+  (
+    beats_for_style(chords.map(planned => planned.chord), lift),
+    chords.map(planned => planned.purpose),
+  )
 }

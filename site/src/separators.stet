@@ -41,7 +41,9 @@ pub fn bridge_words(text: Str) -> List<Text> {
 // The rest are for finding text that the parsers would misread.
 
 // Splits at bar lines and at every mark but a dash, so that a chord keeps any that it ends with.
-pub fn words_with_dashes(text: Str) -> List<Text> { words(blanked(text, [no_break_space, comma, "|"])) }
+pub fn words_with_dashes(text: Str) -> List<Text> {
+  words(blanked(text, [no_break_space, comma, "|"]))
+}
 
 // Splits at every mark, even a hyphen that the parser would leave.
 pub fn pieces(text: Str) -> List<Text> { words(blanked(text, all_marks)) }

@@ -8,11 +8,11 @@ import ./studio
 import ./timeline
 
 table notice_of(progress: Progress, is_late: Bool) -> Text? {
-  :not_begun or :loaded | _ => none
-  :loading | false => none
-  :loading | true => "The sound is still loading."
-  :failed | _ => "The sound’s download failed. Press Play or a chord to try again, and reload if it keeps failing."
-  :refused | _ => "This browser won’t make sound here, so the band is miming."
+  :not_begun or :loaded | _     => none
+  :loading              | false => none
+  :loading              | true  => "The sound is still loading."
+  :failed               | _     => "The sound’s download failed. Press Play or a chord to try again, and reload if it keeps failing."
+  :refused              | _     => "This browser won’t make sound here, so the band is miming."
 }
 
 pub view Transport() {
@@ -40,6 +40,8 @@ pub view Transport() {
       />
       <span>"{studio.current.tempo} bpm"</span>
     </div>
-    if notice_of(soundcheck.progress, soundcheck.is_late) is some(notice) { <p role="alert">{notice}</p> }
+    if notice_of(soundcheck.progress, soundcheck.is_late) is some(notice) {
+      <p role="alert">{notice}</p>
+    }
   </div>
 }

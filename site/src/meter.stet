@@ -23,6 +23,8 @@ pub fn meters(sections: [Section]) -> List<Meter> {
   var found = List<Meter>(), start = 0
   for done, section in sections {
     invariant start == beats_in(sections[..done])
+
+    // So a meter that begins here can't move an earlier section's bar line.
     invariant every i in 0..done { beats_in(sections[..i]) <= start }
 
     // The earlier sections stay on bar lines, and the last meter has had only whole bars.
